@@ -1,0 +1,131 @@
+// Finds every way in which a timetable breaks the rules.
+import ./rules
+import ./school { Lesson, Placement, Room, School }
+
+// Each case begins with the lessons that are at fault.
+pub type Fault =
+  | left_out(lesson: Size)
+  | broken(lesson: Size, start: Size)
+  | away(lesson: Size, start: Size, person: Size)
+  | too_small(lesson: Size, room: Size)
+  | lacks(lesson: Size, room: Size, feature: Text)
+  | block_split(first: Size, second: Size)
+  | room_clash(first: Size, second: Size, period: Size, room: Size)
+  | people_clash(first: Size, second: Size, period: Size)
+
+pub fn is_unbroken(school: School, lesson: Lesson, start: Size) -> Bool {
+  claim result == rules.is_unbroken(school, lesson, start)
+
+  first = school.periods.get(start) else return false
+  last = school.periods.get(start + lesson.length - 1) else return false
+  first.day == last.day and first.session == last.session
+}
+
+pub fn first_absentee(school: School, lesson: Lesson, start: Size) -> Size? {
+  claim (result is none) == rules.is_everyone_available(school, lesson, start)
+
+  for id in lesson.people {
+    if school.people[id].away.any(period => start <= period < start + lesson.length) { return id }
+  }
+
+  none
+}
+
+pub fn is_good_time(school: School, lesson: Lesson, start: Size) -> Bool {
+  claim result == rules.is_good_time(school, lesson, start)
+
+  is_unbroken(school, lesson, start) and first_absentee(school, lesson, start) is none
+}
+
+pub fn seats_needed(school: School, lesson: Lesson) -> Size {
+  claim result == max(lesson.seats, rules.student_count(school, lesson))
+
+  max(lesson.seats, lesson.people.count(id => school.people[id].role is :student))
+}
+
+fn first_missing_feature(lesson: Lesson, room: Room) -> Text? {
+  claim (result is none) == every need in lesson.needs { room.features.has(need) }
+
+  lesson.needs.first_where(need => not room.features.has(need))
+}
+
+pub fn is_good_room(school: School, lesson: Lesson, room: Room) -> Bool {
+  claim result == rules.is_good_room(school, lesson, room)
+
+  first_missing_feature(lesson, room) is none and room.seats >= seats_needed(school, lesson)
+}
+
+pub fn share_a_person(a: Lesson, b: Lesson) -> Bool {
+  claim result == rules.share_a_person(a, b)
+
+  a.people.any(id => b.people.has(id))
+}
+
+fn placement_faults(school: School, id: Size, placed: Placement) -> List<Fault> {
+  require id < school.lessons.size
+  claim result.is_empty() == rules.is_well_placed(school, school.lessons[id], placed)
+
+  lesson = school.lessons[id]
+  room = school.rooms[placed.room]
+  var found = List<Fault>()
+  if not is_unbroken(school, lesson, placed.start) { found.push(:broken(id, placed.start)) }
+  if first_absentee(school, lesson, placed.start) is some(person) {
+    found.push(:away(id, placed.start, person))
+  }
+
+  if room.seats < seats_needed(school, lesson) { found.push(:too_small(id, placed.room)) }
+  if first_missing_feature(lesson, room) is some(need) { found.push(:lacks(id, placed.room, need)) }
+  found
+}
+
+fn pair_faults(school: School, a: Size, a_at: Placement, b: Size, b_at: Placement) -> List<Fault> {
+  require a < school.lessons.size, b < school.lessons.size
+  claim result.is_empty() == rules.go_together(school.lessons[a], a_at, school.lessons[b], b_at)
+
+  first = school.lessons[b]
+  second = school.lessons[a]
+  var found = List<Fault>()
+  if first.leader == second.leader and a_at.start != b_at.start { found.push(:block_split(b, a)) }
+
+  period = max(a_at.start, b_at.start)
+  if period < b_at.start + first.length and period < a_at.start + second.length {
+    if a_at.room == b_at.room { found.push(:room_clash(b, a, period, a_at.room)) }
+    if share_a_person(second, first) { found.push(:people_clash(b, a, period)) }
+  }
+
+  found
+}
+
+// Returns one lesson's own faults, and those that it shares with the lessons before it.
+fn lesson_faults(school: School, timetable: [Placement?], a: Size) -> List<Fault> {
+  require a < timetable.size, timetable.size == school.lessons.size
+  claim result.is_empty()
+    == (timetable[a] is some(a_at)
+      and rules.is_well_placed(school, school.lessons[a], a_at)
+      and every b in 0..a {
+        if timetable[b] is some(b_at) {
+          rules.go_together(school.lessons[a], a_at, school.lessons[b], b_at)
+        }
+      })
+
+  placed = timetable[a] else return [:left_out(a)]
+  var found = placement_faults(school, a, placed)
+  for other in 0..a {
+    if timetable[other] is some(other_at) {
+      found.append(pair_faults(school, a, placed, other, other_at))
+    }
+  }
+
+  found
+}
+
+pub fn find(school: School, timetable: [Placement?]) -> List<Fault> {
+  require timetable.size == school.lessons.size
+
+  // A valid timetable has no faults, and any other has at least one.
+  claim result.is_empty() == rules.is_valid(school, timetable)
+
+  var found = List<Fault>()
+  for lesson in 0..timetable.size { found.append(lesson_faults(school, timetable, lesson)) }
+  found
+}

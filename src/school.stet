@@ -1,0 +1,58 @@
+// What a school asks for. People, rooms, periods and lessons are known by their positions in the
+// School's lists.
+
+// A session is a run of periods with no break between them. Sessions are counted within each day.
+pub data Period { day: Text, name: Text, session: Size }
+
+pub data Room { name: Text, seats: Size, features: List<Text> = [] }
+
+pub type Role = teacher | student
+
+pub data Person {
+  name: Text,
+  role: Role,
+  away: List<Size> = [],  // the periods in which this person is unavailable
+}
+
+// How many periods a lesson fills.
+pub type Length = Int where 1 <= it <= 2
+
+pub data Lesson {
+  course: Text,
+  number: Size,  // counted from 1 within the course
+  length: Length,
+  people: List<Size>,      // its teachers and its students
+  seats: Size = 0,         // the smallest room that it asks for, whatever the size of the class
+  needs: List<Text> = [],  // the features that its room has to have
+  block: Text? = none,
+  // Lessons that run together in a block have the same leader, which is one of them. Any other
+  // lesson is its own leader.
+  leader: Size,
+}
+
+pub data School {
+  periods: List<Period>,  // in the order of the week
+  rooms: List<Room>,
+  people: List<Person>,
+  lessons: List<Lesson>,
+}
+  where every lesson in lessons {
+    lesson.leader < lessons.size
+      and lessons[lesson.leader].leader == lesson.leader
+      and lessons[lesson.leader].length == lesson.length
+      and every person in lesson.people { person < people.size }
+  }
+
+// A double has one placement, so it can't change rooms. Its second half is in the next period.
+pub data Placement { start: Size, room: Size }
+
+// A timetable has an entry for each lesson, which is none if the lesson was left out.
+pub type Timetable = List<Placement?>
+
+pub fn Period.label(self) -> Text { "{@day} {@name}" }
+
+pub fn Lesson.label(self) -> Text { "{@course} #{@number}" }
+
+pub fn Lesson.kind(self) -> Str {
+  if @length == 1 { "single" } else { "double" }
+}
