@@ -1,0 +1,103 @@
+// The syntax that all of the program's files share. Each line is one record:
+//
+//     room Lab 1, Lab 2; seats 28; has lab, gas
+//
+// Semicolons separate its fields. A field is a keyword and then some values, with commas between
+// them. The first keyword is the record's kind, and its values are the names of what it describes.
+
+// A file's name and what it holds.
+pub data Source { name: Text, text: Text }
+
+// A mistake in a file. `place` is the file's name and the line's number.
+pub data InputError { place: Text, message: Text }
+
+pub type Record { pub readonly place: Text, pub readonly kind: Text, fields: Map<Text, Text> }
+
+// Skips blank lines, and comments, which are lines that begin with #.
+pub fn parse(source: Source) -> List<Record> {
+  var found = List<Record>()
+  for index, line in source.text.trim_prefix("\u{FEFF}").lines() {
+    if line.is_blank() or line.trim().starts_with("#") { continue }
+    found.push(parse_line("{source.name}:{index + 1}", line))
+  }
+
+  found
+}
+
+fn parse_line(place: Str, line: Str) -> Record {
+  var record = Record { place, kind: "", fields: Map() }
+  for field in line.split(';') {
+    // Runs of spaces and tabs count as one space, so that a file can line up its columns.
+    tidy = field.words().list().join(" ")
+    if tidy.char_list().any(c => c.is_unsafe_to_print()) {
+      fail record.error("the line has a control character")
+    }
+
+    (keyword, values) = tidy.cut(' ')
+    if keyword.is_empty() { fail record.error("a field is empty") }
+    if record.fields.has(keyword) { fail record.error("\"{keyword}\" is given twice") }
+    if record.fields.is_empty() { record.kind = keyword }
+    record.fields[keyword] = values else fail record.error("\"{keyword}\" needs a value")
+  }
+
+  record
+}
+
+pub fn Record.error(self, message: Str) -> InputError { InputError { place: @place, message } }
+
+// Fails if the record has any other field, so that a misspelled one isn't silently ignored.
+pub fn Record.allow_only(self, keywords: [Str]) {
+  for keyword, _ in @fields {
+    if keyword != @kind and not keywords.has(keyword) {
+      fail @error("a {@kind} line has no \"{keyword}\" field, only {keywords.join(", ")}")
+    }
+  }
+}
+
+pub fn Record.has(self, keyword: Str) -> Bool { @fields.has(keyword) }
+
+// Returns all that follows the keyword of a field that has to be there.
+pub fn Record.text(self, keyword: Str) -> Text {
+  @fields.get(keyword) else fail @error("this {@kind} line needs a \"{keyword}\" field")
+}
+
+pub fn Record.split_values(self, text: Str) -> List<Text> {
+  values: List<Text> = text.split(',').map(value => "{value.trim()}")
+  if values.any(value => value.is_empty()) { fail @error("a name is missing in \"{text.trim()}\"") }
+  values
+}
+
+pub fn Record.values(self, keyword: Str) -> List<Text> { @split_values(@text(keyword)) }
+
+pub fn Record.optional_values(self, keyword: Str) -> List<Text> {
+  if @has(keyword) { @values(keyword) } else { [] }
+}
+
+pub fn Record.names(self) -> List<Text> { @values(@kind) }
+
+pub fn Record.number(self, keyword: Str) -> Size {
+  digits = @text(keyword)
+  if digits.parse_digits(10) is some(number) and Size.of(number) is some(size) { return size }
+  fail @error("\"{keyword}\" needs a whole number, and not \"{digits}\"")
+}
+
+pub fn Record.optional_number(self, keyword: Str) -> Size {
+  if @has(keyword) { @number(keyword) } else { 0 }
+}
+
+// The things of one kind that a file may name. `noun` is what the messages call one of them.
+pub type Directory<T> { noun: Text, entries: Map<Text, T> }
+
+pub fn Directory.new<T>(noun: Str) -> Directory<T> { Directory { noun, entries: Map() } }
+
+pub fn Directory.add(edit self, record: Record, name: Str, take value: T) {
+  if @entries.has(name) {
+    fail record.error("there's already a {@noun} called \"{name}\"")
+  }
+
+  @entries[name] = value
+}
+
+pub fn Directory.find(self, record: Record, name: Str) -> read T {
+  @entries.get(name) else fail record.error("there's no {@noun} called \"{name}\"")
+}
