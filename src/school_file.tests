@@ -1,0 +1,105 @@
+const base = """
+  day Mon, Tue; periods 1, 2 | 3
+  room Lab; seats 20; has lab, gas
+  teacher Curie; away Tue, Mon 2
+  teacher Hugo
+  class 7A; students Ada, Ben
+  course Physics; teacher Curie; students 7A, Ada
+  lessons Physics; singles 1
+  """
+
+fn with_lines(text: Str) -> School {
+  parse([Source { name: "more", text }, Source { name: "base", text: base }])
+}
+
+fn error_of(text: Str) -> Text {
+  _ = with_lines(text) catch e { return "{e.place}: {e.message}" }
+  "none"
+}
+
+test "reads the week, the rooms and the people" {
+  school = with_lines("")
+  expect school.periods.map(period => "{period.label()}/{period.session}").join(" ")
+    == "Mon 1/0 Mon 2/0 Mon 3/1 Tue 1/0 Tue 2/0 Tue 3/1"
+  expect school.rooms == [Room { name: "Lab", seats: 20, features: ["lab", "gas"] }]
+  expect school.people == [
+    Person { name: "Curie", role: :teacher, away: [3, 4, 5, 1] },
+    Person { name: "Hugo", role: :teacher },
+    Person { name: "Ada", role: :student },
+    Person { name: "Ben", role: :student },
+  ]
+
+  // Ada is named both by herself and by her class, and takes one seat.
+  expect school.lessons
+    == [Lesson { course: "Physics", number: 1, length: 1, people: [0, 2, 3], leader: 0 }]
+}
+
+test "a block pairs singles with singles and doubles with doubles, in their order" {
+  school = with_lines("""
+    block Options; electives Art, Drama
+    lessons Art; singles 2; doubles 1
+    lessons Drama; doubles 1; needs stage; seats 40
+    lessons Drama; singles 2
+    course Art; teacher Curie; students Ada
+    course Drama; teacher Hugo, Curie; students Ben
+    """)
+
+  expect school.lessons.map(lesson => (lesson.label(), lesson.length, lesson.leader)) == [
+    ("Art #1", 1, 0),
+    ("Art #2", 1, 1),
+    ("Art #3", 2, 2),
+    ("Drama #1", 2, 2),
+    ("Drama #2", 1, 0),
+    ("Drama #3", 1, 1),
+    ("Physics #1", 1, 6),
+  ]
+
+  drama = school.lessons[3]
+  expect drama.needs == ["stage"] and drama.seats == 40 and drama.people == [1, 0, 3]
+  expect drama.block == "Options" and school.lessons[4].needs == []
+}
+
+test error_of {
+  "pupil Cy"                               => `more:1: a line can't begin with "pupil", only with day, room, teacher, class, course, lessons, block`
+  "day Mon; periods 4"                     => `base:1: there's already a day or period called "Mon"`
+  "day Wed; periods 1 | 1"                 => `more:1: there's already a day or period called "Wed 1"`
+  "day Wed; periods 1 |"                   => `more:1: a name is missing in ""`
+  "room Lab; seats 1"                      => `base:2: there's already a room called "Lab"`
+  "teacher Bohr; away Mon 4"               => `more:1: there's no day or period called "Mon 4"`
+  "class 7B; students Ada"                 => `base:5: there's already a class or student called "Ada"`
+  "class 7B, 7C; students Cy"              => "more:1: a class line takes just one name"
+  "course Art; teacher Ada; students Ben"  => `more:1: there's no teacher called "Ada"`
+  "course Art; teacher Hugo; students ada" => `more:1: there's no class or student called "ada"`
+  "course Art; teacher Hugo; students Ada" => `more:1: the course "Art" has no lessons line`
+  "lessons Art; singles 1"                 => `more:1: there's no course called "Art"`
+  "lessons Physics, Physics; singles 1"    => `more:1: "Physics" is named twice`
+  "lessons Physics; needs lab"             => "more:1: a lessons line needs from 1 to 1000 singles or doubles"
+  "lessons Physics; singles 1001"          => "more:1: a lessons line needs from 1 to 1000 singles or doubles"
+  "block A; electives Physics\nblock B; electives Physics" => `more:2: "Physics" is already in the block "A"`
+}
+
+test "a block's electives need matching lessons" {
+  text = """
+    course Art; teacher Hugo; students Ada
+    lessons Art; doubles 1
+    block A; electives Art, Physics
+    """
+
+  expect error_of(text)
+    == `more:3: "Art" and "Physics" need the same singles and doubles to run together`
+}
+
+test "files with no course are refused" {
+  expect parse([Source { name: "empty", text: "" }]) fails InputError { place: "empty", .. }
+}
+
+test "a damaged file is read or refused, and never causes a panic" (position: u16, byte: u8) {
+  var damaged = copy "{base}\nblock A; electives Physics".bytes
+  damaged[Int(position) % damaged.size] = byte
+  school = parse([Source { name: "f", text: damaged.utf8_lossy() }]) catch e {
+    expect e.place.starts_with("f")
+    return
+  }
+
+  expect school.lessons.size > 0
+}
