@@ -58,7 +58,7 @@ pub fn Record.has(self, keyword: Str) -> Bool { @fields.has(keyword) }
 
 // Returns all that follows the keyword of a field that has to be there.
 pub fn Record.text(self, keyword: Str) -> Text {
-  @fields.get(keyword) else fail @error("this {@kind} line needs a \"{keyword}\" field")
+  @fields.get(keyword) else fail @error("this {@kind} line needs the field \"{keyword}\"")
 }
 
 pub fn Record.split_values(self, text: Str) -> List<Text> {
@@ -89,6 +89,13 @@ pub fn Record.optional_number(self, keyword: Str) -> Size {
 pub type Directory<T> { noun: Text, entries: Map<Text, T> }
 
 pub fn Directory.new<T>(noun: Str) -> Directory<T> { Directory { noun, entries: Map() } }
+
+// Returns a directory that gives each name's position in the list.
+pub fn positions(noun: Str, names: [Text]) -> Directory<Size> {
+  var entries = Map<Text, Size>()
+  for at, name in names { entries[name] = at }
+  Directory { noun, entries }
+}
 
 pub fn Directory.add(edit self, record: Record, name: Str, take value: T) {
   if @entries.has(name) {

@@ -26,7 +26,7 @@ test error_of {
   "room A; seats"                      => `"seats" needs a value`
   "room A; seats 2; seats 3"           => `"seats" is given twice`
   "room A; seat 2"                     => `a room line has no "seat" field, only seats, has`
-  "room A"                             => `this room line needs a "seats" field`
+  "room A"                             => `this room line needs the field "seats"`
   "room A,, B; seats 2"                => `a name is missing in "A,, B"`
   "room A; seats -2"                   => `"seats" needs a whole number, and not "-2"`
   "room A; seats 99999999999999999999" => `"seats" needs a whole number, and not "99999999999999999999"`

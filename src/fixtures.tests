@@ -1,0 +1,31 @@
+// What the tests of several modules share.
+import ./records { Source }
+import ./school { School }
+import ./school_file
+
+pub const small_school = """
+  day Mon; periods 1, 2 | 3
+  day Tue; periods 1
+  room Lab; seats 2; has lab
+  room Hall; seats 9
+  teacher Curie; away Tue
+  teacher Hugo
+  class 7A; students Ada, Ben
+  course Physics; teacher Curie; students 7A
+  course Polish; teacher Curie; students Ada
+  course French; teacher Hugo; students Ben
+  lessons Physics; doubles 1; needs lab
+  lessons Polish; singles 1
+  lessons French; singles 1; seats 3
+  block Languages; electives Polish, French
+  """
+
+// This is the only valid timetable for small_school.
+pub const small_timetable = """
+  double Physics #1; at Mon 1; in Lab
+  single Polish #1; at Mon 3; in Lab
+  single French #1; at Mon 3; in Hall
+
+  """
+
+pub fn school_of(text: Str) -> School { school_file.parse([Source { name: "school", text }]) }
