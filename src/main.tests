@@ -1,0 +1,53 @@
+// These tests run the real main on a simulated machine.
+import server/scenarios { CommandResult, run_command, start_command, write_file }
+import ./fixtures { small_school, small_timetable }
+
+fn with_tool(scene: fn()) {
+  files = [("school", small_school), ("good", small_timetable)]
+  scenarios.run(main, autostart: false, files: files.map(x => (x.0, x.1.bytes)), scene)
+}
+
+test "check accepts a valid timetable" with scenarios {
+  with_tool(() => {
+    expect run_command("check school -t good")
+      == CommandResult { stdout: "The timetable is valid.\n" }
+  })
+}
+
+test "check lists every fault of an edited timetable" with scenarios {
+  with_tool(() => {
+    write_file("edited", small_timetable.replace("Polish #1; at Mon 3", "Polish #1; at Mon 2"))
+    stdout = """
+      The timetable has 3 faults:
+        Physics #1 and Polish #1 are both in Lab at Mon 2.
+        Curie and Ada would be in both Physics #1 and Polish #1 at Mon 2.
+        Polish #1 and French #1 are in the block Languages, but don't run together.
+
+      """
+
+    expect run_command("check school -t edited") == CommandResult { exit_code: 1, stdout }
+  })
+}
+
+test "a file that can't be read or understood exits with 2" with scenarios {
+  with_tool(() => {
+    expect run_command("check school -t lost")
+      == CommandResult { exit_code: 2, stderr: "timetable: \"lost\": no such file or folder\n" }
+
+    write_file("more", "\nteacher Bohr; away Sun")
+    expect run_command("check school more -t good") == CommandResult {
+      exit_code: 2,
+      stderr: "timetable: more:2: there's no day or period called \"Sun\"\n",
+    }
+
+    expect run_command("check -t good").exit_code == 2
+  })
+}
+
+test "output that nobody reads exits with 4" with scenarios {
+  with_tool(() => {
+    process = start_command("check school -t good")
+    process.close_output()
+    expect process.wait_for_exit(1m) == 4
+  })
+}
