@@ -8,11 +8,13 @@ import ./rules
 import ./school { Placement, School }
 import ./school_file
 import ./timetable_file
+import ./views { View }
 import ./wording
 
 // Builds, prints and checks a secondary school's timetable.
 type Command =
   | check(school: SchoolFiles, Check)  // list every rule that a timetable breaks
+  | show(school: SchoolFiles, Show)    // print a timetable by teacher, room and student
 
 type SchoolFiles = List<cli.File> where it.size > 0
 
@@ -20,7 +22,18 @@ data Check {
   timetable: cli.File,  // the timetable to check
 }
 
+data Show {
+  timetable: cli.File,  // the timetable to print
+  by: View?,            // print only this kind of timetable
+  name: Text?,          // print only the teacher, room or student with this name
+}
+
 Command is cli.Cli
+
+Show is cli.Cli {
+  timetable as "-t --timetable FILE", by as "--by", name as "--name NAME"
+}
+
 Check is cli.Cli { timetable as "-t --timetable FILE" }
 
 table Exit    | code: u8 {
@@ -66,6 +79,30 @@ fn check(files: [cli.File], options: Check) -> Exit {
   :success
 }
 
+fn show(files: [cli.File], options: Show) -> Exit {
+  // A timetable that breaks a rule is never handed out.
+  claim before views.grids(school, timetable, _, _) { rules.is_valid(school, timetable) }
+
+  school = read_school(files)
+  timetable = timetable_file.parse(school, read_source(options.timetable))
+  if not passes_check(school, timetable) { return :invalid }
+
+  var grids = List<Text>()
+  for view in View.all {
+    if options.by is none or options.by == view {
+      grids.append(views.grids(school, timetable, view, options.name))
+    }
+  }
+
+  if grids.is_empty() and options.name is some(name) {
+    noun = options.by?.name else "teacher, room or student"
+    fail Stop { exit: :bad_input, message: "there's no {noun} called \"{name}\"" }
+  }
+
+  print(grids.join("\n"))
+  :success
+}
+
 fn report(exit: Exit, message: Str) -> u8 {
   io.report(exit.code, "timetable: {system.unquoted_line(message)}")
 }
@@ -74,6 +111,7 @@ fn main() -> u8 {
   command = cli.read<Command>("timetable") catch e { return cli.report(e) }
   exit = match command {
     :check(files, options) => check(files, options)
+    :show(files, options) => show(files, options)
   } catch e {
     return match e {
       InputError(error) => report(:bad_input, "{error.place}: {error.message}")

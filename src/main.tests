@@ -51,3 +51,33 @@ test "output that nobody reads exits with 4" with scenarios {
     expect process.wait_for_exit(1m) == 4
   })
 }
+
+fn titles(arguments: Str) -> List<Text> {
+  result = run_command("show school -t good {arguments}")
+  expect result.exit_code == 0 and result.stderr == ""
+  result.stdout.lines()
+    .filter(line => ["Teacher", "Room", "Student"].any(kind => line.starts_with(kind)))
+    .map(line => "{line}")
+}
+
+test "show prints every timetable, or those that are asked for" with scenarios {
+  with_tool(() => {
+    expect titles("")
+      == ["Teacher Curie", "Teacher Hugo", "Room Lab", "Room Hall", "Student Ada", "Student Ben"]
+
+    expect titles("--by room") == ["Room Lab", "Room Hall"]
+    expect titles("--name Ben") == ["Student Ben"]
+    expect run_command("show school -t good --by room --name Ben")
+      == CommandResult { exit_code: 2, stderr: "timetable: there's no room called \"Ben\"\n" }
+  })
+}
+
+test "show refuses a timetable that has faults" with scenarios {
+  with_tool(() => {
+    write_file("edited", small_timetable.replace("double", "# double"))
+    expect run_command("show school -t edited") == CommandResult {
+      exit_code: 1,
+      stdout: "The timetable has 1 fault:\n  Physics #1 isn't in the timetable.\n",
+    }
+  })
+}
