@@ -1,0 +1,101 @@
+// A school in the form that the searches work on. Nothing here is trusted: whatever the searches
+// find is checked against the School itself.
+import bitset { BitSet }
+import ./faults
+import ./school { Length, School }
+
+// Lessons that start together: those that run together in a block, or else a single lesson.
+pub data Meeting {
+  leader: Size,
+  lessons: List<Size> = [],
+  length: Length,
+  starts: List<Size> = [],  // the periods in which all of its lessons could start
+  rivals: List<Size> = [],  // the other meetings that share a person with it
+}
+
+// People who attend exactly the same meetings, as most of a class does.
+pub data Group { people: List<Size>, meetings: List<Size> }
+
+pub data Puzzle {
+  period_count: Size,
+  room_count: Size,
+  meetings: List<Meeting>,
+  groups: List<Group>,
+  meeting_of: List<Size>,       // for each lesson
+  rooms_for: List<List<Size>>,  // the rooms that suit each lesson, with the least wanted first
+}
+
+pub fn Puzzle.new(school: School) -> Puzzle {
+  var meetings = List<Meeting>(), led_by = Map<Size, Size>(), meeting_of = List<Size>()
+  for id, lesson in school.lessons {
+    at = led_by.get_or_insert(lesson.leader, meetings.size)
+    if at == meetings.size {
+      starts = List.filled_by(school.periods.size, start => Size(start))
+      meetings.push(Meeting { leader: lesson.leader, length: lesson.length, starts })
+    }
+
+    meetings[at].lessons.push(id)
+    meetings[at].starts.retain(start => faults.is_good_time(school, lesson, start))
+    meeting_of.push(at)
+  }
+
+  groups = groups_of(school, meetings)
+  for at, rivals in rivals_of(groups, meetings.size) { meetings[at].rivals = rivals }
+
+  Puzzle {
+    period_count: school.periods.size,
+    room_count: school.rooms.size,
+    meetings,
+    groups,
+    meeting_of,
+    rooms_for: suitable_rooms(school),
+  }
+}
+
+pub fn Puzzle.length_of(self, lesson: Size) -> Length { @meetings[@meeting_of[lesson]].length }
+
+fn groups_of(school: School, meetings: [Meeting]) -> List<Group> {
+  var attends = List.filled(school.people.size, List<Size>())
+  for at, meeting in meetings {
+    for lesson in meeting.lessons {
+      for person in school.lessons[lesson].people {
+        if attends[person].last() != at { attends[person].push(at) }
+      }
+    }
+  }
+
+  var members = Map<List<Size>, List<Size>>()
+  for person, attended in attends {
+    if not attended.is_empty() { members.get_or_insert(attended, []).push(person) }
+  }
+
+  members.map((attended, people) => Group { people, meetings: attended })
+}
+
+fn rivals_of(groups: [Group], meeting_count: Size) -> List<List<Size>> {
+  var rivals = List.filled(meeting_count, BitSet.new())
+  for group in groups {
+    members = BitSet.of(group.meetings)
+    for meeting in group.meetings { rivals[meeting].add_all(members) }
+  }
+
+  for meeting in 0..meeting_count { rivals[meeting].remove(meeting) }
+  rivals.map(set => set.list())
+}
+
+// A lesson that takes the least wanted room leaves the labs and the halls to those that need them.
+fn suitable_rooms(school: School) -> List<List<Size>> {
+  var rooms_for = List<List<Size>>(), demand = List.filled(school.rooms.size, 0.0)
+  for lesson in school.lessons {
+    var rooms = List<Size>()
+    for id, room in school.rooms {
+      if faults.is_good_room(school, lesson, room) { rooms.push(id) }
+    }
+
+    for room in rooms { demand[room] += F64(lesson.length) / F64(rooms.size) }
+    rooms_for.push(rooms)
+  }
+
+  for edit rooms in rooms_for { rooms.sort_by(room => demand[room]) }
+  rooms_for
+}
