@@ -1,0 +1,160 @@
+// The search that finds most timetables. It keeps a timetable that has no clashes but leaves some
+// meetings out. Each step places one of those, and evicts whichever meetings are in its way. It can
+// never show that no timetable exists.
+import random
+import ./puzzle { Puzzle }
+import ./room_plan { RoomPlan }
+import ./school { School, Timetable }
+
+// What it costs to have a course twice on one day, in the units of `weights`. The weights grow when
+// the search struggles, so this preference gives way before it can hide a timetable.
+const same_day_cost = 20
+
+// An evicted meeting can't go straight back, for up to this many steps.
+const max_ban = 10
+
+// A meeting that keeps being evicted gets a random start once in this many times, to break a cycle.
+const random_move_odds = 500
+
+pub type Repair {
+  rng: random.Rng,
+  rooms: RoomPlan,
+  starts: List<Size?>,  // for each meeting
+  waiting: List<Size>,  // the meetings that have no start
+  // What it costs to evict each meeting. That grows whenever it has to be placed again, so the hard
+  // ones come to stay put while the easy ones move round them.
+  pub readonly weights: List<Int>,
+  banned_until: List<Int>,  // for each meeting, the step from which it may have each start again
+  step_count: Int = 0,
+  day_of: List<Size>,          // for each period
+  siblings: List<List<Size>>,  // for each meeting, all the meetings of its course or block
+}
+
+pub fn Repair.new(school: School, puzzle: Puzzle, seed: u64) -> Repair {
+  var rng = random.new(seed), waiting = List.filled_by(puzzle.meetings.size, id => Size(id))
+  rng.shuffle(edit waiting)
+
+  var days = Map<Text, Size>(), courses = Map<Text, List<Size>>()
+  day_of = school.periods.map(period => days.get_or_insert(period.day, days.size))
+  for id, meeting in puzzle.meetings {
+    courses.get_or_insert(school.lessons[meeting.leader].course, []).push(id)
+  }
+
+  Repair {
+    rng,
+    rooms: RoomPlan(puzzle),
+    starts: List.filled(puzzle.meetings.size, none),
+    waiting,
+    weights: puzzle.meetings.map(meeting => meeting.length * meeting.lessons.size),
+    banned_until: List.filled(puzzle.meetings.size * puzzle.period_count, 0),
+    day_of,
+    siblings: puzzle.meetings.map(meeting => courses[school.lessons[meeting.leader].course]),
+  }
+}
+
+// Places one meeting, and returns the timetable if that completes it.
+pub fn Repair.step(edit self, puzzle: Puzzle) -> Timetable? {
+  if not @waiting.is_empty() {
+    @step_count += 1
+    at = @rng.below(@waiting.size)
+    meeting = @waiting[at]
+    @weights[meeting] += 1
+    if @choose_start(puzzle, meeting) is some(start) {
+      _ = @waiting.swap_remove(at)
+      @place(puzzle, meeting, start)
+    }
+  }
+
+  if @waiting.is_empty() { @rooms.timetable } else { none }
+}
+
+// Returns what it would cost to start the meeting in each period, leaving rooms aside.
+fn Repair.start_costs(self, puzzle: Puzzle, meeting: Size) -> List<Int> {
+  var costs = List.filled(puzzle.period_count, 0)
+  length = puzzle.meetings[meeting].length
+  for rival in puzzle.meetings[meeting].rivals {
+    at = @starts[rival] else continue
+    for start in max(at - length + 1, 0)..at + puzzle.meetings[rival].length {
+      costs[start] += @weights[rival]
+    }
+  }
+
+  for sibling in @siblings[meeting] {
+    at = @starts[sibling] else continue
+    for start, day in @day_of {
+      if day == @day_of[at] { costs[start] += same_day_cost }
+    }
+  }
+
+  costs
+}
+
+fn Repair.choose_start(edit self, puzzle: Puzzle, meeting: Size) -> Size? {
+  var starts = puzzle.meetings[meeting].starts.filter(
+    start => @banned_until[meeting * puzzle.period_count + start] <= @step_count
+  )
+
+  @rng.shuffle(edit starts)
+  is_struggling = @weights[meeting] > same_day_cost
+  if is_struggling and @rng.below(random_move_odds) == 0 { starts.truncate(1) }
+  costs = @start_costs(puzzle, meeting)
+  starts.sort_by(start => costs[start])
+
+  // Rooms are slow to try and only add to the cost, so stop once no start can beat the best.
+  var best: Size? = none, least = Int.max_value()
+  for start in starts {
+    if costs[start] >= least { break }
+    _ = @evict_rivals(puzzle, meeting, start)
+    if @find_rooms(puzzle, meeting, start) is some(evicted) {
+      cost = costs[start] + evicted.sum(other => @weights[other])
+      if cost < least { (best, least) = (start, cost) }
+    }
+
+    @rooms.undo(puzzle)
+  }
+
+  best
+}
+
+fn Repair.place(edit self, puzzle: Puzzle, meeting: Size, start: Size) {
+  rivals = @evict_rivals(puzzle, meeting, start)
+  others = @find_rooms(puzzle, meeting, start) else panic("choose_start found these rooms")
+  @rooms.commit()
+  @starts[meeting] = start
+  for evicted in rivals + others {
+    was = @starts[evicted].take() else panic("an evicted meeting had a start")
+    @banned_until[evicted * puzzle.period_count + was] = @step_count + 2 + @rng.below(max_ban)
+    @waiting.push(evicted)
+  }
+}
+
+fn Repair.vacate(edit self, puzzle: Puzzle, meeting: Size) {
+  for lesson in puzzle.meetings[meeting].lessons { @rooms.remove(puzzle, lesson) }
+}
+
+// Takes the rivals that would overlap the meeting out of their rooms, and returns them.
+fn Repair.evict_rivals(edit self, puzzle: Puzzle, meeting: Size, start: Size) -> List<Size> {
+  end = start + puzzle.meetings[meeting].length
+  rivals = puzzle.meetings[meeting].rivals.filter(rival => {
+    @starts[rival] is some(at) and at < end and start < at + puzzle.meetings[rival].length
+  })
+
+  for rival in rivals { @vacate(puzzle, rival) }
+  rivals
+}
+
+// Gives each of the meeting's lessons a room, and returns the meetings that lost theirs to it.
+// Returns none if its own lessons are in each other's way.
+fn Repair.find_rooms(edit self, puzzle: Puzzle, meeting: Size, start: Size) -> List<Size>? {
+  var evicted = List<Size>()
+  for lesson in puzzle.meetings[meeting].lessons {
+    while not @rooms.seat(puzzle, lesson, start) {
+      others = @rooms.in_the_way.map(other => puzzle.meeting_of[other]).filter(id => id != meeting)
+      cheapest = try others.min_by(other => @weights[other])
+      @vacate(puzzle, cheapest)
+      evicted.push(cheapest)
+    }
+  }
+
+  evicted
+}

@@ -1,0 +1,55 @@
+import ./faults
+import ./fixtures { school_of, small_school }
+
+fn repaired(school: School, seed: u64) -> Timetable? {
+  puzzle = Puzzle(school)
+  var repair = Repair(school, puzzle, seed)
+  for _ in 0..5000 {
+    if repair.step(puzzle) is some(timetable) { return timetable }
+  }
+
+  none
+}
+
+test "finds the only timetable of a small school" (seed: u64) {
+  school = school_of(small_school)
+  expect repaired(school, seed) is some(timetable) and faults.find(school, timetable) == []
+}
+
+test "fills a week in which no teacher, class or room is ever free" (seed: u64) {
+  var text = """
+    day Mon, Tue, Wed; periods 1, 2 | 3
+    room Lab; seats 1; has lab
+    room R1, R2; seats 1
+    teacher T0, T1, T2
+
+    """
+
+  for class in 0..3 {
+    text.add("class C{class}; students S{class}\n")
+    for teacher in 0..3 {
+      course = "C{class} T{teacher}"
+      text.add("course {course}; teacher T{teacher}; students C{class}\n")
+      text.add(
+        "lessons {course}; singles 1; doubles 1{if teacher == 0 { "; needs lab" } else { "" }}\n"
+      )
+    }
+  }
+
+  school = school_of(text)
+  expect repaired(school, seed) is some(timetable) and faults.find(school, timetable) == []
+}
+
+test "spreads a course over the days when that's easy" (seed: u64) {
+  school = school_of("""
+    day Mon, Tue, Wed; periods 1, 2, 3
+    room R; seats 1
+    teacher Noether
+    class 7A; students Ada
+    course Maths; teacher Noether; students 7A
+    lessons Maths; singles 3
+    """)
+
+  timetable = repaired(school, seed) else panic("no timetable")
+  expect Set.of(timetable.filter_map(place => place.map(placed => placed.start / 3))).size == 3
+}
