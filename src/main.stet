@@ -2,21 +2,31 @@
 import cli
 import io
 import system
+import ./budget { Budget }
 import ./faults
 import ./records { InputError, Source }
 import ./rules
 import ./school { Placement, School }
 import ./school_file
+import ./solver
 import ./timetable_file
 import ./views { View }
 import ./wording
 
 // Builds, prints and checks a secondary school's timetable.
 type Command =
+  | solve(school: SchoolFiles, Solve)  // search for a timetable
   | check(school: SchoolFiles, Check)  // list every rule that a timetable breaks
   | show(school: SchoolFiles, Show)    // print a timetable by teacher, room and student
 
 type SchoolFiles = List<cli.File> where it.size > 0
+
+data Solve {
+  out: cli.File?,       // where to save the timetable, in place of printing it
+  time: Duration = 1m,  // give up after this long
+  steps: Size?,         // give up after this many steps, which is the same on any machine
+  seed: u64 = 1,        // another seed gives another timetable
+}
 
 data Check {
   timetable: cli.File,  // the timetable to check
@@ -29,6 +39,7 @@ data Show {
 }
 
 Command is cli.Cli
+Solve is cli.Cli { out as "-o --out FILE" }
 
 Show is cli.Cli {
   timetable as "-t --timetable FILE", by as "--by", name as "--name NAME"
@@ -40,6 +51,7 @@ table Exit    | code: u8 {
   success     | 0
   invalid     | 1
   bad_input   | 2
+  still_open  | 3
   output_lost | 4
 }
 
@@ -56,6 +68,47 @@ fn read_school(files: [cli.File]) -> School { school_file.parse(files.map(read_s
 fn print(text: Str) {
   io.write_stdout(text) catch e {
     fail Stop { exit: :output_lost, message: "the output is incomplete: {e}" }
+  }
+}
+
+fn refuse_to_overwrite(files: [cli.File], out: Path) {
+  for file in files {
+    is_input = io.is_same_file(file.path(), out) catch e {
+      fail Stop { exit: :output_lost, message: "{e}" }
+    }
+
+    if is_input {
+      fail Stop { exit: :bad_input, message: "--out is one of the school's files" }
+    }
+  }
+}
+
+fn write_timetable(school: School, timetable: [Placement?], out: Path?) {
+  proved require rules.is_valid(school, timetable)
+
+  io.save_or_print(out, add => add(timetable_file.format(school, timetable))) catch e {
+    fail Stop { exit: :output_lost, message: "the timetable wasn't written: {e}" }
+  }
+}
+
+// Standard output is only for the timetable, so the verdict goes to standard error.
+fn solve(files: [cli.File], options: Solve) -> Exit {
+  school = read_school(files)
+  out = options.out?.path()
+  if out is some(path) { refuse_to_overwrite(files, path) }
+
+  var budget = Budget(options.time, options.steps)
+  match solver.solve(school, edit budget, options.seed) {
+    :solved(timetable) => {
+      write_timetable(school, timetable, out)
+      lessons = timetable.size.with_noun("lesson", "lessons")
+      io.print_error("Solved: placed {lessons} in {budget.steps.with_noun("step", "steps")}.")
+      :success
+    }
+    :open(hardest) => {
+      io.print_error(wording.describe_open(school, budget.steps, hardest))
+      :still_open
+    }
   }
 }
 
@@ -110,6 +163,7 @@ fn report(exit: Exit, message: Str) -> u8 {
 fn main() -> u8 {
   command = cli.read<Command>("timetable") catch e { return cli.report(e) }
   exit = match command {
+    :solve(files, options) => solve(files, options)
     :check(files, options) => check(files, options)
     :show(files, options) => show(files, options)
   } catch e {

@@ -1,5 +1,7 @@
 // These tests run the real main on a simulated machine.
-import server/scenarios { CommandResult, run_command, start_command, write_file }
+import server/scenarios {
+  CommandResult, check_all_or_nothing, read_file, run_command, start_command, write_file,
+}
 import ./fixtures { small_school, small_timetable }
 
 fn with_tool(scene: fn()) {
@@ -80,4 +82,47 @@ test "show refuses a timetable that has faults" with scenarios {
       stdout: "The timetable has 1 fault:\n  Physics #1 isn't in the timetable.\n",
     }
   })
+}
+
+test "solve prints a timetable, or saves one that passes the check" with scenarios {
+  with_tool(() => {
+    printed = run_command("solve school")
+    expect printed.exit_code == 0 and printed.stdout.ends_with(small_timetable)
+    expect printed.stderr.starts_with("Solved: placed 3 lessons in ")
+
+    expect run_command("solve school -o saved") == CommandResult { stderr: printed.stderr }
+    expect read_file("saved") == printed.stdout
+    expect run_command("check school -t saved").exit_code == 0
+  })
+}
+
+test "when the budget runs out, the question is open and the old file is kept" with scenarios {
+  with_tool(() => {
+    advice = "A timetable may or may not exist. Try a larger budget or another --seed.\n"
+    expect run_command("solve school -o good --steps 1") == CommandResult {
+      exit_code: 3,
+      stderr: "Still open: the budget ran out after 1 step.\n{advice}",
+    }
+
+    expect run_command("solve school -o good --time 0s") == CommandResult {
+      exit_code: 3,
+      stderr: "Still open: the budget ran out after 0 steps.\n{advice}",
+    }
+
+    expect read_file("good") == small_timetable
+  })
+}
+
+test "solve never overwrites its input, and says when it can't save" with scenarios {
+  with_tool(() => {
+    expect run_command("solve school -o ./school")
+      == CommandResult { exit_code: 2, stderr: "timetable: --out is one of the school's files\n" }
+
+    expect read_file("school") == small_school
+    expect run_command("solve school -o no/folder").exit_code == 4
+  })
+}
+
+test "whatever fails, the saved timetable is the old one or the new one" with scenarios {
+  with_tool(() => check_all_or_nothing("solve school -o good"))
 }

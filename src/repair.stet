@@ -68,6 +68,17 @@ pub fn Repair.step(edit self, puzzle: Puzzle) -> Timetable? {
   if @waiting.is_empty() { @rooms.timetable } else { none }
 }
 
+// Returns the leaders of the meetings that have been placed again and again, the worst first.
+pub fn Repair.hardest_lessons(self, puzzle: Puzzle) -> List<Size> {
+  List
+    .filled_by(puzzle.meetings.size, id => Size(id))
+    .filter(id => @is_struggling(id))
+    .sorted_by(id => -@weights[id])
+    .map(id => puzzle.meetings[id].leader)
+}
+
+fn Repair.is_struggling(self, meeting: Size) -> Bool { @weights[meeting] > same_day_cost }
+
 // Returns what it would cost to start the meeting in each period, leaving rooms aside.
 fn Repair.start_costs(self, puzzle: Puzzle, meeting: Size) -> List<Int> {
   var costs = List.filled(puzzle.period_count, 0)
@@ -95,8 +106,7 @@ fn Repair.choose_start(edit self, puzzle: Puzzle, meeting: Size) -> Size? {
   )
 
   @rng.shuffle(edit starts)
-  is_struggling = @weights[meeting] > same_day_cost
-  if is_struggling and @rng.below(random_move_odds) == 0 { starts.truncate(1) }
+  if @is_struggling(meeting) and @rng.below(random_move_odds) == 0 { starts.truncate(1) }
   costs = @start_costs(puzzle, meeting)
   starts.sort_by(start => costs[start])
 

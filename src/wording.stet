@@ -1,4 +1,4 @@
-// Puts faults into words.
+// Puts faults and verdicts into words.
 import ./faults { Fault }
 import ./school { School }
 
@@ -53,4 +53,25 @@ pub fn describe_fault(school: School, fault: Fault) -> Text {
       "{short_series(names)} would be in both {both(school, first, second)} at {time}."
     }
   }
+}
+
+// Names each lesson's block if it has one, or else its course, without repeats.
+fn course_names(school: School, lessons: [Size]) -> List<Text> {
+  var names = Set<Text>()
+  for id in lessons {
+    lesson = school.lessons[id]
+    names.add(if lesson.block is some(block) { "the block {block}" } else { lesson.course })
+  }
+
+  names.keys()
+}
+
+pub fn describe_open(school: School, steps: Size, hardest: [Size]) -> Text {
+  var text = "Still open: the budget ran out after {steps.with_noun("step", "steps")}.\n"
+  text.add("A timetable may or may not exist. Try a larger budget or another --seed.")
+  if not hardest.is_empty() {
+    text.add("\nThe hardest to place: {series(course_names(school, hardest).first_items(5))}.")
+  }
+
+  text
 }
