@@ -49,10 +49,19 @@ fn first_missing_feature(lesson: Lesson, room: Room) -> Text? {
   lesson.needs.first_where(need => not room.features.has(need))
 }
 
-pub fn is_good_room(school: School, lesson: Lesson, room: Room) -> Bool {
-  claim result == rules.is_good_room(school, lesson, room)
+// Returns the rooms that suit the lesson.
+pub fn good_rooms(school: School, lesson: Lesson) -> List<Size> {
+  claim every id, room in school.rooms {
+    result.has(id) == rules.is_good_room(school, lesson, room)
+  }
 
-  first_missing_feature(lesson, room) is none and room.seats >= seats_needed(school, lesson)
+  seats = seats_needed(school, lesson)
+  var found = List<Size>()
+  for id, room in school.rooms {
+    if room.seats >= seats and first_missing_feature(lesson, room) is none { found.push(id) }
+  }
+
+  found
 }
 
 pub fn share_a_person(a: Lesson, b: Lesson) -> Bool {

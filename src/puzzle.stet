@@ -87,11 +87,7 @@ fn rivals_of(groups: [Group], meeting_count: Size) -> List<List<Size>> {
 fn suitable_rooms(school: School) -> List<List<Size>> {
   var rooms_for = List<List<Size>>(), demand = List.filled(school.rooms.size, 0.0)
   for lesson in school.lessons {
-    var rooms = List<Size>()
-    for id, room in school.rooms {
-      if faults.is_good_room(school, lesson, room) { rooms.push(id) }
-    }
-
+    rooms = faults.good_rooms(school, lesson)
     for room in rooms { demand[room] += F64(lesson.length) / F64(rooms.size) }
     rooms_for.push(rooms)
   }

@@ -6,31 +6,31 @@ import ./puzzle { Puzzle }
 import ./room_plan { RoomPlan }
 import ./school { School, Timetable }
 
-// What it costs to have a course twice on one day, in the units of `weights`. The weights grow when
-// the search struggles, so this preference gives way before it can hide a timetable.
-const same_day_cost = 20
-
-// An evicted meeting can't go straight back, for up to this many steps.
-const max_ban = 10
-
 // A meeting that keeps being evicted gets a random start once in this many times, to break a cycle.
-const random_move_odds = 500
+const random_move_odds = 100
+const struggling_tries = 10
+
+pub data Style {
+  // An insistent attempt makes a meeting harder to evict each time that it has to be placed again,
+  // so the hard ones come to stay put while the easy ones move round them. That suits most schools.
+  // Just evicting as little as possible does better when nobody is ever free.
+  is_insistent: Bool,
+  same_day_cost: u8,  // what it costs to have a course twice on one day, in the units of `weights`
+}
 
 pub type Repair {
   rng: random.Rng,
   rooms: RoomPlan,
   starts: List<Size?>,  // for each meeting
   waiting: List<Size>,  // the meetings that have no start
-  // What it costs to evict each meeting. That grows whenever it has to be placed again, so the hard
-  // ones come to stay put while the easy ones move round them.
-  pub readonly weights: List<Int>,
-  banned_until: List<Int>,  // for each meeting, the step from which it may have each start again
-  step_count: Int = 0,
+  style: Style,
+  weights: List<Int>,          // what it costs to evict each meeting
+  tries: List<Int>,            // how often each meeting has had to be placed
   day_of: List<Size>,          // for each period
   siblings: List<List<Size>>,  // for each meeting, all the meetings of its course or block
 }
 
-pub fn Repair.new(school: School, puzzle: Puzzle, seed: u64) -> Repair {
+pub fn Repair.new(school: School, puzzle: Puzzle, style: Style, seed: u64) -> Repair {
   var rng = random.new(seed), waiting = List.filled_by(puzzle.meetings.size, id => Size(id))
   rng.shuffle(edit waiting)
 
@@ -45,8 +45,9 @@ pub fn Repair.new(school: School, puzzle: Puzzle, seed: u64) -> Repair {
     rooms: RoomPlan(puzzle),
     starts: List.filled(puzzle.meetings.size, none),
     waiting,
+    style,
     weights: puzzle.meetings.map(meeting => meeting.length * meeting.lessons.size),
-    banned_until: List.filled(puzzle.meetings.size * puzzle.period_count, 0),
+    tries: List.filled(puzzle.meetings.size, 0),
     day_of,
     siblings: puzzle.meetings.map(meeting => courses[school.lessons[meeting.leader].course]),
   }
@@ -55,10 +56,10 @@ pub fn Repair.new(school: School, puzzle: Puzzle, seed: u64) -> Repair {
 // Places one meeting, and returns the timetable if that completes it.
 pub fn Repair.step(edit self, puzzle: Puzzle) -> Timetable? {
   if not @waiting.is_empty() {
-    @step_count += 1
     at = @rng.below(@waiting.size)
     meeting = @waiting[at]
-    @weights[meeting] += 1
+    @tries[meeting] += 1
+    if @style.is_insistent { @weights[meeting] += 1 }
     if @choose_start(puzzle, meeting) is some(start) {
       _ = @waiting.swap_remove(at)
       @place(puzzle, meeting, start)
@@ -73,11 +74,11 @@ pub fn Repair.hardest_lessons(self, puzzle: Puzzle) -> List<Size> {
   List
     .filled_by(puzzle.meetings.size, id => Size(id))
     .filter(id => @is_struggling(id))
-    .sorted_by(id => -@weights[id])
+    .sorted_by(id => -@tries[id])
     .map(id => puzzle.meetings[id].leader)
 }
 
-fn Repair.is_struggling(self, meeting: Size) -> Bool { @weights[meeting] > same_day_cost }
+fn Repair.is_struggling(self, meeting: Size) -> Bool { @tries[meeting] > struggling_tries }
 
 // Returns what it would cost to start the meeting in each period, leaving rooms aside.
 fn Repair.start_costs(self, puzzle: Puzzle, meeting: Size) -> List<Int> {
@@ -93,7 +94,7 @@ fn Repair.start_costs(self, puzzle: Puzzle, meeting: Size) -> List<Int> {
   for sibling in @siblings[meeting] {
     at = @starts[sibling] else continue
     for start, day in @day_of {
-      if day == @day_of[at] { costs[start] += same_day_cost }
+      if day == @day_of[at] { costs[start] += @style.same_day_cost }
     }
   }
 
@@ -101,10 +102,7 @@ fn Repair.start_costs(self, puzzle: Puzzle, meeting: Size) -> List<Int> {
 }
 
 fn Repair.choose_start(edit self, puzzle: Puzzle, meeting: Size) -> Size? {
-  var starts = puzzle.meetings[meeting].starts.filter(
-    start => @banned_until[meeting * puzzle.period_count + start] <= @step_count
-  )
-
+  var starts = copy puzzle.meetings[meeting].starts
   @rng.shuffle(edit starts)
   if @is_struggling(meeting) and @rng.below(random_move_odds) == 0 { starts.truncate(1) }
   costs = @start_costs(puzzle, meeting)
@@ -132,8 +130,7 @@ fn Repair.place(edit self, puzzle: Puzzle, meeting: Size, start: Size) {
   @rooms.commit()
   @starts[meeting] = start
   for evicted in rivals + others {
-    was = @starts[evicted].take() else panic("an evicted meeting had a start")
-    @banned_until[evicted * puzzle.period_count + was] = @step_count + 2 + @rng.below(max_ban)
+    @starts[evicted] = none
     @waiting.push(evicted)
   }
 }

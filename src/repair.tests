@@ -1,9 +1,9 @@
 import ./faults
 import ./fixtures { school_of, small_school }
 
-fn repaired(school: School, seed: u64) -> Timetable? {
+fn repaired(school: School, style: Style, seed: u64) -> Timetable? {
   puzzle = Puzzle(school)
-  var repair = Repair(school, puzzle, seed)
+  var repair = Repair(school, puzzle, style, seed)
   for _ in 0..5000 {
     if repair.step(puzzle) is some(timetable) { return timetable }
   }
@@ -11,12 +11,15 @@ fn repaired(school: School, seed: u64) -> Timetable? {
   none
 }
 
-test "finds the only timetable of a small school" (seed: u64) {
+test "finds the only timetable of a small school" (style: Style, seed: u64) {
   school = school_of(small_school)
-  expect repaired(school, seed) is some(timetable) and faults.find(school, timetable) == []
+  expect repaired(school, style, seed) is some(timetable) and faults.find(school, timetable) == []
 }
 
-test "fills a week in which no teacher, class or room is ever free" (seed: u64) {
+test "fills a week in which no teacher, class or room is ever free" (
+  is_insistent: Bool,
+  seed: u64,
+) {
   var text = """
     day Mon, Tue, Wed; periods 1, 2 | 3
     room Lab; seats 1; has lab
@@ -37,7 +40,8 @@ test "fills a week in which no teacher, class or room is ever free" (seed: u64) 
   }
 
   school = school_of(text)
-  expect repaired(school, seed) is some(timetable) and faults.find(school, timetable) == []
+  style = Style { is_insistent, same_day_cost: 0 }
+  expect repaired(school, style, seed) is some(timetable) and faults.find(school, timetable) == []
 }
 
 test "spreads a course over the days when that's easy" (seed: u64) {
@@ -50,6 +54,7 @@ test "spreads a course over the days when that's easy" (seed: u64) {
     lessons Maths; singles 3
     """)
 
-  timetable = repaired(school, seed) else panic("no timetable")
+  timetable = repaired(school, Style { is_insistent: true, same_day_cost: 16 }, seed)
+    else panic("no timetable")
   expect Set.of(timetable.filter_map(place => place.map(placed => placed.start / 3))).size == 3
 }

@@ -1,10 +1,14 @@
 // Runs the searches, and checks what they find.
+import random
 import ./budget { Budget }
 import ./faults
 import ./puzzle { Puzzle }
-import ./repair { Repair }
+import ./repair { Repair, Style }
 import ./rules
 import ./school { School, Timetable }
+
+const first_steps_per_meeting = 30
+const same_day_costs: [u8; 4] = [16, 8, 4, 2]
 
 pub type Verdict =
   | solved(Timetable)
@@ -16,12 +20,33 @@ pub fn solve(school: School, edit budget: Budget, seed: u64) -> Verdict {
   claim if result is :open(_) { budget.is_spent }
 
   puzzle = Puzzle(school)
-  var repair = Repair(school, puzzle, seed)
-  while budget.spend() {
-    if repair.step(puzzle) is some(timetable) { return solved(school, timetable) }
+  var rng = random.new(seed), hardest = List<Size>()
+
+  // An attempt can get stuck on its early choices, so the search starts afresh, each time for
+  // longer.
+  var steps = first_steps_per_meeting * puzzle.meetings.size
+  var attempt = 0
+  loop {
+    var repair = Repair(school, puzzle, style_of(attempt), rng.next())
+    for _ in 0..steps {
+      if not budget.spend() { return :open(hardest) }
+      if repair.step(puzzle) is some(timetable) { return solved(school, timetable) }
+    }
+
+    hardest = repair.hardest_lessons(puzzle)
+    steps += steps / 8 + 1
+    attempt += 1
+  }
+}
+
+// The first attempts try to spread each course over the days. The spec doesn't ask for that, so the
+// later ones give it up.
+fn style_of(attempt: Size) -> Style {
+  if same_day_costs.get(attempt) is some(cost) {
+    return Style { is_insistent: true, same_day_cost: cost }
   }
 
-  :open(repair.hardest_lessons(puzzle))
+  Style { is_insistent: attempt % 2 == 1, same_day_cost: 0 }
 }
 
 fn solved(school: School, timetable: Timetable) -> Verdict {

@@ -1,0 +1,160 @@
+#!/usr/bin/env python3
+"""Runs the built program, $PROGRAM, on a school as large as real ones get.
+
+Every student's week is full, a teacher has up to 25 of the 30 periods, some teachers are part-time,
+and there are few spare rooms. The timetable is checked here too, without the program's help.
+"""
+import math
+import os
+import random
+import re
+import subprocess
+from collections import defaultdict
+
+DAYS = ["Mon", "Tue", "Wed", "Thu", "Fri"]
+CLASS_SIZE = 28
+
+# A subject has singles, doubles, and the kind of room that its doubles need.
+CORE = {
+    "English": (4, 0, None),
+    "Maths": (4, 0, None),
+    "Science": (1, 2, "lab"),
+    "History": (2, 0, None),
+    "Geography": (2, 0, None),
+    "Sport": (0, 1, "gym"),
+    "Ethics": (2, 0, None),
+}
+ELECTIVES = {"French": None, "German": None, "Art": "studio", "Computing": "computers", "Drama": None}
+BLOCKS = "ABC"  # Each has a single and a double, which makes 30 periods in all.
+
+
+class School:
+    def __init__(self, years, classes_per_year, seed=1, full_load=25, room_use=0.85):
+        self.rng = random.Random(seed)
+        self.full_load = full_load
+        self.lines = [f"day {', '.join(DAYS)}; periods 1, 2 | 3, 4 | 5, 6"]
+        self.staff = defaultdict(list)
+        self.spare_periods = {}
+        self.away = {}
+        self.rooms = {}
+        self.courses = {}
+        self.blocks = []
+        self.room_demand = defaultdict(int)
+        classes = {}
+        for year in range(7, 7 + years):
+            classes.update(self.add_year(year, classes_per_year))
+        for subject in CORE:
+            self.add_subject(subject, classes)
+        for feature, periods in self.room_demand.items():
+            self.add_rooms(feature, math.ceil(periods / 30 / (0.75 if feature else room_use)))
+
+    def add_year(self, year, class_count):
+        classes = {}
+        for number in range(class_count):
+            name = f"{year}-{number}"
+            classes[name] = [f"Student {name}-{n}" for n in range(CLASS_SIZE)]
+            self.lines.append(f"class {name}; students {', '.join(classes[name])}")
+
+        everyone = [student for students in classes.values() for student in students]
+        for block in BLOCKS:
+            self.add_block(f"{year}{block}", everyone, class_count + 1)
+        return classes
+
+    def add_subject(self, subject, classes):
+        singles, doubles, feature = CORE[subject]
+        for name in self.rng.sample(list(classes), len(classes)):
+            teacher = self.find_teacher(subject, singles + 2 * doubles)
+            self.add_course(f"{name} {subject}", teacher, classes[name], singles, doubles, feature)
+
+    def add_block(self, name, students, size):
+        self.rng.shuffle(students)
+        electives, teachers = [], []
+        for number in range(size):
+            subject, feature = list(ELECTIVES.items())[number % len(ELECTIVES)]
+            teachers.append(self.find_teacher(subject, 3, busy=teachers))
+            electives.append(f"{name} {subject} {number}")
+            self.add_course(electives[-1], teachers[-1], students[number::size], 1, 1, feature)
+        self.blocks.append(electives)
+        self.lines.append(f"block {name}; electives {', '.join(electives)}")
+
+    def find_teacher(self, subject, periods, busy=()):
+        able = [t for t in self.staff[subject] if self.spare_periods[t] >= periods and t not in busy]
+        teacher = able[0] if able else self.hire(subject)
+        self.spare_periods[teacher] -= periods
+        return teacher
+
+    def hire(self, subject):
+        name = f"{subject} teacher {len(self.staff[subject])}"
+        self.staff[subject].append(name)
+        is_part_time = subject in CORE and self.rng.random() < 0.25
+        self.away[name] = self.rng.sample(DAYS, 2) if is_part_time else []
+        self.spare_periods[name] = self.full_load * (5 - len(self.away[name])) // 5
+        away = f"; away {', '.join(self.away[name])}" if is_part_time else ""
+        self.lines.append(f"teacher {name}{away}")
+        return name
+
+    def add_course(self, name, teacher, students, singles, doubles, feature):
+        self.courses[name] = (teacher, students, singles, doubles, feature)
+        self.lines.append(f"course {name}; teacher {teacher}; students {', '.join(students)}")
+        if singles:
+            self.lines.append(f"lessons {name}; singles {singles}")
+        if doubles:
+            needs = f"; needs {feature}" if feature else ""
+            self.lines.append(f"lessons {name}; doubles {doubles}{needs}")
+        self.room_demand[None] += singles
+        self.room_demand[feature] += 2 * doubles
+
+    def add_rooms(self, feature, count):
+        for number in range(count):
+            name = f"{feature or 'room'} {number}"
+            seats = CLASS_SIZE - 1 if not feature and number % 8 == 0 else CLASS_SIZE
+            self.rooms[name] = (seats, feature)
+            self.lines.append(f"room {name}; seats {seats}" + (f"; has {feature}" if feature else ""))
+
+    def save(self, path):
+        with open(path, "w") as file:
+            file.write("\n".join(self.lines) + "\n")
+
+    def verify(self, timetable):
+        busy, times = set(), defaultdict(list)
+        pattern = r"^(single|double) (.+) #\d+; at (\w+) (\d); in (.+)$"
+        for kind, course, day, start, room in re.findall(pattern, timetable, re.M):
+            teacher, students, _, _, feature = self.courses[course]
+            periods = [int(start), int(start) + 1] if kind == "double" else [int(start)]
+            assert kind == "single" or periods in ([1, 2], [3, 4], [5, 6]), course
+            assert kind == "single" or feature in (None, self.rooms[room][1]), course
+            assert day not in self.away[teacher] and len(students) <= self.rooms[room][0], course
+            for period in periods:
+                for who in [teacher, room, *students]:
+                    assert (who, day, period) not in busy, (who, day, period)
+                    busy.add((who, day, period))
+            times[course].append((kind, day, start))
+
+        for course, (_, _, singles, doubles, _) in self.courses.items():
+            assert [time[0] for time in times[course]] == ["single"] * singles + ["double"] * doubles
+        for electives in self.blocks:
+            assert all(times[course] == times[electives[0]] for course in electives), electives
+
+
+def run(expected_code, *arguments):
+    result = subprocess.run([os.environ["PROGRAM"], *arguments], capture_output=True, text=True)
+    assert result.returncode == expected_code, (arguments, result.returncode, result.stderr)
+    return result
+
+
+def main():
+    school = School(years=7, classes_per_year=12)
+    school.save("school.txt")
+    run(0, "solve", "school.txt", "-o", "timetable.txt")
+    with open("timetable.txt") as file:
+        timetable = file.read()
+
+    school.verify(timetable)
+    assert run(0, "solve", "school.txt").stdout == timetable, "the same seed gave another timetable"
+    run(0, "check", "school.txt", "-t", "timetable.txt")
+    grids = run(0, "show", "school.txt", "-t", "timetable.txt").stdout
+    assert len(re.findall(r"^Student ", grids, re.M)) == 7 * 12 * CLASS_SIZE
+
+
+if __name__ == "__main__":
+    main()
