@@ -1,0 +1,49 @@
+import ./fixtures { school_of, small_school }
+
+// Three lessons of one class, and two periods.
+const too_full = """
+  day Mon; periods 1, 2
+  room Hall; seats 1
+  teacher Hugo
+  class 7A; students Ada
+  course French; teacher Hugo; students 7A
+  lessons French; singles 3
+  """
+
+fn at(lesson: Size, start: Size) -> Choice { Choice { lesson, start } }
+
+test "an argument by cases is only complete once every case is done" {
+  var refutation = Refutation(school_of(too_full))
+  for start in 0..2 {
+    expect not refutation.accept(Step { reason: :nowhere(0) })
+    both = [at(0, start), at(1, 1 - start)]
+    expect refutation.accept(Step { choices: both, reason: :nowhere(2), keep: start })
+    expect refutation.accept(Step { choices: [at(0, start)], reason: :nowhere(1), keep: start })
+    expect not refutation.is_complete()
+  }
+
+  expect not refutation.accept(Step { reason: :nowhere(0), keep: 1 })
+  expect refutation.accept(Step { reason: :nowhere(0) }) and refutation.is_complete()
+}
+
+test "a crowd only counts if its lessons can't go elsewhere" {
+  var refutation = Refutation(school_of(too_full))
+  shares = [0, 1, 2].map(lesson => Share { lesson, periods: 1 })
+  expect not refutation.accept(Step {
+    reason: :crowded(Crowd { shares, periods: [0], rooms: none }),
+  })
+
+  expect refutation.accept(Step {
+    reason: :crowded(Crowd { shares, periods: [0, 1], rooms: none }),
+  })
+
+  expect refutation.is_complete()
+}
+
+test "two electives are only double-booked if they run together and share a person" {
+  var refutation = Refutation(school_of(small_school))
+  expect not refutation.accept(Step { reason: :double_booked(each(0..3), each(0..3)) })
+
+  refutation = Refutation(school_of(small_school.replace("students Ben", "students 7A")))
+  expect refutation.accept(Step { reason: :double_booked(1, 2) }) and refutation.is_complete()
+}
