@@ -1,0 +1,42 @@
+test "earlier demands move along to make room" {
+  demands =
+    [[0, 1], [1, 2], [0, 0]].map(options => Demand { need: 1, options: options.map(o => Size(o)) })
+  expect find(demands, 3, 1) is none
+}
+
+test "a shortage leaves out the demands that have other options, until it's widened" {
+  demands = [
+    Demand { need: 1, options: [1, 2] },
+    Demand { need: 2, options: [0] },
+    Demand { need: 1, options: [0] },
+    Demand { need: 1, options: [0] },
+  ]
+
+  shortage = find(demands, 3, 2) else panic("no shortage")
+  expect shortage == Shortage { demands: [1, 2], options: [0] }
+  expect shortage.widened(demands).demands == [1, 2, 3]
+}
+
+type Few = Int where 1 <= it <= 2
+type Wishes = List<(Few, [Bool; 4])> where it.size <= 7
+
+test "agrees with trying every set of options" (wishes: Wishes, capacity: Few) {
+  all: List<Size> = [0, 1, 2, 3]
+  demands =
+    wishes.map(((need, wants)) => Demand { need, options: all.filter(option => wants[option]) })
+  is_short = any set in 0..16 {
+    demands
+        .filter(demand => demand.options.all(option => (set >> option) % 2 == 1))
+        .sum(demand => demand.need)
+      > capacity * all.count(option => (set >> option) % 2 == 1)
+  }
+
+  found = find(demands, 4, capacity)
+  expect (found is not none) == is_short
+  if found is some(shortage) {
+    expect shortage.demands.sum(id => demands[id].need) > capacity * shortage.options.size
+    expect shortage.demands.all(
+      id => demands[id].options.all(option => shortage.options.has(option))
+    )
+  }
+}
