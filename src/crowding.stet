@@ -1,0 +1,87 @@
+// Looks for crowds: lessons that need more periods, or more rooms, than are open to them.
+import ./crowd { Crowd, Share }
+import ./puzzle { Puzzle }
+import ./shortage { Demand }
+
+// A lesson, and the periods in which it could still start, in ascending order.
+pub data Pending { lesson: Size, starts: List<Size> }
+
+// Whether a crowd should have few lessons, or all those that are caught in it.
+pub type Extent = narrow | wide
+
+// Looks for a crowd among lessons that are confined to `rooms`, or if that's none, can't overlap.
+pub fn in_week(puzzle: Puzzle, lessons: [Pending], rooms: List<Size>?, extent: Extent) -> Crowd? {
+  whole = lessons.map(pending => {
+    length = puzzle.length_of(pending.lesson)
+    Demand { need: length, options: filled_periods(pending.starts, length) }
+  })
+
+  if crowd_of(puzzle, lessons, whole, rooms, extent) is some(crowd) { return crowd }
+
+  doubles = lessons.filter(pending => puzzle.length_of(pending.lesson) == 2)
+  pivots = pivots_of(puzzle, doubles)
+  halves = doubles.map(pending => {
+    var options = pending.starts.map(start => pivots[start])
+    options.dedup()
+    Demand { need: 1, options }
+  })
+
+  crowd_of(puzzle, doubles, halves, rooms, extent)
+}
+
+// Looks for a crowd among lessons that all fill one period, and have too few rooms between them.
+pub fn in_period(puzzle: Puzzle, lessons: [Size], period: Size) -> Crowd? {
+  demands = lessons.map(lesson => Demand { need: 1, options: puzzle.rooms_for[lesson] })
+  found = try shortage.find(demands, puzzle.room_count, 1)
+  Crowd {
+    shares: found.demands.map(at => Share { lesson: lessons[at], periods: 1 }),
+    periods: [period],
+    rooms: found.options,
+  }
+}
+
+fn filled_periods(starts: [Size], length: Size) -> List<Size> {
+  var periods = List<Size>()
+  for start in starts {
+    if periods.last() != start { periods.push(start) }
+    if length == 2 { periods.push(start + 1) }
+  }
+
+  periods
+}
+
+// Three periods in a row hold only one double, because it has to fill the middle one. This picks as
+// few such periods as it can, and returns the one that a double fills for each start.
+fn pivots_of(puzzle: Puzzle, doubles: [Pending]) -> List<Size> {
+  var is_start = List.filled(puzzle.period_count, false)
+  for pending in doubles {
+    for start in pending.starts { is_start[start] = true }
+  }
+
+  var pivots = List<Size>()
+  for start in 0..puzzle.period_count {
+    is_pivot = start > 0 and is_start[start - 1] and pivots[start - 1] == start
+    pivots.push(if is_pivot { start } else { start + 1 })
+  }
+
+  pivots
+}
+
+fn crowd_of(
+  puzzle: Puzzle,
+  lessons: [Pending],
+  demands: [Demand],
+  rooms: List<Size>?,
+  extent: Extent,
+) -> Crowd? {
+  var found = try shortage.find(demands, puzzle.period_count, rooms?.size else 1)
+  if extent is :wide { found = found.widened(demands) }
+  Crowd {
+    shares: found.demands.map(at => Share {
+      lesson: lessons[at].lesson,
+      periods: u8(demands[at].need),
+    }),
+    periods: found.options,
+    rooms,
+  }
+}
