@@ -1,0 +1,121 @@
+// Quick arguments that a school is impossible, which need no search and are easy to explain.
+import ./budget { Budget }
+import ./crowd { Crowd }
+import ./crowding { Pending }
+import ./facts { Choice }
+import ./faults
+import ./puzzle { Meeting, Puzzle }
+import ./refutation { Step }
+import ./school { School }
+import ./shortage { Demand }
+
+// Why a school is impossible, in terms that a scheduler can act on.
+pub type Cause =
+  | no_room(lesson: Size)
+  | no_time(lessons: List<Size>)  // these run together
+  | double_booked(first: Size, second: Size)
+  | block_lacks_rooms(Crowd)
+  | people_overloaded(people: List<Size>, Crowd)
+  | rooms_overloaded(Crowd)
+
+pub data Argument { cause: Cause, steps: List<Step> }
+
+// Tries the simplest arguments first. Each count of a whole week costs one step of the budget.
+pub fn find_argument(school: School, puzzle: Puzzle, edit budget: Budget) -> Argument? {
+  for meeting in puzzle.meetings {
+    if about_meeting(school, puzzle, meeting) is some(argument) { return argument }
+  }
+
+  for group in puzzle.groups {
+    if not budget.spend() { return none }
+    leaders = group.meetings.map(id => puzzle.meetings[id].leader)
+    if crowd_among(puzzle, leaders, none) is some(crowd) {
+      return from_crowd(:people_overloaded(group.people, crowd), crowd)
+    }
+  }
+
+  var lessons_by_rooms = Map<List<Size>, List<Size>>()
+  for lesson, rooms in puzzle.rooms_for {
+    lessons_by_rooms.get_or_insert(rooms.sorted(), []).push(lesson)
+  }
+
+  for rooms in room_sets(puzzle, lessons_by_rooms) {
+    if not budget.spend() { return none }
+    if crowd_among(puzzle, confined_to(rooms, lessons_by_rooms), rooms) is some(crowd) {
+      return from_crowd(:rooms_overloaded(crowd), crowd)
+    }
+  }
+
+  none
+}
+
+fn from_crowd(cause: Cause, crowd: Crowd) -> Argument {
+  Argument { cause, steps: [Step { reason: :crowded(crowd) }] }
+}
+
+fn crowd_among(puzzle: Puzzle, lessons: [Size], rooms: List<Size>?) -> Crowd? {
+  pending = lessons.map(lesson => Pending {
+    lesson,
+    starts: puzzle.meetings[puzzle.meeting_of[lesson]].starts,
+  })
+
+  crowding.in_week(puzzle, pending, rooms, :wide)
+}
+
+// Looks for a reason why the meeting couldn't be held even in an empty week.
+fn about_meeting(school: School, puzzle: Puzzle, meeting: Meeting) -> Argument? {
+  for at, lesson in meeting.lessons {
+    if puzzle.rooms_for[lesson].is_empty() {
+      return Argument { cause: :no_room(lesson), steps: [Step { reason: :nowhere(lesson) }] }
+    }
+
+    for other in meeting.lessons[..at] {
+      if faults.share_a_person(school.lessons[other], school.lessons[lesson]) {
+        steps = [Step { reason: :double_booked(other, lesson) }]
+        return Argument { cause: :double_booked(other, lesson), steps }
+      }
+    }
+  }
+
+  no_start = Step { reason: :nowhere(meeting.leader) }
+  if meeting.starts.is_empty() {
+    return Argument { cause: :no_time(meeting.lessons), steps: [no_start] }
+  }
+
+  // If the rooms are too few at one start, they're too few at every start.
+  crowd = try crowding.in_period(puzzle, meeting.lessons, meeting.starts[0])
+  var steps = List<Step>()
+  for keep, start in meeting.starts {
+    choices = [Choice { lesson: meeting.leader, start }]
+    steps.push(Step { choices, reason: :crowded(Crowd { ..crowd, periods: [start] }), keep })
+  }
+
+  Argument { cause: :block_lacks_rooms(crowd), steps: steps + [no_start] }
+}
+
+// Returns the sets of rooms that are worth counting: those that some lesson is confined to, any
+// that has too many lessons for the whole week, and all the rooms that are of any use.
+fn room_sets(puzzle: Puzzle, lessons_by_rooms: Map<List<Size>, List<Size>>) -> List<List<Size>> {
+  var sets = lessons_by_rooms.keys().sorted_by(rooms => rooms.size)
+  useful = Set.of(sets.flat_map(rooms => rooms)).keys().sorted()
+  demands = lessons_by_rooms.map((rooms, lessons) => {
+    Demand { need: lessons.sum(lesson => Int(puzzle.length_of(lesson))), options: rooms }
+  })
+
+  if shortage.find(demands, puzzle.room_count, puzzle.period_count) is some(found) {
+    sets.push_unique(found.options)
+  }
+
+  sets.push_unique(useful)
+  sets
+}
+
+fn confined_to(rooms: [Size], lessons_by_rooms: Map<List<Size>, List<Size>>) -> List<Size> {
+  allowed = Set.of(rooms)
+  var confined = List<Size>()
+  for wanted, lessons in lessons_by_rooms {
+    if wanted.all(room => allowed.has(room)) { confined.extend(lessons) }
+  }
+
+  confined.sorted()
+}

@@ -1,0 +1,54 @@
+import ./fixtures { school_of, small_school }
+import ./refutation { Refutation }
+
+// Returns the cause, having checked the argument for it.
+fn cause_of(text: Str) -> Cause? {
+  school = school_of(text)
+  var budget = Budget(1h, none), refutation = Refutation(school)
+  argument = try find_argument(school, Puzzle(school), edit budget)
+  for step in argument.steps { expect refutation.accept(step) }
+  expect refutation.is_complete()
+  argument.cause
+}
+
+fn cause_with(old_text: Str, new_text: Str) -> Cause? {
+  cause_of(small_school.replace(old_text, new_text))
+}
+
+test "a school that has a timetable has no argument against it" {
+  expect cause_of(small_school) is none
+}
+
+test "a meeting that couldn't be held in an empty week" {
+  expect cause_with("needs lab", "needs kiln") == :no_room(0)
+  expect cause_with("teacher Hugo\n", "teacher Hugo; away Mon\n") == :no_time([1, 2])
+  expect cause_with("students Ben", "students 7A") == :double_booked(1, 2)
+  expect cause_with("Polish; singles 1", "Polish; singles 1; seats 3")
+      is some(:block_lacks_rooms(crowd))
+    and crowd.rooms == [1]
+}
+
+test "people with too much to attend" {
+  expect cause_with("away Tue", "away Tue, Mon 3") is some(:people_overloaded(people, crowd))
+    and people == [0, 2, 3]
+    and crowd.periods == [0, 1]
+}
+
+test "rooms that are only overloaded when they're taken together" {
+  var text = """
+    day Mon; periods 1
+    room A; seats 1; has x
+    room B; seats 1; has x, y
+    room C; seats 1; has y
+    room D, E; seats 1
+    """
+
+  for at, need in ["x", "x", "y", "y", ""] {
+    text.add(
+      "\nteacher T{at}\nclass C{at}; students S{at}\ncourse K{at}; teacher T{at}; students C{at}"
+    )
+    text.add("\nlessons K{at}; singles 1{if need == "" { "" } else { "; needs {need}" }}")
+  }
+
+  expect cause_of(text) is some(:rooms_overloaded(crowd)) and crowd.rooms == [0, 1, 2]
+}
