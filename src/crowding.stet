@@ -75,7 +75,7 @@ fn crowd_of(
   extent: Extent,
 ) -> Crowd? {
   var found = try shortage.find(demands, puzzle.period_count, rooms?.size else 1)
-  if extent is :wide { found = found.widened(demands) }
+  if extent is :wide { found.widen(demands) }
   Crowd {
     shares: found.demands.map(at => Share {
       lesson: lessons[at].lesson,

@@ -3,6 +3,8 @@ import cli
 import io
 import system
 import ./budget { Budget }
+import ./counting { Cause }
+import ./explanation
 import ./faults
 import ./records { InputError, Source }
 import ./rules
@@ -50,6 +52,7 @@ Check is cli.Cli { timetable as "-t --timetable FILE" }
 table Exit    | code: u8 {
   success     | 0
   invalid     | 1
+  impossible  | 1
   bad_input   | 2
   still_open  | 3
   output_lost | 4
@@ -91,6 +94,13 @@ fn write_timetable(school: School, timetable: [Placement?], out: Path?) {
   }
 }
 
+fn report_impossible(school: School, cause: Cause) -> Exit {
+  proved require rules.is_impossible(school)
+
+  io.print_error(explanation.of_impossible(school, cause))
+  :impossible
+}
+
 // Standard output is only for the timetable, so the verdict goes to standard error.
 fn solve(files: [cli.File], options: Solve) -> Exit {
   school = read_school(files)
@@ -105,8 +115,9 @@ fn solve(files: [cli.File], options: Solve) -> Exit {
       io.print_error("Solved: placed {lessons} in {budget.steps.with_noun("step", "steps")}.")
       :success
     }
+    :impossible(cause) => report_impossible(school, cause)
     :open(hardest) => {
-      io.print_error(wording.describe_open(school, budget.steps, hardest))
+      io.print_error(explanation.of_open(school, budget.steps, hardest))
       :still_open
     }
   }

@@ -126,3 +126,17 @@ test "solve never overwrites its input, and says when it can't save" with scenar
 test "whatever fails, the saved timetable is the old one or the new one" with scenarios {
   with_tool(() => check_all_or_nothing("solve school -o good"))
 }
+
+test "an impossible school exits with 1, says why and keeps the old file" with scenarios {
+  with_tool(() => {
+    write_file("more", "lessons Physics; singles 1; seats 50")
+    stderr = """
+      Impossible: no timetable exists.
+      Physics #2 needs a room with 50 seats, and there's none.
+
+      """
+
+    expect run_command("solve school more -o good") == CommandResult { exit_code: 1, stderr }
+    expect read_file("good") == small_timetable
+  })
+}

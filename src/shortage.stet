@@ -29,14 +29,12 @@ pub fn find(demands: [Demand], option_count: Size, capacity: Size) -> Shortage? 
 
 // Adds every other demand that's confined to the same options, to show the full size of the
 // shortage.
-pub fn Shortage.widened(self, demands: [Demand]) -> Shortage {
+pub fn Shortage.widen(edit self, demands: [Demand]) {
   options = Set.of(@options)
-  var confined = List<Size>()
+  @demands.clear()
   for id, demand in demands {
-    if demand.options.all(option => options.has(option)) { confined.push(id) }
+    if demand.options.all(option => options.has(option)) { @demands.push(id) }
   }
-
-  Shortage { demands: confined, options: @options }
 }
 
 fn Matching.add_unit(edit self, demands: [Demand], id: Size) -> Shortage? {

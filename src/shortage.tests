@@ -12,9 +12,10 @@ test "a shortage leaves out the demands that have other options, until it's wide
     Demand { need: 1, options: [0] },
   ]
 
-  shortage = find(demands, 3, 2) else panic("no shortage")
+  var shortage = find(demands, 3, 2) else panic("no shortage")
   expect shortage == Shortage { demands: [1, 2], options: [0] }
-  expect shortage.widened(demands).demands == [1, 2, 3]
+  shortage.widen(demands)
+  expect shortage.demands == [1, 2, 3]
 }
 
 type Few = Int where 1 <= it <= 2

@@ -1,4 +1,4 @@
-// Puts faults and verdicts into words.
+// Puts faults into words.
 import ./faults { Fault }
 import ./school { School }
 
@@ -10,9 +10,15 @@ pub fn series(names: [Text]) -> Text {
 }
 
 // Like `series`, but shortens a long list, such as a whole class.
-pub fn short_series(names: [Text]) -> Text {
-  if names.size <= 4 { return series(names) }
-  "{names[..3].join(", ")} and {names.size - 3} others"
+pub fn short_series(names: [Text], max_named: Size = 3) -> Text {
+  if names.size <= max_named + 1 { return series(names) }
+  "{names[..max_named].join(", ")} and {names.size - max_named} others"
+}
+
+pub fn shared_people(school: School, first: Size, second: Size) -> List<Text> {
+  school.lessons[first].people
+    .filter(id => school.lessons[second].people.has(id))
+    .map(id => school.people[id].name)
 }
 
 fn both(school: School, first: Size, second: Size) -> Text {
@@ -45,33 +51,9 @@ pub fn describe_fault(school: School, fault: Fault) -> Text {
       "{both(school, first, second)} are both in {school.rooms[room].name} at {time}."
     }
     :people_clash(first, second, period) => {
-      names = school.lessons[first].people
-        .filter(id => school.lessons[second].people.has(id))
-        .map(id => school.people[id].name)
-
+      names = shared_people(school, first, second)
       time = school.periods[period].label()
       "{short_series(names)} would be in both {both(school, first, second)} at {time}."
     }
   }
-}
-
-// Names each lesson's block if it has one, or else its course, without repeats.
-fn course_names(school: School, lessons: [Size]) -> List<Text> {
-  var names = Set<Text>()
-  for id in lessons {
-    lesson = school.lessons[id]
-    names.add(if lesson.block is some(block) { "the block {block}" } else { lesson.course })
-  }
-
-  names.keys()
-}
-
-pub fn describe_open(school: School, steps: Size, hardest: [Size]) -> Text {
-  var text = "Still open: the budget ran out after {steps.with_noun("step", "steps")}.\n"
-  text.add("A timetable may or may not exist. Try a larger budget or another --seed.")
-  if not hardest.is_empty() {
-    text.add("\nThe hardest to place: {series(course_names(school, hardest).first_items(5))}.")
-  }
-
-  text
 }

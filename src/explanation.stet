@@ -1,0 +1,126 @@
+// Tells the scheduler why no timetable was made.
+import ./counting { Cause }
+import ./crowd { Crowd }
+import ./faults
+import ./school { School }
+import ./wording { series, short_series }
+
+// A longer list of courses than this wouldn't be read.
+const max_courses = 30
+
+pub fn of_open(school: School, steps: Size, hardest: [Size]) -> Text {
+  var text = "Still open: the budget ran out after {steps.with_noun("step", "steps")}.\n"
+  text.add("A timetable may or may not exist. Try a larger budget or another --seed.")
+  if not hardest.is_empty() {
+    names = Set.of(hardest.map(id => meeting_name(school, id))).keys()
+    text.add("\nThe hardest to place: {series(names.first_items(5))}.")
+  }
+
+  text
+}
+
+pub fn of_impossible(school: School, cause: Cause) -> Text {
+  why = match cause {
+    :no_room(id) => no_room(school, id)
+    :no_time(lessons) => no_time(school, lessons)
+    :double_booked(first, second) => {
+      people = short_series(wording.shared_people(school, first, second))
+      courses = "{school.lessons[first].course} and {school.lessons[second].course}"
+      "{people} would be in both {courses}, which run together in {meeting_name(school, first)}."
+    }
+    :block_lacks_rooms(crowd) => {
+      lessons = series(crowd.shares.map(share => school.lessons[share.lesson].label()))
+      "{lessons} run together and need a room each, but can only use {room_names(school, crowd)}."
+    }
+    :people_overloaded(people, crowd) => {
+      names = short_series(people.map(id => school.people[id].name))
+      "There's too much for {names} to attend.\n{shortfall(school, crowd)}"
+    }
+    :rooms_overloaded(crowd) =>
+      "Too many lessons can only use {room_names(school, crowd)}.\n{shortfall(school, crowd)}"
+  }
+
+  "Impossible: no timetable exists.\n{why}"
+}
+
+fn no_room(school: School, id: Size) -> Text {
+  lesson = school.lessons[id]
+  seats = faults.seats_needed(school, lesson).with_noun("seat", "seats")
+  needs = series([seats] + lesson.needs.map(need => "\"{need}\""))
+  "{lesson.label()} needs a room with {needs}, and there's none."
+}
+
+fn no_time(school: School, lessons: [Size]) -> Text {
+  first = school.lessons[lessons[0]]
+  if not any start in 0..school.periods.size { faults.is_unbroken(school, first, start) } {
+    lacking = if first.length == 1 { "periods" } else { "two periods in a row" }
+    return "{first.label()} is a {first.kind()}, but the week has no {lacking}."
+  }
+
+  people = Set.of(lessons.flat_map(id => school.lessons[id].people)).keys()
+  absent =
+    people.filter(id => not school.people[id].away.is_empty()).map(id => school.people[id].name)
+  labels = series(lessons.map(id => school.lessons[id].label()))
+  "Whenever {labels} could be held, a teacher is away: see {series(absent)}."
+}
+
+// Names the lesson's block if it has one, or else its course.
+fn meeting_name(school: School, id: Size) -> Text {
+  lesson = school.lessons[id]
+  if lesson.block is some(block) { "the block {block}" } else { lesson.course }
+}
+
+fn room_names(school: School, crowd: Crowd) -> Text {
+  rooms = crowd.rooms else panic("this crowd is about rooms")
+  series(rooms.map(id => school.rooms[id].name))
+}
+
+// Gives the sum that doesn't work out, and what went into it.
+fn shortfall(school: School, crowd: Crowd) -> Text {
+  needed = crowd.shares.sum(share => Int(share.periods))
+  available = crowd.width() * crowd.periods.size
+  periods = period_names(school, crowd.periods)
+  names = crowd.shares.map(share => {
+    if crowd.rooms is none {
+      meeting_name(school, share.lesson)
+    } else {
+      school.lessons[share.lesson].course
+    }
+  })
+
+  if crowd.shares.any(share => share.periods < school.lessons[share.lesson].length) {
+    return """
+      There are {needed} doubles, but there's only space for {available}.
+        The doubles: {tally(names)}
+        Each would have to fill one of: {periods}
+      """
+  }
+
+  """
+    The lessons need {needed} periods, but there's only space for {available}.
+      The lessons: {tally(names)}
+      The periods open to them: {periods}
+    """
+}
+
+// Lists each name once, with how often it appears.
+fn tally(names: [Text]) -> Text {
+  var counts = Map<Text, Int>()
+  for name in names { counts.increment(name) }
+  short_series(counts.map((name, count) => "{name} ({count})"), max_courses)
+}
+
+// Names a whole day as one.
+fn period_names(school: School, periods: [Size]) -> Text {
+  var names = List<Text>()
+  for run in periods.chunks_by(id => school.periods[id].day) {
+    day = school.periods[run[0]].day
+    if run.size == school.periods.count(period => period.day == day) {
+      names.push(day)
+    } else {
+      names.append(run.map(id => school.periods[id].label()))
+    }
+  }
+
+  names.join(", ")
+}
