@@ -1,4 +1,5 @@
 // Quick arguments that a school is impossible, which need no search and are easy to explain.
+import bitset { BitSet }
 import ./budget { Budget }
 import ./crowd { Crowd }
 import ./crowding { Pending }
@@ -17,6 +18,7 @@ pub type Cause =
   | block_lacks_rooms(Crowd)
   | people_overloaded(people: List<Size>, Crowd)
   | rooms_overloaded(Crowd)
+  | rivals_overloaded(Crowd)  // no one person has all of these lessons, but any two share someone
 
 pub data Argument { cause: Cause, steps: List<Step> }
 
@@ -47,6 +49,32 @@ pub fn find_argument(school: School, puzzle: Puzzle, edit budget: Budget) -> Arg
   }
 
   none
+}
+
+// Looks for too many meetings that all clash with each other, around each of the suspects. That's
+// how a teacher's lessons with one year can be squeezed out by that year's blocks.
+pub fn find_argument_near(puzzle: Puzzle, suspects: [Size], edit budget: Budget) -> Argument? {
+  rivals = puzzle.meetings.map(meeting => BitSet.of(meeting.rivals))
+  for suspect in suspects {
+    if not budget.spend() { return none }
+    leaders = clique_around(rivals, suspect).map(id => puzzle.meetings[id].leader)
+    if crowd_among(puzzle, leaders, none) is some(crowd) {
+      return from_crowd(:rivals_overloaded(crowd), crowd)
+    }
+  }
+
+  none
+}
+
+// Keeps adding the meeting that leaves the most others to add.
+fn clique_around(rivals: [BitSet], meeting: Size) -> List<Size> {
+  var clique: List<Size> = [meeting], candidates = copy rivals[meeting]
+  while candidates.list().max_by(id => rivals[id].count_shared(candidates)) is some(best) {
+    clique.push(best)
+    candidates.retain_all(rivals[best])
+  }
+
+  clique.sorted()
 }
 
 fn from_crowd(cause: Cause, crowd: Crowd) -> Argument {

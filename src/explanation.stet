@@ -36,6 +36,10 @@ pub fn of_impossible(school: School, cause: Cause) -> Text {
       names = short_series(people.map(id => school.people[id].name))
       "There's too much for {names} to attend.\n{shortfall(school, crowd)}"
     }
+    :rivals_overloaded(crowd) => {
+      rule = "No two of these lessons can overlap, since any two share a teacher or a student."
+      "{rule}\n{shortfall(school, crowd)}"
+    }
     :rooms_overloaded(crowd) =>
       "Too many lessons can only use {room_names(school, crowd)}.\n{shortfall(school, crowd)}"
   }

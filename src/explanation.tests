@@ -48,6 +48,26 @@ test "a room with too many doubles" {
     """
 }
 
+test "lessons that all clash, though nobody has more than two of them" {
+  text = """
+    day Mon; periods 1, 2
+    room R1, R2, R3; seats 2
+    teacher T1, T2, T3
+    class 7A; students Ada, Ben, Cy
+    course Art; teacher T1; students Ada, Ben
+    course Drama; teacher T2; students Ben, Cy
+    course Music; teacher T3; students Cy, Ada
+    lessons Art, Drama, Music; singles 1
+    """
+
+  expect why(text) == """
+    No two of these lessons can overlap, since any two share a teacher or a student.
+    The lessons need 3 periods, but there's only space for 2.
+      The lessons: Art (1), Drama (1) and Music (1)
+      The periods open to them: Mon
+    """
+}
+
 test "an open question names the hardest courses and blocks" {
   expect of_open(school_of(small_school), 2000, [1, 2, 0]) == """
     Still open: the budget ran out after 2,000 steps.

@@ -30,7 +30,7 @@ pub fn Puzzle.new(school: School) -> Puzzle {
   for id, lesson in school.lessons {
     at = led_by.get_or_insert(lesson.leader, meetings.size)
     if at == meetings.size {
-      starts = List.filled_by(school.periods.size, start => Size(start))
+      starts = ids_below(school.periods.size)
       meetings.push(Meeting { leader: lesson.leader, length: lesson.length, starts })
     }
 
@@ -53,6 +53,8 @@ pub fn Puzzle.new(school: School) -> Puzzle {
 }
 
 pub fn Puzzle.length_of(self, lesson: Size) -> Length { @meetings[@meeting_of[lesson]].length }
+
+pub fn ids_below(count: Size) -> List<Size> { List.filled_by(count, id => Size(id)) }
 
 fn groups_of(school: School, meetings: [Meeting]) -> List<Group> {
   var attends = List.filled(school.people.size, List<Size>())

@@ -2,7 +2,7 @@
 // meetings out. Each step places one of those, and evicts whichever meetings are in its way. It can
 // never show that no timetable exists.
 import random
-import ./puzzle { Puzzle }
+import ./puzzle { Puzzle, ids_below }
 import ./room_plan { RoomPlan }
 import ./school { School, Timetable }
 
@@ -31,7 +31,7 @@ pub type Repair {
 }
 
 pub fn Repair.new(school: School, puzzle: Puzzle, style: Style, seed: u64) -> Repair {
-  var rng = random.new(seed), waiting = List.filled_by(puzzle.meetings.size, id => Size(id))
+  var rng = random.new(seed), waiting = ids_below(puzzle.meetings.size)
   rng.shuffle(edit waiting)
 
   var days = Map<Text, Size>(), courses = Map<Text, List<Size>>()
@@ -69,13 +69,9 @@ pub fn Repair.step(edit self, puzzle: Puzzle) -> Timetable? {
   if @waiting.is_empty() { @rooms.timetable } else { none }
 }
 
-// Returns the leaders of the meetings that have been placed again and again, the worst first.
-pub fn Repair.hardest_lessons(self, puzzle: Puzzle) -> List<Size> {
-  List
-    .filled_by(puzzle.meetings.size, id => Size(id))
-    .filter(id => @is_struggling(id))
-    .sorted_by(id => -@tries[id])
-    .map(id => puzzle.meetings[id].leader)
+// Returns the meetings that have been placed again and again, the worst first.
+pub fn Repair.hardest_meetings(self) -> List<Size> {
+  ids_below(@tries.size).filter(id => @is_struggling(id)).sorted_by(id => -@tries[id])
 }
 
 fn Repair.is_struggling(self, meeting: Size) -> Bool { @tries[meeting] > struggling_tries }

@@ -10,6 +10,7 @@ import ./rules
 import ./school { School, Timetable }
 
 const first_steps_per_meeting = 30
+const max_suspects = 20
 const same_day_costs: [u8; 4] = [16, 8, 4, 2]
 
 pub type Verdict =
@@ -37,11 +38,16 @@ pub fn solve(school: School, edit budget: Budget, seed: u64) -> Verdict {
   loop {
     var repair = Repair(school, puzzle, style_of(attempt), rng.next())
     for _ in 0..steps {
-      if not budget.spend() { return :open(hardest) }
+      if not budget.spend() { return :open(hardest.map(id => puzzle.meetings[id].leader)) }
       if repair.step(puzzle) is some(timetable) { return solved(school, timetable) }
     }
 
-    hardest = repair.hardest_lessons(puzzle)
+    hardest = repair.hardest_meetings()
+    if counting.find_argument_near(puzzle, hardest.first_items(max_suspects), edit budget)
+        is some(argument) {
+      return impossible(school, argument)
+    }
+
     steps += steps / 8 + 1
     attempt += 1
   }
