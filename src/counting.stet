@@ -19,6 +19,7 @@ pub type Cause =
   | people_overloaded(people: List<Size>, Crowd)
   | rooms_overloaded(Crowd)
   | rivals_overloaded(Crowd)  // no one person has all of these lessons, but any two share someone
+  | exhausted(lessons: List<Size>)  // every way to place just these was tried
 
 pub data Argument { cause: Cause, steps: List<Step> }
 

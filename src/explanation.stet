@@ -40,6 +40,10 @@ pub fn of_impossible(school: School, cause: Cause) -> Text {
       rule = "No two of these lessons can overlap, since any two share a teacher or a student."
       "{rule}\n{shortfall(school, crowd)}"
     }
+    :exhausted(lessons) => {
+      names = tally(lessons.map(id => school.lessons[id].course))
+      "Every way to place these lessons breaks a rule, even with no others in the week:\n  {names}"
+    }
     :rooms_overloaded(crowd) =>
       "Too many lessons can only use {room_names(school, crowd)}.\n{shortfall(school, crowd)}"
   }

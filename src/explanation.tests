@@ -68,6 +68,27 @@ test "lessons that all clash, though nobody has more than two of them" {
     """
 }
 
+test "lessons that only a search shows to be impossible" {
+  text = """
+    day Mon; periods 1, 2
+    room R1, R2; seats 1
+    teacher Curie; away Mon 2
+    teacher Bohr; away Mon 2
+    teacher Hugo
+    class 7A; students Ada, Ben
+    course Physics; teacher Curie; students Ada
+    course Chemistry; teacher Bohr; students Ben
+    course French; teacher Hugo; students Ada
+    course Latin; teacher Hugo; students Ben
+    lessons Physics, Chemistry, French, Latin; singles 1
+    """
+
+  expect why(text) == """
+    Every way to place these lessons breaks a rule, even with no others in the week:
+      Physics (1), Chemistry (1), French (1) and Latin (1)
+    """
+}
+
 test "an open question names the hardest courses and blocks" {
   expect of_open(school_of(small_school), 2000, [1, 2, 0]) == """
     Still open: the budget ran out after 2,000 steps.

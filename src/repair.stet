@@ -2,6 +2,7 @@
 // meetings out. Each step places one of those, and evicts whichever meetings are in its way. It can
 // never show that no timetable exists.
 import random
+import ./budget { Budget }
 import ./puzzle { Puzzle, ids_below }
 import ./room_plan { RoomPlan }
 import ./school { School, Timetable }
@@ -24,10 +25,10 @@ pub type Repair {
   starts: List<Size?>,  // for each meeting
   waiting: List<Size>,  // the meetings that have no start
   style: Style,
-  weights: List<Int>,          // what it costs to evict each meeting
-  tries: List<Int>,            // how often each meeting has had to be placed
-  day_of: List<Size>,          // for each period
-  siblings: List<List<Size>>,  // for each meeting, all the meetings of its course or block
+  weights: List<Int>,             // what it costs to evict each meeting
+  pub readonly tries: List<Int>,  // how often each meeting has had to be placed
+  day_of: List<Size>,             // for each period
+  siblings: List<List<Size>>,     // for each meeting, all the meetings of its course or block
 }
 
 pub fn Repair.new(school: School, puzzle: Puzzle, style: Style, seed: u64) -> Repair {
@@ -53,20 +54,25 @@ pub fn Repair.new(school: School, puzzle: Puzzle, style: Style, seed: u64) -> Re
   }
 }
 
-// Places one meeting, and returns the timetable if that completes it.
-pub fn Repair.step(edit self, puzzle: Puzzle) -> Timetable? {
-  if not @waiting.is_empty() {
-    at = @rng.below(@waiting.size)
-    meeting = @waiting[at]
-    @tries[meeting] += 1
-    if @style.is_insistent { @weights[meeting] += 1 }
-    if @choose_start(puzzle, meeting) is some(start) {
-      _ = @waiting.swap_remove(at)
-      @place(puzzle, meeting, start)
-    }
+// Returns the timetable, if it's completed within these steps and the budget.
+pub fn Repair.run(edit self, puzzle: Puzzle, steps: Size, edit budget: Budget) -> Timetable? {
+  for _ in 0..steps {
+    if @waiting.is_empty() or not budget.spend() { break }
+    @place_one(puzzle)
   }
 
   if @waiting.is_empty() { @rooms.timetable } else { none }
+}
+
+fn Repair.place_one(edit self, puzzle: Puzzle) {
+  at = @rng.below(@waiting.size)
+  meeting = @waiting[at]
+  @tries[meeting] += 1
+  if @style.is_insistent { @weights[meeting] += 1 }
+  if @choose_start(puzzle, meeting) is some(start) {
+    _ = @waiting.swap_remove(at)
+    @place(puzzle, meeting, start)
+  }
 }
 
 // Returns the meetings that have been placed again and again, the worst first.

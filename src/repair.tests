@@ -3,12 +3,8 @@ import ./fixtures { school_of, small_school }
 
 fn repaired(school: School, style: Style, seed: u64) -> Timetable? {
   puzzle = Puzzle(school)
-  var repair = Repair(school, puzzle, style, seed)
-  for _ in 0..5000 {
-    if repair.step(puzzle) is some(timetable) { return timetable }
-  }
-
-  none
+  var repair = Repair(school, puzzle, style, seed), budget = Budget(1h, none)
+  repair.run(puzzle, 5000, edit budget)
 }
 
 test "finds the only timetable of a small school" (style: Style, seed: u64) {

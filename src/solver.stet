@@ -1,15 +1,18 @@
-// Runs the searches, and checks what they find.
+// Runs the searches in turn, and checks what they find. No verdict rests on a search being right.
 import random
 import ./budget { Budget }
 import ./counting { Argument, Cause }
+import ./exhaustive { Exhaustive }
 import ./faults
 import ./puzzle { Puzzle }
-import ./refutation { Refutation }
+import ./refutation { Refutation, Step }
 import ./repair { Repair, Style }
 import ./rules
 import ./school { School, Timetable }
 
+// These were chosen by trying generated schools. They affect how soon a verdict comes, not which.
 const first_steps_per_meeting = 30
+const repair_steps_per_exhaustive_step = 50
 const max_suspects = 20
 const same_day_costs: [u8; 4] = [16, 8, 4, 2]
 
@@ -25,42 +28,54 @@ pub fn solve(school: School, edit budget: Budget, seed: u64) -> Verdict {
   claim if result is :open(_) { budget.is_spent }
 
   puzzle = Puzzle(school)
+  var refutation = Refutation(school)
   if counting.find_argument(school, puzzle, edit budget) is some(argument) {
-    return impossible(school, argument)
+    return impossible(edit refutation, argument)
   }
 
-  var rng = random.new(seed), hardest = List<Size>()
-
-  // An attempt can get stuck on its early choices, so the search starts afresh, each time for
-  // longer.
-  var steps = first_steps_per_meeting * puzzle.meetings.size
-  var attempt = 0
-  loop {
-    var repair = Repair(school, puzzle, style_of(attempt), rng.next())
-    for _ in 0..steps {
-      if not budget.spend() { return :open(hardest.map(id => puzzle.meetings[id].leader)) }
-      if repair.step(puzzle) is some(timetable) { return solved(school, timetable) }
+  // A search can get stuck on its early choices, so each round starts afresh and runs for longer.
+  var rng = random.new(seed), round = 0, steps = first_steps_per_meeting * puzzle.meetings.size
+  var hardest = List<Size>()
+  while not budget.is_spent {
+    var repair = Repair(school, puzzle, style_of(round), rng.next())
+    if repair.run(puzzle, steps, edit budget) is some(timetable) {
+      return solved(school, timetable)
     }
 
-    hardest = repair.hardest_meetings()
-    if counting.find_argument_near(puzzle, hardest.first_items(max_suspects), edit budget)
-        is some(argument) {
-      return impossible(school, argument)
+    // An attempt that the budget cut short may not have reached the hard part.
+    if round == 0 or not budget.is_spent { hardest = repair.hardest_meetings() }
+    suspects = hardest.first_items(max_suspects)
+    if counting.find_argument_near(puzzle, suspects, edit budget) is some(argument) {
+      return impossible(edit refutation, argument)
     }
 
-    steps += steps / 8 + 1
-    attempt += 1
+    var search = Exhaustive(puzzle, repair.tries)
+    for _ in 0..steps / repair_steps_per_exhaustive_step {
+      if not budget.spend() { break }
+      match search.step(puzzle) {
+        :searching => {}
+        :dead_end(step) => accept(edit refutation, step)
+        :solved(timetable) => return solved(school, timetable)
+        :refuted(step, lessons) =>
+          return impossible(edit refutation, Argument { cause: :exhausted(lessons), steps: [step] })
+      }
+    }
+
+    steps += steps / 8
+    round += 1
   }
+
+  :open(hardest.map(id => puzzle.meetings[id].leader))
 }
 
-// The first attempts try to spread each course over the days. The spec doesn't ask for that, so the
+// The first rounds try to spread each course over the days. The spec doesn't ask for that, so the
 // later ones give it up.
-fn style_of(attempt: Size) -> Style {
-  if same_day_costs.get(attempt) is some(cost) {
+fn style_of(round: Size) -> Style {
+  if same_day_costs.get(round) is some(cost) {
     return Style { is_insistent: true, same_day_cost: cost }
   }
 
-  Style { is_insistent: attempt % 2 == 1, same_day_cost: 0 }
+  Style { is_insistent: round % 2 == 1, same_day_cost: 0 }
 }
 
 fn solved(school: School, timetable: Timetable) -> Verdict {
@@ -68,12 +83,12 @@ fn solved(school: School, timetable: Timetable) -> Verdict {
   :solved(timetable)
 }
 
-fn impossible(school: School, argument: Argument) -> Verdict {
-  var refutation = Refutation(school)
-  for step in argument.steps {
-    if not refutation.accept(step) { panic("an argument has a step that doesn't follow") }
-  }
+fn accept(edit refutation: Refutation, step: Step) {
+  if not refutation.accept(step) { panic("an argument has a step that doesn't follow") }
+}
 
+fn impossible(edit refutation: Refutation, argument: Argument) -> Verdict {
+  for step in argument.steps { accept(edit refutation, step) }
   if not refutation.is_complete() { panic("an argument is incomplete") }
   :impossible(argument.cause)
 }
