@@ -1,7 +1,7 @@
 // The search that tries everything, so that with enough steps it settles any school. It chooses
 // every meeting's start and then every lesson's room. At a dead end it works out which choices are
 // to blame, jumps back to the latest of them, and proposes that as a step of a refutation.
-import ./crowd { Crowd }
+import ./crowd { Crowd, Share }
 import ./crowding { Pending }
 import ./facts { Choice }
 import ./puzzle { Puzzle, ids_below }
@@ -18,13 +18,18 @@ pub type Progress =
 // What a dead end depends on: some choices, by their depths, and some meetings.
 type Blame { depths: Set<Size> = Set(), meetings: Set<Size> = Set() }
 
-// The decision about one meeting's start or one lesson's room.
+// The decision about one meeting's start, one lesson's room, or which meeting fills a gap.
 type Level {
-  lesson: Size,
+  reason: Reason,  // why it's a dead end if every option is ruled out
   untried: List<Choice>,
   blame: Blame,          // for the options that have been ruled out
   dead_end_count: Size,  // how many dead ends the refutation holds for this level and those before
 }
+
+// A period that one of a group's meetings has to fill, because the group has none to spare. With
+// few teachers in at that time, it has fewer options than any meeting does. `slack` is as for a
+// meeting.
+type Gap { group: Size, period: Size, slack: F64 }
 
 pub type Exhaustive {
   trail: Trail,  // has a choice for each level, except that the last may be waiting for one
@@ -56,20 +61,25 @@ pub fn Exhaustive.step(edit self, puzzle: Puzzle) -> Progress {
 
   edit level = @levels[@levels.size - 1]
   choice = level.untried.pop() else {
-    (lesson, blame) = (level.lesson, copy level.blame)
-    @weights[puzzle.meeting_of[lesson]] += 1
-    return @jump_back(puzzle, :nowhere(lesson), blame)
+    (reason, blame) = (copy level.reason, copy level.blame)
+    if reason is :nowhere(lesson) { @weights[puzzle.meeting_of[lesson]] += 1 }
+    return @jump_back(puzzle, reason, blame)
   }
 
   @trail.push(puzzle, choice)
   crowd = @find_crowd(puzzle, choice) else return :searching
-  meetings = Set.of(crowd.shares.map(share => puzzle.meeting_of[share.lesson]))
-  for meeting in meetings { @weights[meeting] += 1 }
-  @jump_back(puzzle, :crowded(crowd), Blame { depths: @trail.causes_of(puzzle, crowd), meetings })
+  blame = @blame_for(puzzle, crowd)
+  for meeting in blame.meetings { @weights[meeting] += 1 }
+  @jump_back(puzzle, :crowded(crowd), blame)
 }
 
 fn Exhaustive.next_level(self, puzzle: Puzzle) -> Level? {
   if @most_urgent_meeting() is some(id) {
+    gaps = @groups_of[id].filter_map(group => @tightest_gap(puzzle, group))
+    if gaps.min_by(gap => gap.slack) is some(gap) and gap.slack < @slack(id) {
+      return @level_for_gap(puzzle, gap)
+    }
+
     meeting = puzzle.meetings[id]
     return @level_for(puzzle, meeting.leader, meeting.starts.map(start => Choice {
       lesson: meeting.leader,
@@ -86,12 +96,16 @@ fn Exhaustive.next_level(self, puzzle: Puzzle) -> Level? {
   level
 }
 
-// Returns the meeting that has the fewest starts left for the trouble that it has caused.
+// How many starts a meeting has left, for the trouble that it has caused. The least goes first.
+fn Exhaustive.slack(self, meeting: Size) -> F64 {
+  F64(@trail.open_count[meeting]) / F64(@weights[meeting] + 1)
+}
+
 fn Exhaustive.most_urgent_meeting(self) -> Size? {
   var best: Size? = none, least = F64.infinity()
   for id, depth in @trail.start_depth {
     if depth is not none { continue }
-    slack = F64(@trail.open_count[id]) / F64(@weights[id] + 1)
+    slack = @slack(id)
     if slack < least { (best, least) = (id, slack) }
   }
 
@@ -108,7 +122,70 @@ fn Exhaustive.level_for(self, puzzle: Puzzle, lesson: Size, options: [Choice]) -
     }
   }
 
-  Level { lesson, untried, blame, dead_end_count: @levels.last()?.dead_end_count else 0 }
+  Level { reason: :nowhere(lesson), untried, blame, dead_end_count: @dead_end_count() }
+}
+
+fn Exhaustive.dead_end_count(self) -> Size { @levels.last()?.dead_end_count else 0 }
+
+// Returns the group's meetings that have no start yet.
+fn Exhaustive.pending(self, puzzle: Puzzle, group: Size) -> List<Pending> {
+  puzzle.groups[group].meetings.filter(id => @trail.start_depth[id] is none).map(id => {
+    Pending { lesson: puzzle.meetings[id].leader, starts: @trail.open_starts(puzzle, id) }
+  })
+}
+
+// Returns how many ways there are to fill each period.
+fn fillers(puzzle: Puzzle, lessons: [Pending]) -> List<Int> {
+  var counts = List.filled(puzzle.period_count, 0)
+  for pending in lessons {
+    for start in pending.starts {
+      for period in start..start + puzzle.length_of(pending.lesson) { counts[period] += 1 }
+    }
+  }
+
+  counts
+}
+
+fn Exhaustive.tightest_gap(self, puzzle: Puzzle, group: Size) -> Gap? {
+  lessons = @pending(puzzle, group)
+  counts = fillers(puzzle, lessons)
+  periods = ids_below(puzzle.period_count).filter(period => counts[period] > 0)
+  if lessons.sum(pending => Int(puzzle.length_of(pending.lesson))) < periods.size { return none }
+
+  period = try periods.min_by(period => counts[period])
+  weight = try lessons.map(pending => @weights[puzzle.meeting_of[pending.lesson]]).max()
+  Gap { group, period, slack: F64(counts[period]) / F64(weight + 1) }
+}
+
+// If nothing can fill the gap, the group's meetings are a crowd in its other periods.
+fn Exhaustive.level_for_gap(self, puzzle: Puzzle, gap: Gap) -> Level {
+  lessons = @pending(puzzle, gap.group)
+  counts = fillers(puzzle, lessons)
+  var untried = List<Choice>(), shares = List<Share>()
+  for pending in lessons {
+    length = puzzle.length_of(pending.lesson)
+    shares.push(Share { lesson: pending.lesson, periods: u8(length) })
+    for start in pending.starts {
+      if start <= gap.period < start + length {
+        untried.push(Choice { lesson: pending.lesson, start })
+      }
+    }
+  }
+
+  periods =
+    ids_below(puzzle.period_count).filter(period => counts[period] > 0 and period != gap.period)
+  crowd = Crowd { shares, periods, rooms: none }
+  Level {
+    reason: :crowded(crowd),
+    untried,
+    blame: @blame_for(puzzle, crowd),
+    dead_end_count: @dead_end_count(),
+  }
+}
+
+fn Exhaustive.blame_for(self, puzzle: Puzzle, crowd: Crowd) -> Blame {
+  meetings = Set.of(crowd.shares.map(share => puzzle.meeting_of[share.lesson]))
+  Blame { depths: @trail.causes_of(puzzle, crowd), meetings }
 }
 
 // Looks for a crowd that the latest choice has made, in its periods' rooms or in someone's week.
@@ -126,13 +203,7 @@ fn Exhaustive.find_crowd(self, puzzle: Puzzle, choice: Choice) -> Crowd? {
   }
 
   for group in Set.of(@trail.just_narrowed().flat_map(meeting => @groups_of[meeting])) {
-    pending = puzzle.groups[group].meetings
-      .filter(id => @trail.start_depth[id] is none)
-      .map(id => Pending {
-        lesson: puzzle.meetings[id].leader,
-        starts: @trail.open_starts(puzzle, id),
-      })
-
+    pending = @pending(puzzle, group)
     if crowding.in_week(puzzle, pending, none, :narrow) is some(crowd) { return crowd }
   }
 

@@ -66,3 +66,21 @@ test "refutes a school that could only work if a double changed rooms" {
   expect impossible_lessons(text) == ["Physics #1", "Sport #1", "French #1"]
   expect impossible_lessons(text.replace("doubles 1", "singles 2")) is none
 }
+
+test "refutes two full classes that have one teacher between them in the last period" {
+  text = """
+    day Mon, Tue, Wed, Thu, Fri; periods 1, 2, 3, 4
+    room R1, R2; seats 1
+    teacher Curie, Bohr; away Fri 4
+    teacher Hugo
+    class 7A; students Ada, Ben
+    course Physics; teacher Curie; students Ada
+    course Chemistry; teacher Bohr; students Ben
+    course French; teacher Hugo; students Ada
+    course Latin; teacher Hugo; students Ben
+    lessons Physics, Chemistry; singles 14
+    lessons French, Latin; singles 6
+    """
+
+  expect impossible_lessons(text)?.size == 40
+}

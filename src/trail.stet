@@ -93,7 +93,7 @@ pub fn Trail.closer_of(self, puzzle: Puzzle, option: Choice) -> Size? {
   @room_closer[room][option.start] else @room_closer[room][last]
 }
 
-// Returns the choices that force the crowd's lessons into its periods.
+// Returns the choices that keep the crowd's lessons from starting outside its periods.
 pub fn Trail.causes_of(self, puzzle: Puzzle, crowd: Crowd) -> Set<Size> {
   var depths = Set<Size>()
   for share in crowd.shares {
@@ -102,8 +102,7 @@ pub fn Trail.causes_of(self, puzzle: Puzzle, crowd: Crowd) -> Set<Size> {
     for start in meeting.starts {
       filled = crowd.periods.count(period => start <= period < start + meeting.length)
       if filled >= share.periods { continue }
-      closer = @start_depth[id] else @start_closer[id][start]
-      depths.add(closer else panic("a crowd has all of its lessons' open starts"))
+      if (@start_depth[id] else @start_closer[id][start]) is some(depth) { depths.add(depth) }
     }
   }
 
