@@ -9,6 +9,7 @@ import os
 import random
 import re
 import subprocess
+import time
 from collections import defaultdict
 
 DAYS = ["Mon", "Tue", "Wed", "Thu", "Fri"]
@@ -131,7 +132,7 @@ class School:
             times[course].append((kind, day, start))
 
         for course, (_, _, singles, doubles, _) in self.courses.items():
-            assert [time[0] for time in times[course]] == ["single"] * singles + ["double"] * doubles
+            assert [kind for kind, _, _ in times[course]] == ["single"] * singles + ["double"] * doubles
         for electives in self.blocks:
             assert all(times[course] == times[electives[0]] for course in electives), electives
 
@@ -142,9 +143,7 @@ def run(expected_code, *arguments):
     return result
 
 
-def main():
-    school = School(years=7, classes_per_year=12)
-    school.save("school.txt")
+def test_solving(school):
     run(0, "solve", "school.txt", "-o", "timetable.txt")
     with open("timetable.txt") as file:
         timetable = file.read()
@@ -154,6 +153,49 @@ def main():
     run(0, "check", "school.txt", "-t", "timetable.txt")
     grids = run(0, "show", "school.txt", "-t", "timetable.txt").stdout
     assert len(re.findall(r"^Student ", grids, re.M)) == 7 * 12 * CLASS_SIZE
+
+
+def test_small_impossible_part():
+    """Five lessons that each clash with the next can't share two periods, which no count shows."""
+    with open("ring.txt", "w") as file:
+        file.write("class Evening; students V0, V1, V2, V3, V4\n")
+        for n in range(5):
+            file.write(f"teacher Visitor {n}; away Mon, Tue, Wed, Thu, Fri 1, Fri 2, Fri 3, Fri 4\n")
+            file.write(f"course Ring {n}; teacher Visitor {n}; students V{n}, V{(n + 1) % 5}\n")
+            file.write(f"lessons Ring {n}; singles 1\n")
+
+    why = run(1, "solve", "school.txt", "ring.txt").stderr
+    assert why.endswith("  Ring 0 (1), Ring 1 (1), Ring 2 (1), Ring 3 (1) and Ring 4 (1)\n"), why
+
+
+def test_time_budget():
+    """Students link 95 courses as in Mycielski's graph, which needs 7 periods and is hard to refute."""
+    size, links = 2, [(0, 1)]
+    for _ in range(5):
+        links += [(a, b + size) for a, b in links] + [(a + size, b) for a, b in links]
+        links += [(size + a, 2 * size) for a in range(size)]
+        size = 2 * size + 1
+
+    with open("hard.txt", "w") as file:
+        file.write("day Mon; periods 1, 2, 3, 4, 5, 6\n")
+        file.write(f"class All; students {', '.join(f'S{a}-{b}' for a, b in links)}\n")
+        for n in range(size):
+            students = ", ".join(f"S{a}-{b}" for a, b in links if n in (a, b))
+            file.write(f"teacher T{n}\nroom R{n}; seats 99\n")
+            file.write(f"course C{n}; teacher T{n}; students {students}\nlessons C{n}; singles 1\n")
+
+    started = time.monotonic()
+    result = run(3, "solve", "hard.txt", "--time", "1s")
+    assert 1 <= time.monotonic() - started < 10
+    assert result.stdout == "" and result.stderr.startswith("Still open"), result.stderr
+
+
+def main():
+    school = School(years=7, classes_per_year=12)
+    school.save("school.txt")
+    test_solving(school)
+    test_small_impossible_part()
+    test_time_budget()
 
 
 if __name__ == "__main__":
