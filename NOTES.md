@@ -18,3 +18,19 @@
 5. A timetable is only called impossible when none exists.
 6. The search stops when my budget is spent, and then says that the question is still open.
 7. The check accepts my hand-edited timetable if it keeps rules 1 to 4, and never otherwise.
+
+## Other rules
+- The budget covers the search. Reading the files and checking the result come on top of it.
+- `solve` prints its verdict on standard error, so standard output has only the timetable.
+- `--out` is replaced whole, and only by a timetable. It can't be one of the school's files.
+- The solver tries not to teach a course twice on one day, but gives that up in a tight school. The
+  check doesn't mind it.
+- A student or teacher who is in two electives of one block makes the school impossible. Electives
+  whose lessons don't match are a mistake in the file, and a course can be in only one block.
+- Names have to match exactly, apart from runs of spaces. A student is in one class, and no two
+  students or classes share a name.
+- The files have to list a course, and every course needs a teacher, a student and a lesson. One
+  `lessons` line asks for at most 1,000, though a course may have any number of lines.
+- In a timetable file, a lesson that's left out is a fault. One that's listed twice, or an unknown
+  name, is a mistake in the file.
+- `show` lists the faults of an invalid timetable in place of printing it.
