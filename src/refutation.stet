@@ -99,14 +99,7 @@ fn Refutation.rules_out_start(self, step: Step, lesson: Size, start: Size) -> Bo
   }
 
   if @rules_out(step, Choice { lesson, start }) { return true }
-  for at, room in @facts.good_rooms[lesson] {
-    invariant every timetable: List<Placement?> {
-      if rules.is_valid(@facts.school, timetable) and all_hold(step.choices, timetable) {
-        timetable[lesson] is some(placed)
-          and (placed.start != start or not @facts.good_rooms[lesson][..at].has(placed.room))
-      }
-    }
-
+  for room in @facts.good_rooms[lesson] {
     if not @rules_out(step, Choice { lesson, start, room }) { return false }
   }
 
