@@ -15,6 +15,10 @@ import ./timetable_file
 import ./views { View }
 import ./wording
 
+// No command writes out a timetable that breaks a rule, or calls a school impossible that isn't.
+claim before timetable_file.format(school, timetable) { rules.is_valid(school, timetable) }
+claim before explanation.of_impossible(school, _) { rules.is_impossible(school) }
+
 // Builds, prints and checks a secondary school's timetable.
 type Command =
   | solve(school: SchoolFiles, Solve)  // search for a timetable
