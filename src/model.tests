@@ -1,0 +1,176 @@
+// A slow model of what a drawn school allows. It's written from SPEC.md and README.md, knows
+// everything by its name and uses none of the program's code, so it also covers the files.
+import ./drawn { DrawnSchool, Lessons }
+
+// `run` is the same for periods that have no break or night between them.
+pub data ModelPeriod { day: Text, name: Text, run: Int }
+
+pub data ModelRoom { name: Text, seats: Int, features: List<Text> }
+
+pub data ModelLesson {
+  course: Text,
+  label: Text,
+  length: Int,
+  teachers: List<Text>,
+  students: List<Text>,
+  seats: Int,
+  needs: List<Text>,
+  block: Text?,
+  meeting: Text,  // the same for lessons that have to run together
+}
+
+pub data Model {
+  week: List<ModelPeriod> = [],
+  rooms: List<ModelRoom> = [],
+  teachers: List<Text> = [],
+  students: List<Text> = [],
+  away: Map<Text, List<Text>> = Map(),  // days and periods, for each teacher
+  lessons: List<ModelLesson> = [],
+}
+
+// These are positions in the Model's lists.
+pub data Slot { lesson: Int, start: Int, room: Int }
+
+pub fn ModelPeriod.label(self) -> Text { "{@day} {@name}" }
+
+pub fn ModelLesson.kind(self) -> Str {
+  if @length == 2 { "double" } else { "single" }
+}
+
+pub fn ModelLesson.has(self, person: Str) -> Bool { @teachers.has(person) or @students.has(person) }
+
+pub fn ModelLesson.fits(self, room: ModelRoom) -> Bool {
+  room.seats >= max(@seats, @students.size) and @needs.all(need => room.features.has(need))
+}
+
+pub fn Model.new(drawn: DrawnSchool) -> Model {
+  var model = Model { students: drawn.classes.flat_map(class => class.students) }
+  for line in drawn.days {
+    for day in line.names {
+      for session in line.sessions {
+        run = model.week.size
+        model.week.append(session.map(name => ModelPeriod { day, name, run }))
+      }
+    }
+  }
+
+  for line in drawn.rooms {
+    for name in line.names {
+      model.rooms.push(ModelRoom { name, seats: line.seats, features: line.features })
+    }
+  }
+
+  for line in drawn.teachers {
+    model.teachers.extend(line.names)
+    for name in line.names { model.away[name] = line.away }
+  }
+
+  for line in drawn.lessons {
+    for course in line.courses {
+      for _ in 0..line.singles { model.add_lesson(drawn, line, course, 1) }
+      for _ in 0..line.doubles { model.add_lesson(drawn, line, course, 2) }
+    }
+  }
+
+  model
+}
+
+fn Model.add_lesson(edit self, drawn: DrawnSchool, line: Lessons, course: Str, length: Int) {
+  named = drawn.courses.first_where(courses => courses.names.has(course)) else panic("no course")
+  by_class =
+    drawn.classes.filter(class => named.students.has(class.name)).flat_map(class => class.students)
+  earlier = @lessons.filter(lesson => lesson.course == course)
+  label = "{course} #{earlier.size + 1}"
+  block = drawn.blocks.first_where(block => block.electives.has(course))?.name
+  nth = earlier.count(lesson => lesson.length == length)
+  @lessons.push(ModelLesson {
+    course,
+    label,
+    length,
+    teachers: @teachers.filter(name => named.teachers.has(name)),
+    students: @students.filter(name => named.students.has(name) or by_class.has(name)),
+    seats: line.seats,
+    needs: line.needs,
+    block,
+    meeting: if block is some(name) { "{name} {length} {nth}" } else { label },
+  })
+}
+
+pub fn Model.is_away(self, person: Str, period: Int) -> Bool {
+  times = @away.get(person) else return false
+  times.has(@week[period].day) or times.has(@week[period].label())
+}
+
+pub fn Model.is_unbroken(self, lesson: ModelLesson, start: Int) -> Bool {
+  @week.get(start + lesson.length - 1)?.run == @week[start].run
+}
+
+pub fn Model.can_start(self, lesson: ModelLesson, start: Int) -> Bool {
+  @is_unbroken(lesson, start) and every period in start..start + lesson.length {
+    not lesson.teachers.any(teacher => @is_away(teacher, period))
+  }
+}
+
+pub fn Model.fills(self, slot: Slot, period: Int) -> Bool {
+  period == slot.start or (period == slot.start + 1 and @lessons[slot.lesson].length == 2)
+}
+
+fn Model.allows_alone(self, slot: Slot) -> Bool {
+  @can_start(@lessons[slot.lesson], slot.start) and @lessons[slot.lesson].fits(@rooms[slot.room])
+}
+
+fn Model.allows_both(self, a: Slot, b: Slot) -> Bool {
+  first = @lessons[a.lesson]
+  second = @lessons[b.lesson]
+  if a.start != b.start and first.meeting == second.meeting { return false }
+  if not @fills(a, b.start) and not @fills(b, a.start) { return true }
+  a.room != b.room
+    and not first.teachers.any(name => second.has(name))
+    and not first.students.any(name => second.has(name))
+}
+
+// Says whether a timetable, which has at most one slot for each lesson, keeps every rule.
+pub fn Model.allows(self, slots: [Slot]) -> Bool {
+  slots.size == @lessons.size and every at, slot in slots {
+    @allows_alone(slot) and slots[..at].all(other => @allows_both(slot, other))
+  }
+}
+
+// Returns every start and room for the lesson, whether or not it keeps the rules.
+pub fn Model.slots(self, lesson: Int) -> List<Slot> {
+  List.filled_by(@week.size * @rooms.size, at => {
+    Slot { lesson, start: at / @rooms.size, room: at % @rooms.size }
+  })
+}
+
+// Says whether these lessons could all be placed, with no others in the week.
+pub fn Model.can_place(self, lessons: [Size]) -> Bool {
+  @can_choose(lessons.map(lesson => @slots(lesson).filter(slot => @allows_alone(slot))))
+}
+
+pub fn Model.has_timetable(self) -> Bool {
+  @can_place(List.filled_by(@lessons.size, lesson => Size(lesson)))
+}
+
+// Takes the slots that are left to each lesson, and tries those of the lesson that has the fewest.
+fn Model.can_choose(self, take options: List<List<Slot>>) -> Bool {
+  fewest = options.find_min_by(slots => slots.size) else return true
+  options.remove(fewest).any(chosen => {
+    @can_choose(options.map(slots => slots.filter(slot => @allows_both(chosen, slot))))
+  })
+}
+
+// Returns the slot's line in a timetable file.
+pub fn Model.line(self, slot: Slot) -> Text {
+  lesson = @lessons[slot.lesson]
+  "{lesson.kind()} {lesson.label}; at {@week[slot.start].label()}; in {@rooms[slot.room].name}"
+}
+
+// Reads a timetable file, by looking for the line that each slot would have.
+pub fn Model.slots_in(self, text: Str) -> List<Slot> {
+  lines = text.lines().filter(line => not line.starts_with("#"))
+  expect lines.size == @lessons.size
+  List.filled_by(@lessons.size, lesson => {
+    @slots(lesson).first_where(slot => lines.has(@line(slot))) else panic("a lesson is missing")
+  })
+}
