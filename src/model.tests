@@ -87,7 +87,7 @@ fn Model.add_lesson(edit self, drawn: DrawnSchool, line: Lessons, course: Str, l
     course,
     label,
     length,
-    teachers: @teachers.filter(name => named.teachers.has(name)),
+    teachers: Set.of(named.teachers).keys(),
     students: @students.filter(name => named.students.has(name) or by_class.has(name)),
     seats: line.seats,
     needs: line.needs,

@@ -1,5 +1,6 @@
 // Lays out the week of each teacher, room or student as a grid, with a column for each day.
 import unicode
+import ./rules
 import ./school { Lesson, Period, Placement, Role, School }
 
 // More days than this would be too wide for a terminal or a page.
@@ -16,6 +17,8 @@ type Day { name: Text, first: Size, periods: List<Period> }
 // Returns a grid for each teacher, room or student, or only for the one with the given name.
 // The timetable has to be valid, since a cell has room for only one lesson.
 pub fn grids(school: School, timetable: [Placement?], view: View, name: Str?) -> List<Text> {
+  proved require rules.is_valid(school, timetable)
+
   var found = List<Text>()
   role: Role? = match view {
     :teacher => :teacher
@@ -48,6 +51,30 @@ fn book(edit week: [Cell], lesson: Lesson, placed: Placement, detail: Str) {
 }
 
 fn person_week(school: School, timetable: [Placement?], person: Size) -> List<Cell> {
+  require person < school.people.size
+  proved require rules.is_valid(school, timetable)
+  claim result.size == school.periods.size
+
+  // Each period of each of the person's lessons shows its course and its room.
+  claim every period, cell in result {
+    every id, lesson in school.lessons {
+      if lesson.people.has(person) and rules.is_taught_in(lesson, timetable[id], period) {
+        cell.title == lesson.course
+          and timetable[id] is some(placed)
+          and cell.detail == school.rooms[placed.room].name
+      }
+    }
+  }
+
+  // Any other period shows that they're away or free.
+  claim every period, cell in result {
+    (any id, lesson in school.lessons {
+      lesson.people.has(person) and rules.is_taught_in(lesson, timetable[id], period)
+    })
+      or (cell.detail == ""
+        and cell.title == if school.people[person].away.has(period) { "(away)" } else { "-" })
+  }
+
   var week = free_week(school)
   for period in school.people[person].away { week[period] = Cell { title: "(away)" } }
   for id, lesson in school.lessons {
@@ -60,6 +87,25 @@ fn person_week(school: School, timetable: [Placement?], person: Size) -> List<Ce
 }
 
 fn room_week(school: School, timetable: [Placement?], room: Size) -> List<Cell> {
+  proved require rules.is_valid(school, timetable)
+  claim result.size == school.periods.size
+
+  // Each period of each lesson in the room shows its course.
+  claim every period, cell in result {
+    every id, lesson in school.lessons {
+      if timetable[id]?.room == room and rules.is_taught_in(lesson, timetable[id], period) {
+        cell.title == lesson.course
+      }
+    }
+  }
+
+  // Any other period shows that it's free.
+  claim every period, cell in result {
+    (any id, lesson in school.lessons {
+      timetable[id]?.room == room and rules.is_taught_in(lesson, timetable[id], period)
+    }) or (cell.title == "-" and cell.detail == "")
+  }
+
   var week = free_week(school)
   for id, lesson in school.lessons {
     if timetable[id] is some(placed) and placed.room == room {
