@@ -44,7 +44,7 @@ pub fn Crowd.width(self) -> Size { @rooms?.size else 1 }
 pub fn Crowd.is_too_large(self, facts: Facts) -> Bool {
   require every share in @shares { share.lesson < facts.school.lessons.size }
   claim every timetable: List<Placement?> {
-    if result and rules.is_valid(facts.school, timetable) {
+    if result and rules.is_valid_so_far(facts.school, timetable) {
       not every share in @shares { has_share(facts.school, timetable, @periods, share) }
     }
   }
@@ -53,11 +53,13 @@ pub fn Crowd.is_too_large(self, facts: Facts) -> Bool {
   if not @is_confined(facts) { return false }
 
   prove every timetable: List<Placement?> {
-    if rules.is_valid(facts.school, timetable) {
+    if rules.is_valid_so_far(facts.school, timetable) {
       not every share in @shares { has_share(facts.school, timetable, @periods, share) }
     }
   } by {
-    shares_fit(facts.school, timetable, self, @width())
+    if every share in @shares { has_share(facts.school, timetable, @periods, share) } {
+      shares_fit(facts.school, timetable, self, @width())
+    }
   }
 
   true
@@ -67,7 +69,9 @@ pub fn Crowd.is_too_large(self, facts: Facts) -> Bool {
 fn Crowd.is_confined(self, facts: Facts) -> Bool {
   require every share in @shares { share.lesson < facts.school.lessons.size }
   claim every timetable: List<Placement?> {
-    if result and rules.is_valid(facts.school, timetable) {
+    if result
+        and rules.is_valid_so_far(facts.school, timetable)
+        and (every share in @shares { timetable[share.lesson] is not none }) {
       competes(facts.school, timetable, self)
     }
   }

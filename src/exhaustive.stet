@@ -1,6 +1,7 @@
 // The search that tries everything, so that with enough steps it settles any school. It chooses
 // every meeting's start and then every lesson's room. At a dead end it works out which choices are
 // to blame, jumps back to the latest of them, and proposes that as a step of a refutation.
+import bitset { BitSet }
 import ./crowd { Crowd, Share }
 import ./crowding { Pending }
 import ./facts { Choice }
@@ -220,11 +221,12 @@ fn Exhaustive.jump_back(
   var depths = blame.depths.keys().sorted()
   choices = depths.map(depth => @trail.choice(depth))
   blame.meetings.extend(choices.map(choice => puzzle.meeting_of[choice.lesson]))
-  latest = depths.pop() else {
-    lessons = blame.meetings.keys().flat_map(id => puzzle.meetings[id].lessons).sorted()
-    return :refuted(Step { reason }, lessons)
+  var scope = BitSet.new()
+  for meeting in blame.meetings {
+    for lesson in puzzle.meetings[meeting].lessons { scope.add(lesson) }
   }
 
+  latest = depths.pop() else return :refuted(Step { scope, reason }, scope.list())
   while @trail.depth() > latest { @trail.pop(puzzle) }
   @levels.truncate(latest + 1)
 
@@ -232,5 +234,5 @@ fn Exhaustive.jump_back(
   level.blame.depths.extend(depths)
   level.blame.meetings.add_all(blame.meetings)
   level.dead_end_count += 1
-  :dead_end(Step { choices, reason, keep: level.dead_end_count - 1 })
+  :dead_end(Step { choices, scope, reason, keep: level.dead_end_count - 1 })
 }

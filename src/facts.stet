@@ -1,5 +1,6 @@
 // What can be told about one or two choices without knowing the rest of the timetable. These are
-// the smallest parts of an argument that a school is impossible.
+// the smallest parts of an argument that a school is impossible. Here a "valid" timetable may be
+// just a part of one.
 import bitset { BitSet }
 import ./faults
 import ./rules
@@ -100,7 +101,7 @@ fn bad_starts_by_leader(school: School) -> List<BitSet> {
 pub fn Facts.bars(self, choice: Choice) -> Bool {
   require choice.lesson < @school.lessons.size
   claim every timetable: List<Placement?> {
-    if result and rules.is_valid(@school, timetable) { not holds(choice, timetable) }
+    if result and rules.is_valid_so_far(@school, timetable) { not holds(choice, timetable) }
   }
 
   @bad_starts[@school.lessons[choice.lesson].leader].has(choice.start)
@@ -112,10 +113,11 @@ pub fn Facts.bars(self, choice: Choice) -> Bool {
 pub fn Facts.keeps_apart(self, a: Size, b: Size) -> Bool {
   require a < @school.lessons.size, b < @school.lessons.size
   claim every timetable: List<Placement?> {
-    if result and rules.is_valid(@school, timetable) {
-      timetable[a] is some(a_at)
-        and timetable[b] is some(b_at)
-        and not rules.overlap(@school.lessons[a], a_at.start, @school.lessons[b], b_at.start)
+    if result
+        and rules.is_valid_so_far(@school, timetable)
+        and timetable[a] is some(a_at)
+        and timetable[b] is some(b_at) {
+      not rules.overlap(@school.lessons[a], a_at.start, @school.lessons[b], b_at.start)
     }
   }
 
@@ -128,7 +130,7 @@ pub fn Facts.keeps_apart(self, a: Size, b: Size) -> Bool {
 pub fn Facts.are_in_conflict(self, a: Choice, b: Choice) -> Bool {
   require a.lesson < @school.lessons.size, b.lesson < @school.lessons.size
   claim every timetable: List<Placement?> {
-    if result and rules.is_valid(@school, timetable) {
+    if result and rules.is_valid_so_far(@school, timetable) {
       not (holds(a, timetable) and holds(b, timetable))
     }
   }

@@ -1,5 +1,6 @@
 // Checks an argument that a school has no timetable, a step at a time. The searches only propose
 // steps, so a mistake in one of them can't lead to a false "impossible".
+import bitset { BitSet }
 import ./crowd { Crowd, Share, has_share }
 import ./facts { Choice, Facts, holds }
 import ./faults
@@ -12,23 +13,36 @@ pub type Reason =
   | crowded(Crowd)  // these lessons would each have their share, and can't
   | double_booked(first: Size, second: Size)  // these run together and share a person
 
-// Shows that `choices` are a dead end. Dead ends are kept on a stack. A step leaves the first
-// `keep` of them alone, may rely on the rest, and replaces those with its own.
-pub data Step { choices: List<Choice> = [], reason: Reason, keep: Size = 0 }
+// What a step supposes: that the choices are made, and that the lessons in `scope` are placed. With
+// no scope, that's all of the school's lessons.
+data Case { choices: List<Choice>, scope: BitSet? }
 
-spec fn all_hold(choices: [Choice], timetable: [Placement?]) -> Bool {
-  every choice in choices { holds(choice, timetable) }
+// Shows that a case is a dead end. Dead ends are kept on a stack. A step leaves the first `keep` of
+// them alone, may rely on the rest, and replaces those with its own.
+pub data Step { choices: List<Choice> = [], scope: BitSet? = none, reason: Reason, keep: Size = 0 }
+
+spec fn meets(school: School, timetable: [Placement?], choices: [Choice], scope: BitSet?) -> Bool {
+  rules.is_valid_so_far(school, timetable)
+    and (every choice in choices { holds(choice, timetable) })
+    and every id in 0..timetable.size {
+      timetable[id] is not none or (scope is some(lessons) and not lessons.has(id))
+    }
 }
 
-spec fn is_dead_end(school: School, choices: [Choice]) -> Bool {
-  every timetable: List<Placement?> {
-    not (rules.is_valid(school, timetable) and all_hold(choices, timetable))
-  }
+spec fn is_dead_end(school: School, choices: [Choice], scope: BitSet?) -> Bool {
+  every timetable: List<Placement?> { not meets(school, timetable, choices, scope) }
 }
 
-pub type Refutation { pub readonly facts: Facts, dead_ends: List<List<Choice>> = [] }
-  // No valid timetable makes all the choices of a dead end.
-  claim every choices in @dead_ends { is_dead_end(@facts.school, choices) }
+fn Step.is_about(self, lesson: Size) -> Bool { @scope?.has(lesson) else true }
+
+fn Step.is_about_all(self, scope: BitSet?) -> Bool {
+  own = @scope else return true
+  scope is some(lessons) and own.has_all(lessons)
+}
+
+pub type Refutation { pub readonly facts: Facts, dead_ends: List<Case> = [] }
+  // No way to place a dead end's lessons makes all of its choices and keeps the rules.
+  claim every case in @dead_ends { is_dead_end(@facts.school, case.choices, case.scope) }
 
 pub fn Refutation.new(school: School) -> Refutation {
   claim result.facts.school == school
@@ -42,7 +56,7 @@ pub fn Refutation.accept(edit self, step: Step) -> Bool {
 
   if step.keep > @dead_ends.size or not @follows(step) { return false }
   @dead_ends.truncate(step.keep)
-  @dead_ends.push(step.choices)
+  @dead_ends.push(Case { choices: step.choices, scope: step.scope })
   true
 }
 
@@ -50,17 +64,26 @@ pub fn Refutation.accept(edit self, step: Step) -> Bool {
 pub fn Refutation.is_complete(self) -> Bool {
   claim if result { rules.is_impossible(@facts.school) }
 
-  @dead_ends.last() is some(choices) and choices.is_empty()
+  @dead_ends.last() is some(case) and case.choices.is_empty()
+}
+
+// Says whether the argument is complete, and needed no lessons but these.
+pub fn Refutation.rests_on(self, lessons: [Size]) -> Bool {
+  claim if result { rules.cannot_place(@facts.school, lessons) }
+
+  case = @dead_ends.last() else return false
+  case.choices.is_empty() and case.scope is some(scope) and BitSet.of(lessons).has_all(scope)
 }
 
 fn Refutation.follows(self, step: Step) -> Bool {
   require step.keep <= @dead_ends.size
-  claim if result { is_dead_end(@facts.school, step.choices) }
+  claim if result { is_dead_end(@facts.school, step.choices, step.scope) }
 
   match step.reason {
     :nowhere(lesson) => @has_nowhere_to_go(step, lesson)
     :crowded(crowd) => @is_crowded(step, crowd)
-    :double_booked(first, second) => is_double_booked(@facts.school, first, second)
+    :double_booked(first, second) =>
+      step.is_about(first) and is_double_booked(@facts.school, first, second)
   }
 }
 
@@ -68,7 +91,7 @@ fn Refutation.follows(self, step: Step) -> Bool {
 fn Refutation.rules_out(self, step: Step, candidate: Choice) -> Bool {
   require step.keep <= @dead_ends.size
   claim every timetable: List<Placement?> {
-    if result and rules.is_valid(@facts.school, timetable) and all_hold(step.choices, timetable) {
+    if result and meets(@facts.school, timetable, step.choices, step.scope) {
       not holds(candidate, timetable)
     }
   }
@@ -80,8 +103,9 @@ fn Refutation.rules_out(self, step: Step, candidate: Choice) -> Bool {
 
   for dead_end in @dead_ends[step.keep..] {
     // Most dead ends don't mention the candidate, and the first test is the quick way to skip them.
-    if dead_end.has(candidate)
-        and dead_end.all(choice => choice == candidate or step.choices.has(choice)) {
+    if dead_end.choices.has(candidate)
+        and dead_end.choices.all(choice => choice == candidate or step.choices.has(choice))
+        and step.is_about_all(dead_end.scope) {
       return true
     }
   }
@@ -93,8 +117,8 @@ fn Refutation.rules_out(self, step: Step, candidate: Choice) -> Bool {
 fn Refutation.rules_out_start(self, step: Step, lesson: Size, start: Size) -> Bool {
   require step.keep <= @dead_ends.size, lesson < @facts.school.lessons.size
   claim every timetable: List<Placement?> {
-    if result and rules.is_valid(@facts.school, timetable) and all_hold(step.choices, timetable) {
-      timetable[lesson] is some(placed) and placed.start != start
+    if result and meets(@facts.school, timetable, step.choices, step.scope) {
+      timetable[lesson]?.start != start
     }
   }
 
@@ -108,11 +132,12 @@ fn Refutation.rules_out_start(self, step: Step, lesson: Size, start: Size) -> Bo
 
 fn Refutation.has_nowhere_to_go(self, step: Step, lesson: Size) -> Bool {
   require step.keep <= @dead_ends.size, lesson < @facts.school.lessons.size
-  claim if result { is_dead_end(@facts.school, step.choices) }
+  claim if result { is_dead_end(@facts.school, step.choices, step.scope) }
 
+  if not step.is_about(lesson) { return false }
   for start in 0..@facts.school.periods.size {
     invariant every timetable: List<Placement?> {
-      if rules.is_valid(@facts.school, timetable) and all_hold(step.choices, timetable) {
+      if meets(@facts.school, timetable, step.choices, step.scope) {
         timetable[lesson] is some(placed) and placed.start >= start
       }
     }
@@ -127,11 +152,12 @@ fn Refutation.has_nowhere_to_go(self, step: Step, lesson: Size) -> Bool {
 fn Refutation.is_forced(self, step: Step, crowd: Crowd, share: Share) -> Bool {
   require step.keep <= @dead_ends.size, share.lesson < @facts.school.lessons.size
   claim every timetable: List<Placement?> {
-    if result and rules.is_valid(@facts.school, timetable) and all_hold(step.choices, timetable) {
+    if result and meets(@facts.school, timetable, step.choices, step.scope) {
       has_share(@facts.school, timetable, crowd.periods, share)
     }
   }
 
+  if not step.is_about(share.lesson) { return false }
   for start in 0..@facts.school.periods.size {
     if crowd.filled_by(@facts.school.lessons[share.lesson], start) >= share.periods { continue }
     if not @rules_out(step, Choice { lesson: share.lesson, start }) { return false }
@@ -142,7 +168,7 @@ fn Refutation.is_forced(self, step: Step, crowd: Crowd, share: Share) -> Bool {
 
 fn Refutation.is_crowded(self, step: Step, crowd: Crowd) -> Bool {
   require step.keep <= @dead_ends.size
-  claim if result { is_dead_end(@facts.school, step.choices) }
+  claim if result { is_dead_end(@facts.school, step.choices, step.scope) }
 
   for share in crowd.shares {
     if not @is_forced(step, crowd, share) { return false }
@@ -153,7 +179,9 @@ fn Refutation.is_crowded(self, step: Step, crowd: Crowd) -> Bool {
 
 fn is_double_booked(school: School, first: Size, second: Size) -> Bool {
   require first < school.lessons.size, second < school.lessons.size
-  claim if result { rules.is_impossible(school) }
+  claim every timetable: List<Placement?> {
+    if result and rules.is_valid_so_far(school, timetable) { timetable[first] is none }
+  }
 
   first != second
     and school.lessons[first].leader == school.lessons[second].leader

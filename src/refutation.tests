@@ -47,3 +47,36 @@ test "two electives are only double-booked if they run together and share a pers
   refutation = Refutation(school_of(small_school.replace("students Ben", "students 7A")))
   expect refutation.accept(Step { reason: :double_booked(1, 2) }) and refutation.is_complete()
 }
+
+test "a step can't rely on a lesson outside its scope" {
+  shares = [0, 1, 2].map(lesson => Share { lesson, periods: 1 })
+  step = each(
+    Step { reason: :crowded(Crowd { shares, periods: [0, 1], rooms: none }) },
+    Step { choices: [at(0, 0), at(1, 1)], reason: :nowhere(2) },
+  )
+
+  var refutation = Refutation(school_of(too_full))
+  expect not refutation.accept(Step { ..step, scope: BitSet.of([0, 1]) })
+  expect refutation.accept(Step { ..step, scope: BitSet.of([0, 1, 2]) })
+}
+
+test "an argument rests on every lesson that any of its cases needed" {
+  var refutation = Refutation(school_of(too_full))
+  scope = BitSet.of([0, 1, 2])
+  for start in 0..2 {
+    both = [at(0, start), at(1, 1 - start)]
+    expect refutation.accept(Step { choices: both, scope, reason: :nowhere(2), keep: start })
+    expect refutation.accept(Step {
+      choices: [at(0, start)],
+      scope,
+      reason: :nowhere(1),
+      keep: start,
+    })
+
+    expect not refutation.rests_on([0, 1, 2])
+  }
+
+  expect not refutation.accept(Step { scope: BitSet.of([0, 1]), reason: :nowhere(0) })
+  expect refutation.accept(Step { scope, reason: :nowhere(0) })
+  expect refutation.rests_on([0, 1, 2]) and not refutation.rests_on([0, 1])
+}

@@ -73,6 +73,31 @@ pub spec fn is_impossible(school: School) -> Bool {
   every timetable: List<Placement?> { not is_valid(school, timetable) }
 }
 
+// The timetable may leave lessons out, along with all that run with them, but breaks no other rule.
+pub spec fn is_valid_so_far(school: School, timetable: [Placement?]) -> Bool {
+  timetable.size == school.lessons.size
+    and (every a, lesson in school.lessons {
+      (timetable[a] is none) == (timetable[lesson.leader] is none)
+        and if timetable[a] is some(placed) { is_well_placed(school, lesson, placed) }
+    })
+    and every a in 0..timetable.size {
+      every b in 0..a {
+        if timetable[a] is some(a_at) and timetable[b] is some(b_at) {
+          go_together(school.lessons[a], a_at, school.lessons[b], b_at)
+        }
+      }
+    }
+}
+
+// These lessons can't all be placed, even with no others in the week but those that run with them.
+pub spec fn cannot_place(school: School, lessons: [Size]) -> Bool {
+  every timetable: List<Placement?> {
+    not (is_valid_so_far(school, timetable) and every id in 0..timetable.size {
+      if lessons.has(id) { timetable[id] is not none }
+    })
+  }
+}
+
 // The lemmas below say what a valid timetable means to those who follow it, a period at a time.
 
 pub spec fn is_taught_in(lesson: Lesson, placed: Placement?, period: Int) -> Bool {
