@@ -1,6 +1,7 @@
 // Quick arguments that a school is impossible, which need no search and are easy to explain.
 import bitset { BitSet }
 import ./budget { Budget }
+import ./cause { Cause }
 import ./crowd { Crowd }
 import ./crowding { Pending }
 import ./facts { Choice }
@@ -9,17 +10,6 @@ import ./puzzle { Meeting, Puzzle }
 import ./refutation { Step }
 import ./school { School }
 import ./shortage { Demand }
-
-// Why a school is impossible, in terms that a scheduler can act on.
-pub type Cause =
-  | no_room(lesson: Size)
-  | no_time(lessons: List<Size>)  // these run together
-  | double_booked(first: Size, second: Size)
-  | block_lacks_rooms(Crowd)
-  | people_overloaded(people: List<Size>, Crowd)
-  | rooms_overloaded(Crowd)
-  | rivals_overloaded(Crowd)  // no one person has all of these lessons, but any two share someone
-  | exhausted(lessons: List<Size>)  // every way to place just these was tried
 
 pub data Argument { cause: Cause, steps: List<Step> }
 

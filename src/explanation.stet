@@ -1,5 +1,5 @@
 // Tells the scheduler why no timetable was made.
-import ./counting { Cause }
+import ./cause { Cause }
 import ./crowd { Crowd }
 import ./faults
 import ./school { School }

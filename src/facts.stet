@@ -17,14 +17,21 @@ pub spec fn holds(choice: Choice, timetable: [Placement?]) -> Bool {
 }
 
 // The person attends one of the lessons that run with this leader.
-spec fn is_busy_with(school: School, leader: Int, person: Int) -> Bool {
+pub spec fn is_busy_with(school: School, leader: Int, person: Int) -> Bool {
   any lesson in school.lessons {
     lesson.leader == leader and any id in lesson.people { id == person }
   }
 }
 
+// Someone attends both a lesson that runs with the one leader, and one that runs with the other.
+pub spec fn are_rivals(school: School, a: Int, b: Int) -> Bool {
+  a != b and any person: Int {
+    is_busy_with(school, a, person) and is_busy_with(school, b, person)
+  }
+}
+
 // One of the lessons that run with this leader can't start then.
-spec fn is_bad_start(school: School, leader: Int, start: Int) -> Bool {
+pub spec fn is_bad_start(school: School, leader: Int, start: Int) -> Bool {
   any lesson in school.lessons {
     lesson.leader == leader and not rules.is_good_time(school, lesson, start)
   }
@@ -97,6 +104,22 @@ fn bad_starts_by_leader(school: School) -> List<BitSet> {
   found
 }
 
+pub fn Facts.attends(self, person: Size, lesson: Size) -> Bool {
+  require lesson < @school.lessons.size
+  claim if result {
+    is_busy_with(@school, @school.lessons[lesson].leader, person)
+  }
+
+  @people[@school.lessons[lesson].leader].has(person)
+}
+
+pub fn Facts.cannot_start(self, lesson: Size, start: Size) -> Bool {
+  require lesson < @school.lessons.size
+  claim if result { is_bad_start(@school, @school.lessons[lesson].leader, start) }
+
+  @bad_starts[@school.lessons[lesson].leader].has(start)
+}
+
 // Returns true only if no valid timetable has this choice.
 pub fn Facts.bars(self, choice: Choice) -> Bool {
   require choice.lesson < @school.lessons.size
@@ -104,7 +127,7 @@ pub fn Facts.bars(self, choice: Choice) -> Bool {
     if result and rules.is_valid_so_far(@school, timetable) { not holds(choice, timetable) }
   }
 
-  @bad_starts[@school.lessons[choice.lesson].leader].has(choice.start)
+  @cannot_start(choice.lesson, choice.start)
     or (choice.room is some(room) and not @good_rooms[choice.lesson].has(room))
 }
 
@@ -112,6 +135,10 @@ pub fn Facts.bars(self, choice: Choice) -> Bool {
 // person, or if any of the lessons that they run with do.
 pub fn Facts.keeps_apart(self, a: Size, b: Size) -> Bool {
   require a < @school.lessons.size, b < @school.lessons.size
+  claim if result {
+    are_rivals(@school, @school.lessons[a].leader, @school.lessons[b].leader)
+  }
+
   claim every timetable: List<Placement?> {
     if result
         and rules.is_valid_so_far(@school, timetable)

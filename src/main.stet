@@ -3,7 +3,7 @@ import cli
 import io
 import system
 import ./budget { Budget }
-import ./counting { Cause }
+import ./cause { Cause, is_true }
 import ./explanation
 import ./faults
 import ./records { InputError, Source }
@@ -18,6 +18,9 @@ import ./wording
 // No command writes out a timetable that breaks a rule, or calls a school impossible that isn't.
 claim before timetable_file.format(school, timetable) { rules.is_valid(school, timetable) }
 claim before explanation.of_impossible(school, _) { rules.is_impossible(school) }
+
+// The reason that it gives is true of that school.
+claim before explanation.of_impossible(school, cause) { is_true(school, cause) }
 
 // Builds, prints and checks a secondary school's timetable.
 type Command =
@@ -99,7 +102,7 @@ fn write_timetable(school: School, timetable: [Placement?], out: Path?) {
 }
 
 fn report_impossible(school: School, cause: Cause) -> Exit {
-  proved require rules.is_impossible(school)
+  proved require rules.is_impossible(school), is_true(school, cause)
 
   io.print_error(explanation.of_impossible(school, cause))
   :impossible

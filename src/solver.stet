@@ -1,7 +1,8 @@
 // Runs the searches in turn, and checks what they find. No verdict rests on a search being right.
 import random
 import ./budget { Budget }
-import ./counting { Argument, Cause }
+import ./cause { Cause, is_true }
+import ./counting { Argument }
 import ./exhaustive { Exhaustive }
 import ./faults
 import ./puzzle { Puzzle }
@@ -24,7 +25,7 @@ pub type Verdict =
 // The same school and seed always take the same steps. The budget only decides when they stop.
 pub fn solve(school: School, edit budget: Budget, seed: u64) -> Verdict {
   claim if result is :solved(timetable) { rules.is_valid(school, timetable) }
-  claim if result is :impossible(_) { rules.is_impossible(school) }
+  claim if result is :impossible(cause) { rules.is_impossible(school) and is_true(school, cause) }
   claim if result is :open(_) { budget.is_spent }
 
   puzzle = Puzzle(school)
@@ -90,5 +91,6 @@ fn accept(edit refutation: Refutation, step: Step) {
 fn impossible(edit refutation: Refutation, argument: Argument) -> Verdict {
   for step in argument.steps { accept(edit refutation, step) }
   if not refutation.is_complete() { panic("an argument is incomplete") }
+  if not argument.cause.is_confirmed(refutation) { panic("an argument has the wrong cause") }
   :impossible(argument.cause)
 }

@@ -1,0 +1,204 @@
+// Why a school is impossible, in terms that a scheduler can act on. The searches only propose a
+// cause. It's checked here, so that the explanation can't blame the wrong people, lessons or rooms.
+import ./crowd { Crowd, Share, filled }
+import ./facts { Facts, is_bad_start, is_busy_with }
+import ./faults
+import ./refutation { Refutation }
+import ./rules
+import ./school { School }
+
+pub type Cause =
+  | no_room(lesson: Size)
+  | no_time(lessons: List<Size>)  // these run together
+  | double_booked(first: Size, second: Size)
+  | block_lacks_rooms(Crowd)
+  | people_overloaded(people: List<Size>, Crowd)
+  | rooms_overloaded(Crowd)
+  | rivals_overloaded(Crowd)  // no one person has all of these lessons, but any two share someone
+  | exhausted(lessons: List<Size>)  // every way to place just these was tried
+
+// What each cause says about the school. Read this against the sentences in explanation.stet.
+pub spec fn is_true(school: School, cause: Cause) -> Bool {
+  match cause {
+    :no_room(id) => id < school.lessons.size and can_only_use(school, id, [])
+    :no_time(lessons) => is_one_meeting(school, lessons) and every start in 0..school.periods.size {
+      is_bad_start(school, leader_of(school, lessons[0]), start)
+    }
+    :double_booked(first, second) => first < second < school.lessons.size
+      and leader_of(school, first) == leader_of(school, second)
+      and rules.share_a_person(school.lessons[first], school.lessons[second])
+    :block_lacks_rooms(crowd) => share_their_rooms(school, crowd)
+      and crowd.shares.size > crowd.width()
+      and every share in crowd.shares {
+        leader_of(school, share.lesson) == leader_of(school, crowd.shares[0].lesson)
+      }
+    :people_overloaded(people, crowd) => is_overload(school, crowd)
+      and are_rivals(school, crowd)
+      and people.size > 0
+      and every person in people {
+        every share in crowd.shares {
+          is_busy_with(school, leader_of(school, share.lesson), person)
+        }
+      }
+    :rooms_overloaded(crowd) => is_overload(school, crowd) and share_their_rooms(school, crowd)
+    :rivals_overloaded(crowd) => is_overload(school, crowd) and are_rivals(school, crowd)
+    :exhausted(lessons) =>
+      are_whole_meetings(school, lessons) and rules.cannot_place(school, lessons)
+  }
+}
+
+spec fn leader_of(school: School, lesson: Int) -> Int { school.lessons.get(lesson)?.leader else -1 }
+
+// With each of these lessons, the list has all that run with it.
+spec fn are_whole_meetings(school: School, lessons: [Size]) -> Bool {
+  (every id in lessons { id < school.lessons.size })
+    and is_ascending(lessons)
+    and every id, lesson in school.lessons { lessons.has(id) == lessons.has(lesson.leader) }
+}
+
+spec fn is_one_meeting(school: School, lessons: [Size]) -> Bool {
+  lessons.size > 0
+    and are_whole_meetings(school, lessons)
+    and every id in lessons { leader_of(school, id) == leader_of(school, lessons[0]) }
+}
+
+// So nothing is counted twice.
+spec fn is_ascending(ids: [Size]) -> Bool {
+  every at in 1..ids.size { ids[at - 1] < ids[at] }
+}
+
+spec fn can_only_use(school: School, lesson: Int, rooms: [Size]) -> Bool {
+  0 <= lesson < school.lessons.size and every id, room in school.rooms {
+    if rules.is_good_room(school, school.lessons[lesson], room) { rooms.has(id) }
+  }
+}
+
+// The crowd's lessons are all different, and no room suits one of them but the crowd's.
+spec fn share_their_rooms(school: School, crowd: Crowd) -> Bool {
+  crowd.rooms is some(rooms) and is_ascending(rooms) and every at, share in crowd.shares {
+    can_only_use(school, share.lesson, rooms)
+      and (at == 0 or crowd.shares[at - 1].lesson < share.lesson)
+  }
+}
+
+// No two of the crowd's lessons run together, and any two share a person, if only through a block.
+spec fn are_rivals(school: School, crowd: Crowd) -> Bool {
+  crowd.rooms is none and every at, share in crowd.shares {
+    every other in crowd.shares[..at] {
+      facts.are_rivals(school, leader_of(school, share.lesson), leader_of(school, other.lesson))
+    }
+  }
+}
+
+// Wherever a lesson can start, it fills its share of the periods, and they don't hold all the
+// shares. Either each share is a whole lesson, or each is half of a double.
+pub spec fn is_overload(school: School, crowd: Crowd) -> Bool {
+  (every share in crowd.shares { always_fills(school, crowd.periods, share) })
+    and is_ascending(crowd.periods)
+    and crowd.shares.sum(share => Int(share.periods)) > crowd.width() * crowd.periods.size
+    and ((every share in crowd.shares { share.periods == school.lessons[share.lesson].length })
+      or every share in crowd.shares {
+        share.periods == 1 and school.lessons[share.lesson].length == 2
+      })
+}
+
+spec fn always_fills(school: School, periods: [Size], share: Share) -> Bool {
+  share.lesson < school.lessons.size and every start in 0..school.periods.size {
+    is_bad_start(school, leader_of(school, share.lesson), start)
+      or filled(school.lessons[share.lesson], start, periods) >= share.periods
+  }
+}
+
+// Checks the cause against the school, or against the argument if only a search could show it.
+pub fn Cause.is_confirmed(self, refutation: Refutation) -> Bool {
+  claim if result { is_true(refutation.facts.school, self) }
+
+  known = refutation.facts
+  school = known.school
+  match self {
+    :no_room(id) => known.good_rooms[id].is_empty()
+    :no_time(lessons) => not lessons.is_empty()
+      and check_whole_meetings(school, lessons)
+      and lessons.all(id => run_together(school, id, lessons[0]))
+      and every start in 0..school.periods.size { known.cannot_start(lessons[0], start) }
+    :double_booked(first, second) => first < second
+      and run_together(school, first, second)
+      and faults.share_a_person(school.lessons[first], school.lessons[second])
+    :block_lacks_rooms(crowd) => check_rooms(known, crowd)
+      and crowd.shares.size > crowd.width()
+      and crowd.shares.all(share => run_together(school, share.lesson, crowd.shares[0].lesson))
+    :people_overloaded(people, crowd) => check_overload(known, crowd)
+      and check_rivals(known, crowd)
+      and not people.is_empty()
+      and people.all(person => crowd.shares.all(share => known.attends(person, share.lesson)))
+    :rooms_overloaded(crowd) => check_overload(known, crowd) and check_rooms(known, crowd)
+    :rivals_overloaded(crowd) => check_overload(known, crowd) and check_rivals(known, crowd)
+    :exhausted(lessons) => check_whole_meetings(school, lessons) and refutation.rests_on(lessons)
+  }
+}
+
+fn run_together(school: School, a: Size, b: Size) -> Bool {
+  school.lessons[a].leader == school.lessons[b].leader
+}
+
+fn check_ascending(ids: [Size]) -> Bool {
+  claim result == is_ascending(ids)
+
+  every at in 1..ids.size { ids[at - 1] < ids[at] }
+}
+
+fn check_whole_meetings(school: School, lessons: [Size]) -> Bool {
+  claim if result { are_whole_meetings(school, lessons) }
+
+  listed = Set.of(lessons)
+  lessons.all(id => id < school.lessons.size)
+    and check_ascending(lessons)
+    and every id, lesson in school.lessons { listed.has(id) == listed.has(lesson.leader) }
+}
+
+fn check_rooms(known: Facts, crowd: Crowd) -> Bool {
+  claim if result { share_their_rooms(known.school, crowd) }
+
+  rooms = crowd.rooms else return false
+  for at, share in crowd.shares {
+    if at > 0 and crowd.shares[at - 1].lesson >= share.lesson { return false }
+    if not known.good_rooms[share.lesson].all(room => rooms.has(room)) { return false }
+  }
+
+  check_ascending(rooms)
+}
+
+fn check_rivals(known: Facts, crowd: Crowd) -> Bool {
+  claim if result { are_rivals(known.school, crowd) }
+
+  for at, share in crowd.shares {
+    for other in crowd.shares[..at] {
+      if not known.keeps_apart(share.lesson, other.lesson) { return false }
+    }
+  }
+
+  crowd.rooms is none
+}
+
+fn check_overload(known: Facts, crowd: Crowd) -> Bool {
+  claim if result { is_overload(known.school, crowd) }
+
+  lessons = known.school.lessons
+  for share in crowd.shares {
+    if not check_share(known, crowd, share) { return false }
+  }
+
+  check_ascending(crowd.periods)
+    and crowd.shares.sum(share => Int(share.periods)) > crowd.width() * crowd.periods.size
+    and (crowd.shares.all(share => share.periods == lessons[share.lesson].length)
+      or crowd.shares.all(share => share.periods == 1 and lessons[share.lesson].length == 2))
+}
+
+fn check_share(known: Facts, crowd: Crowd, share: Share) -> Bool {
+  claim if result { always_fills(known.school, crowd.periods, share) }
+
+  lesson = known.school.lessons[share.lesson]
+  every start in 0..known.school.periods.size {
+    known.cannot_start(share.lesson, start) or crowd.filled_by(lesson, start) >= share.periods
+  }
+}
