@@ -1,5 +1,5 @@
 // Tells the scheduler why no timetable was made.
-import ./cause { Cause }
+import ./cause { Cause, is_overload, is_true }
 import ./crowd { Crowd }
 import ./faults
 import ./school { School }
@@ -7,6 +7,8 @@ import ./wording { series, short_series }
 
 // A longer list of courses than this wouldn't be read.
 const max_courses = 30
+
+type Totals { counts_doubles: Bool, needed: Int, available: Int }
 
 pub fn of_open(school: School, steps: Size, hardest: [Size]) -> Text {
   var text = "Still open: the budget ran out after {steps.with_noun("step", "steps")}.\n"
@@ -20,6 +22,8 @@ pub fn of_open(school: School, steps: Size, hardest: [Size]) -> Text {
 }
 
 pub fn of_impossible(school: School, cause: Cause) -> Text {
+  proved require is_true(school, cause)
+
   why = match cause {
     :no_room(id) => no_room(school, id)
     :no_time(lessons) => no_time(school, lessons)
@@ -65,11 +69,21 @@ fn no_time(school: School, lessons: [Size]) -> Text {
     return "{first.label()} is a {first.kind()}, but the week has no {lacking}."
   }
 
-  people = Set.of(lessons.flat_map(id => school.lessons[id].people)).keys()
-  absent =
-    people.filter(id => not school.people[id].away.is_empty()).map(id => school.people[id].name)
+  teachers = Set.of(lessons.flat_map(id => absentees(school, id))).keys()
+  absent = teachers.map(id => school.people[id].name)
   labels = series(lessons.map(id => school.lessons[id].label()))
   "Whenever {labels} could be held, a teacher is away: see {series(absent)}."
+}
+
+// Returns those of the lesson's people who are away at a time when it could otherwise be held.
+fn absentees(school: School, id: Size) -> List<Size> {
+  lesson = school.lessons[id]
+  lesson.people.filter(person => {
+    any start in 0..school.periods.size {
+      faults.is_unbroken(school, lesson, start)
+        and school.people[person].away.any(period => start <= period < start + lesson.length)
+    }
+  })
 }
 
 // Names the lesson's block if it has one, or else its course.
@@ -83,10 +97,30 @@ fn room_names(school: School, crowd: Crowd) -> Text {
   series(rooms.map(id => school.rooms[id].name))
 }
 
+// Returns what a crowd needs and what it has, which is counted in doubles or else in periods.
+fn totals(school: School, crowd: Crowd) -> Totals {
+  proved require is_overload(school, crowd)
+  claim result.needed > result.available
+  claim result.available == (crowd.rooms?.size else 1) * crowd.periods.size
+  claim if result.counts_doubles {
+    result.needed == crowd.shares.size
+      and every share in crowd.shares { school.lessons[share.lesson].length == 2 }
+  } else {
+    result.needed == crowd.shares.sum(share => school.lessons.get(share.lesson)?.length else 0)
+  }
+
+  Totals {
+    counts_doubles: crowd.shares.any(share => share.periods < school.lessons[share.lesson].length),
+    needed: crowd.shares.sum(share => Int(share.periods)),
+    available: crowd.width() * crowd.periods.size,
+  }
+}
+
 // Gives the sum that doesn't work out, and what went into it.
 fn shortfall(school: School, crowd: Crowd) -> Text {
-  needed = crowd.shares.sum(share => Int(share.periods))
-  available = crowd.width() * crowd.periods.size
+  proved require is_overload(school, crowd)
+
+  Totals { counts_doubles, needed, available } = totals(school, crowd)
   periods = period_names(school, crowd.periods)
   names = crowd.shares.map(share => {
     if crowd.rooms is none {
@@ -96,7 +130,7 @@ fn shortfall(school: School, crowd: Crowd) -> Text {
     }
   })
 
-  if crowd.shares.any(share => share.periods < school.lessons[share.lesson].length) {
+  if counts_doubles {
     return """
       There are {needed} doubles, but there's only space for {available}.
         The doubles: {tally(names)}

@@ -1,5 +1,8 @@
+import random
 import ./budget { Budget }
+import ./drawn { draw }
 import ./fixtures { school_of, small_school }
+import ./model { Model, ModelLesson }
 import ./solver
 
 fn why(text: Str) -> Text {
@@ -17,6 +20,25 @@ test why_with {
   "teacher Hugo\n", "teacher Hugo; away Mon\n"      => "Whenever Polish #1 and French #1 could be held, a teacher is away: see Curie and Hugo."
   "students Ben", "students 7A"                     => "Ada would be in both Polish and French, which run together in the block Languages."
   "Polish; singles 1", "Polish; singles 1; seats 3" => "Polish #1 and French #1 run together and need a room each, but can only use Hall."
+}
+
+test "a teacher isn't blamed for being away when the lesson couldn't be held anyway" {
+  text = small_school
+    .replace("Hugo\n", "Hugo; away Mon 2\n")
+    .replace("Curie; students 7A", "Curie, Hugo; students 7A")
+  expect why(text) == "Whenever Physics #1 could be held, a teacher is away: see Hugo."
+}
+
+test "a school with no week" {
+  text = """
+    room Hall; seats 1
+    teacher Hugo
+    class 7A; students Ada
+    course French; teacher Hugo; students Ada
+    lessons French; singles 1
+    """
+
+  expect why(text) == "French #1 is a single, but the week has no periods."
 }
 
 test "people with too many lessons" {
@@ -95,4 +117,181 @@ test "an open question names the hardest courses and blocks" {
     A timetable may or may not exist. Try a larger budget or another --seed.
     The hardest to place: the block Languages and Physics.
     """
+}
+
+// The rest compares explanations with the model. It takes from a cause only which lessons, people
+// and periods to blame, tests those, and works out every name and number by itself.
+
+fn listed(names: [Text], max_named: Size = 99) -> Text {
+  if names.size > max_named + 1 {
+    return "{names[..max_named].join(", ")} and {names.size - max_named} others"
+  }
+
+  text = names.join(", ")
+  (others, last) = text.cut_last(',')
+  if last is some(name) { "{others} and{name}" } else { text }
+}
+
+fn counted(names: [Text]) -> Text {
+  listed(Set.of(names).keys().map(name => "{name} ({names.count(other => other == name)})"))
+}
+
+fn Model.running_with(self, lesson: ModelLesson) -> List<ModelLesson> {
+  @lessons.filter(other => other.meeting == lesson.meeting)
+}
+
+fn Model.people_of(self, lesson: ModelLesson) -> List<Text> {
+  @running_with(lesson).flat_map(other => other.teachers + other.students)
+}
+
+fn Model.periods(self) -> List<Size> { List.filled_by(@week.size, period => Size(period)) }
+
+fn Model.starts_of(self, lesson: ModelLesson) -> List<Size> {
+  @periods().filter(start => @running_with(lesson).all(other => @can_start(other, start)))
+}
+
+fn Model.rooms_for(self, lessons: [ModelLesson]) -> List<Text> {
+  @rooms.filter(room => lessons.any(lesson => lesson.fits(room))).map(room => room.name)
+}
+
+fn Model.lessons_in(self, crowd: Crowd) -> List<ModelLesson> {
+  expect Set.of(crowd.shares.map(share => share.lesson)).size == crowd.shares.size
+  crowd.shares.map(share => @lessons[share.lesson])
+}
+
+fn Model.times(self, periods: [Size]) -> Text {
+  Set.of(periods.map(id => {
+    is_whole_day = @periods().all(other => @week[other].day != @week[id].day or periods.has(other))
+    if is_whole_day { @week[id].day } else { @week[id].label() }
+  }))
+    .keys()
+    .join(", ")
+}
+
+fn Model.expected_sum(self, crowd: Crowd, names: [Text], lessons_at_once: Size) -> Text {
+  lessons = @lessons_in(crowd)
+  space = lessons_at_once * crowd.periods.size
+  open = @periods().filter(period => {
+    lessons.any(lesson => @starts_of(lesson).any(start => start <= period < start + lesson.length))
+  })
+
+  if open == crowd.periods {
+    needed = lessons.sum(lesson => lesson.length)
+    expect needed > space
+    return """
+      The lessons need {needed} periods, but there's only space for {space}.
+        The lessons: {counted(names)}
+        The periods open to them: {@times(open)}
+      """
+  }
+
+  expect lessons.size > space
+  for lesson in lessons {
+    expect lesson.length == 2
+    expect @starts_of(lesson).all(start => crowd.periods.has(start) or crowd.periods.has(start + 1))
+  }
+
+  """
+    There are {lessons.size} doubles, but there's only space for {space}.
+      The doubles: {counted(names)}
+      Each would have to fill one of: {@times(crowd.periods)}
+    """
+}
+
+fn Model.expected_sum_of_rivals(self, crowd: Crowd) -> Text {
+  lessons = @lessons_in(crowd)
+  for at, lesson in lessons {
+    for other in lessons[..at] {
+      expect lesson.meeting != other.meeting
+      expect @people_of(lesson).any(name => @people_of(other).has(name))
+    }
+  }
+
+  names = lessons.map(lesson => lesson.block.map(block => "the block {block}") else lesson.course)
+  @expected_sum(crowd, names, 1)
+}
+
+fn Model.expected_no_time(self, lesson: ModelLesson) -> Text {
+  expect @starts_of(lesson).is_empty()
+  starts = @periods().filter(start => @is_unbroken(lesson, start))
+  if starts.is_empty() {
+    return "{lesson.label} is a double, but the week has no two periods in a row."
+  }
+
+  meeting = @running_with(lesson)
+  absent = Set.of(meeting.flat_map(other => other.teachers)).keys().filter(teacher => {
+    starts.any(start => @is_away(teacher, start) or @is_away(teacher, start + lesson.length - 1))
+  })
+
+  labels = listed(meeting.map(other => other.label))
+  "Whenever {labels} could be held, a teacher is away: see {listed(absent)}."
+}
+
+fn Model.expected_explanation(self, cause: Cause) -> Text {
+  match cause {
+    :no_room(id) => {
+      lesson = @lessons[id]
+      expect @rooms_for([lesson]).is_empty()
+      seats = max(lesson.seats, lesson.students.size).with_noun("seat", "seats")
+      needs = listed([seats] + lesson.needs.map(need => "\"{need}\""))
+      "{lesson.label} needs a room with {needs}, and there's none."
+    }
+    :no_time(lessons) => @expected_no_time(@lessons[lessons[0]])
+    :double_booked(a, b) => {
+      (first, second) = (@lessons[a], @lessons[b])
+      both = (first.teachers + first.students).filter(name => second.has(name))
+      expect a != b and first.meeting == second.meeting and not both.is_empty()
+      block = first.block else panic("only a block's lessons run together")
+      courses = "{first.course} and {second.course}"
+      "{listed(both, 3)} would be in both {courses}, which run together in the block {block}."
+    }
+    :block_lacks_rooms(crowd) => {
+      lessons = @lessons_in(crowd)
+      rooms = @rooms_for(lessons)
+      expect lessons.size > rooms.size and lessons.all(other => other.meeting == lessons[0].meeting)
+      labels = listed(lessons.map(lesson => lesson.label))
+      "{labels} run together and need a room each, but can only use {listed(rooms)}."
+    }
+    :people_overloaded(people, crowd) => {
+      everyone = @teachers + @students
+      names = people.map(id => everyone[id])
+      for lesson in @lessons_in(crowd) { expect names.all(name => @people_of(lesson).has(name)) }
+      "There's too much for {listed(names, 3)} to attend.\n{@expected_sum_of_rivals(crowd)}"
+    }
+    :rivals_overloaded(crowd) => {
+      rule = "No two of these lessons can overlap, since any two share a teacher or a student."
+      "{rule}\n{@expected_sum_of_rivals(crowd)}"
+    }
+    :rooms_overloaded(crowd) => {
+      lessons = @lessons_in(crowd)
+      rooms = @rooms_for(lessons)
+      sum = @expected_sum(crowd, lessons.map(lesson => lesson.course), rooms.size)
+      "Too many lessons can only use {listed(rooms)}.\n{sum}"
+    }
+    :exhausted(lessons) => {
+      expect not @can_place(lessons)
+      names = counted(lessons.map(id => @lessons[id].course))
+      "Every way to place these lessons breaks a rule, even with no others in the week:\n  {names}"
+    }
+  }
+}
+
+test "on drawn schools, every name and number in an explanation is as the model says" {
+  var rng = random.new(2), all_text = ""
+  for _ in 0..5000 {
+    drawn = draw(edit rng, :tight)
+    school = drawn.parsed()
+    var budget = Budget(1h, 1_000_000)
+    :impossible(cause) = solver.solve(school, edit budget, 1) else continue
+    expected = Model(drawn).expected_explanation(cause)
+    expect of_impossible(school, cause) == "Impossible: no timetable exists.\n{expected}"
+    all_text.add(expected)
+  }
+
+  for words in [
+    "there's none", "in a row", "is away", "in both", "a room each", "to attend", "No two",
+    "Too many", "Every way", "The doubles", "The lessons",
+  ] {
+    expect all_text.contains(words)
+  }
 }

@@ -77,8 +77,10 @@ pub fn Model.new(drawn: DrawnSchool) -> Model {
 
 fn Model.add_lesson(edit self, drawn: DrawnSchool, line: Lessons, course: Str, length: Int) {
   named = drawn.courses.first_where(courses => courses.names.has(course)) else panic("no course")
-  by_class =
-    drawn.classes.filter(class => named.students.has(class.name)).flat_map(class => class.students)
+  students = named.students.flat_map(name => {
+    drawn.classes.first_where(class => class.name == name)?.students else [name]
+  })
+
   earlier = @lessons.filter(lesson => lesson.course == course)
   label = "{course} #{earlier.size + 1}"
   block = drawn.blocks.first_where(block => block.electives.has(course))?.name
@@ -88,7 +90,7 @@ fn Model.add_lesson(edit self, drawn: DrawnSchool, line: Lessons, course: Str, l
     label,
     length,
     teachers: Set.of(named.teachers).keys(),
-    students: @students.filter(name => named.students.has(name) or by_class.has(name)),
+    students: Set.of(students).keys(),
     seats: line.seats,
     needs: line.needs,
     block,
