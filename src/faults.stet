@@ -13,6 +13,55 @@ pub type Fault =
   | room_clash(first: Size, second: Size, period: Size, room: Size)
   | people_clash(first: Size, second: Size, period: Size)
 
+// What each fault says about the timetable. Read this against the sentences in wording.stet.
+pub spec fn is_real(school: School, timetable: [Placement?], fault: Fault) -> Bool {
+  lessons = school.lessons
+  timetable.size == lessons.size and match fault {
+    :left_out(id) => timetable.get(id) is some(none)
+    :broken(id, start) =>
+      place_of(timetable, id)?.start == start and not rules.is_unbroken(school, lessons[id], start)
+    :away(id, start, person) =>
+      place_of(timetable, id)?.start == start and is_absent(school, lessons[id], start, person)
+    :too_small(id, room) => place_of(timetable, id)?.room == room
+      and room < school.rooms.size
+      and school.rooms[room].seats
+        < max(lessons[id].seats, rules.student_count(school, lessons[id]))
+    :lacks(id, room, feature) => place_of(timetable, id)?.room == room
+      and room < school.rooms.size
+      and lessons[id].needs.has(feature)
+      and not school.rooms[room].features.has(feature)
+    :block_split(a, b) => place_of(timetable, a) is some(a_at)
+      and place_of(timetable, b) is some(b_at)
+      and lessons[a].leader == lessons[b].leader
+      and a_at.start != b_at.start
+    :room_clash(a, b, period, room) => are_both_in(school, timetable, a, b, period)
+      and timetable[a]?.room == room
+      and timetable[b]?.room == room
+    :people_clash(a, b, period) =>
+      are_both_in(school, timetable, a, b, period) and rules.share_a_person(lessons[a], lessons[b])
+  }
+}
+
+spec fn place_of(timetable: [Placement?], lesson: Int) -> Placement? { try timetable.get(lesson) }
+
+spec fn is_absent(school: School, lesson: Lesson, start: Int, person: Size) -> Bool {
+  lesson.people.has(person)
+    and person < school.people.size
+    and any period in school.people[person].away { start <= period < start + lesson.length }
+}
+
+spec fn are_both_in(
+  school: School,
+  timetable: [Placement?],
+  a: Size,
+  b: Size,
+  period: Size,
+) -> Bool {
+  a < b < min(timetable.size, school.lessons.size)
+    and rules.is_taught_in(school.lessons[a], timetable[a], period)
+    and rules.is_taught_in(school.lessons[b], timetable[b], period)
+}
+
 pub fn is_unbroken(school: School, lesson: Lesson, start: Size) -> Bool {
   claim result == rules.is_unbroken(school, lesson, start)
 
@@ -23,6 +72,7 @@ pub fn is_unbroken(school: School, lesson: Lesson, start: Size) -> Bool {
 
 pub fn first_absentee(school: School, lesson: Lesson, start: Size) -> Size? {
   claim (result is none) == rules.is_everyone_available(school, lesson, start)
+  claim if result is some(person) { is_absent(school, lesson, start, person) }
 
   for id in lesson.people {
     if school.people[id].away.any(period => start <= period < start + lesson.length) { return id }
@@ -45,6 +95,7 @@ pub fn seats_needed(school: School, lesson: Lesson) -> Size {
 
 fn first_missing_feature(lesson: Lesson, room: Room) -> Text? {
   claim (result is none) == every need in lesson.needs { room.features.has(need) }
+  claim if result is some(need) { lesson.needs.has(need) and not room.features.has(need) }
 
   lesson.needs.first_where(need => not room.features.has(need))
 }
@@ -117,6 +168,8 @@ fn lesson_faults(school: School, timetable: [Placement?], a: Size) -> List<Fault
         }
       })
 
+  claim every fault in result { is_real(school, timetable, fault) }
+
   placed = timetable[a] else return [:left_out(a)]
   var found = placement_faults(school, a, placed)
   for other in 0..a {
@@ -133,6 +186,9 @@ pub fn find(school: School, timetable: [Placement?]) -> List<Fault> {
 
   // A valid timetable has no faults, and any other has at least one.
   claim result.is_empty() == rules.is_valid(school, timetable)
+
+  // No fault blames the wrong lesson, person, room or period.
+  claim every fault in result { is_real(school, timetable, fault) }
 
   var found = List<Fault>()
   for lesson in 0..timetable.size { found.append(lesson_faults(school, timetable, lesson)) }
