@@ -54,44 +54,79 @@ pub fn Record.allow_only(self, keywords: [Str]) {
   }
 }
 
+// What a record says, for claims. A field that's left out has no text and no names, and counts
+// as 0.
+pub spec fn Record.field(self, keyword: Str) -> [u8] { @fields.get(keyword) else "" }
+
+pub spec fn names_in(text: [u8]) -> [List<u8>] {
+  opaque
+  text.parts(',').map(name => name.trim())
+}
+
+pub spec fn Record.listed(self, keyword: Str) -> [List<u8>] {
+  opaque
+  if @fields.has(keyword) { names_in(@field(keyword)) } else { [] }
+}
+
+pub spec fn Record.amount(self, keyword: Str) -> Int {
+  opaque
+  value_of_digits(@field(keyword), 10)
+}
+
 pub fn Record.has(self, keyword: Str) -> Bool { @fields.has(keyword) }
 
 // Returns all that follows the keyword of a field that has to be there.
 pub fn Record.text(self, keyword: Str) -> Text {
+  claim if succeeds { result == @field(keyword) }
+
   @fields.get(keyword) else fail @error("this {@kind} line needs the field \"{keyword}\"")
 }
 
 pub fn Record.split_values(self, text: Str) -> List<Text> {
+  claim if succeeds { result == names_in(text) }
+
   values: List<Text> = text.split(',').map(value => "{value.trim()}")
   if values.any(value => value.is_empty()) { fail @error("a name is missing in \"{text.trim()}\"") }
   values
 }
 
-pub fn Record.values(self, keyword: Str) -> List<Text> { @split_values(@text(keyword)) }
+pub fn Record.values(self, keyword: Str) -> List<Text> {
+  claim if succeeds { result == @listed(keyword) }
+
+  @split_values(@text(keyword))
+}
 
 pub fn Record.optional_values(self, keyword: Str) -> List<Text> {
+  claim if succeeds { result == @listed(keyword) }
+
   if @has(keyword) { @values(keyword) } else { [] }
 }
 
 pub fn Record.names(self) -> List<Text> { @values(@kind) }
 
 pub fn Record.number(self, keyword: Str) -> Size {
+  claim if succeeds { result == @amount(keyword) }
+
   digits = @text(keyword)
   if digits.parse_digits(10) is some(number) and Size.of(number) is some(size) { return size }
   fail @error("\"{keyword}\" needs a whole number, and not \"{digits}\"")
 }
 
 pub fn Record.optional_number(self, keyword: Str) -> Size {
+  claim if succeeds { result == @amount(keyword) }
+
   if @has(keyword) { @number(keyword) } else { 0 }
 }
 
 // The things of one kind that a file may name. `noun` is what the messages call one of them.
-pub type Directory<T> { noun: Text, entries: Map<Text, T> }
+pub type Directory<T> { noun: Text, pub readonly entries: Map<Text, T> }
 
 pub fn Directory.new<T>(noun: Str) -> Directory<T> { Directory { noun, entries: Map() } }
 
 // Returns a directory that gives each name's position in the list.
 pub fn positions(noun: Str, names: [Text]) -> Directory<Size> {
+  claim every name, at in result.entries { names.get(at) == name }
+
   var entries = Map<Text, Size>()
   for at, name in names { entries[name] = at }
   Directory { noun, entries }

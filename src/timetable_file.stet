@@ -2,8 +2,8 @@
 // lesson:
 //
 //     double 7A Science #3; at Mon 3; in Lab 1
-import ./records { Source }
-import ./school { Placement, School, Timetable }
+import ./records { Record, Source }
+import ./school { Lesson, Placement, School, Timetable }
 
 const heading = "# One line for each lesson. A double is listed at its first period, and fills the next one too.\n"
 
@@ -20,11 +20,38 @@ pub fn format(school: School, timetable: [Placement?]) -> Text {
 
 // Fails if the file can't be understood. Whether its timetable keeps the rules is another question.
 pub fn parse(school: School, source: Source) -> Timetable {
+  from_lines(school, records.parse(source))
+}
+
+spec fn says(record: Record, school: School, lesson: Lesson, placed: Placement?) -> Bool {
+  placed is some(at)
+    and record.kind == (if lesson.length == 1 { "single" } else { "double" })
+    and record.field(record.kind) == "{lesson.course} #{lesson.number}"
+    and school.periods.get(at.start) is some(period)
+    and record.field("at") == "{period.day} {period.name}"
+    and school.rooms.get(at.room) is some(room)
+    and record.field("in") == room.name
+}
+
+// Each line's lesson is where the line says, and no other lesson is placed.
+pub spec fn describes(lines: [Record], school: School, timetable: [Placement?]) -> Bool {
+  timetable.size == school.lessons.size
+    and (every record in lines {
+      any id, lesson in school.lessons { says(record, school, lesson, timetable[id]) }
+    })
+    and every id, lesson in school.lessons {
+      timetable[id] is none or any record in lines { says(record, school, lesson, timetable[id]) }
+    }
+}
+
+fn from_lines(school: School, lines: [Record]) -> Timetable {
+  claim if succeeds { describes(lines, school, result) }
+
   lessons = records.positions("lesson", school.lessons.map(lesson => lesson.label()))
   periods = records.positions("period", school.periods.map(period => period.label()))
   rooms = records.positions("room", school.rooms.map(room => room.name))
   var timetable: Timetable = List.filled(school.lessons.size, none)
-  for record in records.parse(source) {
+  for record in lines {
     if record.kind != "single" and record.kind != "double" {
       fail record.error("a line can't begin with \"{record.kind}\", only with single or double")
     }
