@@ -143,3 +143,24 @@ pub fn Directory.add(edit self, record: Record, name: Str, take value: T) {
 pub fn Directory.find(self, record: Record, name: Str) -> read T {
   @entries.get(name) else fail record.error("there's no {@noun} called \"{name}\"")
 }
+
+// Takes all the names that each thing goes by, and returns a directory that gives the positions of
+// the things that go by each name.
+pub fn groups(noun: Str, names_of: [List<Text>]) -> Directory<List<Size>> {
+  var entries = Map<Text, List<Size>>()
+  for id, names in names_of {
+    for name in names {
+      edit members = entries.get_or_insert(name, [])
+      if members.last() != id { members.push(id) }
+    }
+  }
+
+  Directory { noun, entries }
+}
+
+// Returns the members of the named groups, each once.
+pub fn find_all(groups: Directory<List<Size>>, record: Record, names: [Text]) -> List<Size> {
+  var found = Set<Size>()
+  for name in names { found.extend(groups.find(record, name)) }
+  found.keys()
+}

@@ -11,6 +11,7 @@ pub type Role = teacher | student
 pub data Person {
   name: Text,
   role: Role,
+  class: Text? = none,    // a student's class
   away: List<Size> = [],  // the periods in which this person is unavailable
 }
 

@@ -5,206 +5,244 @@ import ./school { Length, Lesson, Period, Person, Room, School }
 // This catches a slip of the finger before it fills the memory. A course may have many such lines.
 const max_lessons_on_a_line = 1000
 
-// The kinds of line, in the order that they're read. Each refers only to the kinds before it, so
-// the files can have them in any order.
-type Kind = day | room | teacher | class | course | lessons | block
+const kinds: List<Text> = ["day", "room", "teacher", "class", "course", "lessons", "block"]
 
-// `lessons` are positions in the school's list, and `record` is the line that declared the course.
-type Course { name: Text, people: List<Size>, lessons: List<Size> = [], record: Record }
-
-type Builder {
-  periods: List<Period> = [],
-  rooms: List<Room> = [],
-  people: List<Person> = [],
-  lessons: List<Lesson> = [],
-  courses: List<Course> = [],
-  time_names: Directory<List<Size>> = Directory.new("day or period"),
-  room_names: Directory<()> = Directory.new("room"),
-  teacher_names: Directory<Size> = Directory.new("teacher"),
-  student_names: Directory<List<Size>> = Directory.new("class or student"),
-  course_names: Directory<Size> = Directory.new("course"),
-  block_names: Directory<()> = Directory.new("block"),
-}
+// A lesson's place in a block.
+type Pairing { block: Text, leader: Size }
 
 pub fn parse(sources: [Source]) -> School {
-  var lines = List<(Kind, Record)>()
+  var lines = List<Record>()
   for source in sources {
-    for record in records.parse(source) { lines.push((kind_of(record), record)) }
-  }
+    for record in records.parse(source) {
+      if not kinds.has(record.kind) {
+        fail record.error("a line can't begin with \"{record.kind}\", only with {kinds.join(", ")}")
+      }
 
-  lines.sort_by_int(((kind, _)) => Int(kind))
-  var builder = Builder {}
-  for (kind, record) in lines {
-    match kind {
-      :day => builder.add_days(record)
-      :room => builder.add_rooms(record)
-      :teacher => builder.add_teachers(record)
-      :class => builder.add_class(record)
-      :course => builder.add_courses(record)
-      :lessons => builder.add_lessons(record)
-      :block => builder.add_block(record)
+      lines.push(record)
     }
   }
 
-  if builder.courses.is_empty() {
+  school = from_lines(lines)
+  if school.lessons.is_empty() {
     fail InputError {
       place: sources.map(source => source.name).join(", "),
       message: "no course is listed",
     }
   }
 
-  if builder.courses.first_where(course => course.lessons.is_empty()) is some(course) {
-    fail course.record.error("the course \"{course.name}\" has no lessons line")
-  }
+  school
+}
 
-  Builder { periods, rooms, people, lessons, .. } = take builder
+// Each kind of line refers only to those that are read before it, so files can mix them freely.
+fn from_lines(lines: [Record]) -> School {
+  periods = read_week(of_kind(lines, "day"))
+  rooms = read_rooms(of_kind(lines, "room"))
+  teachers = read_teachers(of_kind(lines, "teacher"), periods)
+  people = teachers + read_students(of_kind(lines, "class"))
+  course_lines = of_kind(lines, "course")
+  unpaired = read_lessons(of_kind(lines, "lessons"), read_courses(course_lines, people))
+  refuse_idle_courses(course_lines, unpaired)
+  lessons = completed(unpaired, read_blocks(of_kind(lines, "block"), unpaired))
   School { periods, rooms, people, lessons }
 }
 
-fn kind_of(record: Record) -> Kind {
-  Kind.from_name(record.kind) else {
-    kinds = Kind.all.map(kind => kind.name).join(", ")
-    fail record.error("a line can't begin with \"{record.kind}\", only with {kinds}")
-  }
-}
+fn of_kind(lines: [Record], kind: Str) -> List<Record> { lines.filter(line => line.kind == kind) }
 
 fn only_name(record: Record) -> Text {
   [name] = record.names() else fail record.error("a {record.kind} line takes just one name")
   name
 }
 
-fn Builder.add_days(edit self, record: Record) {
-  record.allow_only(["periods"])
-  for day in record.names() {
-    first = @periods.size
-    for session, names in record.text("periods").split('|').list() {
-      for name in record.split_values(names) {
-        period = Period { day, name, session }
-        @time_names.add(record, period.label(), [@periods.size])
-        @periods.push(period)
-      }
+fn read_week(lines: [Record]) -> List<Period> {
+  var periods = List<Period>(), taken = Directory.new<()>("day or period")
+  for record in lines {
+    record.allow_only(["periods"])
+    for day in record.names() {
+      found = read_day(record, day)
+      for period in found { taken.add(record, period.label(), ()) }
+      taken.add(record, day, ())
+      periods.append(found)
+    }
+  }
+
+  periods
+}
+
+fn read_day(record: Record, day: Str) -> List<Period> {
+  var periods = List<Period>()
+  for session, names in record.text("periods").split('|').list() {
+    periods.append(record.split_values(names).map(name => Period { day, name, session }))
+  }
+
+  periods
+}
+
+fn read_rooms(lines: [Record]) -> List<Room> {
+  var rooms = List<Room>(), taken = Directory.new<()>("room")
+  for record in lines {
+    record.allow_only(["seats", "has"])
+    for name in record.names() {
+      taken.add(record, name, ())
+      rooms.push(Room {
+        name,
+        seats: record.number("seats"),
+        features: record.optional_values("has"),
+      })
+    }
+  }
+
+  rooms
+}
+
+fn read_teachers(lines: [Record], periods: [Period]) -> List<Person> {
+  times = records.groups("day or period", periods.map(names_of_period))
+  var teachers = List<Person>(), taken = Directory.new<()>("teacher")
+  for record in lines {
+    record.allow_only(["away"])
+    away = records.find_all(times, record, record.optional_values("away"))
+    for name in record.names() {
+      taken.add(record, name, ())
+      teachers.push(Person { name, role: :teacher, away })
+    }
+  }
+
+  teachers
+}
+
+fn read_students(lines: [Record]) -> List<Person> {
+  var students = List<Person>(), taken = Directory.new<()>("class or student")
+  for record in lines {
+    record.allow_only(["students"])
+    class = only_name(record)
+    for name in record.values("students") {
+      taken.add(record, name, ())
+      students.push(Person { name, role: :student, class })
     }
 
-    @time_names.add(record, day, List.filled_by(@periods.size - first, at => Size(first + at)))
-  }
-}
-
-fn Builder.add_rooms(edit self, record: Record) {
-  record.allow_only(["seats", "has"])
-  for name in record.names() {
-    @room_names.add(record, name, ())
-    @rooms.push(Room {
-      name,
-      seats: record.number("seats"),
-      features: record.optional_values("has"),
-    })
-  }
-}
-
-fn Builder.add_teachers(edit self, record: Record) {
-  record.allow_only(["away"])
-  var away = Set<Size>()
-  for time in record.optional_values("away") { away.extend(@time_names.find(record, time)) }
-  for name in record.names() {
-    @teacher_names.add(record, name, @people.size)
-    @people.push(Person { name, role: :teacher, away: away.keys() })
-  }
-}
-
-fn Builder.add_class(edit self, record: Record) {
-  record.allow_only(["students"])
-  var members = List<Size>()
-  for name in record.values("students") {
-    @student_names.add(record, name, [@people.size])
-    members.push(@people.size)
-    @people.push(Person { name, role: :student })
+    taken.add(record, class, ())
   }
 
-  @student_names.add(record, only_name(record), members)
+  students
 }
 
-fn Builder.add_courses(edit self, record: Record) {
-  record.allow_only(["teacher", "students"])
-  var people = Set<Size>()
-  for name in record.values("teacher") { people.add(@teacher_names.find(record, name)) }
-  for name in record.values("students") { people.extend(@student_names.find(record, name)) }
-  for name in record.names() {
-    @course_names.add(record, name, @courses.size)
-    @courses.push(Course { name, people: people.keys(), record })
+fn names_of_period(period: Period) -> List<Text> { [period.day, period.label()] }
+
+fn names_as_teacher(person: Person) -> List<Text> {
+  if person.role is :teacher { [person.name] } else { [] }
+}
+
+fn names_as_student(person: Person) -> List<Text> {
+  if person.role is :student and person.class is some(class) { [person.name, class] } else { [] }
+}
+
+// Returns each course's teachers and students.
+fn read_courses(lines: [Record], people: [Person]) -> Directory<List<Size>> {
+  teacher_names = records.groups("teacher", people.map(names_as_teacher))
+  student_names = records.groups("class or student", people.map(names_as_student))
+  var courses = Directory.new<List<Size>>("course")
+  for record in lines {
+    record.allow_only(["teacher", "students"])
+    teachers = records.find_all(teacher_names, record, record.values("teacher"))
+    students = records.find_all(student_names, record, record.values("students"))
+    for name in record.names() { courses.add(record, name, teachers + students) }
   }
+
+  courses
 }
 
-// Returns the lengths of the lessons that a line asks for, with its singles first.
-fn lesson_lengths(record: Record) -> List<Length> {
+// Returns the courses that a field names.
+fn named_courses(record: Record, keyword: Str) -> List<Text> {
+  names = record.values(keyword)
+  for at, name in names {
+    if names[..at].has(name) { fail record.error("\"{name}\" is named twice") }
+  }
+
+  names
+}
+
+// Returns the lessons that a line asks of one course, with its singles first.
+fn asked_for(record: Record, course: Str, people: [Size]) -> List<Lesson> {
   singles = record.optional_number("singles")
   doubles = record.optional_number("doubles")
   if not 1 <= singles + doubles <= max_lessons_on_a_line {
     fail record.error("a lessons line needs from 1 to {max_lessons_on_a_line} singles or doubles")
   }
 
-  List.filled(singles, Length(1)) + List.filled(doubles, Length(2))
+  seats = record.optional_number("seats")
+  needs = record.optional_values("needs")
+  single = Lesson { course, number: 0, length: 1, people, seats, needs, leader: 0 }
+  List.filled(singles, single) + List.filled(doubles, Lesson { ..single, length: 2 })
 }
 
-// Returns the positions of the courses that a field names.
-fn Builder.named_courses(self, record: Record, keyword: Str) -> List<Size> {
-  var found = List<Size>()
-  for name in record.values(keyword) {
-    id = @course_names.find(record, name)
-    if found.has(id) { fail record.error("\"{name}\" is named twice") }
-    found.push(id)
+fn read_lessons(lines: [Record], courses: Directory<List<Size>>) -> List<Lesson> {
+  var lessons = List<Lesson>()
+  for record in lines {
+    record.allow_only(["singles", "doubles", "needs", "seats"])
+    for course in named_courses(record, "lessons") {
+      lessons.append(asked_for(record, course, courses.find(record, course)))
+    }
   }
 
-  found
+  lessons
 }
 
-fn Builder.add_lessons(edit self, record: Record) {
-  record.allow_only(["singles", "doubles", "needs", "seats"])
-  for id in @named_courses(record, "lessons") {
-    edit course = @courses[id]
-    for length in lesson_lengths(record) {
-      leader = @lessons.size
-      course.lessons.push(leader)
-      @lessons.push(Lesson {
-        course: course.name,
-        number: course.lessons.size,
-        length,
-        people: course.people,
-        seats: record.optional_number("seats"),
-        needs: record.optional_values("needs"),
-        leader,
-      })
+fn refuse_idle_courses(lines: [Record], lessons: [Lesson]) {
+  taught = Set.of(lessons.map(lesson => lesson.course))
+  for record in lines {
+    if record.names().first_where(name => not taught.has(name)) is some(name) {
+      fail record.error("the course \"{name}\" has no lessons line")
     }
   }
 }
 
-fn Builder.lessons_of_length(self, course: Size, length: Length) -> List<Size> {
-  @courses[course].lessons.filter(id => @lessons[id].length == length)
-}
+fn names_of_lesson(lesson: Lesson) -> List<Text> { [lesson.course] }
 
-// Each elective's nth single runs with the first elective's nth single, and likewise its doubles.
-fn Builder.add_block(edit self, record: Record) {
-  record.allow_only(["electives"])
-  name = only_name(record)
-  @block_names.add(record, name, ())
-  electives = @named_courses(record, "electives")
-  for elective in electives {
-    for length in [Length(1), Length(2)] {
-      leaders = @lessons_of_length(electives[0], length)
-      followers = @lessons_of_length(elective, length)
-      if followers.size != leaders.size {
-        pair = "\"{@courses[electives[0]].name}\" and \"{@courses[elective].name}\""
-        fail record.error("{pair} need the same singles and doubles to run together")
-      }
-
-      for at, id in followers {
-        edit lesson = @lessons[id]
-        if lesson.block is some(other) {
-          fail record.error("\"{lesson.course}\" is already in the block \"{other}\"")
+// Returns each lesson's place in a block, if it has one. Each elective's nth single runs with the
+// first elective's nth single, and likewise its doubles.
+fn read_blocks(lines: [Record], lessons: [Lesson]) -> List<Pairing?> {
+  courses = records.groups("course", lessons.map(names_of_lesson))
+  var pairings: List<Pairing?> = List.filled(lessons.size, none)
+  var taken = Directory.new<()>("block")
+  for record in lines {
+    record.allow_only(["electives"])
+    block = only_name(record)
+    taken.add(record, block, ())
+    electives = named_courses(record, "electives")
+    for elective in electives {
+      for length in 1..3 {
+        leaders = courses.find(record, electives[0]).filter(id => lessons[id].length == length)
+        followers = courses.find(record, elective).filter(id => lessons[id].length == length)
+        if followers.size != leaders.size {
+          both = "\"{electives[0]}\" and \"{elective}\""
+          fail record.error("{both} need the same singles and doubles to run together")
         }
 
-        lesson.block = name
-        lesson.leader = leaders[at]
+        for at, id in followers {
+          if pairings[id] is some(other) {
+            fail record.error("\"{elective}\" is already in the block \"{other.block}\"")
+          }
+
+          pairings[id] = Pairing { block, leader: leaders[at] }
+        }
       }
     }
   }
+
+  pairings
+}
+
+// Gives each lesson its number, its block and its leader, which one line alone can't tell.
+fn completed(lessons: [Lesson], pairings: [Pairing?]) -> List<Lesson> {
+  var done = List<Lesson>(), counts = Map<Text, Size>()
+  for id, lesson in lessons {
+    counts.get_or_insert(lesson.course, 0) += 1
+    done.push(Lesson {
+      ..lesson,
+      number: counts[lesson.course],
+      block: pairings[id]?.block,
+      leader: pairings[id]?.leader else id,
+    })
+  }
+
+  done
 }

@@ -25,8 +25,8 @@ test "reads the week, the rooms and the people" {
   expect school.people == [
     Person { name: "Curie", role: :teacher, away: [3, 4, 5, 1] },
     Person { name: "Hugo", role: :teacher },
-    Person { name: "Ada", role: :student },
-    Person { name: "Ben", role: :student },
+    Person { name: "Ada", role: :student, class: "7A" },
+    Person { name: "Ben", role: :student, class: "7A" },
   ]
 
   // Ada is named both by herself and by her class, and takes one seat.
