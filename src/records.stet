@@ -68,6 +68,8 @@ pub spec fn Record.listed(self, keyword: Str) -> [List<u8>] {
   if @fields.has(keyword) { names_in(@field(keyword)) } else { [] }
 }
 
+pub spec fn Record.named(self) -> [List<u8>] { @listed(@kind) }
+
 pub spec fn Record.amount(self, keyword: Str) -> Int {
   opaque
   value_of_digits(@field(keyword), 10)
@@ -144,23 +146,74 @@ pub fn Directory.find(self, record: Record, name: Str) -> read T {
   @entries.get(name) else fail record.error("there's no {@noun} called \"{name}\"")
 }
 
-// Takes all the names that each thing goes by, and returns a directory that gives the positions of
-// the things that go by each name.
-pub fn groups(noun: Str, names_of: [List<Text>]) -> Directory<List<Size>> {
+// Finds things by names that several of them may share, as the students of a class do.
+pub type Groups {
+  pub readonly names_of: List<List<Text>>,  // all the names that each thing goes by
+  members: Directory<List<Size>>,
+}
+  claim every name, members in @members.entries {
+    members == going_by(@names_of, name, @names_of.size)
+  }
+
+// The positions before `end` of the things that go by this name.
+pub spec fn going_by(names_of: [List<Text>], name: Str, end: Int) -> [Int] {
+  range_list(0, end).filter(id => names_of.get(id) is some(names) and names.has(name))
+}
+
+pub fn Groups.new(noun: Str, take names_of: List<List<Text>>) -> Groups {
+  claim result.names_of == names_of
+
   var entries = Map<Text, List<Size>>()
   for id, names in names_of {
-    for name in names {
+    invariant every key: Text { (entries.get(key) else []) == going_by(names_of, key, id) }
+
+    for at, name in names {
+      invariant every key: Text {
+        (entries.get(key) else [])
+          == going_by(names_of, key, if names[..at].has(key) { id + 1 } else { id })
+      }
+
       edit members = entries.get_or_insert(name, [])
       if members.last() != id { members.push(id) }
     }
   }
 
-  Directory { noun, entries }
+  Groups { names_of, members: Directory { noun, entries } }
 }
 
-// Returns the members of the named groups, each once.
-pub fn find_all(groups: Directory<List<Size>>, record: Record, names: [Text]) -> List<Size> {
+pub fn Groups.find(self, record: Record, name: Str) -> List<Size> {
+  claim if succeeds { result == going_by(@names_of, name, @names_of.size) }
+  claim if succeeds {
+    every id: Size {
+      result.has(id) == (id < @names_of.size and @names_of[id].has(name))
+    }
+  }
+
+  @members.find(record, name)
+}
+
+// Returns the things that go by any of the names, each once.
+pub fn Groups.find_all(self, record: Record, names: [Text]) -> List<Size> {
+  claim if succeeds {
+    every id: Size {
+      result.has(id) == (id < @names_of.size and any name in names { @names_of[id].has(name) })
+    }
+  }
+
+  claim if succeeds {
+    every a in 0..result.size {
+      every b in 0..a { result[a] != result[b] }
+    }
+  }
+
   var found = Set<Size>()
-  for name in names { found.extend(groups.find(record, name)) }
+  for at, name in names {
+    invariant every id: Size {
+      found.has(id) == (id < @names_of.size and any each in names[..at] { @names_of[id].has(each) })
+    }
+
+    found.extend(@find(record, name))
+  }
+
   found.keys()
 }

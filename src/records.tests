@@ -45,3 +45,13 @@ test "a directory refuses a second use of a name, and an unknown one" {
 
   expect rooms.find(record, "a") fails InputError { message: `there's no room called "a"`, .. }
 }
+
+test "groups find each thing once, however many of its names are given" {
+  record = record_of("course A")
+  students = Groups("student", [["Ada", "7A"], ["Ben", "7A"], ["Cy", "7B"]])
+  expect students.find_all(record, ["Ben", "7A"]) == [1, 0]
+  expect students.find_all(record, ["7B", "7C"]) fails InputError {
+    message: `there's no student called "7C"`,
+    ..,
+  }
+}

@@ -1,5 +1,6 @@
 // Reads a school from the files that describe it. README.md gives their format.
-import ./records { Directory, InputError, Record, Source }
+import ./meaning
+import ./records { Directory, Groups, InputError, Record, Source }
 import ./school { Length, Lesson, Period, Person, Room, School }
 
 // This catches a slip of the finger before it fills the memory. A course may have many such lines.
@@ -54,10 +55,19 @@ fn only_name(record: Record) -> Text {
 }
 
 fn read_week(lines: [Record]) -> List<Period> {
+  claim if succeeds { meaning.has_week(lines, result) }
+
   var periods = List<Period>(), taken = Directory.new<()>("day or period")
-  for record in lines {
+  for line, record in lines {
+    invariant meaning.has_week(lines[..line], periods)
+
     record.allow_only(["periods"])
-    for day in record.names() {
+    spec earlier = meaning.times_of(periods)
+    days = record.names()
+    for at, day in days {
+      invariant meaning.times_of(periods)
+        == earlier + record.named()[..at].flat_map(name => meaning.times_on(record, name))
+
       found = read_day(record, day)
       for period in found { taken.add(record, period.label(), ()) }
       taken.add(record, day, ())
@@ -69,8 +79,13 @@ fn read_week(lines: [Record]) -> List<Period> {
 }
 
 fn read_day(record: Record, day: Str) -> List<Period> {
+  claim if succeeds { meaning.times_of(result) == meaning.times_on(record, day) }
+
   var periods = List<Period>()
   for session, names in record.text("periods").split('|').list() {
+    invariant meaning.times_of(periods)
+      == range_list(0, session).flat_map(each => meaning.times_in(record, day, each))
+
     periods.append(record.split_values(names).map(name => Period { day, name, session }))
   }
 
@@ -78,28 +93,64 @@ fn read_day(record: Record, day: Str) -> List<Period> {
 }
 
 fn read_rooms(lines: [Record]) -> List<Room> {
+  claim if succeeds { meaning.has_rooms(lines, result) }
+
   var rooms = List<Room>(), taken = Directory.new<()>("room")
-  for record in lines {
+  for line, record in lines {
+    invariant meaning.has_rooms(lines[..line], rooms)
+    invariant every room in rooms { taken.entries.has(room.name) }
+
     record.allow_only(["seats", "has"])
-    for name in record.names() {
+    spec earlier = rooms
+    for at, name in record.names() {
+      invariant earlier.is_prefix_of(rooms) and rooms.size == earlier.size + at
+      invariant every i in 0..at {
+        meaning.gives_room(record, rooms[earlier.size + i])
+          and rooms[earlier.size + i].name == record.named()[i]
+      }
+
+      invariant every room in rooms {
+        any each in lines[..line + 1] { meaning.gives_room(each, room) }
+      }
+
+      invariant every room in rooms { taken.entries.has(room.name) }
+      invariant every a in 0..rooms.size {
+        every b in 0..a { rooms[a].name != rooms[b].name }
+      }
+
       taken.add(record, name, ())
-      rooms.push(Room {
-        name,
-        seats: record.number("seats"),
-        features: record.optional_values("has"),
-      })
+      rooms.push(read_room(record, name))
     }
   }
 
   rooms
 }
 
+fn read_room(record: Record, name: Str) -> Room {
+  claim if succeeds and record.named().has(name.bytes) {
+    meaning.gives_room(record, result) and result.name == name
+  }
+
+  Room { name, seats: record.number("seats"), features: record.optional_values("has") }
+}
+
+fn read_away(record: Record, periods: [Period]) -> List<Size> {
+  claim if succeeds { meaning.gives_away(record, periods, result) }
+
+  times = Groups("day or period", periods.map(names_of_period))
+  times.find_all(record, record.optional_values("away"))
+}
+
 fn read_teachers(lines: [Record], periods: [Period]) -> List<Person> {
-  times = records.groups("day or period", periods.map(names_of_period))
+  claim if succeeds { meaning.has_teachers(lines, periods, result) }
+  claim if succeeds {
+    every person in result { person.role is :teacher }
+  }
+
   var teachers = List<Person>(), taken = Directory.new<()>("teacher")
   for record in lines {
     record.allow_only(["away"])
-    away = records.find_all(times, record, record.optional_values("away"))
+    away = read_away(record, periods)
     for name in record.names() {
       taken.add(record, name, ())
       teachers.push(Person { name, role: :teacher, away })
@@ -110,6 +161,11 @@ fn read_teachers(lines: [Record], periods: [Period]) -> List<Person> {
 }
 
 fn read_students(lines: [Record]) -> List<Person> {
+  claim if succeeds { meaning.has_students(lines, result) }
+  claim if succeeds {
+    every person in result { person.role is :student }
+  }
+
   var students = List<Person>(), taken = Directory.new<()>("class or student")
   for record in lines {
     record.allow_only(["students"])
@@ -137,13 +193,13 @@ fn names_as_student(person: Person) -> List<Text> {
 
 // Returns each course's teachers and students.
 fn read_courses(lines: [Record], people: [Person]) -> Directory<List<Size>> {
-  teacher_names = records.groups("teacher", people.map(names_as_teacher))
-  student_names = records.groups("class or student", people.map(names_as_student))
+  teacher_names = Groups("teacher", people.map(names_as_teacher))
+  student_names = Groups("class or student", people.map(names_as_student))
   var courses = Directory.new<List<Size>>("course")
   for record in lines {
     record.allow_only(["teacher", "students"])
-    teachers = records.find_all(teacher_names, record, record.values("teacher"))
-    students = records.find_all(student_names, record, record.values("students"))
+    teachers = teacher_names.find_all(record, record.values("teacher"))
+    students = student_names.find_all(record, record.values("students"))
     for name in record.names() { courses.add(record, name, teachers + students) }
   }
 
@@ -200,7 +256,7 @@ fn names_of_lesson(lesson: Lesson) -> List<Text> { [lesson.course] }
 // Returns each lesson's place in a block, if it has one. Each elective's nth single runs with the
 // first elective's nth single, and likewise its doubles.
 fn read_blocks(lines: [Record], lessons: [Lesson]) -> List<Pairing?> {
-  courses = records.groups("course", lessons.map(names_of_lesson))
+  courses = Groups("course", lessons.map(names_of_lesson))
   var pairings: List<Pairing?> = List.filled(lessons.size, none)
   var taken = Directory.new<()>("block")
   for record in lines {

@@ -1,0 +1,98 @@
+// What the lines of a school's files mean. These definitions never run. The reader is proved to
+// follow them, so read them against the format in README.md.
+import ./records { Record, names_in }
+import ./school { Period, Person, Room }
+
+pub spec data Time { day: List<u8>, name: List<u8>, session: Int }
+
+pub spec fn times_of(periods: [Period]) -> [Time] {
+  periods.map(period => Time {
+    day: period.day.bytes,
+    name: period.name.bytes,
+    session: period.session,
+  })
+}
+
+// A bar begins a new session.
+pub spec fn times_in(line: Record, day: [u8], session: Int) -> [Time] {
+  names = line.field("periods").parts('|').get(session) else []
+  names_in(names).map(name => Time { day, name, session })
+}
+
+pub spec fn times_on(line: Record, day: [u8]) -> [Time] {
+  range_list(0, line.field("periods").parts('|').size)
+    .flat_map(session => times_in(line, day, session))
+}
+
+pub spec fn times_from(line: Record) -> [Time] { line.named().flat_map(day => times_on(line, day)) }
+
+// The week has each day's periods, in the order that they're listed.
+pub spec fn has_week(lines: [Record], periods: [Period]) -> Bool {
+  times_of(periods) == lines.flat_map(line => times_from(line))
+}
+
+pub spec fn gives_room(line: Record, room: Room) -> Bool {
+  line.named().has(room.name.bytes)
+    and room.seats == line.amount("seats")
+    and room.features == line.listed("has")
+}
+
+// The rooms are those that are listed, each once.
+pub spec fn has_rooms(lines: [Record], rooms: [Room]) -> Bool {
+  (every room in rooms {
+    any line in lines { gives_room(line, room) }
+  })
+    and (every line in lines {
+      every name in line.named() {
+        any room in rooms { room.name == name }
+      }
+    })
+    and every a in 0..rooms.size {
+      every b in 0..a { rooms[a].name != rooms[b].name }
+    }
+}
+
+// A teacher is away in the periods that are named, and in all those of the days that are named.
+pub spec fn gives_away(line: Record, periods: [Period], away: [Size]) -> Bool {
+  every id, period in periods {
+    away.has(id) == any time in line.listed("away") {
+      time == period.day or time == "{period.day} {period.name}"
+    }
+  }
+}
+
+pub spec fn gives_teacher(line: Record, periods: [Period], person: Person) -> Bool {
+  person.role is :teacher
+    and line.named().has(person.name.bytes)
+    and gives_away(line, periods, person.away)
+}
+
+pub spec fn gives_student(line: Record, person: Person) -> Bool {
+  person.role is :student
+    and line.listed("students").has(person.name.bytes)
+    and person.class is some(class)
+    and line.named() == [class.bytes]
+    and person.away.size == 0
+}
+
+pub spec fn has_teachers(lines: [Record], periods: [Period], people: [Person]) -> Bool {
+  (every person in people {
+    person.role is :student or any line in lines { gives_teacher(line, periods, person) }
+  })
+    and every line in lines {
+      every name in line.named() {
+        any person in people { person.name == name and gives_teacher(line, periods, person) }
+      }
+    }
+}
+
+pub spec fn has_students(lines: [Record], people: [Person]) -> Bool {
+  (every person in people {
+    person.role is :teacher or any line in lines { gives_student(line, person) }
+  })
+    and every line in lines {
+      every name in line.listed("students") {
+        any person in people { person.name == name and gives_student(line, person) }
+      }
+    }
+}
