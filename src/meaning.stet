@@ -1,7 +1,7 @@
 // What the lines of a school's files mean. These definitions never run. The reader is proved to
 // follow them, so read them against the format in README.md.
 import ./records { Record, names_in }
-import ./school { Period, Person, Room }
+import ./school { Lesson, Period, Person, Room }
 
 pub spec data Time { day: List<u8>, name: List<u8>, session: Int }
 
@@ -95,4 +95,62 @@ pub spec fn has_students(lines: [Record], people: [Person]) -> Bool {
         any person in people { person.name == name and gives_student(line, person) }
       }
     }
+}
+
+spec fn is_on_course(line: Record, person: Person) -> Bool {
+  match person.role {
+    :teacher => line.listed("teacher").has(person.name.bytes)
+    :student => line.listed("students").has(person.name.bytes)
+      or (person.class is some(class) and line.listed("students").has(class.bytes))
+  }
+}
+
+// Someone who is named twice, or also by their class, still takes one seat.
+pub spec fn gives_people(line: Record, people: [Person], ids: [Size]) -> Bool {
+  opaque
+  (every id, person in people { ids.has(id) == is_on_course(line, person) })
+    and every a in 0..ids.size {
+      every b in 0..a { ids[a] != ids[b] }
+    }
+}
+
+pub spec fn is_course(lines: [Record], people: [Person], course: [u8], ids: [Size]) -> Bool {
+  (any line in lines { line.named().has(course) }) and every line in lines {
+    if line.named().has(course) { gives_people(line, people, ids) }
+  }
+}
+
+// Each lesson has its course's teachers and students, and nobody else.
+pub spec fn has_courses(lines: [Record], people: [Person], lessons: [Lesson]) -> Bool {
+  every lesson in lessons { is_course(lines, people, lesson.course, lesson.people) }
+}
+
+pub spec data Request { course: List<u8>, length: Int, seats: Int, needs: List<List<u8>> }
+
+pub spec fn request_of(lesson: Lesson) -> Request {
+  needs = lesson.needs.map(need => need.bytes)
+  Request { course: lesson.course.bytes, length: lesson.length, seats: lesson.seats, needs }
+}
+
+pub spec fn requests_of(lessons: [Lesson]) -> [Request] {
+  lessons.map(lesson => request_of(lesson))
+}
+
+pub spec fn requests_for(line: Record, course: [u8]) -> [Request] {
+  opaque
+  range_list(0, line.amount("singles") + line.amount("doubles")).map(at => Request {
+    course,
+    length: if at < line.amount("singles") { 1 } else { 2 },
+    seats: line.amount("seats"),
+    needs: line.listed("needs"),
+  })
+}
+
+pub spec fn requests_from(line: Record) -> [Request] {
+  line.named().flat_map(course => requests_for(line, course))
+}
+
+// The lessons are those that are asked for, in that order.
+pub spec fn has_lessons(lines: [Record], lessons: [Lesson]) -> Bool {
+  requests_of(lessons) == lines.flat_map(line => requests_from(line))
 }

@@ -188,19 +188,50 @@ fn names_as_teacher(person: Person) -> List<Text> {
 }
 
 fn names_as_student(person: Person) -> List<Text> {
-  if person.role is :student and person.class is some(class) { [person.name, class] } else { [] }
+  if person.role is not :student { return [] }
+  if person.class is some(class) { [person.name, class] } else { [person.name] }
 }
 
 // Returns each course's teachers and students.
 fn read_courses(lines: [Record], people: [Person]) -> Directory<List<Size>> {
+  claim if succeeds {
+    every course, ids in result.entries { meaning.is_course(lines, people, course, ids) }
+  }
+
   teacher_names = Groups("teacher", people.map(names_as_teacher))
   student_names = Groups("class or student", people.map(names_as_student))
   var courses = Directory.new<List<Size>>("course")
-  for record in lines {
+  for line, record in lines {
+    invariant every course, ids in courses.entries {
+      meaning.is_course(lines[..line], people, course, ids)
+    }
+
+    invariant every earlier in lines[..line] {
+      every name: Text {
+        if earlier.named().has(name.bytes) { courses.entries.has(name) }
+      }
+    }
+
     record.allow_only(["teacher", "students"])
     teachers = teacher_names.find_all(record, record.values("teacher"))
     students = student_names.find_all(record, record.values("students"))
-    for name in record.names() { courses.add(record, name, teachers + students) }
+    ids = teachers + students
+    prove meaning.gives_people(record, people, ids)
+    spec before = courses.entries
+    names = record.names()
+    for at, name in names {
+      invariant every key: Text {
+        if names[..at].has(key) {
+          courses.entries.get(key) == ids and not before.has(key)
+        } else {
+          courses.entries.get(key) == before.get(key)
+        }
+      }
+
+      courses.add(record, name, ids)
+    }
+
+    prove every name: Text { names.has(name) == record.named().has(name.bytes) }
   }
 
   courses
@@ -208,6 +239,8 @@ fn read_courses(lines: [Record], people: [Person]) -> Directory<List<Size>> {
 
 // Returns the courses that a field names.
 fn named_courses(record: Record, keyword: Str) -> List<Text> {
+  claim if succeeds { result == record.listed(keyword) }
+
   names = record.values(keyword)
   for at, name in names {
     if names[..at].has(name) { fail record.error("\"{name}\" is named twice") }
@@ -218,6 +251,14 @@ fn named_courses(record: Record, keyword: Str) -> List<Text> {
 
 // Returns the lessons that a line asks of one course, with its singles first.
 fn asked_for(record: Record, course: Str, people: [Size]) -> List<Lesson> {
+  claim if succeeds {
+    meaning.requests_of(result) == meaning.requests_for(record, course)
+  }
+
+  claim if succeeds {
+    every lesson in result { lesson.course == course and lesson.people == people }
+  }
+
   singles = record.optional_number("singles")
   doubles = record.optional_number("doubles")
   if not 1 <= singles + doubles <= max_lessons_on_a_line {
@@ -231,10 +272,21 @@ fn asked_for(record: Record, course: Str, people: [Size]) -> List<Lesson> {
 }
 
 fn read_lessons(lines: [Record], courses: Directory<List<Size>>) -> List<Lesson> {
+  claim if succeeds { meaning.has_lessons(lines, result) }
+  claim if succeeds {
+    every lesson in result { courses.entries.get(lesson.course) == lesson.people }
+  }
+
   var lessons = List<Lesson>()
-  for record in lines {
+  for line, record in lines {
+    invariant meaning.has_lessons(lines[..line], lessons)
+
     record.allow_only(["singles", "doubles", "needs", "seats"])
-    for course in named_courses(record, "lessons") {
+    spec earlier = meaning.requests_of(lessons)
+    for at, course in named_courses(record, record.kind) {
+      invariant meaning.requests_of(lessons)
+        == earlier + record.named()[..at].flat_map(name => meaning.requests_for(record, name))
+
       lessons.append(asked_for(record, course, courses.find(record, course)))
     }
   }

@@ -60,21 +60,25 @@ test "a block pairs singles with singles and doubles with doubles, in their orde
 }
 
 test error_of {
-  "pupil Cy"                               => `more:1: a line can't begin with "pupil", only with day, room, teacher, class, course, lessons, block`
-  "day Mon; periods 4"                     => `base:1: there's already a day or period called "Mon"`
-  "day Wed; periods 1 | 1"                 => `more:1: there's already a day or period called "Wed 1"`
-  "day Wed; periods 1 |"                   => `more:1: a name is missing in ""`
-  "room Lab; seats 1"                      => `base:2: there's already a room called "Lab"`
-  "teacher Bohr; away Mon 4"               => `more:1: there's no day or period called "Mon 4"`
-  "class 7B; students Ada"                 => `base:5: there's already a class or student called "Ada"`
-  "class 7B, 7C; students Cy"              => "more:1: a class line takes just one name"
-  "course Art; teacher Ada; students Ben"  => `more:1: there's no teacher called "Ada"`
-  "course Art; teacher Hugo; students ada" => `more:1: there's no class or student called "ada"`
-  "course Art; teacher Hugo; students Ada" => `more:1: the course "Art" has no lessons line`
-  "lessons Art; singles 1"                 => `more:1: there's no course called "Art"`
-  "lessons Physics, Physics; singles 1"    => `more:1: "Physics" is named twice`
-  "lessons Physics; needs lab"             => "more:1: a lessons line needs from 1 to 1000 singles or doubles"
-  "lessons Physics; singles 1001"          => "more:1: a lessons line needs from 1 to 1000 singles or doubles"
+  "pupil Cy"                                   => `more:1: a line can't begin with "pupil", only with day, room, teacher, class, course, lessons, block`
+  "day Mon; periods 4"                         => `base:1: there's already a day or period called "Mon"`
+  "day Wed; periods 1 | 1"                     => `more:1: there's already a day or period called "Wed 1"`
+  "day Wed; periods 1 |"                       => `more:1: a name is missing in ""`
+  "room Lab; seats 1"                          => `base:2: there's already a room called "Lab"`
+  "teacher Bohr; away Mon 4"                   => `more:1: there's no day or period called "Mon 4"`
+  "class 7B; students Ada"                     => `base:5: there's already a class or student called "Ada"`
+  "class 7B, 7C; students Cy"                  => "more:1: a class line takes just one name"
+  "course Art; teacher Ada; students Ben"      => `more:1: there's no teacher called "Ada"`
+  "course Art; teacher Hugo; students ada"     => `more:1: there's no class or student called "ada"`
+  "course Art; teacher Hugo; students Ada"     => `more:1: the course "Art" has no lessons line`
+  "teacher Hugo"                               => `base:4: there's already a teacher called "Hugo"`
+  "class Ada; students Cy"                     => `base:5: there's already a class or student called "Ada"`
+  "course Physics; teacher Hugo; students Ada" => `base:6: there's already a course called "Physics"`
+  "block A; electives Art"                     => `more:1: there's no course called "Art"`
+  "lessons Art; singles 1"                     => `more:1: there's no course called "Art"`
+  "lessons Physics, Physics; singles 1"        => `more:1: "Physics" is named twice`
+  "lessons Physics; needs lab"                 => "more:1: a lessons line needs from 1 to 1000 singles or doubles"
+  "lessons Physics; singles 1001"              => "more:1: a lessons line needs from 1 to 1000 singles or doubles"
   "block A; electives Physics\nblock B; electives Physics" => `more:2: "Physics" is already in the block "A"`
 }
 
