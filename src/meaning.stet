@@ -1,7 +1,22 @@
 // What the lines of a school's files mean. These definitions never run. The reader is proved to
 // follow them, so read them against the format in README.md.
 import ./records { Record, names_in }
-import ./school { Lesson, Period, Person, Room }
+import ./school { Lesson, Period, Person, Room, School }
+
+pub spec fn describes(lines: [Record], school: School) -> Bool {
+  has_week(of_kind(lines, "day"), school.periods)
+    and has_rooms(of_kind(lines, "room"), school.rooms)
+    and has_teachers(of_kind(lines, "teacher"), school.periods, school.people)
+    and has_students(of_kind(lines, "class"), school.people)
+    and has_courses(of_kind(lines, "course"), school.people, school.lessons)
+    and has_lessons(of_kind(lines, "lessons"), school.lessons)
+    and are_numbered(school.lessons)
+    and has_blocks(of_kind(lines, "block"), school.lessons)
+}
+
+pub spec fn of_kind(lines: [Record], kind: Str) -> [Record] {
+  lines.filter(line => line.kind == kind)
+}
 
 pub spec data Time { day: List<u8>, name: List<u8>, session: Int }
 
@@ -153,4 +168,57 @@ pub spec fn requests_from(line: Record) -> [Request] {
 // The lessons are those that are asked for, in that order.
 pub spec fn has_lessons(lines: [Record], lessons: [Lesson]) -> Bool {
   requests_of(lessons) == lines.flat_map(line => requests_from(line))
+}
+
+pub spec fn are_numbered(lessons: [Lesson]) -> Bool {
+  every id, lesson in lessons {
+    lesson.number == 1 + lessons[..id].count(other => other.course == lesson.course)
+  }
+}
+
+// The positions of a course's singles, or of its doubles.
+pub spec fn lessons_of(lessons: [Lesson], course: [u8], length: Int) -> [Int] {
+  opaque
+
+  claim every id in result {
+    0 <= id < lessons.size and lessons[id].course == course and lessons[id].length == length
+  }
+
+  claim every id, lesson in lessons {
+    if lesson.course == course and lesson.length == length { result.has(id) }
+  }
+
+  range_list(0, lessons.size)
+    .filter(id => lessons.get(id) is some(lesson) and lesson.course == course)
+    .filter(id => lessons.get(id)?.length == length)
+}
+
+pub spec fn leaders_of(line: Record, lessons: [Lesson], length: Int) -> [Int] {
+  lessons_of(lessons, line.listed("electives").first() else [], length)
+}
+
+// An elective's nth single runs with the first elective's nth single, and likewise its doubles.
+pub spec fn is_paired(line: Record, lessons: [Lesson], elective: [u8], length: Int) -> Bool {
+  own = lessons_of(lessons, elective, length)
+  leaders = leaders_of(line, lessons, length)
+  own.size == leaders.size and every at, id in own {
+    lessons[id].leader == leaders[at]
+      and lessons[id].block is some(block)
+      and line.named() == [block.bytes]
+  }
+}
+
+pub spec fn is_elective(lines: [Record], course: [u8]) -> Bool {
+  any line in lines { line.listed("electives").has(course) }
+}
+
+pub spec fn has_blocks(lines: [Record], lessons: [Lesson]) -> Bool {
+  (every line in lines {
+    every elective in line.listed("electives") {
+      every length in 1..3 { is_paired(line, lessons, elective, length) }
+    }
+  })
+    and every id, lesson in lessons {
+      is_elective(lines, lesson.course) or (lesson.leader == id and lesson.block is none)
+    }
 }

@@ -106,6 +106,22 @@ pub fn Record.optional_values(self, keyword: Str) -> List<Text> {
 
 pub fn Record.names(self) -> List<Text> { @values(@kind) }
 
+pub fn Record.only_name(self) -> Text {
+  [name] = @names() else fail @error("a {@kind} line takes just one name")
+  name
+}
+
+pub fn Record.distinct_values(self, keyword: Str) -> List<Text> {
+  claim if succeeds { result == @listed(keyword) }
+
+  names = @values(keyword)
+  for at, name in names {
+    if names[..at].has(name) { fail @error("\"{name}\" is named twice") }
+  }
+
+  names
+}
+
 pub fn Record.number(self, keyword: Str) -> Size {
   claim if succeeds { result == @amount(keyword) }
 

@@ -1,5 +1,6 @@
 // Reads a school from the files that describe it. README.md gives their format.
 import ./meaning
+import ./pairing
 import ./records { Directory, Groups, InputError, Record, Source }
 import ./school { Length, Lesson, Period, Person, Room, School }
 
@@ -7,9 +8,6 @@ import ./school { Length, Lesson, Period, Person, Room, School }
 const max_lessons_on_a_line = 1000
 
 const kinds: List<Text> = ["day", "room", "teacher", "class", "course", "lessons", "block"]
-
-// A lesson's place in a block.
-type Pairing { block: Text, leader: Size }
 
 pub fn parse(sources: [Source]) -> School {
   var lines = List<Record>()
@@ -36,6 +34,8 @@ pub fn parse(sources: [Source]) -> School {
 
 // Each kind of line refers only to those that are read before it, so files can mix them freely.
 fn from_lines(lines: [Record]) -> School {
+  claim if succeeds { meaning.describes(lines, result) }
+
   periods = read_week(of_kind(lines, "day"))
   rooms = read_rooms(of_kind(lines, "room"))
   teachers = read_teachers(of_kind(lines, "teacher"), periods)
@@ -43,16 +43,11 @@ fn from_lines(lines: [Record]) -> School {
   course_lines = of_kind(lines, "course")
   unpaired = read_lessons(of_kind(lines, "lessons"), read_courses(course_lines, people))
   refuse_idle_courses(course_lines, unpaired)
-  lessons = completed(unpaired, read_blocks(of_kind(lines, "block"), unpaired))
+  lessons = pairing.with_blocks(of_kind(lines, "block"), unpaired)
   School { periods, rooms, people, lessons }
 }
 
 fn of_kind(lines: [Record], kind: Str) -> List<Record> { lines.filter(line => line.kind == kind) }
-
-fn only_name(record: Record) -> Text {
-  [name] = record.names() else fail record.error("a {record.kind} line takes just one name")
-  name
-}
 
 fn read_week(lines: [Record]) -> List<Period> {
   claim if succeeds { meaning.has_week(lines, result) }
@@ -169,7 +164,7 @@ fn read_students(lines: [Record]) -> List<Person> {
   var students = List<Person>(), taken = Directory.new<()>("class or student")
   for record in lines {
     record.allow_only(["students"])
-    class = only_name(record)
+    class = record.only_name()
     for name in record.values("students") {
       taken.add(record, name, ())
       students.push(Person { name, role: :student, class })
@@ -237,19 +232,8 @@ fn read_courses(lines: [Record], people: [Person]) -> Directory<List<Size>> {
   courses
 }
 
-// Returns the courses that a field names.
-fn named_courses(record: Record, keyword: Str) -> List<Text> {
-  claim if succeeds { result == record.listed(keyword) }
-
-  names = record.values(keyword)
-  for at, name in names {
-    if names[..at].has(name) { fail record.error("\"{name}\" is named twice") }
-  }
-
-  names
-}
-
-// Returns the lessons that a line asks of one course, with its singles first.
+// Returns the lessons that a line asks of one course, with its singles first. Their numbers and
+// leaders depend on other lines, and are left for `pairing.with_blocks`.
 fn asked_for(record: Record, course: Str, people: [Size]) -> List<Lesson> {
   claim if succeeds {
     meaning.requests_of(result) == meaning.requests_for(record, course)
@@ -283,7 +267,7 @@ fn read_lessons(lines: [Record], courses: Directory<List<Size>>) -> List<Lesson>
 
     record.allow_only(["singles", "doubles", "needs", "seats"])
     spec earlier = meaning.requests_of(lessons)
-    for at, course in named_courses(record, record.kind) {
+    for at, course in record.distinct_values(record.kind) {
       invariant meaning.requests_of(lessons)
         == earlier + record.named()[..at].flat_map(name => meaning.requests_for(record, name))
 
@@ -301,56 +285,4 @@ fn refuse_idle_courses(lines: [Record], lessons: [Lesson]) {
       fail record.error("the course \"{name}\" has no lessons line")
     }
   }
-}
-
-fn names_of_lesson(lesson: Lesson) -> List<Text> { [lesson.course] }
-
-// Returns each lesson's place in a block, if it has one. Each elective's nth single runs with the
-// first elective's nth single, and likewise its doubles.
-fn read_blocks(lines: [Record], lessons: [Lesson]) -> List<Pairing?> {
-  courses = Groups("course", lessons.map(names_of_lesson))
-  var pairings: List<Pairing?> = List.filled(lessons.size, none)
-  var taken = Directory.new<()>("block")
-  for record in lines {
-    record.allow_only(["electives"])
-    block = only_name(record)
-    taken.add(record, block, ())
-    electives = named_courses(record, "electives")
-    for elective in electives {
-      for length in 1..3 {
-        leaders = courses.find(record, electives[0]).filter(id => lessons[id].length == length)
-        followers = courses.find(record, elective).filter(id => lessons[id].length == length)
-        if followers.size != leaders.size {
-          both = "\"{electives[0]}\" and \"{elective}\""
-          fail record.error("{both} need the same singles and doubles to run together")
-        }
-
-        for at, id in followers {
-          if pairings[id] is some(other) {
-            fail record.error("\"{elective}\" is already in the block \"{other.block}\"")
-          }
-
-          pairings[id] = Pairing { block, leader: leaders[at] }
-        }
-      }
-    }
-  }
-
-  pairings
-}
-
-// Gives each lesson its number, its block and its leader, which one line alone can't tell.
-fn completed(lessons: [Lesson], pairings: [Pairing?]) -> List<Lesson> {
-  var done = List<Lesson>(), counts = Map<Text, Size>()
-  for id, lesson in lessons {
-    counts.get_or_insert(lesson.course, 0) += 1
-    done.push(Lesson {
-      ..lesson,
-      number: counts[lesson.course],
-      block: pairings[id]?.block,
-      leader: pairings[id]?.leader else id,
-    })
-  }
-
-  done
 }
