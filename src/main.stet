@@ -6,6 +6,7 @@ import ./budget { Budget }
 import ./cause { Cause, is_true }
 import ./explanation
 import ./faults
+import ./meaning
 import ./records { InputError, Source }
 import ./rules
 import ./school { Placement, School }
@@ -21,6 +22,21 @@ claim before explanation.of_impossible(school, _) { rules.is_impossible(school) 
 
 // The reason that it gives is true of that school.
 claim before explanation.of_impossible(school, cause) { is_true(school, cause) }
+
+// Each of those verdicts, and each check, is about the school that the files' lines describe.
+claim before timetable_file.format(school, _) {
+  last school_file.from_lines(lines) returned _ and meaning.describes(lines, school)
+}
+
+claim before explanation.of_impossible(school, _) {
+  last school_file.from_lines(lines) returned _ and meaning.describes(lines, school)
+}
+
+claim before passes_check(school, timetable) {
+  (last school_file.from_lines(lines) returned _ and meaning.describes(lines, school))
+    and (last timetable_file.from_lines(_, placed) returned _
+      and timetable_file.describes(placed, school, timetable))
+}
 
 // Builds, prints and checks a secondary school's timetable.
 type Command =
@@ -143,6 +159,13 @@ fn passes_check(school: School, timetable: [Placement?]) -> Bool {
 }
 
 fn check(files: [cli.File], options: Check) -> Exit {
+  // It exits with 0 exactly when the timetable that it read is valid.
+  claim if succeeds {
+    any timetable_file.parse(known, _) returned given {
+      (result.code == 0) == rules.is_valid(known, given)
+    }
+  }
+
   school = read_school(files)
   timetable = timetable_file.parse(school, read_source(options.timetable))
   if not passes_check(school, timetable) { return :invalid }

@@ -1,7 +1,8 @@
 // What the lines of a school's files mean. These definitions never run. The reader is proved to
 // follow them, so read them against the format in README.md.
 import ./records { Record, names_in }
-import ./school { Lesson, Period, Person, Room, School }
+import ./rules
+import ./school { Lesson, Period, Person, Placement, Room, School }
 
 pub spec fn describes(lines: [Record], school: School) -> Bool {
   has_week(of_kind(lines, "day"), school.periods)
@@ -11,6 +12,7 @@ pub spec fn describes(lines: [Record], school: School) -> Bool {
     and has_courses(of_kind(lines, "course"), school.people, school.lessons)
     and has_lessons(of_kind(lines, "lessons"), school.lessons)
     and are_numbered(school.lessons)
+    and have_distinct_names(of_kind(lines, "block"))
     and has_blocks(of_kind(lines, "block"), school.lessons)
 }
 
@@ -180,6 +182,10 @@ pub spec fn are_numbered(lessons: [Lesson]) -> Bool {
 pub spec fn lessons_of(lessons: [Lesson], course: [u8], length: Int) -> [Int] {
   opaque
 
+  claim every a in 0..result.size {
+    every b in 0..a { result[b] < result[a] }
+  }
+
   claim every id in result {
     0 <= id < lessons.size and lessons[id].course == course and lessons[id].length == length
   }
@@ -208,6 +214,12 @@ pub spec fn is_paired(line: Record, lessons: [Lesson], elective: [u8], length: I
   }
 }
 
+pub spec fn have_distinct_names(lines: [Record]) -> Bool {
+  every a in 0..lines.size {
+    every b in 0..a { lines[a].named() != lines[b].named() }
+  }
+}
+
 pub spec fn is_elective(lines: [Record], course: [u8]) -> Bool {
   any line in lines { line.listed("electives").has(course) }
 }
@@ -221,4 +233,88 @@ pub spec fn has_blocks(lines: [Record], lessons: [Lesson]) -> Bool {
     and every id, lesson in lessons {
       is_elective(lines, lesson.course) or (lesson.leader == id and lesson.block is none)
     }
+}
+
+// The lemmas below say what a block line means to those who follow the timetable.
+
+// Whenever one elective is being taught, so is each of the others, so no student is left without
+// one.
+pub proof fn electives_run_together(
+  lines: [Record],
+  school: School,
+  timetable: [Placement?],
+  block: Record,
+  id: Size,
+  other: Str,
+  period: Size,
+) {
+  require describes(lines, school), rules.is_valid(school, timetable), id < school.lessons.size
+  require block.kind == "block", any line in lines { identical(line, block) }
+  require block.listed("electives").has(school.lessons[id].course.bytes)
+  require block.listed("electives").has(other.bytes)
+  require rules.is_taught_in(school.lessons[id], timetable[id], period)
+
+  claim any partner, lesson in school.lessons {
+    lesson.course == other and rules.is_taught_in(lesson, timetable[partner], period)
+  }
+
+  Lesson { course, length, .. } = school.lessons[id]
+  prove is_paired(block, school.lessons, course, length)
+  prove is_paired(block, school.lessons, other, length)
+  if lessons_of(school.lessons, course, length).find(id) is some(nth) {
+    partner = lessons_of(school.lessons, other, length)[nth]
+    rules.blocks_run_together(school, timetable, id, partner, period)
+  }
+}
+
+// Only different electives of one block ever have to run together. If any other lessons did, a
+// school that has a timetable could be called impossible.
+pub proof fn only_electives_are_tied(lines: [Record], school: School, a: Size, b: Size) {
+  require describes(lines, school), a < b < school.lessons.size
+  require school.lessons[a].leader == school.lessons[b].leader
+
+  claim school.lessons[a].course != school.lessons[b].course
+  claim any line in lines {
+    line.kind == "block"
+      and line.listed("electives").has(school.lessons[a].course.bytes)
+      and line.listed("electives").has(school.lessons[b].course.bytes)
+  }
+
+  blocks = of_kind(lines, "block")
+  tied_lessons_share_a_block(blocks, school.lessons, a, b)
+}
+
+proof fn tied_lessons_share_a_block(blocks: [Record], lessons: [Lesson], a: Size, b: Size) {
+  require has_blocks(blocks, lessons), have_distinct_names(blocks), a < b < lessons.size
+  require lessons[a].leader == lessons[b].leader
+  claim lessons[a].course != lessons[b].course
+  claim block_of(blocks, lessons[a]) is not none
+    and block_of(blocks, lessons[a]) == block_of(blocks, lessons[b])
+
+  leader_is_in_the_block(blocks, lessons, a)
+  leader_is_in_the_block(blocks, lessons, b)
+  if block_of(blocks, lessons[a]) is some(at) {
+    prove is_paired(blocks[at], lessons, lessons[a].course, lessons[a].length)
+  }
+}
+
+spec fn block_of(blocks: [Record], lesson: Lesson) -> Int? {
+  blocks.find_where(line => line.listed("electives").has(lesson.course.bytes))
+}
+
+proof fn leader_is_in_the_block(blocks: [Record], lessons: [Lesson], id: Size) {
+  require has_blocks(blocks, lessons), id < lessons.size
+  claim if block_of(blocks, lessons[id]) is some(at) {
+    lessons.get(lessons[id].leader) is some(leader)
+      and leader.length == lessons[id].length
+      and leader.block is some(name)
+      and blocks[at].named() == [name.bytes]
+  } else {
+    lessons[id].leader == id and lessons[id].block is none
+  }
+
+  if block_of(blocks, lessons[id]) is some(at) {
+    prove is_paired(blocks[at], lessons, lessons[id].course, lessons[id].length)
+    prove is_paired(blocks[at], lessons, blocks[at].listed("electives")[0], lessons[id].length)
+  }
 }

@@ -12,6 +12,7 @@ pub fn with_blocks(lines: [Record], lessons: [Lesson]) -> List<Lesson> {
     meaning.has_blocks(lines, result) and meaning.are_numbered(result)
   }
 
+  claim if succeeds { meaning.have_distinct_names(lines) }
   claim if succeeds { meaning.requests_of(result) == meaning.requests_of(lessons) }
   claim if succeeds {
     result.size == lessons.size and every id, lesson in result {
@@ -112,12 +113,19 @@ fn add_block(edit pairings: [Pairing?], lessons: [Lesson], courses: Groups, reco
 // Returns each lesson's place in a block, if it has one.
 fn read_blocks(lines: [Record], lessons: [Lesson]) -> List<Pairing?> {
   claim if succeeds { has_blocks(lines, lessons, result) }
+  claim if succeeds { meaning.have_distinct_names(lines) }
 
   courses = Groups("course", lessons.map(names_of_lesson))
   var pairings: List<Pairing?> = List.filled(lessons.size, none)
   var taken = Directory.new<()>("block")
   for line, record in lines {
     invariant has_blocks(lines[..line], lessons, pairings)
+    invariant meaning.have_distinct_names(lines[..line])
+    invariant every earlier in lines[..line] {
+      every name: Text {
+        if earlier.named() == [name.bytes] { taken.entries.has(name) }
+      }
+    }
 
     record.allow_only(["electives"])
     taken.add(record, record.only_name(), ())

@@ -74,6 +74,7 @@ test error_of {
   "teacher Hugo"                               => `base:4: there's already a teacher called "Hugo"`
   "class Ada; students Cy"                     => `base:5: there's already a class or student called "Ada"`
   "course Physics; teacher Hugo; students Ada" => `base:6: there's already a course called "Physics"`
+  "block A; electives Physics\nblock A; electives Physics" => `more:2: there's already a block called "A"`
   "block A; electives Art"                     => `more:1: there's no course called "Art"`
   "lessons Art; singles 1"                     => `more:1: there's no course called "Art"`
   "lessons Physics, Physics; singles 1"        => `more:1: "Physics" is named twice`
