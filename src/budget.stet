@@ -2,10 +2,11 @@
 
 pub type Budget {
   deadline: MonotonicTime,
-  max_steps: Size?,
+  pub readonly max_steps: Size?,
   pub readonly steps: Size = 0,
   pub readonly is_spent: Bool = false,
 }
+  claim if @max_steps is some(most) { @steps <= most }
 
 pub fn Budget.new(time: Duration, max_steps: Size?) -> Budget {
   Budget { deadline: Clock.monotonic() + time, max_steps }

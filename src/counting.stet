@@ -15,6 +15,8 @@ pub data Argument { cause: Cause, steps: List<Step> }
 
 // Tries the simplest arguments first. Each count of a whole week costs one step of the budget.
 pub fn find_argument(school: School, puzzle: Puzzle, edit budget: Budget) -> Argument? {
+  claim budget.steps >= old budget.steps
+
   for meeting in puzzle.meetings {
     if about_meeting(school, puzzle, meeting) is some(argument) { return argument }
   }
@@ -45,6 +47,8 @@ pub fn find_argument(school: School, puzzle: Puzzle, edit budget: Budget) -> Arg
 // Looks for too many meetings that all clash with each other, around each of the suspects. That's
 // how a teacher's lessons with one year can be squeezed out by that year's blocks.
 pub fn find_argument_near(puzzle: Puzzle, suspects: [Size], edit budget: Budget) -> Argument? {
+  claim budget.steps >= old budget.steps
+
   rivals = puzzle.meetings.map(meeting => BitSet.of(meeting.rivals))
   for suspect in suspects {
     if not budget.spend() { return none }

@@ -56,6 +56,8 @@ pub fn Repair.new(school: School, puzzle: Puzzle, style: Style, seed: u64) -> Re
 
 // Returns the timetable, if it's completed within these steps and the budget.
 pub fn Repair.run(edit self, puzzle: Puzzle, steps: Size, edit budget: Budget) -> Timetable? {
+  claim Repair.place_one.calls.size <= budget.steps - old budget.steps
+
   for _ in 0..steps {
     if @waiting.is_empty() or not budget.spend() { break }
     @place_one(puzzle)

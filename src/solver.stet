@@ -28,6 +28,10 @@ pub fn solve(school: School, edit budget: Budget, seed: u64) -> Verdict {
   claim if result is :impossible(cause) { rules.is_impossible(school) and is_true(school, cause) }
   claim if result is :open(_) { budget.is_spent }
 
+  // Each step of either search is paid for, from the budget that was given.
+  claim Repair.place_one.calls.size + Exhaustive.step.calls.size <= budget.steps - old budget.steps
+  claim budget.max_steps == old budget.max_steps
+
   puzzle = Puzzle(school)
   var refutation = Refutation(school)
   if counting.find_argument(school, puzzle, edit budget) is some(argument) {
@@ -38,6 +42,9 @@ pub fn solve(school: School, edit budget: Budget, seed: u64) -> Verdict {
   var rng = random.new(seed), round = 0, steps = first_steps_per_meeting * puzzle.meetings.size
   var hardest = List<Size>()
   while not budget.is_spent {
+    invariant Repair.place_one.calls.size + Exhaustive.step.calls.size
+      <= budget.steps - old budget.steps
+
     var repair = Repair(school, puzzle, style_of(round), rng.next())
     if repair.run(puzzle, steps, edit budget) is some(timetable) {
       return solved(school, timetable)
@@ -52,6 +59,9 @@ pub fn solve(school: School, edit budget: Budget, seed: u64) -> Verdict {
 
     var search = Exhaustive(puzzle, repair.tries)
     for _ in 0..steps / repair_steps_per_exhaustive_step {
+      invariant Repair.place_one.calls.size + Exhaustive.step.calls.size
+        <= budget.steps - old budget.steps
+
       if not budget.spend() { break }
       match search.step(puzzle) {
         :searching => {}
