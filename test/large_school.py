@@ -117,7 +117,8 @@ class School:
             file.write("\n".join(self.lines) + "\n")
 
     def verify(self, timetable):
-        busy, times = set(), defaultdict(list)
+        """Returns what each teacher's, room's and student's grid should show in each period."""
+        busy, times = {}, defaultdict(list)
         pattern = r"^(single|double) (.+) #\d+; at (\w+) (\d); in (.+)$"
         for kind, course, day, start, room in re.findall(pattern, timetable, re.M):
             teacher, students, _, _, feature = self.courses[course]
@@ -128,13 +129,38 @@ class School:
             for period in periods:
                 for who in [teacher, room, *students]:
                     assert (who, day, period) not in busy, (who, day, period)
-                    busy.add((who, day, period))
+                    busy[who, day, period] = (course, teacher if who == room else room)
             times[course].append((kind, day, start))
 
         for course, (_, _, singles, doubles, _) in self.courses.items():
             assert [kind for kind, _, _ in times[course]] == ["single"] * singles + ["double"] * doubles
         for electives in self.blocks:
             assert all(times[course] == times[electives[0]] for course in electives), electives
+        return busy
+
+    def verify_grids(self, grids, busy):
+        _, *parts = re.split(r"^(?:Teacher|Room|Student) (.+)\n", grids, flags=re.M)
+        students = {student for _, students, *_ in self.courses.values() for student in students}
+        assert sorted(parts[::2]) == sorted([*self.away, *self.rooms, *students])
+        for who, grid in zip(parts[::2], parts[1::2]):
+            expected = {}
+            for day in DAYS:
+                idle = ("(away)" if day in self.away.get(who, []) else "-", "")
+                for period in range(1, 7):
+                    expected[day, period] = busy.get((who, day, period), idle)
+            assert read_grid(grid) == expected, who
+
+
+def read_grid(grid):
+    heading, *rows = grid.splitlines()
+    edges = [heading.index(day) for day in DAYS] + [None]
+    cells = {}
+    for row, below in zip(rows, rows[1:] + [""]):
+        if row[:1].isdigit():
+            details = below if below.startswith(" ") else ""
+            for day, left, right in zip(DAYS, edges, edges[1:]):
+                cells[day, int(row[0])] = (row[left:right].strip(), details[left:right].strip())
+    return cells
 
 
 def run(expected_code, *arguments):
@@ -148,11 +174,12 @@ def test_solving(school):
     with open("timetable.txt") as file:
         timetable = file.read()
 
-    school.verify(timetable)
+    busy = school.verify(timetable)
     assert run(0, "solve", "school.txt").stdout == timetable, "the same seed gave another timetable"
     run(0, "check", "school.txt", "-t", "timetable.txt")
     grids = run(0, "show", "school.txt", "-t", "timetable.txt").stdout
     assert len(re.findall(r"^Student ", grids, re.M)) == 7 * 12 * CLASS_SIZE
+    school.verify_grids(grids, busy)
 
 
 def test_small_impossible_part():
