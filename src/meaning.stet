@@ -315,6 +315,5 @@ proof fn leader_is_in_the_block(blocks: [Record], lessons: [Lesson], id: Size) {
 
   if block_of(blocks, lessons[id]) is some(at) {
     prove is_paired(blocks[at], lessons, lessons[id].course, lessons[id].length)
-    prove is_paired(blocks[at], lessons, blocks[at].listed("electives")[0], lessons[id].length)
   }
 }

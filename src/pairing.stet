@@ -100,7 +100,6 @@ fn add_block(edit pairings: [Pairing?], lessons: [Lesson], courses: Groups, reco
   }
 
   for at, elective in record.distinct_values("electives") {
-    invariant only_adds(old pairings, pairings, lessons, record.listed("electives"))
     invariant every done in record.listed("electives")[..at] {
       every length in 1..3 { is_paired(record, lessons, pairings, done, length) }
     }
@@ -259,13 +258,6 @@ proof fn completion_is_paired(
   claim meaning.is_paired(line, done, elective, length)
 
   completion_keeps_courses(lessons, pairings, done, elective, length)
-  completion_keeps_courses(
-    lessons,
-    pairings,
-    done,
-    line.listed("electives").first() else [],
-    length,
-  )
 }
 
 proof fn completion_has_blocks(

@@ -53,9 +53,7 @@ fn read_week(lines: [Record]) -> List<Period> {
   claim if succeeds { meaning.has_week(lines, result) }
 
   var periods = List<Period>(), taken = Directory.new<()>("day or period")
-  for line, record in lines {
-    invariant meaning.has_week(lines[..line], periods)
-
+  for record in lines {
     record.allow_only(["periods"])
     spec earlier = meaning.times_of(periods)
     days = record.names()
@@ -91,10 +89,7 @@ fn read_rooms(lines: [Record]) -> List<Room> {
   claim if succeeds { meaning.has_rooms(lines, result) }
 
   var rooms = List<Room>(), taken = Directory.new<()>("room")
-  for line, record in lines {
-    invariant meaning.has_rooms(lines[..line], rooms)
-    invariant every room in rooms { taken.entries.has(room.name) }
-
+  for record in lines {
     record.allow_only(["seats", "has"])
     spec earlier = rooms
     for at, name in record.names() {
@@ -102,10 +97,6 @@ fn read_rooms(lines: [Record]) -> List<Room> {
       invariant every i in 0..at {
         meaning.gives_room(record, rooms[earlier.size + i])
           and rooms[earlier.size + i].name == record.named()[i]
-      }
-
-      invariant every room in rooms {
-        any each in lines[..line + 1] { meaning.gives_room(each, room) }
       }
 
       invariant every room in rooms { taken.entries.has(room.name) }
