@@ -4,11 +4,13 @@ import ./records { Record, names_in }
 import ./rules
 import ./school { Lesson, Period, Person, Placement, Room, School }
 
+// The school has all that the lines say, and nothing else.
 pub spec fn describes(lines: [Record], school: School) -> Bool {
   has_week(of_kind(lines, "day"), school.periods)
     and has_rooms(of_kind(lines, "room"), school.rooms)
     and has_teachers(of_kind(lines, "teacher"), school.periods, school.people)
     and has_students(of_kind(lines, "class"), school.people)
+    and are_distinct(school.people)
     and has_courses(of_kind(lines, "course"), school.people, school.lessons)
     and has_lessons(of_kind(lines, "lessons"), school.lessons)
     and are_numbered(school.lessons)
@@ -112,6 +114,15 @@ pub spec fn has_students(lines: [Record], people: [Person]) -> Bool {
         any person in people { person.name == name and gives_student(line, person) }
       }
     }
+}
+
+// A student who was read twice would take two seats.
+pub spec fn are_distinct(people: [Person]) -> Bool {
+  every a in 0..people.size {
+    every b in 0..a {
+      people[a].role != people[b].role or people[a].name != people[b].name
+    }
+  }
 }
 
 spec fn is_on_course(line: Record, person: Person) -> Bool {

@@ -128,16 +128,23 @@ fn read_away(record: Record, periods: [Period]) -> List<Size> {
 }
 
 fn read_teachers(lines: [Record], periods: [Period]) -> List<Person> {
-  claim if succeeds { meaning.has_teachers(lines, periods, result) }
+  claim if succeeds {
+    meaning.has_teachers(lines, periods, result) and meaning.are_distinct(result)
+  }
+
   claim if succeeds {
     every person in result { person.role is :teacher }
   }
 
   var teachers = List<Person>(), taken = Directory.new<()>("teacher")
   for record in lines {
+    invariant every person in teachers { taken.entries.has(person.name) }
+
     record.allow_only(["away"])
     away = read_away(record, periods)
     for name in record.names() {
+      invariant every person in teachers { taken.entries.has(person.name) }
+
       taken.add(record, name, ())
       teachers.push(Person { name, role: :teacher, away })
     }
@@ -147,24 +154,60 @@ fn read_teachers(lines: [Record], periods: [Period]) -> List<Person> {
 }
 
 fn read_students(lines: [Record]) -> List<Person> {
-  claim if succeeds { meaning.has_students(lines, result) }
+  claim if succeeds {
+    meaning.has_students(lines, result) and meaning.are_distinct(result)
+  }
+
   claim if succeeds {
     every person in result { person.role is :student }
   }
 
   var students = List<Person>(), taken = Directory.new<()>("class or student")
-  for record in lines {
-    record.allow_only(["students"])
-    class = record.only_name()
-    for name in record.values("students") {
-      taken.add(record, name, ())
-      students.push(Person { name, role: :student, class })
-    }
+  for line, record in lines {
+    invariant meaning.has_students(lines[..line], students) and meaning.are_distinct(students)
+    invariant every person in students { taken.entries.has(person.name) }
 
-    taken.add(record, class, ())
+    students.append(read_class(record, edit taken))
   }
 
   students
+}
+
+fn read_class(record: Record, edit taken: Directory<()>) -> List<Person> {
+  claim if succeeds {
+    result.map(person => person.name) == record.listed("students")
+  }
+
+  claim if succeeds {
+    every person in result { meaning.gives_student(record, person) }
+  }
+
+  claim if succeeds { meaning.are_distinct(result) }
+  claim if succeeds {
+    every person in result {
+      taken.entries.has(person.name) and not (old taken.entries).has(person.name)
+    }
+  }
+
+  claim every name, _ in old taken.entries { taken.entries.has(name) }
+
+  record.allow_only(["students"])
+  class = record.only_name()
+  names = record.values("students")
+  for at, name in names {
+    invariant every key: Text {
+      taken.entries.has(key) == ((old taken.entries).has(key) or names[..at].has(key))
+    }
+
+    invariant every a in 0..at {
+      not (old taken.entries).has(names[a]) and every b in 0..a { names[a] != names[b] }
+    }
+
+    taken.add(record, name, ())
+  }
+
+  taken.add(record, class, ())
+  names.map(name => Person { name, role: :student, class })
 }
 
 fn names_of_period(period: Period) -> List<Text> { [period.day, period.label()] }
