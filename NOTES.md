@@ -18,6 +18,9 @@
 5. A timetable is only called impossible when none exists.
 6. The search stops when my budget is spent, and then says that the question is still open.
 7. The check accepts my hand-edited timetable if it keeps rules 1 to 4, and never otherwise.
+8. My grid shows each of my lessons when and where the timetable has it, and no other.
+9. An explanation or a fault only blames people, lessons and rooms that have a part in it, and its
+   numbers are right.
 
 ## Other rules
 - The budget covers the search. Reading the files and checking the result come on top of it.

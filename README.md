@@ -69,22 +69,40 @@ and an exhaustive one (src/exhaustive.stet). A generated school of 2,352 student
 
 src/rules.stet defines a valid timetable: every lesson is taught, when its teachers are in, in a room
 that suits it; nobody and no room is in two places at once; a block's lessons run together; and a
-double has one room and no break or night in it. The proofs are about the school and the timetable as
-they were read from the files.
+double has one room and no break or night in it. src/meaning.stet defines what the lines of a school's
+files mean, and src/cause.stet what each reason for "impossible" says. The proofs begin once the files
+have been cut into lines and fields, and end before an answer is put into words or laid out.
 
 **Proved, for every school:**
-- The check finds no fault exactly when a timetable is valid. `show` only draws valid ones.
+- If the files are accepted, the school has just the periods, breaks, rooms, people, times away and
+  lessons that their lines give, and a timetable has each lesson where its line puts it.
+- In a valid timetable, whenever one elective on a `block` line is taught, so are all the others. No
+  other lessons are made to run together.
+- The check finds no fault exactly when a timetable is valid, and each fault that it finds is real.
+- `show` only draws valid timetables. Before they're laid out, a person's cells have the course and
+  room of each of their lessons, a room's cells have its courses, and no other cell has a lesson.
 - The checker of impossibility (src/refutation.stet) never accepts a complete argument against a school
   that has a valid timetable.
+- The checker of reasons (src/cause.stet) never accepts a false one. People who have too much to attend
+  are in each of those lessons or blocks, the lessons can't avoid those rooms and periods, and lessons
+  that "every way" fails can't be placed even by themselves. The two totals follow from those.
+- The two searches take no more steps than the budget allows, and "still open" only comes after the
+  budget has said that it's spent.
 
 **Checked on every run, by that proved code:** the searches themselves aren't proved. It's proved that
-`solve` only writes a timetable that passed the check, and only reports "impossible" after the checker
-accepted the argument. A bug in a search would stop the program, and not give a wrong verdict.
+`solve` only writes a timetable that passed the check, and only reports "impossible" after the checkers
+accepted the argument and its reason. A bug in a search would stop the program, and not give a wrong
+verdict or reason.
 
 **Only tested:**
-- Reading and writing the files, including how a block's lessons are paired; the grids; the exit
-  codes; and the wording of faults and explanations, with the lessons that they name.
-- That the searches reach a verdict. Small schools are compared with a slow model that tries
-  everything, and test/large_school.py runs a large one.
-- That the search stops when the budget is spent. It's proved only that "still open" comes after the
-  budget has said so.
+- Cutting the files into lines and fields, which files are accepted and which refused, writing the
+  timetable file, the options, and the exit codes.
+- The wording of faults and explanations. That includes picking out the people whom two lessons share,
+  and the teachers whose time away leaves a lesson no period.
+- The grids' layout and headings, and the teachers in a room's cells.
+- That the searches reach a verdict, and that the checkers accept their true arguments and reasons.
+- That the search stops when the time is up.
+
+src/drawn.tests draws thousands of small schools that use every kind of line and field. Their verdicts,
+timetable files, printed grids and explanations are compared with a slow model that tries everything
+(src/model.tests). test/large_school.py checks the timetable and every grid of a large school.
