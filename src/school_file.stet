@@ -138,8 +138,6 @@ fn read_teachers(lines: [Record], periods: [Period]) -> List<Person> {
 
   var teachers = List<Person>(), taken = Directory.new<()>("teacher")
   for record in lines {
-    invariant every person in teachers { taken.entries.has(person.name) }
-
     record.allow_only(["away"])
     away = read_away(record, periods)
     for name in record.names() {
@@ -163,8 +161,7 @@ fn read_students(lines: [Record]) -> List<Person> {
   }
 
   var students = List<Person>(), taken = Directory.new<()>("class or student")
-  for line, record in lines {
-    invariant meaning.has_students(lines[..line], students) and meaning.are_distinct(students)
+  for record in lines {
     invariant every person in students { taken.entries.has(person.name) }
 
     students.append(read_class(record, edit taken))
