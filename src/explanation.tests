@@ -111,6 +111,30 @@ test "lessons that only a search shows to be impossible" {
     """
 }
 
+test "a block that only fails as its lessons are paired isn't said to have no timetable" {
+  text = """
+    day Mon; periods 1, 2
+    room Lab; seats 1; has lab
+    room Hall; seats 1
+    teacher Curie, Darwin
+    class 7A; students Ada, Ben
+    course Chemistry; teacher Curie; students Ada
+    course Biology; teacher Darwin; students Ben
+    block Science; electives Chemistry, Biology
+    lessons Chemistry; singles 1; needs lab
+    lessons Chemistry; singles 1
+    """
+
+  in_lab = "\nlessons Biology; singles 1; needs lab"
+  anywhere = "\nlessons Biology; singles 1"
+  expect why(text + anywhere + in_lab) == "not impossible"
+  expect why(text + in_lab + anywhere) == """
+    Impossible with the lessons of the block Science paired in the order that they're listed.
+    Chemistry #1 and Biology #1 run together and need a room each, but can only use Lab.
+    Another pairing may have a timetable. To try one, reorder an elective's lessons lines.
+    """
+}
+
 test "an open question names the hardest courses and blocks" {
   expect of_open(school_of(small_school), 2000, [1, 2, 0]) == """
     Still open: the budget ran out after 2,000 steps.
