@@ -47,6 +47,37 @@ pub fn draw(edit rng: Rng, scale: Scale) -> DrawnSchool {
   drawn
 }
 
+// Draws a school that's short of rooms: each lesson has its own needs, and few rooms meet them. Its
+// first two courses are a block, and no two courses share a person.
+pub fn draw_short_of_rooms(edit rng: Rng) -> DrawnSchool {
+  var drawn = DrawnSchool {}
+  drawn.draw_week(edit rng, rng.between(2, 3))
+  drawn.draw_people(edit rng)
+  for name in numbered("R", 1, rng.between(3, 4)) {
+    features = some_of(edit rng, feature_names, 0.6)
+    drawn.rooms.push(Rooms { names: [name], seats: rng.between(1, 2), features })
+  }
+
+  names = numbered("C", 0, rng.between(3, 4))
+  drawn.blocks.push(Block { name: "B0", electives: names[..2] })
+  for at, name in names {
+    drawn.courses.push(Courses {
+      names: [name],
+      teachers: [teacher_names[at]],
+      students: [student_names[at]],
+    })
+
+    for _ in 0..if at < 2 { 2 } else { 1 } {
+      needs = some_of(edit rng, feature_names, 0.4)
+      seats = rng.between(0, 2)
+      drawn.lessons.push(Lessons { courses: [name], singles: 1, doubles: 0, needs, seats })
+    }
+  }
+
+  drawn.files = scatter(edit rng, drawn.lines_by_kind())
+  drawn
+}
+
 // Returns what the program makes of the files.
 pub fn DrawnSchool.parsed(self) -> School { school_file.parse(@files) }
 

@@ -154,6 +154,25 @@ pub fn Model.has_timetable(self) -> Bool {
   @can_place(List.filled_by(@lessons.size, lesson => Size(lesson)))
 }
 
+// Returns the school with its blocks' lessons paired in each possible way. SPEC.md allows them all.
+pub fn Model.pairings(self) -> List<Model> {
+  var found: List<Model> = [self]
+  for at, lesson in @lessons {
+    if lesson.block is none { continue }
+    for model in copy found {
+      for earlier, other in @lessons[..at] {
+        if other.course != lesson.course or other.length != lesson.length { continue }
+        var swapped = model
+        swapped.lessons[at].meeting = model.lessons[earlier].meeting
+        swapped.lessons[earlier].meeting = model.lessons[at].meeting
+        found.push(swapped)
+      }
+    }
+  }
+
+  found
+}
+
 // Takes the slots that are left to each lesson, and tries those of the lesson that has the fewest.
 fn Model.can_choose(self, take options: List<List<Slot>>) -> Bool {
   fewest = options.find_min_by(slots => slots.size) else return true

@@ -1,5 +1,5 @@
 // Compares the solver and the check with the slow model, on drawn schools.
-import ./drawn { DrawnSchool, Scale, draw }
+import ./drawn { DrawnSchool, Scale, draw, draw_short_of_rooms }
 import ./explanation
 import ./model { Model }
 import ./records { Source }
@@ -9,6 +9,8 @@ fn verdict_on(drawn: DrawnSchool, seed: u64) -> Verdict {
   var budget = Budget(1h, 1_000_000)
   solve(drawn.parsed(), edit budget, seed)
 }
+
+fn kind_of(cause: Cause) -> Text { "{cause}".cut('(').0 }
 
 fn expect_right_verdict(drawn: DrawnSchool, verdict: Verdict) {
   (school, model) = (drawn.parsed(), Model(drawn))
@@ -56,7 +58,7 @@ test "the drawn schools use the whole format, have timetables, and are impossibl
     verdict = verdict_on(drawn, 1)
     expect_right_verdict(drawn, verdict)
     kinds.increment(match verdict {
-      :impossible(cause) => "{cause}".cut('(').0
+      :impossible(cause) => kind_of(cause)
       else => "solved"
     })
 
@@ -71,6 +73,22 @@ test "the drawn schools use the whole format, have timetables, and are impossibl
     "block_lacks_rooms", "double_booked", "exhausted", "no_room", "no_time", "people_overloaded",
     "rivals_overloaded", "rooms_overloaded", "solved",
   ]
+}
+
+test "a school is only said to have no timetable if no pairing of its blocks' lessons has one" {
+  set_time_limit(120s)
+  var rng = random.new(3), kinds = Set<Text>()
+  for _ in 0..3000 {
+    for drawn in [draw(edit rng, :tight), draw_short_of_rooms(edit rng)] {
+      :impossible(cause) = verdict_on(drawn, 1) else continue
+      if Model(drawn).pairings().any(model => model.has_timetable()) {
+        expect not explanation.of_impossible(drawn.parsed(), cause).contains("no timetable exists")
+        kinds.add(kind_of(cause))
+      }
+    }
+  }
+
+  expect kinds.keys().sorted() == ["block_lacks_rooms", "exhausted"]
 }
 
 // The other searches usually get there first, so this one is also tried by itself.
