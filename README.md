@@ -17,7 +17,7 @@ The budget is `--time` (a minute by default) and `--steps`, whichever ends first
 | Exit code | Meaning |
 |-|-|
 | 0 | solved, or the timetable is valid |
-| 1 | no timetable exists, or the given one has faults |
+| 1 | the school is impossible, or the given timetable has faults |
 | 2 | a mistake in a file or on the command line |
 | 3 | still open |
 | 4 | the output couldn't be written |
@@ -59,6 +59,11 @@ The timetable file has a line for each lesson. A double is listed at its first p
     The lessons need 18 periods, but there's only space for 13.
       The lessons: 9A Science (8) and 9B Science (3)
       The periods open to them: Mon, Tue, Thu, Fri 1
+
+The solver pairs a block's lessons only as they're listed. If two electives each have a lab lesson and
+both list it first, those run together and need two labs. Where another pairing might help, the verdict
+names the block in place of saying that no timetable exists. Reorder one elective's `lessons` lines to
+try it.
 
 The solver first counts what each person and each set of rooms has to fit in (src/counting.stet).
 Then it takes turns between a quick search that places lessons and evicts others (src/repair.stet)
