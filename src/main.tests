@@ -46,6 +46,16 @@ test "a file that can't be read or understood exits with 2" with scenarios {
   })
 }
 
+test "a file whose lines end in CR isn't taken for one long comment" with scenarios {
+  with_tool(() => {
+    write_file("more", "# Another lesson\rlessons Physics; singles 1\r")
+    expect run_command("check school more -t good") == CommandResult {
+      exit_code: 2,
+      stderr: "timetable: more:1: the line has a line break in it that isn't LF or CR LF\n",
+    }
+  })
+}
+
 test "output that nobody reads exits with 4" with scenarios {
   with_tool(() => {
     process = start_command("check school -t good")
