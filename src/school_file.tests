@@ -1,3 +1,6 @@
+import random
+import ./drawn { draw }
+
 const base = """
   day Mon, Tue; periods 1, 2 | 3
   room Lab; seats 20; has lab, gas
@@ -107,4 +110,23 @@ test "a damaged file is read or refused, and never causes a panic" (position: u1
   }
 
   expect school.lessons.size > 0
+}
+
+test "however a line ends, the next one is read as its own or the file is refused" (seed: u64) {
+  var rng = random.new(seed)
+  drawn = draw(edit rng, :tight)
+  var lines = drawn.files.flat_map(file => file.text.lines().map(line => "{line}"))
+  lines.insert(rng.below(lines.size), "# A comment")
+  at = rng.between(1, lines.size - 1)
+
+  // These are all the line breaks that Unicode has.
+  for ending in ["\n", "\r\n", "\r", "\u{B}", "\u{C}", "\u{85}", "\u{2028}", "\u{2029}"] {
+    text = lines[..at].join("\n") + ending + lines[at..].join("\n")
+    school = parse([Source { name: "f", text }]) catch e {
+      expect not ending.ends_with("\n") and e.place == "f:{at}"
+      continue
+    }
+
+    expect school == drawn.parsed()
+  }
 }
