@@ -17,12 +17,21 @@ pub type Record { pub readonly place: Text, pub readonly kind: Text, fields: Map
 pub fn parse(source: Source) -> List<Record> {
   var found = List<Record>()
   for index, line in source.text.trim_prefix("\u{FEFF}").lines() {
+    place = "{source.name}:{index + 1}"
+
+    // This comes first, or a comment would hide what an editor shows as the lines after it.
+    if line.trim().char_list().any(is_line_break) {
+      fail InputError { place, message: "the line has a line break in it that isn't LF or CR LF" }
+    }
+
     if line.is_blank() or line.trim().starts_with("#") { continue }
-    found.push(parse_line("{source.name}:{index + 1}", line))
+    found.push(parse_line(place, line))
   }
 
   found
 }
+
+fn is_line_break(c: Char) -> Bool { c is '\n'..='\r' | '\u{85}' | '\u{2028}' | '\u{2029}' }
 
 fn parse_line(place: Str, line: Str) -> Record {
   var record = Record { place, kind: "", fields: Map() }
