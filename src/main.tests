@@ -56,6 +56,14 @@ test "a file whose lines end in CR isn't taken for one long comment" with scenar
   })
 }
 
+test "a file that's named twice doesn't have its lessons counted twice" with scenarios {
+  with_tool(() => {
+    write_file("more", "lessons Physics; singles 1")
+    expect run_command("solve school more more")
+      == CommandResult { exit_code: 2, stderr: "timetable: more: this file is given twice\n" }
+  })
+}
+
 test "output that nobody reads exits with 4" with scenarios {
   with_tool(() => {
     process = start_command("check school -t good")
