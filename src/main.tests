@@ -1,6 +1,7 @@
 // These tests run the real main on a simulated machine.
+import file_details
 import server/scenarios {
-  CommandResult, check_all_or_nothing, read_file, run_command, start_command, write_file,
+  CommandResult, check_all_or_nothing, main_host, read_file, run_command, start_command, write_file,
 }
 import ./fixtures { small_school, small_timetable }
 
@@ -61,6 +62,22 @@ test "a file that's named twice doesn't have its lessons counted twice" with sce
     write_file("more", "lessons Physics; singles 1")
     expect run_command("solve school more more")
       == CommandResult { exit_code: 2, stderr: "timetable: more: this file is given twice\n" }
+  })
+}
+
+test "each command refuses one file under any two names, and reads a copy of it" with scenarios {
+  command = each("solve", "check -t good", "show -t good")
+  name = each("more", "./more", "link", "copy")
+  files = each("school more {name}", "{name} school more")
+  with_tool(() => {
+    for file in ["more", "copy"] { write_file(file, "lessons Physics; singles 1") }
+    main_host().edit_disk(disk => with Fs, Disk, FileInfo, FileControl = edit disk {
+      file_details.make_symlink("more", "link")
+    })
+
+    result = run_command("{command} {files}")
+    expect result.exit_code == if name == "copy" { 1 } else { 2 }
+    expect result.stderr.ends_with("given twice\n") == (name != "copy")
   })
 }
 
