@@ -35,6 +35,7 @@
   check doesn't mind it.
 - A student or teacher who is in two electives of one block makes the school impossible. Electives
   whose lessons don't match are a mistake in the file, and a course can be in only one block.
+- Naming one of the school's files twice is a mistake, even by another path or a link.
 - Files are UTF-8, and their lines end in LF or CR LF. Any other line break is a mistake in the file.
 - Names have to match exactly, apart from runs of spaces. A student is in one class, and no two
   students or classes share a name.

@@ -89,7 +89,28 @@ fn read_source(file: cli.File) -> Source {
   Source { name: "{file}", text }
 }
 
-fn read_school(files: [cli.File]) -> School { school_file.parse(files.map(read_source)) }
+// A course may have several `lessons` lines, so a file that was read twice would double its
+// lessons.
+fn refuse_repeats(files: [cli.File], sources: [Source]) {
+  for at, file in files {
+    for earlier in 0..at {
+      if sources[earlier].text != sources[at].text { continue }
+      is_repeat = io.is_same_file(files[earlier].path(), file.path()) catch e {
+        fail Stop { exit: :bad_input, message: "{e}" }
+      }
+
+      if is_repeat {
+        fail InputError { place: "{file}", message: "this file is given twice" }
+      }
+    }
+  }
+}
+
+fn read_school(files: [cli.File]) -> School {
+  sources = files.map(read_source)
+  refuse_repeats(files, sources)
+  school_file.parse(sources)
+}
 
 fn print(text: Str) {
   io.write_stdout(text) catch e {

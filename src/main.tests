@@ -70,7 +70,7 @@ test "each command refuses one file under any two names, and reads a copy of it"
   name = each("more", "./more", "link", "copy")
   files = each("school more {name}", "{name} school more")
   with_tool(() => {
-    for file in ["more", "copy"] { write_file(file, "lessons Physics; singles 1") }
+    for file in ["more", "copy"] { write_file(file, "lessons Polish, French; singles 1") }
     main_host().edit_disk(disk => with Fs, Disk, FileInfo, FileControl = edit disk {
       file_details.make_symlink("more", "link")
     })
