@@ -70,6 +70,30 @@ test "a room with too many doubles" {
     """
 }
 
+test "a room isn't blamed, or counted, if none of the lessons could use it" {
+  var text = """
+    day Mon, Tue; periods 1
+    room R1; seats 1; has a
+    room R2; seats 1; has a, b
+    room R3; seats 1; has b, c
+    room R4; seats 1; has c
+    room Gym; seats 1; has gym
+    """
+
+  for at, need in ["a", "a", "b", "b", "c", "c", "gym"] {
+    text.add("\nteacher T{at}; away {if need == "gym" { "Mon" } else { "Tue" }}")
+    text.add("\nclass K{at}; students S{at}\ncourse C{at}; teacher T{at}; students S{at}")
+    text.add("\nlessons C{at}; singles 1; needs {need}")
+  }
+
+  expect why(text) == """
+    Too many lessons can only use R1, R2, R3 and R4.
+    The lessons need 6 periods, but there's only space for 4.
+      The lessons: C0 (1), C1 (1), C2 (1), C3 (1), C4 (1) and C5 (1)
+      The periods open to them: Mon
+    """
+}
+
 test "lessons that all clash, though nobody has more than two of them" {
   text = """
     day Mon; periods 1, 2
