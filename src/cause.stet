@@ -73,12 +73,23 @@ spec fn can_only_use(school: School, lesson: Int, rooms: [Size]) -> Bool {
   }
 }
 
-// The crowd's lessons are all different, and no room suits one of them but the crowd's.
+spec fn can_use(school: School, lesson: Size, room: Size) -> Bool {
+  lesson < school.lessons.size
+    and room < school.rooms.size
+    and rules.is_good_room(school, school.lessons[lesson], school.rooms[room])
+}
+
+// The crowd's lessons are all different, and its rooms are exactly those that suit one of them.
 spec fn share_their_rooms(school: School, crowd: Crowd) -> Bool {
-  crowd.rooms is some(rooms) and is_ascending(rooms) and every at, share in crowd.shares {
-    can_only_use(school, share.lesson, rooms)
-      and (at == 0 or crowd.shares[at - 1].lesson < share.lesson)
-  }
+  crowd.rooms is some(rooms)
+    and is_ascending(rooms)
+    and (every room in rooms {
+      any share in crowd.shares { can_use(school, share.lesson, room) }
+    })
+    and every at, share in crowd.shares {
+      can_only_use(school, share.lesson, rooms)
+        and (at == 0 or crowd.shares[at - 1].lesson < share.lesson)
+    }
 }
 
 // No two of the crowd's lessons run together, and any two share a person, if only through a block.
