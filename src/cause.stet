@@ -176,7 +176,10 @@ fn check_rooms(known: Facts, crowd: Crowd) -> Bool {
     if not known.good_rooms[share.lesson].all(room => rooms.has(room)) { return false }
   }
 
-  check_ascending(rooms)
+  check_ascending(rooms) and rooms.all(room => {
+    room < known.school.rooms.size
+      and crowd.shares.any(share => known.good_rooms[share.lesson].has(room))
+  })
 }
 
 fn check_rivals(known: Facts, crowd: Crowd) -> Bool {

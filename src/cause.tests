@@ -43,6 +43,12 @@ test "a block that lacks rooms has to name the rooms that it can use" {
   expect is_confirmed_with("Polish; singles 1", "Polish; singles 1; seats 3", cause) == (room == 1)
 }
 
+test "rooms that are overloaded have to suit the lessons" {
+  rooms: List<Size> = each([0], [0, 1])
+  cause = Cause.rooms_overloaded(crowd_of([(0, 2), (1, 2), (2, 2)], [0, 1], rooms))
+  expect is_confirmed_with("Physics; doubles 1", "Physics; doubles 3", cause) == (rooms == [0])
+}
+
 test "lessons are only called exhausted after an argument about them" {
   expect not is_confirmed_with("needs lab", "needs kiln", :exhausted([0]))
 }

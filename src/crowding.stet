@@ -76,12 +76,13 @@ fn crowd_of(
 ) -> Crowd? {
   var found = try shortage.find(demands, puzzle.period_count, rooms?.size else 1)
   if extent is :wide { found.widen(demands) }
-  Crowd {
-    shares: found.demands.map(at => Share {
-      lesson: lessons[at].lesson,
-      periods: u8(demands[at].need),
-    }),
-    periods: found.options,
-    rooms,
-  }
+  shares =
+    found.demands.map(at => Share { lesson: lessons[at].lesson, periods: u8(demands[at].need) })
+
+  // The lessons that are caught may be confined to fewer rooms than the others were.
+  usable = rooms.map(all => all.filter(room => {
+    shares.any(share => puzzle.rooms_for[share.lesson].has(room))
+  }))
+
+  Crowd { shares, periods: found.options, rooms: usable }
 }

@@ -58,7 +58,7 @@ pub type Facts {
   }
   claim every lesson, rooms in @good_rooms {
     every id, room in @school.rooms {
-      if rules.is_good_room(@school, @school.lessons[lesson], room) { rooms.has(id) }
+      rooms.has(id) == rules.is_good_room(@school, @school.lessons[lesson], room)
     }
   }
 
