@@ -32,6 +32,16 @@ test "check lists every fault of an edited timetable" with scenarios {
   })
 }
 
+test "a teacher who misses a double's second half is said to be away then" with scenarios {
+  with_tool(() => {
+    write_file("changed", small_school.replace("away Tue", "away Mon 2"))
+    expect run_command("check changed -t good") == CommandResult {
+      exit_code: 1,
+      stdout: "The timetable has 1 fault:\n  Curie is away during Physics #1 at Mon 2.\n",
+    }
+  })
+}
+
 test "a file that can't be read or understood exits with 2" with scenarios {
   with_tool(() => {
     expect run_command("check school -t lost")
