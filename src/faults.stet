@@ -6,7 +6,7 @@ import ./school { Lesson, Placement, Room, School }
 pub type Fault =
   | left_out(lesson: Size)
   | broken(lesson: Size, start: Size)
-  | away(lesson: Size, start: Size, person: Size)
+  | away(lesson: Size, period: Size, person: Size)
   | too_small(lesson: Size, room: Size)
   | lacks(lesson: Size, room: Size, feature: Text)
   | block_split(first: Size, second: Size)
@@ -20,8 +20,9 @@ pub spec fn is_real(school: School, timetable: [Placement?], fault: Fault) -> Bo
     :left_out(id) => timetable.get(id) is some(none)
     :broken(id, start) =>
       place_of(timetable, id)?.start == start and not rules.is_unbroken(school, lessons[id], start)
-    :away(id, start, person) =>
-      place_of(timetable, id)?.start == start and is_absent(school, lessons[id], start, person)
+    :away(id, period, person) => place_of(timetable, id) is some(at)
+      and rules.is_taught_in(lessons[id], at, period)
+      and is_absent(school, lessons[id], period, person)
     :too_small(id, room) => place_of(timetable, id)?.room == room
       and room < school.rooms.size
       and school.rooms[room].seats
@@ -44,10 +45,10 @@ pub spec fn is_real(school: School, timetable: [Placement?], fault: Fault) -> Bo
 
 spec fn place_of(timetable: [Placement?], lesson: Int) -> Placement? { try timetable.get(lesson) }
 
-spec fn is_absent(school: School, lesson: Lesson, start: Int, person: Size) -> Bool {
+spec fn is_absent(school: School, lesson: Lesson, period: Size, person: Size) -> Bool {
   lesson.people.has(person)
     and person < school.people.size
-    and any period in school.people[person].away { start <= period < start + lesson.length }
+    and school.people[person].away.has(period)
 }
 
 spec fn are_both_in(
