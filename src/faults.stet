@@ -71,12 +71,16 @@ pub fn is_unbroken(school: School, lesson: Lesson, start: Size) -> Bool {
   first.day == last.day and first.session == last.session
 }
 
-pub fn first_absentee(school: School, lesson: Lesson, start: Size) -> Size? {
+// Returns one of the lesson's people who is away during it, and the period in which they are.
+fn first_absence(school: School, lesson: Lesson, start: Size) -> (Size, Size)? {
   claim (result is none) == rules.is_everyone_available(school, lesson, start)
-  claim if result is some(person) { is_absent(school, lesson, start, person) }
+  claim if result is some((person, period)) {
+    start <= period < start + lesson.length and is_absent(school, lesson, period, person)
+  }
 
   for id in lesson.people {
-    if school.people[id].away.any(period => start <= period < start + lesson.length) { return id }
+    missed = school.people[id].away.first_where(period => start <= period < start + lesson.length)
+    if missed is some(period) { return (id, period) }
   }
 
   none
@@ -85,7 +89,7 @@ pub fn first_absentee(school: School, lesson: Lesson, start: Size) -> Size? {
 pub fn is_good_time(school: School, lesson: Lesson, start: Size) -> Bool {
   claim result == rules.is_good_time(school, lesson, start)
 
-  is_unbroken(school, lesson, start) and first_absentee(school, lesson, start) is none
+  is_unbroken(school, lesson, start) and first_absence(school, lesson, start) is none
 }
 
 pub fn seats_needed(school: School, lesson: Lesson) -> Size {
@@ -130,8 +134,8 @@ fn placement_faults(school: School, id: Size, placed: Placement) -> List<Fault> 
   room = school.rooms[placed.room]
   var found = List<Fault>()
   if not is_unbroken(school, lesson, placed.start) { found.push(:broken(id, placed.start)) }
-  if first_absentee(school, lesson, placed.start) is some(person) {
-    found.push(:away(id, placed.start, person))
+  if first_absence(school, lesson, placed.start) is some((person, period)) {
+    found.push(:away(id, period, person))
   }
 
   if room.seats < seats_needed(school, lesson) { found.push(:too_small(id, placed.room)) }

@@ -46,7 +46,7 @@ test "a lesson can't be left out" {
 
 test "a double can't span a break, a night or the end of the week" {
   expect faults_of([(1, 0), (0, 0), (0, 1)]) == [:broken(0, 1)]
-  expect faults_of([(2, 0), (0, 0), (0, 1)]) == [:broken(0, 2), :away(0, 2, 0)]
+  expect faults_of([(2, 0), (0, 0), (0, 1)]) == [:broken(0, 2), :away(0, 3, 0)]
   expect faults_of([(3, 0), (0, 0), (0, 1)]) == [:broken(0, 3), :away(0, 3, 0)]
 }
 

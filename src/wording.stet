@@ -32,8 +32,8 @@ pub fn describe_fault(school: School, fault: Fault) -> Text {
       time = school.periods[start].label()
       "{school.lessons[id].label()} is a double, but a break or the end of the day follows {time}."
     }
-    :away(id, start, person) => {
-      time = school.periods[start].label()
+    :away(id, period, person) => {
+      time = school.periods[period].label()
       "{school.people[person].name} is away during {school.lessons[id].label()} at {time}."
     }
     :too_small(id, room) => {
