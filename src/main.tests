@@ -119,6 +119,14 @@ test "show prints every timetable, or those that are asked for" with scenarios {
   })
 }
 
+test "show finds a name however it's spaced, as the files do" with scenarios {
+  with_tool(() => {
+    write_file("school", small_school.replace("Hugo", "Victor  Hugo"))
+    name = each("Victor Hugo", "Victor  Hugo", " Victor Hugo ")
+    expect titles("--name '{name}'") == ["Teacher Victor Hugo"]
+  })
+}
+
 test "show refuses a timetable that has faults" with scenarios {
   with_tool(() => {
     write_file("edited", small_timetable.replace("double", "# double"))
