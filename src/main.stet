@@ -202,14 +202,15 @@ fn show(files: [cli.File], options: Show) -> Exit {
   timetable = timetable_file.parse(school, read_source(options.timetable))
   if not passes_check(school, timetable) { return :invalid }
 
+  wanted = options.name.map(name => records.single_spaced(name))
   var grids = List<Text>()
   for view in View.all {
     if options.by is none or options.by == view {
-      grids.append(views.grids(school, timetable, view, options.name))
+      grids.append(views.grids(school, timetable, view, wanted))
     }
   }
 
-  if grids.is_empty() and options.name is some(name) {
+  if grids.is_empty() and wanted is some(name) {
     noun = options.by?.name else "teacher, room or student"
     fail Stop { exit: :bad_input, message: "there's no {noun} called \"{name}\"" }
   }

@@ -33,11 +33,13 @@ pub fn parse(source: Source) -> List<Record> {
 
 fn is_line_break(c: Char) -> Bool { c is '\n'..='\r' | '\u{85}' | '\u{2028}' | '\u{2029}' }
 
+// Runs of spaces and tabs count as one space, so that a file can line up its columns.
+pub fn single_spaced(text: Str) -> Text { text.words().list().join(" ") }
+
 fn parse_line(place: Str, line: Str) -> Record {
   var record = Record { place, kind: "", fields: Map() }
   for field in line.split(';') {
-    // Runs of spaces and tabs count as one space, so that a file can line up its columns.
-    tidy = field.words().list().join(" ")
+    tidy = single_spaced(field)
     if tidy.char_list().any(c => c.is_unsafe_to_print()) {
       fail record.error("the line has a control character")
     }
