@@ -11,7 +11,9 @@
 
   The alternative is to allow any pairing, which changes the rules, both searches and their checkers.
 - **Who picks the electives?** The files list each elective's students, so the picks are made
-  before the timetable is. A student who picked nothing in a block isn't kept free for it.
+  before the timetable is. A student who picked nothing in a block isn't kept free for it, and may be
+  given another lesson then. Listing a whole class in each elective makes the school impossible. The
+  alternative is for a block to name the students that it keeps free.
 
 ## Rules that must always hold
 1. No teacher, room or student is ever in two places at once.
@@ -30,11 +32,14 @@
 ## Other rules
 - The budget covers the search. Reading the files and checking the result come on top of it.
 - `solve` prints its verdict on standard error, so standard output has only the timetable.
-- `--out` is replaced whole, and only by a timetable. It can't be one of the school's files.
+- `--out` is replaced whole, and only by a timetable. It can't be one of the school's files. Whether
+  it can be written is only found out after the search.
 - The solver tries not to teach a course twice on one day, but gives that up in a tight school. The
   check doesn't mind it.
 - A student or teacher who is in two electives of one block makes the school impossible. Electives
   whose lessons don't match are a mistake in the file, and a course can be in only one block.
+- The files are read in the order given, and lessons are numbered in that order. If a course's lessons
+  are in several files, `check` and `show` need them in the order that `solve` had.
 - Naming one of the school's files twice is a mistake, even by another path or a link.
 - Files are UTF-8, and their lines end in LF or CR LF. Any other line break is a mistake in the file.
 - Names have to match exactly, apart from runs of spaces. A student is in one class, and no two
@@ -43,4 +48,5 @@
   `lessons` line asks for at most 1,000, though a course may have any number of lines.
 - In a timetable file, a lesson that's left out is a fault. One that's listed twice, or an unknown
   name, is a mistake in the file.
+- For each lesson, `check` names only one teacher who is away and one thing that the room lacks.
 - `show` lists the faults of an invalid timetable in place of printing it.

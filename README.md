@@ -68,15 +68,17 @@ try it.
 The solver first counts what each person and each set of rooms has to fit in (src/counting.stet).
 Then it takes turns between a quick search that places lessons and evicts others (src/repair.stet)
 and an exhaustive one (src/exhaustive.stet). A generated school of 2,352 students, 121 teachers and
-2,058 lessons takes under a second. One with next to no free teachers or rooms can stay open.
+2,058 lessons takes under a second. One with next to no free teachers or rooms can stay open, even if
+it has only a few dozen lessons.
 
 ## What's proved, and what's tested
 
 src/rules.stet defines a valid timetable: every lesson is taught, when its teachers are in, in a room
-that suits it; nobody and no room is in two places at once; a block's lessons run together; and a
-double has one room and no break or night in it. src/meaning.stet defines what the lines of a school's
-files mean, and src/cause.stet what each reason for "impossible" says. The proofs begin once the files
-have been cut into lines and fields, and end before an answer is put into words or laid out.
+that suits it; nobody and no room is in two places at once; a block's lessons run together, paired as
+they're listed; and a double has one room and no break or night in it. src/meaning.stet defines what the
+lines of a school's files mean, and src/cause.stet what each reason for "impossible" says. The proofs
+begin once the files have been cut into lines and fields, and end before an answer is put into words or
+laid out.
 
 **Proved, for every school:**
 - If the files are accepted, the school has just the periods, breaks, rooms, people, times away and
@@ -89,8 +91,9 @@ have been cut into lines and fields, and end before an answer is put into words 
 - The checker of impossibility (src/refutation.stet) never accepts a complete argument against a school
   that has a valid timetable.
 - The checker of reasons (src/cause.stet) never accepts a false one. People who have too much to attend
-  are in each of those lessons or blocks, the lessons can't avoid those rooms and periods, and lessons
-  that "every way" fails can't be placed even by themselves. The two totals follow from those.
+  are in each of those lessons or blocks, the rooms are exactly those that the lessons can use, and the
+  lessons can't avoid those periods. The two totals follow from those. Lessons that "every way" fails
+  can't be placed even by themselves, though fewer of them might fail too.
 - The two searches take no more steps than the budget allows, and "still open" only comes after the
   budget has said that it's spent.
 
@@ -102,6 +105,8 @@ verdict or reason.
 **Only tested:**
 - Cutting the files into lines and fields, which files are accepted and which refused, writing the
   timetable file, the options, and the exit codes.
+- That when the verdict is "no timetable exists", no other pairing of a block's lessons has one either.
+- That each of "the periods open to them" is open to one of the lessons.
 - The wording of faults and explanations. That includes picking out the people whom two lessons share,
   and the teachers whose time away leaves a lesson no period.
 - The grids' layout and headings, and the teachers in a room's cells.
