@@ -28,4 +28,19 @@ pub const small_timetable = """
 
   """
 
+// Three lessons need the lab, and their block only meets twice.
+pub const three_sciences = """
+  day Mon; periods 1, 2, 3, 4
+  room Lab; seats 30; has lab
+  room R1, R2, R3; seats 30
+  teacher Darwin, Curie, Newton
+  class 10A; students Ada, Ben, Cy
+  course Bio; teacher Darwin; students Ada
+  course Chem; teacher Curie; students Ben
+  course Physics; teacher Newton; students Cy
+  lessons Bio, Chem, Physics; singles 1; needs lab
+  lessons Bio, Chem, Physics; singles 1
+  block Sciences; electives Bio, Chem, Physics
+  """
+
 pub fn school_of(text: Str) -> School { school_file.parse([Source { name: "school", text }]) }

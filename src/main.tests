@@ -3,7 +3,7 @@ import file_details
 import server/scenarios {
   CommandResult, check_all_or_nothing, main_host, read_file, run_command, start_command, write_file,
 }
-import ./fixtures { small_school, small_timetable }
+import ./fixtures { small_school, small_timetable, three_sciences }
 
 fn with_tool(scene: fn()) {
   files = [("school", small_school), ("good", small_timetable)]
@@ -173,6 +173,16 @@ test "solve never overwrites its input, and says when it can't save" with scenar
 
     expect read_file("school") == small_school
     expect run_command("solve school -o no/folder").exit_code == 4
+  })
+}
+
+test "a missing folder for --out is reported in place of a verdict" with scenarios {
+  with_tool(() => {
+    write_file("sciences", three_sciences)
+    expect run_command("solve sciences --time 8s --out missing/week.txt") == CommandResult {
+      exit_code: 4,
+      stderr: "timetable: --out can't be written: \"missing/week.txt\": no such file or folder\n",
+    }
   })
 }
 
