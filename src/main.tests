@@ -186,6 +186,28 @@ test "a missing folder for --out is reported in place of a verdict" with scenari
   })
 }
 
+test "solve stops before searching exactly when --out has no place for a file" with scenarios {
+  (arguments, verdict) =
+    each(("school", 0), ("sciences", 1), ("broken", 2), ("school --time 0s", 3))
+  folder = each("", "./", "folder/", "link/", "missing/", "good/", "folder/missing/", "missing/../")
+  name = each("week", "folder", "link", "week/", ".")
+  out = "{folder}{name}"
+  has_place = ["", "./", "folder/", "link/"].has(folder) and name == "week"
+  with_tool(() => {
+    write_file("sciences", three_sciences)
+    write_file("broken", "pupil Cy")
+    for file in ["folder/folder/notes", "folder/link/notes"] { write_file(file, "") }
+    main_host().edit_disk(disk => with Fs, Disk, FileInfo, FileControl = edit disk {
+      file_details.make_symlink("folder", "link")
+    })
+
+    result = run_command("solve {arguments} -o {out}")
+    expect result.exit_code == if has_place or verdict == 2 { verdict } else { 4 }
+    expect result.stderr.starts_with("timetable: --out can't") == (result.exit_code == 4)
+    if has_place { expect (read_file(out) is not none) == (verdict == 0) }
+  })
+}
+
 test "whatever fails, the saved timetable is the old one or the new one" with scenarios {
   with_tool(() => check_all_or_nothing("solve school -o good"))
 }
