@@ -32,8 +32,10 @@
 ## Other rules
 - The budget covers the search. Reading the files and checking the result come on top of it.
 - `solve` prints its verdict on standard error, so standard output has only the timetable.
-- `--out` is replaced whole, and only by a timetable. It can't be one of the school's files. Whether
-  it can be written is only found out after the search.
+- `--out` is replaced whole, and only by a timetable. It can't be one of the school's files.
+- If `--out` is a folder, or its folder doesn't exist, `solve` exits with 4 before it searches, even if
+  the school is impossible. A mistake in the school's files comes first. Other failures to write may
+  only be found after the search.
 - The solver tries not to teach a course twice on one day, but gives that up in a tight school. The
   check doesn't mind it.
 - A student or teacher who is in two electives of one block makes the school impossible. Electives

@@ -1,5 +1,6 @@
 // The command line: reads the files, runs a command and chooses the exit code.
 import cli
+import file_details
 import io
 import system
 import ./budget { Budget }
@@ -130,6 +131,17 @@ fn refuse_to_overwrite(files: [cli.File], out: Path) {
   }
 }
 
+// Catches a slip in --out before a search is spent on it, and writes nothing.
+fn check_place_for_file(out: Path) {
+  if io.stat(out) is some(found) {
+    if found.kind is :folder { fail io.error(out, :is_folder) }
+    return
+  }
+
+  // The limits don't allow a look at the folder by its own name, but this fails if it isn't there.
+  file_details.with_parent(out, (_, _) => {})
+}
+
 fn write_timetable(school: School, timetable: [Placement?], out: Path?) {
   proved require rules.is_valid(school, timetable)
 
@@ -149,7 +161,12 @@ fn report_impossible(school: School, cause: Cause) -> Exit {
 fn solve(files: [cli.File], options: Solve) -> Exit {
   school = read_school(files)
   out = options.out?.path()
-  if out is some(path) { refuse_to_overwrite(files, path) }
+  if out is some(path) {
+    refuse_to_overwrite(files, path)
+    check_place_for_file(path) catch e {
+      fail Stop { exit: :output_lost, message: "--out can't be written: {e}" }
+    }
+  }
 
   var budget = Budget(options.time, options.steps)
   match solver.solve(school, edit budget, options.seed) {

@@ -204,7 +204,10 @@ test "solve stops before searching exactly when --out has no place for a file" w
     result = run_command("solve {arguments} -o {out}")
     expect result.exit_code == if has_place or verdict == 2 { verdict } else { 4 }
     expect result.stderr.starts_with("timetable: --out can't") == (result.exit_code == 4)
-    if has_place { expect (read_file(out) is not none) == (verdict == 0) }
+    if has_place {
+      saved = run_command("check school -t {out}")
+      expect if verdict == 0 { saved.exit_code == 0 } else { saved.stderr.contains("no such file") }
+    }
   })
 }
 
