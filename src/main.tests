@@ -67,6 +67,29 @@ test "a file whose lines end in CR isn't taken for one long comment" with scenar
   })
 }
 
+test "a note at the end of a line isn't read as part of a name" with scenarios {
+  with_tool(() => {
+    text = """
+      day Mon; periods 1
+      teacher Curie
+      class 9A; students Ada
+      course C# Club; teacher Curie; students 9A
+      room Lab #2; seats 30; has gas # refitted
+      lessons C# Club; singles 1; needs gas
+      """
+
+    write_file("school", text)
+    expect run_command("solve school") == CommandResult {
+      exit_code: 2,
+      stderr: "timetable: school:5: a comment needs a line of its own\n",
+    }
+
+    write_file("school", text.replace(" # refitted", "\n  # refitted # twice"))
+    expect run_command("solve school -o saved").exit_code == 0
+    expect run_command("check school -t saved").exit_code == 0
+  })
+}
+
 test "a file that's named twice doesn't have its lessons counted twice" with scenarios {
   with_tool(() => {
     write_file("more", "lessons Physics; singles 1")
