@@ -130,3 +130,26 @@ test "however a line ends, the next one is read as its own or the file is refuse
     expect school == drawn.parsed()
   }
 }
+
+test "a note after any field of any line is refused, and one on its own line isn't" (seed: u64) {
+  var rng = random.new(seed)
+  drawn = draw(edit rng, :tight)
+  lines = drawn.files.flat_map(file => file.text.lines().map(line => "{line}"))
+  at = rng.below(lines.size)
+  fields = lines[at].split(';').map(field => "{field}")
+  for note in [" # new", "\t#new", "  #", " ##2", " # 2", " #-2", " # a; b, c", "; # new"] {
+    var noted = copy lines
+    for field in 0..fields.size {
+      var changed = copy fields
+      changed[field].add(note)
+      noted[at] = changed.join(";")
+      expect parse([Source { name: "f", text: noted.join("\n") }]) fails InputError {
+        place: "f:{at + 1}",
+        message: "a comment needs a line of its own",
+      }
+    }
+
+    noted[at] = "{note.trim_prefix(";")}{note}\n{lines[at]}"
+    expect parse([Source { name: "f", text: noted.join("\n") }]) == drawn.parsed()
+  }
+}
