@@ -44,6 +44,8 @@
   are in several files, `check` and `show` need them in the order that `solve` had.
 - Naming one of the school's files twice is a mistake, even by another path or a link.
 - Files are UTF-8, and their lines end in LF or CR LF. Any other line break is a mistake in the file.
+- A note at the end of a line is a mistake in a timetable file too. But that file can give any name that
+  the school has, even the `#B` of `room Hall,#B`, or the check would refuse a valid timetable.
 - Names have to match exactly, apart from runs of spaces. A student is in one class, and no two
   students or classes share a name.
 - The files have to list a course, and every course needs a teacher, a student and a lesson. One

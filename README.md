@@ -25,7 +25,9 @@ The budget is `--time` (a minute by default) and `--steps`, whichever ends first
 ## The school's files
 
 Split the lines among as many files as you like, as example/ does. Semicolons separate fields and
-commas separate names, which may have spaces. A line that begins with `#` is a comment.
+commas separate names, which may have spaces. A line that begins with `#` is a comment, and a comment
+needs a line of its own. On any other line, a `#` with a space or a tab before it and no digit straight
+after it is a mistake in the file, so `Lab #2` and `C# Club` are names and `gas # refitted` is refused.
 
     day Mon, Tue; periods 1, 2 | 3, 4
     room Lab 1, Lab 2; seats 28; has lab, gas

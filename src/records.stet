@@ -13,8 +13,9 @@ pub data InputError { place: Text, message: Text }
 
 pub type Record { pub readonly place: Text, pub readonly kind: Text, fields: Map<Text, Text> }
 
-// Skips blank lines, and comments, which are lines that begin with #.
-pub fn parse(source: Source) -> List<Record> {
+// Skips blank lines, and comments, which are lines that begin with #. A field whose value is one of
+// `known_names` is never taken for a note.
+pub fn parse(source: Source, known_names: [Text] = []) -> List<Record> {
   var found = List<Record>()
   for index, line in source.text.trim_prefix("\u{FEFF}").lines() {
     place = "{source.name}:{index + 1}"
@@ -25,6 +26,10 @@ pub fn parse(source: Source) -> List<Record> {
     }
 
     if line.is_blank() or line.trim().starts_with("#") { continue }
+    if line.split(';').any(field => has_note(field, known_names)) {
+      fail InputError { place, message: "a comment needs a line of its own" }
+    }
+
     found.push(parse_line(place, line))
   }
 
@@ -32,6 +37,15 @@ pub fn parse(source: Source) -> List<Record> {
 }
 
 fn is_line_break(c: Char) -> Bool { c is '\n'..='\r' | '\u{85}' | '\u{2028}' | '\u{2029}' }
+
+// A note begins at a # that has a space or a tab before it, and no digit straight after it.
+fn has_note(field: Str, known_names: [Text]) -> Bool {
+  has_mark = any at in 1..field.size {
+    field[at] == '#' and field[at - 1] is ' ' | '\t' and field.get(at + 1) is not some('0'..='9')
+  }
+
+  has_mark and not known_names.has(single_spaced(field).cut(' ').1 else "")
+}
 
 // Runs of spaces and tabs count as one space, so that a file can line up its columns.
 pub fn single_spaced(text: Str) -> Text { text.words().list().join(" ") }

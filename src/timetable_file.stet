@@ -20,7 +20,12 @@ pub fn format(school: School, timetable: [Placement?]) -> Text {
 
 // Fails if the file can't be understood. Whether its timetable keeps the rules is another question.
 pub fn parse(school: School, source: Source) -> Timetable {
-  from_lines(school, records.parse(source))
+  // A school can list "Hall,#B", and then the line that `format` writes ends with "in #B".
+  names = school.lessons.map(lesson => lesson.label())
+    + school.periods.map(period => period.label())
+    + school.rooms.map(room => room.name)
+
+  from_lines(school, records.parse(source, names))
 }
 
 spec fn says(record: Record, school: School, lesson: Lesson, placed: Placement?) -> Bool {
