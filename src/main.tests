@@ -32,6 +32,55 @@ test "check lists every fault of an edited timetable" with scenarios {
   })
 }
 
+const options = """
+  day Mon; periods 1, 2 | 3, 4
+  day Tue; periods 1, 2
+  room R1, R2; seats 30
+  teacher Monet, Hugo
+  class 9A; students Ada, Ben
+  course Art; teacher Monet; students Ada
+  course French; teacher Hugo; students Ben
+  lessons Art, French; singles 2
+  lessons Art, French; doubles 1
+  block Options; electives Art, French
+  """
+
+const crossed_options = """
+  single Art #1; at Mon 1; in R1
+  single Art #2; at Mon 3; in R1
+  double Art #3; at Tue 1; in R1
+  single French #1; at Mon 3; in R2
+  single French #2; at Mon 1; in R2
+  double French #3; at Tue 1; in R2
+  """
+
+test "check and show accept any pairing of a block's lessons" with scenarios {
+  with_tool(() => {
+    write_file("options", options)
+    write_file("week", crossed_options)
+    expect run_command("check options -t week")
+      == CommandResult { stdout: "The timetable is valid.\n" }
+
+    expect run_command("show options -t week").exit_code == 0
+  })
+}
+
+test "check and show say where a block is split" with scenarios {
+  command = each("check", "show")
+  with_tool(() => {
+    write_file("options", options)
+    write_file("week", crossed_options.replace("French #2; at Mon 1", "French #2; at Mon 4"))
+    stdout = """
+      The timetable has 2 faults:
+        The block Options is split at Mon 1: Art #1 would start, but no single of French.
+        The block Options is split at Mon 4: French #2 would start, but no single of Art.
+
+      """
+
+    expect run_command("{command} options -t week") == CommandResult { exit_code: 1, stdout }
+  })
+}
+
 test "a teacher who misses a double's second half is said to be away then" with scenarios {
   with_tool(() => {
     write_file("changed", small_school.replace("away Tue", "away Mon 2"))
