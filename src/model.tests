@@ -16,7 +16,7 @@ pub data ModelLesson {
   seats: Int,
   needs: List<Text>,
   block: Text?,
-  meeting: Text,  // the same for lessons that have to run together
+  meeting: Text,  // the same for lessons that run together in one pairing, at first the listed one
 }
 
 pub data Model {
@@ -124,16 +124,48 @@ fn Model.allows_alone(self, slot: Slot) -> Bool {
 fn Model.allows_both(self, a: Slot, b: Slot) -> Bool {
   first = @lessons[a.lesson]
   second = @lessons[b.lesson]
-  if a.start != b.start and first.meeting == second.meeting { return false }
   if not @fills(a, b.start) and not @fills(b, a.start) { return true }
   a.room != b.room
     and not first.teachers.any(name => second.has(name))
     and not first.students.any(name => second.has(name))
 }
 
+fn Model.keeps_pairing(self, a: Slot, b: Slot) -> Bool {
+  a.start == b.start or @lessons[a.lesson].meeting != @lessons[b.lesson].meeting
+}
+
+fn joined(names: [Text], word: Str) -> Text {
+  text = names.join(", ")
+  (others, last) = text.cut_last(',')
+  if last is some(name) { "{others} {word}{name}" } else { text }
+}
+
+// Returns a sentence for each period, block and length at which only some electives start a lesson.
+pub fn Model.splits(self, slots: [Slot]) -> List<Text> {
+  var found = List<Text>()
+  for start, period in @week {
+    ids = slots.filter(slot => slot.start == start).map(slot => slot.lesson).sorted()
+    for block in Set.of(@lessons.filter_map(lesson => lesson.block)) {
+      electives =
+        Set.of(@lessons.filter(lesson => lesson.block == block).map(lesson => lesson.course))
+      for kind in ["single", "double"] {
+        here =
+          ids.map(id => @lessons[id]).filter(lesson => lesson.block == block and lesson.kind() == kind)
+        idle = electives.keys().filter(course => not here.any(lesson => lesson.course == course))
+        if here.is_empty() or idle.is_empty() { continue }
+        starting = "{joined(here.map(lesson => lesson.label), "and")} would start"
+        place = "The block {block} is split at {period.label()}"
+        found.push("{place}: {starting}, but no {kind} of {joined(idle, "or")}.")
+      }
+    }
+  }
+
+  found
+}
+
 // Says whether a timetable, which has at most one slot for each lesson, keeps every rule.
 pub fn Model.allows(self, slots: [Slot]) -> Bool {
-  slots.size == @lessons.size and every at, slot in slots {
+  slots.size == @lessons.size and @splits(slots).is_empty() and every at, slot in slots {
     @allows_alone(slot) and slots[..at].all(other => @allows_both(slot, other))
   }
 }
@@ -177,7 +209,9 @@ pub fn Model.pairings(self) -> List<Model> {
 fn Model.can_choose(self, take options: List<List<Slot>>) -> Bool {
   fewest = options.find_min_by(slots => slots.size) else return true
   options.remove(fewest).any(chosen => {
-    @can_choose(options.map(slots => slots.filter(slot => @allows_both(chosen, slot))))
+    @can_choose(options.map(slots => {
+      slots.filter(slot => @keeps_pairing(chosen, slot) and @allows_both(chosen, slot))
+    }))
   })
 }
 

@@ -4,6 +4,7 @@ import ./explanation
 import ./model { Model }
 import ./records { Source }
 import ./timetable_file
+import ./wording
 
 fn verdict_on(drawn: DrawnSchool, seed: u64) -> Verdict {
   var budget = Budget(1h, 1_000_000)
@@ -144,4 +145,42 @@ test "the check agrees with the model on every way to move one lesson" (seed: u6
     edited = timetable_file.parse(school, Source { name: "edited", text })
     expect faults.find(school, edited).is_empty() == model.allows(slots)
   }
+}
+
+test "the check agrees with the model, whichever of a block's lessons are put together" {
+  set_time_limit(120s)
+  var rng = random.new(4), all_text = "", valid_count = 0
+  for _ in 0..1500 {
+    drawn = draw(edit rng, :roomy)
+    (school, model) = (drawn.parsed(), Model(drawn))
+    if drawn.blocks.is_empty() { continue }
+    :solved(timetable) = verdict_on(drawn, 1) else continue
+    var slots = model.slots_in(timetable_file.format(school, timetable))
+
+    // Two lessons of an elective trade places, and then some lessons are moved or left out.
+    for edits in 0..8 {
+      at = rng.below(slots.size)
+      lesson = model.lessons[slots[at].lesson]
+      other =
+        slots.find_last_where(slot => model.lessons[slot.lesson].course == lesson.course) else at
+      if edits < 4 {
+        (slots[at].lesson, slots[other].lesson) = (slots[other].lesson, slots[at].lesson)
+      } else if rng.chance(0.25) and slots.size > 1 {
+        _ = slots.remove(at)
+      } else {
+        slots[at].start = slots[rng.below(slots.size)].start
+      }
+
+      text = slots.map(slot => model.line(slot)).join("\n")
+      found = faults.find(school, timetable_file.parse(school, Source { name: "edited", text }))
+      expect found.is_empty() == model.allows(slots)
+      sentences = found.map(fault => wording.describe_fault(school, fault))
+      expect sentences == sentences.filter(line => not line.contains("block")) + model.splits(slots)
+      all_text.add(model.splits(slots).join("\n"))
+      valid_count += Int(found.is_empty() and at != other and lesson.block is not none)
+    }
+  }
+
+  expect valid_count > 20
+  for words in ["no single of", "no double of", " and ", " or "] { expect all_text.contains(words) }
 }
