@@ -53,4 +53,8 @@
 - In a timetable file, a lesson that's left out is a fault. One that's listed twice, or an unknown
   name, is a mistake in the file.
 - For each lesson, `check` names only one teacher who is away and one thing that the room lacks.
+- A block gets one fault for each period and length at which some of its electives start a lesson and
+  others don't, even if that's because one is left out. These follow the other faults, in the week's
+  order. Within a period they go by block, singles first. Blocks and electives are in the order of
+  their lessons.
 - `show` lists the faults of an invalid timetable in place of printing it.

@@ -1,6 +1,6 @@
 // Finds every way in which a timetable breaks the rules.
 import ./rules
-import ./school { Lesson, Placement, Room, School }
+import ./school { Length, Lesson, Placement, Room, School }
 
 // Each case begins with the lessons that are at fault.
 pub type Fault =
@@ -9,9 +9,18 @@ pub type Fault =
   | away(lesson: Size, period: Size, person: Size)
   | too_small(lesson: Size, room: Size)
   | lacks(lesson: Size, room: Size, feature: Text)
-  | block_split(first: Size, second: Size)
   | room_clash(first: Size, second: Size, period: Size, room: Size)
   | people_clash(first: Size, second: Size, period: Size)
+  | block_split(Split)
+
+// Some of a block's electives start a lesson of one length in one period, and the others don't.
+pub data Split {
+  lessons: List<Size>,  // all those that start
+  idle: List<Text>,     // all the electives that have none
+  block: Text,
+  length: Length,
+  start: Size,
+}
 
 // What each fault says about the timetable. Read this against the sentences in wording.stet.
 pub spec fn is_real(school: School, timetable: [Placement?], fault: Fault) -> Bool {
@@ -31,16 +40,34 @@ pub spec fn is_real(school: School, timetable: [Placement?], fault: Fault) -> Bo
       and room < school.rooms.size
       and lessons[id].needs.has(feature)
       and not school.rooms[room].features.has(feature)
-    :block_split(a, b) => place_of(timetable, a) is some(a_at)
-      and place_of(timetable, b) is some(b_at)
-      and lessons[a].leader == lessons[b].leader
-      and a_at.start != b_at.start
     :room_clash(a, b, period, room) => are_both_in(school, timetable, a, b, period)
       and timetable[a]?.room == room
       and timetable[b]?.room == room
     :people_clash(a, b, period) =>
       are_both_in(school, timetable, a, b, period) and rules.share_a_person(lessons[a], lessons[b])
+    :block_split(split) => is_split(school, timetable, split)
   }
+}
+
+spec fn is_split(school: School, timetable: [Placement?], split: Split) -> Bool {
+  split.lessons.size > 0
+    and split.idle.size > 0
+    and (every id: Size {
+      split.lessons.has(id)
+        == (school.lessons.get(id) is some(lesson)
+          and lesson.block == split.block
+          and lesson.length == split.length
+          and rules.starts_at(timetable, id, split.start))
+    })
+    and every course: Text {
+      split.idle.has(course)
+        == (is_elective(school, split.block, course)
+          and not rules.starts_one(school, timetable, course, split.length, split.start))
+    }
+}
+
+spec fn is_elective(school: School, block: Str, course: Str) -> Bool {
+  any lesson in school.lessons { lesson.block == block and lesson.course == course }
 }
 
 spec fn place_of(timetable: [Placement?], lesson: Int) -> Placement? { try timetable.get(lesson) }
@@ -150,8 +177,6 @@ fn pair_faults(school: School, a: Size, a_at: Placement, b: Size, b_at: Placemen
   first = school.lessons[b]
   second = school.lessons[a]
   var found = List<Fault>()
-  if first.leader == second.leader and a_at.start != b_at.start { found.push(:block_split(b, a)) }
-
   period = max(a_at.start, b_at.start)
   if period < b_at.start + first.length and period < a_at.start + second.length {
     if a_at.room == b_at.room { found.push(:room_clash(b, a, period, a_at.room)) }
@@ -186,6 +211,39 @@ fn lesson_faults(school: School, timetable: [Placement?], a: Size) -> List<Fault
   found
 }
 
+// Returns the split that the lesson is in, if it has a block and some elective doesn't join it.
+fn split_around(school: School, timetable: [Placement?], lesson: Lesson, start: Size) -> Split? {
+  block = try lesson.block
+  var lessons = List<Size>(), busy = Set<Text>(), electives = Set<Text>()
+  for id, other in school.lessons {
+    if other.block != block { continue }
+    electives.add(other.course)
+    if other.length == lesson.length and timetable[id]?.start == start {
+      lessons.push(id)
+      busy.add(other.course)
+    }
+  }
+
+  idle = electives.keys().filter(course => not busy.has(course))
+  if idle.is_empty() { return none }
+  Split { lessons, idle, block, length: lesson.length, start }
+}
+
+// Returns each split once, in the week's order, and then by block with the singles first.
+fn splits(school: School, timetable: [Placement?]) -> List<Split> {
+  var found = List<Split>()
+  for id, lesson in school.lessons {
+    placed = timetable[id] else continue
+    split = split_around(school, timetable, lesson, placed.start) else continue
+    if split.lessons[0] == id { found.push(split) }
+  }
+
+  blocks = Set.of(school.lessons.filter_map(lesson => lesson.block)).keys()
+  found.sorted_by(split => {
+    (split.start, blocks.find(split.block) else panic("a lesson has this block"), split.length)
+  })
+}
+
 pub fn find(school: School, timetable: [Placement?]) -> List<Fault> {
   require timetable.size == school.lessons.size
 
@@ -197,5 +255,5 @@ pub fn find(school: School, timetable: [Placement?]) -> List<Fault> {
 
   var found = List<Fault>()
   for lesson in 0..timetable.size { found.append(lesson_faults(school, timetable, lesson)) }
-  found
+  found + splits(school, timetable).map(split => Fault.block_split(split))
 }

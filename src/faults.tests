@@ -26,8 +26,16 @@ fn small_school() -> School {
         needs: ["lab"],
         leader: 0,
       },
-      Lesson { course: "Polish", number: 1, length: 1, people: [0, 2], leader: 1 },
-      Lesson { course: "French", number: 1, length: 1, people: [1, 3], seats: 2, leader: 1 },
+      Lesson { course: "Polish", number: 1, length: 1, people: [0, 2], block: "B", leader: 1 },
+      Lesson {
+        course: "French",
+        number: 1,
+        length: 1,
+        people: [1, 3],
+        seats: 2,
+        block: "B",
+        leader: 1,
+      },
     ],
   }
 }
@@ -55,8 +63,20 @@ test "a room has to have the features, and seat both the class and the number as
   expect faults_of([(0, 2), (2, 0), (2, 2)]) == [:too_small(0, 2), :too_small(2, 2)]
 }
 
+fn split_of(lesson: Size, start: Size, idle: Str) -> Fault {
+  :block_split(Split { lessons: [lesson], idle: [idle], block: "B", length: 1, start })
+}
+
 test "a block can't be split" {
-  expect faults_of([(0, 0), (2, 0), (3, 1)]) == [:block_split(1, 2)]
+  expect faults_of([(0, 0), (2, 0), (3, 1)]) == [split_of(1, 2, "French"), split_of(2, 3, "Polish")]
+}
+
+test "an elective that's left out splits its block" {
+  expect find(small_school(), [
+    Placement { start: 0, room: 0 },
+    none,
+    Placement { start: 2, room: 1 },
+  ]) == [:left_out(1), split_of(2, 2, "Polish")]
 }
 
 test "the second half of a double can clash" {

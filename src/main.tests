@@ -21,10 +21,11 @@ test "check lists every fault of an edited timetable" with scenarios {
   with_tool(() => {
     write_file("edited", small_timetable.replace("Polish #1; at Mon 3", "Polish #1; at Mon 2"))
     stdout = """
-      The timetable has 3 faults:
+      The timetable has 4 faults:
         Physics #1 and Polish #1 are both in Lab at Mon 2.
         Curie and Ada would be in both Physics #1 and Polish #1 at Mon 2.
-        Polish #1 and French #1 are in the block Languages, but don't run together.
+        The block Languages is split at Mon 2: Polish #1 would start, but no single of French.
+        The block Languages is split at Mon 3: French #1 would start, but no single of Polish.
 
       """
 
@@ -78,6 +79,34 @@ test "check and show say where a block is split" with scenarios {
       """
 
     expect run_command("{command} options -t week") == CommandResult { exit_code: 1, stdout }
+  })
+}
+
+test "a double doesn't pair with two singles" with scenarios {
+  with_tool(() => {
+    write_file("options", options)
+    write_file(
+      "week",
+      """
+        single Art #1; at Mon 1; in R1
+        single Art #2; at Mon 2; in R1
+        double Art #3; at Tue 1; in R1
+        single French #1; at Tue 1; in R2
+        single French #2; at Tue 2; in R2
+        double French #3; at Mon 1; in R2
+        """,
+    )
+
+    expect run_command("check options -t week").stdout == """
+      The timetable has 6 faults:
+        The block Options is split at Mon 1: Art #1 would start, but no single of French.
+        The block Options is split at Mon 1: French #3 would start, but no double of Art.
+        The block Options is split at Mon 2: Art #2 would start, but no single of French.
+        The block Options is split at Tue 1: French #1 would start, but no single of Art.
+        The block Options is split at Tue 1: Art #3 would start, but no double of French.
+        The block Options is split at Tue 2: French #2 would start, but no single of Art.
+
+      """
   })
 }
 

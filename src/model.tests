@@ -149,8 +149,9 @@ pub fn Model.splits(self, slots: [Slot]) -> List<Text> {
       electives =
         Set.of(@lessons.filter(lesson => lesson.block == block).map(lesson => lesson.course))
       for kind in ["single", "double"] {
-        here =
-          ids.map(id => @lessons[id]).filter(lesson => lesson.block == block and lesson.kind() == kind)
+        here = ids
+          .map(id => @lessons[id])
+          .filter(lesson => lesson.block == block and lesson.kind() == kind)
         idle = electives.keys().filter(course => not here.any(lesson => lesson.course == course))
         if here.is_empty() or idle.is_empty() { continue }
         starting = "{joined(here.map(lesson => lesson.label), "and")} would start"

@@ -49,36 +49,61 @@ pub spec fn share_a_person(a: Lesson, b: Lesson) -> Bool {
 
 // The rules about two different lessons.
 pub spec fn go_together(a: Lesson, a_at: Placement, b: Lesson, b_at: Placement) -> Bool {
-  (a.leader != b.leader or a_at.start == b_at.start)
-    and if overlap(a, a_at.start, b, b_at.start) {
-      a_at.room != b_at.room and not share_a_person(a, b)
+  if overlap(a, a_at.start, b, b_at.start) { a_at.room != b_at.room and not share_a_person(a, b) }
+}
+
+pub spec fn share_a_block(a: Lesson, b: Lesson) -> Bool {
+  a.block is not none and a.block == b.block
+}
+
+pub spec fn starts_at(timetable: [Placement?], lesson: Int, start: Int) -> Bool {
+  timetable.get(lesson) is some(some(placed)) and placed.start == start
+}
+
+// One of the course's singles starts then, or one of its doubles. It doesn't matter which.
+pub spec fn starts_one(
+  school: School,
+  timetable: [Placement?],
+  course: Str,
+  length: Int,
+  start: Int,
+) -> Bool {
+  any id, lesson in school.lessons {
+    lesson.course == course and lesson.length == length and starts_at(timetable, id, start)
+  }
+}
+
+// If this lesson is in a block, every elective starts one of the same length when it does.
+pub spec fn has_partners(
+  school: School,
+  timetable: [Placement?],
+  lesson: Lesson,
+  start: Int,
+) -> Bool {
+  opaque
+  every other in school.lessons {
+    if share_a_block(lesson, other) {
+      starts_one(school, timetable, other.course, lesson.length, start)
     }
+  }
 }
 
 pub spec fn is_valid(school: School, timetable: [Placement?]) -> Bool {
-  timetable.size == school.lessons.size
-    and (every a in 0..timetable.size {
-      timetable[a] is some(placed) and is_well_placed(school, school.lessons[a], placed)
-    })
-    and every a in 0..timetable.size {
-      every b in 0..a {
-        if timetable[a] is some(a_at) and timetable[b] is some(b_at) {
-          go_together(school.lessons[a], a_at, school.lessons[b], b_at)
-        }
-      }
-    }
+  is_valid_so_far(school, timetable) and every a in 0..timetable.size { timetable[a] is not none }
 }
 
 pub spec fn is_impossible(school: School) -> Bool {
   every timetable: List<Placement?> { not is_valid(school, timetable) }
 }
 
-// The timetable may leave lessons out, along with all that run with them, but breaks no other rule.
+// The timetable may leave lessons out, but breaks no other rule. So it splits no block.
 pub spec fn is_valid_so_far(school: School, timetable: [Placement?]) -> Bool {
   timetable.size == school.lessons.size
     and (every a, lesson in school.lessons {
-      (timetable[a] is none) == (timetable[lesson.leader] is none)
-        and if timetable[a] is some(placed) { is_well_placed(school, lesson, placed) }
+      if timetable[a] is some(placed) {
+        is_well_placed(school, lesson, placed)
+          and has_partners(school, timetable, lesson, placed.start)
+      }
     })
     and every a in 0..timetable.size {
       every b in 0..a {
@@ -120,7 +145,7 @@ pub proof fn nobody_is_in_two_places(
   claim timetable[a]?.room != timetable[b]?.room
 }
 
-// Whenever one lesson of a block is being taught, so are those that it runs with.
+// Whenever one elective of a block is being taught, so is each of the others.
 pub proof fn blocks_run_together(
   school: School,
   timetable: [Placement?],
@@ -129,10 +154,12 @@ pub proof fn blocks_run_together(
   period: Size,
 ) {
   require is_valid(school, timetable), a < timetable.size, b < timetable.size
-  require school.lessons[a].leader == school.lessons[b].leader
+  require share_a_block(school.lessons[a], school.lessons[b])
+  require is_taught_in(school.lessons[a], timetable[a], period)
 
-  claim is_taught_in(school.lessons[a], timetable[a], period)
-    == is_taught_in(school.lessons[b], timetable[b], period)
+  claim any partner, lesson in school.lessons {
+    lesson.course == school.lessons[b].course and is_taught_in(lesson, timetable[partner], period)
+  }
 }
 
 // Any two periods of a lesson are in the same session of the same day, and nobody in it is away.

@@ -3,10 +3,10 @@ import ./faults { Fault }
 import ./school { School }
 
 // Joins names as in "a, b and c".
-pub fn series(names: [Text]) -> Text {
+pub fn series(names: [Text], conjunction: Str = "and") -> Text {
   last = names.last() else return ""
   if names.size == 1 { return last }
-  "{names[..names.size - 1].join(", ")} and {last}"
+  "{names[..names.size - 1].join(", ")} {conjunction} {last}"
 }
 
 // Like `series`, but shortens a long list, such as a whole class.
@@ -42,10 +42,6 @@ pub fn describe_fault(school: School, fault: Fault) -> Text {
       "{lesson.label()} needs {needed}, but {school.rooms[room].name} has {school.rooms[room].seats}."
     }
     :lacks(id, room, feature) => "{school.lessons[id].label()} needs \"{feature}\", which {school.rooms[room].name} doesn't have."
-    :block_split(first, second) => {
-      block = school.lessons[first].block else panic("only a block's lessons share a leader")
-      "{both(school, first, second)} are in the block {block}, but don't run together."
-    }
     :room_clash(first, second, period, room) => {
       time = school.periods[period].label()
       "{both(school, first, second)} are both in {school.rooms[room].name} at {time}."
@@ -54,6 +50,12 @@ pub fn describe_fault(school: School, fault: Fault) -> Text {
       names = shared_people(school, first, second)
       time = school.periods[period].label()
       "{short_series(names)} would be in both {both(school, first, second)} at {time}."
+    }
+    :block_split(split) => {
+      place = "The block {split.block} is split at {school.periods[split.start].label()}"
+      starting = series(split.lessons.map(id => school.lessons[id].label()))
+      kind = school.lessons[split.lessons[0]].kind()
+      "{place}: {starting} would start, but no {kind} of {series(split.idle, "or")}."
     }
   }
 }

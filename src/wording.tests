@@ -15,7 +15,13 @@ test described {
   :away(1, 3, 0)          => "Curie is away during Polish #1 at Tue 1."
   :too_small(2, 0)        => "French #1 needs 3 seats, but Lab has 2."
   :lacks(0, 1, "lab")     => `Physics #1 needs "lab", which Hall doesn't have.`
-  :block_split(1, 2)      => "Polish #1 and French #1 are in the block Languages, but don't run together."
   :room_clash(0, 1, 1, 0) => "Physics #1 and Polish #1 are both in Lab at Mon 2."
   :people_clash(0, 1, 1)  => "Curie and Ada would be in both Physics #1 and Polish #1 at Mon 2."
+}
+
+test "a split names every lesson that would start, and every elective that wouldn't" {
+  idle: List<Text> = ["Art", "Drama", "Greek", "Latin", "Music"]
+  split = faults.Split { lessons: [1, 2], idle, block: "Languages", length: 1, start: 2 }
+  expect described(:block_split(split))
+    == "The block Languages is split at Mon 3: Polish #1 and French #1 would start, but no single of Art, Drama, Greek, Latin or Music."
 }
