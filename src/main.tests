@@ -250,6 +250,61 @@ test "solve prints a timetable, or saves one that passes the check" with scenari
   })
 }
 
+const two_sciences = """
+  day Mon; periods 1, 2
+  room Lab; seats 30; has lab
+  room Hall; seats 30
+  teacher Darwin, Curie
+  class 10A; students Ada, Ben
+  course Bio; teacher Darwin; students Ada
+  course Chem; teacher Curie; students Ben
+  lessons Bio, Chem; singles 1; needs lab
+  lessons Bio, Chem; singles 1
+  block Sciences; electives Bio, Chem
+  """
+
+const six_sets = """
+  day Mon, Tue, Wed, Thu, Fri; periods 1, 2 | 3, 4 | 5, 6
+  room Lab 1, Lab 2; seats 30; has lab
+  room R1, R2, R3, R4; seats 30
+  teacher T1, T2, T3, T4, T5, T6
+  class 10A; students S1, S2, S3, S4, S5, S6
+  course Set 1; teacher T1; students S1
+  course Set 2; teacher T2; students S2
+  course Set 3; teacher T3; students S3
+  course Set 4; teacher T4; students S4
+  course Set 5; teacher T5; students S5
+  course Set 6; teacher T6; students S6
+  lessons Set 1, Set 2, Set 3, Set 4, Set 5, Set 6; singles 2; doubles 1; needs lab
+  lessons Set 1, Set 2, Set 3, Set 4, Set 5, Set 6; singles 4; doubles 2
+  block Science; electives Set 1, Set 2, Set 3, Set 4, Set 5, Set 6
+  """
+
+test "a block's electives take turns in the labs" with scenarios {
+  text = each(two_sciences, six_sets)
+  with_tool(() => {
+    write_file("school", text)
+    expect run_command("solve school --steps 1000 --out week").exit_code == 0
+    expect run_command("check school -t week")
+      == CommandResult { stdout: "The timetable is valid.\n" }
+  })
+}
+
+test "a block that has too few turns in the lab has no timetable" with scenarios {
+  with_tool(() => {
+    write_file("sciences", three_sciences)
+    stderr = """
+      Impossible: no timetable exists.
+      Too many singles of the block Sciences can only use Lab.
+      There are 3, but each elective has 2 singles and they run together, so there's only space for 2.
+        The singles: Bio (1), Chem (1) and Physics (1)
+
+      """
+
+    expect run_command("solve sciences --time 8s") == CommandResult { exit_code: 1, stderr }
+  })
+}
+
 test "when the budget runs out, the question is open and the old file is kept" with scenarios {
   with_tool(() => {
     advice = "A timetable may or may not exist. Try a larger budget or another --seed.\n"
