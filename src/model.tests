@@ -178,16 +178,25 @@ pub fn Model.slots(self, lesson: Int) -> List<Slot> {
   })
 }
 
-// Says whether these lessons could all be placed, with no others in the week.
+// Says whether these lessons could all be placed, with no others in the week but their partners.
 pub fn Model.can_place(self, lessons: [Size]) -> Bool {
-  @can_choose(lessons.map(lesson => @slots(lesson).filter(slot => @allows_alone(slot))))
+  @pairings().any(model => {
+    meetings = lessons.map(id => model.lessons[id].meeting)
+    needed = model.ids().filter(id => meetings.has(model.lessons[id].meeting))
+    model.can_choose(needed.map(id => model.slots(id).filter(slot => model.allows_alone(slot))))
+  })
 }
 
-pub fn Model.has_timetable(self) -> Bool {
-  @can_place(List.filled_by(@lessons.size, lesson => Size(lesson)))
+pub fn Model.ids(self) -> List<Size> { List.filled_by(@lessons.size, lesson => Size(lesson)) }
+
+pub fn Model.has_timetable(self) -> Bool { @can_place(@ids()) }
+
+// Says whether it has a timetable with its blocks' lessons paired as they're listed.
+pub fn Model.works_as_listed(self) -> Bool {
+  @can_choose(@ids().map(id => @slots(id).filter(slot => @allows_alone(slot))))
 }
 
-// Returns the school with its blocks' lessons paired in each possible way. SPEC.md allows them all.
+// Returns the school with its blocks' lessons paired in each possible way.
 pub fn Model.pairings(self) -> List<Model> {
   var found: List<Model> = [self]
   for at, lesson in @lessons {

@@ -76,20 +76,18 @@ test "the drawn schools use the whole format, have timetables, and are impossibl
   ]
 }
 
-test "a school is only said to have no timetable if no pairing of its blocks' lessons has one" {
+test "a school is only called impossible if no pairing of its blocks' lessons has a timetable" {
   set_time_limit(120s)
-  var rng = random.new(3), kinds = Set<Text>()
+  var rng = random.new(3), paired_again = 0
   for _ in 0..3000 {
     for drawn in [draw(edit rng, :tight), draw_short_of_rooms(edit rng)] {
-      :impossible(cause) = verdict_on(drawn, 1) else continue
-      if Model(drawn).pairings().any(model => model.has_timetable()) {
-        expect not explanation.of_impossible(drawn.parsed(), cause).contains("no timetable exists")
-        kinds.add(kind_of(cause))
-      }
+      verdict = verdict_on(drawn, 1)
+      expect_right_verdict(drawn, verdict)
+      paired_again += Int(verdict is :solved(_) and not Model(drawn).works_as_listed())
     }
   }
 
-  expect kinds.keys().sorted() == ["block_lacks_rooms", "exhausted"]
+  expect paired_again > 100
 }
 
 // The other searches usually get there first, so this one is also tried by itself.
