@@ -6,12 +6,13 @@ import ./faults
 import ./refutation { Refutation }
 import ./rules
 import ./school { School }
+import ./turns { Turns, are_too_few }
 
 pub type Cause =
   | no_room(lesson: Size)
   | no_time(lessons: List<Size>)  // these run together
   | double_booked(first: Size, second: Size)
-  | block_lacks_rooms(Crowd)
+  | block_lacks_rooms(Turns)
   | people_overloaded(people: List<Size>, Crowd)
   | rooms_overloaded(Crowd)
   | rivals_overloaded(Crowd)  // no one person has all of these lessons, but any two share someone
@@ -27,11 +28,8 @@ pub spec fn is_true(school: School, cause: Cause) -> Bool {
     :double_booked(first, second) => first < second < school.lessons.size
       and leader_of(school, first) == leader_of(school, second)
       and rules.share_a_person(school.lessons[first], school.lessons[second])
-    :block_lacks_rooms(crowd) => share_their_rooms(school, crowd)
-      and crowd.shares.size > crowd.width()
-      and every share in crowd.shares {
-        leader_of(school, share.lesson) == leader_of(school, crowd.shares[0].lesson)
-      }
+    :block_lacks_rooms(turns) =>
+      are_too_few(school, turns) and share_their_rooms(school, turns.lessons, turns.rooms)
     :people_overloaded(people, crowd) => is_overload(school, crowd)
       and are_rivals(school, crowd)
       and people.size > 0
@@ -40,7 +38,9 @@ pub spec fn is_true(school: School, cause: Cause) -> Bool {
           is_busy_with(school, leader_of(school, share.lesson), person)
         }
       }
-    :rooms_overloaded(crowd) => is_overload(school, crowd) and share_their_rooms(school, crowd)
+    :rooms_overloaded(crowd) => is_overload(school, crowd)
+      and crowd.rooms is some(rooms)
+      and share_their_rooms(school, crowd.shares.map(share => share.lesson), rooms)
     :rivals_overloaded(crowd) => is_overload(school, crowd) and are_rivals(school, crowd)
     :exhausted(lessons) =>
       are_whole_meetings(school, lessons) and rules.cannot_place(school, lessons)
@@ -79,16 +79,13 @@ spec fn can_use(school: School, lesson: Size, room: Size) -> Bool {
     and rules.is_good_room(school, school.lessons[lesson], school.rooms[room])
 }
 
-// The crowd's lessons are all different, and its rooms are exactly those that suit one of them.
-spec fn share_their_rooms(school: School, crowd: Crowd) -> Bool {
-  crowd.rooms is some(rooms)
+// The lessons are all different, and the rooms are exactly those that suit one of them.
+spec fn share_their_rooms(school: School, lessons: [Size], rooms: [Size]) -> Bool {
+  is_ascending(lessons)
     and is_ascending(rooms)
-    and (every room in rooms {
-      any share in crowd.shares { can_use(school, share.lesson, room) }
-    })
-    and every at, share in crowd.shares {
-      can_only_use(school, share.lesson, rooms)
-        and (at == 0 or crowd.shares[at - 1].lesson < share.lesson)
+    and (every id in lessons { can_only_use(school, id, rooms) })
+    and every room in rooms {
+      any id in lessons { can_use(school, id, room) }
     }
 }
 
@@ -135,14 +132,15 @@ pub fn Cause.is_confirmed(self, refutation: Refutation) -> Bool {
     :double_booked(first, second) => first < second
       and run_together(school, first, second)
       and faults.share_a_person(school.lessons[first], school.lessons[second])
-    :block_lacks_rooms(crowd) => check_rooms(known, crowd)
-      and crowd.shares.size > crowd.width()
-      and crowd.shares.all(share => run_together(school, share.lesson, crowd.shares[0].lesson))
+    :block_lacks_rooms(turns) =>
+      turns.run_out(known) and check_rooms(known, turns.lessons, turns.rooms)
     :people_overloaded(people, crowd) => check_overload(known, crowd)
       and check_rivals(known, crowd)
       and not people.is_empty()
       and people.all(person => crowd.shares.all(share => known.attends(person, share.lesson)))
-    :rooms_overloaded(crowd) => check_overload(known, crowd) and check_rooms(known, crowd)
+    :rooms_overloaded(crowd) => check_overload(known, crowd)
+      and crowd.rooms is some(rooms)
+      and check_rooms(known, crowd.shares.map(share => share.lesson), rooms)
     :rivals_overloaded(crowd) => check_overload(known, crowd) and check_rivals(known, crowd)
     :exhausted(lessons) => check_whole_meetings(school, lessons) and refutation.rests_on(lessons)
   }
@@ -167,18 +165,15 @@ fn check_whole_meetings(school: School, lessons: [Size]) -> Bool {
     and every id, lesson in school.lessons { listed.has(id) == listed.has(lesson.leader) }
 }
 
-fn check_rooms(known: Facts, crowd: Crowd) -> Bool {
-  claim if result { share_their_rooms(known.school, crowd) }
+fn check_rooms(known: Facts, lessons: [Size], rooms: [Size]) -> Bool {
+  claim if result { share_their_rooms(known.school, lessons, rooms) }
 
-  rooms = crowd.rooms else return false
-  for at, share in crowd.shares {
-    if at > 0 and crowd.shares[at - 1].lesson >= share.lesson { return false }
-    if not known.good_rooms[share.lesson].all(room => rooms.has(room)) { return false }
+  for id in lessons {
+    if not known.good_rooms[id].all(room => rooms.has(room)) { return false }
   }
 
-  check_ascending(rooms) and rooms.all(room => {
-    room < known.school.rooms.size
-      and crowd.shares.any(share => known.good_rooms[share.lesson].has(room))
+  check_ascending(lessons) and check_ascending(rooms) and rooms.all(room => {
+    room < known.school.rooms.size and lessons.any(id => known.good_rooms[id].has(room))
   })
 }
 

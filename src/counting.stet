@@ -4,12 +4,12 @@ import ./budget { Budget }
 import ./cause { Cause }
 import ./crowd { Crowd }
 import ./crowding { Pending }
-import ./facts { Choice }
 import ./faults
 import ./puzzle { Meeting, Puzzle }
 import ./refutation { Step }
 import ./school { School }
 import ./shortage { Demand }
+import ./turns { Turns }
 
 pub data Argument { cause: Cause, steps: List<Step> }
 
@@ -19,6 +19,10 @@ pub fn find_argument(school: School, puzzle: Puzzle, edit budget: Budget) -> Arg
 
   for meeting in puzzle.meetings {
     if about_meeting(school, puzzle, meeting) is some(argument) { return argument }
+  }
+
+  for meetings in puzzle.blocks {
+    if about_block(puzzle, meetings) is some(argument) { return argument }
   }
 
   for group in puzzle.groups {
@@ -100,20 +104,21 @@ fn about_meeting(school: School, puzzle: Puzzle, meeting: Meeting) -> Argument? 
     }
   }
 
-  no_start = Step { reason: :nowhere(meeting.leader) }
-  if meeting.starts.is_empty() {
-    return Argument { cause: :no_time(meeting.lessons), steps: [no_start] }
-  }
+  if not meeting.starts.is_empty() { return none }
+  Argument { cause: :no_time(meeting.lessons), steps: [Step { reason: :nowhere(meeting.leader) }] }
+}
 
-  // If the rooms are too few at one start, they're too few at every start.
-  crowd = try crowding.in_period(puzzle, meeting.lessons, meeting.starts[0])
-  var steps = List<Step>()
-  for keep, start in meeting.starts {
-    choices = [Choice { lesson: meeting.leader, start }]
-    steps.push(Step { choices, reason: :crowded(Crowd { ..crowd, periods: [start] }), keep })
-  }
+// Looks for lessons that can't all have a turn in their rooms, in the meetings of one block. If
+// there are none, then by Kőnig's theorem some pairing seats every meeting in an empty week.
+fn about_block(puzzle: Puzzle, meetings: [Size]) -> Argument? {
+  lessons = meetings.flat_map(id => puzzle.meetings[id].lessons).sorted()
+  demands = lessons.map(lesson => Demand { need: 1, options: puzzle.rooms_for[lesson] })
+  var found = try shortage.find(demands, puzzle.room_count, meetings.size)
 
-  Argument { cause: :block_lacks_rooms(crowd), steps: steps + [no_start] }
+  // The lessons of one meeting are named, but those of several are counted, and in full.
+  if meetings.size > 1 { found.widen(demands) }
+  turns = Turns { lessons: found.demands.map(at => lessons[at]), rooms: found.options }
+  Argument { cause: :block_lacks_rooms(turns), steps: [Step { reason: :out_of_turns(turns) }] }
 }
 
 // Returns the sets of rooms that are worth counting: those that some lesson is confined to, any

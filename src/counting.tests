@@ -1,4 +1,4 @@
-import ./fixtures { school_of, small_school }
+import ./fixtures { school_of, small_school, three_sciences }
 import ./refutation { Refutation }
 
 // Returns the cause, having checked the argument for it.
@@ -24,8 +24,12 @@ test "a meeting that couldn't be held in an empty week" {
   expect cause_with("teacher Hugo\n", "teacher Hugo; away Mon\n") == :no_time([1, 2])
   expect cause_with("students Ben", "students 7A") == :double_booked(1, 2)
   expect cause_with("Polish; singles 1", "Polish; singles 1; seats 3")
-      is some(:block_lacks_rooms(crowd))
-    and crowd.rooms == [1]
+    == :block_lacks_rooms(Turns { lessons: [1, 2], rooms: [1] })
+}
+
+test "a block's lessons are counted against all of its meetings" {
+  expect cause_of(three_sciences) == :block_lacks_rooms(Turns { lessons: [0, 1, 2], rooms: [0] })
+  expect cause_of("{three_sciences}\nlessons Bio, Chem, Physics; singles 1") is none
 }
 
 test "people with too much to attend" {

@@ -3,6 +3,7 @@ import ./cause { Cause, is_overload, is_true }
 import ./crowd { Crowd }
 import ./faults
 import ./school { Lesson, School }
+import ./turns { Turns }
 import ./wording { series, short_series }
 
 // A longer list of courses than this wouldn't be read.
@@ -32,10 +33,7 @@ pub fn of_impossible(school: School, cause: Cause) -> Text {
       courses = "{school.lessons[first].course} and {school.lessons[second].course}"
       "{people} would be in both {courses}, which run together in {meeting_name(school, first)}."
     }
-    :block_lacks_rooms(crowd) => {
-      lessons = series(crowd.shares.map(share => school.lessons[share.lesson].label()))
-      "{lessons} run together and need a room each, but can only use {room_names(school, crowd)}."
-    }
+    :block_lacks_rooms(turns) => too_few_turns(school, turns)
     :people_overloaded(people, crowd) => {
       names = short_series(people.map(id => school.people[id].name))
       "There's too much for {names} to attend.\n{shortfall(school, crowd)}"
@@ -48,8 +46,10 @@ pub fn of_impossible(school: School, cause: Cause) -> Text {
       names = tally(lessons.map(id => school.lessons[id].course))
       "Every way to place these lessons breaks a rule, even with no others in the week:\n  {names}"
     }
-    :rooms_overloaded(crowd) =>
-      "Too many lessons can only use {room_names(school, crowd)}.\n{shortfall(school, crowd)}"
+    :rooms_overloaded(crowd) => {
+      rooms = room_names(school, crowd.rooms else panic("this crowd is about rooms"))
+      "Too many lessons can only use {rooms}.\n{shortfall(school, crowd)}"
+    }
   }
 
   blocks = blocks_to_pair_again(school, cause)
@@ -66,10 +66,9 @@ pub fn of_impossible(school: School, cause: Cause) -> Text {
 // might get round the cause, which takes two electives whose lessons differ in the rooms they suit.
 fn blocks_to_pair_again(school: School, cause: Cause) -> List<Text> {
   blamed: List<Size> = match cause {
-    :block_lacks_rooms(crowd) => crowd.shares.map(share => share.lesson)
     :exhausted(lessons) => lessons
     // However a block is paired, its lessons have the same people and the same possible starts.
-    :no_room(_) | :no_time(_) | :double_booked(_, _) => []
+    :no_room(_) | :no_time(_) | :double_booked(_, _) | :block_lacks_rooms(_) => []
     :people_overloaded(_, _) | :rivals_overloaded(_) | :rooms_overloaded(_) => []
   }
 
@@ -131,9 +130,27 @@ fn meeting_name(school: School, id: Size) -> Text {
   if lesson.block is some(block) { "the block {block}" } else { lesson.course }
 }
 
-fn room_names(school: School, crowd: Crowd) -> Text {
-  rooms = crowd.rooms else panic("this crowd is about rooms")
+fn room_names(school: School, rooms: [Size]) -> Text {
   series(rooms.map(id => school.rooms[id].name))
+}
+
+// Lessons can only be said to run together if their block meets just once for that length.
+fn too_few_turns(school: School, turns: Turns) -> Text {
+  lessons = turns.lessons.map(id => school.lessons[id])
+  rooms = room_names(school, turns.rooms)
+  meetings = turns.meetings(school)
+  if meetings == 1 {
+    labels = series(lessons.map(lesson => lesson.label()))
+    return "{labels} run together and need a room each, but can only use {rooms}."
+  }
+
+  kind = "{lessons[0].kind()}s"
+  space = "there's only space for {meetings * turns.rooms.size}"
+  """
+    Too many {kind} of {meeting_name(school, turns.lessons[0])} can only use {rooms}.
+    There are {lessons.size}, but each elective has {meetings} {kind} and they run together, so {space}.
+      The {kind}: {tally(lessons.map(lesson => lesson.course))}
+    """
 }
 
 // Returns what a crowd needs and what it has, which is counted in doubles or else in periods.

@@ -135,7 +135,7 @@ test "lessons that only a search shows to be impossible" {
     """
 }
 
-test "a block that only fails as its lessons are paired isn't said to have no timetable" {
+test "a block isn't impossible for the order in which its lessons are listed" {
   text = """
     day Mon; periods 1, 2
     room Lab; seats 1; has lab
@@ -152,11 +152,7 @@ test "a block that only fails as its lessons are paired isn't said to have no ti
   in_lab = "\nlessons Biology; singles 1; needs lab"
   anywhere = "\nlessons Biology; singles 1"
   expect why(text + anywhere + in_lab) == "not impossible"
-  expect why(text + in_lab + anywhere) == """
-    Impossible with the lessons of the block Science paired in the order that they're listed.
-    Chemistry #1 and Biology #1 run together and need a room each, but can only use Lab.
-    Another pairing may have a timetable. To try one, reorder an elective's lessons lines.
-    """
+  expect why(text + in_lab + anywhere) == "not impossible"
 }
 
 test "an open question names the hardest courses and blocks" {
@@ -275,6 +271,27 @@ fn Model.expected_no_time(self, lesson: ModelLesson) -> Text {
   "Whenever {labels} could be held, a teacher is away: see {listed(absent)}."
 }
 
+fn Model.expected_turns(self, ids: [Size]) -> Text {
+  lessons = Set.of(ids).keys().map(id => @lessons[id])
+  (block, kind) = (lessons[0].block else panic("they're in no block"), lessons[0].kind())
+  expect lessons.all(lesson => lesson.block == block and lesson.kind() == kind)
+  rooms = @rooms_for(lessons)
+  in_block = @lessons.filter(lesson => lesson.block == block and lesson.kind() == kind)
+  meetings = Set.of(in_block.map(lesson => lesson.meeting)).size
+  space = meetings * rooms.size
+  expect lessons.size > space
+  if meetings == 1 {
+    labels = listed(lessons.map(lesson => lesson.label))
+    return "{labels} run together and need a room each, but can only use {listed(rooms)}."
+  }
+
+  """
+    Too many {kind}s of the block {block} can only use {listed(rooms)}.
+    There are {lessons.size}, but each elective has {meetings} {kind}s and they run together, so there's only space for {space}.
+      The {kind}s: {counted(lessons.map(lesson => lesson.course))}
+    """
+}
+
 fn Model.expected_explanation(self, cause: Cause) -> Text {
   match cause {
     :no_room(id) => {
@@ -293,13 +310,7 @@ fn Model.expected_explanation(self, cause: Cause) -> Text {
       courses = "{first.course} and {second.course}"
       "{listed(both, 3)} would be in both {courses}, which run together in the block {block}."
     }
-    :block_lacks_rooms(crowd) => {
-      lessons = @lessons_in(crowd)
-      rooms = @rooms_for(lessons)
-      expect lessons.size > rooms.size and lessons.all(other => other.meeting == lessons[0].meeting)
-      labels = listed(lessons.map(lesson => lesson.label))
-      "{labels} run together and need a room each, but can only use {listed(rooms)}."
-    }
+    :block_lacks_rooms(turns) => @expected_turns(turns.lessons)
     :people_overloaded(people, crowd) => {
       everyone = @teachers + @students
       names = people.map(id => everyone[id])
@@ -338,7 +349,6 @@ fn Model.could_both_be_swapped(self, a: Size, b: Size) -> Bool {
 fn Model.expected_verdict(self, cause: Cause) -> Text {
   reason = @expected_explanation(cause)
   blamed: List<Size> = match cause {
-    :block_lacks_rooms(crowd) => crowd.shares.map(share => share.lesson)
     :exhausted(lessons) => lessons
     else => []
   }
@@ -368,7 +378,7 @@ test "on drawn schools, every name and number in an explanation is as the model 
 
   for words in [
     "there's none", "in a row", "is away", "in both", "a room each", "to attend", "No two",
-    "Too many", "Every way", "The doubles", "The lessons", "Another pairing",
+    "Too many", "Every way", "The doubles", "The lessons", "each elective has", "Another pairing",
   ] {
     expect all_text.contains(words)
   }

@@ -20,6 +20,7 @@ pub data Puzzle {
   period_count: Size,
   room_count: Size,
   meetings: List<Meeting>,
+  blocks: List<List<Size>>,  // the meetings of a block's singles, or of its doubles
   groups: List<Group>,
   meeting_of: List<Size>,       // for each lesson
   rooms_for: List<List<Size>>,  // the rooms that suit each lesson, with the least wanted first
@@ -45,6 +46,7 @@ pub fn Puzzle.new(school: School) -> Puzzle {
   Puzzle {
     period_count: school.periods.size,
     room_count: school.rooms.size,
+    blocks: blocks_of(school, meetings),
     meetings,
     groups,
     meeting_of,
@@ -55,6 +57,16 @@ pub fn Puzzle.new(school: School) -> Puzzle {
 pub fn Puzzle.length_of(self, lesson: Size) -> Length { @meetings[@meeting_of[lesson]].length }
 
 pub fn ids_below(count: Size) -> List<Size> { List.filled_by(count, id => Size(id)) }
+
+fn blocks_of(school: School, meetings: [Meeting]) -> List<List<Size>> {
+  var found = Map<(Text, Int), List<Size>>()
+  for at, meeting in meetings {
+    block = school.lessons[meeting.leader].block else continue
+    found.get_or_insert((block, meeting.length), []).push(at)
+  }
+
+  found.values()
+}
 
 fn groups_of(school: School, meetings: [Meeting]) -> List<Group> {
   var attends = List.filled(school.people.size, List<Size>())

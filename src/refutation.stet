@@ -6,11 +6,13 @@ import ./facts { Choice, Facts, holds }
 import ./faults
 import ./rules
 import ./school { Placement, School }
+import ./turns { Turns }
 
 // Why some choices can't all be made.
 pub type Reason =
   | nowhere(lesson: Size)  // every start and room of this lesson is ruled out
   | crowded(Crowd)  // these lessons would each have their share, and can't
+  | out_of_turns(Turns)  // a block's lessons don't all fit in the rooms that they need
   | double_booked(first: Size, second: Size)  // these run together and share a person
 
 // What a step supposes: that the choices are made, and that the lessons in `scope` are placed. With
@@ -82,6 +84,7 @@ fn Refutation.follows(self, step: Step) -> Bool {
   match step.reason {
     :nowhere(lesson) => @has_nowhere_to_go(step, lesson)
     :crowded(crowd) => @is_crowded(step, crowd)
+    :out_of_turns(turns) => turns.lessons.all(id => step.is_about(id)) and turns.run_out(@facts)
     :double_booked(first, second) =>
       step.is_about(first) and is_double_booked(@facts.school, first, second)
   }
