@@ -4,7 +4,8 @@ import bitset { BitSet }
 import ./faults
 import ./school { Length, School }
 
-// Lessons that start together: those that run together in a block, or else a single lesson.
+// Lessons that start together: one of each elective in a block, or else a single lesson. A block's
+// are paired as they're listed, but each only holds a place, which a search may give to another.
 pub data Meeting {
   leader: Size,
   lessons: List<Size> = [],
@@ -24,6 +25,9 @@ pub data Puzzle {
   groups: List<Group>,
   meeting_of: List<Size>,       // for each lesson
   rooms_for: List<List<Size>>,  // the rooms that suit each lesson, with the least wanted first
+  // For each lesson, those that could take its place in its meeting: all of its elective's lessons
+  // of that length. It's empty if they all suit the same rooms, since a swap would change nothing.
+  swaps_for: List<List<Size>>,
 }
 
 pub fn Puzzle.new(school: School) -> Puzzle {
@@ -43,6 +47,7 @@ pub fn Puzzle.new(school: School) -> Puzzle {
   groups = groups_of(school, meetings)
   for at, rivals in rivals_of(groups, meetings.size) { meetings[at].rivals = rivals }
 
+  rooms_for = suitable_rooms(school)
   Puzzle {
     period_count: school.periods.size,
     room_count: school.rooms.size,
@@ -50,11 +55,15 @@ pub fn Puzzle.new(school: School) -> Puzzle {
     meetings,
     groups,
     meeting_of,
-    rooms_for: suitable_rooms(school),
+    swaps_for: swaps_of(school, rooms_for),
+    rooms_for,
   }
 }
 
 pub fn Puzzle.length_of(self, lesson: Size) -> Length { @meetings[@meeting_of[lesson]].length }
+
+// Says whether two lessons of one elective and length could swap without moving any other.
+pub fn Puzzle.are_alike(self, a: Size, b: Size) -> Bool { @rooms_for[a] == @rooms_for[b] }
 
 pub fn ids_below(count: Size) -> List<Size> { List.filled_by(count, id => Size(id)) }
 
@@ -66,6 +75,22 @@ fn blocks_of(school: School, meetings: [Meeting]) -> List<List<Size>> {
   }
 
   found.values()
+}
+
+fn swaps_of(school: School, rooms_for: [List<Size>]) -> List<List<Size>> {
+  var electives = Map<(Text, Int), List<Size>>()
+  for id, lesson in school.lessons {
+    if lesson.block is none { continue }
+    electives.get_or_insert((lesson.course, lesson.length), []).push(id)
+  }
+
+  var swaps = List.filled(school.lessons.size, List<Size>())
+  for _, lessons in electives {
+    if lessons.all(id => rooms_for[id] == rooms_for[lessons[0]]) { continue }
+    for id in lessons { swaps[id] = lessons }
+  }
+
+  swaps
 }
 
 fn groups_of(school: School, meetings: [Meeting]) -> List<Group> {

@@ -63,7 +63,7 @@ pub fn Repair.run(edit self, puzzle: Puzzle, steps: Size, edit budget: Budget) -
     @place_one(puzzle)
   }
 
-  if @waiting.is_empty() { @rooms.timetable } else { none }
+  if @waiting.is_empty() { @rooms.timetable() } else { none }
 }
 
 fn Repair.place_one(edit self, puzzle: Puzzle) {
@@ -155,7 +155,8 @@ fn Repair.evict_rivals(edit self, puzzle: Puzzle, meeting: Size, start: Size) ->
 }
 
 // Gives each of the meeting's lessons a room, and returns the meetings that lost theirs to it.
-// Returns none if its own lessons are in each other's way.
+// Those may be of its own block, if it needs their lessons. Returns none if its own lessons are in
+// each other's way, however it's paired.
 fn Repair.find_rooms(edit self, puzzle: Puzzle, meeting: Size, start: Size) -> List<Size>? {
   var evicted = List<Size>()
   for lesson in puzzle.meetings[meeting].lessons {

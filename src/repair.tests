@@ -40,6 +40,24 @@ test "fills a week in which no teacher, class or room is ever free" (
   expect repaired(school, style, seed) is some(timetable) and faults.find(school, timetable) == []
 }
 
+test "pairs a block whose electives each need every room in turn" (is_insistent: Bool, seed: u64) {
+  var text = """
+    day Mon; periods 1, 2, 3, 4, 5
+    block Crafts; electives C0, C1, C2, C3, C4
+
+    """
+
+  for at in 0..5 {
+    text.add("teacher T{at}\nclass K{at}; students S{at}\nroom R{at}; seats 1; has tool {at}\n")
+    text.add("course C{at}; teacher T{at}; students S{at}\n")
+    text.add("lessons C0, C1, C2, C3, C4; singles 1; needs tool {at}\n")
+  }
+
+  school = school_of(text)
+  style = Style { is_insistent, same_day_cost: 0 }
+  expect repaired(school, style, seed) is some(timetable) and faults.find(school, timetable) == []
+}
+
 test "spreads a course over the days when that's easy" (seed: u64) {
   school = school_of("""
     day Mon, Tue, Wed; periods 1, 2, 3

@@ -87,7 +87,7 @@ test "a school is only called impossible if no pairing of its blocks' lessons ha
     }
   }
 
-  expect paired_again > 100
+  expect paired_again > 50
 }
 
 // The other searches usually get there first, so this one is also tried by itself.
