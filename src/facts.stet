@@ -6,14 +6,28 @@ import ./faults
 import ./rules
 import ./school { Placement, School }
 
-// That a lesson starts in a period and, if there's a room, that it's taught there.
-pub data Choice { lesson: Size, start: Size, room: Size? = none }
+// That a lesson starts in a period and, if there's a room, that it's taught there. With `or_twin`,
+// it may be any of the lesson's twins, so that an argument needn't go through each order of those.
+pub data Choice { lesson: Size, start: Size, room: Size? = none, or_twin: Bool = false }
 
-pub spec fn holds(choice: Choice, timetable: [Placement?]) -> Bool {
-  choice.lesson < timetable.size
-    and timetable[choice.lesson] is some(placed)
+// Twins are lessons of one course and length that suit the same rooms.
+pub spec fn Facts.is_twin(self, a: Int, b: Int) -> Bool {
+  0 <= a < @school.lessons.size
+    and 0 <= b < @school.lessons.size
+    and @school.lessons[a].course == @school.lessons[b].course
+    and @school.lessons[a].length == @school.lessons[b].length
+    and @good_rooms[a] == @good_rooms[b]
+}
+
+pub spec fn Facts.is_made_by(self, choice: Choice, timetable: [Placement?], id: Int) -> Bool {
+  (id == choice.lesson or (choice.or_twin and @is_twin(id, choice.lesson)))
+    and timetable.get(id) is some(some(placed))
     and placed.start == choice.start
     and (choice.room is none or choice.room == placed.room)
+}
+
+pub spec fn Facts.holds(self, choice: Choice, timetable: [Placement?]) -> Bool {
+  any id in 0..timetable.size { @is_made_by(choice, timetable, id) }
 }
 
 // The person attends one of the lessons that run with this leader.
@@ -120,11 +134,35 @@ pub fn Facts.cannot_start(self, lesson: Size, start: Size) -> Bool {
   @bad_starts[@school.lessons[lesson].leader].has(start)
 }
 
+pub fn Facts.are_twins(self, a: Size, b: Size) -> Bool {
+  require a < @school.lessons.size, b < @school.lessons.size
+  claim result == @is_twin(a, b)
+
+  @school.lessons[a].is_sibling_of(@school.lessons[b]) and @good_rooms[a] == @good_rooms[b]
+}
+
+// Returns true only if no valid timetable starts a twin of the lesson in each of these periods.
+pub fn Facts.has_too_few_twins(self, lesson: Size, starts: Set<Size>) -> Bool {
+  require lesson < @school.lessons.size
+  claim every timetable: List<Placement?> {
+    if result {
+      not every start in starts { @holds(Choice { lesson, start, or_twin: true }, timetable) }
+    }
+  }
+
+  var twins = List<Size>()
+  for id in 0..@school.lessons.size {
+    if @are_twins(id, lesson) { twins.push(id) }
+  }
+
+  twins.size < starts.size
+}
+
 // Returns true only if no valid timetable has this choice.
 pub fn Facts.bars(self, choice: Choice) -> Bool {
   require choice.lesson < @school.lessons.size
   claim every timetable: List<Placement?> {
-    if result and rules.is_valid_so_far(@school, timetable) { not holds(choice, timetable) }
+    if result and rules.is_valid_so_far(@school, timetable) { not @holds(choice, timetable) }
   }
 
   @cannot_start(choice.lesson, choice.start)
@@ -158,14 +196,15 @@ pub fn Facts.are_in_conflict(self, a: Choice, b: Choice) -> Bool {
   require a.lesson < @school.lessons.size, b.lesson < @school.lessons.size
   claim every timetable: List<Placement?> {
     if result and rules.is_valid_so_far(@school, timetable) {
-      not (holds(a, timetable) and holds(b, timetable))
+      not (@holds(a, timetable) and @holds(b, timetable))
     }
   }
 
   first = @school.lessons[a.lesson]
   second = @school.lessons[b.lesson]
-  if first.leader == second.leader and a.start != b.start { return true }
+  are_exact = not a.or_twin and not b.or_twin
+  if are_exact and first.leader == second.leader and a.start != b.start { return true }
   if a.start >= b.start + second.length or b.start >= a.start + first.length { return false }
-  (a.lesson != b.lesson and a.room is not none and a.room == b.room)
-    or @keeps_apart(a.lesson, b.lesson)
+  (first.course != second.course and a.room is not none and a.room == b.room)
+    or (are_exact and @keeps_apart(a.lesson, b.lesson))
 }

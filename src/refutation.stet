@@ -2,8 +2,9 @@
 // steps, so a mistake in one of them can't lead to a false "impossible".
 import bitset { BitSet }
 import ./crowd { Crowd, Share, has_share }
-import ./facts { Choice, Facts, holds }
+import ./facts { Choice, Facts }
 import ./faults
+import ./jam { Jam }
 import ./rules
 import ./school { Placement, School }
 import ./turns { Turns }
@@ -11,6 +12,8 @@ import ./turns { Turns }
 // Why some choices can't all be made.
 pub type Reason =
   | nowhere(lesson: Size)  // every start and room of this lesson is ruled out
+  | no_partner(Choice)  // this choice would have to be made too, and is ruled out in every room
+  | jammed(Jam)  // these choices would all have to be made, and have too few rooms
   | crowded(Crowd)  // these lessons would each have their share, and can't
   | out_of_turns(Turns)  // a block's lessons don't all fit in the rooms that they need
   | double_booked(first: Size, second: Size)  // these run together and share a person
@@ -23,16 +26,16 @@ data Case { choices: List<Choice>, scope: BitSet? }
 // them alone, may rely on the rest, and replaces those with its own.
 pub data Step { choices: List<Choice> = [], scope: BitSet? = none, reason: Reason, keep: Size = 0 }
 
-spec fn meets(school: School, timetable: [Placement?], choices: [Choice], scope: BitSet?) -> Bool {
-  rules.is_valid_so_far(school, timetable)
-    and (every choice in choices { holds(choice, timetable) })
+spec fn meets(facts: Facts, timetable: [Placement?], choices: [Choice], scope: BitSet?) -> Bool {
+  rules.is_valid_so_far(facts.school, timetable)
+    and (every choice in choices { facts.holds(choice, timetable) })
     and every id in 0..timetable.size {
       timetable[id] is not none or (scope is some(lessons) and not lessons.has(id))
     }
 }
 
-spec fn is_dead_end(school: School, choices: [Choice], scope: BitSet?) -> Bool {
-  every timetable: List<Placement?> { not meets(school, timetable, choices, scope) }
+spec fn is_dead_end(facts: Facts, choices: [Choice], scope: BitSet?) -> Bool {
+  every timetable: List<Placement?> { not meets(facts, timetable, choices, scope) }
 }
 
 fn Step.is_about(self, lesson: Size) -> Bool { @scope?.has(lesson) else true }
@@ -44,7 +47,7 @@ fn Step.is_about_all(self, scope: BitSet?) -> Bool {
 
 pub type Refutation { pub readonly facts: Facts, dead_ends: List<Case> = [] }
   // No way to place a dead end's lessons makes all of its choices and keeps the rules.
-  claim every case in @dead_ends { is_dead_end(@facts.school, case.choices, case.scope) }
+  claim every case in @dead_ends { is_dead_end(@facts, case.choices, case.scope) }
 
 pub fn Refutation.new(school: School) -> Refutation {
   claim result.facts.school == school
@@ -79,10 +82,13 @@ pub fn Refutation.rests_on(self, lessons: [Size]) -> Bool {
 
 fn Refutation.follows(self, step: Step) -> Bool {
   require step.keep <= @dead_ends.size
-  claim if result { is_dead_end(@facts.school, step.choices, step.scope) }
+  claim if result { is_dead_end(@facts, step.choices, step.scope) }
 
   match step.reason {
     :nowhere(lesson) => @has_nowhere_to_go(step, lesson)
+    :no_partner(choice) => @is_implied(step, choice) and @rules_out_start(step, choice)
+    :jammed(jam) =>
+      jam.choices.all(choice => @is_implied(step, choice)) and jam.is_too_large(@facts)
     :crowded(crowd) => @is_crowded(step, crowd)
     :out_of_turns(turns) => turns.lessons.all(id => step.is_about(id)) and turns.run_out(@facts)
     :double_booked(first, second) =>
@@ -94,12 +100,12 @@ fn Refutation.follows(self, step: Step) -> Bool {
 fn Refutation.rules_out(self, step: Step, candidate: Choice) -> Bool {
   require step.keep <= @dead_ends.size
   claim every timetable: List<Placement?> {
-    if result and meets(@facts.school, timetable, step.choices, step.scope) {
-      not holds(candidate, timetable)
+    if result and meets(@facts, timetable, step.choices, step.scope) {
+      not @facts.holds(candidate, timetable)
     }
   }
 
-  if @facts.bars(candidate) { return true }
+  if @facts.bars(candidate) or @is_used_up(step, candidate) { return true }
   for choice in step.choices {
     if @facts.are_in_conflict(choice, candidate) { return true }
   }
@@ -116,18 +122,66 @@ fn Refutation.rules_out(self, step: Step, candidate: Choice) -> Bool {
   false
 }
 
-// Like `rules_out`, but a start is also ruled out if every room is.
-fn Refutation.rules_out_start(self, step: Step, lesson: Size, start: Size) -> Bool {
-  require step.keep <= @dead_ends.size, lesson < @facts.school.lessons.size
+// Returns true only if the step's choices have put all of the candidate's twins elsewhere.
+fn Refutation.is_used_up(self, step: Step, candidate: Choice) -> Bool {
+  require candidate.lesson < @facts.school.lessons.size
   claim every timetable: List<Placement?> {
-    if result and meets(@facts.school, timetable, step.choices, step.scope) {
-      timetable[lesson]?.start != start
+    if result and meets(@facts, timetable, step.choices, step.scope) {
+      not @facts.holds(candidate, timetable)
     }
   }
 
-  if @rules_out(step, Choice { lesson, start }) { return true }
-  for room in @facts.good_rooms[lesson] {
-    if not @rules_out(step, Choice { lesson, start, room }) { return false }
+  if not candidate.or_twin { return false }
+  var starts = Set.of([candidate.start])
+  for choice in step.choices {
+    if choice.lesson == candidate.lesson { starts.add(choice.start) }
+  }
+
+  starts.size > 1 and @facts.has_too_few_twins(candidate.lesson, starts)
+}
+
+// Like `rules_out`, but a start is also ruled out if every room is.
+fn Refutation.rules_out_start(self, step: Step, candidate: Choice) -> Bool {
+  require step.keep <= @dead_ends.size, candidate.lesson < @facts.school.lessons.size
+  claim every timetable: List<Placement?> {
+    if result and meets(@facts, timetable, step.choices, step.scope) {
+      not @facts.holds(candidate, timetable)
+    }
+  }
+
+  if @rules_out(step, candidate) { return true }
+  for room in @facts.good_rooms[candidate.lesson] {
+    if not @rules_out(step, Choice { ..candidate, room }) { return false }
+  }
+
+  true
+}
+
+// Returns true only if the step's choices lead to this one. That's so if its block starts then, and
+// its elective has nothing left to start but the lesson and its twins.
+fn Refutation.is_implied(self, step: Step, choice: Choice) -> Bool {
+  require step.keep <= @dead_ends.size, choice.lesson < @facts.school.lessons.size
+  claim every timetable: List<Placement?> {
+    if result and meets(@facts, timetable, step.choices, step.scope) {
+      @facts.holds(choice, timetable)
+    }
+  }
+
+  if step.choices.has(choice) { return true }
+  if not choice.or_twin or choice.room is not none { return false }
+
+  lessons = @facts.school.lessons
+  lesson = lessons[choice.lesson]
+  has_block_then = step.choices.any(made => {
+    made.start == choice.start and lessons[made.lesson].is_in_step_with(lesson)
+  })
+
+  if not has_block_then { return false }
+  var seen: List<Size> = [choice.lesson]
+  for id, other in lessons {
+    if not other.is_sibling_of(lesson) or seen.any(twin => @facts.are_twins(id, twin)) { continue }
+    if not @rules_out(step, Choice { ..choice, lesson: id }) { return false }
+    seen.push(id)
   }
 
   true
@@ -135,17 +189,17 @@ fn Refutation.rules_out_start(self, step: Step, lesson: Size, start: Size) -> Bo
 
 fn Refutation.has_nowhere_to_go(self, step: Step, lesson: Size) -> Bool {
   require step.keep <= @dead_ends.size, lesson < @facts.school.lessons.size
-  claim if result { is_dead_end(@facts.school, step.choices, step.scope) }
+  claim if result { is_dead_end(@facts, step.choices, step.scope) }
 
   if not step.is_about(lesson) { return false }
   for start in 0..@facts.school.periods.size {
     invariant every timetable: List<Placement?> {
-      if meets(@facts.school, timetable, step.choices, step.scope) {
+      if meets(@facts, timetable, step.choices, step.scope) {
         timetable[lesson] is some(placed) and placed.start >= start
       }
     }
 
-    if not @rules_out_start(step, lesson, start) { return false }
+    if not @rules_out_start(step, Choice { lesson, start }) { return false }
   }
 
   true
@@ -155,7 +209,7 @@ fn Refutation.has_nowhere_to_go(self, step: Step, lesson: Size) -> Bool {
 fn Refutation.is_forced(self, step: Step, crowd: Crowd, share: Share) -> Bool {
   require step.keep <= @dead_ends.size, share.lesson < @facts.school.lessons.size
   claim every timetable: List<Placement?> {
-    if result and meets(@facts.school, timetable, step.choices, step.scope) {
+    if result and meets(@facts, timetable, step.choices, step.scope) {
       has_share(@facts.school, timetable, crowd.periods, share)
     }
   }
@@ -171,7 +225,7 @@ fn Refutation.is_forced(self, step: Step, crowd: Crowd, share: Share) -> Bool {
 
 fn Refutation.is_crowded(self, step: Step, crowd: Crowd) -> Bool {
   require step.keep <= @dead_ends.size
-  claim if result { is_dead_end(@facts.school, step.choices, step.scope) }
+  claim if result { is_dead_end(@facts, step.choices, step.scope) }
 
   for share in crowd.shares {
     if not @is_forced(step, crowd, share) { return false }

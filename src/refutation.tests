@@ -1,4 +1,4 @@
-import ./fixtures { school_of, small_school }
+import ./fixtures { school_of, small_school, three_sciences }
 
 // Three lessons of one class, and two periods.
 const too_full = """
@@ -79,4 +79,37 @@ test "an argument rests on every lesson that any of its cases needed" {
   expect not refutation.accept(Step { scope: BitSet.of([0, 1]), reason: :nowhere(0) })
   expect refutation.accept(Step { scope, reason: :nowhere(0) })
   expect refutation.rests_on([0, 1, 2]) and not refutation.rests_on([0, 1])
+}
+
+fn twin_at(lesson: Size, start: Size) -> Choice { Choice { lesson, start, or_twin: true } }
+
+// In three_sciences, Bio (0), Chem (1) and Physics (2) need the lab, and lessons 3 to 5 don't.
+fn is_jammed(text: Str, choices: [Choice]) -> Bool {
+  var refutation = Refutation(school_of(text))
+  jam = Jam { choices: [at(0, 0), twin_at(1, 0)], period: 0, rooms: [0] }
+  refutation.accept(Step { choices, reason: :jammed(jam) })
+}
+
+test "a lesson only has to join its block if its elective has no other kind left" {
+  expect is_jammed(three_sciences, [at(0, 0), twin_at(1, 0)])
+  expect not is_jammed(three_sciences, [at(0, 0)])
+  expect is_jammed(three_sciences, [at(0, 0), twin_at(4, 1)])
+  expect not is_jammed(three_sciences, [twin_at(1, 0), twin_at(3, 1)])
+
+  // Now Chem has two lessons that don't need the lab.
+  longer = "{three_sciences}\nlessons Bio, Chem, Physics; singles 1"
+  expect not is_jammed(longer, [at(0, 0), twin_at(4, 1)])
+  expect is_jammed(longer, [at(0, 0), twin_at(4, 1), twin_at(4, 2)])
+}
+
+test "an elective only has no partner for its block once each kind of its lessons is ruled out" {
+  var refutation = Refutation(school_of(three_sciences))
+  choices = [at(0, 0), twin_at(4, 1)]
+  no_partner = Step { choices, reason: :no_partner(twin_at(1, 0)) }
+  expect not refutation.accept(no_partner)
+
+  jam = Jam { choices: [at(0, 0), twin_at(1, 0)], period: 0, rooms: [0] }
+  expect refutation.accept(Step { choices: jam.choices, reason: :jammed(jam) })
+  expect not refutation.accept(Step { ..no_partner, choices: [at(0, 0)] })
+  expect refutation.accept(no_partner)
 }

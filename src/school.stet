@@ -54,6 +54,16 @@ pub fn Period.label(self) -> Text { "{@day} {@name}" }
 
 pub fn Lesson.label(self) -> Text { "{@course} #{@number}" }
 
+// Says whether both are singles of one course, or both are doubles.
+pub fn Lesson.is_sibling_of(self, other: Lesson) -> Bool {
+  @length == other.length and @course == other.course
+}
+
+// Says whether both are singles of one block, or both are doubles.
+pub fn Lesson.is_in_step_with(self, other: Lesson) -> Bool {
+  @length == other.length and @block is not none and @block == other.block
+}
+
 pub fn Lesson.kind(self) -> Str {
   if @length == 1 { "single" } else { "double" }
 }

@@ -29,7 +29,7 @@ pub fn Turns.meetings(self, school: School) -> Size {
   claim result == meeting_count(school, school.lessons[@lessons[0]])
 
   first = school.lessons[@lessons[0]]
-  school.lessons.count(other => other.course == first.course and other.length == first.length)
+  school.lessons.count(other => other.is_sibling_of(first))
 }
 
 // Returns true only if no valid timetable has all of the lessons.
@@ -44,9 +44,8 @@ pub fn Turns.run_out(self, facts: Facts) -> Bool {
 
   first = facts.school.lessons[@lessons.first() else return false]
   for at, id in @lessons {
-    lesson = facts.school.lessons[id]
-    if lesson.block is none or lesson.block != first.block { return false }
-    if lesson.length != first.length or (at > 0 and @lessons[at - 1] >= id) { return false }
+    if not facts.school.lessons[id].is_in_step_with(first) { return false }
+    if at > 0 and @lessons[at - 1] >= id { return false }
     if not facts.good_rooms[id].all(room => @rooms.has(room)) { return false }
   }
 
