@@ -1,5 +1,7 @@
 // Looks for crowds: lessons that need more periods, or more rooms, than are open to them.
 import ./crowd { Crowd, Share }
+import ./facts { Choice }
+import ./jam { Jam }
 import ./puzzle { Puzzle }
 import ./shortage { Demand }
 
@@ -29,15 +31,11 @@ pub fn in_week(puzzle: Puzzle, lessons: [Pending], rooms: List<Size>?, extent: E
   crowd_of(puzzle, doubles, halves, rooms, extent)
 }
 
-// Looks for a crowd among lessons that all fill one period, and have too few rooms between them.
-pub fn in_period(puzzle: Puzzle, lessons: [Size], period: Size) -> Crowd? {
-  demands = lessons.map(lesson => Demand { need: 1, options: puzzle.rooms_for[lesson] })
+// Looks among choices that all fill one period for some that have too few rooms between them.
+pub fn in_period(puzzle: Puzzle, choices: [Choice], period: Size) -> Jam? {
+  demands = choices.map(choice => Demand { need: 1, options: puzzle.rooms_for[choice.lesson] })
   found = try shortage.find(demands, puzzle.room_count, 1)
-  Crowd {
-    shares: found.demands.map(at => Share { lesson: lessons[at], periods: 1 }),
-    periods: [period],
-    rooms: found.options,
-  }
+  Jam { choices: found.demands.map(at => choices[at]), period, rooms: found.options }
 }
 
 fn filled_periods(starts: [Size], length: Size) -> List<Size> {

@@ -32,10 +32,7 @@ test "two runs of three periods hold two doubles, and not three" {
 }
 
 test "the lessons of one period need a room each" {
-  expect in_period(one_class(), [0, 2], 3) is none
-  expect in_period(one_class(), [0, 1, 2], 3) == Crowd {
-    shares: [Share { lesson: 0, periods: 1 }, Share { lesson: 1, periods: 1 }],
-    periods: [3],
-    rooms: [0],
-  }
+  [a, b, c] = [0, 1, 2].map(lesson => Choice { lesson, start: 3 }) else panic("there are three")
+  expect in_period(one_class(), [a, c], 3) is none
+  expect in_period(one_class(), [a, b, c], 3) == Jam { choices: [a, b], period: 3, rooms: [0] }
 }

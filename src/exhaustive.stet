@@ -1,6 +1,7 @@
 // The search that tries everything, so that with enough steps it settles any school. It chooses
-// every meeting's start and then every lesson's room. At a dead end it works out which choices are
-// to blame, jumps back to the latest of them, and proposes that as a step of a refutation.
+// each meeting's start and which lessons are paired in it, and then every lesson's room. At a dead
+// end it works out which choices are to blame, jumps back to the latest of them, and proposes that
+// as a step of a refutation.
 import bitset { BitSet }
 import ./crowd { Crowd, Share }
 import ./crowding { Pending }
@@ -19,7 +20,8 @@ pub type Progress =
 // What a dead end depends on: some choices, by their depths, and some meetings.
 type Blame { depths: Set<Size> = Set(), meetings: Set<Size> = Set() }
 
-// The decision about one meeting's start, one lesson's room, or which meeting fills a gap.
+// The decision about one meeting's start, one pick, one lesson's room, or which meeting fills a
+// gap.
 type Level {
   reason: Reason,  // why it's a dead end if every option is ruled out
   untried: List<Choice>,
@@ -36,6 +38,7 @@ pub type Exhaustive {
   trail: Trail,  // has a choice for each level, except that the last may be waiting for one
   levels: List<Level> = [],
   weights: List<Int>,           // how much trouble each meeting has caused
+  pick_order: List<Size>,       // the lessons whose places need a pick
   room_order: List<Size>,       // the lessons, with the hardest to seat first
   groups_of: List<List<Size>>,  // for each meeting
 }
@@ -51,30 +54,40 @@ pub fn Exhaustive.new(puzzle: Puzzle, take weights: List<Int>) -> Exhaustive {
   room_order = ids_below(puzzle.meeting_of.size)
     .sorted_by(lesson => (-puzzle.length_of(lesson), puzzle.rooms_for[lesson].size))
 
-  Exhaustive { trail: Trail(puzzle), weights, room_order, groups_of }
+  pick_order = room_order.filter(lesson => puzzle.needs_pick(lesson))
+  Exhaustive { trail: Trail(puzzle), weights, pick_order, room_order, groups_of }
 }
 
 // Tries one option, or gives up on a level that has none left.
 pub fn Exhaustive.step(edit self, puzzle: Puzzle) -> Progress {
   if @levels.size == @trail.depth() {
-    @levels.push(@next_level(puzzle) else return :solved(@trail.timetable))
+    @levels.push(@next_level(puzzle) else return :solved(@trail.timetable(puzzle)))
   }
 
   edit level = @levels[@levels.size - 1]
   choice = level.untried.pop() else {
     (reason, blame) = (copy level.reason, copy level.blame)
     if reason is :nowhere(lesson) { @weights[puzzle.meeting_of[lesson]] += 1 }
+    if reason is :no_partner(stuck) { @weights[@meeting_for(puzzle, stuck)] += 1 }
     return @jump_back(puzzle, reason, blame)
   }
 
   @trail.push(puzzle, choice)
-  crowd = @find_crowd(puzzle, choice) else return :searching
-  blame = @blame_for(puzzle, crowd)
+  (reason, blame) = @find_shortage(puzzle, choice) else return :searching
   for meeting in blame.meetings { @weights[meeting] += 1 }
-  @jump_back(puzzle, :crowded(crowd), blame)
+  @jump_back(puzzle, reason, blame)
+}
+
+fn Exhaustive.meeting_for(self, puzzle: Puzzle, choice: Choice) -> Size {
+  puzzle.meeting_of[@trail.place_of(puzzle, choice)]
 }
 
 fn Exhaustive.next_level(self, puzzle: Puzzle) -> Level? {
+  for lesson in @pick_order {
+    depth = @trail.start_depth[puzzle.meeting_of[lesson]] else continue
+    if @trail.settler_of(puzzle, lesson) is none { return @level_for_pick(puzzle, lesson, depth) }
+  }
+
   if @most_urgent_meeting() is some(id) {
     gaps = @groups_of[id].filter_map(group => @tightest_gap(puzzle, group))
     if gaps.min_by(gap => gap.slack) is some(gap) and gap.slack < @slack(id) {
@@ -82,19 +95,39 @@ fn Exhaustive.next_level(self, puzzle: Puzzle) -> Level? {
     }
 
     meeting = puzzle.meetings[id]
-    return @level_for(puzzle, meeting.leader, meeting.starts.map(start => Choice {
-      lesson: meeting.leader,
-      start,
-    }))
+    starts = meeting.starts.map(start => Choice { lesson: meeting.leader, start })
+    return @level_for(puzzle, id, :nowhere(meeting.leader), starts)
   }
 
-  lesson = try @room_order.get(@levels.size - puzzle.meetings.size)
-  depth = @trail.start_depth[puzzle.meeting_of[lesson]] else panic("starts come before rooms")
-  start = @trail.choice(depth).start
-  var level =
-    @level_for(puzzle, lesson, puzzle.rooms_for[lesson].map(room => Choice { lesson, start, room }))
-  level.blame.depths.add(depth)
+  lesson = try @room_order.get(@levels.size - puzzle.meetings.size - @pick_order.size)
+  taught = @trail.taught_for(puzzle, lesson) else panic("starts and picks come before rooms")
+  reason: Reason = if taught.or_twin { :no_partner(taught) } else { :nowhere(lesson) }
+  rooms = puzzle.rooms_for[taught.lesson].map(room => Choice { ..taught, room })
+  var level = @level_for(puzzle, puzzle.meeting_of[lesson], reason, rooms)
+  level.blame.depths.add(@settler_of(puzzle, taught))
   level
+}
+
+fn Exhaustive.settler_of(self, puzzle: Puzzle, taught: Choice) -> Size {
+  @trail.settler_of(puzzle, @trail.place_of(puzzle, taught))
+    else panic("the trail has settled this")
+}
+
+// The kind that suits the fewest rooms is tried first, so that the easy ones are left for last.
+fn Exhaustive.level_for_pick(self, puzzle: Puzzle, lesson: Size, start_depth: Size) -> Level {
+  start = @trail.choice(start_depth).start
+  picks = puzzle.kinds_for(lesson).map(kind => Choice { lesson: kind, start, or_twin: true })
+  var untried = List<Choice>()
+  var blame = Blame { depths: Set.of([start_depth]), meetings: Set.of([puzzle.meeting_of[lesson]]) }
+  for pick in picks.sorted_by(pick => -puzzle.rooms_for[pick.lesson].size) {
+    if @trail.takers_of(puzzle, pick.lesson) is some(depths) {
+      blame.depths.extend(depths)
+    } else {
+      untried.push(pick)
+    }
+  }
+
+  Level { reason: :no_partner(picks[0]), untried, blame, dead_end_count: @dead_end_count() }
 }
 
 // How many starts a meeting has left, for the trouble that it has caused. The least goes first.
@@ -113,8 +146,14 @@ fn Exhaustive.most_urgent_meeting(self) -> Size? {
   best
 }
 
-fn Exhaustive.level_for(self, puzzle: Puzzle, lesson: Size, options: [Choice]) -> Level {
-  var untried = List<Choice>(), blame = Blame { meetings: Set.of([puzzle.meeting_of[lesson]]) }
+fn Exhaustive.level_for(
+  self,
+  puzzle: Puzzle,
+  meeting: Size,
+  reason: Reason,
+  options: [Choice],
+) -> Level {
+  var untried = List<Choice>(), blame = Blame { meetings: Set.of([meeting]) }
   for option in reverse options {
     if @trail.closer_of(puzzle, option) is some(depth) {
       blame.depths.add(depth)
@@ -123,7 +162,7 @@ fn Exhaustive.level_for(self, puzzle: Puzzle, lesson: Size, options: [Choice]) -
     }
   }
 
-  Level { reason: :nowhere(lesson), untried, blame, dead_end_count: @dead_end_count() }
+  Level { reason, untried, blame, dead_end_count: @dead_end_count() }
 }
 
 fn Exhaustive.dead_end_count(self) -> Size { @levels.last()?.dead_end_count else 0 }
@@ -189,23 +228,31 @@ fn Exhaustive.blame_for(self, puzzle: Puzzle, crowd: Crowd) -> Blame {
   Blame { depths: @trail.causes_of(puzzle, crowd), meetings }
 }
 
-// Looks for a crowd that the latest choice has made, in its periods' rooms or in someone's week.
-fn Exhaustive.find_crowd(self, puzzle: Puzzle, choice: Choice) -> Crowd? {
+// Returns what's known to be taught in the period.
+fn Exhaustive.taught_in(self, puzzle: Puzzle, period: Size) -> List<Choice> {
+  var taught = List<Choice>()
+  for id, meeting in puzzle.meetings {
+    if @trail.start_of(id) is some(start) and start <= period < start + meeting.length {
+      taught.append(meeting.lessons.filter_map(lesson => @trail.taught_for(puzzle, lesson)))
+    }
+  }
+
+  taught
+}
+
+// Looks for a shortage that the latest choice has made, in its periods' rooms or in someone's week.
+fn Exhaustive.find_shortage(self, puzzle: Puzzle, choice: Choice) -> (Reason, Blame)? {
   if choice.room is not none { return none }
   for period in choice.start..choice.start + puzzle.length_of(choice.lesson) {
-    var lessons = List<Size>()
-    for id, meeting in puzzle.meetings {
-      if @trail.start_of(id) is some(start) and start <= period < start + meeting.length {
-        lessons.extend(meeting.lessons)
-      }
-    }
-
-    if crowding.in_period(puzzle, lessons, period) is some(crowd) { return crowd }
+    jam = crowding.in_period(puzzle, @taught_in(puzzle, period), period) else continue
+    depths = Set.of(jam.choices.map(taught => @settler_of(puzzle, taught)))
+    meetings = Set.of(jam.choices.map(taught => @meeting_for(puzzle, taught)))
+    return (:jammed(jam), Blame { depths, meetings })
   }
 
   for group in Set.of(@trail.just_narrowed().flat_map(meeting => @groups_of[meeting])) {
-    pending = @pending(puzzle, group)
-    if crowding.in_week(puzzle, pending, none, :narrow) is some(crowd) { return crowd }
+    crowd = crowding.in_week(puzzle, @pending(puzzle, group), none, :narrow) else continue
+    return (:crowded(crowd), @blame_for(puzzle, crowd))
   }
 
   none
@@ -220,7 +267,7 @@ fn Exhaustive.jump_back(
 ) -> Progress {
   var depths = blame.depths.keys().sorted()
   choices = depths.map(depth => @trail.choice(depth))
-  blame.meetings.extend(choices.map(choice => puzzle.meeting_of[choice.lesson]))
+  blame.meetings.extend(choices.map(choice => @meeting_for(puzzle, choice)))
   var scope = BitSet.new()
   for meeting in blame.meetings {
     for lesson in puzzle.meetings[meeting].lessons { scope.add(lesson) }

@@ -2,7 +2,7 @@
 import ./cause { Cause, is_overload, is_true }
 import ./crowd { Crowd }
 import ./faults
-import ./school { Lesson, School }
+import ./school { School }
 import ./turns { Turns }
 import ./wording { series, short_series }
 
@@ -52,45 +52,7 @@ pub fn of_impossible(school: School, cause: Cause) -> Text {
     }
   }
 
-  blocks = blocks_to_pair_again(school, cause)
-  if blocks.is_empty() { return "Impossible: no timetable exists.\n{why}" }
-
-  """
-    Impossible with the lessons of {series(blocks)} paired in the order that they're listed.
-    {why}
-    Another pairing may have a timetable. To try one, reorder an elective's lessons lines.
-    """
-}
-
-// The solver only tries the pairing that the files give. This names the blocks in which another one
-// might get round the cause, which takes two electives whose lessons differ in the rooms they suit.
-fn blocks_to_pair_again(school: School, cause: Cause) -> List<Text> {
-  blamed: List<Size> = match cause {
-    :exhausted(lessons) => lessons
-    // However a block is paired, its lessons have the same people and the same possible starts.
-    :no_room(_) | :no_time(_) | :double_booked(_, _) | :block_lacks_rooms(_) => []
-    :people_overloaded(_, _) | :rivals_overloaded(_) | :rooms_overloaded(_) => []
-  }
-
-  var varied = Map<Size, Int>()  // for each leader, how many of its lessons a swap would change
-  for id in blamed {
-    if has_unlike_sibling(school, school.lessons[id]) {
-      varied.increment(school.lessons[id].leader)
-    }
-  }
-
-  leaders = varied.keys().filter(leader => varied[leader] > 1)
-  Set.of(leaders.map(leader => meeting_name(school, leader))).keys()
-}
-
-// Says whether the course has another lesson of this length, which suits different rooms.
-fn has_unlike_sibling(school: School, lesson: Lesson) -> Bool {
-  rooms = faults.good_rooms(school, lesson)
-  school.lessons.any(other => {
-    other.course == lesson.course
-      and other.length == lesson.length
-      and faults.good_rooms(school, other) != rooms
-  })
+  "Impossible: no timetable exists.\n{why}"
 }
 
 fn no_room(school: School, id: Size) -> Text {

@@ -335,35 +335,6 @@ fn Model.expected_explanation(self, cause: Cause) -> Text {
   }
 }
 
-// Says whether the two run together, and each could give way to a lesson that suits other rooms.
-fn Model.could_both_be_swapped(self, a: Size, b: Size) -> Bool {
-  a != b and @lessons[a].meeting == @lessons[b].meeting and [a, b].all(id => {
-    @pairings().any(model => {
-      model.running_with(@lessons[id]).any(lesson => {
-        lesson.course == @lessons[id].course and @rooms_for([lesson]) != @rooms_for([@lessons[id]])
-      })
-    })
-  })
-}
-
-fn Model.expected_verdict(self, cause: Cause) -> Text {
-  reason = @expected_explanation(cause)
-  blamed: List<Size> = match cause {
-    :exhausted(lessons) => lessons
-    else => []
-  }
-
-  swappable = blamed.filter(a => blamed.any(b => @could_both_be_swapped(a, b)))
-  blocks = Set.of(swappable.filter_map(id => @lessons[id].block.map(block => "the block {block}")))
-  if blocks.is_empty() { return "Impossible: no timetable exists.\n{reason}" }
-
-  """
-    Impossible with the lessons of {listed(blocks.keys())} paired in the order that they're listed.
-    {reason}
-    Another pairing may have a timetable. To try one, reorder an elective's lessons lines.
-    """
-}
-
 test "on drawn schools, every name and number in an explanation is as the model says" {
   var rng = random.new(2), all_text = ""
   for _ in 0..5000 {
@@ -371,14 +342,14 @@ test "on drawn schools, every name and number in an explanation is as the model 
     school = drawn.parsed()
     var budget = Budget(1h, 1_000_000)
     :impossible(cause) = solver.solve(school, edit budget, 1) else continue
-    expected = Model(drawn).expected_verdict(cause)
+    expected = "Impossible: no timetable exists.\n{Model(drawn).expected_explanation(cause)}"
     expect of_impossible(school, cause) == expected
     all_text.add(expected)
   }
 
   for words in [
     "there's none", "in a row", "is away", "in both", "a room each", "to attend", "No two",
-    "Too many", "Every way", "The doubles", "The lessons", "each elective has", "Another pairing",
+    "Too many", "Every way", "The doubles", "The lessons", "each elective has",
   ] {
     expect all_text.contains(words)
   }

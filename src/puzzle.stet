@@ -7,6 +7,7 @@ import ./school { Length, School }
 // Lessons that start together: one of each elective in a block, or else a single lesson. A block's
 // are paired as they're listed, but each only holds a place, which a search may give to another.
 pub data Meeting {
+  // the lesson that arguments know it by, which is of one elective throughout a block
   leader: Size,
   lessons: List<Size> = [],
   length: Length,
@@ -48,7 +49,7 @@ pub fn Puzzle.new(school: School) -> Puzzle {
   for at, rivals in rivals_of(groups, meetings.size) { meetings[at].rivals = rivals }
 
   rooms_for = suitable_rooms(school)
-  Puzzle {
+  var puzzle = Puzzle {
     period_count: school.periods.size,
     room_count: school.rooms.size,
     blocks: blocks_of(school, meetings),
@@ -58,12 +59,45 @@ pub fn Puzzle.new(school: School) -> Puzzle {
     swaps_for: swaps_of(school, rooms_for),
     rooms_for,
   }
+
+  for block in copy puzzle.blocks { puzzle.choose_leaders(school, block) }
+  puzzle
+}
+
+// Only the other electives' lessons have to be paired with the leaders, so the most varied one
+// leads.
+fn Puzzle.choose_leaders(edit self, school: School, block: [Size]) {
+  first = @meetings[block[0]].lessons.min_by(id => -@kinds_for(id).size) else panic("no lessons")
+  for at in block {
+    @meetings[at].leader = @meetings[at].lessons.first_where(
+      id => school.lessons[id].is_sibling_of(school.lessons[first])
+    ) else panic("a meeting has a lesson of each elective")
+  }
 }
 
 pub fn Puzzle.length_of(self, lesson: Size) -> Length { @meetings[@meeting_of[lesson]].length }
 
 // Says whether two lessons of one elective and length could swap without moving any other.
 pub fn Puzzle.are_alike(self, a: Size, b: Size) -> Bool { @rooms_for[a] == @rooms_for[b] }
+
+// Like `swaps_for`, but with only the first of those that are alike.
+pub fn Puzzle.kinds_for(self, lesson: Size) -> List<Size> {
+  var kinds = List<Size>()
+  for other in @swaps_for[lesson] {
+    if not kinds.any(kind => @are_alike(kind, other)) { kinds.push(other) }
+  }
+
+  kinds
+}
+
+pub fn Puzzle.is_leader(self, lesson: Size) -> Bool {
+  @meetings[@meeting_of[lesson]].leader == lesson
+}
+
+// Says whether it matters which of its elective's lessons joins the leader in this one's place.
+pub fn Puzzle.needs_pick(self, lesson: Size) -> Bool {
+  not @swaps_for[lesson].is_empty() and not @is_leader(lesson)
+}
 
 pub fn ids_below(count: Size) -> List<Size> { List.filled_by(count, id => Size(id)) }
 

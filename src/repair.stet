@@ -35,11 +35,14 @@ pub fn Repair.new(school: School, puzzle: Puzzle, style: Style, seed: u64) -> Re
   var rng = random.new(seed), waiting = ids_below(puzzle.meetings.size)
   rng.shuffle(edit waiting)
 
-  var days = Map<Text, Size>(), courses = Map<Text, List<Size>>()
+  var days = Map<Text, Size>(), courses = Map<(Bool, Text), List<Size>>()
   day_of = school.periods.map(period => days.get_or_insert(period.day, days.size))
-  for id, meeting in puzzle.meetings {
-    courses.get_or_insert(school.lessons[meeting.leader].course, []).push(id)
-  }
+  names = puzzle.meetings.map(meeting => {
+    lesson = school.lessons[meeting.leader]
+    (lesson.block is none, lesson.block else lesson.course)
+  })
+
+  for id, name in names { courses.get_or_insert(name, []).push(id) }
 
   Repair {
     rng,
@@ -50,7 +53,7 @@ pub fn Repair.new(school: School, puzzle: Puzzle, style: Style, seed: u64) -> Re
     weights: puzzle.meetings.map(meeting => meeting.length * meeting.lessons.size),
     tries: List.filled(puzzle.meetings.size, 0),
     day_of,
-    siblings: puzzle.meetings.map(meeting => courses[school.lessons[meeting.leader].course]),
+    siblings: names.map(name => courses[name]),
   }
 }
 

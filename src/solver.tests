@@ -21,7 +21,8 @@ fn expect_right_verdict(drawn: DrawnSchool, verdict: Verdict) {
       expect model.allows(model.slots_in(timetable_file.format(school, timetable)))
     :impossible(cause) => {
       expect not model.has_timetable()
-      expect explanation.of_impossible(school, cause).starts_with("Impossible")
+      expect explanation.of_impossible(school, cause)
+        .starts_with("Impossible: no timetable exists.")
       if cause is :exhausted(lessons) { expect not model.can_place(lessons) }
     }
     :open(_) => panic("a small school wasn't settled")
@@ -91,9 +92,7 @@ test "a school is only called impossible if no pairing of its blocks' lessons ha
 }
 
 // The other searches usually get there first, so this one is also tried by itself.
-test "the exhaustive search alone agrees with the model" (seed: u64) {
-  var rng = random.new(seed)
-  drawn = draw(edit rng, :tight)
+fn expect_exhaustive_is_right(drawn: DrawnSchool, edit rng: random.Rng) {
   school = drawn.parsed()
   puzzle = Puzzle(school)
 
@@ -115,6 +114,19 @@ test "the exhaustive search alone agrees with the model" (seed: u64) {
         return expect_right_verdict(drawn, impossible(edit refutation, argument))
       }
     }
+  }
+}
+
+test "the exhaustive search alone agrees with the model" (seed: u64) {
+  var rng = random.new(seed)
+  expect_exhaustive_is_right(draw(edit rng, :tight), edit rng)
+}
+
+test "the exhaustive search alone tries every pairing" {
+  set_time_limit(120s)
+  var rng = random.new(5)
+  for _ in 0..2000 {
+    expect_exhaustive_is_right(draw_short_of_rooms(edit rng), edit rng)
   }
 }
 
