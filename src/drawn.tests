@@ -78,6 +78,46 @@ pub fn draw_short_of_rooms(edit rng: Rng) -> DrawnSchool {
   drawn
 }
 
+// Draws a school whose electives have to take turns in a lab, and have several lessons that are
+// alike. Its other courses want the lab too, at the few times when their teachers are in.
+pub fn draw_taking_turns(edit rng: Rng) -> DrawnSchool {
+  periods = numbered("", 1, rng.between(3, 4))
+  var drawn = DrawnSchool {
+    days: [Days { names: ["D0"], sessions: [periods] }],
+    classes: [Class { name: "Year 7", students: student_names }],
+  }
+
+  for at, name in numbered("R", 1, rng.between(3, 4)) {
+    features = if at == 0 { feature_names } else { some_of(edit rng, feature_names, 0.3) }
+    drawn.rooms.push(Rooms { names: [name], seats: 1, features })
+  }
+
+  names = numbered("C", 0, 5)
+  electives = names[..rng.between(2, 3)]
+  drawn.blocks.push(Block { name: "B0", electives })
+  lengths: List<Int> = if periods.size == 4 and rng.chance(0.3) { [2, 2] } else { [1, 1, 1] }
+  for at, name in names {
+    is_elective = at < electives.size
+    away =
+      some_of(edit rng, periods.map(period => "D0 {period}"), if is_elective { 0.0 } else { 0.3 })
+    drawn.teachers.push(Teachers { names: [teacher_names[at]], away })
+    drawn.courses.push(Courses {
+      names: [name],
+      teachers: [teacher_names[at]],
+      students: [student_names[at]],
+    })
+
+    for length in if is_elective { lengths } else { [Int(one_or_two(edit rng, 0.3))] } {
+      needs = some_of(edit rng, feature_names, 0.25)
+      line = Lessons { courses: [name], singles: 2 - length, doubles: length - 1, needs, seats: 0 }
+      drawn.lessons.push(line)
+    }
+  }
+
+  drawn.files = scatter(edit rng, drawn.lines_by_kind())
+  drawn
+}
+
 // Returns what the program makes of the files.
 pub fn DrawnSchool.parsed(self) -> School { school_file.parse(@files) }
 

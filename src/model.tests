@@ -200,7 +200,9 @@ pub fn Model.works_as_listed(self) -> Bool {
 pub fn Model.pairings(self) -> List<Model> {
   var found: List<Model> = [self]
   for at, lesson in @lessons {
-    if lesson.block is none { continue }
+    // One elective can stay as it is, since that only names the meetings.
+    first = @lessons.first_where(other => other.block == lesson.block)?.course
+    if lesson.block is none or lesson.course == first { continue }
     for model in copy found {
       for earlier, other in @lessons[..at] {
         if other.course != lesson.course or other.length != lesson.length { continue }

@@ -1,5 +1,5 @@
 // Compares the solver and the check with the slow model, on drawn schools.
-import ./drawn { DrawnSchool, Scale, draw, draw_short_of_rooms }
+import ./drawn { DrawnSchool, Scale, draw, draw_short_of_rooms, draw_taking_turns }
 import ./explanation
 import ./model { Model }
 import ./records { Source }
@@ -89,6 +89,23 @@ test "a school is only called impossible if no pairing of its blocks' lessons ha
   }
 
   expect paired_again > 50
+}
+
+test "electives that take turns are settled as the model says, by either search" {
+  set_time_limit(120s)
+  var rng = random.new(6), outcomes = Map<Text, Int>()
+  for _ in 0..300 {
+    drawn = draw_taking_turns(edit rng)
+    verdict = verdict_on(drawn, 1)
+    expect_right_verdict(drawn, verdict)
+    expect_exhaustive_is_right(drawn, edit rng)
+    outcomes.increment(match verdict {
+      :impossible(cause) => kind_of(cause)
+      else => if Model(drawn).works_as_listed() { "solved" } else { "paired again" }
+    })
+  }
+
+  expect ["block_lacks_rooms", "exhausted", "paired again"].all(kind => outcomes.has(kind))
 }
 
 // The other searches usually get there first, so this one is also tried by itself.
