@@ -1,7 +1,7 @@
 // Why a school is impossible, in terms that a scheduler can act on. The searches only propose a
 // cause. It's checked here, so that the explanation can't blame the wrong people, lessons or rooms.
 import ./crowd { Crowd, Share, filled }
-import ./facts { Facts, is_bad_start, is_busy_with }
+import ./facts { Facts, can_be_paired, is_bad_start, is_busy_with }
 import ./faults
 import ./refutation { Refutation }
 import ./rules
@@ -10,7 +10,7 @@ import ./turns { Turns, are_too_few }
 
 pub type Cause =
   | no_room(lesson: Size)
-  | no_time(lessons: List<Size>)  // these run together
+  | no_time(lessons: List<Size>)  // one lesson, or one of each elective in a block
   | double_booked(first: Size, second: Size)
   | block_lacks_rooms(Turns)
   | people_overloaded(people: List<Size>, Crowd)
@@ -22,11 +22,10 @@ pub type Cause =
 pub spec fn is_true(school: School, cause: Cause) -> Bool {
   match cause {
     :no_room(id) => id < school.lessons.size and can_only_use(school, id, [])
-    :no_time(lessons) => is_one_meeting(school, lessons) and every start in 0..school.periods.size {
-      is_bad_start(school, leader_of(school, lessons[0]), start)
-    }
+    :no_time(lessons) => is_one_meeting(school, lessons)
+      and every start in 0..school.periods.size { is_bad_start(school, lessons[0], start) }
     :double_booked(first, second) => first < second < school.lessons.size
-      and leader_of(school, first) == leader_of(school, second)
+      and can_be_paired(school, first, second)
       and rules.share_a_person(school.lessons[first], school.lessons[second])
     :block_lacks_rooms(turns) =>
       are_too_few(school, turns) and share_their_rooms(school, turns.lessons, turns.rooms)
@@ -34,9 +33,7 @@ pub spec fn is_true(school: School, cause: Cause) -> Bool {
       and are_rivals(school, crowd)
       and people.size > 0
       and every person in people {
-        every share in crowd.shares {
-          is_busy_with(school, leader_of(school, share.lesson), person)
-        }
+        every share in crowd.shares { is_busy_with(school, share.lesson, person) }
       }
     :rooms_overloaded(crowd) => is_overload(school, crowd)
       and crowd.rooms is some(rooms)
@@ -47,19 +44,24 @@ pub spec fn is_true(school: School, cause: Cause) -> Bool {
   }
 }
 
-spec fn leader_of(school: School, lesson: Int) -> Int { school.lessons.get(lesson)?.leader else -1 }
-
-// With each of these lessons, the list has all that run with it.
+// With each lesson of a block, the list has one of the same length from each of the other
+// electives.
 spec fn are_whole_meetings(school: School, lessons: [Size]) -> Bool {
   (every id in lessons { id < school.lessons.size })
     and is_ascending(lessons)
-    and every id, lesson in school.lessons { lessons.has(id) == lessons.has(lesson.leader) }
+    and every id in lessons {
+      every other, partner in school.lessons {
+        if can_be_paired(school, id, other) {
+          any listed in lessons { school.lessons[listed].is_sibling_of(partner) }
+        }
+      }
+    }
 }
 
 spec fn is_one_meeting(school: School, lessons: [Size]) -> Bool {
-  lessons.size > 0
-    and are_whole_meetings(school, lessons)
-    and every id in lessons { leader_of(school, id) == leader_of(school, lessons[0]) }
+  lessons.size > 0 and are_whole_meetings(school, lessons) and every at, id in lessons {
+    every other in lessons[..at] { can_be_paired(school, id, other) }
+  }
 }
 
 // So nothing is counted twice.
@@ -92,9 +94,7 @@ spec fn share_their_rooms(school: School, lessons: [Size], rooms: [Size]) -> Boo
 // No two of the crowd's lessons run together, and any two share a person, if only through a block.
 spec fn are_rivals(school: School, crowd: Crowd) -> Bool {
   crowd.rooms is none and every at, share in crowd.shares {
-    every other in crowd.shares[..at] {
-      facts.are_rivals(school, leader_of(school, share.lesson), leader_of(school, other.lesson))
-    }
+    every other in crowd.shares[..at] { facts.are_rivals(school, share.lesson, other.lesson) }
   }
 }
 
@@ -112,7 +112,7 @@ pub spec fn is_overload(school: School, crowd: Crowd) -> Bool {
 
 spec fn always_fills(school: School, periods: [Size], share: Share) -> Bool {
   share.lesson < school.lessons.size and every start in 0..school.periods.size {
-    is_bad_start(school, leader_of(school, share.lesson), start)
+    is_bad_start(school, share.lesson, start)
       or filled(school.lessons[share.lesson], start, periods) >= share.periods
   }
 }
@@ -126,11 +126,11 @@ pub fn Cause.is_confirmed(self, refutation: Refutation) -> Bool {
   match self {
     :no_room(id) => known.good_rooms[id].is_empty()
     :no_time(lessons) => not lessons.is_empty()
-      and check_whole_meetings(school, lessons)
-      and lessons.all(id => run_together(school, id, lessons[0]))
+      and check_whole_meetings(known, lessons)
+      and (every at, id in lessons { lessons[..at].all(other => known.can_pair(id, other)) })
       and every start in 0..school.periods.size { known.cannot_start(lessons[0], start) }
     :double_booked(first, second) => first < second
-      and run_together(school, first, second)
+      and known.can_pair(first, second)
       and faults.share_a_person(school.lessons[first], school.lessons[second])
     :block_lacks_rooms(turns) =>
       turns.run_out(known) and check_rooms(known, turns.lessons, turns.rooms)
@@ -142,12 +142,8 @@ pub fn Cause.is_confirmed(self, refutation: Refutation) -> Bool {
       and crowd.rooms is some(rooms)
       and check_rooms(known, crowd.shares.map(share => share.lesson), rooms)
     :rivals_overloaded(crowd) => check_overload(known, crowd) and check_rivals(known, crowd)
-    :exhausted(lessons) => check_whole_meetings(school, lessons) and refutation.rests_on(lessons)
+    :exhausted(lessons) => check_whole_meetings(known, lessons) and refutation.rests_on(lessons)
   }
-}
-
-fn run_together(school: School, a: Size, b: Size) -> Bool {
-  school.lessons[a].leader == school.lessons[b].leader
 }
 
 fn check_ascending(ids: [Size]) -> Bool {
@@ -156,13 +152,17 @@ fn check_ascending(ids: [Size]) -> Bool {
   every at in 1..ids.size { ids[at - 1] < ids[at] }
 }
 
-fn check_whole_meetings(school: School, lessons: [Size]) -> Bool {
-  claim if result { are_whole_meetings(school, lessons) }
+fn check_whole_meetings(known: Facts, lessons: [Size]) -> Bool {
+  claim if result { are_whole_meetings(known.school, lessons) }
 
-  listed = Set.of(lessons)
-  lessons.all(id => id < school.lessons.size)
-    and check_ascending(lessons)
-    and every id, lesson in school.lessons { listed.has(id) == listed.has(lesson.leader) }
+  all = known.school.lessons
+  if not lessons.all(id => id < all.size) or not check_ascending(lessons) { return false }
+  for other, partner in all {
+    if not lessons.any(id => known.can_pair(id, other)) { continue }
+    if not lessons.any(id => all[id].is_sibling_of(partner)) { return false }
+  }
+
+  true
 }
 
 fn check_rooms(known: Facts, lessons: [Size], rooms: [Size]) -> Bool {

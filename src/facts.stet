@@ -30,44 +30,60 @@ pub spec fn Facts.holds(self, choice: Choice, timetable: [Placement?]) -> Bool {
   any id in 0..timetable.size { @is_made_by(choice, timetable, id) }
 }
 
-// The person attends one of the lessons that run with this leader.
-pub spec fn is_busy_with(school: School, leader: Int, person: Int) -> Bool {
-  any lesson in school.lessons {
-    lesson.leader == leader and any id in lesson.people { id == person }
+// However a block is paired, its singles all have the same people and the same times open to them,
+// and so do its doubles. This says that two lessons are alike in that way.
+pub spec fn are_in_step(school: School, a: Int, b: Int) -> Bool {
+  0 <= a < school.lessons.size
+    and 0 <= b < school.lessons.size
+    and school.lessons[a].length == school.lessons[b].length
+    and (a == b or rules.share_a_block(school.lessons[a], school.lessons[b]))
+}
+
+// Some pairing of a block has these two lessons run together.
+pub spec fn can_be_paired(school: School, a: Int, b: Int) -> Bool {
+  are_in_step(school, a, b) and school.lessons[a].course != school.lessons[b].course
+}
+
+// The person attends this lesson, or an elective that runs with it.
+pub spec fn is_busy_with(school: School, lesson: Int, person: Int) -> Bool {
+  any id, other in school.lessons {
+    are_in_step(school, lesson, id) and any each in other.people { each == person }
   }
 }
 
-// Someone attends both a lesson that runs with the one leader, and one that runs with the other.
+// The two lessons never run together, and someone is busy with both.
 pub spec fn are_rivals(school: School, a: Int, b: Int) -> Bool {
-  a != b and any person: Int {
+  a != b and not can_be_paired(school, a, b) and any person: Int {
     is_busy_with(school, a, person) and is_busy_with(school, b, person)
   }
 }
 
-// One of the lessons that run with this leader can't start then.
-pub spec fn is_bad_start(school: School, leader: Int, start: Int) -> Bool {
-  any lesson in school.lessons {
-    lesson.leader == leader and not rules.is_good_time(school, lesson, start)
+// This lesson can't start then, or an elective that runs with it can't.
+pub spec fn is_bad_start(school: School, lesson: Int, start: Int) -> Bool {
+  any id, other in school.lessons {
+    are_in_step(school, lesson, id) and not rules.is_good_time(school, other, start)
   }
 }
 
 // A school, with tables that make the questions below quick to answer.
 pub type Facts {
   pub readonly school: School,
-  people: List<BitSet>,                       // for each leader
-  bad_starts: List<BitSet>,                   // for each leader
+  heads: List<Size>,                          // for each lesson, the first that's in step with it
+  people: List<BitSet>,                       // for each head
+  bad_starts: List<BitSet>,                   // for each head
   pub readonly good_rooms: List<List<Size>>,  // for each lesson
 }
+  claim are_heads(@school, @heads)
   claim @people.size == @school.lessons.size and @bad_starts.size == @school.lessons.size
   claim @good_rooms.size == @school.lessons.size
-  claim every leader, people in @people {
+  claim every head, people in @people {
     every person: Int {
-      if people.has(person) { is_busy_with(@school, leader, person) }
+      if people.has(person) { is_busy_with(@school, head, person) }
     }
   }
-  claim every leader, starts in @bad_starts {
+  claim every head, starts in @bad_starts {
     every start: Int {
-      if starts.has(start) { is_bad_start(@school, leader, start) }
+      if starts.has(start) { is_bad_start(@school, head, start) }
     }
   }
   claim every lesson, rooms in @good_rooms {
@@ -76,42 +92,65 @@ pub type Facts {
     }
   }
 
+spec fn are_heads(school: School, heads: [Size]) -> Bool {
+  heads.size == school.lessons.size and every id, head in heads { are_in_step(school, head, id) }
+}
+
 pub fn Facts.new(school: School) -> Facts {
   claim result.school == school
 
+  heads = heads_of(school)
   Facts {
     school,
-    people: people_by_leader(school),
-    bad_starts: bad_starts_by_leader(school),
+    people: people_by_head(school, heads),
+    bad_starts: bad_starts_by_head(school, heads),
+    heads,
     good_rooms: school.lessons.map(lesson => faults.good_rooms(school, lesson)),
   }
 }
 
-fn people_by_leader(school: School) -> List<BitSet> {
+fn heads_of(school: School) -> List<Size> {
+  claim are_heads(school, result)
+
+  var heads = List<Size>(), firsts = Map<(Text, Int), Size>()
+  for id, lesson in school.lessons {
+    if lesson.block is some(block) {
+      heads.push(firsts.get_or_insert((block, lesson.length), id))
+    } else {
+      heads.push(id)
+    }
+  }
+
+  heads
+}
+
+fn people_by_head(school: School, heads: [Size]) -> List<BitSet> {
+  proved require are_heads(school, heads)
   claim result.size == school.lessons.size
-  claim every leader, people in result {
+  claim every head, people in result {
     every person: Int {
-      if people.has(person) { is_busy_with(school, leader, person) }
+      if people.has(person) { is_busy_with(school, head, person) }
     }
   }
 
   var found = List.filled(school.lessons.size, BitSet.new())
-  for lesson in school.lessons { found[lesson.leader].add_all(BitSet.of(lesson.people)) }
+  for id, lesson in school.lessons { found[heads[id]].add_all(BitSet.of(lesson.people)) }
   found
 }
 
-fn bad_starts_by_leader(school: School) -> List<BitSet> {
+fn bad_starts_by_head(school: School, heads: [Size]) -> List<BitSet> {
+  proved require are_heads(school, heads)
   claim result.size == school.lessons.size
-  claim every leader, starts in result {
+  claim every head, starts in result {
     every start: Int {
-      if starts.has(start) { is_bad_start(school, leader, start) }
+      if starts.has(start) { is_bad_start(school, head, start) }
     }
   }
 
   var found = List.filled(school.lessons.size, BitSet.new())
-  for lesson in school.lessons {
+  for id, lesson in school.lessons {
     for start in 0..school.periods.size {
-      if not faults.is_good_time(school, lesson, start) { found[lesson.leader].add(start) }
+      if not faults.is_good_time(school, lesson, start) { found[heads[id]].add(start) }
     }
   }
 
@@ -120,18 +159,24 @@ fn bad_starts_by_leader(school: School) -> List<BitSet> {
 
 pub fn Facts.attends(self, person: Size, lesson: Size) -> Bool {
   require lesson < @school.lessons.size
-  claim if result {
-    is_busy_with(@school, @school.lessons[lesson].leader, person)
-  }
+  claim if result { is_busy_with(@school, lesson, person) }
 
-  @people[@school.lessons[lesson].leader].has(person)
+  @people[@heads[lesson]].has(person)
 }
 
 pub fn Facts.cannot_start(self, lesson: Size, start: Size) -> Bool {
   require lesson < @school.lessons.size
-  claim if result { is_bad_start(@school, @school.lessons[lesson].leader, start) }
+  claim if result { is_bad_start(@school, lesson, start) }
 
-  @bad_starts[@school.lessons[lesson].leader].has(start)
+  @bad_starts[@heads[lesson]].has(start)
+}
+
+pub fn Facts.can_pair(self, a: Size, b: Size) -> Bool {
+  require a < @school.lessons.size, b < @school.lessons.size
+  claim result == can_be_paired(@school, a, b)
+
+  @school.lessons[a].is_in_step_with(@school.lessons[b])
+    and @school.lessons[a].course != @school.lessons[b].course
 }
 
 pub fn Facts.are_twins(self, a: Size, b: Size) -> Bool {
@@ -173,10 +218,7 @@ pub fn Facts.bars(self, choice: Choice) -> Bool {
 // person, or if any of the lessons that they run with do.
 pub fn Facts.keeps_apart(self, a: Size, b: Size) -> Bool {
   require a < @school.lessons.size, b < @school.lessons.size
-  claim if result {
-    are_rivals(@school, @school.lessons[a].leader, @school.lessons[b].leader)
-  }
-
+  claim if result { are_rivals(@school, a, b) }
   claim every timetable: List<Placement?> {
     if result
         and rules.is_valid_so_far(@school, timetable)
@@ -186,9 +228,7 @@ pub fn Facts.keeps_apart(self, a: Size, b: Size) -> Bool {
     }
   }
 
-  a_leader = @school.lessons[a].leader
-  b_leader = @school.lessons[b].leader
-  a_leader != b_leader and @people[a_leader].has_any(@people[b_leader])
+  a != b and not @can_pair(a, b) and @people[@heads[a]].has_any(@people[@heads[b]])
 }
 
 // Returns true only if no valid timetable has both choices.
@@ -203,7 +243,7 @@ pub fn Facts.are_in_conflict(self, a: Choice, b: Choice) -> Bool {
   first = @school.lessons[a.lesson]
   second = @school.lessons[b.lesson]
   are_exact = not a.or_twin and not b.or_twin
-  if are_exact and first.leader == second.leader and a.start != b.start { return true }
+  if are_exact and a.lesson == b.lesson and a.start != b.start { return true }
   if a.start >= b.start + second.length or b.start >= a.start + first.length { return false }
   (first.course != second.course and a.room is not none and a.room == b.room)
     or (are_exact and @keeps_apart(a.lesson, b.lesson))

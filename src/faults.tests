@@ -18,24 +18,9 @@ fn small_school() -> School {
       Person { name: "Ben", role: :student },
     ],
     lessons: [
-      Lesson {
-        course: "Physics",
-        number: 1,
-        length: 2,
-        people: [0, 2, 3],
-        needs: ["lab"],
-        leader: 0,
-      },
-      Lesson { course: "Polish", number: 1, length: 1, people: [0, 2], block: "B", leader: 1 },
-      Lesson {
-        course: "French",
-        number: 1,
-        length: 1,
-        people: [1, 3],
-        seats: 2,
-        block: "B",
-        leader: 1,
-      },
+      Lesson { course: "Physics", number: 1, length: 2, people: [0, 2, 3], needs: ["lab"] },
+      Lesson { course: "Polish", number: 1, length: 1, people: [0, 2], block: "B" },
+      Lesson { course: "French", number: 1, length: 1, people: [1, 3], seats: 2, block: "B" },
     ],
   }
 }

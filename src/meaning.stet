@@ -210,18 +210,16 @@ pub spec fn lessons_of(lessons: [Lesson], course: [u8], length: Int) -> [Int] {
     .filter(id => lessons.get(id)?.length == length)
 }
 
-pub spec fn leaders_of(line: Record, lessons: [Lesson], length: Int) -> [Int] {
-  lessons_of(lessons, line.listed("electives").first() else [], length)
+// How many singles the block's first elective has, or how many doubles.
+pub spec fn lesson_count(line: Record, lessons: [Lesson], length: Int) -> Int {
+  lessons_of(lessons, line.listed("electives").first() else [], length).size
 }
 
-// An elective's nth single runs with the first elective's nth single, and likewise its doubles.
-pub spec fn is_paired(line: Record, lessons: [Lesson], elective: [u8], length: Int) -> Bool {
+// The elective has as many singles, or doubles, as the first one, and they're in the line's block.
+pub spec fn is_in_block(line: Record, lessons: [Lesson], elective: [u8], length: Int) -> Bool {
   own = lessons_of(lessons, elective, length)
-  leaders = leaders_of(line, lessons, length)
-  own.size == leaders.size and every at, id in own {
-    lessons[id].leader == leaders[at]
-      and lessons[id].block is some(block)
-      and line.named() == [block.bytes]
+  own.size == lesson_count(line, lessons, length) and every id in own {
+    lessons[id].block is some(block) and line.named() == [block.bytes]
   }
 }
 
@@ -238,12 +236,9 @@ pub spec fn is_elective(lines: [Record], course: [u8]) -> Bool {
 pub spec fn has_blocks(lines: [Record], lessons: [Lesson]) -> Bool {
   (every line in lines {
     every elective in line.listed("electives") {
-      every length in 1..3 { is_paired(line, lessons, elective, length) }
+      every length in 1..3 { is_in_block(line, lessons, elective, length) }
     }
-  })
-    and every id, lesson in lessons {
-      is_elective(lines, lesson.course) or (lesson.leader == id and lesson.block is none)
-    }
+  }) and every lesson in lessons { is_elective(lines, lesson.course) or lesson.block is none }
 }
 
 // The lemmas below say what a block line means to those who follow the timetable.
@@ -270,21 +265,19 @@ pub proof fn electives_run_together(
   }
 
   Lesson { course, length, .. } = school.lessons[id]
-  prove is_paired(block, school.lessons, course, length)
-  prove is_paired(block, school.lessons, other, length)
-  if lessons_of(school.lessons, course, length).find(id) is some(nth) {
-    partner = lessons_of(school.lessons, other, length)[nth]
+  prove is_in_block(block, school.lessons, course, length)
+  prove is_in_block(block, school.lessons, other, length)
+  if lessons_of(school.lessons, other, length).first() is some(partner) {
     rules.blocks_run_together(school, timetable, id, partner, period)
   }
 }
 
-// Only different electives of one block ever have to run together. If any other lessons did, a
+// Only the electives of one block line ever have to run together. If any other lessons did, a
 // school that has a timetable could be called impossible.
 pub proof fn only_electives_are_tied(lines: [Record], school: School, a: Size, b: Size) {
   require describes(lines, school), a < b < school.lessons.size
-  require school.lessons[a].leader == school.lessons[b].leader
+  require rules.share_a_block(school.lessons[a], school.lessons[b])
 
-  claim school.lessons[a].course != school.lessons[b].course
   claim any line in lines {
     line.kind == "block"
       and line.listed("electives").has(school.lessons[a].course.bytes)
@@ -292,39 +285,24 @@ pub proof fn only_electives_are_tied(lines: [Record], school: School, a: Size, b
   }
 
   blocks = of_kind(lines, "block")
-  tied_lessons_share_a_block(blocks, school.lessons, a, b)
-}
-
-proof fn tied_lessons_share_a_block(blocks: [Record], lessons: [Lesson], a: Size, b: Size) {
-  require has_blocks(blocks, lessons), have_distinct_names(blocks), a < b < lessons.size
-  require lessons[a].leader == lessons[b].leader
-  claim lessons[a].course != lessons[b].course
-  claim block_of(blocks, lessons[a]) is not none
-    and block_of(blocks, lessons[a]) == block_of(blocks, lessons[b])
-
-  leader_is_in_the_block(blocks, lessons, a)
-  leader_is_in_the_block(blocks, lessons, b)
-  if block_of(blocks, lessons[a]) is some(at) {
-    prove is_paired(blocks[at], lessons, lessons[a].course, lessons[a].length)
-  }
+  block_is_named_by_its_line(blocks, school.lessons, a)
+  block_is_named_by_its_line(blocks, school.lessons, b)
+  prove block_of(blocks, school.lessons[a]) == block_of(blocks, school.lessons[b])
 }
 
 spec fn block_of(blocks: [Record], lesson: Lesson) -> Int? {
   blocks.find_where(line => line.listed("electives").has(lesson.course.bytes))
 }
 
-proof fn leader_is_in_the_block(blocks: [Record], lessons: [Lesson], id: Size) {
+proof fn block_is_named_by_its_line(blocks: [Record], lessons: [Lesson], id: Size) {
   require has_blocks(blocks, lessons), id < lessons.size
   claim if block_of(blocks, lessons[id]) is some(at) {
-    lessons.get(lessons[id].leader) is some(leader)
-      and leader.length == lessons[id].length
-      and leader.block is some(name)
-      and blocks[at].named() == [name.bytes]
+    lessons[id].block is some(name) and blocks[at].named() == [name.bytes]
   } else {
-    lessons[id].leader == id and lessons[id].block is none
+    lessons[id].block is none
   }
 
   if block_of(blocks, lessons[id]) is some(at) {
-    prove is_paired(blocks[at], lessons, lessons[id].course, lessons[id].length)
+    prove is_in_block(blocks[at], lessons, lessons[id].course, lessons[id].length)
   }
 }

@@ -32,12 +32,19 @@ pub data Puzzle {
 }
 
 pub fn Puzzle.new(school: School) -> Puzzle {
-  var meetings = List<Meeting>(), led_by = Map<Size, Size>(), meeting_of = List<Size>()
+  var meetings = List<Meeting>(), meeting_of = List<Size>()
+  var counts = Map<(Text, Int), Int>(), nth_meetings = Map<(Text, Int, Int), Size>()
   for id, lesson in school.lessons {
-    at = led_by.get_or_insert(lesson.leader, meetings.size)
+    var at = meetings.size
+    if lesson.block is some(block) {
+      counts.increment((lesson.course, lesson.length))
+      nth = counts[(lesson.course, lesson.length)]
+      at = nth_meetings.get_or_insert((block, lesson.length, nth), at)
+    }
+
     if at == meetings.size {
       starts = ids_below(school.periods.size)
-      meetings.push(Meeting { leader: lesson.leader, length: lesson.length, starts })
+      meetings.push(Meeting { leader: id, length: lesson.length, starts })
     }
 
     meetings[at].lessons.push(id)

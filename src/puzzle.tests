@@ -18,3 +18,17 @@ test "people with the same meetings are one group, even if they pick different e
 test "a lesson that can use any room tries the lab last" {
   expect Puzzle(school_of(small_school)).rooms_for == [[0], [1, 0], [1]]
 }
+
+test "a block's singles and doubles meet apart, and each is led by its most varied elective" {
+  puzzle = Puzzle(school_of("""
+    {small_school}
+    lessons Polish, French; doubles 1
+    lessons Polish; singles 1
+    lessons French; singles 1; needs lab
+    """))
+
+  expect puzzle.blocks == [[1, 3], [2]]
+  expect puzzle.meetings.map(meeting => meeting.lessons) == [[0], [1, 2], [3, 4], [5, 6]]
+  expect puzzle.meetings.map(meeting => meeting.leader) == [0, 2, 3, 6]
+  expect puzzle.swaps_for == [[], [], [2, 6], [], [], [], [2, 6]]
+}

@@ -16,7 +16,7 @@ pub type Reason =
   | jammed(Jam)  // these choices would all have to be made, and have too few rooms
   | crowded(Crowd)  // these lessons would each have their share, and can't
   | out_of_turns(Turns)  // a block's lessons don't all fit in the rooms that they need
-  | double_booked(first: Size, second: Size)  // these run together and share a person
+  | double_booked(first: Size, second: Size)  // their electives share a block and a person
 
 // What a step supposes: that the choices are made, and that the lessons in `scope` are placed. With
 // no scope, that's all of the school's lessons.
@@ -92,7 +92,7 @@ fn Refutation.follows(self, step: Step) -> Bool {
     :crowded(crowd) => @is_crowded(step, crowd)
     :out_of_turns(turns) => turns.lessons.all(id => step.is_about(id)) and turns.run_out(@facts)
     :double_booked(first, second) =>
-      step.is_about(first) and is_double_booked(@facts.school, first, second)
+      step.is_about(first) and is_double_booked(@facts, first, second)
   }
 }
 
@@ -234,13 +234,12 @@ fn Refutation.is_crowded(self, step: Step, crowd: Crowd) -> Bool {
   crowd.is_too_large(@facts)
 }
 
-fn is_double_booked(school: School, first: Size, second: Size) -> Bool {
-  require first < school.lessons.size, second < school.lessons.size
+fn is_double_booked(facts: Facts, first: Size, second: Size) -> Bool {
+  require first < facts.school.lessons.size, second < facts.school.lessons.size
   claim every timetable: List<Placement?> {
-    if result and rules.is_valid_so_far(school, timetable) { timetable[first] is none }
+    if result and rules.is_valid_so_far(facts.school, timetable) { timetable[first] is none }
   }
 
-  first != second
-    and school.lessons[first].leader == school.lessons[second].leader
-    and faults.share_a_person(school.lessons[first], school.lessons[second])
+  facts.can_pair(first, second)
+    and faults.share_a_person(facts.school.lessons[first], facts.school.lessons[second])
 }

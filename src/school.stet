@@ -26,9 +26,6 @@ pub data Lesson {
   seats: Size = 0,         // the smallest room that it asks for, whatever the size of the class
   needs: List<Text> = [],  // the features that its room has to have
   block: Text? = none,
-  // Lessons that run together in a block have the same leader, which is one of them. Any other
-  // lesson is its own leader.
-  leader: Size,
 }
 
 pub data School {
@@ -37,12 +34,28 @@ pub data School {
   people: List<Person>,
   lessons: List<Lesson>,
 }
-  where every lesson in lessons {
-    lesson.leader < lessons.size
-      and lessons[lesson.leader].leader == lesson.leader
-      and lessons[lesson.leader].length == lesson.length
-      and every person in lesson.people { person < people.size }
+  where courses_agree(lessons) and every lesson in lessons {
+    lesson.people.size > 0 and every person in lesson.people { person < people.size }
   }
+
+// A course's lessons all have the same people and block, so any of them can take another's turn.
+fn courses_agree(lessons: [Lesson]) -> Bool {
+  claim if result {
+    every a in lessons {
+      every b in lessons {
+        if a.course == b.course { a.people == b.people and a.block == b.block }
+      }
+    }
+  }
+
+  var firsts = Map<Text, Size>()
+  for id, lesson in lessons {
+    first = lessons[firsts.get_or_insert(lesson.course, id)]
+    if lesson.people != first.people or lesson.block != first.block { return false }
+  }
+
+  true
+}
 
 // A double has one placement, so it can't change rooms. Its second half is in the next period.
 pub data Placement { start: Size, room: Size }

@@ -1,6 +1,6 @@
 // Reads a school from the files that describe it. README.md gives their format.
+import ./blocks
 import ./meaning
-import ./pairing
 import ./records { Directory, Groups, InputError, Record, Source }
 import ./school { Length, Lesson, Period, Person, Room, School }
 
@@ -41,9 +41,9 @@ fn from_lines(lines: [Record]) -> School {
   teachers = read_teachers(of_kind(lines, "teacher"), periods)
   people = teachers + read_students(of_kind(lines, "class"))
   course_lines = of_kind(lines, "course")
-  unpaired = read_lessons(of_kind(lines, "lessons"), read_courses(course_lines, people))
-  refuse_idle_courses(course_lines, unpaired)
-  lessons = pairing.with_blocks(of_kind(lines, "block"), unpaired)
+  unnumbered = read_lessons(of_kind(lines, "lessons"), read_courses(course_lines, people))
+  refuse_idle_courses(course_lines, unnumbered)
+  lessons = blocks.with_blocks(of_kind(lines, "block"), unnumbered)
   School { periods, rooms, people, lessons }
 }
 
@@ -264,7 +264,7 @@ fn read_courses(lines: [Record], people: [Person]) -> Directory<List<Size>> {
 }
 
 // Returns the lessons that a line asks of one course, with its singles first. Their numbers and
-// leaders depend on other lines, and are left for `pairing.with_blocks`.
+// blocks depend on other lines, and are left for `blocks.with_blocks`.
 fn asked_for(record: Record, course: Str, people: [Size]) -> List<Lesson> {
   claim if succeeds {
     meaning.requests_of(result) == meaning.requests_for(record, course)
@@ -282,7 +282,7 @@ fn asked_for(record: Record, course: Str, people: [Size]) -> List<Lesson> {
 
   seats = record.optional_number("seats")
   needs = record.optional_values("needs")
-  single = Lesson { course, number: 0, length: 1, people, seats, needs, leader: 0 }
+  single = Lesson { course, number: 0, length: 1, people, seats, needs }
   List.filled(singles, single) + List.filled(doubles, Lesson { ..single, length: 2 })
 }
 

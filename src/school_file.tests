@@ -33,11 +33,10 @@ test "reads the week, the rooms and the people" {
   ]
 
   // Ada is named both by herself and by her class, and takes one seat.
-  expect school.lessons
-    == [Lesson { course: "Physics", number: 1, length: 1, people: [0, 2, 3], leader: 0 }]
+  expect school.lessons == [Lesson { course: "Physics", number: 1, length: 1, people: [0, 2, 3] }]
 }
 
-test "a block pairs singles with singles and doubles with doubles, in their order" {
+test "a block has its electives' lessons, which keep their numbers and their needs" {
   school = with_lines("""
     block Options; electives Art, Drama
     lessons Art; singles 2; doubles 1
@@ -47,15 +46,16 @@ test "a block pairs singles with singles and doubles with doubles, in their orde
     course Drama; teacher Hugo, Curie; students Ben
     """)
 
-  expect school.lessons.map(lesson => (lesson.label(), lesson.length, lesson.leader)) == [
-    ("Art #1", 1, 0),
-    ("Art #2", 1, 1),
-    ("Art #3", 2, 2),
-    ("Drama #1", 2, 2),
-    ("Drama #2", 1, 0),
-    ("Drama #3", 1, 1),
-    ("Physics #1", 1, 6),
-  ]
+  expect school.lessons.map(lesson => (lesson.label(), lesson.length, lesson.block is not none))
+    == [
+      ("Art #1", 1, true),
+      ("Art #2", 1, true),
+      ("Art #3", 2, true),
+      ("Drama #1", 2, true),
+      ("Drama #2", 1, true),
+      ("Drama #3", 1, true),
+      ("Physics #1", 1, false),
+    ]
 
   drama = school.lessons[3]
   expect drama.needs == ["stage"] and drama.seats == 40 and drama.people == [1, 0, 3]
