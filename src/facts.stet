@@ -30,6 +30,15 @@ pub spec fn Facts.holds(self, choice: Choice, timetable: [Placement?]) -> Bool {
   any id in 0..timetable.size { @is_made_by(choice, timetable, id) }
 }
 
+// The lesson that makes a choice which holds.
+pub spec fn Facts.maker(self, choice: Choice, timetable: [Placement?]) -> Int {
+  opaque
+
+  claim if @holds(choice, timetable) { @is_made_by(choice, timetable, result) }
+
+  range_list(0, timetable.size).first_where(id => @is_made_by(choice, timetable, id)) else -1
+}
+
 // However a block is paired, its singles all have the same people and the same times open to them,
 // and so do its doubles. This says that two lessons are alike in that way.
 pub spec fn are_in_step(school: School, a: Int, b: Int) -> Bool {
@@ -114,6 +123,11 @@ fn heads_of(school: School) -> List<Size> {
 
   var heads = List<Size>(), firsts = Map<(Text, Int), Size>()
   for id, lesson in school.lessons {
+    invariant heads.size == id and every at, head in heads { are_in_step(school, head, at) }
+    invariant every key, at in firsts {
+      at < id and school.lessons[at].block == key.0 and school.lessons[at].length == key.1
+    }
+
     if lesson.block is some(block) {
       heads.push(firsts.get_or_insert((block, lesson.length), id))
     } else {
@@ -195,9 +209,23 @@ pub fn Facts.has_too_few_twins(self, lesson: Size, starts: Set<Size>) -> Bool {
     }
   }
 
-  var twins = List<Size>()
+  var twins = List<Int>()
   for id in 0..@school.lessons.size {
+    invariant every earlier in 0..id { twins.has(earlier) == @is_twin(earlier, lesson) }
+
     if @are_twins(id, lesson) { twins.push(id) }
+  }
+
+  prove every timetable: List<Placement?> {
+    if every start in starts { @holds(Choice { lesson, start, or_twin: true }, timetable) } {
+      starts.size <= twins.size
+    }
+  } by {
+    pigeonhole(
+      starts.keys(),
+      start => @maker(Choice { lesson, start, or_twin: true }, timetable),
+      twins,
+    )
   }
 
   twins.size < starts.size
@@ -228,7 +256,22 @@ pub fn Facts.keeps_apart(self, a: Size, b: Size) -> Bool {
     }
   }
 
-  a != b and not @can_pair(a, b) and @people[@heads[a]].has_any(@people[@heads[b]])
+  if a == b or @can_pair(a, b) or not @people[@heads[a]].has_any(@people[@heads[b]]) {
+    return false
+  }
+
+  prove are_rivals(@school, a, b)
+  prove every timetable: List<Placement?> {
+    if rules.is_valid_so_far(@school, timetable)
+        and timetable[a] is some(a_at)
+        and timetable[b] is some(b_at) {
+      not rules.overlap(@school.lessons[a], a_at.start, @school.lessons[b], b_at.start)
+    }
+  } by {
+    rivals_never_overlap(@school, timetable, a, b)
+  }
+
+  true
 }
 
 // Returns true only if no valid timetable has both choices.
@@ -247,4 +290,68 @@ pub fn Facts.are_in_conflict(self, a: Choice, b: Choice) -> Bool {
   if a.start >= b.start + second.length or b.start >= a.start + first.length { return false }
   (first.course != second.course and a.room is not none and a.room == b.room)
     or (are_exact and @keeps_apart(a.lesson, b.lesson))
+}
+
+// The rest is the proof.
+
+// The lesson of the other's course that runs with this one.
+pub spec fn partner(school: School, timetable: [Placement?], lesson: Size, other: Size) -> Int {
+  opaque
+
+  claim if rules.is_valid_so_far(school, timetable)
+      and are_in_step(school, lesson, other)
+      and timetable[lesson] is some(placed) {
+    are_in_step(school, lesson, result)
+      and school.lessons[result].course == school.lessons[other].course
+      and rules.starts_at(timetable, result, placed.start)
+  }
+
+  if lesson == other or not are_in_step(school, lesson, other) { return lesson }
+  some(placed) = timetable.get(lesson) else return lesson
+  at = placed else return lesson
+  range_list(0, school.lessons.size).first_where(id => {
+    school.lessons.get(id) is some(found)
+      and found.course == school.lessons[other].course
+      and found.length == school.lessons[other].length
+      and rules.starts_at(timetable, id, at.start)
+  }) else lesson
+}
+
+proof fn different_lessons_go_together(school: School, timetable: [Placement?], a: Int, b: Int) {
+  require rules.is_valid_so_far(school, timetable), 0 <= a < timetable.size, 0 <= b < timetable.size
+  claim if a != b
+      and timetable[a] is some(a_at)
+      and timetable[b] is some(b_at)
+      and rules.overlap(school.lessons[a], a_at.start, school.lessons[b], b_at.start) {
+    every person in school.lessons[a].people { not school.lessons[b].people.has(person) }
+  }
+}
+
+proof fn rivals_never_overlap(school: School, timetable: [Placement?], a: Size, b: Size) {
+  require rules.is_valid_so_far(school, timetable), are_rivals(school, a, b)
+  claim if timetable[a] is some(a_at) and timetable[b] is some(b_at) {
+    not rules.overlap(school.lessons[a], a_at.start, school.lessons[b], b_at.start)
+  }
+
+  prove every x in 0..school.lessons.size {
+    every y in 0..school.lessons.size {
+      if are_in_step(school, a, x)
+          and are_in_step(school, b, y)
+          and rules.share_a_person(school.lessons[x], school.lessons[y])
+          and timetable[a] is some(a_at)
+          and timetable[b] is some(b_at) {
+        not rules.overlap(school.lessons[a], a_at.start, school.lessons[b], b_at.start)
+      }
+    }
+  } by {
+    different_lessons_go_together(
+      school,
+      timetable,
+      partner(school, timetable, a, x),
+      partner(school, timetable, b, y),
+    )
+
+    different_lessons_go_together(school, timetable, a, b)
+    prove school.lessons[a].people.has(school.lessons[a].people[0])
+  }
 }

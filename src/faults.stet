@@ -51,19 +51,34 @@ pub spec fn is_real(school: School, timetable: [Placement?], fault: Fault) -> Bo
 
 spec fn is_split(school: School, timetable: [Placement?], split: Split) -> Bool {
   split.lessons.size > 0
+    and has_all_that_start(school, timetable, split)
     and split.idle.size > 0
-    and (every id: Size {
-      split.lessons.has(id)
-        == (school.lessons.get(id) is some(lesson)
-          and lesson.block == split.block
-          and lesson.length == split.length
-          and rules.starts_at(timetable, id, split.start))
-    })
     and every course: Text {
       split.idle.has(course)
         == (is_elective(school, split.block, course)
           and not rules.starts_one(school, timetable, course, split.length, split.start))
     }
+}
+
+spec fn has_all_that_start(school: School, timetable: [Placement?], split: Split) -> Bool {
+  every id: Size {
+    split.lessons.has(id)
+      == starts_in(school, timetable, split.block, split.length, split.start, id)
+  }
+}
+
+spec fn starts_in(
+  school: School,
+  timetable: [Placement?],
+  block: Str,
+  length: Int,
+  start: Int,
+  id: Int,
+) -> Bool {
+  school.lessons.get(id) is some(lesson)
+    and lesson.block == block
+    and lesson.length == length
+    and rules.starts_at(timetable, id, start)
 }
 
 spec fn is_elective(school: School, block: Str, course: Str) -> Bool {
@@ -186,23 +201,33 @@ fn pair_faults(school: School, a: Size, a_at: Placement, b: Size, b_at: Placemen
   found
 }
 
+spec fn is_faultless(school: School, timetable: [Placement?], a: Int) -> Bool {
+  timetable.size == school.lessons.size
+    and timetable.get(a) is some(some(a_at))
+    and rules.is_well_placed(school, school.lessons[a], a_at)
+    and every b in 0..a {
+      if timetable[b] is some(b_at) {
+        rules.go_together(school.lessons[a], a_at, school.lessons[b], b_at)
+      }
+    }
+}
+
 // Returns one lesson's own faults, and those that it shares with the lessons before it.
 fn lesson_faults(school: School, timetable: [Placement?], a: Size) -> List<Fault> {
   require a < timetable.size, timetable.size == school.lessons.size
-  claim result.is_empty()
-    == (timetable[a] is some(a_at)
-      and rules.is_well_placed(school, school.lessons[a], a_at)
-      and every b in 0..a {
-        if timetable[b] is some(b_at) {
-          rules.go_together(school.lessons[a], a_at, school.lessons[b], b_at)
-        }
-      })
-
+  claim result.is_empty() == is_faultless(school, timetable, a)
   claim every fault in result { is_real(school, timetable, fault) }
 
   placed = timetable[a] else return [:left_out(a)]
   var found = placement_faults(school, a, placed)
   for other in 0..a {
+    invariant found.is_empty()
+      == (rules.is_well_placed(school, school.lessons[a], placed) and every b in 0..other {
+        if timetable[b] is some(b_at) {
+          rules.go_together(school.lessons[a], placed, school.lessons[b], b_at)
+        }
+      })
+
     if timetable[other] is some(other_at) {
       found.append(pair_faults(school, a, placed, other, other_at))
     }
@@ -213,14 +238,44 @@ fn lesson_faults(school: School, timetable: [Placement?], a: Size) -> List<Fault
 
 // Returns the split that the lesson is in, if it has a block and some elective doesn't join it.
 fn split_around(school: School, timetable: [Placement?], lesson: Lesson, start: Size) -> Split? {
+  require timetable.size == school.lessons.size
+  claim (result is none) == rules.has_partners(school, timetable, lesson, start)
+  claim if result is some(split) {
+    lesson.block == split.block and split.length == lesson.length and split.start == start
+  }
+
+  claim if result is some(split) and split.lessons.size > 0 { is_split(school, timetable, split) }
+  claim if result is some(split) { has_all_that_start(school, timetable, split) }
+
   block = try lesson.block
   var lessons = List<Size>(), busy = Set<Text>(), electives = Set<Text>()
   for id, other in school.lessons {
+    invariant every each: Size {
+      lessons.has(each)
+        == (each < id and starts_in(school, timetable, block, lesson.length, start, each))
+    }
+
+    invariant every course: Text {
+      busy.has(course) == any each in lessons { school.lessons.get(each)?.course == course }
+    }
+
+    invariant every course: Text {
+      electives.has(course)
+        == any each in school.lessons[..id] { each.block == block and each.course == course }
+    }
+
     if other.block != block { continue }
     electives.add(other.course)
     if other.length == lesson.length and timetable[id]?.start == start {
       lessons.push(id)
       busy.add(other.course)
+    }
+  }
+
+  prove every course: Text { electives.has(course) == is_elective(school, block, course) }
+  prove every course: Text {
+    if electives.has(course) {
+      busy.has(course) == rules.starts_one(school, timetable, course, lesson.length, start)
     }
   }
 
@@ -231,11 +286,24 @@ fn split_around(school: School, timetable: [Placement?], lesson: Lesson, start: 
 
 // Returns each split once, in the week's order, and then by block with the singles first.
 fn splits(school: School, timetable: [Placement?]) -> List<Split> {
+  require timetable.size == school.lessons.size
+  claim every split in result { is_split(school, timetable, split) }
+  claim result.is_empty() == every id, lesson in school.lessons {
+    if timetable[id] is some(placed) { rules.has_partners(school, timetable, lesson, placed.start) }
+  }
+
   var found = List<Split>()
   for id, lesson in school.lessons {
+    invariant every split in found { is_split(school, timetable, split) }
+    invariant found.is_empty() == every earlier in 0..id {
+      if timetable[earlier] is some(at) {
+        rules.has_partners(school, timetable, school.lessons[earlier], at.start)
+      }
+    }
+
     placed = timetable[id] else continue
     split = split_around(school, timetable, lesson, placed.start) else continue
-    if split.lessons[0] == id { found.push(split) }
+    if not found.has(split) { found.push(split) }
   }
 
   blocks = Set.of(school.lessons.filter_map(lesson => lesson.block)).keys()
@@ -254,6 +322,12 @@ pub fn find(school: School, timetable: [Placement?]) -> List<Fault> {
   claim every fault in result { is_real(school, timetable, fault) }
 
   var found = List<Fault>()
-  for lesson in 0..timetable.size { found.append(lesson_faults(school, timetable, lesson)) }
+  for lesson in 0..timetable.size {
+    invariant every fault in found { is_real(school, timetable, fault) }
+    invariant found.is_empty() == every a in 0..lesson { is_faultless(school, timetable, a) }
+
+    found.append(lesson_faults(school, timetable, lesson))
+  }
+
   found + splits(school, timetable).map(split => Fault.block_split(split))
 }

@@ -134,7 +134,20 @@ fn Refutation.is_used_up(self, step: Step, candidate: Choice) -> Bool {
   if not candidate.or_twin { return false }
   var starts = Set.of([candidate.start])
   for choice in step.choices {
+    invariant every start in starts {
+      start == candidate.start
+        or any made in step.choices { made.lesson == candidate.lesson and made.start == start }
+    }
+
     if choice.lesson == candidate.lesson { starts.add(choice.start) }
+  }
+
+  prove every timetable: List<Placement?> {
+    if meets(@facts, timetable, step.choices, step.scope) and @facts.holds(candidate, timetable) {
+      every start in starts {
+        @facts.holds(Choice { lesson: candidate.lesson, start, or_twin: true }, timetable)
+      }
+    }
   }
 
   starts.size > 1 and @facts.has_too_few_twins(candidate.lesson, starts)
@@ -179,9 +192,31 @@ fn Refutation.is_implied(self, step: Step, choice: Choice) -> Bool {
   if not has_block_then { return false }
   var seen: List<Size> = [choice.lesson]
   for id, other in lessons {
+    invariant every twin in seen { twin < lessons.size }
+    invariant every timetable: List<Placement?> {
+      if meets(@facts, timetable, step.choices, step.scope)
+          and not @facts.holds(choice, timetable) {
+        every twin in seen {
+          not @facts.holds(Choice { ..choice, lesson: twin }, timetable)
+        }
+      }
+    }
+
+    invariant every earlier in 0..id {
+      if lessons[earlier].is_sibling_of(lesson) {
+        any twin in seen { @facts.is_twin(earlier, twin) }
+      }
+    }
+
     if not other.is_sibling_of(lesson) or seen.any(twin => @facts.are_twins(id, twin)) { continue }
     if not @rules_out(step, Choice { ..choice, lesson: id }) { return false }
     seen.push(id)
+  }
+
+  prove every timetable: List<Placement?> {
+    if meets(@facts, timetable, step.choices, step.scope) {
+      rules.starts_one(@facts.school, timetable, lesson.course, lesson.length, choice.start)
+    }
   }
 
   true

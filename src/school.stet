@@ -50,6 +50,13 @@ fn courses_agree(lessons: [Lesson]) -> Bool {
 
   var firsts = Map<Text, Size>()
   for id, lesson in lessons {
+    invariant every course, at in firsts { at < id and lessons[at].course == course }
+    invariant every earlier in lessons[..id] {
+      firsts.get(earlier.course) is some(at)
+        and earlier.people == lessons[at].people
+        and earlier.block == lessons[at].block
+    }
+
     first = lessons[firsts.get_or_insert(lesson.course, id)]
     if lesson.people != first.people or lesson.block != first.block { return false }
   }

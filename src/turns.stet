@@ -1,6 +1,6 @@
 // The counting argument about a block: some of its lessons can only use a few rooms, and it doesn't
 // meet often enough for them to take turns there, however they're paired.
-import ./facts { Facts }
+import ./facts { Facts, are_in_step, partner }
 import ./rules
 import ./school { Lesson, Placement, School }
 
@@ -44,10 +44,121 @@ pub fn Turns.run_out(self, facts: Facts) -> Bool {
 
   first = facts.school.lessons[@lessons.first() else return false]
   for at, id in @lessons {
+    invariant every done in @lessons[..at] {
+      facts.school.lessons[done].is_in_step_with(first)
+        and every room in facts.good_rooms[done] { @rooms.has(room) }
+    }
+
+    invariant every a in 0..at {
+      every b in 0..a { @lessons[b] < @lessons[a] }
+    }
+
     if not facts.school.lessons[id].is_in_step_with(first) { return false }
     if at > 0 and @lessons[at - 1] >= id { return false }
     if not facts.good_rooms[id].all(room => @rooms.has(room)) { return false }
   }
 
+  prove every timetable: List<Placement?> {
+    if rules.is_valid_so_far(facts.school, timetable)
+        and every id in @lessons { timetable[id] is not none } {
+      @lessons.size <= @rooms.size * meeting_count(facts.school, first)
+    }
+  } by {
+    prove every id in @lessons { are_in_step(facts.school, id, @lessons[0]) }
+    prove every id in @lessons { timetable[id] is some(placed) and @rooms.has(placed.room) }
+    prove @lessons.all_distinct(id => id)
+    each_has_a_turn(facts.school, timetable, self, @lessons[0])
+  }
+
   @lessons.size > @rooms.size * @meetings(facts.school)
+}
+
+// The rest is the proof. The siblings of any one of the lessons mark the block's meetings. Each of
+// the lessons runs with one of those, and each of those with at most one lesson for each room.
+
+spec fn room_of(timetable: [Placement?], id: Int) -> Size {
+  if timetable.get(id) is some(some(placed)) { placed.room } else { 0 }
+}
+
+spec fn start_together(timetable: [Placement?], a: Int, b: Int) -> Bool {
+  timetable.get(a) is some(some(placed)) and rules.starts_at(timetable, b, placed.start)
+}
+
+spec fn are_seated(school: School, timetable: [Placement?], turns: Turns, first: Size) -> Bool {
+  (every id in turns.lessons {
+    are_in_step(school, id, first)
+      and timetable.get(id) is some(some(placed))
+      and turns.rooms.has(placed.room)
+  }) and turns.lessons.all_distinct(id => id)
+}
+
+proof fn meeting_holds_few(
+  school: School,
+  timetable: [Placement?],
+  turns: Turns,
+  first: Size,
+  meeting: Int,
+) {
+  require rules.is_valid_so_far(school, timetable), are_seated(school, timetable, turns, first)
+  claim turns.lessons.count(id => start_together(timetable, id, meeting)) <= turns.rooms.size
+
+  present = turns.lessons.filter(id => start_together(timetable, id, meeting))
+  pigeonhole(present, id => room_of(timetable, id), turns.rooms)
+}
+
+proof fn each_has_a_turn(school: School, timetable: [Placement?], turns: Turns, first: Size) {
+  require rules.is_valid_so_far(school, timetable), are_seated(school, timetable, turns, first)
+  require first < school.lessons.size
+  claim turns.lessons.size <= turns.rooms.size * meeting_count(school, school.lessons[first])
+
+  meetings = siblings(school, school.lessons[first])
+  sum_by_rows_or_columns(
+    turns.lessons,
+    meetings,
+    (id, meeting) => Int(start_together(timetable, id, meeting)),
+    id => meetings.count(meeting => start_together(timetable, id, meeting)),
+    meeting => turns.lessons.count(id => start_together(timetable, id, meeting)),
+  )
+
+  prove every meeting in meetings {
+    turns.lessons.count(id => start_together(timetable, id, meeting)) <= turns.rooms.size
+  } by {
+    meeting_holds_few(school, timetable, turns, first, meeting)
+  }
+
+  sum_bounds(
+    meetings,
+    meeting => turns.lessons.count(id => start_together(timetable, id, meeting)),
+    0,
+    turns.rooms.size,
+  )
+
+  prove every id in turns.lessons {
+    meetings.count(meeting => start_together(timetable, id, meeting)) >= 1
+  } by {
+    prove meetings.has(partner(school, timetable, id, first))
+    prove start_together(timetable, id, partner(school, timetable, id, first))
+  }
+
+  sum_bounds(
+    turns.lessons,
+    id => meetings.count(meeting => start_together(timetable, id, meeting)),
+    1,
+    meetings.size,
+  )
+}
+
+spec fn siblings(school: School, lesson: Lesson) -> [Int] {
+  opaque
+
+  claim result.size == meeting_count(school, lesson)
+  claim every id, other in school.lessons {
+    if other.course == lesson.course and other.length == lesson.length { result.has(id) }
+  }
+
+  range_list(0, school.lessons.size).filter(id => {
+    school.lessons.get(id) is some(other)
+      and other.course == lesson.course
+      and other.length == lesson.length
+  })
 }
