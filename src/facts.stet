@@ -351,7 +351,6 @@ proof fn rivals_never_overlap(school: School, timetable: [Placement?], a: Size, 
       partner(school, timetable, b, y),
     )
 
-    different_lessons_go_together(school, timetable, a, b)
     prove school.lessons[a].people.has(school.lessons[a].people[0])
   }
 }

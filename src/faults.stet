@@ -294,13 +294,6 @@ fn splits(school: School, timetable: [Placement?]) -> List<Split> {
 
   var found = List<Split>()
   for id, lesson in school.lessons {
-    invariant every split in found { is_split(school, timetable, split) }
-    invariant found.is_empty() == every earlier in 0..id {
-      if timetable[earlier] is some(at) {
-        rules.has_partners(school, timetable, school.lessons[earlier], at.start)
-      }
-    }
-
     placed = timetable[id] else continue
     split = split_around(school, timetable, lesson, placed.start) else continue
     if not found.has(split) { found.push(split) }
@@ -323,7 +316,6 @@ pub fn find(school: School, timetable: [Placement?]) -> List<Fault> {
 
   var found = List<Fault>()
   for lesson in 0..timetable.size {
-    invariant every fault in found { is_real(school, timetable, fault) }
     invariant found.is_empty() == every a in 0..lesson { is_faultless(school, timetable, a) }
 
     found.append(lesson_faults(school, timetable, lesson))

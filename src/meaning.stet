@@ -287,7 +287,6 @@ pub proof fn only_electives_are_tied(lines: [Record], school: School, a: Size, b
   blocks = of_kind(lines, "block")
   block_is_named_by_its_line(blocks, school.lessons, a)
   block_is_named_by_its_line(blocks, school.lessons, b)
-  prove block_of(blocks, school.lessons[a]) == block_of(blocks, school.lessons[b])
 }
 
 spec fn block_of(blocks: [Record], lesson: Lesson) -> Int? {

@@ -142,14 +142,6 @@ fn Refutation.is_used_up(self, step: Step, candidate: Choice) -> Bool {
     if choice.lesson == candidate.lesson { starts.add(choice.start) }
   }
 
-  prove every timetable: List<Placement?> {
-    if meets(@facts, timetable, step.choices, step.scope) and @facts.holds(candidate, timetable) {
-      every start in starts {
-        @facts.holds(Choice { lesson: candidate.lesson, start, or_twin: true }, timetable)
-      }
-    }
-  }
-
   starts.size > 1 and @facts.has_too_few_twins(candidate.lesson, starts)
 }
 

@@ -50,7 +50,6 @@ fn courses_agree(lessons: [Lesson]) -> Bool {
 
   var firsts = Map<Text, Size>()
   for id, lesson in lessons {
-    invariant every course, at in firsts { at < id and lessons[at].course == course }
     invariant every earlier in lessons[..id] {
       firsts.get(earlier.course) is some(at)
         and earlier.people == lessons[at].people

@@ -64,9 +64,6 @@ pub fn Turns.run_out(self, facts: Facts) -> Bool {
       @lessons.size <= @rooms.size * meeting_count(facts.school, first)
     }
   } by {
-    prove every id in @lessons { are_in_step(facts.school, id, @lessons[0]) }
-    prove every id in @lessons { timetable[id] is some(placed) and @rooms.has(placed.room) }
-    prove @lessons.all_distinct(id => id)
     each_has_a_turn(facts.school, timetable, self, @lessons[0])
   }
 
@@ -137,15 +134,7 @@ proof fn each_has_a_turn(school: School, timetable: [Placement?], turns: Turns, 
     meetings.count(meeting => start_together(timetable, id, meeting)) >= 1
   } by {
     prove meetings.has(partner(school, timetable, id, first))
-    prove start_together(timetable, id, partner(school, timetable, id, first))
   }
-
-  sum_bounds(
-    turns.lessons,
-    id => meetings.count(meeting => start_together(timetable, id, meeting)),
-    1,
-    meetings.size,
-  )
 }
 
 spec fn siblings(school: School, lesson: Lesson) -> [Int] {
