@@ -135,7 +135,7 @@ class School:
         for course, (_, _, singles, doubles, _) in self.courses.items():
             assert [kind for kind, _, _ in times[course]] == ["single"] * singles + ["double"] * doubles
         for electives in self.blocks:
-            assert all(times[course] == times[electives[0]] for course in electives), electives
+            assert all(sorted(times[course]) == sorted(times[electives[0]]) for course in electives)
         return busy
 
     def verify_grids(self, grids, busy):
@@ -195,6 +195,36 @@ def test_small_impossible_part():
     assert why.endswith("  Ring 0 (1), Ring 1 (1), Ring 2 (1), Ring 3 (1) and Ring 4 (1)\n"), why
 
 
+def test_taking_turns():
+    """Five blocks of twelve sets list their lab lessons first, and keep four labs busy all week."""
+    def solve(expected_code, lab_lessons):
+        with open("sets.txt", "w") as file:
+            file.write("room Bench 0, Bench 1, Bench 2, Bench 3; seats 1; has bench\n")
+            file.write(f"room {', '.join(f'Booth {n}' for n in range(8))}; seats 1\n")
+            file.write(f"class Sixth; students {', '.join(f'U{n}' for n in range(12))}\n")
+            for block, count in enumerate(lab_lessons):
+                sets = ", ".join(f"Set {block}-{n}" for n in range(12))
+                for n in range(12):
+                    file.write(f"teacher Tutor {block}-{n}\n")
+                    file.write(f"course Set {block}-{n}; teacher Tutor {block}-{n}; students U{n}\n")
+                file.write(f"lessons {sets}; singles {count}; needs bench\n")
+                file.write(f"lessons {sets}; singles {6 - count}\n")
+                file.write(f"block Sets {block}; electives {sets}\n")
+        return run(expected_code, "solve", "school.txt", "sets.txt", "-o", "turns.txt")
+
+    solve(0, [2, 2, 2, 2, 2])
+    run(0, "check", "school.txt", "sets.txt", "-t", "turns.txt")
+    with open("turns.txt") as file:
+        lines = re.findall(r"^single Set (\d)-(\d+) #(\d); at (.+); in (.+)$", file.read(), re.M)
+    assert len({(time, room) for *_, time, room in lines}) == len(lines) == 5 * 12 * 6
+    assert all(room.startswith("Bench") for _, _, number, _, room in lines if int(number) <= 2)
+    assert len({(block, time) for block, _, _, time, _ in lines}) == 5 * 6
+    assert len({(student, time) for _, student, _, time, _ in lines}) == len(lines)
+
+    why = solve(1, [1, 1, 3, 1, 1]).stderr
+    assert "There are 36, but each elective has 6 singles" in why and "space for 24." in why, why
+
+
 def test_time_budget():
     """Students link 95 courses as in Mycielski's graph, which needs 7 periods and is hard to refute."""
     size, links = 2, [(0, 1)]
@@ -222,6 +252,7 @@ def main():
     school.save("school.txt")
     test_solving(school)
     test_small_impossible_part()
+    test_taking_turns()
     test_time_budget()
 
 
