@@ -292,11 +292,24 @@ fn splits(school: School, timetable: [Placement?]) -> List<Split> {
     if timetable[id] is some(placed) { rules.has_partners(school, timetable, lesson, placed.start) }
   }
 
-  var found = List<Split>()
+  // Lessons that start together have the same split, so only the first of them looks for it.
+  var found = List<Split>(), seen = Set<(Text, Int, Int)>()
   for id, lesson in school.lessons {
+    invariant every split in found { is_split(school, timetable, split) }
+    invariant found.is_empty() == every earlier in 0..id {
+      if timetable[earlier] is some(at) {
+        rules.has_partners(school, timetable, school.lessons[earlier], at.start)
+      }
+    }
+
+    invariant every key in seen {
+      any earlier in 0..id { starts_in(school, timetable, key.0, key.1, key.2, earlier) }
+    }
+
     placed = timetable[id] else continue
-    split = split_around(school, timetable, lesson, placed.start) else continue
-    if not found.has(split) { found.push(split) }
+    block = lesson.block else continue
+    if not seen.add((block, lesson.length, placed.start)) { continue }
+    if split_around(school, timetable, lesson, placed.start) is some(split) { found.push(split) }
   }
 
   blocks = Set.of(school.lessons.filter_map(lesson => lesson.block)).keys()
