@@ -17,6 +17,7 @@ pub data Style {
   // Just evicting as little as possible does better when nobody is ever free.
   is_insistent: Bool,
   same_day_cost: u8,  // what it costs to have a course twice on one day, in the units of `weights`
+  may_swap: Bool = true,  // whether it may pair a block's lessons other than as they're listed
 }
 
 pub type Repair {
@@ -46,7 +47,7 @@ pub fn Repair.new(school: School, puzzle: Puzzle, style: Style, seed: u64) -> Re
 
   Repair {
     rng,
-    rooms: RoomPlan(puzzle),
+    rooms: RoomPlan(puzzle, style.may_swap),
     starts: List.filled(puzzle.meetings.size, none),
     waiting,
     style,

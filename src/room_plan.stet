@@ -8,6 +8,7 @@ import ./school { Placement, Timetable }
 type Change = moved(lesson: Size, from: Placement?) | swapped(Size, Size)
 
 pub type RoomPlan {
+  may_swap: Bool,
   placements: List<Placement?>,
   taught: List<Size>,      // the lesson that's really taught in each one's place
   occupants: List<Size?>,  // for each period, the lesson in each room
@@ -18,8 +19,9 @@ pub type RoomPlan {
   pub readonly in_the_way: List<Size> = [],
 }
 
-pub fn RoomPlan.new(puzzle: Puzzle) -> RoomPlan {
+pub fn RoomPlan.new(puzzle: Puzzle, may_swap: Bool = true) -> RoomPlan {
   RoomPlan {
+    may_swap,
     placements: List.filled(puzzle.meeting_of.size, none),
     taught: ids_below(puzzle.meeting_of.size),
     occupants: List.filled(puzzle.period_count * puzzle.room_count, none),
@@ -79,7 +81,7 @@ pub fn RoomPlan.seat(edit self, puzzle: Puzzle, lesson: Size, start: Size) -> Bo
 
 fn RoomPlan.seat_by_swapping(edit self, puzzle: Puzzle, lesson: Size, start: Size) -> Bool {
   if @seat_by_moving(puzzle, lesson, start) { return true }
-  if puzzle.meeting_of[lesson] != @meeting { return false }
+  if not @may_swap or puzzle.meeting_of[lesson] != @meeting { return false }
 
   var tried: List<Size> = [@taught[lesson]]
   for other in puzzle.swaps_for[lesson] {

@@ -10,6 +10,7 @@ import ./refutation { Refutation, Step }
 import ./repair { Repair, Style }
 import ./rules
 import ./school { School, Timetable }
+import ./shortage { Demand }
 
 // These were chosen by trying generated schools. They affect how soon a verdict comes, not which.
 const first_steps_per_meeting = 30
@@ -41,11 +42,20 @@ pub fn solve(school: School, edit budget: Budget, seed: u64) -> Verdict {
   // A search can get stuck on its early choices, so each round starts afresh and runs for longer.
   var rng = random.new(seed), round = 0, steps = first_steps_per_meeting * puzzle.meetings.size
   var hardest = List<Size>()
+  tries_listed_first = is_listed_pairing_worth_a_try(puzzle)
   while not budget.is_spent {
     invariant Repair.place_one.calls.size + Exhaustive.step.calls.size
       <= budget.steps - old budget.steps
 
-    var repair = Repair(school, puzzle, style_of(round), rng.next())
+    (style, round_seed) = (style_of(round), rng.next())
+    if tries_listed_first {
+      var listed = Repair(school, puzzle, Style { ..style, may_swap: false }, round_seed)
+      if listed.run(puzzle, steps, edit budget) is some(timetable) {
+        return solved(school, timetable)
+      }
+    }
+
+    var repair = Repair(school, puzzle, style, round_seed)
     if repair.run(puzzle, steps, edit budget) is some(timetable) {
       return solved(school, timetable)
     }
@@ -77,6 +87,16 @@ pub fn solve(school: School, edit budget: Budget, seed: u64) -> Verdict {
   }
 
   :open(hardest.map(id => puzzle.meetings[id].leader))
+}
+
+// A tight school's lessons may have been listed in an order that works, which swaps would only
+// undo. So that gets attempts of its own, if there's anything to swap and each meeting fits in the
+// rooms.
+fn is_listed_pairing_worth_a_try(puzzle: Puzzle) -> Bool {
+  puzzle.swaps_for.any(swaps => not swaps.is_empty()) and puzzle.meetings.all(meeting => {
+    demands = meeting.lessons.map(lesson => Demand { need: 1, options: puzzle.rooms_for[lesson] })
+    shortage.find(demands, puzzle.room_count, 1) is none
+  })
 }
 
 // The first rounds try to spread each course over the days. The spec doesn't ask for that, so the

@@ -225,6 +225,27 @@ def test_taking_turns():
     assert "There are 36, but each elective has 6 singles" in why and "space for 24." in why, why
 
 
+def test_paired_by_hand():
+    """Two years' blocks fill every room all week, and their lessons are listed in an order that fits."""
+    rng = random.Random(1)
+    features = [f"tool {n % 6}" for n in range(24)]
+    week = [rng.sample(features, len(features)) for _ in range(30)]
+    with open("paired.txt", "w") as file:
+        file.write(f"day {', '.join(DAYS)}; periods 1, 2, 3, 4, 5, 6\n")
+        for n, feature in enumerate(features):
+            file.write(f"room R{n}; seats 1; has {feature}\nteacher T{n}\nclass K{n}; students S{n}\n")
+        for day in range(5):
+            for year in [range(12), range(12, 24)]:
+                file.write(f"block B{day}-{year[0]}; electives {', '.join(f'C{day}-{n}' for n in year)}\n")
+                for n in year:
+                    file.write(f"course C{day}-{n}; teacher T{n}; students S{n}\n")
+                    for needs in week[6 * day : 6 * day + 6]:
+                        file.write(f"lessons C{day}-{n}; singles 1; needs {needs[n]}\n")
+
+    for seed in "123":
+        run(0, "solve", "paired.txt", "--steps", "300", "--seed", seed)
+
+
 def test_time_budget():
     """Students link 95 courses as in Mycielski's graph, which needs 7 periods and is hard to refute."""
     size, links = 2, [(0, 1)]
@@ -253,6 +274,7 @@ def main():
     test_solving(school)
     test_small_impossible_part()
     test_taking_turns()
+    test_paired_by_hand()
     test_time_budget()
 
 
