@@ -1,30 +1,20 @@
 # Notes
 
 ## Open questions about the spec
-- **Should the solver choose which lessons of a block go together?** The spec only says that they run
-  together. Here every elective in a block needs the same number of singles and of doubles, and the
-  first single of each runs with the first single of the others, and so on. That has two costs:
-  - Two sciences that each list a lab lesson first need two labs, though they could take turns in one.
-    `solve` then says that it's this pairing that's impossible, and the scheduler has to try others.
-  - `check` faults a timetable that has Art #1 with French #2 and Art #2 with French #1, though the
-    electives do run together.
-
-  The alternative is to allow any pairing, which changes the rules, both searches and their checkers.
-- **Who picks the electives?** The files list each elective's students, so the picks are made
-  before the timetable is. A student who picked nothing in a block isn't kept free for it, and may be
-  given another lesson then. Listing a whole class in each elective makes the school impossible. The
-  alternative is for a block to name the students that it keeps free.
+None.
 
 ## Rules that must always hold
 1. No teacher, room or student is ever in two places at once.
-2. The lessons in an option block always run together.
+2. Whenever one elective of a block is being taught, so are all the others. When one starts a single,
+   they all start a single, and likewise for doubles.
 3. A double stays in one room, with no break or night between its halves.
 4. Every lesson is taught, when its teachers are available, in a room that's large enough and has
    what it needs.
-5. A timetable is only called impossible when none exists. If that's only known for the listed pairing
-   of a block's lessons, the verdict says so.
+5. A school is called impossible only when it has no timetable, however its blocks' lessons are paired.
+   The reason that's given is true whatever the pairing.
 6. The search stops when my budget is spent, and then says that the question is still open.
-7. The check accepts my hand-edited timetable if it keeps rules 1 to 4, and never otherwise.
+7. The check accepts my timetable exactly when it keeps rules 1 to 4, whichever of a block's lessons I
+   put together.
 8. My grid shows each of my lessons when and where the timetable has it, and no other.
 9. An explanation or a fault only blames people, lessons and rooms that have a part in it, and its
    numbers are right.

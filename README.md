@@ -20,7 +20,7 @@ The budget is `--time` (a minute by default) and `--steps`, whichever ends first
 | 1 | the school is impossible, or the given timetable has faults |
 | 2 | a mistake in a file or on the command line |
 | 3 | still open |
-| 4 | the output couldn't be written |
+| 4 | the output couldn't be written. If `--out` is a folder, or its folder is missing, that's found before the search |
 
 ## The school's files
 
@@ -45,8 +45,12 @@ after it is a mistake in the file, so `Lab #2` and `C# Club` are names and `gas 
   and also the lesson's `seats`.
 - A course may have several teachers, and its students are any mix of classes and individuals.
 - A course may have several `lessons` lines, with different needs. Its lessons are numbered in order.
-- A block's electives need the same number of singles and of doubles. Their first singles run
-  together, then their second singles, and so on.
+- A block's electives need the same number of singles and of doubles. Whenever one of them starts a
+  single, they all do, and likewise for doubles, so a double never runs with two singles. Any pairing
+  will do, and `solve` chooses one, so electives can take turns in a lab. Each lesson keeps its number
+  and its own needs.
+- Students' picks are an input: each elective lists its own students. A block doesn't keep free a
+  student who is in none of its electives, and they may be given another lesson then.
 
 The timetable file has a line for each lesson. A double is listed at its first period.
 
@@ -62,40 +66,40 @@ The timetable file has a line for each lesson. A double is listed at its first p
       The lessons: 9A Science (8) and 9B Science (3)
       The periods open to them: Mon, Tue, Thu, Fri 1
 
-The solver pairs a block's lessons only as they're listed. If two electives each have a lab lesson and
-both list it first, those run together and need two labs. Where another pairing might help, the verdict
-names the block in place of saying that no timetable exists. Reorder one elective's `lessons` lines to
-try it.
+That verdict and its reason hold however the blocks' lessons are paired.
 
-The solver first counts what each person and each set of rooms has to fit in (src/counting.stet).
-Then it takes turns between a quick search that places lessons and evicts others (src/repair.stet)
-and an exhaustive one (src/exhaustive.stet). A generated school of 2,352 students, 121 teachers and
-2,058 lessons takes under a second. One with next to no free teachers or rooms can stay open, even if
-it has only a few dozen lessons.
+The solver first counts what each block, each person and each set of rooms has to fit in
+(src/counting.stet). Then it takes turns between a quick search that places lessons and evicts others
+(src/repair.stet) and an exhaustive one (src/exhaustive.stet). A generated school of 2,352 students, 121
+teachers and 2,058 lessons takes under a second. One with next to no free teachers or rooms can stay
+open, even if it has only a few dozen lessons. So can one whose block just fits the labs by itself, but
+not beside another course that needs them.
 
 ## What's proved, and what's tested
 
 src/rules.stet defines a valid timetable: every lesson is taught, when its teachers are in, in a room
-that suits it; nobody and no room is in two places at once; a block's lessons run together, paired as
-they're listed; and a double has one room and no break or night in it. src/meaning.stet defines what the
-lines of a school's files mean, and src/cause.stet what each reason for "impossible" says. The proofs
-begin once the files have been cut into lines and fields, and end before an answer is put into words or
-laid out.
+that suits it; nobody and no room is in two places at once; a block's electives start their singles
+together, and their doubles, in any pairing; and a double has one room and no break or night in it.
+src/meaning.stet defines what the lines of a school's files mean, and src/cause.stet what each reason
+for "impossible" says. The proofs begin once the files have been cut into lines and fields, and end
+before an answer is put into words or laid out.
 
 **Proved, for every school:**
 - If the files are accepted, the school has just the periods, breaks, rooms, people, times away and
   lessons that their lines give, and a timetable has each lesson where its line puts it.
 - In a valid timetable, whenever one elective on a `block` line is taught, so are all the others. No
   other lessons are made to run together.
-- The check finds no fault exactly when a timetable is valid, and each fault that it finds is real.
+- The check finds no fault exactly when a timetable is valid, and each fault that it finds is real. A
+  split block's fault has exactly the lessons that start then, and the electives that have none.
 - `show` only draws valid timetables. Before they're laid out, a person's cells have the course and
   room of each of their lessons, a room's cells have its courses, and no other cell has a lesson.
 - The checker of impossibility (src/refutation.stet) never accepts a complete argument against a school
-  that has a valid timetable.
+  that has a valid timetable, in any pairing.
 - The checker of reasons (src/cause.stet) never accepts a false one. People who have too much to attend
   are in each of those lessons or blocks, the rooms are exactly those that the lessons can use, and the
-  lessons can't avoid those periods. The two totals follow from those. Lessons that "every way" fails
-  can't be placed even by themselves, though fewer of them might fail too.
+  lessons can't avoid those periods. The two totals follow from those. A block that lacks rooms has more
+  lessons for them than they hold in all its meetings. Lessons that "every way" fails can't be placed
+  even by themselves, whichever lessons of their blocks join them, though fewer might fail too.
 - The two searches take no more steps than the budget allows, and "still open" only comes after the
   budget has said that it's spent.
 
@@ -106,8 +110,8 @@ verdict or reason.
 
 **Only tested:**
 - Cutting the files into lines and fields, which files are accepted and which refused, writing the
-  timetable file, the options, and the exit codes.
-- That when the verdict is "no timetable exists", no other pairing of a block's lessons has one either.
+  timetable file, the options, the early look at `--out`, and the exit codes.
+- That every split of a block is listed, once and in the week's order.
 - That each of "the periods open to them" is open to one of the lessons.
 - The wording of faults and explanations. That includes picking out the people whom two lessons share,
   and the teachers whose time away leaves a lesson no period.
@@ -116,5 +120,6 @@ verdict or reason.
 - That the search stops when the time is up.
 
 src/drawn.tests draws thousands of small schools that use every kind of line and field. Their verdicts,
-timetable files, printed grids and explanations are compared with a slow model that tries everything
-(src/model.tests). test/large_school.py checks the timetable and every grid of a large school.
+timetable files, printed grids and explanations are compared with a slow model that tries everything,
+in every pairing (src/model.tests). test/large_school.py checks the timetable and every grid of a large
+school.

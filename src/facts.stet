@@ -307,8 +307,7 @@ pub spec fn partner(school: School, timetable: [Placement?], lesson: Size, other
   }
 
   if lesson == other or not are_in_step(school, lesson, other) { return lesson }
-  some(placed) = timetable.get(lesson) else return lesson
-  at = placed else return lesson
+  some(some(at)) = timetable.get(lesson) else return lesson
   range_list(0, school.lessons.size).first_where(id => {
     school.lessons.get(id) is some(found)
       and found.course == school.lessons[other].course

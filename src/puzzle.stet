@@ -7,7 +7,8 @@ import ./school { Length, School }
 // Lessons that start together: one of each elective in a block, or else a single lesson. A block's
 // are paired as they're listed, but each only holds a place, which a search may give to another.
 pub data Meeting {
-  // the lesson that arguments know it by, which is of one elective throughout a block
+  // Arguments know the meeting by this lesson. All of a block's singles are led by one elective,
+  // and so are its doubles.
   leader: Size,
   lessons: List<Size> = [],
   length: Length,
