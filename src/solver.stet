@@ -68,7 +68,8 @@ pub fn solve(school: School, edit budget: Budget, seed: u64) -> Verdict {
     }
 
     var search = Exhaustive(puzzle, repair.tries)
-    for _ in 0..steps / repair_steps_per_exhaustive_step {
+    repair_steps = if tries_listed_first { 2 * steps } else { steps }
+    for _ in 0..repair_steps / repair_steps_per_exhaustive_step {
       invariant Repair.place_one.calls.size + Exhaustive.step.calls.size
         <= budget.steps - old budget.steps
 
