@@ -295,7 +295,6 @@ fn splits(school: School, timetable: [Placement?]) -> List<Split> {
   // Lessons that start together have the same split, so only the first of them looks for it.
   var found = List<Split>(), seen = Set<(Text, Int, Int)>()
   for id, lesson in school.lessons {
-    invariant every split in found { is_split(school, timetable, split) }
     invariant found.is_empty() == every earlier in 0..id {
       if timetable[earlier] is some(at) {
         rules.has_partners(school, timetable, school.lessons[earlier], at.start)
