@@ -132,6 +132,7 @@ test "however a line ends, the next one is read as its own or the file is refuse
 }
 
 test "a note after any field of any line is refused, and one on its own line isn't" (seed: u64) {
+  set_time_limit(120s)
   var rng = random.new(seed)
   drawn = draw(edit rng, :tight)
   lines = drawn.files.flat_map(file => file.text.lines().map(line => "{line}"))
