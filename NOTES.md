@@ -1,7 +1,8 @@
 # Notes
 
 ## Open questions about the spec
-None.
+- If the budget ends while a revision is still looking for fewer changes, should `solve` write the best
+  that it has? That would let the machine's speed choose the timetable, so it says "still open".
 
 ## Rules that must always hold
 1. No teacher, room or student is ever in two places at once.
@@ -10,24 +11,31 @@ None.
 3. A double stays in one room, with no break or night between its halves.
 4. Every lesson is taught, when its teachers are available, in a room that's large enough and has
    what it needs.
-5. A school is called impossible only when it has no timetable, however its blocks' lessons are paired.
-   The reason that's given is true whatever the pairing.
+5. A school is called impossible only when no timetable keeps its rules and pins, however its blocks'
+   lessons are paired and whichever timetable I start from. The reason that's given is true whatever
+   the pairing.
 6. The search stops when my budget is spent, and then says that the question is still open.
-7. The check accepts my timetable exactly when it keeps rules 1 to 4, whichever of a block's lessons I
-   put together.
+7. The check accepts my timetable exactly when it keeps rules 1 to 4 and my pins, whichever of a
+   block's lessons I put together.
 8. My grid shows each of my lessons when and where the timetable has it, and no other.
 9. An explanation or a fault only blames people, lessons and rooms that have a part in it, and its
    numbers are right.
+10. A pinned lesson is always where I pinned it.
+11. A revision makes no needless change. A valid timetable stays as it is. Otherwise, with all else left
+    in place, no moved lesson could go back to its old period in any room, no lesson could have its old
+    room back, and a block's moved lessons that start together couldn't all go back to their old places.
+12. A revision lists exactly the changes that it made.
 
 ## Other rules
-- The budget covers the search. Reading the files and checking the result come on top of it.
+- The budget covers the search. Reading the files and checking the result come on top of it, and so
+  does taking back a needless change that the check finds.
 - `solve` prints its verdict on standard error, so standard output has only the timetable.
 - `--out` is replaced whole, and only by a timetable. It can't be one of the school's files.
 - If `--out` is a folder, or its folder doesn't exist, `solve` exits with 4 before it searches, even if
-  the school is impossible. A mistake in the school's files comes first. Other failures to write may
-  only be found after the search.
-- The solver tries not to teach a course twice on one day, but gives that up in a tight school. The
-  check doesn't mind it.
+  the school is impossible. A mistake in the school's files or in `--from` comes first. Other failures
+  to write may only be found after the search.
+- The solver tries not to teach a course twice on one day, but gives that up in a tight school, or to
+  change less in a revision. The check doesn't mind it.
 - A student or teacher who is in two electives of one block makes the school impossible. Electives
   whose lessons don't match are a mistake in the file, and a course can be in only one block.
 - The files are read in the order given, and lessons are numbered in that order. If a course's lessons
@@ -40,8 +48,16 @@ None.
   students or classes share a name.
 - The files have to list a course, and every course needs a teacher, a student and a lesson. One
   `lessons` line asks for at most 1,000, though a course may have any number of lines.
-- In a timetable file, a lesson that's left out is a fault. One that's listed twice, or an unknown
+- For `check` and `show`, a lesson that's left out is a fault. One that's listed twice, or an unknown
   name, is a mistake in the file.
+- A `pin` line names one lesson. A pin that can't be kept, such as one in too small a room, makes the
+  school impossible, and isn't a mistake in the file.
+- In `--from`, a line is malformed unless it has a kind, a course, a number, `at` and `in`. Two lines
+  with the same kind, course and number are a mistake even if that lesson is gone. A lesson whose kind
+  has changed is dropped and added. One whose period is gone counts as moved.
+- A name that looks like a note, such as `#B`, is taken for one on a `pin` line, and in `--from` once
+  the school no longer has it.
+- A revision's five counts have no commas in them, as in `Kept 1006`.
 - For each lesson, `check` names only one teacher who is away and one thing that the room lacks.
 - A block gets one fault for each period and length at which some of its electives start a lesson and
   others don't, even if that's because one is left out. These follow the other faults, in the week's
