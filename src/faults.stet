@@ -4,6 +4,8 @@ import ./school { Length, Lesson, Placement, Room, School }
 
 // Each case begins with the lessons that are at fault.
 pub type Fault =
+  | off_pinned_start(lesson: Size, pinned: Size, start: Size)
+  | off_pinned_room(lesson: Size, pinned: Size, room: Size)
   | left_out(lesson: Size)
   | broken(lesson: Size, start: Size)
   | away(lesson: Size, period: Size, person: Size)
@@ -26,6 +28,11 @@ pub data Split {
 pub spec fn is_real(school: School, timetable: [Placement?], fault: Fault) -> Bool {
   lessons = school.lessons
   timetable.size == lessons.size and match fault {
+    :off_pinned_start(id, pinned, start) => place_of(timetable, id)?.start == start
+      and school.pins[id].start == pinned
+      and start != pinned
+    :off_pinned_room(id, pinned, room) =>
+      place_of(timetable, id)?.room == room and school.pins[id].room == pinned and room != pinned
     :left_out(id) => timetable.get(id) is some(none)
     :broken(id, start) =>
       place_of(timetable, id)?.start == start and not rules.is_unbroken(school, lessons[id], start)
@@ -166,6 +173,28 @@ pub fn share_a_person(a: Lesson, b: Lesson) -> Bool {
   claim result == rules.share_a_person(a, b)
 
   a.people.any(id => b.people.has(id))
+}
+
+fn pin_faults(school: School, timetable: [Placement?]) -> List<Fault> {
+  require timetable.size == school.lessons.size
+  claim every fault in result { is_real(school, timetable, fault) }
+  claim result.is_empty() == every id in 0..timetable.size {
+    if timetable[id] is some(placed) { rules.keeps_pin(school, id, placed) }
+  }
+
+  var found = List<Fault>()
+  for id, pin in school.pins {
+    placed = timetable[id] else continue
+    if pin.start is some(start) and start != placed.start {
+      found.push(:off_pinned_start(id, start, placed.start))
+    }
+
+    if pin.room is some(room) and room != placed.room {
+      found.push(:off_pinned_room(id, room, placed.room))
+    }
+  }
+
+  found
 }
 
 fn placement_faults(school: School, id: Size, placed: Placement) -> List<Fault> {
@@ -333,5 +362,7 @@ pub fn find(school: School, timetable: [Placement?]) -> List<Fault> {
     found.append(lesson_faults(school, timetable, lesson))
   }
 
-  found + splits(school, timetable).map(split => Fault.block_split(split))
+  pin_faults(school, timetable)
+    + found
+    + splits(school, timetable).map(split => Fault.block_split(split))
 }

@@ -1,4 +1,4 @@
-import ./school { Period, Person }
+import ./school { Period, Person, Pin }
 
 // Monday has two periods, a break and a third, and Tuesday has one. Curie is away on Tuesday.
 fn small_school() -> School {
@@ -22,6 +22,7 @@ fn small_school() -> School {
       Lesson { course: "Polish", number: 1, length: 1, people: [0, 2], block: "B" },
       Lesson { course: "French", number: 1, length: 1, people: [1, 3], seats: 2, block: "B" },
     ],
+    pins: List.filled(3, Pin {}),
   }
 }
 

@@ -384,3 +384,44 @@ test "an impossible school exits with 1, says why and keeps the old file" with s
     expect read_file("good") == small_timetable
   })
 }
+
+const assembly = """
+  day Mon, Tue; periods 1, 2
+  room Hall, Gym; seats 60
+  teacher Austen, Noether
+  class 9A; students Ada, Ben
+  course Maths; teacher Noether; students 9A
+  course Assembly; teacher Austen; students 9A
+  lessons Maths; singles 2
+  lessons Assembly; singles 1
+  pin Assembly #1; at Mon 1; in Hall
+  pin Maths #2; in Gym
+  """
+
+test "broken pins are the first faults, and a lesson that's left out breaks none" with scenarios {
+  command = each("check", "show")
+  with_tool(() => {
+    write_file("school", assembly)
+    write_file("week", "single Maths #1; at Mon 1; in Hall\nsingle Assembly #1; at Tue 2; in Gym")
+    stdout = """
+      The timetable has 3 faults:
+        Assembly #1 is pinned at Mon 1, but is at Tue 2.
+        Assembly #1 is pinned in Hall, but is in Gym.
+        Maths #2 isn't in the timetable.
+
+      """
+
+    expect run_command("{command} school -t week") == CommandResult { exit_code: 1, stdout }
+  })
+}
+
+test "a second pin for a lesson is a mistake, even in another file" with scenarios {
+  with_tool(() => {
+    write_file("school", assembly)
+    write_file("pins", "pin Maths #1; at Tue 1\npin Maths #2; at Tue 2")
+    expect run_command("solve school pins") == CommandResult {
+      exit_code: 2,
+      stderr: "timetable: pins:2: \"Maths #2\" is already pinned\n",
+    }
+  })
+}

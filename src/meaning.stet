@@ -2,7 +2,7 @@
 // follow them, so read them against the format in README.md.
 import ./records { Record, names_in }
 import ./rules
-import ./school { Lesson, Period, Person, Placement, Room, School }
+import ./school { Lesson, Period, Person, Pin, Placement, Room, School }
 
 // The school has all that the lines say, and nothing else.
 pub spec fn describes(lines: [Record], school: School) -> Bool {
@@ -16,6 +16,7 @@ pub spec fn describes(lines: [Record], school: School) -> Bool {
     and are_numbered(school.lessons)
     and have_distinct_names(of_kind(lines, "block"))
     and has_blocks(of_kind(lines, "block"), school.lessons)
+    and has_pins(of_kind(lines, "pin"), school.periods, school.rooms, school.lessons, school.pins)
 }
 
 pub spec fn of_kind(lines: [Record], kind: Str) -> [Record] {
@@ -239,6 +240,42 @@ pub spec fn has_blocks(lines: [Record], lessons: [Lesson]) -> Bool {
       every length in 1..3 { is_in_block(line, lessons, elective, length) }
     }
   }) and every lesson in lessons { is_elective(lines, lesson.course) or lesson.block is none }
+}
+
+pub spec fn gives_pin(
+  line: Record,
+  periods: [Period],
+  rooms: [Room],
+  lesson: Lesson,
+  pin: Pin,
+) -> Bool {
+  line.field(line.kind) == "{lesson.course} #{lesson.number}"
+    and line.has("at") == (pin.start is not none)
+    and line.has("in") == (pin.room is not none)
+    and pin != Pin {}
+    and (if pin.start is some(start) {
+      periods.get(start) is some(period) and line.field("at") == "{period.day} {period.name}"
+    })
+    and if pin.room is some(id) {
+      rooms.get(id) is some(room) and line.field("in") == room.name
+    }
+}
+
+// Each line's lesson is pinned as the line says, and no other lesson is pinned.
+pub spec fn has_pins(
+  lines: [Record],
+  periods: [Period],
+  rooms: [Room],
+  lessons: [Lesson],
+  pins: [Pin],
+) -> Bool {
+  pins.size == lessons.size
+    and (every line in lines {
+      any id, lesson in lessons { gives_pin(line, periods, rooms, lesson, pins[id]) }
+    })
+    and every id, lesson in lessons {
+      pins[id] == Pin {} or any line in lines { gives_pin(line, periods, rooms, lesson, pins[id]) }
+    }
 }
 
 // The lemmas below say what a block line means to those who follow the timetable.

@@ -39,6 +39,18 @@ pub spec fn is_well_placed(school: School, lesson: Lesson, placed: Placement) ->
     and is_good_room(school, lesson, school.rooms[placed.room])
 }
 
+pub spec fn pin_allows_start(school: School, lesson: Int, start: Int) -> Bool {
+  if school.pins.get(lesson) is some(pin) and pin.start is some(pinned) { start == pinned }
+}
+
+pub spec fn pin_allows_room(school: School, lesson: Int, room: Int) -> Bool {
+  if school.pins.get(lesson) is some(pin) and pin.room is some(pinned) { room == pinned }
+}
+
+pub spec fn keeps_pin(school: School, lesson: Int, placed: Placement) -> Bool {
+  pin_allows_start(school, lesson, placed.start) and pin_allows_room(school, lesson, placed.room)
+}
+
 pub spec fn overlap(a: Lesson, a_start: Int, b: Lesson, b_start: Int) -> Bool {
   a_start < b_start + b.length and b_start < a_start + a.length
 }
@@ -102,6 +114,7 @@ pub spec fn is_valid_so_far(school: School, timetable: [Placement?]) -> Bool {
     and (every a, lesson in school.lessons {
       if timetable[a] is some(placed) {
         is_well_placed(school, lesson, placed)
+          and keeps_pin(school, a, placed)
           and has_partners(school, timetable, lesson, placed.start)
       }
     })

@@ -28,13 +28,17 @@ pub data Lesson {
   block: Text? = none,
 }
 
+// The period in which a lesson has to start, and the room that it has to be in.
+pub data Pin { start: Size? = none, room: Size? = none }
+
 pub data School {
   periods: List<Period>,  // in the order of the week
   rooms: List<Room>,
   people: List<Person>,
   lessons: List<Lesson>,
+  pins: List<Pin>,  // for each lesson
 }
-  where courses_agree(lessons) and every lesson in lessons {
+  where pins.size == lessons.size and courses_agree(lessons) and every lesson in lessons {
     lesson.people.size > 0 and every person in lesson.people { person < people.size }
   }
 

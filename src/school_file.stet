@@ -2,12 +2,12 @@
 import ./blocks
 import ./meaning
 import ./records { Directory, Groups, InputError, Record, Source }
-import ./school { Length, Lesson, Period, Person, Room, School }
+import ./school { Length, Lesson, Period, Person, Pin, Room, School }
 
 // This catches a slip of the finger before it fills the memory. A course may have many such lines.
 const max_lessons_on_a_line = 1000
 
-const kinds: List<Text> = ["day", "room", "teacher", "class", "course", "lessons", "block"]
+const kinds: List<Text> = ["day", "room", "teacher", "class", "course", "lessons", "block", "pin"]
 
 pub fn parse(sources: [Source]) -> School {
   var lines = List<Record>()
@@ -44,7 +44,8 @@ fn from_lines(lines: [Record]) -> School {
   unnumbered = read_lessons(of_kind(lines, "lessons"), read_courses(course_lines, people))
   refuse_idle_courses(course_lines, unnumbered)
   lessons = blocks.with_blocks(of_kind(lines, "block"), unnumbered)
-  School { periods, rooms, people, lessons }
+  pins = read_pins(of_kind(lines, "pin"), periods, rooms, lessons)
+  School { periods, rooms, people, lessons, pins }
 }
 
 fn of_kind(lines: [Record], kind: Str) -> List<Record> { lines.filter(line => line.kind == kind) }
@@ -316,4 +317,27 @@ fn refuse_idle_courses(lines: [Record], lessons: [Lesson]) {
       fail record.error("the course \"{name}\" has no lessons line")
     }
   }
+}
+
+fn read_pins(lines: [Record], periods: [Period], rooms: [Room], lessons: [Lesson]) -> List<Pin> {
+  claim if succeeds { meaning.has_pins(lines, periods, rooms, lessons, result) }
+
+  lesson_ids = records.positions("lesson", lessons.map(lesson => lesson.label()))
+  period_ids = records.positions("period", periods.map(period => period.label()))
+  room_ids = records.positions("room", rooms.map(room => room.name))
+  var pins = List.filled(lessons.size, Pin {})
+  for record in lines {
+    record.allow_only(["at", "in"])
+    name = record.text(record.kind)
+    id = lesson_ids.find(record, name)
+    if pins[id] != Pin {} { fail record.error("\"{name}\" is already pinned") }
+
+    var pin = Pin {}
+    if record.has("at") { pin.start = period_ids.find(record, record.text("at")) }
+    if record.has("in") { pin.room = room_ids.find(record, record.text("in")) }
+    if pin == Pin {} { fail record.error("a pin line needs \"at\", \"in\" or both") }
+    pins[id] = pin
+  }
+
+  pins
 }

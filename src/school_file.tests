@@ -63,27 +63,45 @@ test "a block has its electives' lessons, which keep their numbers and their nee
 }
 
 test error_of {
-  "pupil Cy"                                   => `more:1: a line can't begin with "pupil", only with day, room, teacher, class, course, lessons, block`
-  "day Mon; periods 4"                         => `base:1: there's already a day or period called "Mon"`
-  "day Wed; periods 1 | 1"                     => `more:1: there's already a day or period called "Wed 1"`
-  "day Wed; periods 1 |"                       => `more:1: a name is missing in ""`
-  "room Lab; seats 1"                          => `base:2: there's already a room called "Lab"`
-  "teacher Bohr; away Mon 4"                   => `more:1: there's no day or period called "Mon 4"`
-  "class 7B; students Ada"                     => `base:5: there's already a class or student called "Ada"`
-  "class 7B, 7C; students Cy"                  => "more:1: a class line takes just one name"
-  "course Art; teacher Ada; students Ben"      => `more:1: there's no teacher called "Ada"`
-  "course Art; teacher Hugo; students ada"     => `more:1: there's no class or student called "ada"`
-  "course Art; teacher Hugo; students Ada"     => `more:1: the course "Art" has no lessons line`
-  "teacher Hugo"                               => `base:4: there's already a teacher called "Hugo"`
-  "class Ada; students Cy"                     => `base:5: there's already a class or student called "Ada"`
-  "course Physics; teacher Hugo; students Ada" => `base:6: there's already a course called "Physics"`
+  "pupil Cy"                                         => `more:1: a line can't begin with "pupil", only with day, room, teacher, class, course, lessons, block, pin`
+  "day Mon; periods 4"                               => `base:1: there's already a day or period called "Mon"`
+  "day Wed; periods 1 | 1"                           => `more:1: there's already a day or period called "Wed 1"`
+  "day Wed; periods 1 |"                             => `more:1: a name is missing in ""`
+  "room Lab; seats 1"                                => `base:2: there's already a room called "Lab"`
+  "teacher Bohr; away Mon 4"                         => `more:1: there's no day or period called "Mon 4"`
+  "class 7B; students Ada"                           => `base:5: there's already a class or student called "Ada"`
+  "class 7B, 7C; students Cy"                        => "more:1: a class line takes just one name"
+  "course Art; teacher Ada; students Ben"            => `more:1: there's no teacher called "Ada"`
+  "course Art; teacher Hugo; students ada"           => `more:1: there's no class or student called "ada"`
+  "course Art; teacher Hugo; students Ada"           => `more:1: the course "Art" has no lessons line`
+  "teacher Hugo"                                     => `base:4: there's already a teacher called "Hugo"`
+  "class Ada; students Cy"                           => `base:5: there's already a class or student called "Ada"`
+  "course Physics; teacher Hugo; students Ada"       => `base:6: there's already a course called "Physics"`
   "block A; electives Physics\nblock A; electives Physics" => `more:2: there's already a block called "A"`
-  "block A; electives Art"                     => `more:1: there's no course called "Art"`
-  "lessons Art; singles 1"                     => `more:1: there's no course called "Art"`
-  "lessons Physics, Physics; singles 1"        => `more:1: "Physics" is named twice`
-  "lessons Physics; needs lab"                 => "more:1: a lessons line needs from 1 to 1000 singles or doubles"
-  "lessons Physics; singles 1001"              => "more:1: a lessons line needs from 1 to 1000 singles or doubles"
+  "block A; electives Art"                           => `more:1: there's no course called "Art"`
+  "lessons Art; singles 1"                           => `more:1: there's no course called "Art"`
+  "lessons Physics, Physics; singles 1"              => `more:1: "Physics" is named twice`
+  "lessons Physics; needs lab"                       => "more:1: a lessons line needs from 1 to 1000 singles or doubles"
+  "lessons Physics; singles 1001"                    => "more:1: a lessons line needs from 1 to 1000 singles or doubles"
   "block A; electives Physics\nblock B; electives Physics" => `more:2: "Physics" is already in the block "A"`
+  "pin Physics #1"                                   => `more:1: a pin line needs "at", "in" or both`
+  "pin Physics #2; in Lab"                           => `more:1: there's no lesson called "Physics #2"`
+  "pin Physics; in Lab"                              => `more:1: there's no lesson called "Physics"`
+  "pin Physics #1; at Mon"                           => `more:1: there's no period called "Mon"`
+  "pin Physics #1; in Gym"                           => `more:1: there's no room called "Gym"`
+  "pin Physics #1; on Mon 1"                         => `more:1: a pin line has no "on" field, only at, in`
+  "pin Physics #1; at Mon 1\npin Physics #1; in Lab" => `more:2: "Physics #1" is already pinned`
+}
+
+test "a pin binds just its own lesson, to a period, a room or both" {
+  school = with_lines("""
+    pin Physics #4; in Lab; at Tue 1
+    pin Physics #1; at Mon 3
+    pin Physics #2; in Lab
+    lessons Physics; singles 3
+    """)
+
+  expect school.pins == [Pin { start: 2 }, Pin { room: 0 }, Pin {}, Pin { start: 3, room: 0 }]
 }
 
 test "a block's electives need matching lessons" {

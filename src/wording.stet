@@ -27,6 +27,14 @@ fn both(school: School, first: Size, second: Size) -> Text {
 
 pub fn describe_fault(school: School, fault: Fault) -> Text {
   match fault {
+    :off_pinned_start(id, pinned, start) => {
+      (wanted, time) = (school.periods[pinned].label(), school.periods[start].label())
+      "{school.lessons[id].label()} is pinned at {wanted}, but is at {time}."
+    }
+    :off_pinned_room(id, pinned, room) => {
+      wanted = school.rooms[pinned].name
+      "{school.lessons[id].label()} is pinned in {wanted}, but is in {school.rooms[room].name}."
+    }
     :left_out(id) => "{school.lessons[id].label()} isn't in the timetable."
     :broken(id, start) => {
       time = school.periods[start].label()
