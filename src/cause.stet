@@ -10,6 +10,7 @@ import ./turns { Turns, are_too_few }
 
 pub type Cause =
   | no_room(lesson: Size)
+  | bad_pinned_room(lesson: Size, room: Size)
   | no_time(lessons: List<Size>)  // one lesson, or one of each elective in a block
   | double_booked(first: Size, second: Size)
   | block_lacks_rooms(Turns)
@@ -21,7 +22,9 @@ pub type Cause =
 // What each cause says about the school. Read this against the sentences in explanation.stet.
 pub spec fn is_true(school: School, cause: Cause) -> Bool {
   match cause {
-    :no_room(id) => id < school.lessons.size and can_only_use(school, id, [])
+    :no_room(id) => id < school.lessons.size
+      and every room in school.rooms { not rules.is_good_room(school, school.lessons[id], room) }
+    :bad_pinned_room(id, room) => school.pins.get(id)?.room == room and can_only_use(school, id, [])
     :no_time(lessons) => is_one_meeting(school, lessons)
       and every start in 0..school.periods.size { is_bad_start(school, lessons[0], start) }
     :double_booked(first, second) => first < second < school.lessons.size
@@ -70,24 +73,18 @@ spec fn is_ascending(ids: [Size]) -> Bool {
 }
 
 spec fn can_only_use(school: School, lesson: Int, rooms: [Size]) -> Bool {
-  0 <= lesson < school.lessons.size and every id, room in school.rooms {
-    if rules.is_good_room(school, school.lessons[lesson], room) { rooms.has(id) }
+  0 <= lesson < school.lessons.size and every room in 0..school.rooms.size {
+    if rules.can_use(school, lesson, room) { rooms.has(room) }
   }
 }
 
-spec fn can_use(school: School, lesson: Size, room: Size) -> Bool {
-  lesson < school.lessons.size
-    and room < school.rooms.size
-    and rules.is_good_room(school, school.lessons[lesson], school.rooms[room])
-}
-
-// The lessons are all different, and the rooms are exactly those that suit one of them.
+// The lessons are all different, and the rooms are exactly those that one of them can use.
 spec fn share_their_rooms(school: School, lessons: [Size], rooms: [Size]) -> Bool {
   is_ascending(lessons)
     and is_ascending(rooms)
     and (every id in lessons { can_only_use(school, id, rooms) })
     and every room in rooms {
-      any id in lessons { can_use(school, id, room) }
+      any id in lessons { rules.can_use(school, id, room) }
     }
 }
 
@@ -124,7 +121,8 @@ pub fn Cause.is_confirmed(self, refutation: Refutation) -> Bool {
   known = refutation.facts
   school = known.school
   match self {
-    :no_room(id) => known.good_rooms[id].is_empty()
+    :no_room(id) => faults.good_rooms(school, school.lessons[id]).is_empty()
+    :bad_pinned_room(id, room) => school.pins[id].room == room and known.good_rooms[id].is_empty()
     :no_time(lessons) => not lessons.is_empty()
       and check_whole_meetings(known, lessons)
       and (every at, id in lessons { lessons[..at].all(other => known.can_pair(id, other)) })

@@ -76,6 +76,10 @@ fn clique_around(rivals: [BitSet], meeting: Size) -> List<Size> {
   clique.sorted()
 }
 
+fn from_nowhere(cause: Cause, lesson: Size) -> Argument {
+  Argument { cause, steps: [Step { reason: :nowhere(lesson) }] }
+}
+
 fn from_crowd(cause: Cause, crowd: Crowd) -> Argument {
   Argument { cause, steps: [Step { reason: :crowded(crowd) }] }
 }
@@ -93,7 +97,7 @@ fn crowd_among(puzzle: Puzzle, lessons: [Size], rooms: List<Size>?) -> Crowd? {
 fn about_meeting(school: School, puzzle: Puzzle, meeting: Meeting) -> Argument? {
   for at, lesson in meeting.lessons {
     if puzzle.rooms_for[lesson].is_empty() {
-      return Argument { cause: :no_room(lesson), steps: [Step { reason: :nowhere(lesson) }] }
+      return from_nowhere(why_no_room(school, lesson), lesson)
     }
 
     for other in meeting.lessons[..at] {
@@ -105,7 +109,14 @@ fn about_meeting(school: School, puzzle: Puzzle, meeting: Meeting) -> Argument? 
   }
 
   if not meeting.starts.is_empty() { return none }
-  Argument { cause: :no_time(meeting.lessons), steps: [Step { reason: :nowhere(meeting.leader) }] }
+  from_nowhere(:no_time(meeting.lessons), meeting.leader)
+}
+
+// A pin is only to blame if another room would do.
+fn why_no_room(school: School, lesson: Size) -> Cause {
+  room = school.pins[lesson].room else return :no_room(lesson)
+  if faults.good_rooms(school, school.lessons[lesson]).is_empty() { return :no_room(lesson) }
+  :bad_pinned_room(lesson, room)
 }
 
 // Looks for lessons that can't all have a turn in their rooms, in the meetings of one block. If

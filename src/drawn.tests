@@ -1,6 +1,7 @@
 // Draws small schools that use every part of the file format, and writes their files. Each record
 // below is one line of a file.
 import random { Rng }
+import ./model { Model }
 import ./records { Source }
 import ./school { School }
 import ./school_file
@@ -12,6 +13,7 @@ pub data Class { name: Text, students: List<Text> }
 pub data Courses { names: List<Text>, teachers: List<Text>, students: List<Text> }
 pub data Lessons { courses: List<Text>, singles: Int, doubles: Int, needs: List<Text>, seats: Int }
 pub data Block { name: Text, electives: List<Text> }
+pub data Pinned { lesson: Text, time: Text?, room: Text? }
 
 pub data DrawnSchool {
   days: List<Days> = [],
@@ -21,6 +23,7 @@ pub data DrawnSchool {
   courses: List<Courses> = [],
   lessons: List<Lessons> = [],
   blocks: List<Block> = [],
+  pins: List<Pinned> = [],
   files: List<Source> = [],
 }
 
@@ -116,6 +119,38 @@ pub fn draw_taking_turns(edit rng: Rng) -> DrawnSchool {
 
   drawn.files = scatter(edit rng, drawn.lines_by_kind())
   drawn
+}
+
+// Pins some of the lessons, in a file of their own. Most pins could be kept by themselves.
+pub fn DrawnSchool.draw_pins(edit self, edit rng: Rng) {
+  model = Model(self)
+  for lesson in rng.sample(model.lessons, rng.between(1, 4)) {
+    rooms = model.rooms.filter(room => lesson.fits(room) or rng.chance(0.05))
+    pin = Pinned { lesson: lesson.label, time: none, room: rng.choice(rooms)?.name }
+    if pin.time is not none or pin.room is not none { @pins.push(pin) }
+  }
+
+  lines = @pins.map(pin => {
+    line_of([("pin", [pin.lesson]), ("at", list_of(pin.time)), ("in", list_of(pin.room))])
+  })
+
+  @files.push(Source { name: "pins", text: lines.join("\n") })
+}
+
+// Draws any of the kinds of school whose timetables the model can all try, with pins.
+pub fn draw_pinned(edit rng: Rng) -> DrawnSchool {
+  var drawn = match rng.below(8) {
+    0 => draw_taking_turns(edit rng)
+    1 | 2 => draw_short_of_rooms(edit rng)
+    else => draw(edit rng, :tight)
+  }
+
+  drawn.draw_pins(edit rng)
+  drawn
+}
+
+fn list_of(name: Text?) -> List<Text> {
+  if name is some(only) { [only] } else { [] }
 }
 
 // Returns what the program makes of the files.

@@ -26,7 +26,9 @@ pub fn of_impossible(school: School, cause: Cause) -> Text {
   proved require is_true(school, cause)
 
   why = match cause {
-    :no_room(id) => no_room(school, id)
+    :no_room(id) => "{room_needed(school, id)}, and there's none."
+    :bad_pinned_room(id, room) =>
+      "{room_needed(school, id)}, but is pinned in {school.rooms[room].name}."
     :no_time(lessons) => no_time(school, lessons)
     :double_booked(first, second) => {
       people = short_series(wording.shared_people(school, first, second))
@@ -55,11 +57,11 @@ pub fn of_impossible(school: School, cause: Cause) -> Text {
   "Impossible: no timetable exists.\n{why}"
 }
 
-fn no_room(school: School, id: Size) -> Text {
+fn room_needed(school: School, id: Size) -> Text {
   lesson = school.lessons[id]
   seats = faults.seats_needed(school, lesson).with_noun("seat", "seats")
   needs = series([seats] + lesson.needs.map(need => "\"{need}\""))
-  "{lesson.label()} needs a room with {needs}, and there's none."
+  "{lesson.label()} needs a room with {needs}"
 }
 
 fn no_time(school: School, lessons: [Size]) -> Text {

@@ -2,7 +2,7 @@ import random
 import ./budget { Budget }
 import ./drawn { draw }
 import ./fixtures { school_of, small_school }
-import ./model { Model, ModelLesson }
+import ./model { Model, ModelLesson, ModelRoom }
 import ./solver
 
 fn why(text: Str) -> Text {
@@ -27,6 +27,13 @@ test "a teacher isn't blamed for being away when the lesson couldn't be held any
     .replace("Hugo\n", "Hugo; away Mon 2\n")
     .replace("Curie; students 7A", "Curie, Hugo; students 7A")
   expect why(text) == "Whenever Physics #1 could be held, a teacher is away: see Hugo."
+}
+
+fn why_pinned(pins: Str) -> Text { why("{small_school}\n{pins}") }
+
+test why_pinned {
+  "pin Physics #1; in Lab"  => "not impossible"
+  "pin Physics #1; in Hall" => `Physics #1 needs a room with 2 seats and "lab", but is pinned in Hall.`
 }
 
 test "a school with no week" {
@@ -194,8 +201,12 @@ fn Model.starts_of(self, lesson: ModelLesson) -> List<Size> {
   @periods().filter(start => @running_with(lesson).all(other => @can_start(other, start)))
 }
 
+fn Model.can_use(self, lesson: ModelLesson, room: ModelRoom) -> Bool {
+  lesson.fits(room) and (@pin_of(lesson)?.room else room.name) == room.name
+}
+
 fn Model.rooms_for(self, lessons: [ModelLesson]) -> List<Text> {
-  @rooms.filter(room => lessons.any(lesson => lesson.fits(room))).map(room => room.name)
+  @rooms.filter(room => lessons.any(lesson => @can_use(lesson, room))).map(room => room.name)
 }
 
 fn Model.lessons_in(self, crowd: Crowd) -> List<ModelLesson> {
@@ -292,14 +303,22 @@ fn Model.expected_turns(self, ids: [Size]) -> Text {
     """
 }
 
+fn expected_need(lesson: ModelLesson) -> Text {
+  seats = max(lesson.seats, lesson.students.size).with_noun("seat", "seats")
+  needs = listed([seats] + lesson.needs.map(need => "\"{need}\""))
+  "{lesson.label} needs a room with {needs}"
+}
+
 fn Model.expected_explanation(self, cause: Cause) -> Text {
   match cause {
     :no_room(id) => {
+      expect not @rooms.any(room => @lessons[id].fits(room))
+      "{expected_need(@lessons[id])}, and there's none."
+    }
+    :bad_pinned_room(id, _) => {
       lesson = @lessons[id]
-      expect @rooms_for([lesson]).is_empty()
-      seats = max(lesson.seats, lesson.students.size).with_noun("seat", "seats")
-      needs = listed([seats] + lesson.needs.map(need => "\"{need}\""))
-      "{lesson.label} needs a room with {needs}, and there's none."
+      expect @rooms_for([lesson]).is_empty() and @rooms.any(room => lesson.fits(room))
+      "{expected_need(lesson)}, but is pinned in {@pin_of(lesson)?.room else panic("no pin")}."
     }
     :no_time(lessons) => @expected_no_time(@lessons[lessons[0]])
     :double_booked(a, b) => {

@@ -10,7 +10,7 @@ import ./school { Placement, School }
 // it may be any of the lesson's twins, so that an argument needn't go through each order of those.
 pub data Choice { lesson: Size, start: Size, room: Size? = none, or_twin: Bool = false }
 
-// Twins are lessons of one course and length that suit the same rooms.
+// Twins are lessons of one course and length that can use the same rooms.
 pub spec fn Facts.is_twin(self, a: Int, b: Int) -> Bool {
   0 <= a < @school.lessons.size
     and 0 <= b < @school.lessons.size
@@ -96,9 +96,7 @@ pub type Facts {
     }
   }
   claim every lesson, rooms in @good_rooms {
-    every id, room in @school.rooms {
-      rooms.has(id) == rules.is_good_room(@school, @school.lessons[lesson], room)
-    }
+    every room in 0..@school.rooms.size { rooms.has(room) == rules.can_use(@school, lesson, room) }
   }
 
 spec fn are_heads(school: School, heads: [Size]) -> Bool {
@@ -114,7 +112,7 @@ pub fn Facts.new(school: School) -> Facts {
     people: people_by_head(school, heads),
     bad_starts: bad_starts_by_head(school, heads),
     heads,
-    good_rooms: school.lessons.map(lesson => faults.good_rooms(school, lesson)),
+    good_rooms: List.filled_by(school.lessons.size, id => faults.usable_rooms(school, id)),
   }
 }
 

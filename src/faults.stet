@@ -169,6 +169,21 @@ pub fn good_rooms(school: School, lesson: Lesson) -> List<Size> {
   found
 }
 
+// Like `good_rooms`, but a pin leaves the lesson at most one.
+pub fn usable_rooms(school: School, lesson: Size) -> List<Size> {
+  require lesson < school.lessons.size
+  claim every room in 0..school.rooms.size {
+    result.has(room) == rules.can_use(school, lesson, room)
+  }
+
+  rooms = good_rooms(school, school.lessons[lesson])
+  if school.pins[lesson].room is some(pinned) {
+    rooms.filter(room => room == pinned)
+  } else {
+    rooms
+  }
+}
+
 pub fn share_a_person(a: Lesson, b: Lesson) -> Bool {
   claim result == rules.share_a_person(a, b)
 

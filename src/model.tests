@@ -1,6 +1,6 @@
 // A slow model of what a drawn school allows. It's written from SPEC.md and README.md, knows
 // everything by its name and uses none of the program's code, so it also covers the files.
-import ./drawn { DrawnSchool, Lessons }
+import ./drawn { DrawnSchool, Lessons, Pinned }
 
 // `run` is the same for periods that have no break or night between them.
 pub data ModelPeriod { day: Text, name: Text, run: Int }
@@ -26,6 +26,7 @@ pub data Model {
   students: List<Text> = [],
   away: Map<Text, List<Text>> = Map(),  // days and periods, for each teacher
   lessons: List<ModelLesson> = [],
+  pins: List<Pinned> = [],
 }
 
 // These are positions in the Model's lists.
@@ -44,7 +45,7 @@ pub fn ModelLesson.fits(self, room: ModelRoom) -> Bool {
 }
 
 pub fn Model.new(drawn: DrawnSchool) -> Model {
-  var model = Model { students: drawn.classes.flat_map(class => class.students) }
+  var model = Model { students: drawn.classes.flat_map(class => class.students), pins: drawn.pins }
   for line in drawn.days {
     for day in line.names {
       for session in line.sessions {
@@ -117,8 +118,30 @@ pub fn Model.fills(self, slot: Slot, period: Int) -> Bool {
   period == slot.start or (period == slot.start + 1 and @lessons[slot.lesson].length == 2)
 }
 
+pub fn Model.pin_of(self, lesson: ModelLesson) -> Pinned? {
+  @pins.first_where(pin => pin.lesson == lesson.label)
+}
+
+// Returns a sentence for each part of its pin that the slot breaks.
+pub fn Model.pin_faults(self, slot: Slot) -> List<Text> {
+  pin = @pin_of(@lessons[slot.lesson]) else return []
+  var found = List<Text>()
+  for (word, pinned, actual) in [
+    ("at", pin.time, @week[slot.start].label()),
+    ("in", pin.room, @rooms[slot.room].name),
+  ] {
+    if pinned is some(wanted) and wanted != actual {
+      found.push("{pin.lesson} is pinned {word} {wanted}, but is {word} {actual}.")
+    }
+  }
+
+  found
+}
+
 fn Model.allows_alone(self, slot: Slot) -> Bool {
-  @can_start(@lessons[slot.lesson], slot.start) and @lessons[slot.lesson].fits(@rooms[slot.room])
+  @can_start(@lessons[slot.lesson], slot.start)
+    and @lessons[slot.lesson].fits(@rooms[slot.room])
+    and @pin_faults(slot).is_empty()
 }
 
 fn Model.allows_both(self, a: Slot, b: Slot) -> Bool {

@@ -26,7 +26,7 @@ pub data Puzzle {
   blocks: List<List<Size>>,  // the meetings of a block's singles, or of its doubles
   groups: List<Group>,
   meeting_of: List<Size>,       // for each lesson
-  rooms_for: List<List<Size>>,  // the rooms that suit each lesson, with the least wanted first
+  rooms_for: List<List<Size>>,  // the rooms that each lesson can use, with the least wanted first
   // For each lesson, those that could take its place in its meeting: all of its elective's lessons
   // of that length. It's empty if they all suit the same rooms, since a swap would change nothing.
   swaps_for: List<List<Size>>,
@@ -167,8 +167,8 @@ fn rivals_of(groups: [Group], meeting_count: Size) -> List<List<Size>> {
 // A lesson that takes the least wanted room leaves the labs and the halls to those that need them.
 fn suitable_rooms(school: School) -> List<List<Size>> {
   var rooms_for = List<List<Size>>(), demand = List.filled(school.rooms.size, 0.0)
-  for lesson in school.lessons {
-    rooms = faults.good_rooms(school, lesson)
+  for id, lesson in school.lessons {
+    rooms = faults.usable_rooms(school, id)
     for room in rooms { demand[room] += F64(lesson.length) / F64(rooms.size) }
     rooms_for.push(rooms)
   }

@@ -51,6 +51,14 @@ pub spec fn keeps_pin(school: School, lesson: Int, placed: Placement) -> Bool {
   pin_allows_start(school, lesson, placed.start) and pin_allows_room(school, lesson, placed.room)
 }
 
+// The room suits the lesson, which isn't pinned in another.
+pub spec fn can_use(school: School, lesson: Int, room: Int) -> Bool {
+  0 <= lesson < school.lessons.size
+    and 0 <= room < school.rooms.size
+    and is_good_room(school, school.lessons[lesson], school.rooms[room])
+    and pin_allows_room(school, lesson, room)
+}
+
 pub spec fn overlap(a: Lesson, a_start: Int, b: Lesson, b_start: Int) -> Bool {
   a_start < b_start + b.length and b_start < a_start + a.length
 }

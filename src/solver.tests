@@ -1,5 +1,5 @@
 // Compares the solver and the check with the slow model, on drawn schools.
-import ./drawn { DrawnSchool, Scale, draw, draw_short_of_rooms, draw_taking_turns }
+import ./drawn { DrawnSchool, Scale, draw, draw_pinned, draw_short_of_rooms, draw_taking_turns }
 import ./explanation
 import ./model { Model }
 import ./records { Source }
@@ -145,6 +145,24 @@ test "the exhaustive search alone tries every pairing" {
   for _ in 0..2000 {
     expect_exhaustive_is_right(draw_short_of_rooms(edit rng), edit rng)
   }
+}
+
+test "a school with pins is settled as the model says, by either search" {
+  set_time_limit(120s)
+  var rng = random.new(each(7, 8)), solved_count = 0, pinned_out_count = 0
+  for _ in 0..1500 {
+    drawn = draw_pinned(edit rng)
+    verdict = verdict_on(drawn, 1)
+    expect_right_verdict(drawn, verdict)
+    expect_exhaustive_is_right(drawn, edit rng)
+    if verdict is :solved(_) {
+      solved_count += 1
+    } else {
+      pinned_out_count += Int(Model { ..Model(drawn), pins: [] }.has_timetable())
+    }
+  }
+
+  expect solved_count > 100 and pinned_out_count > 10
 }
 
 test "a smaller budget gives the same verdict or leaves it open" (seed: u64, steps: u8) {
