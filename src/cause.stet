@@ -12,6 +12,7 @@ pub type Cause =
   | no_room(lesson: Size)
   | bad_pinned_room(lesson: Size, room: Size)
   | no_time(lessons: List<Size>)  // one lesson, or one of each elective in a block
+  | bad_pinned_start(lesson: Size, start: Size)
   | double_booked(first: Size, second: Size)
   | block_lacks_rooms(Turns)
   | people_overloaded(people: List<Size>, Crowd)
@@ -27,6 +28,8 @@ pub spec fn is_true(school: School, cause: Cause) -> Bool {
     :bad_pinned_room(id, room) => school.pins.get(id)?.room == room and can_only_use(school, id, [])
     :no_time(lessons) => is_one_meeting(school, lessons)
       and every start in 0..school.periods.size { is_bad_start(school, lessons[0], start) }
+    :bad_pinned_start(id, start) =>
+      school.pins.get(id)?.start == start and is_bad_start(school, id, start)
     :double_booked(first, second) => first < second < school.lessons.size
       and can_be_paired(school, first, second)
       and rules.share_a_person(school.lessons[first], school.lessons[second])
@@ -110,6 +113,7 @@ pub spec fn is_overload(school: School, crowd: Crowd) -> Bool {
 spec fn always_fills(school: School, periods: [Size], share: Share) -> Bool {
   share.lesson < school.lessons.size and every start in 0..school.periods.size {
     is_bad_start(school, share.lesson, start)
+      or not rules.pin_allows_start(school, share.lesson, start)
       or filled(school.lessons[share.lesson], start, periods) >= share.periods
   }
 }
@@ -127,6 +131,7 @@ pub fn Cause.is_confirmed(self, refutation: Refutation) -> Bool {
       and check_whole_meetings(known, lessons)
       and (every at, id in lessons { lessons[..at].all(other => known.can_pair(id, other)) })
       and every start in 0..school.periods.size { known.cannot_start(lessons[0], start) }
+    :bad_pinned_start(id, start) => school.pins[id].start == start and known.cannot_start(id, start)
     :double_booked(first, second) => first < second
       and known.can_pair(first, second)
       and faults.share_a_person(school.lessons[first], school.lessons[second])
@@ -206,6 +211,8 @@ fn check_share(known: Facts, crowd: Crowd, share: Share) -> Bool {
 
   lesson = known.school.lessons[share.lesson]
   every start in 0..known.school.periods.size {
-    known.cannot_start(share.lesson, start) or crowd.filled_by(lesson, start) >= share.periods
+    known.cannot_start(share.lesson, start)
+      or not known.school.pins[share.lesson].allows_start(start)
+      or crowd.filled_by(lesson, start) >= share.periods
   }
 }

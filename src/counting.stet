@@ -21,6 +21,10 @@ pub fn find_argument(school: School, puzzle: Puzzle, edit budget: Budget) -> Arg
     if about_meeting(school, puzzle, meeting) is some(argument) { return argument }
   }
 
+  for lesson in 0..school.lessons.size {
+    if about_pinned_start(school, puzzle, lesson) is some(argument) { return argument }
+  }
+
   for meetings in puzzle.blocks {
     if about_block(puzzle, meetings) is some(argument) { return argument }
   }
@@ -85,11 +89,7 @@ fn from_crowd(cause: Cause, crowd: Crowd) -> Argument {
 }
 
 fn crowd_among(puzzle: Puzzle, lessons: [Size], rooms: List<Size>?) -> Crowd? {
-  pending = lessons.map(lesson => Pending {
-    lesson,
-    starts: puzzle.meetings[puzzle.meeting_of[lesson]].starts,
-  })
-
+  pending = lessons.map(lesson => Pending { lesson, starts: puzzle.starts_for(lesson) })
   crowding.in_week(puzzle, pending, rooms, :wide)
 }
 
@@ -117,6 +117,18 @@ fn why_no_room(school: School, lesson: Size) -> Cause {
   room = school.pins[lesson].room else return :no_room(lesson)
   if faults.good_rooms(school, school.lessons[lesson]).is_empty() { return :no_room(lesson) }
   :bad_pinned_room(lesson, room)
+}
+
+// Looks for a reason why the lesson's course couldn't keep its pin even in an empty week.
+fn about_pinned_start(school: School, puzzle: Puzzle, lesson: Size) -> Argument? {
+  start = try school.pins[lesson].start
+  if puzzle.starts_for(lesson).is_empty() {
+    return from_nowhere(:bad_pinned_start(lesson, start), lesson)
+  }
+
+  together = puzzle.siblings.of_lesson(lesson).filter(id => school.pins[id].start == start)
+  crowd = try crowd_among(puzzle, together, none)
+  from_crowd(:people_overloaded(school.lessons[lesson].people, crowd), crowd)
 }
 
 // Looks for lessons that can't all have a turn in their rooms, in the meetings of one block. If

@@ -126,7 +126,16 @@ pub fn DrawnSchool.draw_pins(edit self, edit rng: Rng) {
   model = Model(self)
   for lesson in rng.sample(model.lessons, rng.between(1, 4)) {
     rooms = model.rooms.filter(room => lesson.fits(room) or rng.chance(0.05))
-    pin = Pinned { lesson: lesson.label, time: none, room: rng.choice(rooms)?.name }
+    starts = List
+      .filled_by(model.week.size, start => start)
+      .filter(start => model.can_start(lesson, start) or rng.chance(0.05))
+
+    var pin = Pinned { lesson: lesson.label, time: none, room: none }
+    if rng.chance(0.75) {
+      pin.time = rng.choice(starts).map(start => model.week[start].label())
+    }
+
+    if rng.chance(0.4) { pin.room = rng.choice(rooms)?.name }
     if pin.time is not none or pin.room is not none { @pins.push(pin) }
   }
 

@@ -34,6 +34,9 @@ type Level {
 // meeting.
 type Gap { group: Size, period: Size, slack: F64 }
 
+// A lesson that's pinned to a start, and isn't one of its block's leaders.
+type PinnedPick { lesson: Size, start: Size, block: Size }
+
 pub type Exhaustive {
   trail: Trail,  // has a choice for each level, except that the last may be waiting for one
   levels: List<Level> = [],
@@ -41,6 +44,7 @@ pub type Exhaustive {
   pick_order: List<Size>,       // the lessons whose places need a pick
   room_order: List<Size>,       // the lessons, with the hardest to seat first
   groups_of: List<List<Size>>,  // for each meeting
+  pinned_picks: List<PinnedPick>,
 }
 
 // A small impossible part of a large school is only found if it's tried first, so `weights` should
@@ -55,7 +59,26 @@ pub fn Exhaustive.new(puzzle: Puzzle, take weights: List<Int>) -> Exhaustive {
     .sorted_by(lesson => (-puzzle.length_of(lesson), puzzle.rooms_for[lesson].size))
 
   pick_order = room_order.filter(lesson => puzzle.needs_pick(lesson))
-  Exhaustive { trail: Trail(puzzle), weights, pick_order, room_order, groups_of }
+  Exhaustive {
+    trail: Trail(puzzle),
+    weights,
+    pick_order,
+    room_order,
+    groups_of,
+    pinned_picks: pinned_picks(puzzle),
+  }
+}
+
+fn pinned_picks(puzzle: Puzzle) -> List<PinnedPick> {
+  var found = List<PinnedPick>()
+  for block, meetings in puzzle.blocks {
+    for lesson in meetings.flat_map(id => puzzle.meetings[id].lessons) {
+      start = puzzle.pins[lesson].start else continue
+      if not puzzle.is_leader(lesson) { found.push(PinnedPick { lesson, start, block }) }
+    }
+  }
+
+  found
 }
 
 // Tries one option, or gives up on a level that has none left.
@@ -88,6 +111,7 @@ fn Exhaustive.next_level(self, puzzle: Puzzle) -> Level? {
     if @trail.settler_of(puzzle, lesson) is none { return @level_for_pick(puzzle, lesson, depth) }
   }
 
+  if @level_for_pins(puzzle) is some(level) { return level }
   if @most_urgent_meeting() is some(id) {
     gaps = @groups_of[id].filter_map(group => @tightest_gap(puzzle, group))
     if gaps.min_by(gap => gap.slack) is some(gap) and gap.slack < @slack(id) {
@@ -95,7 +119,7 @@ fn Exhaustive.next_level(self, puzzle: Puzzle) -> Level? {
     }
 
     meeting = puzzle.meetings[id]
-    starts = meeting.starts.map(start => Choice { lesson: meeting.leader, start })
+    starts = puzzle.leader_starts(id).map(start => Choice { lesson: meeting.leader, start })
     return @level_for(puzzle, id, :nowhere(meeting.leader), starts)
   }
 
@@ -113,13 +137,39 @@ fn Exhaustive.settler_of(self, puzzle: Puzzle, taught: Choice) -> Size {
     else panic("the trail has settled this")
 }
 
+// A block has to meet whenever one of its lessons is pinned, so one of its leaders has to start
+// then.
+fn Exhaustive.level_for_pins(self, puzzle: Puzzle) -> Level? {
+  for PinnedPick { lesson, start, block } in @pinned_picks {
+    meetings = puzzle.blocks[block]
+    if meetings.any(id => @trail.start_of(id) == start) { continue }
+    options = meetings
+      .filter(id => @trail.start_depth[id] is none and puzzle.leader_starts(id).has(start))
+      .sorted_by(id => puzzle.leader_starts(id).size)
+      .map(id => Choice { lesson: puzzle.meetings[id].leader, start })
+
+    reason: Reason = :left_alone(lesson, puzzle.meetings[meetings[0]].leader)
+    var level = @level_for(puzzle, puzzle.meeting_of[lesson], reason, options)
+    level.blame.depths.extend(meetings.filter_map(id => @trail.start_depth[id]))
+    return level
+  }
+
+  none
+}
+
 // The kind that suits the fewest rooms is tried first, so that the easy ones are left for last.
 fn Exhaustive.level_for_pick(self, puzzle: Puzzle, lesson: Size, start_depth: Size) -> Level {
   start = @trail.choice(start_depth).start
   picks = puzzle.kinds_for(lesson).map(kind => Choice { lesson: kind, start, or_twin: true })
   var untried = List<Choice>()
   var blame = Blame { depths: Set.of([start_depth]), meetings: Set.of([puzzle.meeting_of[lesson]]) }
+
+  // A lesson that's pinned to this start is the only one that can be picked.
+  pinned = picks.first_where(pick => puzzle.pins[pick.lesson].start == start)?.lesson
+  if pinned is some(only) { blame.meetings.add(puzzle.meeting_of[only]) }
   for pick in picks.sorted_by(pick => -puzzle.rooms_for[pick.lesson].size) {
+    if pinned is some(only) and pick.lesson != only { continue }
+    if not puzzle.pins[pick.lesson].allows_start(start) { continue }
     if @trail.takers_of(puzzle, pick.lesson) is some(depths) {
       blame.depths.extend(depths)
     } else {

@@ -30,6 +30,7 @@ pub fn of_impossible(school: School, cause: Cause) -> Text {
     :bad_pinned_room(id, room) =>
       "{room_needed(school, id)}, but is pinned in {school.rooms[room].name}."
     :no_time(lessons) => no_time(school, lessons)
+    :bad_pinned_start(id, start) => bad_pinned_start(school, id, start)
     :double_booked(first, second) => {
       people = short_series(wording.shared_people(school, first, second))
       courses = "{school.lessons[first].course} and {school.lessons[second].course}"
@@ -75,6 +76,24 @@ fn no_time(school: School, lessons: [Size]) -> Text {
   absent = teachers.map(id => school.people[id].name)
   labels = series(lessons.map(id => school.lessons[id].label()))
   "Whenever {labels} could be held, a teacher is away: see {series(absent)}."
+}
+
+fn bad_pinned_start(school: School, id: Size, start: Size) -> Text {
+  lesson = school.lessons[id]
+  pinned = "{lesson.label()} is pinned at {school.periods[start].label()}"
+  if not faults.is_unbroken(school, lesson, start) {
+    return "{pinned}, but it's a double, and a break or the end of the day follows."
+  }
+
+  partners = school.lessons.filter(other => other.is_in_step_with(lesson))
+  absent = Set.of(lesson.people + partners.flat_map(other => other.people))
+    .keys()
+    .filter(
+      person => school.people[person].away.any(period => start <= period < start + lesson.length)
+    )
+    .map(person => school.people[person].name)
+
+  "{pinned}, but a teacher of {meeting_name(school, id)} is away during it: see {series(absent)}."
 }
 
 // Returns those of the lesson's people who are away at a time when it could otherwise be held.

@@ -32,8 +32,10 @@ test "a teacher isn't blamed for being away when the lesson couldn't be held any
 fn why_pinned(pins: Str) -> Text { why("{small_school}\n{pins}") }
 
 test why_pinned {
-  "pin Physics #1; in Lab"  => "not impossible"
-  "pin Physics #1; in Hall" => `Physics #1 needs a room with 2 seats and "lab", but is pinned in Hall.`
+  "pin Physics #1; in Lab"   => "not impossible"
+  "pin Physics #1; in Hall"  => `Physics #1 needs a room with 2 seats and "lab", but is pinned in Hall.`
+  "pin Physics #1; at Mon 2" => "Physics #1 is pinned at Mon 2, but it's a double, and a break or the end of the day follows."
+  "pin French #1; at Tue 1"  => "French #1 is pinned at Tue 1, but a teacher of the block Languages is away during it: see Curie."
 }
 
 test "a school with no week" {
@@ -198,7 +200,9 @@ fn Model.people_of(self, lesson: ModelLesson) -> List<Text> {
 fn Model.periods(self) -> List<Size> { List.filled_by(@week.size, period => Size(period)) }
 
 fn Model.starts_of(self, lesson: ModelLesson) -> List<Size> {
-  @periods().filter(start => @running_with(lesson).all(other => @can_start(other, start)))
+  @periods()
+    .filter(start => @running_with(lesson).all(other => @can_start(other, start)))
+    .filter(start => (@pin_of(lesson)?.time else @week[start].label()) == @week[start].label())
 }
 
 fn Model.can_use(self, lesson: ModelLesson, room: ModelRoom) -> Bool {
@@ -282,6 +286,25 @@ fn Model.expected_no_time(self, lesson: ModelLesson) -> Text {
   "Whenever {labels} could be held, a teacher is away: see {listed(absent)}."
 }
 
+fn Model.expected_bad_start(self, lesson: ModelLesson, start: Size) -> Text {
+  expect @pin_of(lesson)?.time == @week[start].label() and @starts_of(lesson).is_empty()
+  pinned = "{lesson.label} is pinned at {@week[start].label()}"
+  if not @is_unbroken(lesson, start) {
+    return "{pinned}, but it's a double, and a break or the end of the day follows."
+  }
+
+  in_step = @lessons.filter(
+    other => other.block is not none
+      and (other.block, other.length) == (lesson.block, lesson.length)
+  )
+  absent = Set.of(lesson.teachers + in_step.flat_map(other => other.teachers))
+    .keys()
+    .filter(teacher => @is_away(teacher, start) or @is_away(teacher, start + lesson.length - 1))
+
+  whose = lesson.block.map(block => "the block {block}") else lesson.course
+  "{pinned}, but a teacher of {whose} is away during it: see {listed(absent)}."
+}
+
 fn Model.expected_turns(self, ids: [Size]) -> Text {
   lessons = Set.of(ids).keys().map(id => @lessons[id])
   (block, kind) = (lessons[0].block else panic("they're in no block"), lessons[0].kind())
@@ -321,6 +344,7 @@ fn Model.expected_explanation(self, cause: Cause) -> Text {
       "{expected_need(lesson)}, but is pinned in {@pin_of(lesson)?.room else panic("no pin")}."
     }
     :no_time(lessons) => @expected_no_time(@lessons[lessons[0]])
+    :bad_pinned_start(id, start) => @expected_bad_start(@lessons[id], start)
     :double_booked(a, b) => {
       (first, second) = (@lessons[a], @lessons[b])
       both = (first.teachers + first.students).filter(name => second.has(name))

@@ -10,13 +10,14 @@ import ./school { Placement, School }
 // it may be any of the lesson's twins, so that an argument needn't go through each order of those.
 pub data Choice { lesson: Size, start: Size, room: Size? = none, or_twin: Bool = false }
 
-// Twins are lessons of one course and length that can use the same rooms.
+// Twins are lessons of one course and length that can use the same rooms and starts.
 pub spec fn Facts.is_twin(self, a: Int, b: Int) -> Bool {
   0 <= a < @school.lessons.size
     and 0 <= b < @school.lessons.size
     and @school.lessons[a].course == @school.lessons[b].course
     and @school.lessons[a].length == @school.lessons[b].length
     and @good_rooms[a] == @good_rooms[b]
+    and @school.pins[a].start == @school.pins[b].start
 }
 
 pub spec fn Facts.is_made_by(self, choice: Choice, timetable: [Placement?], id: Int) -> Bool {
@@ -67,7 +68,7 @@ pub spec fn are_rivals(school: School, a: Int, b: Int) -> Bool {
   }
 }
 
-// This lesson can't start then, or an elective that runs with it can't.
+// Pins aside, this lesson can't start then, or an elective that runs with it can't.
 pub spec fn is_bad_start(school: School, lesson: Int, start: Int) -> Bool {
   any id, other in school.lessons {
     are_in_step(school, lesson, id) and not rules.is_good_time(school, other, start)
@@ -81,6 +82,7 @@ pub type Facts {
   people: List<BitSet>,                       // for each head
   bad_starts: List<BitSet>,                   // for each head
   pub readonly good_rooms: List<List<Size>>,  // for each lesson
+  pub readonly pinned: List<Size>,            // the lessons of blocks that are pinned to a period
 }
   claim are_heads(@school, @heads)
   claim @people.size == @school.lessons.size and @bad_starts.size == @school.lessons.size
@@ -112,6 +114,9 @@ pub fn Facts.new(school: School) -> Facts {
     people: people_by_head(school, heads),
     bad_starts: bad_starts_by_head(school, heads),
     heads,
+    pinned: List
+      .filled_by(school.lessons.size, id => Size(id))
+      .filter(id => school.pins[id].start is not none and school.lessons[id].block is not none),
     good_rooms: List.filled_by(school.lessons.size, id => faults.usable_rooms(school, id)),
   }
 }
@@ -195,7 +200,9 @@ pub fn Facts.are_twins(self, a: Size, b: Size) -> Bool {
   require a < @school.lessons.size, b < @school.lessons.size
   claim result == @is_twin(a, b)
 
-  @school.lessons[a].is_sibling_of(@school.lessons[b]) and @good_rooms[a] == @good_rooms[b]
+  @school.lessons[a].is_sibling_of(@school.lessons[b])
+    and @good_rooms[a] == @good_rooms[b]
+    and @school.pins[a].start == @school.pins[b].start
 }
 
 // Returns true only if no valid timetable starts a twin of the lesson in each of these periods.
@@ -237,7 +244,22 @@ pub fn Facts.bars(self, choice: Choice) -> Bool {
   }
 
   @cannot_start(choice.lesson, choice.start)
+    or not @school.pins[choice.lesson].allows_start(choice.start)
     or (choice.room is some(room) and not @good_rooms[choice.lesson].has(room))
+}
+
+// Returns true only if the pinned lesson leaves its course no way to make the choice as well.
+pub fn Facts.is_crowded_out(self, choice: Choice, pinned: Size) -> Bool {
+  require choice.lesson < @school.lessons.size, pinned < @school.lessons.size
+  claim every timetable: List<Placement?> {
+    if result and rules.is_valid_so_far(@school, timetable) and timetable[pinned] is not none {
+      not @holds(choice, timetable)
+    }
+  }
+
+  @school.pins[pinned].start == choice.start
+    and @school.lessons[pinned].is_sibling_of(@school.lessons[choice.lesson])
+    and not @are_twins(pinned, choice.lesson)
 }
 
 // Returns true only if no valid timetable has the two lessons overlap. That's so if they share a

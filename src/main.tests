@@ -425,3 +425,18 @@ test "a second pin for a lesson is a mistake, even in another file" with scenari
     }
   })
 }
+
+const heading = "# One line for each lesson. A double is listed at its first period, and fills the next one too.\n"
+
+test "a pin binds just its own lesson, and its block is paired to suit" with scenarios {
+  with_tool(() => {
+    write_file("school", "{two_sciences}\npin {each("Bio #1", "Chem #2")}; at Mon 2")
+    expect run_command("solve school --time 5s").stdout == heading + """
+      single Bio #1; at Mon 2; in Lab
+      single Chem #1; at Mon 1; in Lab
+      single Bio #2; at Mon 1; in Hall
+      single Chem #2; at Mon 2; in Hall
+
+      """
+  })
+}

@@ -2,22 +2,26 @@
 // find is checked against the School itself.
 import bitset { BitSet }
 import ./faults
-import ./school { Length, School }
+import ./school { Length, Pin, School }
 
 // Lessons that start together: one of each elective in a block, or else a single lesson. A block's
-// are paired as they're listed, but each only holds a place, which a search may give to another.
+// are paired as they're pinned or else as they're listed, but each only holds a place, which a
+// search may give to another.
 pub data Meeting {
   // Arguments know the meeting by this lesson. All of a block's singles are led by one elective,
   // and so are its doubles.
   leader: Size,
   lessons: List<Size> = [],
   length: Length,
-  starts: List<Size> = [],  // the periods in which all of its lessons could start
+  starts: List<Size> = [],  // the periods in which all of its lessons could start, pins aside
   rivals: List<Size> = [],  // the other meetings that share a person with it
 }
 
 // People who attend exactly the same meetings, as most of a class does.
 pub data Group { people: List<Size>, meetings: List<Size> }
+
+// Each course's singles, and its doubles.
+pub type Siblings { sets: List<List<Size>>, set_of: List<Size> }
 
 pub data Puzzle {
   period_count: Size,
@@ -25,22 +29,25 @@ pub data Puzzle {
   meetings: List<Meeting>,
   blocks: List<List<Size>>,  // the meetings of a block's singles, or of its doubles
   groups: List<Group>,
+  siblings: Siblings,
+  pins: List<Pin>,              // for each lesson
   meeting_of: List<Size>,       // for each lesson
   rooms_for: List<List<Size>>,  // the rooms that each lesson can use, with the least wanted first
   // For each lesson, those that could take its place in its meeting: all of its elective's lessons
-  // of that length. It's empty if they all suit the same rooms, since a swap would change nothing.
+  // of that length. It's empty if they can all use the same rooms and none is pinned to a period,
+  // since a swap would change nothing.
   swaps_for: List<List<Size>>,
 }
 
 pub fn Puzzle.new(school: School) -> Puzzle {
   var meetings = List<Meeting>(), meeting_of = List<Size>()
-  var counts = Map<(Text, Int), Int>(), nth_meetings = Map<(Text, Int, Int), Size>()
+  var nth_meetings = Map<(Text, Int, Int), Size>()
+  siblings = Siblings(school)
+  nths = pair_up(school, siblings)
   for id, lesson in school.lessons {
     var at = meetings.size
     if lesson.block is some(block) {
-      counts.increment((lesson.course, lesson.length))
-      nth = counts[(lesson.course, lesson.length)]
-      at = nth_meetings.get_or_insert((block, lesson.length, nth), at)
+      at = nth_meetings.get_or_insert((block, lesson.length, nths[id]), at)
     }
 
     if at == meetings.size {
@@ -64,12 +71,58 @@ pub fn Puzzle.new(school: School) -> Puzzle {
     meetings,
     groups,
     meeting_of,
-    swaps_for: swaps_of(school, rooms_for),
+    swaps_for: swaps_of(school, siblings, rooms_for),
+    siblings,
+    pins: school.pins,
     rooms_for,
   }
 
   for block in copy puzzle.blocks { puzzle.choose_leaders(school, block) }
   puzzle
+}
+
+fn Siblings.new(school: School) -> Siblings {
+  var sets = List<List<Size>>(), set_of = List<Size>(), known = Map<(Text, Int), Size>()
+  for id, lesson in school.lessons {
+    at = known.get_or_insert((lesson.course, lesson.length), sets.size)
+    if at == sets.size { sets.push([]) }
+    sets[at].push(id)
+    set_of.push(at)
+  }
+
+  Siblings { sets, set_of }
+}
+
+// The lesson itself is one of these.
+pub fn Siblings.of_lesson(self, lesson: Size) -> [Size] { @sets[@set_of[lesson]] }
+
+// Returns which of its block's meetings each lesson is in. Those that are pinned to one period get
+// a meeting that no other pinned lesson is in, unless the pins are at odds.
+fn pair_up(school: School, siblings: Siblings) -> List<Int> {
+  var nths = List.filled(school.lessons.size, 0)
+  for set in siblings.sets {
+    for nth, id in set { nths[id] = nth }
+  }
+
+  var nth_at = Map<(Text, Int, Int), Int>(), taken = Set<(Text, Int, Int)>()
+  for id, lesson in school.lessons {
+    block = lesson.block else continue
+    start = school.pins[id].start else continue
+    wanted = nth_at.get((block, lesson.length, start))
+    other = ([Size(id)] + siblings.of_lesson(id)).first_where(each => {
+      if wanted is some(nth) {
+        nths[each] == nth
+      } else {
+        not taken.has((block, lesson.length, nths[each]))
+      }
+    }) else continue
+
+    nths.swap(id, other)
+    nth_at[(block, lesson.length, start)] = nths[id]
+    taken.add((block, lesson.length, nths[id]))
+  }
+
+  nths
 }
 
 // Only the other electives' lessons have to be paired with the leaders, so the most varied one
@@ -86,7 +139,20 @@ fn Puzzle.choose_leaders(edit self, school: School, block: [Size]) {
 pub fn Puzzle.length_of(self, lesson: Size) -> Length { @meetings[@meeting_of[lesson]].length }
 
 // Says whether two lessons of one elective and length could swap without moving any other.
-pub fn Puzzle.are_alike(self, a: Size, b: Size) -> Bool { @rooms_for[a] == @rooms_for[b] }
+pub fn Puzzle.are_alike(self, a: Size, b: Size) -> Bool {
+  @rooms_for[a] == @rooms_for[b] and @pins[a].start == @pins[b].start
+}
+
+// Returns the periods in which the lesson could start, whichever lessons it's paired with.
+pub fn Puzzle.starts_for(self, lesson: Size) -> [Size] {
+  starts = @meetings[@meeting_of[lesson]].starts[..]
+  pinned = @pins[lesson].start else return starts
+  if starts.find(pinned) is some(at) { starts[at..at + 1] } else { starts[..0] }
+}
+
+pub fn Puzzle.leader_starts(self, meeting: Size) -> [Size] {
+  @starts_for(@meetings[meeting].leader)
+}
 
 // Like `swaps_for`, but with only the first of those that are alike.
 pub fn Puzzle.kinds_for(self, lesson: Size) -> List<Size> {
@@ -119,16 +185,14 @@ fn blocks_of(school: School, meetings: [Meeting]) -> List<List<Size>> {
   found.values()
 }
 
-fn swaps_of(school: School, rooms_for: [List<Size>]) -> List<List<Size>> {
-  var electives = Map<(Text, Int), List<Size>>()
-  for id, lesson in school.lessons {
-    if lesson.block is none { continue }
-    electives.get_or_insert((lesson.course, lesson.length), []).push(id)
-  }
-
+fn swaps_of(school: School, siblings: Siblings, rooms_for: [List<Size>]) -> List<List<Size>> {
   var swaps = List.filled(school.lessons.size, List<Size>())
-  for _, lessons in electives {
-    if lessons.all(id => rooms_for[id] == rooms_for[lessons[0]]) { continue }
+  for lessons in siblings.sets {
+    if school.lessons[lessons[0]].block is none { continue }
+    if lessons.all(id => rooms_for[id] == rooms_for[lessons[0]] and school.pins[id].start is none) {
+      continue
+    }
+
     for id in lessons { swaps[id] = lessons }
   }
 

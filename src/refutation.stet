@@ -12,7 +12,9 @@ import ./turns { Turns }
 // Why some choices can't all be made.
 pub type Reason =
   | nowhere(lesson: Size)  // every start and room of this lesson is ruled out
-  | no_partner(Choice)  // this choice would have to be made too, and is ruled out in every room
+  | no_partner(Choice)     // this choice would have to be made too, and is ruled out in every room
+  // the other's elective has no lesson to run with this one
+  | left_alone(pinned: Size, other: Size)
   | jammed(Jam)  // these choices would all have to be made, and have too few rooms
   | crowded(Crowd)  // these lessons would each have their share, and can't
   | out_of_turns(Turns)  // a block's lessons don't all fit in the rooms that they need
@@ -87,6 +89,7 @@ fn Refutation.follows(self, step: Step) -> Bool {
   match step.reason {
     :nowhere(lesson) => @has_nowhere_to_go(step, lesson)
     :no_partner(choice) => @is_implied(step, choice) and @rules_out_start(step, choice)
+    :left_alone(pinned, other) => @is_left_alone(step, pinned, other)
     :jammed(jam) =>
       jam.choices.all(choice => @is_implied(step, choice)) and jam.is_too_large(@facts)
     :crowded(crowd) => @is_crowded(step, crowd)
@@ -117,6 +120,12 @@ fn Refutation.rules_out(self, step: Step, candidate: Choice) -> Bool {
         and step.is_about_all(dead_end.scope) {
       return true
     }
+  }
+
+  // Only a pick needs this, since a leader's rivals are kept apart by their own choices.
+  if not candidate.or_twin { return false }
+  for pinned in @facts.pinned {
+    if @facts.is_crowded_out(candidate, pinned) and step.is_about(pinned) { return true }
   }
 
   false
@@ -227,6 +236,23 @@ fn Refutation.has_nowhere_to_go(self, step: Step, lesson: Size) -> Bool {
     }
 
     if not @rules_out_start(step, Choice { lesson, start }) { return false }
+  }
+
+  true
+}
+
+fn Refutation.is_left_alone(self, step: Step, pinned: Size, other: Size) -> Bool {
+  require step.keep <= @dead_ends.size
+  require pinned < @facts.school.lessons.size, other < @facts.school.lessons.size
+  claim if result { is_dead_end(@facts, step.choices, step.scope) }
+
+  start = @facts.school.pins[pinned].start else return false
+  if not step.is_about(pinned) or not @facts.can_pair(pinned, other) { return false }
+  lessons = @facts.school.lessons
+  for id, lesson in lessons {
+    if lesson.is_sibling_of(lessons[other]) and not @rules_out(step, Choice { lesson: id, start }) {
+      return false
+    }
   }
 
   true

@@ -111,6 +111,10 @@ fn Repair.start_costs(self, puzzle: Puzzle, meeting: Size) -> List<Int> {
 
 fn Repair.choose_start(edit self, puzzle: Puzzle, meeting: Size) -> Size? {
   var starts = copy puzzle.meetings[meeting].starts
+  for lesson in puzzle.meetings[meeting].lessons {
+    if puzzle.pins[lesson].start is some(pinned) { starts.retain(start => start == pinned) }
+  }
+
   @rng.shuffle(edit starts)
   if @is_struggling(meeting) and @rng.below(random_move_odds) == 0 { starts.truncate(1) }
   costs = @start_costs(puzzle, meeting)

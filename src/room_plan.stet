@@ -1,7 +1,8 @@
 // Which lesson is in which room, with a way to make room for one more and to undo an attempt.
 //
 // Lessons are known here by their places in the Puzzle's meetings. Two places of one elective can
-// swap what's taught in them, which pairs the block in another way.
+// swap what's taught in them, which pairs the block in another way. A lesson that's pinned to a
+// period stays in its own place.
 import ./puzzle { Puzzle, ids_below }
 import ./school { Placement, Timetable }
 
@@ -82,9 +83,11 @@ pub fn RoomPlan.seat(edit self, puzzle: Puzzle, lesson: Size, start: Size) -> Bo
 fn RoomPlan.seat_by_swapping(edit self, puzzle: Puzzle, lesson: Size, start: Size) -> Bool {
   if @seat_by_moving(puzzle, lesson, start) { return true }
   if not @may_swap or puzzle.meeting_of[lesson] != @meeting { return false }
+  if puzzle.pins[lesson].start is not none { return false }
 
   var tried: List<Size> = [@taught[lesson]]
   for other in puzzle.swaps_for[lesson] {
+    if puzzle.pins[other].start is not none { continue }
     if tried.any(earlier => puzzle.are_alike(earlier, @taught[other])) { continue }
     if @placements[other] is not none {
       @in_the_way.push(other)

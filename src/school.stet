@@ -75,6 +75,8 @@ pub type Timetable = List<Placement?>
 
 pub fn Period.label(self) -> Text { "{@day} {@name}" }
 
+pub fn Pin.allows_start(self, start: Size) -> Bool { @start is none or @start == start }
+
 pub fn Lesson.label(self) -> Text { "{@course} #{@number}" }
 
 // Says whether both are singles of one course, or both are doubles.

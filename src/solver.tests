@@ -162,7 +162,7 @@ test "a school with pins is settled as the model says, by either search" {
     }
   }
 
-  expect solved_count > 100 and pinned_out_count > 10
+  expect solved_count > 100 and pinned_out_count > 100
 }
 
 test "a smaller budget gives the same verdict or leaves it open" (seed: u64, steps: u8) {

@@ -24,7 +24,7 @@ pub fn Trail.new(puzzle: Puzzle) -> Trail {
   week: List<Size?> = List.filled(puzzle.period_count, none)
   Trail {
     start_depth: List.filled(puzzle.meetings.size, none),
-    open_count: puzzle.meetings.map(meeting => meeting.starts.size),
+    open_count: puzzle.meetings.map(meeting => puzzle.starts_for(meeting.leader).size),
     start_closer: List.filled(puzzle.meetings.size, week),
     room_closer: List.filled(puzzle.room_count, week),
     pick_depth: List.filled(puzzle.meeting_of.size, none),
@@ -105,7 +105,7 @@ pub fn Trail.push(edit self, puzzle: Puzzle, choice: Choice) {
     for rival in puzzle.meetings[meeting].rivals {
       if @start_depth[rival] is not none { continue }
       for start in max(choice.start - puzzle.meetings[rival].length + 1, 0)..end {
-        if @start_closer[rival][start] is none and puzzle.meetings[rival].starts.has(start) {
+        if @start_closer[rival][start] is none and puzzle.leader_starts(rival).has(start) {
           @start_closer[rival][start] = depth
           @open_count[rival] -= 1
           entry.closed.push((rival, start))
@@ -136,7 +136,7 @@ pub fn Trail.pop(edit self, puzzle: Puzzle) {
 }
 
 pub fn Trail.open_starts(self, puzzle: Puzzle, meeting: Size) -> List<Size> {
-  puzzle.meetings[meeting].starts.filter(start => @start_closer[meeting][start] is none)
+  puzzle.leader_starts(meeting).filter(start => @start_closer[meeting][start] is none)
 }
 
 // Returns the choice that rules this start or room out, if there is one.
@@ -152,7 +152,7 @@ pub fn Trail.causes_of(self, puzzle: Puzzle, crowd: Crowd) -> Set<Size> {
   for share in crowd.shares {
     id = puzzle.meeting_of[share.lesson]
     meeting = puzzle.meetings[id]
-    for start in meeting.starts {
+    for start in puzzle.leader_starts(id) {
       filled = crowd.periods.count(period => start <= period < start + meeting.length)
       if filled >= share.periods { continue }
       if @start_closer[id][start] is some(depth) { depths.add(depth) }
