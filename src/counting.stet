@@ -5,13 +5,18 @@ import ./cause { Cause }
 import ./crowd { Crowd }
 import ./crowding { Pending }
 import ./faults
+import ./pin_blame
 import ./puzzle { Meeting, Puzzle }
 import ./refutation { Step }
 import ./school { School }
 import ./shortage { Demand }
 import ./turns { Turns }
 
-pub data Argument { cause: Cause, steps: List<Step> }
+pub data Argument {
+  cause: Cause,
+  steps: List<Step>,
+  pinned: List<Size> = [],  // the lessons whose pins it rests on, unless the cause is itself a pin
+}
 
 // Tries the simplest arguments first. Each count of a whole week costs one step of the budget.
 pub fn find_argument(school: School, puzzle: Puzzle, edit budget: Budget) -> Argument? {
@@ -33,7 +38,7 @@ pub fn find_argument(school: School, puzzle: Puzzle, edit budget: Budget) -> Arg
     if not budget.spend() { return none }
     leaders = group.meetings.map(id => puzzle.meetings[id].leader)
     if crowd_among(puzzle, leaders, none) is some(crowd) {
-      return from_crowd(:people_overloaded(group.people, crowd), crowd)
+      return from_crowd(puzzle, :people_overloaded(group.people, crowd), crowd)
     }
   }
 
@@ -45,7 +50,7 @@ pub fn find_argument(school: School, puzzle: Puzzle, edit budget: Budget) -> Arg
   for rooms in room_sets(puzzle, lessons_by_rooms) {
     if not budget.spend() { return none }
     if crowd_among(puzzle, confined_to(rooms, lessons_by_rooms), rooms) is some(crowd) {
-      return from_crowd(:rooms_overloaded(crowd), crowd)
+      return from_crowd(puzzle, :rooms_overloaded(crowd), crowd)
     }
   }
 
@@ -62,7 +67,7 @@ pub fn find_argument_near(puzzle: Puzzle, suspects: [Size], edit budget: Budget)
     if not budget.spend() { return none }
     leaders = clique_around(rivals, suspect).map(id => puzzle.meetings[id].leader)
     if crowd_among(puzzle, leaders, none) is some(crowd) {
-      return from_crowd(:rivals_overloaded(crowd), crowd)
+      return from_crowd(puzzle, :rivals_overloaded(crowd), crowd)
     }
   }
 
@@ -84,8 +89,12 @@ fn from_nowhere(cause: Cause, lesson: Size) -> Argument {
   Argument { cause, steps: [Step { reason: :nowhere(lesson) }] }
 }
 
-fn from_crowd(cause: Cause, crowd: Crowd) -> Argument {
-  Argument { cause, steps: [Step { reason: :crowded(crowd) }] }
+fn from_crowd(puzzle: Puzzle, cause: Cause, crowd: Crowd) -> Argument {
+  Argument {
+    cause,
+    steps: [Step { reason: :crowded(crowd) }],
+    pinned: pin_blame.for_crowd(puzzle, crowd),
+  }
 }
 
 fn crowd_among(puzzle: Puzzle, lessons: [Size], rooms: List<Size>?) -> Crowd? {
@@ -128,7 +137,7 @@ fn about_pinned_start(school: School, puzzle: Puzzle, lesson: Size) -> Argument?
 
   together = puzzle.siblings.of_lesson(lesson).filter(id => school.pins[id].start == start)
   crowd = try crowd_among(puzzle, together, none)
-  from_crowd(:people_overloaded(school.lessons[lesson].people, crowd), crowd)
+  from_crowd(puzzle, :people_overloaded(school.lessons[lesson].people, crowd), crowd)
 }
 
 // Looks for lessons that can't all have a turn in their rooms, in the meetings of one block. If
@@ -141,7 +150,11 @@ fn about_block(puzzle: Puzzle, meetings: [Size]) -> Argument? {
   // The lessons of one meeting are named, but those of several are counted, and in full.
   if meetings.size > 1 { found.widen(demands) }
   turns = Turns { lessons: found.demands.map(at => lessons[at]), rooms: found.options }
-  Argument { cause: :block_lacks_rooms(turns), steps: [Step { reason: :out_of_turns(turns) }] }
+  Argument {
+    cause: :block_lacks_rooms(turns),
+    steps: [Step { reason: :out_of_turns(turns) }],
+    pinned: pin_blame.for_rooms(puzzle, turns.lessons, turns.rooms),
+  }
 }
 
 // Returns the sets of rooms that are worth counting: those that some lesson is confined to, any

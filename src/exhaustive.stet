@@ -6,6 +6,7 @@ import bitset { BitSet }
 import ./crowd { Crowd, Share }
 import ./crowding { Pending }
 import ./facts { Choice }
+import ./pin_blame
 import ./puzzle { Puzzle, ids_below }
 import ./refutation { Reason, Step }
 import ./school { Timetable }
@@ -15,10 +16,11 @@ pub type Progress =
   | searching
   | dead_end(Step)
   | solved(Timetable)
-  | refuted(Step, lessons: List<Size>)  // the last step, and lessons that can't all be placed
+  // The last step, lessons that can't all be placed, and those whose pins had a part in that.
+  | refuted(Step, lessons: List<Size>, pinned: List<Size>)
 
-// What a dead end depends on: some choices, by their depths, and some meetings.
-type Blame { depths: Set<Size> = Set(), meetings: Set<Size> = Set() }
+// What a dead end depends on: some choices, by their depths, some meetings and some lessons' pins.
+type Blame { depths: Set<Size> = Set(), meetings: Set<Size> = Set(), pinned: Set<Size> = Set() }
 
 // The decision about one meeting's start, one pick, one lesson's room, or which meeting fills a
 // gap.
@@ -120,7 +122,9 @@ fn Exhaustive.next_level(self, puzzle: Puzzle) -> Level? {
 
     meeting = puzzle.meetings[id]
     starts = puzzle.leader_starts(id).map(start => Choice { lesson: meeting.leader, start })
-    return @level_for(puzzle, id, :nowhere(meeting.leader), starts)
+    var level = @level_for(puzzle, id, :nowhere(meeting.leader), starts)
+    level.blame.pinned.extend(pin_blame.for_starts(puzzle, meeting.leader))
+    return level
   }
 
   lesson = try @room_order.get(@levels.size - puzzle.meetings.size - @pick_order.size)
@@ -129,6 +133,9 @@ fn Exhaustive.next_level(self, puzzle: Puzzle) -> Level? {
   rooms = puzzle.rooms_for[taught.lesson].map(room => Choice { ..taught, room })
   var level = @level_for(puzzle, puzzle.meeting_of[lesson], reason, rooms)
   level.blame.depths.add(@settler_of(puzzle, taught))
+  level.blame.pinned.extend(
+    pin_blame.for_choices(puzzle, [taught], puzzle.rooms_for[taught.lesson])
+  )
   level
 }
 
@@ -143,14 +150,18 @@ fn Exhaustive.level_for_pins(self, puzzle: Puzzle) -> Level? {
   for PinnedPick { lesson, start, block } in @pinned_picks {
     meetings = puzzle.blocks[block]
     if meetings.any(id => @trail.start_of(id) == start) { continue }
-    options = meetings
-      .filter(id => @trail.start_depth[id] is none and puzzle.leader_starts(id).has(start))
-      .sorted_by(id => puzzle.leader_starts(id).size)
-      .map(id => Choice { lesson: puzzle.meetings[id].leader, start })
+    leaders =
+      meetings.filter(id => @trail.start_depth[id] is none).map(id => puzzle.meetings[id].leader)
+    options = leaders
+      .filter(leader => puzzle.starts_for(leader).has(start))
+      .sorted_by(leader => puzzle.starts_for(leader).size)
+      .map(leader => Choice { lesson: leader, start })
 
     reason: Reason = :left_alone(lesson, puzzle.meetings[meetings[0]].leader)
     var level = @level_for(puzzle, puzzle.meeting_of[lesson], reason, options)
     level.blame.depths.extend(meetings.filter_map(id => @trail.start_depth[id]))
+    level.blame.pinned.add(lesson)
+    level.blame.pinned.extend(leaders.filter(leader => not puzzle.pins[leader].allows_start(start)))
     return level
   }
 
@@ -168,9 +179,11 @@ fn Exhaustive.level_for_pick(self, puzzle: Puzzle, lesson: Size, start_depth: Si
   pinned = picks.first_where(pick => puzzle.pins[pick.lesson].start == start)?.lesson
   if pinned is some(only) { blame.meetings.add(puzzle.meeting_of[only]) }
   for pick in picks.sorted_by(pick => -puzzle.rooms_for[pick.lesson].size) {
-    if pinned is some(only) and pick.lesson != only { continue }
-    if not puzzle.pins[pick.lesson].allows_start(start) { continue }
-    if @trail.takers_of(puzzle, pick.lesson) is some(depths) {
+    if pinned is some(only) and pick.lesson != only {
+      blame.pinned.add(only)
+    } else if not puzzle.pins[pick.lesson].allows_start(start) {
+      blame.pinned.extend(pin_blame.makers(puzzle, pick))
+    } else if @trail.takers_of(puzzle, pick.lesson) is some(depths) {
       blame.depths.extend(depths)
     } else {
       untried.push(pick)
@@ -275,7 +288,8 @@ fn Exhaustive.level_for_gap(self, puzzle: Puzzle, gap: Gap) -> Level {
 
 fn Exhaustive.blame_for(self, puzzle: Puzzle, crowd: Crowd) -> Blame {
   meetings = Set.of(crowd.shares.map(share => puzzle.meeting_of[share.lesson]))
-  Blame { depths: @trail.causes_of(puzzle, crowd), meetings }
+  pinned = Set.of(pin_blame.for_crowd(puzzle, crowd))
+  Blame { depths: @trail.causes_of(puzzle, crowd), meetings, pinned }
 }
 
 // Returns what's known to be taught in the period.
@@ -297,7 +311,8 @@ fn Exhaustive.find_shortage(self, puzzle: Puzzle, choice: Choice) -> (Reason, Bl
     jam = crowding.in_period(puzzle, @taught_in(puzzle, period), period) else continue
     depths = Set.of(jam.choices.map(taught => @settler_of(puzzle, taught)))
     meetings = Set.of(jam.choices.map(taught => @meeting_for(puzzle, taught)))
-    return (:jammed(jam), Blame { depths, meetings })
+    pinned = Set.of(pin_blame.for_choices(puzzle, jam.choices, jam.rooms))
+    return (:jammed(jam), Blame { depths, meetings, pinned })
   }
 
   for group in Set.of(@trail.just_narrowed().flat_map(meeting => @groups_of[meeting])) {
@@ -323,13 +338,15 @@ fn Exhaustive.jump_back(
     for lesson in puzzle.meetings[meeting].lessons { scope.add(lesson) }
   }
 
-  latest = depths.pop() else return :refuted(Step { scope, reason }, scope.list())
+  latest =
+    depths.pop() else return :refuted(Step { scope, reason }, scope.list(), blame.pinned.keys())
   while @trail.depth() > latest { @trail.pop(puzzle) }
   @levels.truncate(latest + 1)
 
   edit level = @levels[latest]
   level.blame.depths.extend(depths)
   level.blame.meetings.add_all(blame.meetings)
+  level.blame.pinned.add_all(blame.pinned)
   level.dead_end_count += 1
   :dead_end(Step { choices, scope, reason, keep: level.dead_end_count - 1 })
 }

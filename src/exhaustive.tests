@@ -17,7 +17,7 @@ fn impossible_lessons(text: Str) -> List<Text>? {
         expect faults.find(school, timetable) == []
         return none
       }
-      :refuted(step, lessons) => {
+      :refuted(step, lessons, _) => {
         expect refutation.accept(step) and refutation.is_complete()
         return lessons.map(id => school.lessons[id].label())
       }

@@ -22,7 +22,7 @@ pub fn of_open(school: School, steps: Size, hardest: [Size]) -> Text {
   text
 }
 
-pub fn of_impossible(school: School, cause: Cause) -> Text {
+pub fn of_impossible(school: School, cause: Cause, pinned: [Size]) -> Text {
   proved require is_true(school, cause)
 
   why = match cause {
@@ -55,7 +55,13 @@ pub fn of_impossible(school: School, cause: Cause) -> Text {
     }
   }
 
-  "Impossible: no timetable exists.\n{why}"
+  "Impossible: no timetable exists.\n{why}{pins_behind(school, pinned)}"
+}
+
+fn pins_behind(school: School, pinned: [Size]) -> Text {
+  if pinned.is_empty() { return "" }
+  labels = series(pinned.map(id => school.lessons[id].label()))
+  "\nThat rests on where {labels} {if pinned.size == 1 { "is" } else { "are" }} pinned."
 }
 
 fn room_needed(school: School, id: Size) -> Text {

@@ -1,15 +1,16 @@
 import random
 import ./budget { Budget }
-import ./drawn { draw }
+import ./crowd { Share }
+import ./drawn { draw, draw_pinned }
 import ./fixtures { school_of, small_school }
-import ./model { Model, ModelLesson, ModelRoom }
+import ./model { Model, ModelLesson, ModelRoom, Slot }
 import ./solver
 
 fn why(text: Str) -> Text {
   school = school_of(text)
   var budget = Budget(1h, 100_000)
-  :impossible(cause) = solver.solve(school, edit budget, 1) else return "not impossible"
-  of_impossible(school, cause).trim_prefix("Impossible: no timetable exists.\n")
+  :impossible(cause, pinned) = solver.solve(school, edit budget, 1) else return "not impossible"
+  of_impossible(school, cause, pinned).trim_prefix("Impossible: no timetable exists.\n")
 }
 
 fn why_with(old_text: Str, new_text: Str) -> Text { why(small_school.replace(old_text, new_text)) }
@@ -36,6 +37,22 @@ test why_pinned {
   "pin Physics #1; in Hall"  => `Physics #1 needs a room with 2 seats and "lab", but is pinned in Hall.`
   "pin Physics #1; at Mon 2" => "Physics #1 is pinned at Mon 2, but it's a double, and a break or the end of the day follows."
   "pin French #1; at Tue 1"  => "French #1 is pinned at Tue 1, but a teacher of the block Languages is away during it: see Curie."
+}
+
+test "a reason names the pins that it rests on, and no others" {
+  expect why_pinned("pin Polish #1; at Mon 2\npin Physics #1; at Mon 1\npin French #1; in Hall")
+    == """
+      There's too much for Curie, Ada and Ben to attend.
+      The lessons need 3 periods, but there's only space for 2.
+        The lessons: Physics (1) and the block Languages (1)
+        The periods open to them: Mon 1, Mon 2
+      That rests on where Polish #1 is pinned.
+      """
+
+  expect why_pinned("pin Polish #1; in Hall\npin French #1; in Hall") == """
+    Polish #1 and French #1 run together and need a room each, but can only use Hall.
+    That rests on where Polish #1 is pinned.
+    """
 }
 
 test "a school with no week" {
@@ -142,6 +159,8 @@ test "lessons that only a search shows to be impossible" {
     Every way to place these lessons breaks a rule, even with no others in the week:
       Physics (1), Chemistry (1), French (1) and Latin (1)
     """
+
+  expect why("{text}\npin French #1; in R1\npin Physics #1; at Mon 1") == why(text)
 }
 
 test "a block isn't impossible for the order in which its lessons are listed" {
@@ -191,6 +210,12 @@ fn counted(names: [Text]) -> Text {
 
 fn Model.running_with(self, lesson: ModelLesson) -> List<ModelLesson> {
   @lessons.filter(other => other.meeting == lesson.meeting)
+}
+
+// Pins can pair a block's lessons other than as they're listed.
+fn Model.are_paired(self, a: ModelLesson, b: ModelLesson) -> Bool {
+  if @pins.is_empty() { return a.meeting == b.meeting }
+  a.length == b.length and @running_with(a).any(other => other.course == b.course)
 }
 
 fn Model.people_of(self, lesson: ModelLesson) -> List<Text> {
@@ -270,14 +295,17 @@ fn Model.expected_sum_of_rivals(self, crowd: Crowd) -> Text {
   @expected_sum(crowd, names, 1)
 }
 
-fn Model.expected_no_time(self, lesson: ModelLesson) -> Text {
-  expect @starts_of(lesson).is_empty()
+fn Model.expected_no_time(self, meeting: [ModelLesson]) -> Text {
+  lesson = meeting[0]
+  expect Set.of(meeting.map(other => other.course)).size == @running_with(lesson).size
+  expect meeting.size == @running_with(lesson).size
+    and meeting.all(other => @are_paired(lesson, other))
+  expect Model { ..self, pins: [] }.starts_of(lesson).is_empty()
   starts = @periods().filter(start => @is_unbroken(lesson, start))
   if starts.is_empty() {
     return "{lesson.label} is a double, but the week has no two periods in a row."
   }
 
-  meeting = @running_with(lesson)
   absent = Set.of(meeting.flat_map(other => other.teachers)).keys().filter(teacher => {
     starts.any(start => @is_away(teacher, start) or @is_away(teacher, start + lesson.length - 1))
   })
@@ -343,12 +371,12 @@ fn Model.expected_explanation(self, cause: Cause) -> Text {
       expect @rooms_for([lesson]).is_empty() and @rooms.any(room => lesson.fits(room))
       "{expected_need(lesson)}, but is pinned in {@pin_of(lesson)?.room else panic("no pin")}."
     }
-    :no_time(lessons) => @expected_no_time(@lessons[lessons[0]])
+    :no_time(lessons) => @expected_no_time(lessons.map(id => @lessons[id]))
     :bad_pinned_start(id, start) => @expected_bad_start(@lessons[id], start)
     :double_booked(a, b) => {
       (first, second) = (@lessons[a], @lessons[b])
       both = (first.teachers + first.students).filter(name => second.has(name))
-      expect a != b and first.meeting == second.meeting and not both.is_empty()
+      expect a != b and @are_paired(first, second) and not both.is_empty()
       block = first.block else panic("only a block's lessons run together")
       courses = "{first.course} and {second.course}"
       "{listed(both, 3)} would be in both {courses}, which run together in the block {block}."
@@ -384,15 +412,66 @@ test "on drawn schools, every name and number in an explanation is as the model 
     drawn = draw(edit rng, :tight)
     school = drawn.parsed()
     var budget = Budget(1h, 1_000_000)
-    :impossible(cause) = solver.solve(school, edit budget, 1) else continue
+    :impossible(cause, pinned) = solver.solve(school, edit budget, 1) else continue
     expected = "Impossible: no timetable exists.\n{Model(drawn).expected_explanation(cause)}"
-    expect of_impossible(school, cause) == expected
+    expect of_impossible(school, cause, pinned) == expected
     all_text.add(expected)
   }
 
   for words in [
     "there's none", "in a row", "is away", "in both", "a room each", "to attend", "No two",
     "Too many", "Every way", "The doubles", "The lessons", "each elective has",
+  ] {
+    expect all_text.contains(words)
+  }
+}
+
+// Returns the lessons that a count would lose if they weren't pinned.
+fn Model.counted_for_pins(self, cause: Cause) -> List<Size> {
+  free = Model { ..self, pins: [] }
+  (ids, shares, periods, rooms): (List<Size>, List<Share>, List<Size>, List<Size>?) = match cause {
+    :people_overloaded(_, crowd) | :rivals_overloaded(crowd) | :rooms_overloaded(crowd) =>
+      (crowd.shares.map(share => share.lesson), crowd.shares, crowd.periods, crowd.rooms)
+    :block_lacks_rooms(turns) => (turns.lessons, [], [], turns.rooms)
+    else => return []
+  }
+
+  in_time = shares.filter(share => free.starts_of(@lessons[share.lesson]).any(start => {
+    periods.count(period => @fills(Slot { lesson: share.lesson, start, room: 0 }, period))
+      < share.periods
+  }))
+
+  counted_rooms = @rooms_for(ids.map(id => @lessons[id]))
+  ids.sorted().filter(id => {
+    in_time.any(share => share.lesson == id)
+      or (rooms is not none
+        and free.rooms_for([@lessons[id]]).any(room => not counted_rooms.has(room)))
+  })
+}
+
+test "with pins too, an explanation is as the model says, and names the pins that it needs" {
+  set_time_limit(120s)
+  var rng = random.new(9), all_text = ""
+  for _ in 0..3000 {
+    drawn = draw_pinned(edit rng)
+    (school, model) = (drawn.parsed(), Model(drawn))
+    var budget = Budget(1h, 1_000_000)
+    :impossible(cause, pinned) = solver.solve(school, edit budget, 1) else continue
+    if cause is not :exhausted(_) { expect pinned == model.counted_for_pins(cause) }
+
+    var expected = "Impossible: no timetable exists.\n{model.expected_explanation(cause)}"
+    labels = pinned.map(id => model.pin_of(model.lessons[id])?.lesson else panic("it has no pin"))
+    if labels is [label] { expected.add("\nThat rests on where {label} is pinned.") }
+    if labels.size > 1 {
+      expected.add("\nThat rests on where {listed(labels)} are pinned.")
+    }
+
+    expect of_impossible(school, cause, pinned) == expected
+    all_text.add(expected)
+  }
+
+  for words in [
+    "but is pinned in", "but it's a double", "away during it", "is pinned.", "are pinned.",
   ] {
     expect all_text.contains(words)
   }

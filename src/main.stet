@@ -19,17 +19,17 @@ import ./wording
 
 // No command writes out a timetable that breaks a rule, or calls a school impossible that isn't.
 claim before timetable_file.format(school, timetable) { rules.is_valid(school, timetable) }
-claim before explanation.of_impossible(school, _) { rules.is_impossible(school) }
+claim before explanation.of_impossible(school, _, _) { rules.is_impossible(school) }
 
 // The reason that it gives is true of that school.
-claim before explanation.of_impossible(school, cause) { is_true(school, cause) }
+claim before explanation.of_impossible(school, cause, _) { is_true(school, cause) }
 
 // Each of those verdicts, and each check, is about the school that the files' lines describe.
 claim before timetable_file.format(school, _) {
   last school_file.from_lines(lines) returned _ and meaning.describes(lines, school)
 }
 
-claim before explanation.of_impossible(school, _) {
+claim before explanation.of_impossible(school, _, _) {
   last school_file.from_lines(lines) returned _ and meaning.describes(lines, school)
 }
 
@@ -150,10 +150,10 @@ fn write_timetable(school: School, timetable: [Placement?], out: Path?) {
   }
 }
 
-fn report_impossible(school: School, cause: Cause) -> Exit {
+fn report_impossible(school: School, cause: Cause, pinned: [Size]) -> Exit {
   proved require rules.is_impossible(school), is_true(school, cause)
 
-  io.print_error(explanation.of_impossible(school, cause))
+  io.print_error(explanation.of_impossible(school, cause, pinned))
   :impossible
 }
 
@@ -176,7 +176,7 @@ fn solve(files: [cli.File], options: Solve) -> Exit {
       io.print_error("Solved: placed {lessons} in {budget.steps.with_noun("step", "steps")}.")
       :success
     }
-    :impossible(cause) => report_impossible(school, cause)
+    :impossible(cause, pinned) => report_impossible(school, cause, pinned)
     :open(hardest) => {
       io.print_error(explanation.of_open(school, budget.steps, hardest))
       :still_open

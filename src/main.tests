@@ -440,3 +440,12 @@ test "a pin binds just its own lesson, and its block is paired to suit" with sce
       """
   })
 }
+
+test "a school whose pins can't all be kept is impossible, and they're named" with scenarios {
+  with_tool(() => {
+    write_file("school", "{two_sciences}\npin Bio #1; at Mon 2\npin Chem #2; at Mon 1")
+    result = run_command("solve school --time 5s")
+    expect result.exit_code == 1 and result.stdout == ""
+    expect result.stderr.ends_with("\nThat rests on where Bio #1 and Chem #2 are pinned.\n")
+  })
+}

@@ -30,9 +30,10 @@ pub data Puzzle {
   blocks: List<List<Size>>,  // the meetings of a block's singles, or of its doubles
   groups: List<Group>,
   siblings: Siblings,
-  pins: List<Pin>,              // for each lesson
-  meeting_of: List<Size>,       // for each lesson
+  pins: List<Pin>,  // for each lesson
+  meeting_of: List<Size>,  // for each lesson
   rooms_for: List<List<Size>>,  // the rooms that each lesson can use, with the least wanted first
+  barred_rooms: Map<Size, List<Size>>,  // those that would suit a lesson, but for its pin
   // For each lesson, those that could take its place in its meeting: all of its elective's lessons
   // of that length. It's empty if they can all use the same rooms and none is pinned to a period,
   // since a swap would change nothing.
@@ -74,6 +75,7 @@ pub fn Puzzle.new(school: School) -> Puzzle {
     swaps_for: swaps_of(school, siblings, rooms_for),
     siblings,
     pins: school.pins,
+    barred_rooms: barred_rooms(school),
     rooms_for,
   }
 
@@ -239,4 +241,14 @@ fn suitable_rooms(school: School) -> List<List<Size>> {
 
   for edit rooms in rooms_for { rooms.sort_by(room => demand[room]) }
   rooms_for
+}
+
+fn barred_rooms(school: School) -> Map<Size, List<Size>> {
+  var barred = Map<Size, List<Size>>()
+  for id, lesson in school.lessons {
+    pinned = school.pins[id].room else continue
+    barred[id] = faults.good_rooms(school, lesson).filter(room => room != pinned)
+  }
+
+  barred
 }

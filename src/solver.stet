@@ -20,13 +20,16 @@ const same_day_costs: [u8; 4] = [16, 8, 4, 2]
 
 pub type Verdict =
   | solved(Timetable)
-  | impossible(Cause)
-  | open(hardest: List<Size>)  // the lessons that were the hardest to place
+  | impossible(Cause, pinned: List<Size>)  // with the lessons whose pins the cause rests on
+  | open(hardest: List<Size>)              // the lessons that were the hardest to place
 
 // The same school and seed always take the same steps. The budget only decides when they stop.
 pub fn solve(school: School, edit budget: Budget, seed: u64) -> Verdict {
   claim if result is :solved(timetable) { rules.is_valid(school, timetable) }
-  claim if result is :impossible(cause) { rules.is_impossible(school) and is_true(school, cause) }
+  claim if result is :impossible(cause, _) {
+    rules.is_impossible(school) and is_true(school, cause)
+  }
+
   claim if result is :open(_) { budget.is_spent }
 
   // Each step of either search is paid for, from the budget that was given.
@@ -78,8 +81,10 @@ pub fn solve(school: School, edit budget: Budget, seed: u64) -> Verdict {
         :searching => {}
         :dead_end(step) => accept(edit refutation, step)
         :solved(timetable) => return solved(school, timetable)
-        :refuted(step, lessons) =>
-          return impossible(edit refutation, Argument { cause: :exhausted(lessons), steps: [step] })
+        :refuted(step, lessons, pinned) => {
+          argument = Argument { cause: :exhausted(lessons), steps: [step], pinned }
+          return impossible(edit refutation, argument)
+        }
       }
     }
 
@@ -123,5 +128,5 @@ fn impossible(edit refutation: Refutation, argument: Argument) -> Verdict {
   for step in argument.steps { accept(edit refutation, step) }
   if not refutation.is_complete() { panic("an argument is incomplete") }
   if not argument.cause.is_confirmed(refutation) { panic("an argument has the wrong cause") }
-  :impossible(argument.cause)
+  :impossible(argument.cause, Set.of(argument.pinned).keys().sorted())
 }

@@ -19,11 +19,15 @@ fn expect_right_verdict(drawn: DrawnSchool, verdict: Verdict) {
   match verdict {
     :solved(timetable) =>
       expect model.allows(model.slots_in(timetable_file.format(school, timetable)))
-    :impossible(cause) => {
-      expect not model.has_timetable()
-      expect explanation.of_impossible(school, cause)
-        .starts_with("Impossible: no timetable exists.")
-      if cause is :exhausted(lessons) { expect not model.can_place(lessons) }
+    :impossible(cause, pinned) => {
+      why = explanation.of_impossible(school, cause, pinned)
+      expect why.starts_with("Impossible: no timetable exists.")
+
+      // It's impossible even without the pins that aren't named.
+      about_pins = why.lines().filter(line => line.contains("pinned")).join("")
+      named = Model { ..model, pins: model.pins.filter(pin => about_pins.contains(pin.lesson)) }
+      expect not named.has_timetable()
+      if cause is :exhausted(lessons) { expect not named.can_place(lessons) }
     }
     :open(_) => panic("a small school wasn't settled")
   }
@@ -60,7 +64,7 @@ test "the drawn schools use the whole format, have timetables, and are impossibl
     verdict = verdict_on(drawn, 1)
     expect_right_verdict(drawn, verdict)
     kinds.increment(match verdict {
-      :impossible(cause) => kind_of(cause)
+      :impossible(cause, _) => kind_of(cause)
       else => "solved"
     })
 
@@ -100,7 +104,7 @@ test "electives that take turns are settled as the model says, by either search"
     expect_right_verdict(drawn, verdict)
     expect_exhaustive_is_right(drawn, edit rng)
     outcomes.increment(match verdict {
-      :impossible(cause) => kind_of(cause)
+      :impossible(cause, _) => kind_of(cause)
       else => if Model(drawn).works_as_listed() { "solved" } else { "paired again" }
     })
   }
@@ -126,8 +130,8 @@ fn expect_exhaustive_is_right(drawn: DrawnSchool, edit rng: random.Rng) {
       :searching => {}
       :dead_end(step) => accept(edit refutation, step)
       :solved(timetable) => return expect_right_verdict(drawn, :solved(timetable))
-      :refuted(step, lessons) => {
-        argument = Argument { cause: :exhausted(lessons), steps: [step] }
+      :refuted(step, lessons, pinned) => {
+        argument = Argument { cause: :exhausted(lessons), steps: [step], pinned }
         return expect_right_verdict(drawn, impossible(edit refutation, argument))
       }
     }

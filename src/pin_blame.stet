@@ -1,0 +1,46 @@
+// Finds the lessons whose pins a part of an argument rests on.
+import ./crowd { Crowd }
+import ./facts { Choice }
+import ./puzzle { Puzzle }
+
+// Without its pin, the lesson would have other starts.
+pub fn for_starts(puzzle: Puzzle, lesson: Size) -> List<Size> {
+  unpinned = puzzle.meetings[puzzle.meeting_of[lesson]].starts
+  if puzzle.starts_for(lesson).size < unpinned.size { [lesson] } else { [] }
+}
+
+// Without their pins, these lessons wouldn't be confined to the rooms.
+pub fn for_rooms(puzzle: Puzzle, lessons: [Size], rooms: [Size]) -> List<Size> {
+  lessons.filter(lesson => {
+    puzzle.barred_rooms.get(lesson) is some(barred) and barred.any(room => not rooms.has(room))
+  })
+}
+
+// Like `for_rooms`, for each lesson that could make one of the choices.
+pub fn for_choices(puzzle: Puzzle, choices: [Choice], rooms: [Size]) -> List<Size> {
+  if puzzle.barred_rooms.is_empty() { return [] }
+  for_rooms(puzzle, choices.flat_map(choice => makers(puzzle, choice)), rooms)
+}
+
+// Returns the lessons that could make the choice.
+pub fn makers(puzzle: Puzzle, choice: Choice) -> List<Size> {
+  if not choice.or_twin { return [choice.lesson] }
+  puzzle.siblings.of_lesson(choice.lesson).filter(id => puzzle.are_alike(id, choice.lesson))
+}
+
+// Without their pins, these lessons could leave the crowd's periods or its rooms.
+pub fn for_crowd(puzzle: Puzzle, crowd: Crowd) -> List<Size> {
+  var pinned = List<Size>()
+  for share in crowd.shares {
+    if puzzle.pins[share.lesson].start is none { continue }
+    meeting = puzzle.meetings[puzzle.meeting_of[share.lesson]]
+    could_leave = meeting.starts.any(start => {
+      crowd.periods.count(period => start <= period < start + meeting.length) < share.periods
+    })
+
+    if could_leave { pinned.push(share.lesson) }
+  }
+
+  rooms = crowd.rooms else return pinned
+  pinned + for_rooms(puzzle, crowd.shares.map(share => share.lesson), rooms)
+}
