@@ -6,7 +6,7 @@ import ./faults
 import ./refutation { Refutation }
 import ./rules
 import ./school { School }
-import ./turns { Turns, are_too_few }
+import ./turns { Turns, are_pinned_apart, are_too_few, check_pinned_apart }
 
 pub type Cause =
   | no_room(lesson: Size)
@@ -15,6 +15,7 @@ pub type Cause =
   | bad_pinned_start(lesson: Size, start: Size)
   | double_booked(first: Size, second: Size)
   | block_lacks_rooms(Turns)
+  | pinned_apart(lessons: List<Size>)
   | people_overloaded(people: List<Size>, Crowd)
   | rooms_overloaded(Crowd)
   | rivals_overloaded(Crowd)  // no one person has all of these lessons, but any two share someone
@@ -35,6 +36,7 @@ pub spec fn is_true(school: School, cause: Cause) -> Bool {
       and rules.share_a_person(school.lessons[first], school.lessons[second])
     :block_lacks_rooms(turns) =>
       are_too_few(school, turns) and share_their_rooms(school, turns.lessons, turns.rooms)
+    :pinned_apart(lessons) => are_pinned_apart(school, lessons)
     :people_overloaded(people, crowd) => is_overload(school, crowd)
       and are_rivals(school, crowd)
       and people.size > 0
@@ -137,6 +139,7 @@ pub fn Cause.is_confirmed(self, refutation: Refutation) -> Bool {
       and faults.share_a_person(school.lessons[first], school.lessons[second])
     :block_lacks_rooms(turns) =>
       turns.run_out(known) and check_rooms(known, turns.lessons, turns.rooms)
+    :pinned_apart(lessons) => check_pinned_apart(school, lessons)
     :people_overloaded(people, crowd) => check_overload(known, crowd)
       and check_rivals(known, crowd)
       and not people.is_empty()

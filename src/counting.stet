@@ -15,7 +15,7 @@ import ./turns { Turns }
 pub data Argument {
   cause: Cause,
   steps: List<Step>,
-  pinned: List<Size> = [],  // the lessons whose pins it rests on, unless the cause is itself a pin
+  pinned: List<Size> = [],  // the lessons whose pins it rests on, unless the cause names them
 }
 
 // Tries the simplest arguments first. Each count of a whole week costs one step of the budget.
@@ -32,6 +32,7 @@ pub fn find_argument(school: School, puzzle: Puzzle, edit budget: Budget) -> Arg
 
   for meetings in puzzle.blocks {
     if about_block(puzzle, meetings) is some(argument) { return argument }
+    if about_block_pins(puzzle, meetings) is some(argument) { return argument }
   }
 
   for group in puzzle.groups {
@@ -155,6 +156,19 @@ fn about_block(puzzle: Puzzle, meetings: [Size]) -> Argument? {
     steps: [Step { reason: :out_of_turns(turns) }],
     pinned: pin_blame.for_rooms(puzzle, turns.lessons, turns.rooms),
   }
+}
+
+fn about_block_pins(puzzle: Puzzle, meetings: [Size]) -> Argument? {
+  var first_at = Map<Size, Size>()
+  for lesson in meetings.flat_map(id => puzzle.meetings[id].lessons).sorted() {
+    if puzzle.pins[lesson].start is some(start) and not first_at.has(start) {
+      first_at[start] = lesson
+    }
+  }
+
+  if first_at.size <= meetings.size { return none }
+  lessons = first_at.values()
+  Argument { cause: :pinned_apart(lessons), steps: [Step { reason: :pinned_apart(lessons) }] }
 }
 
 // Returns the sets of rooms that are worth counting: those that some lesson is confined to, any

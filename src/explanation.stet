@@ -37,6 +37,7 @@ pub fn of_impossible(school: School, cause: Cause, pinned: [Size]) -> Text {
       "{people} would be in both {courses}, which run together in {meeting_name(school, first)}."
     }
     :block_lacks_rooms(turns) => too_few_turns(school, turns)
+    :pinned_apart(lessons) => pinned_apart(school, lessons)
     :people_overloaded(people, crowd) => {
       names = short_series(people.map(id => school.people[id].name))
       "There's too much for {names} to attend.\n{shortfall(school, crowd)}"
@@ -139,6 +140,18 @@ fn too_few_turns(school: School, turns: Turns) -> Text {
     Too many {kind} of {meeting_name(school, turns.lessons[0])} can only use {rooms}.
     There are {lessons.size}, but each elective has {meetings} {kind} and they run together, so {space}.
       The {kind}: {tally(lessons.map(lesson => lesson.course))}
+    """
+}
+
+fn pinned_apart(school: School, lessons: [Size]) -> Text {
+  first = school.lessons[lessons[0]]
+  labels = series(lessons.map(id => school.lessons[id].label()))
+  count = school.lessons
+    .count(other => other.is_sibling_of(first))
+    .with_noun(first.kind(), "{first.kind()}s")
+  """
+    {labels} are pinned at {lessons.size} different periods.
+    But each elective of {meeting_name(school, lessons[0])} has {count}, and they run together.
     """
 }
 

@@ -354,6 +354,18 @@ fn Model.expected_turns(self, ids: [Size]) -> Text {
     """
 }
 
+fn Model.expected_pinned_apart(self, lessons: [ModelLesson]) -> Text {
+  (block, kind) = (lessons[0].block else panic("they're in no block"), lessons[0].kind())
+  expect lessons.all(lesson => lesson.block == block and lesson.kind() == kind)
+  times = Set.of(lessons.filter_map(lesson => @pin_of(lesson)?.time)).size
+  count = @lessons.count(other => other.course == lessons[0].course and other.kind() == kind)
+  expect times == lessons.size and times > count
+  """
+    {listed(lessons.map(lesson => lesson.label))} are pinned at {times} different periods.
+    But each elective of the block {block} has {count} {kind}{if count > 1 { "s" } else { "" }}, and they run together.
+    """
+}
+
 fn expected_need(lesson: ModelLesson) -> Text {
   seats = max(lesson.seats, lesson.students.size).with_noun("seat", "seats")
   needs = listed([seats] + lesson.needs.map(need => "\"{need}\""))
@@ -382,6 +394,7 @@ fn Model.expected_explanation(self, cause: Cause) -> Text {
       "{listed(both, 3)} would be in both {courses}, which run together in the block {block}."
     }
     :block_lacks_rooms(turns) => @expected_turns(turns.lessons)
+    :pinned_apart(lessons) => @expected_pinned_apart(lessons.map(id => @lessons[id]))
     :people_overloaded(people, crowd) => {
       everyone = @teachers + @students
       names = people.map(id => everyone[id])
@@ -471,7 +484,8 @@ test "with pins too, an explanation is as the model says, and names the pins tha
   }
 
   for words in [
-    "but is pinned in", "but it's a double", "away during it", "is pinned.", "are pinned.",
+    "but is pinned in", "but it's a double", "away during it", "different periods", "is pinned.",
+    "are pinned.",
   ] {
     expect all_text.contains(words)
   }

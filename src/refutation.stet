@@ -7,7 +7,7 @@ import ./faults
 import ./jam { Jam }
 import ./rules
 import ./school { Placement, School }
-import ./turns { Turns }
+import ./turns { Turns, check_pinned_apart }
 
 // Why some choices can't all be made.
 pub type Reason =
@@ -18,6 +18,7 @@ pub type Reason =
   | jammed(Jam)  // these choices would all have to be made, and have too few rooms
   | crowded(Crowd)  // these lessons would each have their share, and can't
   | out_of_turns(Turns)  // a block's lessons don't all fit in the rooms that they need
+  | pinned_apart(lessons: List<Size>)  // their block doesn't meet often enough for their pins
   | double_booked(first: Size, second: Size)  // their electives share a block and a person
 
 // What a step supposes: that the choices are made, and that the lessons in `scope` are placed. With
@@ -94,6 +95,8 @@ fn Refutation.follows(self, step: Step) -> Bool {
       jam.choices.all(choice => @is_implied(step, choice)) and jam.is_too_large(@facts)
     :crowded(crowd) => @is_crowded(step, crowd)
     :out_of_turns(turns) => turns.lessons.all(id => step.is_about(id)) and turns.run_out(@facts)
+    :pinned_apart(lessons) =>
+      lessons.all(id => step.is_about(id)) and check_pinned_apart(@facts.school, lessons)
     :double_booked(first, second) =>
       step.is_about(first) and is_double_booked(@facts, first, second)
   }
