@@ -5,6 +5,8 @@ import io
 import system
 import ./budget { Budget }
 import ./cause { Cause, is_true }
+import ./changes
+import ./earlier
 import ./explanation
 import ./faults
 import ./meaning
@@ -49,6 +51,7 @@ type SchoolFiles = List<cli.File> where it.size > 0
 
 data Solve {
   out: cli.File?,       // where to save the timetable, in place of printing it
+  from: cli.File?,      // an earlier timetable, to change as little as possible
   time: Duration = 1m,  // give up after this long
   steps: Size?,         // give up after this many steps, which is the same on any machine
   seed: u64 = 1,        // another seed gives another timetable
@@ -65,7 +68,7 @@ data Show {
 }
 
 Command is cli.Cli
-Solve is cli.Cli { out as "-o --out FILE" }
+Solve is cli.Cli { out as "-o --out FILE", from as "--from FILE" }
 
 Show is cli.Cli {
   timetable as "-t --timetable FILE", by as "--by", name as "--name NAME"
@@ -160,6 +163,7 @@ fn report_impossible(school: School, cause: Cause, pinned: [Size]) -> Exit {
 // Standard output is only for the timetable, so the verdict goes to standard error.
 fn solve(files: [cli.File], options: Solve) -> Exit {
   school = read_school(files)
+  from = options.from.map(file => earlier.parse(school, read_source(file)))
   out = options.out?.path()
   if out is some(path) {
     refuse_to_overwrite(files, path)
@@ -169,11 +173,12 @@ fn solve(files: [cli.File], options: Solve) -> Exit {
   }
 
   var budget = Budget(options.time, options.steps)
-  match solver.solve(school, edit budget, options.seed) {
+  match solver.solve(school, edit budget, options.seed, from) {
     :solved(timetable) => {
       write_timetable(school, timetable, out)
       lessons = timetable.size.with_noun("lesson", "lessons")
       io.print_error("Solved: placed {lessons} in {budget.steps.with_noun("step", "steps")}.")
+      if from is some(was) { io.print_error(changes.report(school, was, timetable)) }
       :success
     }
     :impossible(cause, pinned) => report_impossible(school, cause, pinned)

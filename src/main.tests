@@ -449,3 +449,44 @@ test "a school whose pins can't all be kept is impossible, and they're named" wi
     expect result.stderr.ends_with("\nThat rests on where Bio #1 and Chem #2 are pinned.\n")
   })
 }
+
+test "a valid timetable stays as it is, whatever the seed or budget" with scenarios {
+  arguments = each("--seed 7 --steps 0", "--time 0s", "")
+  with_tool(() => {
+    lines = [
+      "single Maths #1; at Tue 2; in Hall\n",
+      "single Maths #2; at Tue 1; in Gym\n",
+      "single Assembly #1; at Mon 1; in Hall\n",
+    ]
+
+    write_file("school", assembly)
+    write_file("week", lines.reversed().join(""))
+    expect run_command("solve school --from week {arguments}") == CommandResult {
+      stdout: heading + lines.join(""),
+      stderr: "Solved: placed 3 lessons in 0 steps.\nKept 3, moved 0, changed room 0, added 0, dropped 0.\n",
+    }
+  })
+}
+
+test "a revision can replace its own file, and keeps it if there's no timetable" with scenarios {
+  with_tool(() => {
+    was = small_timetable.replace("Hall", "Hut")
+    write_file("week", was)
+    write_file("pins", "pin Physics #1; in Hall")
+    expect run_command("solve school pins --from week -o week").exit_code == 1
+    expect run_command("solve school --from week -o week --steps 0").exit_code == 3
+    expect read_file("week") == was
+
+    expect run_command("solve school --from week -o week").stderr
+      .ends_with("dropped 0.\n  French #1: Mon 3 in Hut -> Mon 3 in Hall\n")
+    expect read_file("week") == heading + small_timetable
+  })
+}
+
+test "a --from that can't be read or understood exits with 2" with scenarios {
+  with_tool(() => {
+    write_file("twice", small_timetable + small_timetable)
+    result = run_command("solve school --from {each("lost", "school", "twice")} -o missing/week")
+    expect result.exit_code == 2 and result.stdout == ""
+  })
+}

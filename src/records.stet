@@ -169,6 +169,7 @@ pub fn Directory.new<T>(noun: Str) -> Directory<T> { Directory { noun, entries: 
 // Returns a directory that gives each name's position in the list.
 pub fn positions(noun: Str, names: [Text]) -> Directory<Size> {
   claim every name, at in result.entries { names.get(at) == name }
+  claim every name in names { result.entries.has(name) }
 
   var entries = Map<Text, Size>()
   for at, name in names { entries[name] = at }

@@ -3,6 +3,7 @@ import random
 import ./budget { Budget }
 import ./cause { Cause, is_true }
 import ./counting { Argument }
+import ./earlier { Earlier }
 import ./exhaustive { Exhaustive }
 import ./faults
 import ./puzzle { Puzzle }
@@ -24,7 +25,7 @@ pub type Verdict =
   | open(hardest: List<Size>)              // the lessons that were the hardest to place
 
 // The same school and seed always take the same steps. The budget only decides when they stop.
-pub fn solve(school: School, edit budget: Budget, seed: u64) -> Verdict {
+pub fn solve(school: School, edit budget: Budget, seed: u64, earlier: Earlier? = none) -> Verdict {
   claim if result is :solved(timetable) { rules.is_valid(school, timetable) }
   claim if result is :impossible(cause, _) {
     rules.is_impossible(school) and is_true(school, cause)
@@ -32,9 +33,18 @@ pub fn solve(school: School, edit budget: Budget, seed: u64) -> Verdict {
 
   claim if result is :open(_) { budget.is_spent }
 
+  // A valid timetable stays as it is, whatever the seed or budget.
+  claim if earlier is some(from) and rules.is_valid(school, from.timetable()) {
+    result is :solved(timetable) and timetable == from.timetable()
+  }
+
   // Each step of either search is paid for, from the budget that was given.
   claim Repair.place_one.calls.size + Exhaustive.step.calls.size <= budget.steps - old budget.steps
   claim budget.max_steps == old budget.max_steps
+
+  if earlier?.timetable() is some(timetable) and faults.find(school, timetable).is_empty() {
+    return :solved(timetable)
+  }
 
   puzzle = Puzzle(school)
   var refutation = Refutation(school)

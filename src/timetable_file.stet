@@ -20,12 +20,26 @@ pub fn format(school: School, timetable: [Placement?]) -> Text {
 
 // Fails if the file can't be understood. Whether its timetable keeps the rules is another question.
 pub fn parse(school: School, source: Source) -> Timetable {
+  from_lines(school, lines_of(school, source))
+}
+
+pub fn lines_of(school: School, source: Source) -> List<Record> {
   // A school can list "Hall,#B", and then the line that `format` writes ends with "in #B".
   names = school.lessons.map(lesson => lesson.label())
     + school.periods.map(period => period.label())
     + school.rooms.map(room => room.name)
 
-  from_lines(school, records.parse(source, names))
+  records.parse(source, names)
+}
+
+// Fails if the line has a kind or a field that a timetable's lines don't.
+pub fn lesson_name(record: Record) -> Text {
+  if record.kind != "single" and record.kind != "double" {
+    fail record.error("a line can't begin with \"{record.kind}\", only with single or double")
+  }
+
+  record.allow_only(["at", "in"])
+  record.text(record.kind)
 }
 
 spec fn says(record: Record, school: School, lesson: Lesson, placed: Placement?) -> Bool {
@@ -57,12 +71,7 @@ fn from_lines(school: School, lines: [Record]) -> Timetable {
   rooms = records.positions("room", school.rooms.map(room => room.name))
   var timetable: Timetable = List.filled(school.lessons.size, none)
   for record in lines {
-    if record.kind != "single" and record.kind != "double" {
-      fail record.error("a line can't begin with \"{record.kind}\", only with single or double")
-    }
-
-    record.allow_only(["at", "in"])
-    name = record.text(record.kind)
+    name = lesson_name(record)
     id = lessons.find(record, name)
     kind = school.lessons[id].kind()
     if record.kind != kind { fail record.error("\"{name}\" is a {kind}") }
