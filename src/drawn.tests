@@ -146,14 +146,17 @@ pub fn DrawnSchool.draw_pins(edit self, edit rng: Rng) {
   @files.push(Source { name: "pins", text: lines.join("\n") })
 }
 
-// Draws any of the kinds of school whose timetables the model can all try, with pins.
-pub fn draw_pinned(edit rng: Rng) -> DrawnSchool {
-  var drawn = match rng.below(8) {
+// Draws any of the kinds of school whose timetables the model can all try.
+pub fn draw_small(edit rng: Rng) -> DrawnSchool {
+  match rng.below(8) {
     0 => draw_taking_turns(edit rng)
     1 | 2 => draw_short_of_rooms(edit rng)
     else => draw(edit rng, :tight)
   }
+}
 
+pub fn draw_pinned(edit rng: Rng) -> DrawnSchool {
+  var drawn = draw_small(edit rng)
   drawn.draw_pins(edit rng)
   drawn
 }

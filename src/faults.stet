@@ -381,3 +381,27 @@ pub fn find(school: School, timetable: [Placement?]) -> List<Fault> {
     + found
     + splits(school, timetable).map(split => Fault.block_split(split))
 }
+
+// Says whether some fault involves the lesson, which is much quicker than finding them all.
+pub fn involve(school: School, timetable: [Placement?], id: Size) -> Bool {
+  require timetable.size == school.lessons.size, id < timetable.size
+  claim if result { not rules.is_valid(school, timetable) }
+
+  placed = timetable[id] else return true
+  pin = school.pins[id]
+  if not pin.allows_start(placed.start) or (pin.room is some(room) and room != placed.room) {
+    return true
+  }
+
+  if not placement_faults(school, id, placed).is_empty() { return true }
+  if split_around(school, timetable, school.lessons[id], placed.start) is not none { return true }
+  for other, place in timetable {
+    if other != id
+        and place is some(at)
+        and not pair_faults(school, id, placed, other, at).is_empty() {
+      return true
+    }
+  }
+
+  false
+}

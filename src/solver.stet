@@ -6,6 +6,7 @@ import ./counting { Argument }
 import ./earlier { Earlier }
 import ./exhaustive { Exhaustive }
 import ./faults
+import ./needless
 import ./puzzle { Puzzle }
 import ./refutation { Refutation, Step }
 import ./repair { Repair, Style }
@@ -32,6 +33,10 @@ pub fn solve(school: School, edit budget: Budget, seed: u64, earlier: Earlier? =
   }
 
   claim if result is :open(_) { budget.is_spent }
+
+  claim if earlier is some(from) and result is :solved(timetable) {
+    needless.has_none(school, from, timetable)
+  }
 
   // A valid timetable stays as it is, whatever the seed or budget.
   claim if earlier is some(from) and rules.is_valid(school, from.timetable()) {
@@ -64,13 +69,13 @@ pub fn solve(school: School, edit budget: Budget, seed: u64, earlier: Earlier? =
     if tries_listed_first {
       var listed = Repair(school, puzzle, Style { ..style, may_swap: false }, round_seed)
       if listed.run(puzzle, steps, edit budget) is some(timetable) {
-        return solved(school, timetable)
+        return solved(school, earlier, timetable)
       }
     }
 
     var repair = Repair(school, puzzle, style, round_seed)
     if repair.run(puzzle, steps, edit budget) is some(timetable) {
-      return solved(school, timetable)
+      return solved(school, earlier, timetable)
     }
 
     // An attempt that the budget cut short may not have reached the hard part.
@@ -90,7 +95,7 @@ pub fn solve(school: School, edit budget: Budget, seed: u64, earlier: Earlier? =
       match search.step(puzzle) {
         :searching => {}
         :dead_end(step) => accept(edit refutation, step)
-        :solved(timetable) => return solved(school, timetable)
+        :solved(timetable) => return solved(school, earlier, timetable)
         :refuted(step, lessons, pinned) => {
           argument = Argument { cause: :exhausted(lessons), steps: [step], pinned }
           return impossible(edit refutation, argument)
@@ -125,7 +130,8 @@ fn style_of(round: Size) -> Style {
   Style { is_insistent: round % 2 == 1, same_day_cost: 0 }
 }
 
-fn solved(school: School, timetable: Timetable) -> Verdict {
+fn solved(school: School, earlier: Earlier?, take timetable: Timetable) -> Verdict {
+  if earlier is some(from) { needless.take_back(school, from, edit timetable) }
   if not faults.find(school, timetable).is_empty() { panic("a search made an invalid timetable") }
   :solved(timetable)
 }

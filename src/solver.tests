@@ -1,8 +1,12 @@
 // Compares the solver and the check with the slow model, on drawn schools.
-import ./drawn { DrawnSchool, Scale, draw, draw_pinned, draw_short_of_rooms, draw_taking_turns }
+import ./changes
+import ./drawn {
+  DrawnSchool, Scale, draw, draw_pinned, draw_short_of_rooms, draw_small, draw_taking_turns,
+}
 import ./explanation
-import ./model { Model }
+import ./model { Model, Slot }
 import ./records { Source }
+import ./revised { OldWeek, draw_old_week }
 import ./timetable_file
 import ./wording
 
@@ -232,4 +236,69 @@ test "the check agrees with the model, whichever of a block's lessons are put to
 
   expect valid_count > 20
   for words in ["no single of", "no double of", " and ", " or "] { expect all_text.contains(words) }
+}
+
+fn OldWeek.parsed(self, school: School) -> Earlier {
+  earlier.parse(school, Source { name: "earlier", text: @text })
+}
+
+// Draws a school and an earlier timetable for it, which was made before its pins were.
+fn draw_revision(edit rng: random.Rng, scale: Scale) -> (DrawnSchool, OldWeek) {
+  var drawn = if scale is :tight { draw_small(edit rng) } else { draw(edit rng, scale) }
+  model = Model(drawn)
+  slots = match verdict_on(drawn, rng.next()) {
+    :solved(timetable) => model.slots_in(timetable_file.format(drawn.parsed(), timetable))
+    else => model.ids().map(lesson => Slot { lesson, start: 0, room: 0 })
+  }
+
+  if rng.chance(0.5) { drawn.draw_pins(edit rng) }
+  (drawn, draw_old_week(model, slots, edit rng))
+}
+
+// Returns the revised timetable, if the school has one.
+fn expect_right_revision(drawn: DrawnSchool, week: OldWeek, seed: u64) -> List<Slot>? {
+  (school, model) = (drawn.parsed(), Model(drawn))
+  var budget = Budget(1h, 1_000_000)
+  verdict = solve(school, edit budget, seed, week.parsed(school))
+  :solved(timetable) = verdict else {
+    expect verdict is :impossible(_, _) and verdict == verdict_on(drawn, seed)
+    return none
+  }
+
+  slots = model.slots_in(timetable_file.format(school, timetable))
+  expect model.allows(slots) and not week.has_needless_change(model, slots)
+  expect changes.report(school, week.parsed(school), timetable) == week.report(model, slots)
+  slots
+}
+
+test "a revision has the same verdict, makes no needless change and lists those that it makes" {
+  set_time_limit(120s)
+  scale = each(Scale.all)
+  var rng = random.new(10), solved_count = 0
+  for _ in 0..400 {
+    (drawn, week) = draw_revision(edit rng, scale)
+    solved_count += Int(expect_right_revision(drawn, week, rng.next()) is not none)
+  }
+
+  expect solved_count > 80
+}
+
+// The search leaves few needless changes, so this starts from a timetable that was solved afresh.
+test "taking back needless changes keeps a timetable valid, and leaves none" {
+  set_time_limit(120s)
+  var rng = random.new(11), needless_count = 0
+  for at in 0..1000 {
+    (drawn, week) = draw_revision(edit rng, Scale.all[at % 2])
+    (school, model) = (drawn.parsed(), Model(drawn))
+    :solved(fresh) = verdict_on(drawn, 1) else continue
+    var timetable = copy fresh
+    needless.take_back(school, week.parsed(school), edit timetable)
+    before = model.slots_in(timetable_file.format(school, fresh))
+    after = model.slots_in(timetable_file.format(school, timetable))
+    expect model.allows(after) and not week.has_needless_change(model, after)
+    expect (after != before) == week.has_needless_change(model, before)
+    needless_count += Int(after != before)
+  }
+
+  expect needless_count > 100
 }

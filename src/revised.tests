@@ -1,0 +1,107 @@
+// Draws earlier timetables, and has the model's rules for a revision, from README.md's words.
+import random { Rng }
+import ./model { Model, Slot }
+
+// A lesson's line in the earlier file. Its period or its room is none if that's gone.
+pub data OldSlot { start: Int?, room: Int? }
+
+pub data OldWeek {
+  slots: List<OldSlot?>,     // for each lesson
+  dropped: List<Text> = [],  // how the lines that match no lesson should be listed
+  text: Text = "",
+}
+
+fn Model.old_place(self, was: OldSlot) -> (Text, Text) {
+  (
+    was.start.map(at => @week[at].label()) else "Sun 1",
+    was.room.map(at => @rooms[at].name) else "Hut",
+  )
+}
+
+// Takes a slot for each lesson, and spoils few of them, many or all.
+pub fn draw_old_week(model: Model, slots: [Slot], edit rng: Rng) -> OldWeek {
+  odds = [0.15, 0.4, 1.0][rng.below(3)]
+  var week = OldWeek { slots: slots.map(_ => none) }
+  for slot in rng.sample(slots, slots.size) {
+    var was = OldSlot { start: slot.start, room: slot.room }
+    if rng.chance(odds) {
+      was.start = if rng.chance(0.1) { none } else { rng.below(model.week.size) }
+    }
+
+    if rng.chance(odds) {
+      was.room = if rng.chance(0.1) { none } else { rng.below(model.rooms.size) }
+    }
+
+    if rng.chance(0.05) { continue }
+
+    lesson = model.lessons[slot.lesson]
+    kind = if rng.chance(0.05) { "double" } else { lesson.kind() }
+    (time, room) = model.old_place(was)
+    week.text.add("{kind} {lesson.label}; at {time}; in {room}\n")
+    if kind == lesson.kind() {
+      week.slots[slot.lesson] = was
+    } else {
+      week.dropped.push("  {lesson.label}: {time} in {room} -> dropped")
+    }
+  }
+
+  week
+}
+
+fn OldWeek.is_moved(self, slot: Slot) -> Bool {
+  @slots[slot.lesson] is some(was) and was.start != slot.start
+}
+
+fn OldWeek.is_kept(self, slot: Slot) -> Bool {
+  @slots[slot.lesson] == OldSlot { start: slot.start, room: slot.room }
+}
+
+// Returns how many lessons changed period, and how many only changed room.
+pub fn OldWeek.cost(self, slots: [Slot]) -> (Int, Int) {
+  changed = slots.filter(slot => @slots[slot.lesson] is not none and not @is_kept(slot))
+  (changed.count(slot => @is_moved(slot)), changed.count(slot => not @is_moved(slot)))
+}
+
+pub fn OldWeek.report(self, model: Model, slots: [Slot]) -> Text {
+  (moved, changed_room) = @cost(slots)
+  (kept, added) = (slots.count(slot => @is_kept(slot)), @slots.count(was => was is none))
+  lines = slots.filter(slot => not @is_kept(slot)).map(slot => {
+    from =
+      @slots[slot.lesson].map(was => model.old_place(was)).map(((time, room)) => "{time} in {room}")
+    to = "{model.week[slot.start].label()} in {model.rooms[slot.room].name}"
+    "  {model.lessons[slot.lesson].label}: {from else "new"} -> {to}"
+  })
+
+  counts = "Kept {kept}, moved {moved}, changed room {changed_room}, added {added}"
+  (["{counts}, dropped {@dropped.size}."] + lines + @dropped).join("\n")
+}
+
+pub fn OldWeek.has_needless_change(self, model: Model, slots: [Slot]) -> Bool {
+  var undoings = List<List<Slot>>()
+  for slot in slots {
+    was = @slots[slot.lesson] else continue
+    if was.room is some(room) and room != slot.room { undoings.push([Slot { ..slot, room }]) }
+    if not @is_moved(slot) { continue }
+    for other in model.slots(slot.lesson) {
+      if other.start == was.start { undoings.push([other]) }
+    }
+
+    block = model.lessons[slot.lesson].block else continue
+    together = slots.filter(other => {
+      @is_moved(other) and other.start == slot.start and model.lessons[other.lesson].block == block
+    })
+
+    back = together.filter_map(other => {
+      place = try @slots[other.lesson]
+      Slot { lesson: other.lesson, start: try place.start, room: try place.room }
+    })
+
+    if back.size == together.size { undoings.push(back) }
+  }
+
+  undoings.any(back => {
+    model.allows(
+      slots.map(slot => back.first_where(other => other.lesson == slot.lesson) else slot)
+    )
+  })
+}
