@@ -490,3 +490,108 @@ test "a --from that can't be read or understood exits with 2" with scenarios {
     expect result.exit_code == 2 and result.stdout == ""
   })
 }
+
+// Returns the list of changes.
+fn revise(school: Str, week: Str) -> Text {
+  write_file("school", school)
+  write_file("week", week)
+  result = run_command("solve school --from week --time 5s --out week")
+  expect result.exit_code == 0 and run_command("check school -t week").exit_code == 0
+  result.stderr.cut('\n').1?.trim_end() else ""
+}
+
+test "a revision swaps two lessons, and doesn't shift those between them" with scenarios {
+  school = """
+    day Mon; periods 1, 2 | 3, 4
+    room R1; seats 30
+    teacher Noether, Austen, Hugo; away Mon 1
+    teacher Monet
+    class 9A; students Ada, Ben
+    course Maths; teacher Noether; students 9A
+    course English; teacher Austen; students 9A
+    course Art; teacher Monet; students 9A
+    course French; teacher Hugo; students 9A
+    lessons Maths, English, Art, French; singles 1
+    """
+
+  week = """
+    single Maths #1; at Mon 1; in R1
+    single English #1; at Mon 2; in R1
+    single Art #1; at Mon 3; in R1
+    single French #1; at Mon 4; in R1
+    """
+
+  with_tool(() => {
+    expect revise(school, week) == """
+      Kept 2, moved 2, changed room 0, added 0, dropped 0.
+        Maths #1: Mon 1 in R1 -> Mon 3 in R1
+        Art #1: Mon 3 in R1 -> Mon 1 in R1
+      """
+  })
+}
+
+test "a revision adds and drops lessons, and keeps a period whose room is gone" with scenarios {
+  school = """
+    day Mon; periods 1, 2 | 3, 4
+    room R1; seats 30
+    room Studio; seats 30; has sink
+    teacher Noether, Monet
+    class 9A; students Ada, Ben
+    course Maths; teacher Noether; students 9A
+    course Art; teacher Monet; students 9A
+    lessons Maths; doubles 1
+    lessons Art; singles 2; needs sink
+    """
+
+  week = """
+    single Latin #1; at Mon 1; in R1
+    double Maths #1; at Mon 3; in R1
+    single Art #1; at Mon 2; in Hut
+    """
+
+  with_tool(() => {
+    expect revise(school, week) == """
+      Kept 1, moved 0, changed room 1, added 1, dropped 1.
+        Art #1: Mon 2 in Hut -> Mon 2 in Studio
+        Art #2: new -> Mon 1 in Studio
+        Latin #1: Mon 1 in R1 -> dropped
+      """
+  })
+}
+
+test "a pin outranks the earlier timetable, and takes its block with it" with scenarios {
+  school = """
+    day Mon; periods 1, 2 | 3, 4
+    day Tue; periods 1, 2
+    room R1; seats 30; has desks
+    room Studio; seats 30; has sink
+    teacher Monet, Hugo, Noether, Austen
+    class 9A; students Ada, Ben
+    course Art; teacher Monet; students Ada
+    course French; teacher Hugo; students Ben
+    course Maths; teacher Noether; students 9A
+    course English; teacher Austen; students 9A
+    lessons Art; doubles 1; needs sink
+    lessons French; doubles 1
+    lessons Maths; doubles 1; needs desks
+    lessons English; doubles 1
+    block Options; electives Art, French
+    pin French #1; at Tue 1
+    """
+
+  week = """
+    double Art #1; at Mon 1; in Studio
+    double French #1; at Mon 1; in R1
+    double Maths #1; at Tue 1; in R1
+    double English #1; at Mon 3; in R1
+    """
+
+  with_tool(() => {
+    expect revise(school, week) == """
+      Kept 1, moved 3, changed room 0, added 0, dropped 0.
+        Art #1: Mon 1 in Studio -> Tue 1 in Studio
+        French #1: Mon 1 in R1 -> Tue 1 in R1
+        Maths #1: Tue 1 in R1 -> Mon 1 in R1
+      """
+  })
+}

@@ -3,6 +3,7 @@
 // never show that no timetable exists.
 import random
 import ./budget { Budget }
+import ./earlier { Home }
 import ./puzzle { Puzzle, ids_below }
 import ./room_plan { RoomPlan }
 import ./school { School, Timetable }
@@ -17,6 +18,7 @@ pub data Style {
   // Just evicting as little as possible does better when nobody is ever free.
   is_insistent: Bool,
   same_day_cost: u8,  // what it costs to have a course twice on one day, in the units of `weights`
+  move_cost: u8 = 0,  // what it costs to take a lesson from its old period, in a revision
   may_swap: Bool = true,  // whether it may pair a block's lessons other than as they're listed
 }
 
@@ -26,10 +28,11 @@ pub type Repair {
   starts: List<Size?>,  // for each meeting
   waiting: List<Size>,  // the meetings that have no start
   style: Style,
-  weights: List<Int>,             // what it costs to evict each meeting
+  weights: List<Int>,  // what it costs to evict each meeting
+  stakes: List<Int>,  // what's added to that, for its lessons that have their old periods
   pub readonly tries: List<Int>,  // how often each meeting has had to be placed
-  day_of: List<Size>,             // for each period
-  siblings: List<List<Size>>,     // for each meeting, all the meetings of its course or block
+  day_of: List<Size>,  // for each period
+  siblings: List<List<Size>>,  // for each meeting, all the meetings of its course or block
 }
 
 pub fn Repair.new(school: School, puzzle: Puzzle, style: Style, seed: u64) -> Repair {
@@ -52,10 +55,68 @@ pub fn Repair.new(school: School, puzzle: Puzzle, style: Style, seed: u64) -> Re
     waiting,
     style,
     weights: puzzle.meetings.map(meeting => meeting.length * meeting.lessons.size),
+    stakes: List.filled(puzzle.meetings.size, 0),
     tries: List.filled(puzzle.meetings.size, 0),
     day_of,
     siblings: names.map(name => courses[name]),
   }
+}
+
+// Makes a new search into a revision. Each meeting takes a step to go home, if nothing's in its
+// way.
+pub fn Repair.start_from(edit self, puzzle: Puzzle, homes: [Home], edit budget: Budget) {
+  claim budget.steps >= old budget.steps
+
+  @rooms.set_homes(homes)
+
+  // A pinned meeting goes first, or another of its block could take its period.
+  meetings = replace(edit @waiting, []).sorted_by(id => {
+    (starts_as_paired(puzzle, id).size > 1, -puzzle.meetings[id].lessons.size)
+  })
+
+  for meeting in meetings {
+    if budget.spend() and @free_home(puzzle, meeting) is some(start) {
+      @place(puzzle, meeting, start)
+    } else {
+      @waiting.push(meeting)
+    }
+  }
+}
+
+// Returns the start that gives the most of the meeting's lessons their old periods, and evicts
+// none.
+fn Repair.free_home(edit self, puzzle: Puzzle, meeting: Size) -> Size? {
+  homes = @home_starts(puzzle, meeting)
+  starts = starts_as_paired(puzzle, meeting).filter(start => homes.has(start))
+  for start in starts.sorted_by(start => -homes[start]) {
+    is_free = @evict_rivals(puzzle, meeting, start).is_empty()
+      and @find_rooms(puzzle, meeting, start) is some([])
+    @rooms.undo(puzzle)
+    if is_free { return start }
+  }
+
+  none
+}
+
+// Returns how many of the meeting's lessons could have their old periods, for each start that has
+// any.
+fn Repair.home_starts(self, puzzle: Puzzle, meeting: Size) -> Map<Size, Int> {
+  var counts = Map<Size, Int>()
+  for lesson in puzzle.meetings[meeting].lessons {
+    for start in @rooms.home_starts(puzzle, lesson) { counts.increment(start) }
+  }
+
+  counts
+}
+
+// A lesson that's pinned to a period stays in its own meeting, and so pins all of it.
+fn starts_as_paired(puzzle: Puzzle, meeting: Size) -> List<Size> {
+  var starts = copy puzzle.meetings[meeting].starts
+  for lesson in puzzle.meetings[meeting].lessons {
+    if puzzle.pins[lesson].start is some(pinned) { starts.retain(start => start == pinned) }
+  }
+
+  starts
 }
 
 // Returns the timetable, if it's completed within these steps and the budget.
@@ -88,17 +149,11 @@ pub fn Repair.hardest_meetings(self) -> List<Size> {
 
 fn Repair.is_struggling(self, meeting: Size) -> Bool { @tries[meeting] > struggling_tries }
 
+fn Repair.eviction_cost(self, meeting: Size) -> Int { @weights[meeting] + @stakes[meeting] }
+
 // Returns what it would cost to start the meeting in each period, leaving rooms aside.
 fn Repair.start_costs(self, puzzle: Puzzle, meeting: Size) -> List<Int> {
   var costs = List.filled(puzzle.period_count, 0)
-  length = puzzle.meetings[meeting].length
-  for rival in puzzle.meetings[meeting].rivals {
-    at = @starts[rival] else continue
-    for start in max(at - length + 1, 0)..at + puzzle.meetings[rival].length {
-      costs[start] += @weights[rival]
-    }
-  }
-
   for sibling in @siblings[meeting] {
     at = @starts[sibling] else continue
     for start, day in @day_of {
@@ -106,15 +161,22 @@ fn Repair.start_costs(self, puzzle: Puzzle, meeting: Size) -> List<Int> {
     }
   }
 
+  // An old period is worth keeping whatever else is on that day.
+  for start, count in @home_starts(puzzle, meeting) { costs[start] = -count * @style.move_cost }
+
+  length = puzzle.meetings[meeting].length
+  for rival in puzzle.meetings[meeting].rivals {
+    at = @starts[rival] else continue
+    for start in max(at - length + 1, 0)..at + puzzle.meetings[rival].length {
+      costs[start] += @eviction_cost(rival)
+    }
+  }
+
   costs
 }
 
 fn Repair.choose_start(edit self, puzzle: Puzzle, meeting: Size) -> Size? {
-  var starts = copy puzzle.meetings[meeting].starts
-  for lesson in puzzle.meetings[meeting].lessons {
-    if puzzle.pins[lesson].start is some(pinned) { starts.retain(start => start == pinned) }
-  }
-
+  var starts = starts_as_paired(puzzle, meeting)
   @rng.shuffle(edit starts)
   if @is_struggling(meeting) and @rng.below(random_move_odds) == 0 { starts.truncate(1) }
   costs = @start_costs(puzzle, meeting)
@@ -125,8 +187,11 @@ fn Repair.choose_start(edit self, puzzle: Puzzle, meeting: Size) -> Size? {
   for start in starts {
     if costs[start] >= least { break }
     _ = @evict_rivals(puzzle, meeting, start)
+    changed_rooms = @rooms.changed_rooms()
     if @find_rooms(puzzle, meeting, start) is some(evicted) {
-      cost = costs[start] + evicted.sum(other => @weights[other])
+      cost = costs[start]
+        + evicted.sum(other => @eviction_cost(other))
+        + (@rooms.changed_rooms() - changed_rooms)
       if cost < least { (best, least) = (start, cost) }
     }
 
@@ -141,6 +206,8 @@ fn Repair.place(edit self, puzzle: Puzzle, meeting: Size, start: Size) {
   others = @find_rooms(puzzle, meeting, start) else panic("choose_start found these rooms")
   @rooms.commit()
   @starts[meeting] = start
+  @stakes[meeting] =
+    puzzle.meetings[meeting].lessons.count(id => @rooms.has_old_period(id)) * @style.move_cost
   for evicted in rivals + others {
     @starts[evicted] = none
     @waiting.push(evicted)
@@ -168,9 +235,10 @@ fn Repair.evict_rivals(edit self, puzzle: Puzzle, meeting: Size, start: Size) ->
 fn Repair.find_rooms(edit self, puzzle: Puzzle, meeting: Size, start: Size) -> List<Size>? {
   var evicted = List<Size>()
   for lesson in puzzle.meetings[meeting].lessons {
+    @rooms.pair_as_before(puzzle, lesson, start)
     while not @rooms.seat(puzzle, lesson, start) {
       others = @rooms.in_the_way.map(other => puzzle.meeting_of[other]).filter(id => id != meeting)
-      cheapest = try others.min_by(other => @weights[other])
+      cheapest = try others.min_by(other => @eviction_cost(other))
       @vacate(puzzle, cheapest)
       evicted.push(cheapest)
     }

@@ -10,6 +10,7 @@ import ./needless
 import ./puzzle { Puzzle }
 import ./refutation { Refutation, Step }
 import ./repair { Repair, Style }
+import ./revision
 import ./rules
 import ./school { School, Timetable }
 import ./shortage { Demand }
@@ -59,11 +60,18 @@ pub fn solve(school: School, edit budget: Budget, seed: u64, earlier: Earlier? =
 
   // A search can get stuck on its early choices, so each round starts afresh and runs for longer.
   var rng = random.new(seed), round = 0, steps = first_steps_per_meeting * puzzle.meetings.size
+  var revising_rng = random.stream(seed, 1)
   var hardest = List<Size>()
   tries_listed_first = is_listed_pairing_worth_a_try(puzzle)
   while not budget.is_spent {
     invariant Repair.place_one.calls.size + Exhaustive.step.calls.size
       <= budget.steps - old budget.steps
+
+    if earlier is some(from)
+        and revision.attempt(school, puzzle, from, steps, edit budget, edit revising_rng)
+          is some(timetable) {
+      return solved(school, earlier, timetable)
+    }
 
     (style, round_seed) = (style_of(round), rng.next())
     if tries_listed_first {
