@@ -138,13 +138,13 @@ pub fn Model.pin_faults(self, slot: Slot) -> List<Text> {
   found
 }
 
-fn Model.allows_alone(self, slot: Slot) -> Bool {
+pub fn Model.allows_alone(self, slot: Slot) -> Bool {
   @can_start(@lessons[slot.lesson], slot.start)
     and @lessons[slot.lesson].fits(@rooms[slot.room])
     and @pin_faults(slot).is_empty()
 }
 
-fn Model.allows_both(self, a: Slot, b: Slot) -> Bool {
+pub fn Model.allows_both(self, a: Slot, b: Slot) -> Bool {
   first = @lessons[a.lesson]
   second = @lessons[b.lesson]
   if not @fills(a, b.start) and not @fills(b, a.start) { return true }
@@ -153,7 +153,7 @@ fn Model.allows_both(self, a: Slot, b: Slot) -> Bool {
     and not first.students.any(name => second.has(name))
 }
 
-fn Model.keeps_pairing(self, a: Slot, b: Slot) -> Bool {
+pub fn Model.keeps_pairing(self, a: Slot, b: Slot) -> Bool {
   a.start == b.start or @lessons[a.lesson].meeting != @lessons[b.lesson].meeting
 }
 

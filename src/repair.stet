@@ -4,7 +4,7 @@
 import random
 import ./budget { Budget }
 import ./earlier { Home }
-import ./puzzle { Puzzle, ids_below }
+import ./puzzle { Meeting, Puzzle, ids_below }
 import ./room_plan { RoomPlan }
 import ./school { School, Timetable }
 
@@ -19,20 +19,22 @@ pub data Style {
   is_insistent: Bool,
   same_day_cost: u8,  // what it costs to have a course twice on one day, in the units of `weights`
   move_cost: u8 = 0,  // what it costs to take a lesson from its old period, in a revision
+  eviction_cost: u8 = 0,  // what any eviction costs, on top of the meeting's weight
   may_swap: Bool = true,  // whether it may pair a block's lessons other than as they're listed
 }
 
 pub type Repair {
   rng: random.Rng,
-  rooms: RoomPlan,
+  pub readonly rooms: RoomPlan,
   starts: List<Size?>,  // for each meeting
   waiting: List<Size>,  // the meetings that have no start
   style: Style,
-  weights: List<Int>,  // what it costs to evict each meeting
-  stakes: List<Int>,  // what's added to that, for its lessons that have their old periods
-  pub readonly tries: List<Int>,  // how often each meeting has had to be placed
-  day_of: List<Size>,  // for each period
-  siblings: List<List<Size>>,  // for each meeting, all the meetings of its course or block
+  weights: List<Int>,                  // what it costs to evict each meeting
+  unmoved: List<Int>,                  // how many of each meeting's lessons have their old periods
+  pub readonly tries: List<Int>,       // how often each meeting has had to be placed
+  first_seated: Size = 0,              // which of a meeting's lessons has the first choice of rooms
+  day_of: List<Size>,                  // for each period
+  siblings: Frozen<List<List<Size>>>,  // for each meeting, all the meetings of its course or block
 }
 
 pub fn Repair.new(school: School, puzzle: Puzzle, style: Style, seed: u64) -> Repair {
@@ -54,13 +56,15 @@ pub fn Repair.new(school: School, puzzle: Puzzle, style: Style, seed: u64) -> Re
     starts: List.filled(puzzle.meetings.size, none),
     waiting,
     style,
-    weights: puzzle.meetings.map(meeting => meeting.length * meeting.lessons.size),
-    stakes: List.filled(puzzle.meetings.size, 0),
+    weights: puzzle.meetings.map(size_of),
+    unmoved: List.filled(puzzle.meetings.size, 0),
     tries: List.filled(puzzle.meetings.size, 0),
     day_of,
-    siblings: names.map(name => courses[name]),
+    siblings: Frozen.of(names.map(name => courses[name])),
   }
 }
+
+fn size_of(meeting: Meeting) -> Int { meeting.length * meeting.lessons.size }
 
 // Makes a new search into a revision. Each meeting takes a step to go home, if nothing's in its
 // way.
@@ -81,6 +85,33 @@ pub fn Repair.start_from(edit self, puzzle: Puzzle, homes: [Home], edit budget: 
       @waiting.push(meeting)
     }
   }
+}
+
+// Changes the homes that it tries to keep, and leaves the meetings where they are.
+pub fn Repair.aim_for(edit self, puzzle: Puzzle, homes: [Home]) {
+  @rooms.set_homes(homes)
+  for meeting in 0..puzzle.meetings.size { @count_unmoved(puzzle, meeting) }
+}
+
+fn Repair.count_unmoved(edit self, puzzle: Puzzle, meeting: Size) {
+  @unmoved[meeting] = puzzle.meetings[meeting].lessons.count(id => @rooms.has_old_period(id))
+}
+
+// Takes meetings out of a finished search, which forgets their pairing and what it found hard.
+pub fn Repair.reopen(edit self, puzzle: Puzzle, meetings: [Size], style: Style, seed: u64) {
+  (@style, @rng, @weights) = (style, random.new(seed), puzzle.meetings.map(size_of))
+  @tries.fill(0)
+  @first_seated = @rng.below(puzzle.meeting_of.size)
+  for meeting in meetings {
+    @vacate(puzzle, meeting)
+    @starts[meeting] = none
+    @waiting.push(meeting)
+    for lesson in puzzle.meetings[meeting].lessons {
+      @rooms.pair_at_random(puzzle, lesson, edit @rng)
+    }
+  }
+
+  @rooms.commit()
 }
 
 // Returns the start that gives the most of the meeting's lessons their old periods, and evicts
@@ -135,7 +166,11 @@ fn Repair.place_one(edit self, puzzle: Puzzle) {
   at = @rng.below(@waiting.size)
   meeting = @waiting[at]
   @tries[meeting] += 1
-  if @style.is_insistent { @weights[meeting] += 1 }
+  if @style.is_insistent {
+    // A block that has to move is up against the old periods of many lessons, so it gains faster.
+    @weights[meeting] += if @style.move_cost > 0 { size_of(puzzle.meetings[meeting]) } else { 1 }
+  }
+
   if @choose_start(puzzle, meeting) is some(start) {
     _ = @waiting.swap_remove(at)
     @place(puzzle, meeting, start)
@@ -147,9 +182,16 @@ pub fn Repair.hardest_meetings(self) -> List<Size> {
   ids_below(@tries.size).filter(id => @is_struggling(id)).sorted_by(id => -@tries[id])
 }
 
+pub fn Repair.overlap(self, puzzle: Puzzle, a: Size, b: Size) -> Bool {
+  (some(a_start), some(b_start)) = (@starts[a], @starts[b]) else return false
+  a_start < b_start + puzzle.meetings[b].length and b_start < a_start + puzzle.meetings[a].length
+}
+
 fn Repair.is_struggling(self, meeting: Size) -> Bool { @tries[meeting] > struggling_tries }
 
-fn Repair.eviction_cost(self, meeting: Size) -> Int { @weights[meeting] + @stakes[meeting] }
+fn Repair.eviction_cost(self, meeting: Size) -> Int {
+  @style.eviction_cost + @weights[meeting] + @unmoved[meeting] * @style.move_cost
+}
 
 // Returns what it would cost to start the meeting in each period, leaving rooms aside.
 fn Repair.start_costs(self, puzzle: Puzzle, meeting: Size) -> List<Int> {
@@ -206,8 +248,7 @@ fn Repair.place(edit self, puzzle: Puzzle, meeting: Size, start: Size) {
   others = @find_rooms(puzzle, meeting, start) else panic("choose_start found these rooms")
   @rooms.commit()
   @starts[meeting] = start
-  @stakes[meeting] =
-    puzzle.meetings[meeting].lessons.count(id => @rooms.has_old_period(id)) * @style.move_cost
+  @count_unmoved(puzzle, meeting)
   for evicted in rivals + others {
     @starts[evicted] = none
     @waiting.push(evicted)
@@ -234,7 +275,9 @@ fn Repair.evict_rivals(edit self, puzzle: Puzzle, meeting: Size, start: Size) ->
 // each other's way, however it's paired.
 fn Repair.find_rooms(edit self, puzzle: Puzzle, meeting: Size, start: Size) -> List<Size>? {
   var evicted = List<Size>()
-  for lesson in puzzle.meetings[meeting].lessons {
+  lessons = puzzle.meetings[meeting].lessons
+  for at in @first_seated..@first_seated + lessons.size {
+    lesson = lessons[at % lessons.size]
     @rooms.pair_as_before(puzzle, lesson, start)
     while not @rooms.seat(puzzle, lesson, start) {
       others = @rooms.in_the_way.map(other => puzzle.meeting_of[other]).filter(id => id != meeting)

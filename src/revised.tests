@@ -105,3 +105,35 @@ pub fn OldWeek.has_needless_change(self, model: Model, slots: [Slot]) -> Bool {
     )
   })
 }
+
+// Says whether some timetable changes less than this one, by trying all that might.
+pub fn OldWeek.can_change_less(self, model: Model, slots: [Slot]) -> Bool {
+  options = model.ids().map(id => model.slots(id).filter(slot => model.allows_alone(slot)))
+  model.pairings()
+    .any(paired => @can_choose_below(paired, options, slots.sum(slot => @price(slot))))
+}
+
+// A drawn school has so few lessons that all of their rooms are worth less than one period.
+fn OldWeek.price(self, slot: Slot) -> Int {
+  if @slots[slot.lesson] is none or @is_kept(slot) { 0 } else if @is_moved(slot) { 100 } else { 1 }
+}
+
+fn OldWeek.can_choose_below(
+  self,
+  model: Model,
+  take options: List<List<Slot>>,
+  limit: Int,
+) -> Bool {
+  if options.sum(slots => slots.map(slot => @price(slot)).min() else limit) >= limit {
+    return false
+  }
+
+  fewest = options.find_min_by(slots => slots.size) else return true
+  options.remove(fewest).any(chosen => {
+    left = options.map(slots => {
+      slots.filter(slot => model.keeps_pairing(chosen, slot) and model.allows_both(chosen, slot))
+    })
+
+    @price(chosen) < limit and @can_choose_below(model, left, limit - @price(chosen))
+  })
+}

@@ -1,34 +1,162 @@
 // Looks for a timetable that's close to an earlier one.
+import bitset { BitSet }
 import random { Rng }
 import ./budget { Budget }
-import ./earlier { Earlier }
-import ./puzzle { Puzzle }
+import ./earlier { Earlier, Home }
+import ./puzzle { Puzzle, ids_below }
 import ./repair { Repair, Style }
-import ./school { School, Timetable }
+import ./room_plan { Kept }
+import ./school { Placement, School, Timetable }
 
-// The more that a move costs, the closer a search stays, and the longer it takes to find its way.
-const styles: [Style; 3] = [
-  Style { is_insistent: true, same_day_cost: 8, move_cost: 32 },
-  Style { is_insistent: true, same_day_cost: 2, move_cost: 8 },
-  Style { is_insistent: false, same_day_cost: 0, move_cost: 1 },
+// These were chosen by trying generated schools. The more that a move costs, the closer a search
+// stays, and the longer it takes to find its way.
+const styles: [Style; 4] = [
+  Style { is_insistent: true, same_day_cost: 4, move_cost: 32, eviction_cost: 16 },
+  Style { is_insistent: true, same_day_cost: 0, move_cost: 8, eviction_cost: 32 },
+  Style { is_insistent: true, same_day_cost: 0, move_cost: 4, eviction_cost: 32 },
+  Style { is_insistent: false, same_day_cost: 0, move_cost: 1, eviction_cost: 4 },
 ]
 
-// Repairs the earlier timetable in each style in turn, for this many steps, until one succeeds.
+const max_fresh_starts = 8
+const fresh_steps_per_meeting = 30
+const max_reopened = 4
+const retry_steps: [Size; 4] = [20, 20, 50, 200]
+const retries_per_change = 100  // it stops after this many in a row have gained nothing
+
+// Fresh starts stop after about this many steps, and so do retries. That's a second or so for each.
+const max_improving_steps = 120_000
+
+// Repairs the earlier timetable for this many steps. The first round tries every style, since a
+// search from nothing comes next. Later ones try one each, so as not to hold up a refutation.
 pub fn attempt(
   school: School,
   puzzle: Puzzle,
   earlier: Earlier,
+  round: Size,
   steps: Size,
   edit budget: Budget,
   edit rng: Rng,
 ) -> Timetable? {
   claim Repair.place_one.calls.size <= budget.steps - old budget.steps
 
-  for style in styles {
+  for at, style in styles {
+    if budget.is_spent or (round > 0 and at != round % styles.size) { continue }
     var repair = Repair(school, puzzle, style, rng.next())
     repair.start_from(puzzle, earlier.homes(), edit budget)
     if repair.run(puzzle, steps, edit budget) is some(timetable) { return timetable }
   }
 
   none
+}
+
+// Returns a timetable that changes no more than this one does. It's none if the budget ends first,
+// since the best so far would depend on the machine's speed.
+pub fn improve(
+  school: School,
+  puzzle: Puzzle,
+  earlier: Earlier,
+  timetable: [Placement?],
+  edit budget: Budget,
+  edit rng: Rng,
+) -> Timetable? {
+  claim Repair.place_one.calls.size <= budget.steps - old budget.steps
+  claim if result is none { budget.is_spent }
+
+  // Any search may have found the timetable, so it's loaded by taking its places for the homes.
+  homes = earlier.homes()
+  var best = Repair(school, puzzle, styles[0], rng.next())
+  best.start_from(
+    puzzle,
+    timetable.map(at => Home { start: at?.start, room: at?.room }),
+    edit budget,
+  )
+  if budget.is_spent { return none }
+  best.aim_for(puzzle, homes)
+
+  // An early choice, such as where a block goes, can cost more than retries could win back.
+  (ideal, first_step) = (most_to_keep(puzzle, homes), budget.steps)
+  for at in 0..max_fresh_starts {
+    if best.rooms.kept == ideal or budget.steps - first_step >= max_improving_steps { break }
+    var fresh = Repair(school, puzzle, styles[at % styles.size], rng.next())
+    fresh.start_from(puzzle, homes, edit budget)
+    found = fresh.run(
+      puzzle,
+      min(fresh_steps_per_meeting * puzzle.meetings.size, max_improving_steps / 4),
+      edit budget,
+    )
+    if budget.is_spent { return none }
+    if found is not none and fresh.rooms.kept > best.rooms.kept { best = fresh }
+  }
+
+  retry_changes(puzzle, best, ideal, edit budget, edit rng)
+}
+
+// Keeps placing a few of a finished search's changed meetings again, for as long as that may pay.
+fn retry_changes(
+  puzzle: Puzzle,
+  take current: Repair,
+  ideal: Kept,
+  edit budget: Budget,
+  edit rng: Rng,
+) -> Timetable? {
+  claim Repair.place_one.calls.size <= budget.steps - old budget.steps
+  claim if result is none { budget.is_spent }
+
+  first_step = budget.steps
+  var best = current.rooms.timetable(), changed = changed_meetings(puzzle, current), failures = 0
+  while current.rooms.kept < ideal
+      and failures < retries_per_change * changed.size
+      and budget.steps - first_step < max_improving_steps {
+    var retry = copy current
+    meetings = some_related(puzzle, current, changed, edit rng)
+    retry.reopen(puzzle, meetings, retry_style(edit rng), rng.next())
+    found = retry.run(puzzle, retry_steps[rng.below(retry_steps.size)], edit budget)
+    if budget.is_spent { return none }
+
+    // It goes on from one that's just as good, which may open the way to a better one.
+    failures += 1
+    if found is some(timetable) and retry.rooms.kept >= current.rooms.kept {
+      if retry.rooms.kept > current.rooms.kept { (best, failures) = (timetable, 0) }
+      current = retry
+      changed = changed_meetings(puzzle, current)
+    }
+  }
+
+  best
+}
+
+fn retry_style(edit rng: Rng) -> Style {
+  style = Style { ..styles[rng.below(styles.size)], is_insistent: true, same_day_cost: 0 }
+  if rng.chance(0.5) { style } else { Style { ..style, eviction_cost: 0 } }
+}
+
+// No timetable keeps more than this.
+fn most_to_keep(puzzle: Puzzle, homes: [Home]) -> Kept {
+  var most = Kept {}
+  for lesson, home in homes {
+    if not puzzle.starts_for(lesson).has(home.start else continue) { continue }
+    most.periods += 1
+    if home.room is some(room) and puzzle.rooms_for[lesson].has(room) { most.rooms += 1 }
+  }
+
+  most
+}
+
+fn changed_meetings(puzzle: Puzzle, repair: Repair) -> List<Size> {
+  ids_below(puzzle.meetings.size)
+    .filter(id => puzzle.meetings[id].lessons.any(lesson => not repair.rooms.is_at_home(lesson)))
+}
+
+// Picks one of the meetings, then one of them that competes with it for people or rooms, and so on.
+fn some_related(puzzle: Puzzle, repair: Repair, meetings: [Size], edit rng: Rng) -> List<Size> {
+  var latest = meetings[rng.below(meetings.size)]
+  var picked: List<Size> = [latest]
+  for _ in 0..rng.below(max_reopened) {
+    rivals = BitSet.of(puzzle.meetings[latest].rivals)
+    latest = rng.choice(meetings.filter(id => rivals.has(id) or repair.overlap(puzzle, id, latest)))
+      else break
+    picked.push_unique(latest)
+  }
+
+  picked
 }

@@ -3,6 +3,7 @@
 // Lessons are known here by their places in the Puzzle's meetings. Two places of one elective can
 // swap what's taught in them, which pairs the block in another way. A lesson that's pinned to a
 // period stays in its own place.
+import random { Rng }
 import ./earlier { Home }
 import ./puzzle { Puzzle, ids_below }
 import ./school { Placement, Timetable }
@@ -14,6 +15,8 @@ const longer_reaches: [u8; 5] = [2, 3, 4, 8, full_reach]
 
 // How many lessons have their old periods, and how many of those have their old rooms too.
 pub data Kept { periods: Int = 0, rooms: Int = 0 }
+
+pub Kept is Ordered
 
 type Change = moved(lesson: Size, from: Placement?) | swapped(Size, Size)
 
@@ -58,7 +61,7 @@ pub fn RoomPlan.has_old_period(self, lesson: Size) -> Bool {
     and home.start == placed.start
 }
 
-fn RoomPlan.is_at_home(self, lesson: Size) -> Bool {
+pub fn RoomPlan.is_at_home(self, lesson: Size) -> Bool {
   @has_old_period(lesson) and @homes[@taught[lesson]].room == @placements[lesson]?.room
 }
 
@@ -93,6 +96,11 @@ pub fn RoomPlan.pair_as_before(edit self, puzzle: Puzzle, lesson: Size, start: S
   other =
     @stand_ins(puzzle, lesson).first_where(each => @homes[@taught[each]].start == start) else return
   @swap(lesson, other)
+}
+
+pub fn RoomPlan.pair_at_random(edit self, puzzle: Puzzle, lesson: Size, edit rng: Rng) {
+  others = @stand_ins(puzzle, lesson)
+  @swap(lesson, others[rng.below(others.size)])
 }
 
 fn RoomPlan.swap(edit self, a: Size, b: Size) {

@@ -53,6 +53,33 @@ pub fn solve(school: School, edit budget: Budget, seed: u64, earlier: Earlier? =
   }
 
   puzzle = Puzzle(school)
+  verdict = search(school, puzzle, earlier, edit budget, seed)
+  :solved(found) = verdict else return verdict
+  from = earlier else return solved(school, found)
+
+  var rng = random.stream(seed, 2)
+  var timetable =
+    revision.improve(school, puzzle, from, found, edit budget, edit rng) else return :open([])
+  needless.take_back(school, from, edit timetable)
+  solved(school, timetable)
+}
+
+// Stops at the first timetable, which it leaves for `solve` to check.
+fn search(
+  school: School,
+  puzzle: Puzzle,
+  earlier: Earlier?,
+  edit budget: Budget,
+  seed: u64,
+) -> Verdict {
+  claim if result is :impossible(cause, _) {
+    rules.is_impossible(school) and is_true(school, cause)
+  }
+
+  claim if result is :open(_) { budget.is_spent }
+  claim Repair.place_one.calls.size + Exhaustive.step.calls.size <= budget.steps - old budget.steps
+  claim budget.max_steps == old budget.max_steps
+
   var refutation = Refutation(school)
   if counting.find_argument(school, puzzle, edit budget) is some(argument) {
     return impossible(edit refutation, argument)
@@ -68,23 +95,19 @@ pub fn solve(school: School, edit budget: Budget, seed: u64, earlier: Earlier? =
       <= budget.steps - old budget.steps
 
     if earlier is some(from)
-        and revision.attempt(school, puzzle, from, steps, edit budget, edit revising_rng)
+        and revision.attempt(school, puzzle, from, round, steps, edit budget, edit revising_rng)
           is some(timetable) {
-      return solved(school, earlier, timetable)
+      return :solved(timetable)
     }
 
     (style, round_seed) = (style_of(round), rng.next())
     if tries_listed_first {
       var listed = Repair(school, puzzle, Style { ..style, may_swap: false }, round_seed)
-      if listed.run(puzzle, steps, edit budget) is some(timetable) {
-        return solved(school, earlier, timetable)
-      }
+      if listed.run(puzzle, steps, edit budget) is some(timetable) { return :solved(timetable) }
     }
 
     var repair = Repair(school, puzzle, style, round_seed)
-    if repair.run(puzzle, steps, edit budget) is some(timetable) {
-      return solved(school, earlier, timetable)
-    }
+    if repair.run(puzzle, steps, edit budget) is some(timetable) { return :solved(timetable) }
 
     // An attempt that the budget cut short may not have reached the hard part.
     if round == 0 or not budget.is_spent { hardest = repair.hardest_meetings() }
@@ -93,17 +116,17 @@ pub fn solve(school: School, edit budget: Budget, seed: u64, earlier: Earlier? =
       return impossible(edit refutation, argument)
     }
 
-    var search = Exhaustive(puzzle, repair.tries)
+    var exhaustive = Exhaustive(puzzle, repair.tries)
     repair_steps = if tries_listed_first { 2 * steps } else { steps }
     for _ in 0..repair_steps / repair_steps_per_exhaustive_step {
       invariant Repair.place_one.calls.size + Exhaustive.step.calls.size
         <= budget.steps - old budget.steps
 
       if not budget.spend() { break }
-      match search.step(puzzle) {
+      match exhaustive.step(puzzle) {
         :searching => {}
         :dead_end(step) => accept(edit refutation, step)
-        :solved(timetable) => return solved(school, earlier, timetable)
+        :solved(timetable) => return :solved(timetable)
         :refuted(step, lessons, pinned) => {
           argument = Argument { cause: :exhausted(lessons), steps: [step], pinned }
           return impossible(edit refutation, argument)
@@ -138,8 +161,7 @@ fn style_of(round: Size) -> Style {
   Style { is_insistent: round % 2 == 1, same_day_cost: 0 }
 }
 
-fn solved(school: School, earlier: Earlier?, take timetable: Timetable) -> Verdict {
-  if earlier is some(from) { needless.take_back(school, from, edit timetable) }
+fn solved(school: School, timetable: Timetable) -> Verdict {
   if not faults.find(school, timetable).is_empty() { panic("a search made an invalid timetable") }
   :solved(timetable)
 }

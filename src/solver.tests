@@ -302,3 +302,32 @@ test "taking back needless changes keeps a timetable valid, and leaves none" {
 
   expect needless_count > 100
 }
+
+// The fewest changes are only an aim, and some of these files have nearly every line spoiled.
+test "a small school's revision nearly always changes as little as any could" {
+  set_time_limit(120s)
+  var rng = random.new(12), solved_count = 0, misses = 0
+  for _ in 0..1500 {
+    (drawn, week) = draw_revision(edit rng, :tight)
+    if not Model(drawn).has_timetable() { continue }
+    slots = expect_right_revision(drawn, week, 1) else panic("it has a timetable")
+    solved_count += 1
+    misses += Int(week.can_change_less(Model(drawn), slots))
+  }
+
+  expect solved_count > 400 and misses <= solved_count / 100
+}
+
+test "a smaller budget gives the same revision or leaves it open" (seed: u64) {
+  set_time_limit(120s)
+  var rng = random.new(seed), ample = Budget(1h, 1_000_000)
+  (drawn, week) = draw_revision(edit rng, :roomy)
+  school = drawn.parsed()
+  verdict = solve(school, edit ample, seed, week.parsed(school))
+  for steps in [ample.steps, rng.between(0, ample.steps)] {
+    var budget = Budget(1h, steps)
+    again = solve(school, edit budget, seed, week.parsed(school))
+    expect budget.steps == steps
+    expect if steps == ample.steps { again == verdict } else { again is :open(_) }
+  }
+}

@@ -180,6 +180,64 @@ def test_solving(school):
     grids = run(0, "show", "school.txt", "-t", "timetable.txt").stdout
     assert len(re.findall(r"^Student ", grids, re.M)) == 7 * 12 * CLASS_SIZE
     school.verify_grids(grids, busy)
+    return busy
+
+
+def read_lessons(path):
+    with open(path) as file:
+        lines = re.findall(r"^(single|double) (.+ #\d+); at (.+); in (.+)$", file.read(), re.M)
+    return {label: (kind, when, room) for kind, label, when, room in lines}
+
+
+def revise(school, lines, earlier="timetable.txt"):
+    """Checks the revision and its list of changes, and returns it with how many lessons moved."""
+    with open("changed.txt", "w") as file:
+        file.write("\n".join(lines))
+    result = run(0, "solve", "changed.txt", "--from", earlier, "-o", "revised.txt")
+    with open("revised.txt") as file:
+        school.verify(file.read())
+
+    old, new = read_lessons(earlier), read_lessons("revised.txt")
+    changed = [label for label in new if new[label] != old[label]]
+    moved = sum(new[label][1] != old[label][1] for label in changed)
+    counts = f"Kept {len(new) - len(changed)}, moved {moved}, changed room {len(changed) - moved}"
+    listed = [f"  {c}: {' in '.join(old[c][1:])} -> {' in '.join(new[c][1:])}" for c in changed]
+    assert result.stderr.splitlines()[1:] == [f"{counts}, added 0, dropped 0.", *listed]
+    return new, moved
+
+
+def test_revising(school, busy):
+    """A teacher is away for one more period, and swapping two of a class's lessons would do."""
+    singles = defaultdict(list)
+    for label, (kind, when, _) in read_lessons("timetable.txt").items():
+        if kind == "single" and "-" in label:
+            singles[label.split()[0]].append((school.courses[label.split(" #")[0]][0], when))
+
+    def is_free(teacher, when):
+        return when[:3] not in school.away[teacher] and (teacher, when[:3], int(when[4])) not in busy
+
+    swappable = [
+        (teacher, when)
+        for lessons in singles.values()
+        for teacher, when in lessons
+        if sum(is_free(teacher, then) and is_free(other, when) for other, then in lessons) == 1
+    ]
+    for teacher, when in random.Random(1).sample(swappable, 10):
+        away = f"teacher {teacher}; away {', '.join([when, *school.away[teacher]])}"
+        lines = [away if line.split(";")[0] == f"teacher {teacher}" else line for line in school.lines]
+        assert 2 <= revise(school, lines)[1] <= 10, (teacher, when)
+
+
+def test_pins_and_a_useless_start(school):
+    """A quarter of the lessons are pinned, and the earlier timetable has them all in one place."""
+    lessons = read_lessons("timetable.txt")
+    pinned = random.Random(1).sample(list(lessons), 500)
+    with open("useless.txt", "w") as file:
+        file.writelines(f"{kind} {label}; at Mon 1; in Hut\n" for label, (kind, *_) in lessons.items())
+
+    pins = [f"pin {label}; at {lessons[label][1]}; in {lessons[label][2]}" for label in pinned]
+    revised, _ = revise(school, school.lines + pins, "useless.txt")
+    assert all(revised[label] == lessons[label] for label in pinned)
 
 
 def test_small_impossible_part():
@@ -271,7 +329,9 @@ def test_time_budget():
 def main():
     school = School(years=7, classes_per_year=12)
     school.save("school.txt")
-    test_solving(school)
+    busy = test_solving(school)
+    test_revising(school, busy)
+    test_pins_and_a_useless_start(school)
     test_small_impossible_part()
     test_taking_turns()
     test_paired_by_hand()
