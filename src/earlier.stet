@@ -66,7 +66,19 @@ fn from_lines(school: School, lines: [Record]) -> Earlier {
   periods = records.positions("period", school.periods.map(period => period.label()))
   rooms = records.positions("room", school.rooms.map(room => room.name))
   var listed = Map<(Text, Text), Line>()
-  for record in lines {
+  for at, record in lines {
+    invariant every key, line in listed {
+      any done in lines[..at] {
+        done.kind == key.0 and line.lesson == key.1 and gives(done, school, line)
+      }
+    }
+
+    invariant every done in lines[..at] {
+      every name: Text {
+        if done.field(done.kind) == name { listed.has((done.kind, name)) }
+      }
+    }
+
     lesson = timetable_file.lesson_name(record)
     if not has_number(lesson) { fail record.error("\"{lesson}\" needs a number, such as #1") }
     if listed.has((record.kind, lesson)) { fail record.error("\"{lesson}\" is listed twice") }

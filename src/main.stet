@@ -10,6 +10,7 @@ import ./earlier
 import ./explanation
 import ./faults
 import ./meaning
+import ./needless
 import ./records { InputError, Source }
 import ./rules
 import ./school { Placement, School }
@@ -162,6 +163,14 @@ fn report_impossible(school: School, cause: Cause, pinned: [Size]) -> Exit {
 
 // Standard output is only for the timetable, so the verdict goes to standard error.
 fn solve(files: [cli.File], options: Solve) -> Exit {
+  // The changes that it lists are between the timetable that it read and the one that it wrote,
+  // and none of them is needless.
+  claim before changes.report(school, was, timetable) {
+    last earlier.parse(school, _) returned was
+      and last write_timetable(school, timetable, _) returned _
+      and needless.has_none(school, was, timetable)
+  }
+
   school = read_school(files)
   from = options.from.map(file => earlier.parse(school, read_source(file)))
   out = options.out?.path()

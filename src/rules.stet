@@ -200,3 +200,11 @@ pub proof fn lessons_can_be_attended(
   claim school.periods[first].session == school.periods[second].session
   claim every id in school.lessons[lesson].people { not school.people[id].away.has(first) }
 }
+
+// A pinned lesson is where it's pinned.
+pub proof fn pins_are_kept(school: School, timetable: [Placement?], lesson: Size) {
+  require is_valid(school, timetable), lesson < timetable.size
+
+  claim if school.pins[lesson].start is some(start) { timetable[lesson]?.start == start }
+  claim if school.pins[lesson].room is some(room) { timetable[lesson]?.room == room }
+}

@@ -34,6 +34,8 @@ pub fn lines_of(school: School, source: Source) -> List<Record> {
 
 // Fails if the line has a kind or a field that a timetable's lines don't.
 pub fn lesson_name(record: Record) -> Text {
+  claim if succeeds { result == record.field(record.kind) }
+
   if record.kind != "single" and record.kind != "double" {
     fail record.error("a line can't begin with \"{record.kind}\", only with single or double")
   }
