@@ -200,6 +200,24 @@ test "the check agrees with the model on every way to move one lesson" (seed: u6
   }
 }
 
+test "the check agrees with the model about pins, and lists the broken ones first" (seed: u64) {
+  var rng = random.new(seed), drawn = draw(edit rng, :roomy)
+  :solved(timetable) = verdict_on(drawn, seed) else return
+  drawn.draw_pins(edit rng)
+  (school, model) = (drawn.parsed(), Model(drawn))
+  var slots = model.slots_in(timetable_file.format(school, timetable))
+  for slot in model.slots(rng.below(slots.size)) {
+    slots[slot.lesson] = slot
+    text = slots.map(placed => model.line(placed)).join("\n")
+    found = faults.find(school, timetable_file.parse(school, Source { name: "edited", text }))
+    sentences = found.map(fault => wording.describe_fault(school, fault))
+    expect found.is_empty() == model.allows(slots)
+    expect sentences
+      == slots.flat_map(placed => model.pin_faults(placed))
+        + sentences.filter(line => not line.contains("pinned"))
+  }
+}
+
 test "the check agrees with the model, whichever of a block's lessons are put together" {
   set_time_limit(120s)
   var rng = random.new(4), all_text = "", valid_count = 0
