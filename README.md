@@ -1,8 +1,8 @@
 # timetable
 
-Builds a clash-free secondary school timetable, prints it by teacher, room and student, and checks one
-that was edited by hand. When it can't build one, it says either that none exists, and why, or that
-the budget ran out and the question is still open.
+Builds a clash-free secondary school timetable, revises one that's in use, prints it by teacher, room
+and student, and checks one that was edited by hand. When it can't build one, it says either that none
+exists, and why, or that the budget ran out and the question is still open.
 
     stet build -o tmp/timetable
 
@@ -39,6 +39,7 @@ after it is a mistake in the file, so `Lab #2` and `C# Club` are names and `gas 
     lessons Physics; doubles 1; needs lab; seats 24
     lessons Polish, French; singles 1
     block Languages; electives Polish, French
+    pin Physics #1; at Mon 1; in Lab 1
 
 - A `|` between periods is a break. Days can have different periods.
 - `has`, `away`, `needs` and a lesson's `seats` are optional. A room has to seat the course's students,
@@ -51,10 +52,44 @@ after it is a mistake in the file, so `Lab #2` and `C# Club` are names and `gas 
   and its own needs.
 - Students' picks are an input: each elective lists its own students. A block doesn't keep free a
   student who is in none of its electives, and they may be given another lesson then.
+- A `pin` needs `at`, `in` or both, and a lesson can have only one. A double is pinned by its first
+  period. A pin binds just that numbered lesson, and its block still runs together, in any pairing.
+  `check` and `show` list broken pins before any other faults.
 
 The timetable file has a line for each lesson. A double is listed at its first period.
 
     double Physics #1; at Mon 1; in Lab 1
+
+## Revising a timetable
+
+    $ echo 'pin Assembly #1; at Mon 1' > tmp/pins.txt
+    $ tmp/timetable solve example/*.txt tmp/pins.txt --from tmp/week.txt --out tmp/week.txt
+    Solved: placed 31 lessons in 13,407 steps.
+    Kept 26, moved 5, changed room 0, added 0, dropped 0.
+      9B English #2: Tue 3 in Room 2 -> Tue 2 in Room 2
+      9A Maths #3: Mon 1 in Room 1 -> Wed 4 in Room 1
+      9B Science #1: Tue 4 in Room 1 -> Mon 2 in Room 2
+      9B Science #3: Mon 1 in Lab -> Tue 3 in Lab
+      Assembly #1: Wed 4 in Hall -> Mon 1 in Hall
+
+The earlier timetable may have faults, or leave lessons out. If it's valid, nothing changes, whatever
+the seed or budget. Otherwise `solve` aims to move the fewest lessons to another period, and then to
+change the fewest rooms. It's only a preference: pins outrank it, and it never makes a school impossible.
+
+- **Renumbering affects a revision.** Lines match lessons by kind, course and number. If you add, remove
+  or reorder a course's lessons anywhere but at the end, the later ones get new numbers, and so another
+  lesson's line or none. A line's singles are numbered before its doubles, so one more single renumbers
+  those too. To avoid that, put new lessons on a new line, after the course's others. Pins go by number
+  as well.
+- A line that matches no lesson is listed as `-> dropped`, and a lesson with no line as `new ->`. If a
+  line's period or room is gone, its lesson still tries to keep the other.
+- No change is needless. With all else left in place, no moved lesson could go back to its old period
+  in any room, no lesson could have its old room back, and a block's moved lessons that start together
+  couldn't all go back to their old places.
+- The changes may not be the fewest, so another `--seed` can do better, above all when a block moves.
+  If no search near the earlier timetable succeeds, most lessons may move.
+- The search goes on past its first timetable, for a second or two in a large school, to look for fewer
+  changes (src/revision.stet). If the budget ends during that, the question is still open.
 
 ## When there's no timetable
 
@@ -66,7 +101,8 @@ The timetable file has a line for each lesson. A double is listed at its first p
       The lessons: 9A Science (8) and 9B Science (3)
       The periods open to them: Mon, Tue, Thu, Fri 1
 
-That verdict and its reason hold however the blocks' lessons are paired.
+That verdict and its reason hold however the blocks' lessons are paired. If the reason rests on pins,
+it names the pinned lessons. After "every way", fewer of those might have been enough.
 
 The solver first counts what each block, each person and each set of rooms has to fit in
 (src/counting.stet). Then it takes turns between a quick search that places lessons and evicts others
@@ -78,15 +114,20 @@ not beside another course that needs them.
 ## What's proved, and what's tested
 
 src/rules.stet defines a valid timetable: every lesson is taught, when its teachers are in, in a room
-that suits it; nobody and no room is in two places at once; a block's electives start their singles
-together, and their doubles, in any pairing; and a double has one room and no break or night in it.
+that suits it, and where it's pinned; nobody and no room is in two places at once; a block's electives
+start their singles together, and their doubles, in any pairing; and a double has one room and no break
+or night in it. src/needless.stet defines a needless change.
 src/meaning.stet defines what the lines of a school's files mean, and src/cause.stet what each reason
 for "impossible" says. The proofs begin once the files have been cut into lines and fields, and end
 before an answer is put into words or laid out.
 
 **Proved, for every school:**
-- If the files are accepted, the school has just the periods, breaks, rooms, people, times away and
-  lessons that their lines give, and a timetable has each lesson where its line puts it.
+- If the files are accepted, the school has just the periods, breaks, rooms, people, times away,
+  lessons and pins that their lines give, and a timetable has each lesson where its line puts it. In
+  `--from`, each lesson gets the line with its kind, course and number, if there is one.
+- If the earlier timetable is valid, `solve` keeps it as it is. No revision has a needless change.
+- The list of changes is made from the timetable that was read and the one that was written, and a
+  lesson counts as kept exactly when it has its old period and room.
 - In a valid timetable, whenever one elective on a `block` line is taught, so are all the others. No
   other lessons are made to run together.
 - The check finds no fault exactly when a timetable is valid, and each fault that it finds is real. A
@@ -98,9 +139,11 @@ before an answer is put into words or laid out.
 - The checker of reasons (src/cause.stet) never accepts a false one. People who have too much to attend
   are in each of those lessons or blocks, the rooms are exactly those that the lessons can use, and the
   lessons can't avoid those periods. The two totals follow from those. A block that lacks rooms has more
-  lessons for them than they hold in all its meetings. Lessons that "every way" fails can't be placed
-  even by themselves, whichever lessons of their blocks join them, though fewer might fail too.
-- The two searches take no more steps than the budget allows, and "still open" only comes after the
+  lessons for them than they hold in all its meetings. A pin that's said to be in an unsuitable
+  room, or at a bad time, is. A block that's pinned apart has more pinned periods than meetings. Lessons
+  that "every way" fails can't be placed even by themselves, whichever lessons of their blocks join
+  them, though fewer might fail too. All of that takes the school's pins as given.
+- The searches take no more steps than the budget allows, and "still open" only comes after the
   budget has said that it's spent.
 
 **Checked on every run, by that proved code:** the searches themselves aren't proved. It's proved that
@@ -112,6 +155,11 @@ verdict or reason.
 - Cutting the files into lines and fields, which files are accepted and which refused, writing the
   timetable file, the options, the early look at `--out`, and the exit codes.
 - That every split of a block is listed, once and in the week's order.
+- Which pins a reason "rests on": that the school is impossible with just those, and that a count needs
+  each of them.
+- How few lessons a revision changes, which lines it drops, and the counts, order and wording of its
+  list of changes.
+- That broken pins are listed first, each once.
 - That each of "the periods open to them" is open to one of the lessons.
 - The wording of faults and explanations. That includes picking out the people whom two lessons share,
   and the teachers whose time away leaves a lesson no period.
@@ -121,5 +169,6 @@ verdict or reason.
 
 src/drawn.tests draws thousands of small schools that use every kind of line and field. Their verdicts,
 timetable files, printed grids and explanations are compared with a slow model that tries everything,
-in every pairing (src/model.tests). test/large_school.py checks the timetable and every grid of a large
-school.
+in every pairing (src/model.tests). So are their revisions (src/revised.tests), of which at least 99 in
+100 have to change as little as any could. test/large_school.py checks the timetable, every grid and
+some revisions of a large school.
