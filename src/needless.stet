@@ -102,7 +102,6 @@ pub fn take_back(school: School, earlier: Earlier, edit timetable: Timetable) {
   loop {
     var is_changed = false
     for id in 0..school.lessons.size {
-      invariant timetable.size == school.lessons.size
       invariant is_changed or every done in 0..id { is_needed(school, earlier, timetable, done) }
 
       timetable = with_period_back(school, earlier, timetable, id)

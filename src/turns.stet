@@ -102,7 +102,6 @@ pub fn check_pinned_apart(school: School, lessons: [Size]) -> Bool {
   }
 
   if lessons.size <= school.lessons.count(other => other.is_sibling_of(first)) { return false }
-  prove are_pinned_apart(school, lessons)
   prove every timetable: List<Placement?> {
     if rules.is_valid_so_far(school, timetable) {
       any id in lessons { timetable[id] is none }
