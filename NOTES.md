@@ -1,8 +1,7 @@
 # Notes
 
 ## Open questions about the spec
-- If the budget ends while a revision is still looking for fewer changes, should `solve` write the best
-  that it has? That would let the machine's speed choose the timetable, so it says "still open".
+None.
 
 ## Rules that must always hold
 1. No teacher, room or student is ever in two places at once.
@@ -15,8 +14,8 @@
    lessons are paired and whichever timetable I start from. The reason that's given is true whatever
    the pairing.
 6. The search stops when my budget is spent, and then says that the question is still open.
-7. The check accepts my timetable exactly when it keeps rules 1 to 4 and my pins, whichever of a
-   block's lessons I put together.
+7. The check accepts my timetable exactly when it keeps rules 1 to 4, rule 13 and my pins, whichever
+   of a block's lessons I put together.
 8. My grid shows each of my lessons when and where the timetable has it, and no other.
 9. An explanation or a fault only blames people, lessons and rooms that have a part in it, and its
    numbers are right.
@@ -25,6 +24,8 @@
     in place, no moved lesson could go back to its old period in any room, no lesson could have its old
     room back, and a block's moved lessons that start together couldn't all go back to their old places.
 12. A revision lists exactly the changes that it made.
+13. No lesson is ever in a room while that room is away.
+14. A room's grid shows `(away)` in exactly the periods that I listed for it.
 
 ## Other rules
 - The budget covers the search. Reading the files and checking the result come on top of it, and so
@@ -50,8 +51,8 @@
   `lessons` line asks for at most 1,000, though a course may have any number of lines.
 - For `check` and `show`, a lesson that's left out is a fault. One that's listed twice, or an unknown
   name, is a mistake in the file.
-- A `pin` line names one lesson. A pin that can't be kept, such as one in too small a room, makes the
-  school impossible, and isn't a mistake in the file.
+- A `pin` line names one lesson. A pin that can't be kept, such as one in a room that's too small or
+  is away then, makes the school impossible, and isn't a mistake in the file.
 - In `--from`, a line is malformed unless it has a kind, a course, a number, `at` and `in`. Two lines
   with the same kind, course and number are a mistake even if that lesson is gone. A lesson whose kind
   has changed is dropped and added. One whose period is gone counts as moved.
@@ -59,6 +60,8 @@
   the school no longer has it.
 - A revision's five counts have no commas in them, as in `Kept 1006`.
 - For each lesson, `check` names only one teacher who is away and one thing that the room lacks.
+- A lesson whose room is away gets one fault, with the earliest period at which that happens. It comes
+  after the lesson's fault for a teacher who is away, and before the one for too few seats.
 - A block gets one fault for each period and length at which some of its electives start a lesson and
   others don't, even if that's because one is left out. These follow the other faults, in the week's
   order. Within a period they go by block, singles first. Blocks and electives are in the order of
