@@ -9,6 +9,7 @@ pub type Fault =
   | left_out(lesson: Size)
   | broken(lesson: Size, start: Size)
   | away(lesson: Size, period: Size, person: Size)
+  | room_away(lesson: Size, period: Size, room: Size)
   | too_small(lesson: Size, room: Size)
   | lacks(lesson: Size, room: Size, feature: Text)
   | room_clash(first: Size, second: Size, period: Size, room: Size)
@@ -39,6 +40,12 @@ pub spec fn is_real(school: School, timetable: [Placement?], fault: Fault) -> Bo
     :away(id, period, person) => place_of(timetable, id) is some(at)
       and rules.is_taught_in(lessons[id], at, period)
       and is_absent(school, lessons[id], period, person)
+    :room_away(id, period, room) => place_of(timetable, id) is some(at)
+      and at.room == room
+      and room < school.rooms.size
+      and rules.is_taught_in(lessons[id], at, period)
+      and school.rooms[room].away.has(period)
+      and (period == at.start or not school.rooms[room].away.has(at.start))
     :too_small(id, room) => place_of(timetable, id)?.room == room
       and room < school.rooms.size
       and school.rooms[room].seats
@@ -141,6 +148,14 @@ pub fn is_good_time(school: School, lesson: Lesson, start: Size) -> Bool {
   is_unbroken(school, lesson, start) and first_absence(school, lesson, start) is none
 }
 
+// Returns the first of the lesson's periods in which the room is away.
+fn first_period_away(room: Room, lesson: Lesson, start: Size) -> Size? {
+  claim (result is none) == rules.is_room_available(room, lesson, start)
+
+  if room.away.has(start) { return start }
+  if lesson.length == 2 and room.away.has(start + 1) { start + 1 } else { none }
+}
+
 pub fn seats_needed(school: School, lesson: Lesson) -> Size {
   claim result == max(lesson.seats, rules.student_count(school, lesson))
 
@@ -222,6 +237,10 @@ fn placement_faults(school: School, id: Size, placed: Placement) -> List<Fault> 
   if not is_unbroken(school, lesson, placed.start) { found.push(:broken(id, placed.start)) }
   if first_absence(school, lesson, placed.start) is some((person, period)) {
     found.push(:away(id, period, person))
+  }
+
+  if first_period_away(room, lesson, placed.start) is some(period) {
+    found.push(:room_away(id, period, placed.room))
   }
 
   if room.seats < seats_needed(school, lesson) { found.push(:too_small(id, placed.room)) }

@@ -49,6 +49,24 @@ test "a room has to have the features, and seat both the class and the number as
   expect faults_of([(0, 2), (2, 0), (2, 2)]) == [:too_small(0, 2), :too_small(2, 2)]
 }
 
+// Physics is a double in the lab, in periods 0 and 1.
+fn faults_with_lab_away(away: [Size]) -> List<Fault> {
+  var school = small_school()
+  school.rooms[0].away = away
+  find(school, [
+    Placement { start: 0, room: 0 },
+    Placement { start: 2, room: 2 },
+    Placement { start: 2, room: 1 },
+  ])
+}
+
+test faults_with_lab_away {
+  [2, 3] => []
+  [0]    => [:room_away(0, 0, 0)]
+  [1]    => [:room_away(0, 1, 0)]
+  [1, 0] => [:room_away(0, 0, 0)]
+}
+
 fn split_of(lesson: Size, start: Size, idle: Str) -> Fault {
   :block_split(Split { lessons: [lesson], idle: [idle], block: "B", length: 1, start })
 }

@@ -595,3 +595,67 @@ test "a pin outranks the earlier timetable, and takes its block with it" with sc
       """
   })
 }
+
+const busy_hall = """
+  day Mon; periods 1, 2
+  day Tue; periods 1, 2
+  room Hall; seats 200; away Tue, Mon 1
+  teacher Curie
+  class 9A; students Ada, Ben
+  course Assembly; teacher Curie; students 9A
+  lessons Assembly; singles 1
+  """
+
+test "check says when a lesson's room is away" with scenarios {
+  with_tool(() => {
+    write_file("hall", busy_hall)
+    write_file("week", "single Assembly #1; at Tue 2; in Hall\n")
+    stdout = "The timetable has 1 fault:\n  Hall is away during Assembly #1 at Tue 2.\n"
+    expect run_command("check hall -t week") == CommandResult { exit_code: 1, stdout }
+  })
+}
+
+test "a room that's away is listed after a teacher who is, and before its seats" with scenarios {
+  school = busy_hall
+    .replace("; away Tue, Mon 1", "\nroom Office; seats 1; away Mon 1")
+    .replace("Curie\n", "Curie; away Mon\n")
+
+  with_tool(() => {
+    write_file("hall", school)
+    write_file("week", "single Assembly #1; at Mon 1; in Office\n")
+    stdout = """
+      The timetable has 3 faults:
+        Curie is away during Assembly #1 at Mon 1.
+        Office is away during Assembly #1 at Mon 1.
+        Assembly #1 needs 2 seats, but Office has 1.
+
+      """
+
+    expect run_command("show hall -t week") == CommandResult { exit_code: 1, stdout }
+  })
+}
+
+test "a room's grid shows when it's away" with scenarios {
+  with_tool(() => {
+    write_file("hall", busy_hall)
+    write_file("week", "single Assembly #1; at Mon 2; in Hall\n")
+    stdout = """
+      Room Hall
+         Mon       Tue
+      1  (away)    (away)
+      2  Assembly  (away)
+          Curie
+
+      """
+
+    expect run_command("show hall -t week --name Hall") == CommandResult { stdout }
+  })
+}
+
+test "a room can't be away on a day that the week doesn't have" with scenarios {
+  with_tool(() => {
+    write_file("hall", busy_hall.replace("away Tue", "away Sun"))
+    stderr = "timetable: hall:3: there's no day or period called \"Sun\"\n"
+    expect run_command("solve hall") == CommandResult { exit_code: 2, stderr }
+  })
+}

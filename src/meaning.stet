@@ -7,7 +7,7 @@ import ./school { Lesson, Period, Person, Pin, Placement, Room, School }
 // The school has all that the lines say, and nothing else.
 pub spec fn describes(lines: [Record], school: School) -> Bool {
   has_week(of_kind(lines, "day"), school.periods)
-    and has_rooms(of_kind(lines, "room"), school.rooms)
+    and has_rooms(of_kind(lines, "room"), school.periods, school.rooms)
     and has_teachers(of_kind(lines, "teacher"), school.periods, school.people)
     and has_students(of_kind(lines, "class"), school.people)
     and are_distinct(school.people)
@@ -51,16 +51,17 @@ pub spec fn has_week(lines: [Record], periods: [Period]) -> Bool {
   times_of(periods) == lines.flat_map(line => times_from(line))
 }
 
-pub spec fn gives_room(line: Record, room: Room) -> Bool {
+pub spec fn gives_room(line: Record, periods: [Period], room: Room) -> Bool {
   line.named().has(room.name.bytes)
     and room.seats == line.amount("seats")
     and room.features == line.listed("has")
+    and gives_away(line, periods, room.away)
 }
 
 // The rooms are those that are listed, each once.
-pub spec fn has_rooms(lines: [Record], rooms: [Room]) -> Bool {
+pub spec fn has_rooms(lines: [Record], periods: [Period], rooms: [Room]) -> Bool {
   (every room in rooms {
-    any line in lines { gives_room(line, room) }
+    any line in lines { gives_room(line, periods, room) }
   })
     and (every line in lines {
       every name in line.named() {
@@ -72,7 +73,7 @@ pub spec fn has_rooms(lines: [Record], rooms: [Room]) -> Bool {
     }
 }
 
-// A teacher is away in the periods that are named, and in all those of the days that are named.
+// A teacher or a room is away in the periods that are named, and all through the days that are.
 pub spec fn gives_away(line: Record, periods: [Period], away: [Size]) -> Bool {
   every id, period in periods {
     away.has(id) == any time in line.listed("away") {

@@ -33,10 +33,15 @@ pub spec fn is_good_room(school: School, lesson: Lesson, room: Room) -> Bool {
     and every need in lesson.needs { room.features.has(need) }
 }
 
+pub spec fn is_room_available(room: Room, lesson: Lesson, start: Int) -> Bool {
+  every period in room.away { not start <= period < start + lesson.length }
+}
+
 pub spec fn is_well_placed(school: School, lesson: Lesson, placed: Placement) -> Bool {
   is_good_time(school, lesson, placed.start)
     and placed.room < school.rooms.size
     and is_good_room(school, lesson, school.rooms[placed.room])
+    and is_room_available(school.rooms[placed.room], lesson, placed.start)
 }
 
 pub spec fn pin_allows_start(school: School, lesson: Int, start: Int) -> Bool {
@@ -199,6 +204,21 @@ pub proof fn lessons_can_be_attended(
   claim school.periods[first].day == school.periods[second].day
   claim school.periods[first].session == school.periods[second].session
   claim every id in school.lessons[lesson].people { not school.people[id].away.has(first) }
+}
+
+// No lesson is in a room while that room is away, even for half of a double.
+pub proof fn rooms_are_empty_while_away(
+  school: School,
+  timetable: [Placement?],
+  lesson: Size,
+  room: Size,
+  period: Size,
+) {
+  require is_valid(school, timetable), lesson < timetable.size
+  require room < school.rooms.size, school.rooms[room].away.has(period)
+  require is_taught_in(school.lessons[lesson], timetable[lesson], period)
+
+  claim timetable[lesson]?.room != room
 }
 
 // A pinned lesson is where it's pinned.

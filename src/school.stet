@@ -4,7 +4,12 @@
 // A session is a run of periods with no break between them. Sessions are counted within each day.
 pub data Period { day: Text, name: Text, session: Size }
 
-pub data Room { name: Text, seats: Size, features: List<Text> = [] }
+pub data Room {
+  name: Text,
+  seats: Size,
+  features: List<Text> = [],
+  away: List<Size> = [],  // the periods in which it can't be used
+}
 
 pub type Role = teacher | student
 

@@ -37,7 +37,7 @@ fn from_lines(lines: [Record]) -> School {
   claim if succeeds { meaning.describes(lines, result) }
 
   periods = read_week(of_kind(lines, "day"))
-  rooms = read_rooms(of_kind(lines, "room"))
+  rooms = read_rooms(of_kind(lines, "room"), periods)
   teachers = read_teachers(of_kind(lines, "teacher"), periods)
   people = teachers + read_students(of_kind(lines, "class"))
   course_lines = of_kind(lines, "course")
@@ -86,17 +86,17 @@ fn read_day(record: Record, day: Str) -> List<Period> {
   periods
 }
 
-fn read_rooms(lines: [Record]) -> List<Room> {
-  claim if succeeds { meaning.has_rooms(lines, result) }
+fn read_rooms(lines: [Record], periods: [Period]) -> List<Room> {
+  claim if succeeds { meaning.has_rooms(lines, periods, result) }
 
   var rooms = List<Room>(), taken = Directory.new<()>("room")
   for record in lines {
-    record.allow_only(["seats", "has"])
+    record.allow_only(["seats", "has", "away"])
     spec earlier = rooms
     for at, name in record.names() {
       invariant earlier.is_prefix_of(rooms) and rooms.size == earlier.size + at
       invariant every i in 0..at {
-        meaning.gives_room(record, rooms[earlier.size + i])
+        meaning.gives_room(record, periods, rooms[earlier.size + i])
           and rooms[earlier.size + i].name == record.named()[i]
       }
 
@@ -106,26 +106,32 @@ fn read_rooms(lines: [Record]) -> List<Room> {
       }
 
       taken.add(record, name, ())
-      rooms.push(read_room(record, name))
+      rooms.push(read_room(record, periods, name))
     }
   }
 
   rooms
 }
 
-fn read_room(record: Record, name: Str) -> Room {
+fn read_room(record: Record, periods: [Period], name: Str) -> Room {
   claim if succeeds and record.named().has(name.bytes) {
-    meaning.gives_room(record, result) and result.name == name
+    meaning.gives_room(record, periods, result) and result.name == name
   }
 
-  Room { name, seats: record.number("seats"), features: record.optional_values("has") }
+  Room {
+    name,
+    seats: record.number("seats"),
+    features: record.optional_values("has"),
+    away: read_away(record, periods),
+  }
 }
 
 fn read_away(record: Record, periods: [Period]) -> List<Size> {
   claim if succeeds { meaning.gives_away(record, periods, result) }
 
+  if not record.has("away") { return [] }
   times = Groups("day or period", periods.map(names_of_period))
-  times.find_all(record, record.optional_values("away"))
+  times.find_all(record, record.values("away"))
 }
 
 fn read_teachers(lines: [Record], periods: [Period]) -> List<Person> {

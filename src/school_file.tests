@@ -36,6 +36,11 @@ test "reads the week, the rooms and the people" {
   expect school.lessons == [Lesson { course: "Physics", number: 1, length: 1, people: [0, 2, 3] }]
 }
 
+test "every room on a line is away in its days and periods, which may overlap or repeat" {
+  school = with_lines("room R1, R2; seats 9; away Tue 2, Tue, Mon 1, Mon 1")
+  expect school.rooms.map(room => room.away.sorted()) == [[0, 3, 4, 5], [0, 3, 4, 5], []]
+}
+
 test "a block has its electives' lessons, which keep their numbers and their needs" {
   school = with_lines("""
     block Options; electives Art, Drama
@@ -69,6 +74,9 @@ test error_of {
   "day Wed; periods 1 |"                             => `more:1: a name is missing in ""`
   "room Lab; seats 1"                                => `base:2: there's already a room called "Lab"`
   "teacher Bohr; away Mon 4"                         => `more:1: there's no day or period called "Mon 4"`
+  "room Hall; seats 9; away Sun, Mon 1"              => `more:1: there's no day or period called "Sun"`
+  "room Hall; seats 9; away Mon 4"                   => `more:1: there's no day or period called "Mon 4"`
+  "room Hall; seats 9; away"                         => `more:1: "away" needs a value`
   "class 7B; students Ada"                           => `base:5: there's already a class or student called "Ada"`
   "class 7B, 7C; students Cy"                        => "more:1: a class line takes just one name"
   "course Art; teacher Ada; students Ben"            => `more:1: there's no teacher called "Ada"`

@@ -42,7 +42,11 @@ pub fn grids(school: School, timetable: [Placement?], view: View, name: Str?) ->
   found
 }
 
-fn free_week(school: School) -> List<Cell> { List.filled(school.periods.size, Cell { title: "-" }) }
+fn empty_week(school: School, away: [Size]) -> List<Cell> {
+  var week = List.filled(school.periods.size, Cell { title: "-" })
+  for period in away { week[period] = Cell { title: "(away)" } }
+  week
+}
 
 fn book(edit week: [Cell], lesson: Lesson, placed: Placement, detail: Str) {
   for period in placed.start..placed.start + lesson.length {
@@ -75,8 +79,7 @@ fn person_week(school: School, timetable: [Placement?], person: Size) -> List<Ce
         and cell.title == if school.people[person].away.has(period) { "(away)" } else { "-" })
   }
 
-  var week = free_week(school)
-  for period in school.people[person].away { week[period] = Cell { title: "(away)" } }
+  var week = empty_week(school, school.people[person].away)
   for id, lesson in school.lessons {
     if lesson.people.has(person) and timetable[id] is some(placed) {
       book(edit week, lesson, placed, school.rooms[placed.room].name)
@@ -87,6 +90,7 @@ fn person_week(school: School, timetable: [Placement?], person: Size) -> List<Ce
 }
 
 fn room_week(school: School, timetable: [Placement?], room: Size) -> List<Cell> {
+  require room < school.rooms.size
   proved require rules.is_valid(school, timetable)
   claim result.size == school.periods.size
 
@@ -99,14 +103,21 @@ fn room_week(school: School, timetable: [Placement?], room: Size) -> List<Cell> 
     }
   }
 
+  // Each period in which it's away says so.
+  claim every period, cell in result {
+    if school.rooms[room].away.has(period) { cell.title == "(away)" and cell.detail == "" }
+  }
+
   // Any other period shows that it's free.
   claim every period, cell in result {
     (any id, lesson in school.lessons {
       timetable[id]?.room == room and rules.is_taught_in(lesson, timetable[id], period)
-    }) or (cell.title == "-" and cell.detail == "")
+    })
+      or school.rooms[room].away.has(period)
+      or (cell.title == "-" and cell.detail == "")
   }
 
-  var week = free_week(school)
+  var week = empty_week(school, school.rooms[room].away)
   for id, lesson in school.lessons {
     if timetable[id] is some(placed) and placed.room == room {
       teachers = lesson.people.filter(person => school.people[person].role is :teacher)

@@ -44,6 +44,10 @@ pub fn describe_fault(school: School, fault: Fault) -> Text {
       time = school.periods[period].label()
       "{school.people[person].name} is away during {school.lessons[id].label()} at {time}."
     }
+    :room_away(id, period, room) => {
+      time = school.periods[period].label()
+      "{school.rooms[room].name} is away during {school.lessons[id].label()} at {time}."
+    }
     :too_small(id, room) => {
       lesson = school.lessons[id]
       needed = faults.seats_needed(school, lesson).with_noun("seat", "seats")
