@@ -33,7 +33,8 @@ pub fn in_week(puzzle: Puzzle, lessons: [Pending], rooms: List<Size>?, extent: E
 
 // Looks among choices that all fill one period for some that have too few rooms between them.
 pub fn in_period(puzzle: Puzzle, choices: [Choice], period: Size) -> Jam? {
-  demands = choices.map(choice => Demand { need: 1, options: puzzle.rooms_for[choice.lesson] })
+  demands =
+    choices.map(choice => Demand { need: 1, options: puzzle.rooms_at(choice.lesson, choice.start) })
   found = try shortage.find(demands, puzzle.room_count, 1)
   Jam { choices: found.demands.map(at => choices[at]), period, rooms: found.options }
 }

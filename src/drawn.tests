@@ -7,7 +7,7 @@ import ./school { School }
 import ./school_file
 
 pub data Days { names: List<Text>, sessions: List<List<Text>> }
-pub data Rooms { names: List<Text>, seats: Int, features: List<Text> }
+pub data Rooms { names: List<Text>, seats: Int, features: List<Text>, away: List<Text> = [] }
 pub data Teachers { names: List<Text>, away: List<Text> }
 pub data Class { name: Text, students: List<Text> }
 pub data Courses { names: List<Text>, teachers: List<Text>, students: List<Text> }
@@ -121,6 +121,12 @@ pub fn draw_taking_turns(edit rng: Rng) -> DrawnSchool {
   drawn
 }
 
+// Gives most of the rooms some time away. This writes the files again, so pins have to come after.
+pub fn DrawnSchool.draw_rooms_away(edit self, edit rng: Rng) {
+  for at in 0..@rooms.size { @rooms[at].away = @some_times(edit rng, 0.08, 0.2) }
+  @files = scatter(edit rng, @lines_by_kind())
+}
+
 // Pins some of the lessons, in a file of their own. Most pins could be kept by themselves.
 pub fn DrawnSchool.draw_pins(edit self, edit rng: Rng) {
   model = Model(self)
@@ -158,6 +164,14 @@ pub fn draw_small(edit rng: Rng) -> DrawnSchool {
 pub fn draw_pinned(edit rng: Rng) -> DrawnSchool {
   var drawn = draw_small(edit rng)
   drawn.draw_pins(edit rng)
+  drawn
+}
+
+// Half of these schools have pins too.
+pub fn draw_with_rooms_away(edit rng: Rng) -> DrawnSchool {
+  var drawn = draw_small(edit rng)
+  drawn.draw_rooms_away(edit rng)
+  if rng.chance(0.5) { drawn.draw_pins(edit rng) }
   drawn
 }
 
@@ -216,7 +230,8 @@ fn DrawnSchool.draw_rooms(edit self, edit rng: Rng) {
   rng.shuffle(edit @rooms)
 }
 
-fn DrawnSchool.draw_people(edit self, edit rng: Rng) {
+// Returns some of the days and some of the periods, which may overlap.
+fn DrawnSchool.some_times(self, edit rng: Rng, day_odds: F64, period_odds: F64) -> List<Text> {
   days = @days.flat_map(line => line.names)
   var periods = List<Text>()
   for line in @days {
@@ -225,9 +240,12 @@ fn DrawnSchool.draw_people(edit self, edit rng: Rng) {
     }
   }
 
+  some_of(edit rng, days, day_odds) + some_of(edit rng, periods, period_odds)
+}
+
+fn DrawnSchool.draw_people(edit self, edit rng: Rng) {
   for names in teacher_names.chunks(one_or_two(edit rng, 0.2)) {
-    away = some_of(edit rng, days, 0.05) + some_of(edit rng, periods, 0.12)
-    @teachers.push(Teachers { names, away })
+    @teachers.push(Teachers { names, away: @some_times(edit rng, 0.05, 0.12) })
   }
 
   @classes.push(Class { name: "Year 7", students: student_names[..2] })
@@ -300,7 +318,10 @@ fn DrawnSchool.lines_by_kind(self) -> List<List<Text>> {
       line_of([("day", line.names), ("periods", [periods])])
     }),
     @rooms.map(
-      line => line_of([("room", line.names), ("has", line.features)], [("seats", line.seats)])
+      line => line_of(
+        [("room", line.names), ("has", line.features), ("away", line.away)],
+        [("seats", line.seats)],
+      )
     ),
     @teachers.map(line => line_of([("teacher", line.names), ("away", line.away)])),
     @classes.map(line => line_of([("class", [line.name]), ("students", line.students)])),

@@ -130,7 +130,7 @@ fn Exhaustive.next_level(self, puzzle: Puzzle) -> Level? {
   lesson = try @room_order.get(@levels.size - puzzle.meetings.size - @pick_order.size)
   taught = @trail.taught_for(puzzle, lesson) else panic("starts and picks come before rooms")
   reason: Reason = if taught.or_twin { :no_partner(taught) } else { :nowhere(lesson) }
-  rooms = puzzle.rooms_for[taught.lesson].map(room => Choice { ..taught, room })
+  rooms = puzzle.rooms_at(taught.lesson, taught.start).map(room => Choice { ..taught, room })
   var level = @level_for(puzzle, puzzle.meeting_of[lesson], reason, rooms)
   level.blame.depths.add(@settler_of(puzzle, taught))
   level.blame.pinned.extend(

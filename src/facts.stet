@@ -188,6 +188,14 @@ pub fn Facts.cannot_start(self, lesson: Size, start: Size) -> Bool {
   @bad_starts[@heads[lesson]].has(start)
 }
 
+// Says whether the room is away during any of the lesson, if that starts then.
+pub fn Facts.is_away_during(self, room: Size, lesson: Size, start: Size) -> Bool {
+  require room < @school.rooms.size, lesson < @school.lessons.size
+  claim result != rules.is_room_available(@school.rooms[room], @school.lessons[lesson], start)
+
+  not faults.is_room_available(@school.rooms[room], @school.lessons[lesson], start)
+}
+
 pub fn Facts.can_pair(self, a: Size, b: Size) -> Bool {
   require a < @school.lessons.size, b < @school.lessons.size
   claim result == can_be_paired(@school, a, b)
@@ -246,6 +254,7 @@ pub fn Facts.bars(self, choice: Choice) -> Bool {
   @cannot_start(choice.lesson, choice.start)
     or not @school.pins[choice.lesson].allows_start(choice.start)
     or (choice.room is some(room) and not @good_rooms[choice.lesson].has(room))
+    or (choice.room is some(room) and @is_away_during(room, choice.lesson, choice.start))
 }
 
 // Returns true only if the pinned lesson leaves its course no way to make the choice as well.

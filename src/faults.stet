@@ -156,6 +156,12 @@ fn first_period_away(room: Room, lesson: Lesson, start: Size) -> Size? {
   if lesson.length == 2 and room.away.has(start + 1) { start + 1 } else { none }
 }
 
+pub fn is_room_available(room: Room, lesson: Lesson, start: Size) -> Bool {
+  claim result == rules.is_room_available(room, lesson, start)
+
+  first_period_away(room, lesson, start) is none
+}
+
 pub fn seats_needed(school: School, lesson: Lesson) -> Size {
   claim result == max(lesson.seats, rules.student_count(school, lesson))
 

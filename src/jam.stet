@@ -3,7 +3,7 @@ import ./facts { Choice, Facts }
 import ./rules
 import ./school { Placement }
 
-// Choices of different courses that all fill the period, and the only rooms that they can use.
+// Choices of different courses that all fill the period, and the only rooms that they can use then.
 pub data Jam { choices: List<Choice>, period: Size, rooms: List<Size> }
 
 // Returns true only if no valid timetable has all of the choices.
@@ -19,7 +19,11 @@ pub fn Jam.is_too_large(self, facts: Facts) -> Bool {
   for at, choice in @choices {
     lesson = lessons[choice.lesson]
     if not choice.start <= @period < choice.start + lesson.length { return false }
-    if not facts.good_rooms[choice.lesson].all(room => @rooms.has(room)) { return false }
+    has_no_other_room = facts.good_rooms[choice.lesson].all(room => {
+      @rooms.has(room) or facts.is_away_during(room, choice.lesson, choice.start)
+    })
+
+    if not has_no_other_room { return false }
     if @choices[..at].any(other => lessons[other.lesson].course == lesson.course) { return false }
   }
 
@@ -40,7 +44,11 @@ pub fn Jam.is_too_large(self, facts: Facts) -> Bool {
 spec fn is_confined(facts: Facts, jam: Jam, choice: Choice) -> Bool {
   facts.school.lessons.get(choice.lesson) is some(lesson)
     and choice.start <= jam.period < choice.start + lesson.length
-    and every room in facts.good_rooms[choice.lesson] { jam.rooms.has(room) }
+    and every room in facts.good_rooms[choice.lesson] {
+      jam.rooms.has(room)
+        or (facts.school.rooms.get(room) is some(other)
+          and not rules.is_room_available(other, lesson, choice.start))
+    }
 }
 
 spec fn room_of(facts: Facts, timetable: [Placement?], choice: Choice) -> Size {

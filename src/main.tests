@@ -659,3 +659,58 @@ test "a room can't be away on a day that the week doesn't have" with scenarios {
     expect run_command("solve hall") == CommandResult { exit_code: 2, stderr }
   })
 }
+
+// Returns the timetable's lines, without the comment above them.
+fn solved_lines(school: Str) -> Text {
+  write_file("school", school)
+  result = run_command("solve school")
+  expect result.exit_code == 0
+  result.stdout.cut('\n').1 else ""
+}
+
+test "solve uses a room only while it isn't away" with scenarios {
+  school = """
+    day Mon; periods 1, 2
+    day Tue; periods 1, 2
+    room R1, R2; seats 30; away Mon, Mon 1
+    room Hut; seats 30; away Mon, Tue
+    room R3; seats 30; away Mon 2
+    teacher Hugo; away Tue
+    class 9A; students Ada, Ben
+    course French; teacher Hugo; students 9A
+    lessons French; singles 1
+    """
+
+  with_tool(() => {
+    expect solved_lines(busy_hall) == "single Assembly #1; at Mon 2; in Hall\n"
+    expect solved_lines(school) == "single French #1; at Mon 1; in R3\n"
+  })
+}
+
+test "a revision keeps the period of a lesson whose room is now away" with scenarios {
+  school = """
+    day Mon; periods 1, 2
+    day Tue; periods 1, 2
+    room R1; seats 30; away Mon 1
+    room Lab; seats 30; has lab
+    teacher Curie
+    teacher Hugo
+    class 9A; students Ada, Ben
+    course French; teacher Hugo; students 9A
+    course Physics; teacher Curie; students 9A
+    lessons French; singles 1
+    lessons Physics; singles 1; needs lab
+    """
+
+  week = """
+    single French #1; at Mon 1; in R1
+    single Physics #1; at Mon 2; in Lab
+    """
+
+  with_tool(() => {
+    expect revise(school, week) == """
+      Kept 1, moved 0, changed room 1, added 0, dropped 0.
+        French #1: Mon 1 in R1 -> Mon 1 in Lab
+      """
+  })
+}

@@ -24,7 +24,7 @@ pub data Model {
   rooms: List<ModelRoom> = [],
   teachers: List<Text> = [],
   students: List<Text> = [],
-  away: Map<Text, List<Text>> = Map(),  // days and periods, for each teacher
+  away: Map<Text, List<Text>> = Map(),  // days and periods, for each teacher and room
   lessons: List<ModelLesson> = [],
   pins: List<Pinned> = [],
 }
@@ -58,6 +58,7 @@ pub fn Model.new(drawn: DrawnSchool) -> Model {
   for line in drawn.rooms {
     for name in line.names {
       model.rooms.push(ModelRoom { name, seats: line.seats, features: line.features })
+      model.away[name] = line.away
     }
   }
 
@@ -99,8 +100,8 @@ fn Model.add_lesson(edit self, drawn: DrawnSchool, line: Lessons, course: Str, l
   })
 }
 
-pub fn Model.is_away(self, person: Str, period: Int) -> Bool {
-  times = @away.get(person) else return false
+pub fn Model.is_away(self, name: Str, period: Int) -> Bool {
+  times = @away.get(name) else return false
   times.has(@week[period].day) or times.has(@week[period].label())
 }
 
@@ -138,9 +139,22 @@ pub fn Model.pin_faults(self, slot: Slot) -> List<Text> {
   found
 }
 
+// Returns the sentence for a slot whose room is away, which has the first period when it is.
+pub fn Model.room_away_fault(self, slot: Slot) -> Text? {
+  (lesson, room) = (@lessons[slot.lesson].label, @rooms[slot.room].name)
+  for at, period in @week {
+    if @fills(slot, at) and @is_away(room, at) {
+      return "{room} is away during {lesson} at {period.label()}."
+    }
+  }
+
+  none
+}
+
 pub fn Model.allows_alone(self, slot: Slot) -> Bool {
   @can_start(@lessons[slot.lesson], slot.start)
     and @lessons[slot.lesson].fits(@rooms[slot.room])
+    and @room_away_fault(slot) is none
     and @pin_faults(slot).is_empty()
 }
 

@@ -34,6 +34,7 @@ pub data Puzzle {
   meeting_of: List<Size>,  // for each lesson
   rooms_for: List<List<Size>>,  // the rooms that each lesson can use, with the least wanted first
   barred_rooms: Map<Size, List<Size>>,  // those that would suit a lesson, but for its pin
+  away: List<BitSet>,  // for each room, the periods in which it's away
   // For each lesson, those that could take its place in its meeting: all of its elective's lessons
   // of that length. It's empty if they can all use the same rooms and none is pinned to a period,
   // since a swap would change nothing.
@@ -76,6 +77,7 @@ pub fn Puzzle.new(school: School) -> Puzzle {
     siblings,
     pins: school.pins,
     barred_rooms: barred_rooms(school),
+    away: school.rooms.map(room => BitSet.of(room.away)),
     rooms_for,
   }
 
@@ -139,6 +141,16 @@ fn Puzzle.choose_leaders(edit self, school: School, block: [Size]) {
 }
 
 pub fn Puzzle.length_of(self, lesson: Size) -> Length { @meetings[@meeting_of[lesson]].length }
+
+// Says whether the room is away during any of the lesson, if that starts then.
+pub fn Puzzle.is_away_during(self, room: Size, lesson: Size, start: Size) -> Bool {
+  @away[room].has(start) or @away[room].has(start + @length_of(lesson) - 1)
+}
+
+// Returns the rooms that the lesson can use if it starts then.
+pub fn Puzzle.rooms_at(self, lesson: Size, start: Size) -> List<Size> {
+  @rooms_for[lesson].filter(room => not @is_away_during(room, lesson, start))
+}
 
 // Says whether two lessons of one elective and length could swap without moving any other.
 pub fn Puzzle.are_alike(self, a: Size, b: Size) -> Bool {

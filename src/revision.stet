@@ -134,9 +134,10 @@ fn retry_style(edit rng: Rng) -> Style {
 fn most_to_keep(puzzle: Puzzle, homes: [Home]) -> Kept {
   var most = Kept {}
   for lesson, home in homes {
-    if not puzzle.starts_for(lesson).has(home.start else continue) { continue }
+    start = home.start else continue
+    if not puzzle.starts_for(lesson).has(start) { continue }
     most.periods += 1
-    if home.room is some(room) and puzzle.rooms_for[lesson].has(room) { most.rooms += 1 }
+    if home.room is some(room) and puzzle.rooms_at(lesson, start).has(room) { most.rooms += 1 }
   }
 
   most

@@ -225,7 +225,8 @@ fn RoomPlan.seat_by_moving(
 
   last = start + puzzle.length_of(lesson) - 1
   for room in puzzle.rooms_for[@taught[lesson]] {
-    if @blockers(puzzle, start, last, room) is [none, none] {
+    if @blockers(puzzle, start, last, room) is [none, none]
+        and not puzzle.is_away_during(room, lesson, start) {
       @move(puzzle, lesson, Placement { start, room })
       return true
     }
@@ -246,6 +247,7 @@ inline fn RoomPlan.try_room(
   reach: u8,
 ) -> Bool {
   if @tried_reach[place.room] >= reach { return false }
+  if puzzle.is_away_during(place.room, lesson, place.start) { return false }
   @tried_reach[place.room] = reach
   journal_size = @journal.size
   if @take_room(puzzle, lesson, place, reach) { return true }

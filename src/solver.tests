@@ -1,7 +1,8 @@
 // Compares the solver and the check with the slow model, on drawn schools.
 import ./changes
 import ./drawn {
-  DrawnSchool, Scale, draw, draw_pinned, draw_short_of_rooms, draw_small, draw_taking_turns,
+  DrawnSchool, Rooms, Scale, draw, draw_pinned, draw_short_of_rooms, draw_small, draw_taking_turns,
+  draw_with_rooms_away,
 }
 import ./explanation
 import ./model { Model, Slot }
@@ -173,6 +174,25 @@ test "a school with pins is settled as the model says, by either search" {
   expect solved_count > 100 and pinned_out_count > 100
 }
 
+test "a school whose rooms are away is settled as the model says, by either search" {
+  set_time_limit(120s)
+  var rng = random.new(each(13, 14)), solved_count = 0, shut_out_count = 0
+  for _ in 0..1500 {
+    drawn = draw_with_rooms_away(edit rng)
+    verdict = verdict_on(drawn, 1)
+    expect_right_verdict(drawn, verdict)
+    expect_exhaustive_is_right(drawn, edit rng)
+    if verdict is :solved(_) {
+      solved_count += 1
+    } else {
+      rooms = drawn.rooms.map(line => Rooms { ..line, away: [] })
+      shut_out_count += Int(Model(DrawnSchool { ..drawn, rooms }).has_timetable())
+    }
+  }
+
+  expect solved_count > 100 and shut_out_count > 100
+}
+
 test "a smaller budget gives the same verdict or leaves it open" (seed: u64, steps: u8) {
   var rng = random.new(seed), budget = Budget(1h, steps)
   drawn = draw(edit rng, :tight)
@@ -218,6 +238,23 @@ test "the check agrees with the model about pins, and lists the broken ones firs
   }
 }
 
+test "the check agrees with the model about rooms that are away" (seed: u64) {
+  var rng = random.new(seed), drawn = draw(edit rng, :roomy)
+  drawn.draw_rooms_away(edit rng)
+  (school, model) = (drawn.parsed(), Model(drawn))
+  :solved(timetable) = verdict_on(drawn, seed) else return
+  var slots = model.slots_in(timetable_file.format(school, timetable))
+  for slot in model.slots(rng.below(slots.size)) {
+    slots[slot.lesson] = slot
+    text = slots.map(placed => model.line(placed)).join("\n")
+    found = faults.find(school, timetable_file.parse(school, Source { name: "edited", text }))
+    sentences = found.map(fault => wording.describe_fault(school, fault))
+    expect found.is_empty() == model.allows(slots)
+    expect sentences.filter(line => model.rooms.any(room => line.starts_with(room.name)))
+      == slots.filter_map(placed => model.room_away_fault(placed))
+  }
+}
+
 test "the check agrees with the model, whichever of a block's lessons are put together" {
   set_time_limit(120s)
   var rng = random.new(4), all_text = "", valid_count = 0
@@ -260,8 +297,13 @@ fn OldWeek.parsed(self, school: School) -> Earlier {
   earlier.parse(school, Source { name: "earlier", text: @text })
 }
 
-// Draws a school and an earlier timetable for it, which was made before its pins were.
-fn draw_revision(edit rng: random.Rng, scale: Scale) -> (DrawnSchool, OldWeek) {
+// Draws a school and an earlier timetable for it, which was made before its pins were, and
+// before any room was away.
+fn draw_revision(
+  edit rng: random.Rng,
+  scale: Scale,
+  are_rooms_away: Bool = false,
+) -> (DrawnSchool, OldWeek) {
   var drawn = if scale is :tight { draw_small(edit rng) } else { draw(edit rng, scale) }
   model = Model(drawn)
   slots = match verdict_on(drawn, rng.next()) {
@@ -269,6 +311,7 @@ fn draw_revision(edit rng: random.Rng, scale: Scale) -> (DrawnSchool, OldWeek) {
     else => model.ids().map(lesson => Slot { lesson, start: 0, room: 0 })
   }
 
+  if are_rooms_away { drawn.draw_rooms_away(edit rng) }
   if rng.chance(0.5) { drawn.draw_pins(edit rng) }
   (drawn, draw_old_week(model, slots, edit rng))
 }
@@ -334,6 +377,19 @@ test "a small school's revision nearly always changes as little as any could" {
   }
 
   expect solved_count > 400 and misses <= solved_count / 100
+}
+
+test "a revision takes lessons out of rooms that are away, and nearly always changes the least" {
+  set_time_limit(120s)
+  var rng = random.new(15), solved_count = 0, misses = 0
+  for _ in 0..2000 {
+    (drawn, week) = draw_revision(edit rng, :tight, are_rooms_away: true)
+    slots = expect_right_revision(drawn, week, 1) else continue
+    solved_count += 1
+    misses += Int(week.can_change_less(Model(drawn), slots))
+  }
+
+  expect solved_count > 300 and misses <= solved_count / 100
 }
 
 test "a smaller budget gives the same revision or leaves it open" (seed: u64) {

@@ -117,9 +117,11 @@ fn expected_grid(model: Model, slots: [Slot], heading: Str, name: Str) -> (Text,
 }
 
 test "on drawn schools, every cell of every grid says what the timetable file does" {
+  are_rooms_away = each(false, true)
   var rng = random.new(1), timetables = 0, long_weeks = 0
   for _ in 0..500 {
-    drawn = draw(edit rng, :roomy)
+    var drawn = draw(edit rng, :roomy)
+    if are_rooms_away { drawn.draw_rooms_away(edit rng) }
     (school, model) = (drawn.parsed(), Model(drawn))
     var budget = Budget(1h, 10_000)
     :solved(timetable) = solver.solve(school, edit budget, 1) else continue
