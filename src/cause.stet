@@ -6,6 +6,7 @@ import ./faults
 import ./refutation { Refutation }
 import ./rules
 import ./school { School }
+import ./shutout { is_shut_out }
 import ./turns { Turns, are_pinned_apart, are_too_few, check_pinned_apart }
 
 pub type Cause =
@@ -13,6 +14,7 @@ pub type Cause =
   | bad_pinned_room(lesson: Size, room: Size)
   | no_time(lessons: List<Size>)  // one lesson, or one of each elective in a block
   | bad_pinned_start(lesson: Size, start: Size)
+  | rooms_away(lesson: Size)  // it's shut out of every start that it could otherwise have
   | double_booked(first: Size, second: Size)
   | block_lacks_rooms(Turns)
   | pinned_apart(lessons: List<Size>)
@@ -31,6 +33,9 @@ pub spec fn is_true(school: School, cause: Cause) -> Bool {
       and every start in 0..school.periods.size { is_bad_start(school, lessons[0], start) }
     :bad_pinned_start(id, start) =>
       school.pins.get(id)?.start == start and is_bad_start(school, id, start)
+    :rooms_away(id) => id < school.lessons.size and every start in 0..school.periods.size {
+      if could_start(school, id, start) { is_shut_out(school, id, start) }
+    }
     :double_booked(first, second) => first < second < school.lessons.size
       and can_be_paired(school, first, second)
       and rules.share_a_person(school.lessons[first], school.lessons[second])
@@ -50,6 +55,11 @@ pub spec fn is_true(school: School, cause: Cause) -> Bool {
     :exhausted(lessons) =>
       are_whole_meetings(school, lessons) and rules.cannot_place(school, lessons)
   }
+}
+
+// Rooms aside, nothing stops the lesson from starting then.
+spec fn could_start(school: School, lesson: Int, start: Int) -> Bool {
+  not is_bad_start(school, lesson, start) and rules.pin_allows_start(school, lesson, start)
 }
 
 // With each lesson of a block, the list has one of the same length from each of the other
@@ -114,8 +124,8 @@ pub spec fn is_overload(school: School, crowd: Crowd) -> Bool {
 
 spec fn always_fills(school: School, periods: [Size], share: Share) -> Bool {
   share.lesson < school.lessons.size and every start in 0..school.periods.size {
-    is_bad_start(school, share.lesson, start)
-      or not rules.pin_allows_start(school, share.lesson, start)
+    not could_start(school, share.lesson, start)
+      or is_shut_out(school, share.lesson, start)
       or filled(school.lessons[share.lesson], start, periods) >= share.periods
   }
 }
@@ -134,6 +144,8 @@ pub fn Cause.is_confirmed(self, refutation: Refutation) -> Bool {
       and (every at, id in lessons { lessons[..at].all(other => known.can_pair(id, other)) })
       and every start in 0..school.periods.size { known.cannot_start(lessons[0], start) }
     :bad_pinned_start(id, start) => school.pins[id].start == start and known.cannot_start(id, start)
+    :rooms_away(id) => id < school.lessons.size
+      and every start in 0..school.periods.size { is_ruled_out(known, id, start) }
     :double_booked(first, second) => first < second
       and known.can_pair(first, second)
       and faults.share_a_person(school.lessons[first], school.lessons[second])
@@ -150,6 +162,12 @@ pub fn Cause.is_confirmed(self, refutation: Refutation) -> Bool {
     :rivals_overloaded(crowd) => check_overload(known, crowd) and check_rivals(known, crowd)
     :exhausted(lessons) => check_whole_meetings(known, lessons) and refutation.rests_on(lessons)
   }
+}
+
+fn is_ruled_out(known: Facts, lesson: Size, start: Size) -> Bool {
+  known.cannot_start(lesson, start)
+    or not known.school.pins[lesson].allows_start(start)
+    or known.is_shut_out(lesson, start)
 }
 
 fn check_ascending(ids: [Size]) -> Bool {
@@ -214,8 +232,6 @@ fn check_share(known: Facts, crowd: Crowd, share: Share) -> Bool {
 
   lesson = known.school.lessons[share.lesson]
   every start in 0..known.school.periods.size {
-    known.cannot_start(share.lesson, start)
-      or not known.school.pins[share.lesson].allows_start(start)
-      or crowd.filled_by(lesson, start) >= share.periods
+    is_ruled_out(known, share.lesson, start) or crowd.filled_by(lesson, start) >= share.periods
   }
 }

@@ -6,7 +6,7 @@ import ./crowd { Crowd }
 import ./crowding { Pending }
 import ./faults
 import ./pin_blame
-import ./puzzle { Meeting, Puzzle }
+import ./puzzle { Meeting, Puzzle, ids_below }
 import ./refutation { Step }
 import ./school { School }
 import ./shortage { Demand }
@@ -24,6 +24,10 @@ pub fn find_argument(school: School, puzzle: Puzzle, edit budget: Budget) -> Arg
 
   for meeting in puzzle.meetings {
     if about_meeting(school, puzzle, meeting) is some(argument) { return argument }
+  }
+
+  for lesson in 0..school.lessons.size {
+    if about_rooms_away(school, puzzle, lesson) is some(argument) { return argument }
   }
 
   for lesson in 0..school.lessons.size {
@@ -118,8 +122,15 @@ fn about_meeting(school: School, puzzle: Puzzle, meeting: Meeting) -> Argument? 
     }
   }
 
-  if not meeting.starts.is_empty() { return none }
+  if not meeting.starts.is_empty() or not good_times(school, meeting).is_empty() { return none }
   from_nowhere(:no_time(meeting.lessons), meeting.leader)
+}
+
+// Returns the starts that the meeting would have if no room were away.
+fn good_times(school: School, meeting: Meeting) -> List<Size> {
+  ids_below(school.periods.size).filter(
+    start => meeting.lessons.all(id => faults.is_good_time(school, school.lessons[id], start))
+  )
 }
 
 // A pin is only to blame if another room would do.
@@ -127,6 +138,17 @@ fn why_no_room(school: School, lesson: Size) -> Cause {
   room = school.pins[lesson].room else return :no_room(lesson)
   if faults.good_rooms(school, school.lessons[lesson]).is_empty() { return :no_room(lesson) }
   :bad_pinned_room(lesson, room)
+}
+
+// Rooms are only to blame for a lesson with no start if it would otherwise have one.
+fn about_rooms_away(school: School, puzzle: Puzzle, lesson: Size) -> Argument? {
+  if not puzzle.starts_for(lesson).is_empty() { return none }
+  times = good_times(school, puzzle.meetings[puzzle.meeting_of[lesson]])
+  if not times.any(start => school.pins[lesson].allows_start(start)) { return none }
+  Argument {
+    ..from_nowhere(:rooms_away(lesson), lesson),
+    pinned: pin_blame.for_starts(puzzle, lesson),
+  }
 }
 
 // Looks for a reason why the lesson's course couldn't keep its pin even in an empty week.

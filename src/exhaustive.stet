@@ -161,7 +161,7 @@ fn Exhaustive.level_for_pins(self, puzzle: Puzzle) -> Level? {
     var level = @level_for(puzzle, puzzle.meeting_of[lesson], reason, options)
     level.blame.depths.extend(meetings.filter_map(id => @trail.start_depth[id]))
     level.blame.pinned.add(lesson)
-    level.blame.pinned.extend(leaders.filter(leader => not puzzle.pins[leader].allows_start(start)))
+    level.blame.pinned.extend(pin_blame.for_start(puzzle, leaders, start))
     return level
   }
 

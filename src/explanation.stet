@@ -2,6 +2,7 @@
 import ./cause { Cause, is_overload, is_true }
 import ./crowd { Crowd }
 import ./faults
+import ./room_blame
 import ./school { School }
 import ./turns { Turns }
 import ./wording { series, short_series }
@@ -25,12 +26,18 @@ pub fn of_open(school: School, steps: Size, hardest: [Size]) -> Text {
 pub fn of_impossible(school: School, cause: Cause, pinned: [Size]) -> Text {
   proved require is_true(school, cause)
 
-  why = match cause {
+  away = room_blame.for_cause(school, cause, pinned)
+  var why = match cause {
     :no_room(id) => "{room_needed(school, id)}, and there's none."
     :bad_pinned_room(id, room) =>
       "{room_needed(school, id)}, but is pinned in {school.rooms[room].name}."
     :no_time(lessons) => no_time(school, lessons)
     :bad_pinned_start(id, start) => bad_pinned_start(school, id, start)
+    :rooms_away(id) => {
+      rooms =
+        "the rooms that {meeting_name(school, id)} needs are away: see {room_names(school, away)}"
+      "Whenever {school.lessons[id].label()} could be held, {rooms}."
+    }
     :double_booked(first, second) => {
       people = short_series(wording.shared_people(school, first, second))
       courses = "{school.lessons[first].course} and {school.lessons[second].course}"
@@ -54,6 +61,11 @@ pub fn of_impossible(school: School, cause: Cause, pinned: [Size]) -> Text {
       rooms = room_names(school, crowd.rooms else panic("this crowd is about rooms"))
       "Too many lessons can only use {rooms}.\n{shortfall(school, crowd)}"
     }
+  }
+
+  if not away.is_empty() and cause is not :rooms_away(_) {
+    verb = if away.size == 1 { "is" } else { "are" }
+    why.add("\nThat allows for the times when {room_names(school, away)} {verb} away.")
   }
 
   "Impossible: no timetable exists.\n{why}{pins_behind(school, pinned)}"

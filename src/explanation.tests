@@ -1,7 +1,7 @@
 import random
 import ./budget { Budget }
 import ./crowd { Share }
-import ./drawn { draw, draw_pinned }
+import ./drawn { DrawnSchool, draw, draw_pinned, draw_with_rooms_away }
 import ./fixtures { school_of, small_school }
 import ./model { Model, ModelLesson, ModelRoom, Slot }
 import ./solver
@@ -52,6 +52,37 @@ test "a reason names the pins that it rests on, and no others" {
   expect why_pinned("pin Polish #1; in Hall\npin French #1; in Hall") == """
     Polish #1 and French #1 run together and need a room each, but can only use Hall.
     That rests on where Polish #1 is pinned.
+    """
+}
+
+fn why_away(lab: Str, hall: Str, pins: Str = "") -> Text {
+  why(
+    "{small_school}\n{pins}"
+      .replace("has lab", "has lab; away {lab}")
+      .replace("seats 9", "seats 9; away {hall}")
+  )
+}
+
+test why_away {
+  "Tue", "Mon 1, Tue", "" => "not impossible"
+  "Mon 2", "Tue", ""      => "Whenever Physics #1 could be held, the rooms that Physics needs are away: see Lab."
+  "Tue", "Mon, Tue", ""   => "Whenever Polish #1 could be held, the rooms that the block Languages needs are away: see Hall."
+}
+
+test "a lesson that's pinned in a room while it's away" {
+  expect why_away("Mon 3", "Tue", "pin Polish #1; at Mon 3; in Lab") == """
+    Whenever Polish #1 could be held, the rooms that the block Languages needs are away: see Lab.
+    That rests on where Polish #1 is pinned.
+    """
+}
+
+test "a count leaves out the periods in which an elective has no room, and says so" {
+  expect why_away("Tue", "Mon 3") == """
+    There's too much for Curie, Ada and Ben to attend.
+    The lessons need 3 periods, but there's only space for 2.
+      The lessons: Physics (1) and the block Languages (1)
+      The periods open to them: Mon 1, Mon 2
+    That allows for the times when Hall is away.
     """
 }
 
@@ -224,10 +255,35 @@ fn Model.people_of(self, lesson: ModelLesson) -> List<Text> {
 
 fn Model.periods(self) -> List<Size> { List.filled_by(@week.size, period => Size(period)) }
 
-fn Model.starts_of(self, lesson: ModelLesson) -> List<Size> {
+// Returns the starts that the lesson could have if no room were ever away.
+fn Model.times_for(self, lesson: ModelLesson) -> List<Size> {
   @periods()
     .filter(start => @running_with(lesson).all(other => @can_start(other, start)))
     .filter(start => (@pin_of(lesson)?.time else @week[start].label()) == @week[start].label())
+}
+
+fn Model.is_away_during(self, name: Str, lesson: ModelLesson, start: Int) -> Bool {
+  @is_away(name, start) or @is_away(name, start + lesson.length - 1)
+}
+
+// Returns the lesson's rooms if they're all away, and likewise for each elective of its block.
+fn Model.rooms_shutting_out(self, lesson: ModelLesson, start: Size) -> List<Text> {
+  var needed: List<List<Text>> = [@rooms_for([lesson])]
+  for partner in @running_with(lesson).filter(other => other.block is not none) {
+    own = @lessons.filter(other => (other.course, other.length) == (partner.course, lesson.length))
+    suitable = @rooms.filter(room => own.any(other => other.fits(room)))
+    if suitable.all(room => @is_away_during(room.name, lesson, start)) {
+      needed.push(@rooms_for(own))
+    }
+  }
+
+  needed
+    .filter(rooms => rooms.all(room => @is_away_during(room, lesson, start)))
+    .flat_map(rooms => rooms)
+}
+
+fn Model.starts_of(self, lesson: ModelLesson) -> List<Size> {
+  @times_for(lesson).filter(start => @rooms_shutting_out(lesson, start).is_empty())
 }
 
 fn Model.can_use(self, lesson: ModelLesson, room: ModelRoom) -> Bool {
@@ -300,7 +356,7 @@ fn Model.expected_no_time(self, meeting: [ModelLesson]) -> Text {
   expect Set.of(meeting.map(other => other.course)).size == @running_with(lesson).size
   expect meeting.size == @running_with(lesson).size
     and meeting.all(other => @are_paired(lesson, other))
-  expect Model { ..self, pins: [] }.starts_of(lesson).is_empty()
+  expect Model { ..self, pins: [] }.times_for(lesson).is_empty()
   starts = @periods().filter(start => @is_unbroken(lesson, start))
   if starts.is_empty() {
     return "{lesson.label} is a double, but the week has no two periods in a row."
@@ -315,7 +371,7 @@ fn Model.expected_no_time(self, meeting: [ModelLesson]) -> Text {
 }
 
 fn Model.expected_bad_start(self, lesson: ModelLesson, start: Size) -> Text {
-  expect @pin_of(lesson)?.time == @week[start].label() and @starts_of(lesson).is_empty()
+  expect @pin_of(lesson)?.time == @week[start].label() and @times_for(lesson).is_empty()
   pinned = "{lesson.label} is pinned at {@week[start].label()}"
   if not @is_unbroken(lesson, start) {
     return "{pinned}, but it's a double, and a break or the end of the day follows."
@@ -372,7 +428,8 @@ fn expected_need(lesson: ModelLesson) -> Text {
   "{lesson.label} needs a room with {needs}"
 }
 
-fn Model.expected_explanation(self, cause: Cause) -> Text {
+// `away` has the rooms whose time away has a part in the cause.
+fn Model.expected_explanation(self, cause: Cause, away: [Text] = []) -> Text {
   match cause {
     :no_room(id) => {
       expect not @rooms.any(room => @lessons[id].fits(room))
@@ -385,6 +442,12 @@ fn Model.expected_explanation(self, cause: Cause) -> Text {
     }
     :no_time(lessons) => @expected_no_time(lessons.map(id => @lessons[id]))
     :bad_pinned_start(id, start) => @expected_bad_start(@lessons[id], start)
+    :rooms_away(id) => {
+      lesson = @lessons[id]
+      expect @starts_of(lesson).is_empty() and not @times_for(lesson).is_empty()
+      whose = lesson.block.map(block => "the block {block}") else lesson.course
+      "Whenever {lesson.label} could be held, the rooms that {whose} needs are away: see {listed(away)}."
+    }
     :double_booked(a, b) => {
       (first, second) = (@lessons[a], @lessons[b])
       both = (first.teachers + first.students).filter(name => second.has(name))
@@ -446,6 +509,7 @@ fn Model.counted_for_pins(self, cause: Cause) -> List<Size> {
     :people_overloaded(_, crowd) | :rivals_overloaded(crowd) | :rooms_overloaded(crowd) =>
       (crowd.shares.map(share => share.lesson), crowd.shares, crowd.periods, crowd.rooms)
     :block_lacks_rooms(turns) => (turns.lessons, [], [], turns.rooms)
+    :rooms_away(id) => return if free.starts_of(@lessons[id]).is_empty() { [] } else { [id] }
     else => return []
   }
 
@@ -462,31 +526,80 @@ fn Model.counted_for_pins(self, cause: Cause) -> List<Size> {
   })
 }
 
+// Returns the rooms whose time away takes something from a count.
+fn Model.counted_as_away(self, cause: Cause) -> List<Text> {
+  (shares, periods): (List<Share>, List<Size>) = match cause {
+    :people_overloaded(_, crowd) | :rivals_overloaded(crowd) | :rooms_overloaded(crowd) =>
+      (crowd.shares, crowd.periods)
+    :rooms_away(lesson) => ([Share { lesson, periods: 1 }], [])
+    else => ([], [])
+  }
+
+  var names = List<Text>()
+  for share in shares {
+    lesson = @lessons[share.lesson]
+    for start in @times_for(lesson) {
+      filled = periods.count(period => start <= period < start + lesson.length)
+      if filled < share.periods { names.append(@rooms_shutting_out(lesson, start)) }
+    }
+  }
+
+  @rooms.map(room => room.name).filter(name => names.has(name))
+}
+
+// Returns the explanation, if the school is impossible.
+fn expect_right_explanation(drawn: DrawnSchool) -> Text? {
+  (school, model) = (drawn.parsed(), Model(drawn))
+  var budget = Budget(1h, 1_000_000)
+  :impossible(cause, pinned) = solver.solve(school, edit budget, 1) else return none
+  if cause is not :exhausted(_) { expect pinned == model.counted_for_pins(cause) }
+
+  pins = pinned.map(id => model.pin_of(model.lessons[id]) else panic("it has no pin"))
+  away = Model { ..model, pins }.counted_as_away(cause)
+  var expected = "Impossible: no timetable exists.\n{model.expected_explanation(cause, away)}"
+  if cause is not :rooms_away(_) {
+    if away is [room] {
+      expected.add("\nThat allows for the times when {room} is away.")
+    }
+
+    if away.size > 1 {
+      expected.add("\nThat allows for the times when {listed(away)} are away.")
+    }
+  }
+
+  labels = pins.map(pin => pin.lesson)
+  if labels is [label] { expected.add("\nThat rests on where {label} is pinned.") }
+  if labels.size > 1 {
+    expected.add("\nThat rests on where {listed(labels)} are pinned.")
+  }
+
+  expect of_impossible(school, cause, pinned) == expected
+  expected
+}
+
 test "with pins too, an explanation is as the model says, and names the pins that it needs" {
   set_time_limit(120s)
   var rng = random.new(9), all_text = ""
   for _ in 0..3000 {
-    drawn = draw_pinned(edit rng)
-    (school, model) = (drawn.parsed(), Model(drawn))
-    var budget = Budget(1h, 1_000_000)
-    :impossible(cause, pinned) = solver.solve(school, edit budget, 1) else continue
-    if cause is not :exhausted(_) { expect pinned == model.counted_for_pins(cause) }
-
-    var expected = "Impossible: no timetable exists.\n{model.expected_explanation(cause)}"
-    labels = pinned.map(id => model.pin_of(model.lessons[id])?.lesson else panic("it has no pin"))
-    if labels is [label] { expected.add("\nThat rests on where {label} is pinned.") }
-    if labels.size > 1 {
-      expected.add("\nThat rests on where {listed(labels)} are pinned.")
-    }
-
-    expect of_impossible(school, cause, pinned) == expected
-    all_text.add(expected)
+    all_text.add(expect_right_explanation(draw_pinned(edit rng)) else continue)
   }
 
   for words in [
     "but is pinned in", "but it's a double", "away during it", "different periods", "is pinned.",
     "are pinned.",
   ] {
+    expect all_text.contains(words)
+  }
+}
+
+test "an explanation names just the rooms whose time away has a part in it" {
+  set_time_limit(120s)
+  var rng = random.new(16), all_text = ""
+  for _ in 0..3000 {
+    all_text.add(expect_right_explanation(draw_with_rooms_away(edit rng)) else continue)
+  }
+
+  for words in ["needs are away", "is away.", "are away.", "away.\nThat rests on"] {
     expect all_text.contains(words)
   }
 }

@@ -5,6 +5,7 @@ import bitset { BitSet }
 import ./faults
 import ./rules
 import ./school { Placement, School }
+import ./shutout
 
 // That a lesson starts in a period and, if there's a room, that it's taught there. With `or_twin`,
 // it may be any of the lesson's twins, so that an argument needn't go through each order of those.
@@ -81,12 +82,13 @@ pub type Facts {
   heads: List<Size>,                          // for each lesson, the first that's in step with it
   people: List<BitSet>,                       // for each head
   bad_starts: List<BitSet>,                   // for each head
+  shut_starts: List<BitSet>,                  // for each head, those that its block is shut out of
   pub readonly good_rooms: List<List<Size>>,  // for each lesson
   pub readonly pinned: List<Size>,            // the lessons of blocks that are pinned to a period
 }
   claim are_heads(@school, @heads)
   claim @people.size == @school.lessons.size and @bad_starts.size == @school.lessons.size
-  claim @good_rooms.size == @school.lessons.size
+  claim @shut_starts.size == @school.lessons.size and @good_rooms.size == @school.lessons.size
   claim every head, people in @people {
     every person: Int {
       if people.has(person) { is_busy_with(@school, head, person) }
@@ -95,6 +97,11 @@ pub type Facts {
   claim every head, starts in @bad_starts {
     every start: Int {
       if starts.has(start) { is_bad_start(@school, head, start) }
+    }
+  }
+  claim every head, starts in @shut_starts {
+    every start: Int {
+      if starts.has(start) { shutout.is_block_shut_out(@school, head, start) }
     }
   }
   claim every lesson, rooms in @good_rooms {
@@ -113,6 +120,7 @@ pub fn Facts.new(school: School) -> Facts {
     school,
     people: people_by_head(school, heads),
     bad_starts: bad_starts_by_head(school, heads),
+    shut_starts: shut_starts_by_head(school, heads),
     heads,
     pinned: List
       .filled_by(school.lessons.size, id => Size(id))
@@ -174,6 +182,25 @@ fn bad_starts_by_head(school: School, heads: [Size]) -> List<BitSet> {
   found
 }
 
+fn shut_starts_by_head(school: School, heads: [Size]) -> List<BitSet> {
+  proved require are_heads(school, heads)
+  claim result.size == school.lessons.size
+  claim every head, starts in result {
+    every start: Int {
+      if starts.has(start) { shutout.is_block_shut_out(school, head, start) }
+    }
+  }
+
+  by_elective = shutout.by_elective(school)
+  var found = List.filled(school.lessons.size, BitSet.new())
+  for id, lesson in school.lessons {
+    if lesson.block is none { continue }
+    found[heads[id]].add_all(BitSet.of(by_elective[(lesson.course, lesson.length)]))
+  }
+
+  found
+}
+
 pub fn Facts.attends(self, person: Size, lesson: Size) -> Bool {
   require lesson < @school.lessons.size
   claim if result { is_busy_with(@school, lesson, person) }
@@ -194,6 +221,20 @@ pub fn Facts.is_away_during(self, room: Size, lesson: Size, start: Size) -> Bool
   claim result != rules.is_room_available(@school.rooms[room], @school.lessons[lesson], start)
 
   not faults.is_room_available(@school.rooms[room], @school.lessons[lesson], start)
+}
+
+pub fn Facts.has_no_room(self, lesson: Size, start: Size) -> Bool {
+  require lesson < @school.lessons.size
+  claim if result { shutout.has_no_room(@school, lesson, start) }
+
+  @good_rooms[lesson].all(room => @is_away_during(room, lesson, start))
+}
+
+pub fn Facts.is_shut_out(self, lesson: Size, start: Size) -> Bool {
+  require lesson < @school.lessons.size
+  claim if result { shutout.is_shut_out(@school, lesson, start) }
+
+  @has_no_room(lesson, start) or @shut_starts[@heads[lesson]].has(start)
 }
 
 pub fn Facts.can_pair(self, a: Size, b: Size) -> Bool {
@@ -252,6 +293,7 @@ pub fn Facts.bars(self, choice: Choice) -> Bool {
   }
 
   @cannot_start(choice.lesson, choice.start)
+    or @is_shut_out(choice.lesson, choice.start)
     or not @school.pins[choice.lesson].allows_start(choice.start)
     or (choice.room is some(room) and not @good_rooms[choice.lesson].has(room))
     or (choice.room is some(room) and @is_away_during(room, choice.lesson, choice.start))

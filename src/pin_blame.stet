@@ -2,11 +2,34 @@
 import ./crowd { Crowd }
 import ./facts { Choice }
 import ./puzzle { Puzzle }
+import ./school { Pin }
+
+fn unpinned_starts(puzzle: Puzzle, lesson: Size) -> List<Size> {
+  puzzle.starts_in(lesson, puzzle.rooms_for[lesson] + (puzzle.barred_rooms.get(lesson) else []))
+}
+
+// A pin in a room only keeps a lesson from the starts at which that room is away.
+fn starts_behind_pin(puzzle: Puzzle, lesson: Size) -> List<Size> {
+  starts = unpinned_starts(puzzle, lesson)
+  Pin { start: none, room: some(room) } = puzzle.pins[lesson] else return starts
+  starts.filter(start => puzzle.is_away_during(room, lesson, start))
+}
 
 // Without its pin, the lesson would have other starts.
 pub fn for_starts(puzzle: Puzzle, lesson: Size) -> List<Size> {
-  unpinned = puzzle.meetings[puzzle.meeting_of[lesson]].starts
+  if puzzle.pins[lesson] == Pin {} { return [] }
+  unpinned = unpinned_starts(puzzle, lesson)
   if puzzle.starts_for(lesson).size < unpinned.size { [lesson] } else { [] }
+}
+
+// Without their pins, these lessons could start then.
+pub fn for_start(puzzle: Puzzle, lessons: [Size], start: Size) -> List<Size> {
+  lessons.filter(lesson => {
+    not puzzle.pins[lesson].allows_start(start)
+      or (puzzle.barred_rooms.get(lesson) is some(barred)
+        and puzzle.rooms_at(lesson, start).is_empty()
+        and barred.any(room => not puzzle.is_away_during(room, lesson, start)))
+  })
 }
 
 // Without their pins, these lessons wouldn't be confined to the rooms.
@@ -32,10 +55,10 @@ pub fn makers(puzzle: Puzzle, choice: Choice) -> List<Size> {
 pub fn for_crowd(puzzle: Puzzle, crowd: Crowd) -> List<Size> {
   var pinned = List<Size>()
   for share in crowd.shares {
-    if puzzle.pins[share.lesson].start is none { continue }
-    meeting = puzzle.meetings[puzzle.meeting_of[share.lesson]]
-    could_leave = meeting.starts.any(start => {
-      crowd.periods.count(period => start <= period < start + meeting.length) < share.periods
+    if puzzle.pins[share.lesson] == Pin {} { continue }
+    length = puzzle.length_of(share.lesson)
+    could_leave = starts_behind_pin(puzzle, share.lesson).any(start => {
+      crowd.periods.count(period => start <= period < start + length) < share.periods
     })
 
     if could_leave { pinned.push(share.lesson) }

@@ -3,6 +3,7 @@
 import bitset { BitSet }
 import ./faults
 import ./school { Length, Pin, School }
+import ./shutout
 
 // Lessons that start together: one of each elective in a block, or else a single lesson. A block's
 // are paired as they're pinned or else as they're listed, but each only holds a place, which a
@@ -13,7 +14,9 @@ pub data Meeting {
   leader: Size,
   lessons: List<Size> = [],
   length: Length,
-  starts: List<Size> = [],  // the periods in which all of its lessons could start, pins aside
+  // The periods in which all of its lessons could start, pins aside. A block's also have to leave
+  // each elective a room.
+  starts: List<Size> = [],
   rivals: List<Size> = [],  // the other meetings that share a person with it
 }
 
@@ -35,6 +38,8 @@ pub data Puzzle {
   rooms_for: List<List<Size>>,  // the rooms that each lesson can use, with the least wanted first
   barred_rooms: Map<Size, List<Size>>,  // those that would suit a lesson, but for its pin
   away: List<BitSet>,  // for each room, the periods in which it's away
+  // For each lesson, its meeting's starts at which it has a room, or none if one is never away.
+  fewer_starts: List<List<Size>?> = [],
   // For each lesson, those that could take its place in its meeting: all of its elective's lessons
   // of that length. It's empty if they can all use the same rooms and none is pinned to a period,
   // since a swap would change nothing.
@@ -46,6 +51,7 @@ pub fn Puzzle.new(school: School) -> Puzzle {
   var nth_meetings = Map<(Text, Int, Int), Size>()
   siblings = Siblings(school)
   nths = pair_up(school, siblings)
+  shut_starts = shutout.by_elective(school)
   for id, lesson in school.lessons {
     var at = meetings.size
     if lesson.block is some(block) {
@@ -59,6 +65,10 @@ pub fn Puzzle.new(school: School) -> Puzzle {
 
     meetings[at].lessons.push(id)
     meetings[at].starts.retain(start => faults.is_good_time(school, lesson, start))
+    if shut_starts.get((lesson.course, lesson.length)) is some(shut) {
+      meetings[at].starts.retain(start => not shut.has(start))
+    }
+
     meeting_of.push(at)
   }
 
@@ -81,6 +91,7 @@ pub fn Puzzle.new(school: School) -> Puzzle {
     rooms_for,
   }
 
+  puzzle.fewer_starts = ids_below(school.lessons.size).map(id => puzzle.find_fewer_starts(id))
   for block in copy puzzle.blocks { puzzle.choose_leaders(school, block) }
   puzzle
 }
@@ -140,6 +151,18 @@ fn Puzzle.choose_leaders(edit self, school: School, block: [Size]) {
   }
 }
 
+fn Puzzle.find_fewer_starts(self, lesson: Size) -> List<Size>? {
+  rooms = @rooms_for[lesson]
+  if rooms.any(room => @away[room].is_empty()) { none } else { @starts_in(lesson, rooms) }
+}
+
+// Returns the starts of the lesson's meeting at which it could have one of these rooms.
+pub fn Puzzle.starts_in(self, lesson: Size, rooms: [Size]) -> List<Size> {
+  @meetings[@meeting_of[lesson]].starts.filter(
+    start => rooms.any(room => not @is_away_during(room, lesson, start))
+  )
+}
+
 pub fn Puzzle.length_of(self, lesson: Size) -> Length { @meetings[@meeting_of[lesson]].length }
 
 // Says whether the room is away during any of the lesson, if that starts then.
@@ -159,7 +182,12 @@ pub fn Puzzle.are_alike(self, a: Size, b: Size) -> Bool {
 
 // Returns the periods in which the lesson could start, whichever lessons it's paired with.
 pub fn Puzzle.starts_for(self, lesson: Size) -> [Size] {
-  starts = @meetings[@meeting_of[lesson]].starts[..]
+  starts = if @fewer_starts[lesson] is some(fewer) {
+    fewer[..]
+  } else {
+    @meetings[@meeting_of[lesson]].starts[..]
+  }
+
   pinned = @pins[lesson].start else return starts
   if starts.find(pinned) is some(at) { starts[at..at + 1] } else { starts[..0] }
 }

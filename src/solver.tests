@@ -32,7 +32,18 @@ fn expect_right_verdict(drawn: DrawnSchool, verdict: Verdict) {
       about_pins = why.lines().filter(line => line.contains("pinned")).join("")
       named = Model { ..model, pins: model.pins.filter(pin => about_pins.contains(pin.lesson)) }
       expect not named.has_timetable()
-      if cause is :exhausted(lessons) { expect not named.can_place(lessons) }
+      if cause is :exhausted(lessons) {
+        expect not named.can_place(lessons)
+      } else if drawn.rooms.any(line => not line.away.is_empty()) {
+        // And even if the rooms that aren't said to be away never were.
+        about_away = why.lines().filter(line => line.contains("away")).join("")
+        var freed = copy named
+        for room in model.rooms {
+          if not about_away.contains(room.name) { freed.away[room.name] = [] }
+        }
+
+        expect not freed.has_timetable()
+      }
     }
     :open(_) => panic("a small school wasn't settled")
   }

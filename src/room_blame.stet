@@ -1,0 +1,59 @@
+// Finds the rooms whose time away has a part in a cause.
+import bitset { BitSet }
+import ./cause { Cause }
+import ./facts { Facts }
+import ./puzzle { ids_below }
+import ./school { Pin, School }
+import ./shutout
+
+// `pinned` has the lessons whose pins the cause rests on. It holds without the other pins, so those
+// are left out here.
+pub fn for_cause(school: School, cause: Cause, pinned: [Size]) -> List<Size> {
+  if school.rooms.all(room => room.away.is_empty()) { return [] }
+  var pins = List.filled(school.lessons.size, Pin {})
+  for lesson in pinned { pins[lesson] = school.pins[lesson] }
+  facts = Facts(School { ..school, pins })
+
+  week = ids_below(school.periods.size)
+  match cause {
+    :rooms_away(lesson) => for_starts(facts, [(lesson, week)])
+    :people_overloaded(_, crowd) | :rivals_overloaded(crowd) | :rooms_overloaded(crowd) => {
+      ways_out = crowd.shares.map(share => {
+        lesson = school.lessons[share.lesson]
+        (share.lesson, week.filter(start => crowd.filled_by(lesson, start) < share.periods))
+      })
+
+      for_starts(facts, ways_out)
+    }
+    else => []
+  }
+}
+
+// Takes lessons with starts that they can't have. Returns the rooms that shut them out of any of
+// those, where nothing else would.
+fn for_starts(facts: Facts, lost: [(Size, List<Size>)]) -> List<Size> {
+  school = facts.school
+  var rooms = BitSet.new(), lost_by_block = Map<(Text, Int), BitSet>()
+  for (id, all) in lost {
+    starts =
+      all.filter(start => not facts.cannot_start(id, start) and school.pins[id].allows_start(start))
+    if starts.any(start => facts.has_no_room(id, start)) {
+      rooms.add_all(BitSet.of(facts.good_rooms[id]))
+    }
+
+    block = school.lessons[id].block else continue
+    lost_by_block.get_or_insert((block, school.lessons[id].length), BitSet.new())
+      .add_all(BitSet.of(starts))
+  }
+
+  shut_starts = shutout.by_elective(school)
+  for id, lesson in school.lessons {
+    block = lesson.block else continue
+    starts = lost_by_block.get((block, lesson.length)) else continue
+    if shut_starts[(lesson.course, lesson.length)].any(start => starts.has(start)) {
+      rooms.add_all(BitSet.of(facts.good_rooms[id]))
+    }
+  }
+
+  rooms.list()
+}
