@@ -1,6 +1,6 @@
 // Why a school is impossible, in terms that a scheduler can act on. The searches only propose a
 // cause. It's checked here, so that the explanation can't blame the wrong people, lessons or rooms.
-import ./crowd { Crowd, Share, filled }
+import ./crowd { Crowd, Share, filled, space_for }
 import ./facts { Facts, can_be_paired, is_bad_start, is_busy_with }
 import ./faults
 import ./refutation { Refutation }
@@ -115,7 +115,7 @@ spec fn are_rivals(school: School, crowd: Crowd) -> Bool {
 pub spec fn is_overload(school: School, crowd: Crowd) -> Bool {
   (every share in crowd.shares { always_fills(school, crowd.periods, share) })
     and is_ascending(crowd.periods)
-    and crowd.shares.sum(share => Int(share.periods)) > crowd.width() * crowd.periods.size
+    and crowd.shares.sum(share => Int(share.periods)) > space_for(school, crowd)
     and ((every share in crowd.shares { share.periods == school.lessons[share.lesson].length })
       or every share in crowd.shares {
         share.periods == 1 and school.lessons[share.lesson].length == 2
@@ -222,7 +222,7 @@ fn check_overload(known: Facts, crowd: Crowd) -> Bool {
   }
 
   check_ascending(crowd.periods)
-    and crowd.shares.sum(share => Int(share.periods)) > crowd.width() * crowd.periods.size
+    and crowd.shares.sum(share => Int(share.periods)) > crowd.space(known.school)
     and (crowd.shares.all(share => share.periods == lessons[share.lesson].length)
       or crowd.shares.all(share => share.periods == 1 and lessons[share.lesson].length == 2))
 }

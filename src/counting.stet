@@ -168,7 +168,7 @@ fn about_pinned_start(school: School, puzzle: Puzzle, lesson: Size) -> Argument?
 fn about_block(puzzle: Puzzle, meetings: [Size]) -> Argument? {
   lessons = meetings.flat_map(id => puzzle.meetings[id].lessons).sorted()
   demands = lessons.map(lesson => Demand { need: 1, options: puzzle.rooms_for[lesson] })
-  var found = try shortage.find(demands, puzzle.room_count, meetings.size)
+  var found = try shortage.find(demands, List.filled(puzzle.room_count, meetings.size))
 
   // The lessons of one meeting are named, but those of several are counted, and in full.
   if meetings.size > 1 { found.widen(demands) }
@@ -202,9 +202,8 @@ fn room_sets(puzzle: Puzzle, lessons_by_rooms: Map<List<Size>, List<Size>>) -> L
     Demand { need: lessons.sum(lesson => Int(puzzle.length_of(lesson))), options: rooms }
   })
 
-  if shortage.find(demands, puzzle.room_count, puzzle.period_count) is some(found) {
-    sets.push_unique(found.options)
-  }
+  capacities = puzzle.away.map(away => Size(puzzle.period_count - away.count()))
+  if shortage.find(demands, capacities) is some(found) { sets.push_unique(found.options) }
 
   sets.push_unique(useful)
   sets

@@ -3,6 +3,7 @@ import ./crowd { Crowd, Share }
 import ./facts { Choice }
 import ./jam { Jam }
 import ./puzzle { Puzzle }
+import ./school { Length }
 import ./shortage { Demand }
 
 // A lesson, and the periods in which it could still start, in ascending order.
@@ -18,7 +19,7 @@ pub fn in_week(puzzle: Puzzle, lessons: [Pending], rooms: List<Size>?, extent: E
     Demand { need: length, options: filled_periods(pending.starts, length) }
   })
 
-  if crowd_of(puzzle, lessons, whole, rooms, extent) is some(crowd) { return crowd }
+  if crowd_of(puzzle, lessons, whole, 1, rooms, extent) is some(crowd) { return crowd }
 
   doubles = lessons.filter(pending => puzzle.length_of(pending.lesson) == 2)
   pivots = pivots_of(puzzle, doubles)
@@ -28,14 +29,14 @@ pub fn in_week(puzzle: Puzzle, lessons: [Pending], rooms: List<Size>?, extent: E
     Demand { need: 1, options }
   })
 
-  crowd_of(puzzle, doubles, halves, rooms, extent)
+  crowd_of(puzzle, doubles, halves, 2, rooms, extent)
 }
 
 // Looks among choices that all fill one period for some that have too few rooms between them.
 pub fn in_period(puzzle: Puzzle, choices: [Choice], period: Size) -> Jam? {
   demands =
     choices.map(choice => Demand { need: 1, options: puzzle.rooms_at(choice.lesson, choice.start) })
-  found = try shortage.find(demands, puzzle.room_count, 1)
+  found = try shortage.find(demands, List.filled(puzzle.room_count, 1))
   Jam { choices: found.demands.map(at => choices[at]), period, rooms: found.options }
 }
 
@@ -66,14 +67,22 @@ fn pivots_of(puzzle: Puzzle, doubles: [Pending]) -> List<Size> {
   pivots
 }
 
+// Returns how many lessons each period can hold.
+fn widths(puzzle: Puzzle, rooms: List<Size>?, min_length: Length) -> List<Size> {
+  only = rooms else return List.filled(puzzle.period_count, 1)
+  closed = if min_length == 1 { puzzle.away[..] } else { puzzle.no_doubles[..] }
+  List.filled_by(puzzle.period_count, period => only.count(room => not closed[room].has(period)))
+}
+
 fn crowd_of(
   puzzle: Puzzle,
   lessons: [Pending],
   demands: [Demand],
+  min_length: Length,
   rooms: List<Size>?,
   extent: Extent,
 ) -> Crowd? {
-  var found = try shortage.find(demands, puzzle.period_count, rooms?.size else 1)
+  var found = try shortage.find(demands, widths(puzzle, rooms, min_length))
   if extent is :wide { found.widen(demands) }
   shares =
     found.demands.map(at => Share { lesson: lessons[at].lesson, periods: u8(demands[at].need) })

@@ -1,6 +1,6 @@
 // Tells the scheduler why no timetable was made.
 import ./cause { Cause, is_overload, is_true }
-import ./crowd { Crowd }
+import ./crowd { Crowd, space_for }
 import ./faults
 import ./room_blame
 import ./school { School }
@@ -171,7 +171,7 @@ fn pinned_apart(school: School, lessons: [Size]) -> Text {
 fn totals(school: School, crowd: Crowd) -> Totals {
   proved require is_overload(school, crowd)
   claim result.needed > result.available
-  claim result.available == (crowd.rooms?.size else 1) * crowd.periods.size
+  claim result.available == space_for(school, crowd)
   claim if result.counts_doubles {
     result.needed == crowd.shares.size
       and every share in crowd.shares { school.lessons[share.lesson].length == 2 }
@@ -182,7 +182,7 @@ fn totals(school: School, crowd: Crowd) -> Totals {
   Totals {
     counts_doubles: crowd.shares.any(share => share.periods < school.lessons[share.lesson].length),
     needed: crowd.shares.sum(share => Int(share.periods)),
-    available: crowd.width() * crowd.periods.size,
+    available: crowd.space(school),
   }
 }
 

@@ -127,6 +127,38 @@ test "a room with too many doubles" {
     """
 }
 
+const two_labs = """
+  day Mon, Tue; periods 1, 2 | 3, 4
+  room Lab 1; seats 1
+  room Lab 2; seats 1; away Tue, Mon 1
+  teacher Curie, Bohr
+  class 7A; students Ada, Ben
+  course Chemistry; teacher Curie; students Ada
+  course Physics; teacher Bohr; students Ben
+  """
+
+test "a room has no space while it's away" {
+  expect why("{two_labs}\nlessons Chemistry, Physics; singles 6") == """
+    Too many lessons can only use Lab 1 and Lab 2.
+    The lessons need 12 periods, but there's only space for 11.
+      The lessons: Chemistry (6) and Physics (6)
+      The periods open to them: Mon, Tue
+    That allows for the times when Lab 2 is away.
+    """
+}
+
+test "a room has no space for a double if it's away for either half" {
+  expect why(
+    "{two_labs}\nlessons Chemistry, Physics; doubles 3".replace("Tue, Mon 1", "Mon 1, Mon 4, Tue 1")
+  ) == """
+    Too many lessons can only use Lab 1 and Lab 2.
+    There are 6 doubles, but there's only space for 5.
+      The doubles: Chemistry (3) and Physics (3)
+      Each would have to fill one of: Mon 2, Mon 4, Tue 2, Tue 4
+    That allows for the times when Lab 2 is away.
+    """
+}
+
 test "a room isn't blamed, or counted, if none of the lessons could use it" {
   var text = """
     day Mon, Tue; periods 1
@@ -308,9 +340,17 @@ fn Model.times(self, periods: [Size]) -> Text {
     .join(", ")
 }
 
-fn Model.expected_sum(self, crowd: Crowd, names: [Text], lessons_at_once: Size) -> Text {
+// Counts the crowd's periods that a lesson as long as one of its own could fill in the room.
+fn Model.space_in(self, room: Str, crowd: Crowd) -> Int {
+  crowd.periods.count(period => @lessons_in(crowd).any(lesson => {
+    any start in max(period - lesson.length + 1, 0)..period + 1 {
+      @is_unbroken(lesson, start) and not @is_away_during(room, lesson, start)
+    }
+  }))
+}
+
+fn Model.expected_sum(self, crowd: Crowd, names: [Text], space: Int) -> Text {
   lessons = @lessons_in(crowd)
-  space = lessons_at_once * crowd.periods.size
   open = @periods().filter(period => {
     lessons.any(lesson => @starts_of(lesson).any(start => start <= period < start + lesson.length))
   })
@@ -348,7 +388,7 @@ fn Model.expected_sum_of_rivals(self, crowd: Crowd) -> Text {
   }
 
   names = lessons.map(lesson => lesson.block.map(block => "the block {block}") else lesson.course)
-  @expected_sum(crowd, names, 1)
+  @expected_sum(crowd, names, crowd.periods.size)
 }
 
 fn Model.expected_no_time(self, meeting: [ModelLesson]) -> Text {
@@ -471,7 +511,8 @@ fn Model.expected_explanation(self, cause: Cause, away: [Text] = []) -> Text {
     :rooms_overloaded(crowd) => {
       lessons = @lessons_in(crowd)
       rooms = @rooms_for(lessons)
-      sum = @expected_sum(crowd, lessons.map(lesson => lesson.course), rooms.size)
+      space = rooms.sum(room => @space_in(room, crowd))
+      sum = @expected_sum(crowd, lessons.map(lesson => lesson.course), space)
       "Too many lessons can only use {listed(rooms)}.\n{sum}"
     }
     :exhausted(lessons) => {
@@ -542,6 +583,12 @@ fn Model.counted_as_away(self, cause: Cause) -> List<Text> {
       filled = periods.count(period => start <= period < start + lesson.length)
       if filled < share.periods { names.append(@rooms_shutting_out(lesson, start)) }
     }
+  }
+
+  if cause is :rooms_overloaded(crowd) {
+    names.append(
+      @rooms_for(@lessons_in(crowd)).filter(room => @space_in(room, crowd) < periods.size)
+    )
   }
 
   @rooms.map(room => room.name).filter(name => names.has(name))

@@ -1,6 +1,7 @@
 // A school in the form that the searches work on. Nothing here is trusted: whatever the searches
 // find is checked against the School itself.
 import bitset { BitSet }
+import ./crowd
 import ./faults
 import ./school { Length, Pin, School }
 import ./shutout
@@ -38,6 +39,7 @@ pub data Puzzle {
   rooms_for: List<List<Size>>,  // the rooms that each lesson can use, with the least wanted first
   barred_rooms: Map<Size, List<Size>>,  // those that would suit a lesson, but for its pin
   away: List<BitSet>,  // for each room, the periods in which it's away
+  no_doubles: List<BitSet>,  // for each room, the periods that no double could fill there
   // For each lesson, its meeting's starts at which it has a room, or none if one is never away.
   fewer_starts: List<List<Size>?> = [],
   // For each lesson, those that could take its place in its meeting: all of its elective's lessons
@@ -88,6 +90,7 @@ pub fn Puzzle.new(school: School) -> Puzzle {
     pins: school.pins,
     barred_rooms: barred_rooms(school),
     away: school.rooms.map(room => BitSet.of(room.away)),
+    no_doubles: no_doubles(school),
     rooms_for,
   }
 
@@ -291,4 +294,10 @@ fn barred_rooms(school: School) -> Map<Size, List<Size>> {
   }
 
   barred
+}
+
+fn no_doubles(school: School) -> List<BitSet> {
+  week = ids_below(school.periods.size)
+  ids_below(school.rooms.size)
+    .map(room => BitSet.of(week.filter(period => not crowd.can_hold(school, room, 2, period))))
 }

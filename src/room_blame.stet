@@ -1,6 +1,7 @@
 // Finds the rooms whose time away has a part in a cause.
 import bitset { BitSet }
 import ./cause { Cause }
+import ./crowd { Crowd, can_hold }
 import ./facts { Facts }
 import ./puzzle { ids_below }
 import ./school { Pin, School }
@@ -14,24 +15,34 @@ pub fn for_cause(school: School, cause: Cause, pinned: [Size]) -> List<Size> {
   for lesson in pinned { pins[lesson] = school.pins[lesson] }
   facts = Facts(School { ..school, pins })
 
-  week = ids_below(school.periods.size)
   match cause {
-    :rooms_away(lesson) => for_starts(facts, [(lesson, week)])
-    :people_overloaded(_, crowd) | :rivals_overloaded(crowd) | :rooms_overloaded(crowd) => {
-      ways_out = crowd.shares.map(share => {
-        lesson = school.lessons[share.lesson]
-        (share.lesson, week.filter(start => crowd.filled_by(lesson, start) < share.periods))
-      })
-
-      for_starts(facts, ways_out)
-    }
+    :rooms_away(lesson) => for_starts(facts, [(lesson, ids_below(school.periods.size))]).list()
+    :people_overloaded(_, crowd) | :rivals_overloaded(crowd) | :rooms_overloaded(crowd) =>
+      for_crowd(facts, crowd)
     else => []
   }
 }
 
+// Returns the rooms that keep the lessons within the crowd's periods, or leave those less space.
+fn for_crowd(facts: Facts, crowd: Crowd) -> List<Size> {
+  school = facts.school
+  week = ids_below(school.periods.size)
+  var rooms = for_starts(facts, crowd.shares.map(share => {
+    lesson = school.lessons[share.lesson]
+    (share.lesson, week.filter(start => crowd.filled_by(lesson, start) < share.periods))
+  }))
+
+  length = crowd.min_length(school)
+  for room in crowd.rooms else [] {
+    if not crowd.periods.all(period => can_hold(school, room, length, period)) { rooms.add(room) }
+  }
+
+  rooms.list()
+}
+
 // Takes lessons with starts that they can't have. Returns the rooms that shut them out of any of
 // those, where nothing else would.
-fn for_starts(facts: Facts, lost: [(Size, List<Size>)]) -> List<Size> {
+fn for_starts(facts: Facts, lost: [(Size, List<Size>)]) -> BitSet {
   school = facts.school
   var rooms = BitSet.new(), lost_by_block = Map<(Text, Int), BitSet>()
   for (id, all) in lost {
@@ -55,5 +66,5 @@ fn for_starts(facts: Facts, lost: [(Size, List<Size>)]) -> List<Size> {
     }
   }
 
-  rooms.list()
+  rooms
 }

@@ -9,15 +9,15 @@ pub data Demand { need: Size, options: List<Size> }
 pub data Shortage { demands: List<Size>, options: List<Size> }
 
 type Matching {
-  capacity: Size,             // how many units each option can give
+  capacities: List<Size>,     // how many units each option can give
   holders: List<List<Size>>,  // for each option, the demand that has each of its units
 }
 
 // How a search reached an option: a demand wants it, and would then give up a unit of `from`.
 type Link { demand: Size, from: Size? }
 
-pub fn find(demands: [Demand], option_count: Size, capacity: Size) -> Shortage? {
-  var matching = Matching { capacity, holders: List.filled(option_count, []) }
+pub fn find(demands: [Demand], take capacities: List<Size>) -> Shortage? {
+  var matching = Matching { holders: List.filled(capacities.size, []), capacities }
   for id, demand in demands {
     for _ in 0..demand.need {
       if matching.add_unit(demands, id) is some(shortage) { return shortage }
@@ -38,8 +38,8 @@ pub fn Shortage.widen(edit self, demands: [Demand]) {
 }
 
 fn Matching.add_unit(edit self, demands: [Demand], id: Size) -> Shortage? {
-  emptiest = demands[id].options.min_by(option => @holders[option].size)
-  if emptiest is some(option) and @holders[option].size < @capacity {
+  emptiest = demands[id].options.min_by(option => @holders[option].size - @capacities[option])
+  if emptiest is some(option) and @holders[option].size < @capacities[option] {
     @holders[option].push(id)
     return none
   }
@@ -52,7 +52,7 @@ fn Matching.add_unit(edit self, demands: [Demand], id: Size) -> Shortage? {
     for option in demands[link.demand].options {
       if links[option] is not none { continue }
       links[option] = link
-      if @holders[option].size < @capacity {
+      if @holders[option].size < @capacities[option] {
         @shift(links, option)
         return none
       }

@@ -1,7 +1,7 @@
 test "earlier demands move along to make room" {
   demands =
     [[0, 1], [1, 2], [0, 0]].map(options => Demand { need: 1, options: options.map(o => Size(o)) })
-  expect find(demands, 3, 1) is none
+  expect find(demands, [1, 1, 1]) is none
 }
 
 test "a shortage leaves out the demands that have other options, until it's widened" {
@@ -12,16 +12,17 @@ test "a shortage leaves out the demands that have other options, until it's wide
     Demand { need: 1, options: [0] },
   ]
 
-  var shortage = find(demands, 3, 2) else panic("no shortage")
+  var shortage = find(demands, [2, 2, 2]) else panic("no shortage")
   expect shortage == Shortage { demands: [1, 2], options: [0] }
   shortage.widen(demands)
   expect shortage.demands == [1, 2, 3]
 }
 
 type Few = Int where 1 <= it <= 2
+type Capacity = Int where 0 <= it <= 2
 type Wishes = List<(Few, [Bool; 4])> where it.size <= 7
 
-test "agrees with trying every set of options" (wishes: Wishes, capacity: Few) {
+test "agrees with trying every set of options" (wishes: Wishes, capacities: [Capacity; 4]) {
   all: List<Size> = [0, 1, 2, 3]
   demands =
     wishes.map(((need, wants)) => Demand { need, options: all.filter(option => wants[option]) })
@@ -29,13 +30,14 @@ test "agrees with trying every set of options" (wishes: Wishes, capacity: Few) {
     demands
         .filter(demand => demand.options.all(option => (set >> option) % 2 == 1))
         .sum(demand => demand.need)
-      > capacity * all.count(option => (set >> option) % 2 == 1)
+      > all.filter(option => (set >> option) % 2 == 1).sum(option => Int(capacities[option]))
   }
 
-  found = find(demands, 4, capacity)
+  found = find(demands, capacities.map(capacity => Size(capacity)))
   expect (found is not none) == is_short
   if found is some(shortage) {
-    expect shortage.demands.sum(id => demands[id].need) > capacity * shortage.options.size
+    expect shortage.demands.sum(id => demands[id].need)
+      > shortage.options.sum(option => Int(capacities[option]))
     expect shortage.demands.all(
       id => demands[id].options.all(option => shortage.options.has(option))
     )

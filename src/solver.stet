@@ -147,7 +147,7 @@ fn search(
 fn is_listed_pairing_worth_a_try(puzzle: Puzzle) -> Bool {
   puzzle.swaps_for.any(swaps => not swaps.is_empty()) and puzzle.meetings.all(meeting => {
     demands = meeting.lessons.map(lesson => Demand { need: 1, options: puzzle.rooms_for[lesson] })
-    shortage.find(demands, puzzle.room_count, 1) is none
+    shortage.find(demands, List.filled(puzzle.room_count, 1)) is none
   })
 }
 
