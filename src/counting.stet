@@ -10,7 +10,7 @@ import ./puzzle { Meeting, Puzzle, ids_below }
 import ./refutation { Step }
 import ./school { School }
 import ./shortage { Demand }
-import ./turns { Turns }
+import ./turns { Turns, turns_by_room, good_times }
 
 pub data Argument {
   cause: Cause,
@@ -35,7 +35,7 @@ pub fn find_argument(school: School, puzzle: Puzzle, edit budget: Budget) -> Arg
   }
 
   for meetings in puzzle.blocks {
-    if about_block(puzzle, meetings) is some(argument) { return argument }
+    if about_block(school, puzzle, meetings) is some(argument) { return argument }
     if about_block_pins(puzzle, meetings) is some(argument) { return argument }
   }
 
@@ -122,15 +122,11 @@ fn about_meeting(school: School, puzzle: Puzzle, meeting: Meeting) -> Argument? 
     }
   }
 
-  if not meeting.starts.is_empty() or not good_times(school, meeting).is_empty() { return none }
-  from_nowhere(:no_time(meeting.lessons), meeting.leader)
-}
+  if not meeting.starts.is_empty() or not good_times(school, meeting.leader).is_empty() {
+    return none
+  }
 
-// Returns the starts that the meeting would have if no room were away.
-fn good_times(school: School, meeting: Meeting) -> List<Size> {
-  ids_below(school.periods.size).filter(
-    start => meeting.lessons.all(id => faults.is_good_time(school, school.lessons[id], start))
-  )
+  from_nowhere(:no_time(meeting.lessons), meeting.leader)
 }
 
 // A pin is only to blame if another room would do.
@@ -143,7 +139,7 @@ fn why_no_room(school: School, lesson: Size) -> Cause {
 // Rooms are only to blame for a lesson with no start if it would otherwise have one.
 fn about_rooms_away(school: School, puzzle: Puzzle, lesson: Size) -> Argument? {
   if not puzzle.starts_for(lesson).is_empty() { return none }
-  times = good_times(school, puzzle.meetings[puzzle.meeting_of[lesson]])
+  times = good_times(school, lesson)
   if not times.any(start => school.pins[lesson].allows_start(start)) { return none }
   Argument {
     ..from_nowhere(:rooms_away(lesson), lesson),
@@ -164,11 +160,12 @@ fn about_pinned_start(school: School, puzzle: Puzzle, lesson: Size) -> Argument?
 }
 
 // Looks for lessons that can't all have a turn in their rooms, in the meetings of one block. If
-// there are none, then by Kőnig's theorem some pairing seats every meeting in an empty week.
-fn about_block(puzzle: Puzzle, meetings: [Size]) -> Argument? {
+// there are none and no room is away, then by Kőnig's theorem some pairing seats every meeting in
+// an empty week.
+fn about_block(school: School, puzzle: Puzzle, meetings: [Size]) -> Argument? {
   lessons = meetings.flat_map(id => puzzle.meetings[id].lessons).sorted()
   demands = lessons.map(lesson => Demand { need: 1, options: puzzle.rooms_for[lesson] })
-  var found = try shortage.find(demands, List.filled(puzzle.room_count, meetings.size))
+  var found = try shortage.find(demands, turns_by_room(school, lessons[0]))
 
   // The lessons of one meeting are named, but those of several are counted, and in full.
   if meetings.size > 1 { found.widen(demands) }

@@ -147,7 +147,7 @@ fn too_few_turns(school: School, turns: Turns) -> Text {
   }
 
   kind = "{lessons[0].kind()}s"
-  space = "there's only space for {meetings * turns.rooms.size}"
+  space = "there's only space for {turns.space(school)}"
   """
     Too many {kind} of {meeting_name(school, turns.lessons[0])} can only use {rooms}.
     There are {lessons.size}, but each elective has {meetings} {kind} and they run together, so {space}.

@@ -2,7 +2,7 @@ import random
 import ./budget { Budget }
 import ./crowd { Share }
 import ./drawn { DrawnSchool, draw, draw_pinned, draw_with_rooms_away }
-import ./fixtures { school_of, small_school }
+import ./fixtures { school_of, small_school, three_sciences }
 import ./model { Model, ModelLesson, ModelRoom, Slot }
 import ./solver
 
@@ -246,6 +246,17 @@ test "a block isn't impossible for the order in which its lessons are listed" {
   expect why(text + in_lab + anywhere) == "not impossible"
 }
 
+test "a block has no turns in a room while it's away" {
+  text = "{three_sciences}\nroom Annex; seats 30; has lab; away Mon 1, Mon 2, Mon 3"
+  expect why(text) == "not impossible"
+  expect why("{text}, Mon 4") == """
+    Too many singles of the block Sciences can only use Lab and Annex.
+    There are 3, but each elective has 2 singles and they run together, so there's only space for 2.
+      The singles: Bio (1), Chem (1) and Physics (1)
+    That allows for the times when Annex is away.
+    """
+}
+
 test "an open question names the hardest courses and blocks" {
   expect of_open(school_of(small_school), 2000, [1, 2, 0]) == """
     Still open: the budget ran out after 2,000 steps.
@@ -429,6 +440,14 @@ fn Model.expected_bad_start(self, lesson: ModelLesson, start: Size) -> Text {
   "{pinned}, but a teacher of {whose} is away during it: see {listed(absent)}."
 }
 
+// Returns how many of the meetings of the lesson's block the room has to miss by being away.
+fn Model.turns_lost(self, room: Str, lesson: ModelLesson) -> Int {
+  meetings = @lessons.count(other => (other.course, other.length) == (lesson.course, lesson.length))
+  times = Model { ..self, pins: [] }.times_for(lesson)
+  open = times.filter(start => not @is_away_during(room, lesson, start))
+  if open == times { 0 } else { max(meetings - open.size, 0) }
+}
+
 fn Model.expected_turns(self, ids: [Size]) -> Text {
   lessons = Set.of(ids).keys().map(id => @lessons[id])
   (block, kind) = (lessons[0].block else panic("they're in no block"), lessons[0].kind())
@@ -436,7 +455,7 @@ fn Model.expected_turns(self, ids: [Size]) -> Text {
   rooms = @rooms_for(lessons)
   in_block = @lessons.filter(lesson => lesson.block == block and lesson.kind() == kind)
   meetings = Set.of(in_block.map(lesson => lesson.meeting)).size
-  space = meetings * rooms.size
+  space = meetings * rooms.size - rooms.sum(room => @turns_lost(room, lessons[0]))
   expect lessons.size > space
   if meetings == 1 {
     labels = listed(lessons.map(lesson => lesson.label))
@@ -589,6 +608,11 @@ fn Model.counted_as_away(self, cause: Cause) -> List<Text> {
     names.append(
       @rooms_for(@lessons_in(crowd)).filter(room => @space_in(room, crowd) < periods.size)
     )
+  }
+
+  if cause is :block_lacks_rooms(turns) {
+    lessons = turns.lessons.map(id => @lessons[id])
+    names.append(@rooms_for(lessons).filter(room => @turns_lost(room, lessons[0]) > 0))
   }
 
   @rooms.map(room => room.name).filter(name => names.has(name))

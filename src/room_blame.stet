@@ -6,6 +6,7 @@ import ./facts { Facts }
 import ./puzzle { ids_below }
 import ./school { Pin, School }
 import ./shutout
+import ./turns { turns_by_room }
 
 // `pinned` has the lessons whose pins the cause rests on. It holds without the other pins, so those
 // are left out here.
@@ -19,6 +20,10 @@ pub fn for_cause(school: School, cause: Cause, pinned: [Size]) -> List<Size> {
     :rooms_away(lesson) => for_starts(facts, [(lesson, ids_below(school.periods.size))]).list()
     :people_overloaded(_, crowd) | :rivals_overloaded(crowd) | :rooms_overloaded(crowd) =>
       for_crowd(facts, crowd)
+    :block_lacks_rooms(turns) => {
+      counts = turns_by_room(school, turns.lessons[0])
+      turns.rooms.filter(room => counts[room] < turns.meetings(school))
+    }
     else => []
   }
 }

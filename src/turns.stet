@@ -1,6 +1,7 @@
 // The counting arguments about a block. However its lessons are paired, it doesn't meet often
 // enough for them to take turns in the few rooms that they can use, or to keep their pins.
-import ./facts { Facts, are_in_step, partner }
+import ./facts { Facts, are_in_step, is_bad_start, partner }
+import ./faults
 import ./rules
 import ./school { Lesson, Placement, School }
 
@@ -12,7 +13,28 @@ pub spec fn meeting_count(school: School, lesson: Lesson) -> Int {
   school.lessons.count(other => other.course == lesson.course and other.length == lesson.length)
 }
 
-// The lessons are of one block and length, and are more than one for each room and meeting.
+// The periods in which the lesson's block could start, rooms and pins aside.
+pub spec fn times_for(school: School, lesson: Int) -> [Int] {
+  range_list(0, school.periods.size).filter(start => not is_bad_start(school, lesson, start))
+}
+
+spec fn times_in(school: School, lesson: Int, room: Int) -> [Int] {
+  times_for(school, lesson).filter(start => {
+    school.rooms.get(room) is some(found)
+      and school.lessons.get(lesson) is some(own)
+      and rules.is_room_available(found, own, start)
+  })
+}
+
+// A room gives the lesson's block a turn at each meeting, unless it's away too often for that.
+pub spec fn turns_in(school: School, lesson: Int, room: Int) -> Int {
+  own = school.lessons.get(lesson) else return 0
+  meetings = meeting_count(school, own)
+  open = times_in(school, lesson, room).size
+  if open < times_for(school, lesson).size { min(open, meetings) } else { meetings }
+}
+
+// The lessons are of one block and length, and are more than the rooms have turns for.
 pub spec fn are_too_few(school: School, turns: Turns) -> Bool {
   turns.lessons.size > 0
     and (every id in turns.lessons { id < school.lessons.size })
@@ -20,8 +42,7 @@ pub spec fn are_too_few(school: School, turns: Turns) -> Bool {
       rules.share_a_block(school.lessons[id], school.lessons[turns.lessons[0]])
         and school.lessons[id].length == school.lessons[turns.lessons[0]].length
     })
-    and turns.lessons.size
-      > turns.rooms.size * meeting_count(school, school.lessons[turns.lessons[0]])
+    and turns.lessons.size > turns.rooms.sum(room => turns_in(school, turns.lessons[0], room))
 }
 
 pub fn Turns.meetings(self, school: School) -> Size {
@@ -30,6 +51,47 @@ pub fn Turns.meetings(self, school: School) -> Size {
 
   first = school.lessons[@lessons[0]]
   school.lessons.count(other => other.is_sibling_of(first))
+}
+
+pub fn good_times(school: School, lesson: Size) -> List<Size> {
+  require lesson < school.lessons.size
+  claim result == times_for(school, lesson)
+
+  own = school.lessons[lesson]
+  List.filled_by(school.periods.size, start => Size(start)).filter(start => {
+    faults.is_good_time(school, own, start)
+      and school.lessons.all(
+        other => not other.is_in_step_with(own) or faults.is_good_time(school, other, start)
+      )
+  })
+}
+
+// Returns how many turns each room gives the lesson's block.
+pub fn turns_by_room(school: School, lesson: Size) -> List<Size> {
+  require lesson < school.lessons.size
+  claim result.size == school.rooms.size
+  claim every room, count in result { count == turns_in(school, lesson, room) }
+
+  own = school.lessons[lesson]
+  meetings = school.lessons.count(other => other.is_sibling_of(own))
+  if school.rooms.all(room => room.away.is_empty()) {
+    return List.filled(school.rooms.size, meetings)
+  }
+
+  times = good_times(school, lesson)
+  school.rooms.map(room => {
+    open = times.count(start => faults.is_room_available(room, own, start))
+    if open < times.size { min(open, meetings) } else { meetings }
+  })
+}
+
+// Returns how many turns the rooms have between them.
+pub fn Turns.space(self, school: School) -> Int {
+  require @lessons.size > 0, @lessons[0] < school.lessons.size
+  claim result == @rooms.sum(room => turns_in(school, @lessons[0], room))
+
+  counts = turns_by_room(school, @lessons[0])
+  @rooms.sum(room => counts[room])
 }
 
 // Returns true only if no valid timetable has all of the lessons.
@@ -61,13 +123,13 @@ pub fn Turns.run_out(self, facts: Facts) -> Bool {
   prove every timetable: List<Placement?> {
     if rules.is_valid_so_far(facts.school, timetable)
         and every id in @lessons { timetable[id] is not none } {
-      @lessons.size <= @rooms.size * meeting_count(facts.school, first)
+      @lessons.size <= @rooms.sum(room => turns_in(facts.school, @lessons[0], room))
     }
   } by {
     each_has_a_turn(facts.school, timetable, self, @lessons[0])
   }
 
-  @lessons.size > @rooms.size * @meetings(facts.school)
+  @lessons.size > @space(facts.school)
 }
 
 // The lessons are of one block and length, and are pinned to more periods than it has meetings.
@@ -113,15 +175,15 @@ pub fn check_pinned_apart(school: School, lessons: [Size]) -> Bool {
   true
 }
 
-// The rest is the proof. The siblings of any one of the lessons mark the block's meetings. Each of
-// the lessons runs with one of those, and each of those with at most one lesson for each room.
+// The rest is the proof. The siblings of any one of the lessons mark the block's meetings. The
+// lessons in one room each run with a different one of those, and each have a different start.
 
 spec fn room_of(timetable: [Placement?], id: Int) -> Size {
   if timetable.get(id) is some(some(placed)) { placed.room } else { 0 }
 }
 
-spec fn start_together(timetable: [Placement?], a: Int, b: Int) -> Bool {
-  timetable.get(a) is some(some(placed)) and rules.starts_at(timetable, b, placed.start)
+spec fn start_of(timetable: [Placement?], id: Int) -> Int {
+  if timetable.get(id) is some(some(placed)) { placed.start } else { 0 }
 }
 
 spec fn are_seated(school: School, timetable: [Placement?], turns: Turns, first: Size) -> Bool {
@@ -132,51 +194,53 @@ spec fn are_seated(school: School, timetable: [Placement?], turns: Turns, first:
   }) and turns.lessons.all_distinct(id => id)
 }
 
-proof fn meeting_holds_few(
+proof fn room_holds_few(
   school: School,
   timetable: [Placement?],
   turns: Turns,
   first: Size,
-  meeting: Int,
+  room: Size,
 ) {
   require rules.is_valid_so_far(school, timetable), are_seated(school, timetable, turns, first)
-  claim turns.lessons.count(id => start_together(timetable, id, meeting)) <= turns.rooms.size
+  require first < school.lessons.size
+  claim turns.lessons.count(id => room_of(timetable, id) == room) <= turns_in(school, first, room)
 
-  present = turns.lessons.filter(id => start_together(timetable, id, meeting))
-  pigeonhole(present, id => room_of(timetable, id), turns.rooms)
+  present = turns.lessons.filter(id => room_of(timetable, id) == room)
+  pigeonhole(
+    present,
+    id => partner(school, timetable, id, first),
+    siblings(school, school.lessons[first]),
+  )
+  pigeonhole(present, id => start_of(timetable, id), times_in(school, first, room))
 }
 
 proof fn each_has_a_turn(school: School, timetable: [Placement?], turns: Turns, first: Size) {
   require rules.is_valid_so_far(school, timetable), are_seated(school, timetable, turns, first)
   require first < school.lessons.size
-  claim turns.lessons.size <= turns.rooms.size * meeting_count(school, school.lessons[first])
+  claim turns.lessons.size <= turns.rooms.sum(room => turns_in(school, first, room))
 
-  meetings = siblings(school, school.lessons[first])
   sum_by_rows_or_columns(
     turns.lessons,
-    meetings,
-    (id, meeting) => Int(start_together(timetable, id, meeting)),
-    id => meetings.count(meeting => start_together(timetable, id, meeting)),
-    meeting => turns.lessons.count(id => start_together(timetable, id, meeting)),
+    turns.rooms,
+    (id, room) => Int(room_of(timetable, id) == room),
+    id => turns.rooms.count(room => room_of(timetable, id) == room),
+    room => turns.lessons.count(id => room_of(timetable, id) == room),
   )
 
-  prove every meeting in meetings {
-    turns.lessons.count(id => start_together(timetable, id, meeting)) <= turns.rooms.size
+  prove every room in turns.rooms {
+    turns.lessons.count(id => room_of(timetable, id) == room) <= turns_in(school, first, room)
   } by {
-    meeting_holds_few(school, timetable, turns, first, meeting)
+    room_holds_few(school, timetable, turns, first, room)
   }
 
-  sum_bounds(
-    meetings,
-    meeting => turns.lessons.count(id => start_together(timetable, id, meeting)),
-    0,
-    turns.rooms.size,
+  sum_le(
+    turns.rooms,
+    room => turns.lessons.count(id => room_of(timetable, id) == room),
+    room => turns_in(school, first, room),
   )
 
   prove every id in turns.lessons {
-    meetings.count(meeting => start_together(timetable, id, meeting)) >= 1
-  } by {
-    prove meetings.has(partner(school, timetable, id, first))
+    turns.rooms.count(room => room_of(timetable, id) == room) >= 1
   }
 }
 
