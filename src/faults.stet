@@ -153,7 +153,7 @@ fn first_period_away(room: Room, lesson: Lesson, start: Size) -> Size? {
   claim (result is none) == rules.is_room_available(room, lesson, start)
 
   if room.away.has(start) { return start }
-  if lesson.length == 2 and room.away.has(start + 1) { start + 1 } else { none }
+  if lesson.length == 2 and room.away.has(Size(start + 1)) { start + 1 } else { none }
 }
 
 pub fn is_room_available(room: Room, lesson: Lesson, start: Size) -> Bool {

@@ -57,9 +57,10 @@ fn of_elective(school: School, course: Str, length: Int) -> List<Size> {
   var starts = List.filled_by(school.periods.size, start => Size(start))
   for lesson in school.lessons {
     if lesson.course != course or lesson.length != length { continue }
-    for room in faults.good_rooms(school, lesson) {
-      starts.retain(start => not faults.is_room_available(school.rooms[room], lesson, start))
-    }
+    rooms = faults.good_rooms(school, lesson)
+    starts.retain(start => {
+      rooms.all(room => not faults.is_room_available(school.rooms[room], lesson, start))
+    })
 
     if starts.is_empty() { break }
   }

@@ -15,6 +15,10 @@ pub spec fn meeting_count(school: School, lesson: Lesson) -> Int {
 
 // The periods in which the lesson's block could start, rooms and pins aside.
 pub spec fn times_for(school: School, lesson: Int) -> [Int] {
+  claim every start in 0..school.periods.size {
+    if not is_bad_start(school, lesson, start) { result.has(start) }
+  }
+
   range_list(0, school.periods.size).filter(start => not is_bad_start(school, lesson, start))
 }
 
@@ -194,6 +198,16 @@ spec fn are_seated(school: School, timetable: [Placement?], turns: Turns, first:
   }) and turns.lessons.all_distinct(id => id)
 }
 
+proof fn starts_while_open(school: School, timetable: [Placement?], first: Size, id: Size) {
+  require rules.is_valid_so_far(school, timetable), are_in_step(school, id, first)
+  claim if timetable[id] is some(placed) { times_in(school, first, placed.room).has(placed.start) }
+
+  if timetable[id] is some(placed) {
+    prove not is_bad_start(school, first, placed.start)
+    prove times_for(school, first).has(placed.start)
+  }
+}
+
 proof fn room_holds_few(
   school: School,
   timetable: [Placement?],
@@ -211,6 +225,10 @@ proof fn room_holds_few(
     id => partner(school, timetable, id, first),
     siblings(school, school.lessons[first]),
   )
+  prove every id in present { times_in(school, first, room).has(start_of(timetable, id)) } by {
+    starts_while_open(school, timetable, first, id)
+  }
+
   pigeonhole(present, id => start_of(timetable, id), times_in(school, first, room))
 }
 
