@@ -38,6 +38,7 @@ class School:
         self.spare_periods = {}
         self.away = {}
         self.rooms = {}
+        self.rooms_away = set()
         self.courses = {}
         self.blocks = []
         self.room_demand = defaultdict(int)
@@ -112,6 +113,14 @@ class School:
             self.rooms[name] = (seats, feature)
             self.lines.append(f"room {name}; seats {seats}" + (f"; has {feature}" if feature else ""))
 
+    def let_out_rooms(self, times):
+        """Takes each room, day and period in which the room is to be away."""
+        self.rooms_away = set(times)
+        for at, line in enumerate(self.lines):
+            away = [f"{day} {period}" for room, day, period in times if line.startswith(f"room {room};")]
+            if away:
+                self.lines[at] += f"; away {', '.join(away)}"
+
     def save(self, path):
         with open(path, "w") as file:
             file.write("\n".join(self.lines) + "\n")
@@ -127,6 +136,7 @@ class School:
             assert kind == "single" or feature in (None, self.rooms[room][1]), course
             assert day not in self.away[teacher] and len(students) <= self.rooms[room][0], course
             for period in periods:
+                assert (room, day, period) not in self.rooms_away, course
                 for who in [teacher, room, *students]:
                     assert (who, day, period) not in busy, (who, day, period)
                     busy[who, day, period] = (course, teacher if who == room else room)
@@ -145,8 +155,9 @@ class School:
         for who, grid in zip(parts[::2], parts[1::2]):
             expected = {}
             for day in DAYS:
-                idle = ("(away)" if day in self.away.get(who, []) else "-", "")
                 for period in range(1, 7):
+                    is_away = day in self.away.get(who, []) or (who, day, period) in self.rooms_away
+                    idle = ("(away)" if is_away else "-", "")
                     expected[day, period] = busy.get((who, day, period), idle)
             assert read_grid(grid) == expected, who
 
@@ -238,6 +249,34 @@ def test_pins_and_a_useless_start(school):
     pins = [f"pin {label}; at {lessons[label][1]}; in {lessons[label][2]}" for label in pinned]
     revised, _ = revise(school, school.lines + pins, "useless.txt")
     assert all(revised[label] == lessons[label] for label in pinned)
+
+
+def test_rooms_away():
+    """The labs are let out on Tuesdays, and every classroom is away for one period."""
+    school = School(years=7, classes_per_year=12)
+    rng = random.Random(1)
+    labs = [name for name, (_, feature) in school.rooms.items() if feature == "lab"]
+    classrooms = [name for name, (_, feature) in school.rooms.items() if not feature]
+    school.let_out_rooms(
+        [(lab, "Tue", period) for lab in labs for period in range(1, 7)]
+        + [(room, rng.choice(DAYS), rng.randint(1, 6)) for room in classrooms]
+    )
+    school.save("let.txt")
+    run(0, "solve", "let.txt", "-o", "around.txt")
+    with open("around.txt") as file:
+        busy = school.verify(file.read())
+    school.verify_grids(run(0, "show", "let.txt", "-t", "around.txt").stdout, busy)
+
+    run(1, "check", "let.txt", "-t", "timetable.txt")
+    revise(school, school.lines)
+
+    # Each lab has 11 of the 15 sessions left, though some lab is free in every one.
+    school = School(years=7, classes_per_year=12)
+    times = [(day, period) for day in DAYS for period in (1, 3, 6)]
+    school.let_out_rooms([(lab, *when) for lab in labs for when in rng.sample(times, 4)])
+    school.save("let.txt")
+    why = run(1, "solve", "let.txt").stderr
+    assert "There are 168 doubles, but there's only space for 165." in why, why
 
 
 def test_small_impossible_part():
@@ -332,6 +371,7 @@ def main():
     busy = test_solving(school)
     test_revising(school, busy)
     test_pins_and_a_useless_start(school)
+    test_rooms_away()
     test_small_impossible_part()
     test_taking_turns()
     test_paired_by_hand()
