@@ -62,6 +62,7 @@ None.
 - For each lesson, `check` names only one teacher who is away and one thing that the room lacks.
 - A lesson whose room is away gets one fault, with the earliest period at which that happens. It comes
   after the lesson's fault for a teacher who is away, and before the one for too few seats.
+- "Every way" names no teacher or room that's away, even if that has a part in it.
 - A block gets one fault for each period and length at which some of its electives start a lesson and
   others don't, even if that's because one is left out. These follow the other faults, in the week's
   order. Within a period they go by block, singles first. Blocks and electives are in the order of

@@ -31,6 +31,7 @@ after it is a mistake in the file, so `Lab #2` and `C# Club` are names and `gas 
 
     day Mon, Tue; periods 1, 2 | 3, 4
     room Lab 1, Lab 2; seats 28; has lab, gas
+    room Hall; seats 200; away Tue, Mon 4
     teacher Curie, Hugo; away Tue, Mon 4
     class 9A; students Ada, Ben
     course Physics; teacher Curie; students 9A
@@ -44,6 +45,9 @@ after it is a mistake in the file, so `Lab #2` and `C# Club` are names and `gas 
 - A `|` between periods is a break. Days can have different periods.
 - `has`, `away`, `needs` and a lesson's `seats` are optional. A room has to seat the course's students,
   and also the lesson's `seats`.
+- `away` lists whole days and single periods, which may overlap or repeat, for every teacher or room on
+  its line. No lesson is in a room while it's away, even for half of a double, and its grid shows
+  `(away)` then. A room may be away all week.
 - A course may have several teachers, and its students are any mix of classes and individuals.
 - A course may have several `lessons` lines, with different needs. Its lessons are numbered in order.
 - A block's electives need the same number of singles and of doubles. Whenever one of them starts a
@@ -102,21 +106,23 @@ change the fewest rooms. It's only a preference: pins outrank it, and it never m
       The periods open to them: Mon, Tue, Thu, Fri 1
 
 That verdict and its reason hold however the blocks' lessons are paired. If the reason rests on pins,
-it names the pinned lessons. After "every way", fewer of those might have been enough.
+it names the pinned lessons. After "every way", fewer of those might have been enough. A count that's
+lower because rooms are away names those rooms.
 
 The solver first counts what each block, each person and each set of rooms has to fit in
 (src/counting.stet). Then it takes turns between a quick search that places lessons and evicts others
 (src/repair.stet) and an exhaustive one (src/exhaustive.stet). A generated school of 2,352 students, 121
 teachers and 2,058 lessons takes under a second. One with next to no free teachers or rooms can stay
 open, even if it has only a few dozen lessons. So can one whose block just fits the labs by itself, but
-not beside another course that needs them.
+not beside another course that needs them, or one whose classes are never free and that has too few
+rooms left in one period.
 
 ## What's proved, and what's tested
 
 src/rules.stet defines a valid timetable: every lesson is taught, when its teachers are in, in a room
-that suits it, and where it's pinned; nobody and no room is in two places at once; a block's electives
-start their singles together, and their doubles, in any pairing; and a double has one room and no break
-or night in it. src/needless.stet defines a needless change.
+that suits it and isn't away, and where it's pinned; nobody and no room is in two places at once; a
+block's electives start their singles together, and their doubles, in any pairing; and a double has one
+room and no break or night in it. src/needless.stet defines a needless change.
 src/meaning.stet defines what the lines of a school's files mean, and src/cause.stet what each reason
 for "impossible" says. The proofs begin once the files have been cut into lines and fields, and end
 before an answer is put into words or laid out.
@@ -130,16 +136,21 @@ before an answer is put into words or laid out.
   lesson counts as kept exactly when it has its old period and room.
 - In a valid timetable, whenever one elective on a `block` line is taught, so are all the others. No
   other lessons are made to run together.
+- In a valid timetable, no part of a lesson is in a room while that room is away.
 - The check finds no fault exactly when a timetable is valid, and each fault that it finds is real. A
-  split block's fault has exactly the lessons that start then, and the electives that have none.
+  split block's fault has exactly the lessons that start then, and the electives that have none. The
+  fault for a room that's away has the first such period of its lesson.
 - `show` only draws valid timetables. Before they're laid out, a person's cells have the course and
   room of each of their lessons, a room's cells have its courses, and no other cell has a lesson.
+  A room's cells say `(away)` whenever it is, and otherwise have a lesson or are free.
 - The checker of impossibility (src/refutation.stet) never accepts a complete argument against a school
   that has a valid timetable, in any pairing.
 - The checker of reasons (src/cause.stet) never accepts a false one. People who have too much to attend
   are in each of those lessons or blocks, the rooms are exactly those that the lessons can use, and the
-  lessons can't avoid those periods. The two totals follow from those. A block that lacks rooms has more
-  lessons for them than they hold in all its meetings. A pin that's said to be in an unsuitable
+  lessons can't avoid those periods. The two totals follow from those, and from when the rooms are away.
+  A block that lacks rooms has more lessons for them than they hold in all its meetings. If a lesson's
+  rooms are said to be away whenever it could be held, then at each such time it has none, or an elective
+  of its block has none. A pin that's said to be in an unsuitable
   room, or at a bad time, is. A block that's pinned apart has more pinned periods than meetings. Lessons
   that "every way" fails can't be placed even by themselves, whichever lessons of their blocks join
   them, though fewer might fail too. All of that takes the school's pins as given.
@@ -157,9 +168,12 @@ verdict or reason.
 - That every split of a block is listed, once and in the week's order.
 - Which pins a reason "rests on": that the school is impossible with just those, and that a count needs
   each of them.
+- Which rooms a reason names as away: that each has a part in it, and that the school is impossible
+  even if no other room is ever away.
 - How few lessons a revision changes, which lines it drops, and the counts, order and wording of its
   list of changes.
-- That broken pins are listed first, each once.
+- That broken pins are listed first, each once, and that a lesson whose room is away gets that fault
+  once, in its place.
 - That each of "the periods open to them" is open to one of the lessons.
 - The wording of faults and explanations. That includes picking out the people whom two lessons share,
   and the teachers whose time away leaves a lesson no period.
