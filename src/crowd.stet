@@ -218,17 +218,4 @@ proof fn shares_fit(school: School, timetable: [Placement?], crowd: Crowd) {
   } by {
     period_holds_few(school, timetable, crowd, period)
   }
-
-  sum_le(
-    crowd.periods,
-    period => crowd.shares.count(share => is_in(school, timetable, share, period)),
-    period => width(school, crowd, period),
-  )
-  if every share in crowd.shares { has_share(school, timetable, crowd.periods, share) } {
-    sum_le(
-      crowd.shares,
-      share => Int(share.periods),
-      share => crowd.periods.count(period => is_in(school, timetable, share, period)),
-    )
-  }
 }

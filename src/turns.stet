@@ -202,10 +202,7 @@ proof fn starts_while_open(school: School, timetable: [Placement?], first: Size,
   require rules.is_valid_so_far(school, timetable), are_in_step(school, id, first)
   claim if timetable[id] is some(placed) { times_in(school, first, placed.room).has(placed.start) }
 
-  if timetable[id] is some(placed) {
-    prove not is_bad_start(school, first, placed.start)
-    prove times_for(school, first).has(placed.start)
-  }
+  if timetable[id] is some(placed) { prove not is_bad_start(school, first, placed.start) }
 }
 
 proof fn room_holds_few(
@@ -256,10 +253,6 @@ proof fn each_has_a_turn(school: School, timetable: [Placement?], turns: Turns, 
     room => turns.lessons.count(id => room_of(timetable, id) == room),
     room => turns_in(school, first, room),
   )
-
-  prove every id in turns.lessons {
-    turns.rooms.count(room => room_of(timetable, id) == room) >= 1
-  }
 }
 
 proof fn each_needs_a_meeting(school: School, timetable: [Placement?], lessons: [Size]) {
