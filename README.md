@@ -119,67 +119,71 @@ rooms left in one period.
 
 ## What's proved, and what's tested
 
-src/rules.stet defines a valid timetable: every lesson is taught, when its teachers are in, in a room
-that suits it and isn't away, and where it's pinned; nobody and no room is in two places at once; a
-block's electives start their singles together, and their doubles, in any pairing; and a double has one
-room and no break or night in it. src/needless.stet defines a needless change.
-src/meaning.stet defines what the lines of a school's files mean, and src/cause.stet what each reason
-for "impossible" says. The proofs begin once the files have been cut into lines and fields, and end
-before an answer is put into words or laid out.
+A timetable is *valid* when all of these hold (src/rules.stet):
+- Every lesson is taught, when its teachers are in, and where it's pinned.
+- Its room suits it, and isn't away during any part of it.
+- Nobody and no room is in two places at once.
+- A block's electives start their singles together, and their doubles, in any pairing.
+- A double has one room, and no break or night in it.
+
+The proofs begin once the files have been cut into lines and fields, and end before an answer is put
+into words or laid out. src/meaning.stet defines what the lines mean, src/needless.stet a needless
+change, and src/cause.stet each reason for "impossible".
+
+**Checked on every run, by proved code.** The searches aren't proved, so what they find is checked
+before you see it. A bug in a search could stop the program or leave the question open, but couldn't
+break these rules:
+- `solve` only writes a valid timetable.
+- It only says "impossible" if the school has no valid timetable, in any pairing.
+- The reason that it gives is true, given all of the school's pins and time away. It may not be the
+  only reason, or the most useful one. The pins and the rooms away that it names aren't part of this check.
+  - "Too much to attend": the people are in each of those lessons or blocks. It may still be a room
+    that's short.
+  - "Can only use": those are exactly the rooms that the lessons can use.
+  - A count: the lessons can't avoid those periods, and need more than the periods hold. A block that's
+    short of rooms has more lessons for them than its meetings can seat.
+  - "The rooms are away": whenever the lesson could start, it or an elective of its block has no room.
+  - A bad pin: its room doesn't suit the lesson, the lesson can't be held then, or its block is pinned
+    to more periods than it has meetings.
+  - "Every way": those lessons can't be placed even by themselves, whichever lessons of their blocks
+    join them. Fewer might fail too.
 
 **Proved, for every school:**
 - If the files are accepted, the school has just the periods, breaks, rooms, people, times away,
-  lessons and pins that their lines give, and a timetable has each lesson where its line puts it. In
-  `--from`, each lesson gets the line with its kind, course and number, if there is one.
-- If the earlier timetable is valid, `solve` keeps it as it is. No revision has a needless change.
-- The list of changes is made from the timetable that was read and the one that was written, and a
-  lesson counts as kept exactly when it has its old period and room.
-- In a valid timetable, whenever one elective on a `block` line is taught, so are all the others. No
-  other lessons are made to run together.
-- In a valid timetable, no part of a lesson is in a room while that room is away.
-- The check finds no fault exactly when a timetable is valid, and each fault that it finds is real. A
-  split block's fault has exactly the lessons that start then, and the electives that have none. The
+  lessons and pins that their lines give. Only the electives on one `block` line have to run together,
+  and whenever one of them is taught, so are all the others.
+- A timetable that's read has each lesson where its line puts it. In `--from`, each lesson gets the
+  line with its kind, course and number, if there is one.
+- `check` finds no fault exactly when a timetable is valid, and each fault that it finds is real. (A
+  double is always taken to fill the week's next period, even after a break or a night.)
+- A split block's fault has exactly the lessons that start then, and the electives that have none. The
   fault for a room that's away has the first such period of its lesson.
-- `show` only draws valid timetables. Before they're laid out, a person's cells have the course and
-  room of each of their lessons, a room's cells have its courses, and no other cell has a lesson.
-  A room's cells say `(away)` whenever it is, and otherwise have a lesson or are free.
-- The checker of impossibility (src/refutation.stet) never accepts a complete argument against a school
-  that has a valid timetable, in any pairing.
-- The checker of reasons (src/cause.stet) never accepts a false one. People who have too much to attend
-  are in each of those lessons or blocks, the rooms are exactly those that the lessons can use, and the
-  lessons can't avoid those periods. The two totals follow from those, and from when the rooms are away.
-  A block that lacks rooms has more lessons for them than they hold in all its meetings. If a lesson's
-  rooms are said to be away whenever it could be held, then at each such time it has none, or an elective
-  of its block has none. A pin that's said to be in an unsuitable
-  room, or at a bad time, is. A block that's pinned apart has more pinned periods than meetings. Lessons
-  that "every way" fails can't be placed even by themselves, whichever lessons of their blocks join
-  them, though fewer might fail too. All of that takes the school's pins as given.
-- The searches take no more steps than the budget allows, and "still open" only comes after the
-  budget has said that it's spent.
-
-**Checked on every run, by that proved code:** the searches themselves aren't proved. It's proved that
-`solve` only writes a timetable that passed the check, and only reports "impossible" after the checkers
-accepted the argument and its reason. A bug in a search would stop the program, and not give a wrong
-verdict or reason.
+- `show` only draws valid timetables. A person's week has the course and room of each of their lessons,
+  a room's week has its courses, and neither has any other lesson. A room's week says `(away)` in the
+  periods when it's away, and otherwise has a lesson or is free.
+- If the earlier timetable is valid, `solve` keeps it as it is. No revision has a needless change.
+- A revision compares the timetable that it read with the one that it wrote, and a lesson counts as
+  kept exactly when it has its old period and room.
+- The searches take no more steps than the budget allows, and only say "still open" once the budget
+  reports that it's spent.
 
 **Only tested:**
 - Cutting the files into lines and fields, which files are accepted and which refused, writing the
   timetable file, the options, the early look at `--out`, and the exit codes.
-- That every split of a block is listed, once and in the week's order.
+- That the searches reach a verdict, and that the checks accept their true arguments and reasons.
+- That the budget is spent when your `--time` or `--steps` is up, and no sooner.
+- That `check` lists all of an invalid timetable's faults, each once and in order. It's only proved to
+  list at least one.
 - Which pins a reason "rests on": that the school is impossible with just those, and that a count needs
   each of them.
 - Which rooms a reason names as away: that each has a part in it, and that the school is impossible
-  even if no other room is ever away.
-- How few lessons a revision changes, which lines it drops, and the counts, order and wording of its
-  list of changes.
-- That broken pins are listed first, each once, and that a lesson whose room is away gets that fault
-  once, in its place.
+  even if no other room is ever away. "Every way" names none, even if they have a part in it.
 - That each of "the periods open to them" is open to one of the lessons.
-- The wording of faults and explanations. That includes picking out the people whom two lessons share,
-  and the teachers whose time away leaves a lesson no period.
-- The grids' layout and headings, and the teachers in a room's cells.
-- That the searches reach a verdict, and that the checkers accept their true arguments and reasons.
-- That the search stops when the time is up.
+- The wording of faults and reasons. That includes picking out the people whom two lessons share, and
+  the teachers whose time away leaves a lesson no period.
+- How few lessons a revision changes, and which lines it drops. That its list has every change, and
+  the list's counts, order and wording.
+- Which grids are printed, their layout and headings, and the teachers in a room's cells.
 
 src/drawn.tests draws thousands of small schools that use every kind of line and field. Their verdicts,
 timetable files, printed grids and explanations are compared with a slow model that tries everything,
