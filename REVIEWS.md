@@ -57,3 +57,107 @@ These follow README.md and NOTES.md, but could hurt a user. The worst is first.
    picks up a backup. Only the same file under two names is refused.
 6. **A double at the end of a day gets faults for the next morning.** Beside the true fault for Mon 2,
    `check` said "Hall is away during X #1 at Tue 1", and that it clashed with the lesson at Tue 1.
+
+## 2027-01-07, a second look
+
+Two bugs: a slow verdict, and rooms that a revision doesn't keep. I saw no panic, false "impossible" or
+damaged file. The bug and the six points above are still there, since the code hasn't changed.
+
+### What I tried
+- 600 schools of up to 42 classes that are never free, built around a known timetable. They had one or
+  two weeks, eight shapes of day, many doubles and blocks, part-time staff and shared teaching. Each was
+  solved within 3 s.
+- A revision of each, from that timetable with lines dropped, moved or swapped. None moved more than
+  three lessons beyond what the known repair does.
+- 590 of them with new pins, new time away or a room fewer, and 1,200 other schools with up to 25
+  random pins. Each got its verdict within 5 s.
+- Renaming days, periods and rooms under a timetable that's in use, and doubles that compete with singles.
+- 41 odd names in each of nine places, through `solve`, `check`, `show` and `--from`. Grids for days of
+  different shapes, and the limits of `--time`, `--steps` and `--seed`. Memory stayed under 2 MB in
+  small searches of 5 minutes.
+
+### Bug 1: minutes don't show that singles leave too few places for doubles
+
+    day Mon, Tue, Wed, Thu, Fri; periods 1, 2, 3 | 4, 5 | 6, 7
+    room Hall; seats 200; has floor
+    room R1, R2, R3; seats 30
+    teacher Head, Bolt, Owens
+    class 9A; students Ada
+    class 9B; students Ben
+    class 9C; students Cy
+    course Assembly; teacher Head; students 9C
+    course 9A Sport; teacher Bolt; students 9A
+    course 9B Sport; teacher Owens; students 9B
+    lessons Assembly; singles 5; seats 200
+    lessons 9A Sport; doubles 5; needs floor
+    lessons 9B Sport; doubles 6; needs floor
+    pin Assembly #1; at Mon 4
+    pin Assembly #2; at Tue 4
+    pin Assembly #3; at Wed 4
+    pin Assembly #4; at Thu 4
+    pin Assembly #5; at Fri 4
+
+**The right answer** is "impossible", within seconds. Assembly has the hall in period 4, which leaves it
+two doubles a day, and Sport needs 11. With the hall `away` at those times in place of Assembly, the
+program says "There are 11 doubles, but there's only space for 10" in 4 ms. The spec allows "still
+open", but the school has 16 lessons and no block, and the hall is needed for 27 of its 35 periods.
+
+**What it did:** "Still open" after 5 minutes, and after the default minute with seeds 2 and 3.
+
+It also happens with one class, a spare room and no pins:
+
+    day Mon, Tue, Wed, Thu, Fri; periods 1, 2 | 3, 4 | 5, 6
+    room R1, R2; seats 30
+    teacher Curie
+    teacher Hugo; away Mon 2, Tue 2, Wed 2, Thu 2, Fri 2, Mon 4, Tue 4, Wed 4, Thu 4, Fri 4, Mon 6, Tue 6, Wed 6, Thu 6, Fri 6
+    class 10A; students Ada, Ben
+    course French; teacher Hugo; students 10A
+    course Science; teacher Curie; students 10A
+    lessons French; singles 6
+    lessons Science; doubles 10
+
+Each lesson takes up one of the 15 pairs of periods, and there are 16 lessons. That was also still open
+after 5 minutes, and after the default minute with seeds 2 to 4.
+
+### Bug 2: lessons whose period is gone lose their rooms too
+
+    day Mon; periods 1
+    room R1, R2; seats 30
+    teacher Curie, Hugo
+    class 9A; students Ada, Ben
+    course Physics; teacher Curie; students Ada
+    course French; teacher Hugo; students Ben
+    lessons Physics, French; singles 1
+    block Options; electives Physics, French
+
+Revise it with `--from` this file, from when Monday had a second period:
+
+    single Physics #1; at Mon 2; in R2
+    single French #1; at Mon 2; in R1
+
+**The right answer** keeps Physics in R2 and French in R1, which `check` accepts. README.md says "If a
+line's period or room is gone, its lesson still tries to keep the other", as the owner's ticket did, and
+nothing else wants those rooms.
+
+**What it did:** the two lessons traded rooms, with each of seeds 1 to 100.
+
+    Physics #1: Mon 2 in R2 -> Mon 1 in R1
+    French #1: Mon 2 in R1 -> Mon 1 in R2
+
+In the school of 2,058 lessons in test/large_school.py, I renamed `Fri` to `Friday` and revised its
+timetable. All 438 of Friday's lessons could have kept their rooms, and 55 did. The timetables are valid
+and the changes are listed. Rule 11 in NOTES.md holds too, since no one lesson can go back by itself.
+
+### For the owner to decide
+These go on from the six above.
+
+7. **Blocks that each need most of the labs stay open,** much as README.md warns. Take three labs, a
+   week of `1, 2 | 3, 4 | 5, 6`, and four years that each have a block of two electives with `doubles 4;
+   needs lab`. Only one block fits at a time, so 16 doubles have 15 places. That was still open after
+   5 minutes, though the labs are needed for only 64 of their 90 periods.
+8. **A revision deletes your comments.** `solve --from week.txt --out week.txt`, as README.md shows it,
+   drops every `#` line that you added to week.txt, with no warning. It does so even when the timetable
+   is valid and every lesson is kept. Should it keep them, or README.md say that it doesn't?
+9. **An empty `--from` file is accepted.** `solve --from week.txt > week.txt` has the shell empty the
+   file first. The program then builds a new timetable and exits with 0, and the only sign that the one
+   in use is lost is "Kept 0" and "added 31". It can't save the file, but should it say that it's empty?
