@@ -714,3 +714,36 @@ test "a revision keeps the period of a lesson whose room is now away" with scena
       """
   })
 }
+
+const drama = """
+  day Mon, Tue; periods 1, 2
+  room Hall; seats 200; has stage
+  teacher Curie
+  class 9A; students Ada
+  course Drama; teacher Curie; students 9A
+  lessons Drama; singles 1; needs stage
+  """
+
+test "a comma in place of a semicolon doesn't lose time away" with scenarios {
+  (was, now, line) = each(
+    ("has stage", "has stage, away Mon, Tue 1", 2),
+    ("teacher Curie\n", "teacher Curie, away Mon\n", 3),
+  )
+
+  with_tool(() => {
+    write_file("school", drama.replace(was, now))
+    stderr = "timetable: school:{line}: \"away Mon\" needs a semicolon before it, and not a comma\n"
+    expect run_command("solve school") == CommandResult { exit_code: 2, stderr }
+  })
+}
+
+test "a name may look like a field, if it doesn't begin with just that word" with scenarios {
+  school = drama
+    .replace("has stage", "has stage, hassocks; away Mon")
+    .replace("teacher Curie\n", "teacher Curie, Away Coach; away Tue 1\n")
+    .replace("Curie; students", "Curie, Away Coach; students")
+
+  with_tool(() => {
+    expect solved_lines(school) == "single Drama #1; at Tue 2; in Hall\n"
+  })
+}
