@@ -1,5 +1,5 @@
 import random
-import ./drawn { draw }
+import ./drawn { draw, draw_with_rooms_away }
 
 const base = """
   day Mon, Tue; periods 1, 2 | 3
@@ -178,5 +178,24 @@ test "a note after any field of any line is refused, and one on its own line isn
 
     noted[at] = "{note.trim_prefix(";")}{note}\n{lines[at]}"
     expect parse([Source { name: "f", text: noted.join("\n") }]) == drawn.parsed()
+  }
+}
+
+test "a comma in place of any semicolon is refused, whatever the order of the fields" (seed: u64) {
+  set_time_limit(120s)
+  var rng = random.new(seed)
+  drawn = draw_with_rooms_away(edit rng)
+  lines = drawn.files.flat_map(file => file.text.lines().map(line => "{line}"))
+  for at, line in lines {
+    var fields = line.split(';').map(field => "{field.trim()}"), slipped = copy lines
+    rng.shuffle(edit fields[1..])
+    for field in 1..fields.size {
+      comma = [",", ", ", " ,\t"][rng.below(3)]
+      slipped[at] = fields[..field].join("; ") + comma + fields[field..].join("; ")
+      expect parse([Source { name: "f", text: slipped.join("\n") }]) fails InputError {
+        place: "f:{at + 1}",
+        ..,
+      }
+    }
   }
 }
