@@ -29,6 +29,11 @@ commas separate names, which may have spaces. A line that begins with `#` is a c
 needs a line of its own. On any other line, a `#` with a space or a tab before it and no digit straight
 after it is a mistake in the file, so `Lab #2` and `C# Club` are names and `gas # refitted` is refused.
 
+After a comma, a name that begins with one of these words and a space is a mistake too, since it's
+likely to need a semicolon: `has` or `away` on a `room` line, `away` on a `teacher` line, and `singles`,
+`doubles`, `needs` or `seats` on a `lessons` line. The match is exact, so `Away Coach` and `hassocks` are
+names. A semicolon that's simply left out may go unnoticed: `teacher Curie away Mon` is read as one name.
+
     day Mon, Tue; periods 1, 2 | 3, 4
     room Lab 1, Lab 2; seats 28; has lab, gas
     room Hall; seats 200; away Tue, Mon 4

@@ -79,6 +79,18 @@ pub fn Record.allow_only(self, keywords: [Str]) {
   }
 }
 
+// Fails if a name after a comma looks like one of these fields, which would otherwise be lost.
+pub fn Record.refuse_as_names(self, keywords: [Text]) {
+  for _, values in @fields {
+    for name in values.split(',').list()[1..] {
+      (word, rest) = name.trim().cut(' ')
+      if rest is not none and keywords.has(word) {
+        fail @error("\"{name.trim()}\" needs a semicolon before it, and not a comma")
+      }
+    }
+  }
+}
+
 // What a record says, for claims. A field that's left out has no text and no names, and counts
 // as 0.
 pub spec fn Record.field(self, keyword: Str) -> [u8] { @fields.get(keyword) else "" }

@@ -9,6 +9,16 @@ const max_lessons_on_a_line = 1000
 
 const kinds: List<Text> = ["day", "room", "teacher", "class", "course", "lessons", "block", "pin"]
 
+// A line would still be read if one of these fields were taken for a name.
+fn optional_fields(kind: Str) -> List<Text> {
+  match kind {
+    "room" => ["has", "away"]
+    "teacher" => ["away"]
+    "lessons" => ["singles", "doubles", "needs", "seats"]
+    else => []
+  }
+}
+
 pub fn parse(sources: [Source]) -> School {
   var lines = List<Record>()
   for source in sources {
@@ -17,6 +27,7 @@ pub fn parse(sources: [Source]) -> School {
         fail record.error("a line can't begin with \"{record.kind}\", only with {kinds.join(", ")}")
       }
 
+      record.refuse_as_names(optional_fields(record.kind))
       lines.push(record)
     }
   }

@@ -101,6 +101,19 @@ test error_of {
   "pin Physics #1; at Mon 1\npin Physics #1; in Lab" => `more:2: "Physics #1" is already pinned`
 }
 
+test error_of {
+  "room Hall, has stage; seats 9"                  => `more:1: "has stage" needs a semicolon before it, and not a comma`
+  "room Hall; seats 9,away  Mon"                   => `more:1: "away Mon" needs a semicolon before it, and not a comma`
+  "lessons Physics, singles 2"                     => `more:1: "singles 2" needs a semicolon before it, and not a comma`
+  "lessons Physics; singles 1, doubles 1"          => `more:1: "doubles 1" needs a semicolon before it, and not a comma`
+  "lessons Physics; singles 1, needs lab"          => `more:1: "needs lab" needs a semicolon before it, and not a comma`
+  "lessons Physics; singles 1; needs lab, seats 9" => `more:1: "seats 9" needs a semicolon before it, and not a comma`
+  "room Hall; seats 9; has away kit, away , has"   => "none"
+  "room Hall; seats 9; has stage, seats in rows"   => "none"
+  "teacher away coach, has been"                   => "none"
+  "class 7B; students Cy, away fan"                => "none"
+}
+
 test "a pin binds just its own lesson, to a period, a room or both" {
   school = with_lines("""
     pin Physics #4; in Lab; at Tue 1
