@@ -747,3 +747,29 @@ test "a name may look like a field, if it doesn't begin with just that word" wit
     expect solved_lines(school) == "single Drama #1; at Tue 2; in Hall\n"
   })
 }
+
+test "lessons whose period is gone keep their rooms" with scenarios {
+  school = """
+    day Mon; periods 1
+    room R1, R2; seats 30
+    teacher Curie, Hugo
+    class 9A; students Ada, Ben
+    course Physics; teacher Curie; students Ada
+    course French; teacher Hugo; students Ben
+    lessons Physics, French; singles 1
+    block Options; electives Physics, French
+    """
+
+  week = """
+    single Physics #1; at Mon 2; in R2
+    single French #1; at Mon 2; in R1
+    """
+
+  with_tool(() => {
+    expect revise(school, week) == """
+      Kept 0, moved 2, changed room 0, added 0, dropped 0.
+        Physics #1: Mon 2 in R2 -> Mon 1 in R2
+        French #1: Mon 2 in R1 -> Mon 1 in R1
+      """
+  })
+}

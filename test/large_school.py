@@ -239,6 +239,18 @@ def test_revising(school, busy):
         assert 2 <= revise(school, lines)[1] <= 10, (teacher, when)
 
 
+def test_renaming(school):
+    """The earlier timetable has another name for Friday, so every lesson could keep its room."""
+    with open("timetable.txt") as old, open("renamed.txt", "w") as new:
+        new.write(old.read().replace("; at Fri ", "; at Friday "))
+
+    earlier = read_lessons("renamed.txt")
+    gone = [label for label, (_, when, _) in earlier.items() if when.startswith("Friday")]
+    revised, _ = revise(school, school.lines, "renamed.txt")
+    kept = sum(revised[label][2] == earlier[label][2] for label in gone)
+    assert kept > len(gone) / 2, (kept, len(gone))
+
+
 def test_pins_and_a_useless_start(school):
     """A quarter of the lessons are pinned, and the earlier timetable has them all in one place."""
     lessons = read_lessons("timetable.txt")
@@ -370,6 +382,7 @@ def main():
     school.save("school.txt")
     busy = test_solving(school)
     test_revising(school, busy)
+    test_renaming(school)
     test_pins_and_a_useless_start(school)
     test_rooms_away()
     test_small_impossible_part()
