@@ -13,7 +13,10 @@ spec fn is_needed(school: School, earlier: Earlier, timetable: [Placement?], id:
   every other: List<Placement?> {
     if has_period_back(earlier, timetable, id, other)
         or has_room_back(earlier, timetable, id, other)
-        or has_block_back(school, earlier, timetable, id, other) {
+        or has_block_back(school, earlier, timetable, id, other)
+        or any partner in 0..timetable.size {
+          has_rooms_swapped(earlier, timetable, id, partner, other)
+        } {
       not rules.is_valid(school, other)
     }
   }
@@ -66,6 +69,34 @@ spec fn has_block_back(
         other[each] == timetable[each]
       }
     }
+}
+
+// In `other`, two lessons that start together have swapped rooms, and more are in their old ones.
+spec fn has_rooms_swapped(
+  earlier: Earlier,
+  timetable: [Placement?],
+  a: Int,
+  b: Int,
+  other: [Placement?],
+) -> Bool {
+  timetable.get(a) is some(some(a_at))
+    and timetable.get(b) is some(some(b_at))
+    and a_at.start == b_at.start
+    and is_swap(timetable, other, a, b)
+    and old_rooms(earlier, a, b_at) + old_rooms(earlier, b, a_at)
+      > old_rooms(earlier, a, a_at) + old_rooms(earlier, b, b_at)
+}
+
+// This is 1 if the lesson would be in its old room there, and otherwise 0.
+spec fn old_rooms(earlier: Earlier, id: Int, place: Placement) -> Int {
+  Int(earlier.lines.get(id) is some(some(line)) and line.room == place.room)
+}
+
+spec fn is_swap(timetable: [Placement?], other: [Placement?], a: Int, b: Int) -> Bool {
+  other.size == timetable.size
+    and other.get(a) == timetable.get(b)
+    and other.get(b) == timetable.get(a)
+    and every each in 0..timetable.size { each == a or each == b or other[each] == timetable[each] }
 }
 
 spec fn is_moved(earlier: Earlier, timetable: [Placement?], id: Int) -> Bool {

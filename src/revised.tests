@@ -3,7 +3,7 @@ import random { Rng }
 import ./model { Model, Slot }
 
 // A lesson's line in the earlier file. Its period or its room is none if that's gone.
-pub data OldSlot { start: Int?, room: Int? }
+pub data OldSlot { start: Int?, room: Int?, lost_time: Text = "Sun 1" }
 
 pub data OldWeek {
   slots: List<OldSlot?>,     // for each lesson
@@ -13,7 +13,7 @@ pub data OldWeek {
 
 fn Model.old_place(self, was: OldSlot) -> (Text, Text) {
   (
-    was.start.map(at => @week[at].label()) else "Sun 1",
+    was.start.map(at => @week[at].label()) else was.lost_time,
     was.room.map(at => @rooms[at].name) else "Hut",
   )
 }
@@ -48,6 +48,20 @@ pub fn draw_old_week(model: Model, slots: [Slot], edit rng: Rng) -> OldWeek {
   week
 }
 
+// Gives about half of the periods a name that the school doesn't have.
+pub fn OldWeek.lose_periods(edit self, model: Model, edit rng: Rng) {
+  for start, period in model.week {
+    if rng.chance(0.5) { continue }
+    @text = @text.replace("at {period.label()};", "at Old {start};")
+    for edit line in @dropped { line = line.replace(": {period.label()} in", ": Old {start} in") }
+    for edit slot in @slots {
+      if slot is some(was) and was.start == start {
+        slot = OldSlot { start: none, room: was.room, lost_time: "Old {start}" }
+      }
+    }
+  }
+}
+
 fn OldWeek.is_moved(self, slot: Slot) -> Bool {
   @slots[slot.lesson] is some(was) and was.start != slot.start
 }
@@ -55,6 +69,8 @@ fn OldWeek.is_moved(self, slot: Slot) -> Bool {
 fn OldWeek.is_kept(self, slot: Slot) -> Bool {
   @slots[slot.lesson] == OldSlot { start: slot.start, room: slot.room }
 }
+
+fn OldWeek.has_old_room(self, slot: Slot) -> Bool { @slots[slot.lesson]?.room == slot.room }
 
 // Returns how many lessons changed period, and how many only changed room.
 pub fn OldWeek.cost(self, slots: [Slot]) -> (Int, Int) {
@@ -81,6 +97,13 @@ pub fn OldWeek.has_needless_change(self, model: Model, slots: [Slot]) -> Bool {
   for slot in slots {
     was = @slots[slot.lesson] else continue
     if was.room is some(room) and room != slot.room { undoings.push([Slot { ..slot, room }]) }
+    for other in slots.filter(other => other.start == slot.start) {
+      swapped = [Slot { ..slot, room: other.room }, Slot { ..other, room: slot.room }]
+      if swapped.count(each => @has_old_room(each)) > [slot, other].count(each => @has_old_room(each)) {
+        undoings.push(swapped)
+      }
+    }
+
     if not @is_moved(slot) { continue }
     for other in model.slots(slot.lesson) {
       if other.start == was.start { undoings.push([other]) }
@@ -113,9 +136,13 @@ pub fn OldWeek.can_change_less(self, model: Model, slots: [Slot]) -> Bool {
     .any(paired => @can_choose_below(paired, options, slots.sum(slot => @price(slot))))
 }
 
-// A drawn school has so few lessons that all of their rooms are worth less than one period.
+// Periods come first, then the rooms of the lessons that keep theirs, and then the rooms of those
+// whose period is gone. A drawn school has so few lessons that 100 outweighs all of them.
 fn OldWeek.price(self, slot: Slot) -> Int {
-  if @slots[slot.lesson] is none or @is_kept(slot) { 0 } else if @is_moved(slot) { 100 } else { 1 }
+  was = @slots[slot.lesson] else return 0
+  if @is_kept(slot) { return 0 }
+  if not @is_moved(slot) { return 100 }
+  10_000 + Int(was.start is none and not @has_old_room(slot))
 }
 
 fn OldWeek.can_choose_below(

@@ -403,6 +403,20 @@ test "a revision takes lessons out of rooms that are away, and nearly always cha
   expect solved_count > 300 and misses <= solved_count / 100
 }
 
+test "lessons whose period is gone nearly always keep as many rooms as any could" {
+  set_time_limit(120s)
+  var rng = random.new(17), solved_count = 0, misses = 0
+  for _ in 0..1500 {
+    var (drawn, week) = draw_revision(edit rng, :tight)
+    week.lose_periods(Model(drawn), edit rng)
+    slots = expect_right_revision(drawn, week, 1) else continue
+    solved_count += 1
+    misses += Int(week.can_change_less(Model(drawn), slots))
+  }
+
+  expect solved_count > 400 and misses <= solved_count / 100
+}
+
 test "a smaller budget gives the same revision or leaves it open" (seed: u64) {
   set_time_limit(120s)
   var rng = random.new(seed), ample = Budget(1h, 1_000_000)
