@@ -22,7 +22,8 @@ None.
 10. A pinned lesson is always where I pinned it.
 11. A revision makes no needless change. A valid timetable stays as it is. Otherwise, with all else left
     in place, no moved lesson could go back to its old period in any room, no lesson could have its old
-    room back, and a block's moved lessons that start together couldn't all go back to their old places.
+    room back, a block's moved lessons that start together couldn't all go back to their old places, and
+    no two lessons that start together could swap rooms so that more are in their old ones.
 12. A revision lists exactly the changes that it made.
 13. No lesson is ever in a room while that room is away.
 14. A room's grid shows `(away)` in exactly the periods that I listed for it.

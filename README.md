@@ -94,7 +94,8 @@ change the fewest rooms. It's only a preference: pins outrank it, and it never m
   line's period or room is gone, its lesson still tries to keep the other.
 - No change is needless. With all else left in place, no moved lesson could go back to its old period
   in any room, no lesson could have its old room back, and a block's moved lessons that start together
-  couldn't all go back to their old places.
+  couldn't all go back to their old places. Nor could two lessons that start together swap rooms so that
+  more are in their old ones.
 - The changes may not be the fewest, so another `--seed` can do better, above all when a block moves.
   If no search near the earlier timetable succeeds, most lessons may move.
 - The search goes on past its first timetable, for a second or two in a large school, to look for fewer

@@ -138,6 +138,7 @@ pub fn take_back(school: School, earlier: Earlier, edit timetable: Timetable) {
       timetable = with_period_back(school, earlier, timetable, id)
         else with_block_back(school, earlier, timetable, id)
         else with_room_back(school, earlier, timetable, id)
+        else with_rooms_swapped(school, earlier, timetable, id)
         else continue
       is_changed = true
     }
@@ -235,6 +236,43 @@ fn with_room_back(
   (room, placed) = (try earlier.lines[id]?.room, try timetable[id])
   if room == placed.room { return none }
   with_lesson_at(school, timetable, id, Placement { ..placed, room })
+}
+
+fn with_rooms_swapped(
+  school: School,
+  earlier: Earlier,
+  timetable: [Placement?],
+  id: Size,
+) -> Timetable? {
+  require timetable.size == school.lessons.size,
+    earlier.lines.size == timetable.size,
+    id < timetable.size
+  claim if result is some(other) { other.size == timetable.size }
+  claim every other: List<Placement?> {
+    every partner in 0..timetable.size {
+      if result is none and has_rooms_swapped(earlier, timetable, id, partner, other) {
+        not rules.is_valid(school, other)
+      }
+    }
+  }
+
+  // A swap only gains if neither lesson has its old room to lose.
+  (wanted, own) = (earlier.lines[id]?.room, try timetable[id])
+  if wanted == own.room { return none }
+  for partner, place in timetable {
+    theirs = place else continue
+    if theirs.start != own.start { continue }
+    they_want = earlier.lines[partner]?.room
+    if they_want == theirs.room or (wanted != theirs.room and they_want != own.room) { continue }
+
+    var changed = copy timetable
+    changed.swap(id, partner)
+    if not faults.involve(school, changed, id) and not faults.involve(school, changed, partner) {
+      return changed
+    }
+  }
+
+  none
 }
 
 fn with_block_back(
