@@ -83,7 +83,8 @@ The timetable file has a line for each lesson. A double is listed at its first p
 
 The earlier timetable may have faults, or leave lessons out. If it's valid, nothing changes, whatever
 the seed or budget. Otherwise `solve` aims to move the fewest lessons to another period, and then to
-change the fewest rooms. It's only a preference: pins outrank it, and it never makes a school impossible.
+change the fewest rooms. After that, it aims to keep the rooms of lessons whose period is gone. It's only
+a preference: pins outrank it, and it never makes a school impossible.
 
 - **Renumbering affects a revision.** Lines match lessons by kind, course and number. If you add, remove
   or reorder a course's lessons anywhere but at the end, the later ones get new numbers, and so another

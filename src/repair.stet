@@ -225,16 +225,18 @@ fn Repair.choose_start(edit self, puzzle: Puzzle, meeting: Size) -> Size? {
   starts.sort_by(start => costs[start])
 
   // Rooms are slow to try and only add to the cost, so stop once no start can beat the best.
-  var best: Size? = none, least = Int.max_value()
+  // The rooms of lessons whose period is gone only settle a tie.
+  var best: Size? = none, least = (Int.max_value(), 0)
   for start in starts {
-    if costs[start] >= least { break }
+    if (costs[start], 0) >= least { break }
     _ = @evict_rivals(puzzle, meeting, start)
-    changed_rooms = @rooms.changed_rooms()
+    (changed_rooms, lost_stray_rooms) = (@rooms.changed_rooms(), @rooms.lost_stray_rooms)
     if @find_rooms(puzzle, meeting, start) is some(evicted) {
       cost = costs[start]
         + evicted.sum(other => @eviction_cost(other))
         + (@rooms.changed_rooms() - changed_rooms)
-      if cost < least { (best, least) = (start, cost) }
+      score = (cost, @rooms.lost_stray_rooms - lost_stray_rooms)
+      if score < least { (best, least) = (start, score) }
     }
 
     @rooms.undo(puzzle)

@@ -134,13 +134,21 @@ fn retry_style(edit rng: Rng) -> Style {
 fn most_to_keep(puzzle: Puzzle, homes: [Home]) -> Kept {
   var most = Kept {}
   for lesson, home in homes {
-    start = home.start else continue
+    start = home.start else {
+      if home.room is some(room) and could_ever_have(puzzle, lesson, room) { most.stray_rooms += 1 }
+      continue
+    }
+
     if not puzzle.starts_for(lesson).has(start) { continue }
     most.periods += 1
     if home.room is some(room) and puzzle.rooms_at(lesson, start).has(room) { most.rooms += 1 }
   }
 
   most
+}
+
+fn could_ever_have(puzzle: Puzzle, lesson: Size, room: Size) -> Bool {
+  puzzle.starts_for(lesson).any(start => puzzle.rooms_at(lesson, start).has(room))
 }
 
 fn changed_meetings(puzzle: Puzzle, repair: Repair) -> List<Size> {

@@ -13,8 +13,9 @@ import ./school { Placement, Timetable }
 const full_reach: u8 = 255
 const longer_reaches: [u8; 5] = [2, 3, 4, 8, full_reach]
 
-// How many lessons have their old periods, and how many of those have their old rooms too.
-pub data Kept { periods: Int = 0, rooms: Int = 0 }
+// How many lessons have their old periods, how many of those have their old rooms too, and how many
+// strays have their old rooms. A stray is a lesson whose old period is gone.
+pub data Kept { periods: Int = 0, rooms: Int = 0, stray_rooms: Int = 0 }
 
 pub Kept is Ordered
 
@@ -28,6 +29,7 @@ pub type RoomPlan {
   journal: List<Change> = [],
   homes: List<Home> = [],  // for each lesson, if this is a revision
   pub readonly kept: Kept = Kept {},
+  pub readonly lost_stray_rooms: Int = 0,  // how many strays are in other rooms than their old ones
   tried_reach: List<u8>,  // for each room, how hard the current search has tried to clear it
   meeting: Size = 0,      // the one that the current call of `seat` is for
   // After `seat` has failed, these are the lessons that it tried to move, or wanted to swap with.
@@ -51,7 +53,7 @@ pub fn RoomPlan.timetable(self) -> Timetable {
 }
 
 pub fn RoomPlan.set_homes(edit self, take homes: List<Home>) {
-  (@homes, @kept) = (homes, Kept {})
+  (@homes, @kept, @lost_stray_rooms) = (homes, Kept {}, 0)
   for lesson in 0..@placements.size { @count_kept(lesson, 1) }
 }
 
@@ -65,9 +67,19 @@ pub fn RoomPlan.is_at_home(self, lesson: Size) -> Bool {
   @has_old_period(lesson) and @homes[@taught[lesson]].room == @placements[lesson]?.room
 }
 
+// Returns the lesson's old room, if it's a stray.
+fn RoomPlan.stray_room(self, lesson: Size) -> Size? {
+  home = try @homes.get(@taught[lesson])
+  if home.start is none { home.room } else { none }
+}
+
 pub fn RoomPlan.changed_rooms(self) -> Int { @kept.periods - @kept.rooms }
 
 fn RoomPlan.count_kept(edit self, lesson: Size, change: Int) {
+  if @stray_room(lesson) is some(room) and @placements[lesson] is some(placed) {
+    if placed.room == room { @kept.stray_rooms += change } else { @lost_stray_rooms += change }
+  }
+
   if not @has_old_period(lesson) { return }
   @kept.periods += change
   if @is_at_home(lesson) { @kept.rooms += change }
@@ -216,11 +228,12 @@ fn RoomPlan.seat_by_moving(
   reach: u8,
 ) -> Bool {
   if @homes.get(@taught[lesson]) is some(home)
-      and home.start == start
+      and (home.start is none or home.start == start)
       and home.room is some(room)
-      and puzzle.rooms_for[@taught[lesson]].has(room)
-      and @try_room(puzzle, lesson, Placement { start, room }, reach) {
-    return true
+      and puzzle.rooms_for[@taught[lesson]].has(room) {
+    // A stray's room isn't worth putting another lesson out of its home.
+    home_reach: u8 = if home.start is none { 1 } else { reach }
+    if @try_room(puzzle, lesson, Placement { start, room }, home_reach) { return true }
   }
 
   last = start + puzzle.length_of(lesson) - 1
