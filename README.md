@@ -93,6 +93,8 @@ a preference: pins outrank it, and it never makes a school impossible.
   as well.
 - A line that matches no lesson is listed as `-> dropped`, and a lesson with no line as `new ->`. If a
   line's period or room is gone, its lesson still tries to keep the other.
+- If you rename a day or a period, its lessons count as moved. The search begins with a guess at the new
+  name, so they usually keep their rooms.
 - No change is needless. With all else left in place, no moved lesson could go back to its old period
   in any room, no lesson could have its old room back, and a block's moved lessons that start together
   couldn't all go back to their old places. Nor could two lessons that start together swap rooms so that

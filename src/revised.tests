@@ -53,7 +53,10 @@ pub fn OldWeek.lose_periods(edit self, model: Model, edit rng: Rng) {
   for start, period in model.week {
     if rng.chance(0.5) { continue }
     @text = @text.replace("at {period.label()};", "at Old {start};")
-    for edit line in @dropped { line = line.replace(": {period.label()} in", ": Old {start} in") }
+    for edit line in @dropped {
+      line = line.replace(": {period.label()} in", ": Old {start} in")
+    }
+
     for edit slot in @slots {
       if slot is some(was) and was.start == start {
         slot = OldSlot { start: none, room: was.room, lost_time: "Old {start}" }
@@ -99,7 +102,8 @@ pub fn OldWeek.has_needless_change(self, model: Model, slots: [Slot]) -> Bool {
     if was.room is some(room) and room != slot.room { undoings.push([Slot { ..slot, room }]) }
     for other in slots.filter(other => other.start == slot.start) {
       swapped = [Slot { ..slot, room: other.room }, Slot { ..other, room: slot.room }]
-      if swapped.count(each => @has_old_room(each)) > [slot, other].count(each => @has_old_room(each)) {
+      if swapped.count(each => @has_old_room(each))
+          > [slot, other].count(each => @has_old_room(each)) {
         undoings.push(swapped)
       }
     }

@@ -4,6 +4,7 @@ import random { Rng }
 import ./budget { Budget }
 import ./earlier { Earlier, Home }
 import ./puzzle { Puzzle, ids_below }
+import ./renaming
 import ./repair { Repair, Style }
 import ./room_plan { Kept }
 import ./school { Placement, School, Timetable }
@@ -42,7 +43,8 @@ pub fn attempt(
   for at, style in styles {
     if budget.is_spent or (round > 0 and at != round % styles.size) { continue }
     var repair = Repair(school, puzzle, style, rng.next())
-    repair.start_from(puzzle, earlier.homes(), edit budget)
+    repair.start_from(puzzle, renaming.likely_homes(school, puzzle, earlier), edit budget)
+    repair.aim_for(puzzle, earlier.homes())
     if repair.run(puzzle, steps, edit budget) is some(timetable) { return timetable }
   }
 
@@ -78,7 +80,8 @@ pub fn improve(
   for at in 0..max_fresh_starts {
     if best.rooms.kept == ideal or budget.steps - first_step >= max_improving_steps { break }
     var fresh = Repair(school, puzzle, styles[at % styles.size], rng.next())
-    fresh.start_from(puzzle, homes, edit budget)
+    fresh.start_from(puzzle, renaming.likely_homes(school, puzzle, earlier), edit budget)
+    fresh.aim_for(puzzle, homes)
     found = fresh.run(
       puzzle,
       min(fresh_steps_per_meeting * puzzle.meetings.size, max_improving_steps / 4),

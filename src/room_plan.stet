@@ -31,7 +31,7 @@ pub type RoomPlan {
   pub readonly kept: Kept = Kept {},
   pub readonly lost_stray_rooms: Int = 0,  // how many strays are in other rooms than their old ones
   tried_reach: List<u8>,  // for each room, how hard the current search has tried to clear it
-  meeting: Size = 0,      // the one that the current call of `seat` is for
+  meeting: Size = 0,  // the one that the current call of `seat` is for
   // After `seat` has failed, these are the lessons that it tried to move, or wanted to swap with.
   pub readonly in_the_way: List<Size> = [],
 }

@@ -240,15 +240,18 @@ def test_revising(school, busy):
 
 
 def test_renaming(school):
-    """The earlier timetable has another name for Friday, so every lesson could keep its room."""
-    with open("timetable.txt") as old, open("renamed.txt", "w") as new:
-        new.write(old.read().replace("; at Fri ", "; at Friday "))
+    """The earlier timetable has other names for some periods, so every lesson could keep its room."""
+    def rooms(lessons):
+        return {label: room for label, (_, _, room) in lessons.items()}
 
-    earlier = read_lessons("renamed.txt")
-    gone = [label for label, (_, when, _) in earlier.items() if when.startswith("Friday")]
-    revised, _ = revise(school, school.lines, "renamed.txt")
-    kept = sum(revised[label][2] == earlier[label][2] for label in gone)
-    assert kept > len(gone) / 2, (kept, len(gone))
+    for name, old_name in [("; at Fri ", "; at Friday "), (" 3; in", " Noon; in"), ("; at ", "; at Old ")]:
+        with open("timetable.txt") as file, open("renamed.txt", "w") as renamed:
+            text = file.read()
+            renamed.write(text.replace(name, old_name))
+
+        revised, moved = revise(school, school.lines, "renamed.txt")
+        assert moved == text.count(name), name
+        assert rooms(revised) == rooms(read_lessons("renamed.txt")), name
 
 
 def test_pins_and_a_useless_start(school):
