@@ -773,3 +773,69 @@ test "lessons whose period is gone keep their rooms" with scenarios {
       """
   })
 }
+
+// Returns the reason, which has to come before any search could have found it.
+fn why_impossible(school: Str) -> Text {
+  write_file("school", school)
+  result = run_command("solve school --steps 100")
+  expect result.exit_code == 1 and result.stdout == ""
+  result.stderr.trim_prefix("Impossible: no timetable exists.\n").trim_end()
+}
+
+test "pinned singles leave the hall too few places for doubles" with scenarios {
+  school = """
+    day Mon, Tue, Wed, Thu, Fri; periods 1, 2, 3 | 4, 5 | 6, 7
+    room Hall; seats 200; has floor
+    room R1, R2, R3; seats 30
+    teacher Head, Bolt, Owens
+    class 9A; students Ada
+    class 9B; students Ben
+    class 9C; students Cy
+    course Assembly; teacher Head; students 9C
+    course 9A Sport; teacher Bolt; students 9A
+    course 9B Sport; teacher Owens; students 9B
+    lessons Assembly; singles 5; seats 200
+    lessons 9A Sport; doubles 5; needs floor
+    lessons 9B Sport; doubles 6; needs floor
+    pin Assembly #1; at Mon 4
+    pin Assembly #2; at Tue 4
+    pin Assembly #3; at Wed 4
+    pin Assembly #4; at Thu 4
+    pin Assembly #5; at Fri 4
+    """
+
+  with_tool(() => {
+    expect why_impossible(school) == """
+      Too many lessons can only use Hall.
+      There are 16 lessons, but there's only space for 15.
+        The 5 singles: Assembly (5)
+        The 11 doubles: 9A Sport (5) and 9B Sport (6)
+        Each would have to fill one of: Mon 2, Mon 4, Mon 7, Tue 2, Tue 4, Tue 7, Wed 2, Wed 4, Wed 7, Thu 2, Thu 4, Thu 7, Fri 2, Fri 4, Fri 7
+      That rests on where Assembly #1, Assembly #2, Assembly #3, Assembly #4 and Assembly #5 are pinned.
+      """
+  })
+}
+
+test "singles that can't share a pair leave a class too few places for doubles" with scenarios {
+  school = """
+    day Mon, Tue, Wed, Thu, Fri; periods 1, 2 | 3, 4 | 5, 6
+    room R1, R2; seats 30
+    teacher Curie
+    teacher Hugo; away Mon 2, Tue 2, Wed 2, Thu 2, Fri 2, Mon 4, Tue 4, Wed 4, Thu 4, Fri 4, Mon 6, Tue 6, Wed 6, Thu 6, Fri 6
+    class 10A; students Ada, Ben
+    course French; teacher Hugo; students 10A
+    course Science; teacher Curie; students 10A
+    lessons French; singles 6
+    lessons Science; doubles 10
+    """
+
+  with_tool(() => {
+    expect why_impossible(school) == """
+      There's too much for Ada and Ben to attend.
+      There are 16 lessons, but there's only space for 15.
+        The 6 singles: French (6)
+        The 10 doubles: Science (10)
+        Each would have to fill one of: Mon 1, Mon 3, Mon 5, Tue 1, Tue 3, Tue 5, Wed 1, Wed 3, Wed 5, Thu 1, Thu 3, Thu 5, Fri 1, Fri 3, Fri 5
+      """
+  })
+}
