@@ -1,5 +1,7 @@
+import random
 import ./fixtures { school_of, small_school, three_sciences }
 import ./refutation { Refutation }
+import ./tight { Tight, draw_pinned_singles, draw_singles_apart }
 
 // Returns the cause, having checked the argument for it.
 fn cause_of(text: Str) -> Cause? {
@@ -7,7 +9,7 @@ fn cause_of(text: Str) -> Cause? {
   var budget = Budget(1h, none), refutation = Refutation(school)
   argument = try find_argument(school, Puzzle(school), edit budget)
   for step in argument.steps { expect refutation.accept(step) }
-  expect refutation.is_complete()
+  expect refutation.is_complete() and argument.cause.is_confirmed(refutation)
   argument.cause
 }
 
@@ -55,4 +57,15 @@ test "rooms that are only overloaded when they're taken together" {
   }
 
   expect cause_of(text) is some(:rooms_overloaded(crowd)) and crowd.rooms == [0, 1, 2]
+}
+
+fn expect_exact_count(school: Tight) {
+  expect cause_of(school.possible) is none and cause_of(school.impossible) is not none
+}
+
+test "a count shows when singles leave one place too few for doubles" (seed: u64) {
+  set_time_limit(120s)
+  var rng = random.new(seed)
+  expect_exact_count(draw_pinned_singles(edit rng))
+  expect_exact_count(draw_singles_apart(edit rng))
 }
