@@ -111,15 +111,13 @@ spec fn are_rivals(school: School, crowd: Crowd) -> Bool {
 }
 
 // Wherever a lesson can start, it fills its share of the periods, and they don't hold all the
-// shares. Either each share is a whole lesson, or each is half of a double.
+// shares. Either each share is a whole lesson, or each is one period.
 pub spec fn is_overload(school: School, crowd: Crowd) -> Bool {
   (every share in crowd.shares { always_fills(school, crowd.periods, share) })
     and is_ascending(crowd.periods)
     and crowd.shares.sum(share => Int(share.periods)) > space_for(school, crowd)
     and ((every share in crowd.shares { share.periods == school.lessons[share.lesson].length })
-      or every share in crowd.shares {
-        share.periods == 1 and school.lessons[share.lesson].length == 2
-      })
+      or every share in crowd.shares { share.periods == 1 })
 }
 
 spec fn always_fills(school: School, periods: [Size], share: Share) -> Bool {
@@ -224,7 +222,7 @@ fn check_overload(known: Facts, crowd: Crowd) -> Bool {
   check_ascending(crowd.periods)
     and crowd.shares.sum(share => Int(share.periods)) > crowd.space(known.school)
     and (crowd.shares.all(share => share.periods == lessons[share.lesson].length)
-      or crowd.shares.all(share => share.periods == 1 and lessons[share.lesson].length == 2))
+      or crowd.shares.all(share => share.periods == 1))
 }
 
 fn check_share(known: Facts, crowd: Crowd, share: Share) -> Bool {

@@ -105,6 +105,7 @@ fn from_crowd(puzzle: Puzzle, cause: Cause, crowd: Crowd) -> Argument {
 fn crowd_among(puzzle: Puzzle, lessons: [Size], rooms: List<Size>?) -> Crowd? {
   pending = lessons.map(lesson => Pending { lesson, starts: puzzle.starts_for(lesson) })
   crowding.in_week(puzzle, pending, rooms, :wide)
+    else crowding.of_singles_and_doubles(puzzle, pending, rooms)
 }
 
 // Looks for a reason why the meeting couldn't be held even in an empty week.

@@ -1,16 +1,16 @@
 // Tells the scheduler why no timetable was made.
 import ./cause { Cause, is_overload, is_true }
-import ./crowd { Crowd, space_for }
+import ./crowd { Crowd, Share, space_for }
 import ./faults
 import ./room_blame
-import ./school { School }
+import ./school { Length, School }
 import ./turns { Turns }
 import ./wording { series, short_series }
 
 // A longer list of courses than this wouldn't be read.
 const max_courses = 30
 
-type Totals { counts_doubles: Bool, needed: Int, available: Int }
+type Totals { counts_lessons: Bool, needed: Int, available: Int }
 
 pub fn of_open(school: School, steps: Size, hardest: [Size]) -> Text {
   var text = "Still open: the budget ran out after {steps.with_noun("step", "steps")}.\n"
@@ -167,20 +167,19 @@ fn pinned_apart(school: School, lessons: [Size]) -> Text {
     """
 }
 
-// Returns what a crowd needs and what it has, which is counted in doubles or else in periods.
+// Returns what a crowd needs and what it has, which is counted in lessons or else in periods.
 fn totals(school: School, crowd: Crowd) -> Totals {
   proved require is_overload(school, crowd)
   claim result.needed > result.available
   claim result.available == space_for(school, crowd)
-  claim if result.counts_doubles {
+  claim if result.counts_lessons {
     result.needed == crowd.shares.size
-      and every share in crowd.shares { school.lessons[share.lesson].length == 2 }
   } else {
     result.needed == crowd.shares.sum(share => school.lessons.get(share.lesson)?.length else 0)
   }
 
   Totals {
-    counts_doubles: crowd.shares.any(share => share.periods < school.lessons[share.lesson].length),
+    counts_lessons: crowd.shares.any(share => share.periods < school.lessons[share.lesson].length),
     needed: crowd.shares.sum(share => Int(share.periods)),
     available: crowd.space(school),
   }
@@ -190,29 +189,48 @@ fn totals(school: School, crowd: Crowd) -> Totals {
 fn shortfall(school: School, crowd: Crowd) -> Text {
   proved require is_overload(school, crowd)
 
-  Totals { counts_doubles, needed, available } = totals(school, crowd)
+  Totals { counts_lessons, needed, available } = totals(school, crowd)
   periods = period_names(school, crowd.periods)
-  names = crowd.shares.map(share => {
-    if crowd.rooms is none {
-      meeting_name(school, share.lesson)
-    } else {
-      school.lessons[share.lesson].course
-    }
-  })
+  (singles, doubles) = (of_length(school, crowd, 1), of_length(school, crowd, 2))
+  if not counts_lessons {
+    return """
+      The lessons need {needed} periods, but there's only space for {available}.
+        The lessons: {tally_shares(school, crowd, crowd.shares)}
+        The periods open to them: {periods}
+      """
+  }
 
-  if counts_doubles {
+  if singles.is_empty() {
     return """
       There are {needed} doubles, but there's only space for {available}.
-        The doubles: {tally(names)}
+        The doubles: {tally_shares(school, crowd, doubles)}
         Each would have to fill one of: {periods}
       """
   }
 
   """
-    The lessons need {needed} periods, but there's only space for {available}.
-      The lessons: {tally(names)}
-      The periods open to them: {periods}
+    There are {needed} lessons, but there's only space for {available}.
+      The {singles.size.with_noun("single", "singles")}: {tally_shares(school, crowd, singles)}
+      The {doubles.size.with_noun("double", "doubles")}: {tally_shares(school, crowd, doubles)}
+      Each would have to fill one of: {periods}
     """
+}
+
+fn of_length(school: School, crowd: Crowd, length: Length) -> List<Share> {
+  claim result.is_empty()
+    == every share in crowd.shares { school.lessons[share.lesson].length != length }
+
+  crowd.shares.filter(share => school.lessons[share.lesson].length == length)
+}
+
+fn tally_shares(school: School, crowd: Crowd, shares: [Share]) -> Text {
+  tally(shares.map(share => {
+    if crowd.rooms is none {
+      meeting_name(school, share.lesson)
+    } else {
+      school.lessons[share.lesson].course
+    }
+  }))
 }
 
 // Lists each name once, with how often it appears.

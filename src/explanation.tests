@@ -1,6 +1,5 @@
 import random
 import ./budget { Budget }
-import ./crowd { Share }
 import ./drawn { DrawnSchool, draw, draw_pinned, draw_with_rooms_away }
 import ./fixtures { school_of, small_school, three_sciences }
 import ./model { Model, ModelLesson, ModelRoom, Slot }
@@ -377,9 +376,21 @@ fn Model.expected_sum(self, crowd: Crowd, names: [Text], space: Int) -> Text {
   }
 
   expect lessons.size > space
-  for lesson in lessons {
-    expect lesson.length == 2
-    expect @starts_of(lesson).all(start => crowd.periods.has(start) or crowd.periods.has(start + 1))
+  var singles = List<Text>(), doubles = List<Text>()
+  for at, lesson in lessons {
+    expect @starts_of(lesson)
+      .all(start => crowd.periods.has(start) or crowd.periods.has(start + lesson.length - 1))
+    if lesson.length == 1 { singles.push(names[at]) } else { doubles.push(names[at]) }
+  }
+
+  expect not doubles.is_empty()
+  if not singles.is_empty() {
+    return """
+      There are {lessons.size} lessons, but there's only space for {space}.
+        The {singles.size} single{if singles.size > 1 { "s" } else { "" }}: {counted(singles)}
+        The {doubles.size} double{if doubles.size > 1 { "s" } else { "" }}: {counted(doubles)}
+        Each would have to fill one of: {@times(crowd.periods)}
+      """
   }
 
   """
@@ -657,7 +668,7 @@ test "with pins too, an explanation is as the model says, and names the pins tha
 
   for words in [
     "but is pinned in", "but it's a double", "away during it", "different periods", "is pinned.",
-    "are pinned.",
+    "are pinned.", "The 1 single",
   ] {
     expect all_text.contains(words)
   }

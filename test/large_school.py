@@ -307,6 +307,33 @@ def test_small_impossible_part():
     assert why.endswith("  Ring 0 (1), Ring 1 (1), Ring 2 (1), Ring 3 (1) and Ring 4 (1)\n"), why
 
 
+def why_impossible_beside_the_school(lines):
+    with open("part.txt", "w") as file:
+        file.write("\n".join(["class Evening; students V0, V1, V2", *lines]))
+    return run(1, "solve", "school.txt", "part.txt", "--steps", "3000").stderr
+
+
+def test_singles_that_crowd_out_doubles():
+    """Pinned singles take 5 of the hall's 15 pairs of periods, and a visitor's take 6 of a class's."""
+    why = why_impossible_beside_the_school(
+        ["room Hall; seats 200; has floor", "teacher Head, Bolt"]
+        + ["course Assembly; teacher Head; students V0", "lessons Assembly; singles 5; seats 200"]
+        + ["course Dance; teacher Bolt; students V1", "lessons Dance; doubles 11; needs floor"]
+        + [f"pin Assembly #{n + 1}; at {day} {n + 1}" for n, day in enumerate(DAYS)]
+    )
+    assert "only use Hall.\nThere are 16 lessons, but there's only space for 15." in why, why
+    assert why.endswith("Assembly #4 and Assembly #5 are pinned.\n"), why
+
+    away = ", ".join(f"{day} {period}" for day in DAYS for period in (2, 3, 6))
+    why = why_impossible_beside_the_school(
+        [f"teacher Hugo; away {away}", "teacher Curie, Monet"]
+        + ["course Latin; teacher Hugo; students Evening", "lessons Latin; singles 6"]
+        + ["course Botany; teacher Curie; students Evening", "lessons Botany; doubles 10"]
+        + ["course Drawing; teacher Monet; students Evening", "lessons Drawing; singles 4"]
+    )
+    assert "The 6 singles: Latin (6)\n  The 10 doubles: Botany (10)\n" in why, why
+
+
 def test_taking_turns():
     """Five blocks of twelve sets list their lab lessons first, and keep four labs busy all week."""
     def solve(expected_code, lab_lessons):
@@ -389,6 +416,7 @@ def main():
     test_pins_and_a_useless_start(school)
     test_rooms_away()
     test_small_impossible_part()
+    test_singles_that_crowd_out_doubles()
     test_taking_turns()
     test_paired_by_hand()
     test_time_budget()
