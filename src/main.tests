@@ -839,3 +839,28 @@ test "singles that can't share a pair leave a class too few places for doubles" 
       """
   })
 }
+
+test "a block's rooms are too seldom in together" with scenarios {
+  school = """
+    day Mon, Tue, Wed, Thu, Fri; periods 1, 2 | 3, 4 | 5, 6
+    room Lab 1; seats 30; has lab; away Mon, Tue
+    room Lab 2; seats 30; has lab; away Wed, Thu
+    room R1, R2, R3, R4; seats 30
+    teacher Darwin, Curie
+    class 10A; students Ada, Ben
+    course Bio; teacher Darwin; students Ada
+    course Chem; teacher Curie; students Ben
+    lessons Bio, Chem; singles 7; needs lab
+    block Sciences; electives Bio, Chem
+    """
+
+  with_tool(() => {
+    expect why_impossible(school) == """
+      Too many singles of the block Sciences can only use Lab 1 and Lab 2.
+      There are 14, but each elective has 7 singles and they run together, so there's only space for 13.
+        The singles: Bio (7) and Chem (7)
+        The starts at which 2 of those rooms are in: 6 (Fri)
+      That allows for the times when Lab 1 and Lab 2 are away.
+      """
+  })
+}
