@@ -1,7 +1,9 @@
 import random
 import ./fixtures { school_of, small_school, three_sciences }
 import ./refutation { Refutation }
-import ./tight { Tight, draw_pinned_singles, draw_singles_apart }
+import ./tight {
+  Tight, draw_labs_apart, draw_pinned_singles, draw_singles_apart, draw_turns_in_labs_apart,
+}
 
 // Returns the cause, having checked the argument for it.
 fn cause_of(text: Str) -> Cause? {
@@ -68,4 +70,16 @@ test "a count shows when singles leave one place too few for doubles" (seed: u64
   var rng = random.new(seed)
   expect_exact_count(draw_pinned_singles(edit rng))
   expect_exact_count(draw_singles_apart(edit rng))
+}
+
+test "a count shows when a block's rooms are in together once too seldom" (seed: u64) {
+  set_time_limit(120s)
+  var rng = random.new(seed)
+  expect_exact_count(draw_labs_apart(edit rng))
+}
+
+test "a count shows when rooms are too seldom in together for electives to take turns" (seed: u64) {
+  set_time_limit(120s)
+  var rng = random.new(seed)
+  expect_exact_count(draw_turns_in_labs_apart(edit rng))
 }

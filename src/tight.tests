@@ -97,3 +97,60 @@ pub fn draw_singles_apart(edit rng: Rng) -> Tight {
 
   contest.beside(text, pairs.size - spare.size, spare, edit rng)
 }
+
+// Returns a school whose electives need a lab each for the lessons that are yet to be added, and the
+// sessions in which there are enough labs for that. In any other, there's one too few.
+fn draw_sciences(edit rng: Rng, electives: [Text]) -> (Text, Week, List<List<Text>>) {
+  week = draw_week(edit rng, 2, 4)
+  together = rng.sample(week.sessions, rng.between(0, 3))
+  var labs = List.filled(electives.size + rng.below(3), List<Text>())
+  for session in week.sessions {
+    rng.shuffle(edit labs)
+    count = if together.has(session) { rng.between(electives.size, labs.size) } else { electives.size - 1 }
+    for edit periods in labs[..count] { periods.extend(session) }
+  }
+
+  var text = "{week.text}room R1, R2, R3, R4; seats 9\nblock Sciences; electives {electives.join(", ")}\n"
+  for at, periods in labs { text.add("room Lab {at}; seats 9; has lab{week.only_in(periods)}\n") }
+  for name in electives {
+    text.add("teacher {name} teacher\nclass {name} set; students {name} student\n")
+    text.add("course {name}; teacher {name} teacher; students {name} set\n")
+  }
+
+  (text, week, together)
+}
+
+fn lessons(courses: [Text], singles: Int, doubles: Int, needs: Str = "; needs lab") -> Text {
+  if singles + doubles == 0 { return "" }
+  "lessons {courses.join(", ")}; singles {singles}; doubles {doubles}{needs}\n"
+}
+
+// The block's singles and doubles fill the sessions in which it has enough labs.
+pub fn draw_labs_apart(edit rng: Rng) -> Tight {
+  electives = List.filled_by(rng.between(2, 4), at => "Science {at}")
+  var (text, week, together) = draw_sciences(edit rng, electives)
+  while together.is_empty() { (text, week, together) = draw_sciences(edit rng, electives) }
+
+  (periods, places) = (together.sum(run => run.size), together.sum(run => run.size / 2))
+  if rng.chance(0.3) {
+    possible = text + lessons(electives, 0, places)
+    return Tight { possible, impossible: possible + lessons(electives, 0, 1) }
+  }
+
+  doubles = rng.between(0, places)
+  possible = text + lessons(electives, periods - 2 * doubles, doubles)
+  Tight { possible, impossible: possible + lessons(electives, 1, 0) }
+}
+
+// Each lesson that needs no lab lets the block meet once while there's a lab too few.
+pub fn draw_turns_in_labs_apart(edit rng: Rng) -> Tight {
+  electives = List.filled_by(rng.between(2, 3), at => "Science {at}")
+  (text, week, together) = draw_sciences(edit rng, electives)
+  periods = together.sum(run => run.size)
+  theory = rng.between(1, min(3, (week.periods().size - periods) / electives.size))
+  possible = text
+    + lessons(electives, periods + theory * (electives.size - 1), 0)
+    + lessons(electives, theory, 0, "")
+
+  Tight { possible, impossible: possible + lessons(electives, 1, 0) }
+}
