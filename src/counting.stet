@@ -10,6 +10,7 @@ import ./puzzle { Meeting, Puzzle, ids_below }
 import ./refutation { Step }
 import ./school { School }
 import ./shortage { Demand }
+import ./shutout
 import ./turns { Turns, turns_by_room, good_times }
 
 pub data Argument {
@@ -142,6 +143,14 @@ fn about_rooms_away(school: School, puzzle: Puzzle, lesson: Size) -> Argument? {
   if not puzzle.starts_for(lesson).is_empty() { return none }
   times = good_times(school, lesson)
   if not times.any(start => school.pins[lesson].allows_start(start)) { return none }
+
+  // If a block has rooms but too few, a count says more.
+  if shutout.of_block(school, lesson).any(shut => not shut.rooms.is_empty())
+      and puzzle.blocks.first_where(block => block.has(puzzle.meeting_of[lesson])) is some(block)
+      and about_block(school, puzzle, block) is some(argument) {
+    return argument
+  }
+
   Argument {
     ..from_nowhere(:rooms_away(lesson), lesson),
     pinned: pin_blame.for_starts(puzzle, lesson),

@@ -308,24 +308,44 @@ fn Model.is_away_during(self, name: Str, lesson: ModelLesson, start: Int) -> Boo
   @is_away(name, start) or @is_away(name, start + lesson.length - 1)
 }
 
-// Returns the lesson's rooms if they're all away, and likewise for each elective of its block.
-fn Model.rooms_shutting_out(self, lesson: ModelLesson, start: Size) -> List<Text> {
-  var needed: List<List<Text>> = [@rooms_for([lesson])]
-  for partner in @running_with(lesson).filter(other => other.block is not none) {
-    own = @lessons.filter(other => (other.course, other.length) == (partner.course, lesson.length))
-    suitable = @rooms.filter(room => own.any(other => other.fits(room)))
-    if suitable.all(room => @is_away_during(room.name, lesson, start)) {
-      needed.push(@rooms_for(own))
-    }
+// Returns the lessons of the electives that would have no room then, even with no pins. If there
+// are none, it's those of the first set of electives that would have fewer rooms than one each.
+fn Model.short_of_rooms(self, lesson: ModelLesson, start: Size) -> List<ModelLesson> {
+  in_step = @lessons.filter(other => {
+    other.block is not none and (other.block, other.length) == (lesson.block, lesson.length)
+  })
+
+  var sets: List<List<Text>> = [[]], roomless = List<ModelLesson>(), first = List<ModelLesson>()
+  for course in Set.of(in_step.map(other => other.course)) {
+    sets.append(sets.map(set => set + [course]))
   }
 
-  needed
-    .filter(rooms => rooms.all(room => @is_away_during(room, lesson, start)))
-    .flat_map(rooms => rooms)
+  for set in sets {
+    own = in_step.filter(other => set.has(other.course))
+    suitable = @rooms.filter(room => own.any(other => other.fits(room)))
+    if suitable.size < set.size { return [] }  // The rooms' time away isn't to blame.
+
+    open = suitable.count(room => not @is_away_during(room.name, lesson, start))
+    if open < set.size and set.size == 1 { roomless.extend(own) }
+    if open < set.size and first.is_empty() { first = own }
+  }
+
+  if roomless.is_empty() { first } else { roomless }
+}
+
+// Returns the lesson's rooms if they're all away, and those whose absence leaves its block short.
+fn Model.rooms_shutting_out(self, lesson: ModelLesson, start: Size) -> List<Text> {
+  own = @rooms_for([lesson])
+  has_none = own.all(room => @is_away_during(room, lesson, start))
+  @rooms_for(@short_of_rooms(lesson, start) + if has_none { [lesson] } else { [] })
+    .filter(room => @is_away_during(room, lesson, start))
 }
 
 fn Model.starts_of(self, lesson: ModelLesson) -> List<Size> {
-  @times_for(lesson).filter(start => @rooms_shutting_out(lesson, start).is_empty())
+  @times_for(lesson).filter(start => {
+    @short_of_rooms(lesson, start).is_empty()
+      and @rooms_for([lesson]).any(room => not @is_away_during(room, lesson, start))
+  })
 }
 
 fn Model.can_use(self, lesson: ModelLesson, room: ModelRoom) -> Bool {

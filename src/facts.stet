@@ -191,11 +191,11 @@ fn shut_starts_by_head(school: School, heads: [Size]) -> List<BitSet> {
     }
   }
 
-  by_elective = shutout.by_elective(school)
   var found = List.filled(school.lessons.size, BitSet.new())
-  for id, lesson in school.lessons {
-    if lesson.block is none { continue }
-    found[heads[id]].add_all(BitSet.of(by_elective[(lesson.course, lesson.length)]))
+  for id, head in heads {
+    if id == head {
+      found[id] = BitSet.of(shutout.of_block(school, id).map(shut => shut.start))
+    }
   }
 
   found
@@ -290,6 +290,14 @@ pub fn Facts.bars(self, choice: Choice) -> Bool {
   require choice.lesson < @school.lessons.size
   claim every timetable: List<Placement?> {
     if result and rules.is_valid_so_far(@school, timetable) { not @holds(choice, timetable) }
+  }
+
+  prove every timetable: List<Placement?> {
+    if rules.is_valid_so_far(@school, timetable) and @holds(choice, timetable) {
+      not shutout.is_block_shut_out(@school, choice.lesson, choice.start)
+    }
+  } by {
+    shutout.never_starts_shut_out(@school, timetable, @maker(choice, timetable))
   }
 
   @cannot_start(choice.lesson, choice.start)

@@ -16,7 +16,7 @@ pub data Meeting {
   lessons: List<Size> = [],
   length: Length,
   // The periods in which all of its lessons could start, pins aside. A block's also have to leave
-  // each elective a room.
+  // each elective a room of its own.
   starts: List<Size> = [],
   rivals: List<Size> = [],  // the other meetings that share a person with it
 }
@@ -53,7 +53,6 @@ pub fn Puzzle.new(school: School) -> Puzzle {
   var nth_meetings = Map<(Text, Int, Int), Size>()
   siblings = Siblings(school)
   nths = pair_up(school, siblings)
-  shut_starts = shutout.by_elective(school)
   for id, lesson in school.lessons {
     var at = meetings.size
     if lesson.block is some(block) {
@@ -67,11 +66,13 @@ pub fn Puzzle.new(school: School) -> Puzzle {
 
     meetings[at].lessons.push(id)
     meetings[at].starts.retain(start => faults.is_good_time(school, lesson, start))
-    if shut_starts.get((lesson.course, lesson.length)) is some(shut) {
-      meetings[at].starts.retain(start => not shut.has(start))
-    }
-
     meeting_of.push(at)
+  }
+
+  blocks = blocks_of(school, meetings)
+  for block in blocks {
+    shut = shutout.of_block(school, meetings[block[0]].leader).map(found => found.start)
+    for at in block { meetings[at].starts.retain(start => not shut.has(start)) }
   }
 
   groups = groups_of(school, meetings)
@@ -81,7 +82,7 @@ pub fn Puzzle.new(school: School) -> Puzzle {
   var puzzle = Puzzle {
     period_count: school.periods.size,
     room_count: school.rooms.size,
-    blocks: blocks_of(school, meetings),
+    blocks,
     meetings,
     groups,
     meeting_of,

@@ -49,7 +49,7 @@ fn for_crowd(facts: Facts, crowd: Crowd) -> List<Size> {
 // those, where nothing else would.
 fn for_starts(facts: Facts, lost: [(Size, List<Size>)]) -> BitSet {
   school = facts.school
-  var rooms = BitSet.new(), lost_by_block = Map<(Text, Int), BitSet>()
+  var rooms = BitSet.new(), lost_by_block = Map<(Text, Int), (Size, BitSet)>()
   for (id, all) in lost {
     starts =
       all.filter(start => not facts.cannot_start(id, start) and school.pins[id].allows_start(start))
@@ -58,16 +58,17 @@ fn for_starts(facts: Facts, lost: [(Size, List<Size>)]) -> BitSet {
     }
 
     block = school.lessons[id].block else continue
-    lost_by_block.get_or_insert((block, school.lessons[id].length), BitSet.new())
+    lost_by_block.get_or_insert((block, school.lessons[id].length), (id, BitSet.new())).1
       .add_all(BitSet.of(starts))
   }
 
-  shut_starts = shutout.by_elective(school)
-  for id, lesson in school.lessons {
-    block = lesson.block else continue
-    starts = lost_by_block.get((block, lesson.length)) else continue
-    if shut_starts[(lesson.course, lesson.length)].any(start => starts.has(start)) {
-      rooms.add_all(BitSet.of(facts.good_rooms[id]))
+  for _, (own, starts) in lost_by_block {
+    for shut in shutout.of_block(school, own).filter(shut => starts.has(shut.start)) {
+      for id, lesson in school.lessons {
+        if lesson.is_in_step_with(school.lessons[own]) and shut.electives.has(lesson.course) {
+          rooms.add_all(BitSet.of(facts.good_rooms[id].filter(room => not shut.rooms.has(room))))
+        }
+      }
     }
   }
 

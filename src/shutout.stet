@@ -1,9 +1,14 @@
 // The starts that a lesson is shut out of, because rooms are away.
+import bitset { BitSet }
 import ./faults
 import ./rules
-import ./school { School }
+import ./school { Lesson, Placement, School }
+import ./shortage { Demand, Shortage }
 
-// The lesson would have no room then, or one of its block's electives wouldn't.
+// Even with no pins, these electives could only use these rooms at this start, and they're too few.
+pub data Shutout { start: Size, electives: List<Text>, rooms: List<Size> }
+
+// The lesson would have no room then, or its block's electives couldn't have one each.
 pub spec fn is_shut_out(school: School, lesson: Int, start: Int) -> Bool {
   has_no_room(school, lesson, start) or is_block_shut_out(school, lesson, start)
 }
@@ -17,53 +22,205 @@ pub spec fn has_no_room(school: School, lesson: Int, start: Int) -> Bool {
 }
 
 pub spec fn is_block_shut_out(school: School, lesson: Int, start: Int) -> Bool {
-  school.lessons.get(lesson) is some(own) and any other in school.lessons {
-    rules.share_a_block(own, other)
-      and is_elective_shut_out(school, other.course, own.length, start)
+  school.lessons.get(lesson) is some(own)
+    and own.block is some(block)
+    and has_shutout(school, block, own.length, start)
+}
+
+spec fn has_shutout(school: School, block: Str, length: Int, start: Int) -> Bool {
+  any shutout: Shutout {
+    shutout.start == start and is_true(school, block, length, shutout)
   }
 }
 
-// Even with no pins, none of the elective's lessons of that length would have a room then.
-pub spec fn is_elective_shut_out(school: School, course: Str, length: Int, start: Int) -> Bool {
-  every lesson in school.lessons {
-    every room in school.rooms {
-      if lesson.course == course
-          and lesson.length == length
-          and rules.is_good_room(school, lesson, room) {
-        not rules.is_room_available(room, lesson, start)
-      }
+spec fn is_true(school: School, block: Str, length: Int, shutout: Shutout) -> Bool {
+  shutout.rooms.size < shutout.electives.size
+    and shutout.electives.all_distinct(course => course)
+    and every course in shutout.electives {
+      (any lesson in school.lessons { lesson.block == block and lesson.course == course })
+        and every lesson in school.lessons {
+          if lesson.course == course and lesson.length == length {
+            can_only_use(school, lesson, shutout.start, shutout.rooms)
+          }
+        }
+    }
+}
+
+spec fn can_only_use(school: School, lesson: Lesson, start: Int, rooms: [Size]) -> Bool {
+  every id, room in school.rooms {
+    if rules.is_good_room(school, lesson, room) and rules.is_room_available(room, lesson, start) {
+      rooms.has(id)
     }
   }
 }
 
-// Returns the starts that each elective is shut out of, by its course and the length of lesson.
-pub fn by_elective(school: School) -> Map<(Text, Int), List<Size>> {
-  claim every key, starts in result {
-    every start in starts { is_elective_shut_out(school, key.0, key.1, start) }
-  }
+// Returns a shutout for each start at which the lesson's block has one. But if it would be short of
+// rooms even with none away, that's left to the count of its turns.
+pub fn of_block(school: School, lesson: Size) -> List<Shutout> {
+  require lesson < school.lessons.size
+  claim every shutout in result { is_block_shut_out(school, lesson, shutout.start) }
 
-  var found = Map<(Text, Int), List<Size>>()
-  for lesson in school.lessons {
-    if lesson.block is none or found.has((lesson.course, lesson.length)) { continue }
-    found[(lesson.course, lesson.length)] = of_elective(school, lesson.course, lesson.length)
+  own = school.lessons[lesson]
+  block = own.block else return []
+  if school.rooms.all(room => room.away.is_empty()) { return [] }
+
+  suitable = rooms_by_elective(school, block, own.length)
+  if too_many_for(suitable, school.rooms.map(_ => true)) is not none { return [] }
+
+  var found = List<Shutout>()
+  for start in 0..school.periods.size {
+    is_in = school.rooms.map(room => faults.is_room_available(room, own, start))
+    short = too_many_for(suitable, is_in) else continue
+    electives = short.demands.map(at => suitable.keys()[at])
+    shutout = Shutout { start, electives, rooms: short.options }
+    if not shutout.is_confirmed(school, own, suitable) { panic("a shutout has enough rooms") }
+    prove is_true(school, block, own.length, shutout)
+    found.push(shutout)
   }
 
   found
 }
 
-fn of_elective(school: School, course: Str, length: Int) -> List<Size> {
-  claim every start in result { is_elective_shut_out(school, course, length, start) }
+spec fn are_suitable(school: School, block: Str, length: Int, rooms: Map<Text, BitSet>) -> Bool {
+  every course, ids in rooms {
+    (any lesson in school.lessons { lesson.block == block and lesson.course == course })
+      and every lesson in school.lessons {
+        if lesson.course == course and lesson.length == length { has_all_for(school, lesson, ids) }
+      }
+  }
+}
 
-  var starts = List.filled_by(school.periods.size, start => Size(start))
-  for lesson in school.lessons {
-    if lesson.course != course or lesson.length != length { continue }
-    rooms = faults.good_rooms(school, lesson)
-    starts.retain(start => {
-      rooms.all(room => not faults.is_room_available(school.rooms[room], lesson, start))
-    })
+spec fn has_all_for(school: School, lesson: Lesson, rooms: BitSet) -> Bool {
+  every id, room in school.rooms {
+    if rules.is_good_room(school, lesson, room) { rooms.has(id) }
+  }
+}
 
-    if starts.is_empty() { break }
+// Returns the rooms that suit any of each elective's lessons of that length.
+fn rooms_by_elective(school: School, block: Str, length: Int) -> Map<Text, BitSet> {
+  claim are_suitable(school, block, length, result)
+
+  var found = Map<Text, BitSet>()
+  for at, lesson in school.lessons {
+    invariant every course, _ in found {
+      any other in school.lessons { other.block == block and other.course == course }
+    }
+
+    invariant every done in school.lessons[..at] {
+      if done.block == block and done.length == length {
+        found.get(done.course) is some(rooms) and has_all_for(school, done, rooms)
+      }
+    }
+
+    if lesson.block != block or lesson.length != length { continue }
+    found.get_or_insert(lesson.course, BitSet.new())
+      .add_all(BitSet.of(faults.good_rooms(school, lesson)))
   }
 
-  starts
+  found
+}
+
+// Finds all the electives that have no room, or else some that can't have one each.
+fn too_many_for(suitable: Map<Text, BitSet>, is_in: [Bool]) -> Shortage? {
+  demands = suitable.map((_, rooms) => Demand {
+    need: 1,
+    options: rooms.list().filter(room => is_in[room]),
+  })
+
+  var short = try shortage.find(demands, List.filled(is_in.size, 1))
+  if demands.any(demand => demand.options.is_empty()) {
+    short.options.clear()
+    short.widen(demands)
+  }
+
+  short
+}
+
+fn Shutout.is_confirmed(self, school: School, own: Lesson, suitable: Map<Text, BitSet>) -> Bool {
+  claim if result
+      and own.block is some(block)
+      and are_suitable(school, block, own.length, suitable) {
+    is_true(school, block, own.length, self)
+  }
+
+  for at, course in @electives {
+    rooms = suitable.get(course) else return false
+    if @electives[..at].has(course) { return false }
+    for id, room in school.rooms {
+      if rooms.has(id) and faults.is_room_available(room, own, @start) and not @rooms.has(id) {
+        return false
+      }
+    }
+  }
+
+  @rooms.size < @electives.size
+}
+
+// The rest is the proof. Each elective starts a lesson when the block does, in a room of its own.
+
+pub proof fn never_starts_shut_out(school: School, timetable: [Placement?], lesson: Int) {
+  require rules.is_valid_so_far(school, timetable)
+  claim if timetable.get(lesson) is some(some(placed)) {
+    not is_block_shut_out(school, lesson, placed.start)
+  }
+
+  if timetable.get(lesson) is some(some(placed)) and school.lessons[lesson].block is some(block) {
+    length = school.lessons[lesson].length
+    prove every shutout: Shutout {
+      not (shutout.start == placed.start and is_true(school, block, length, shutout))
+    } by {
+      if shutout.start == placed.start and is_true(school, block, length, shutout) {
+        each_has_a_room(school, timetable, block, length, shutout)
+      }
+    }
+  }
+}
+
+spec fn starter(
+  school: School,
+  timetable: [Placement?],
+  course: Str,
+  length: Int,
+  start: Int,
+) -> Int {
+  opaque
+
+  claim if rules.starts_one(school, timetable, course, length, start) {
+    school.lessons.get(result) is some(lesson)
+      and lesson.course == course
+      and lesson.length == length
+      and rules.starts_at(timetable, result, start)
+  }
+
+  range_list(0, school.lessons.size).first_where(id => {
+    school.lessons.get(id) is some(lesson)
+      and lesson.course == course
+      and lesson.length == length
+      and rules.starts_at(timetable, id, start)
+  }) else -1
+}
+
+spec fn room_of(timetable: [Placement?], id: Int) -> Size {
+  if timetable.get(id) is some(some(placed)) { placed.room } else { 0 }
+}
+
+proof fn each_has_a_room(
+  school: School,
+  timetable: [Placement?],
+  block: Str,
+  length: Int,
+  shutout: Shutout,
+) {
+  require rules.is_valid_so_far(school, timetable), is_true(school, block, length, shutout)
+  require every course in shutout.electives {
+    rules.starts_one(school, timetable, course, length, shutout.start)
+  }
+
+  claim shutout.electives.size <= shutout.rooms.size
+
+  pigeonhole(
+    shutout.electives,
+    course => room_of(timetable, starter(school, timetable, course, length, shutout.start)),
+    shutout.rooms,
+  )
 }

@@ -98,20 +98,29 @@ pub fn draw_singles_apart(edit rng: Rng) -> Tight {
   contest.beside(text, pairs.size - spare.size, spare, edit rng)
 }
 
-// Returns a school whose electives need a lab each for the lessons that are yet to be added, and the
-// sessions in which there are enough labs for that. In any other, there's one too few.
+// Returns a school whose electives need a lab each for the lessons that are yet to be added, and
+// the sessions in which there are enough labs for that. In any other, there's one too few.
 fn draw_sciences(edit rng: Rng, electives: [Text]) -> (Text, Week, List<List<Text>>) {
   week = draw_week(edit rng, 2, 4)
   together = rng.sample(week.sessions, rng.between(0, 3))
   var labs = List.filled(electives.size + rng.below(3), List<Text>())
   for session in week.sessions {
     rng.shuffle(edit labs)
-    count = if together.has(session) { rng.between(electives.size, labs.size) } else { electives.size - 1 }
+    count = if together.has(session) {
+      rng.between(electives.size, labs.size)
+    } else {
+      electives.size - 1
+    }
+
     for edit periods in labs[..count] { periods.extend(session) }
   }
 
-  var text = "{week.text}room R1, R2, R3, R4; seats 9\nblock Sciences; electives {electives.join(", ")}\n"
-  for at, periods in labs { text.add("room Lab {at}; seats 9; has lab{week.only_in(periods)}\n") }
+  var text =
+    "{week.text}room R1, R2, R3, R4; seats 9\nblock Sciences; electives {electives.join(", ")}\n"
+  for at, periods in labs {
+    text.add("room Lab {at}; seats 9; has lab{week.only_in(periods)}\n")
+  }
+
   for name in electives {
     text.add("teacher {name} teacher\nclass {name} set; students {name} student\n")
     text.add("course {name}; teacher {name} teacher; students {name} set\n")
