@@ -7,6 +7,7 @@ import ./refutation { Refutation }
 import ./rules
 import ./school { School }
 import ./shutout { is_shut_out }
+import ./together { Together, is_too_seldom }
 import ./turns { Turns, are_pinned_apart, are_too_few, check_pinned_apart }
 
 pub type Cause =
@@ -17,6 +18,7 @@ pub type Cause =
   | rooms_away(lesson: Size)  // it's shut out of every start that it could otherwise have
   | double_booked(first: Size, second: Size)
   | block_lacks_rooms(Turns)
+  | rooms_seldom_together(Together)
   | pinned_apart(lessons: List<Size>)
   | people_overloaded(people: List<Size>, Crowd)
   | rooms_overloaded(Crowd)
@@ -41,6 +43,8 @@ pub spec fn is_true(school: School, cause: Cause) -> Bool {
       and rules.share_a_person(school.lessons[first], school.lessons[second])
     :block_lacks_rooms(turns) =>
       are_too_few(school, turns) and share_their_rooms(school, turns.lessons, turns.rooms)
+    :rooms_seldom_together(together) => is_too_seldom(school, together)
+      and share_their_rooms(school, together.turns.lessons, together.turns.rooms)
     :pinned_apart(lessons) => are_pinned_apart(school, lessons)
     :people_overloaded(people, crowd) => is_overload(school, crowd)
       and are_rivals(school, crowd)
@@ -149,6 +153,8 @@ pub fn Cause.is_confirmed(self, refutation: Refutation) -> Bool {
       and faults.share_a_person(school.lessons[first], school.lessons[second])
     :block_lacks_rooms(turns) =>
       turns.run_out(known) and check_rooms(known, turns.lessons, turns.rooms)
+    :rooms_seldom_together(together) =>
+      together.runs_out(known) and check_rooms(known, together.turns.lessons, together.turns.rooms)
     :pinned_apart(lessons) => check_pinned_apart(school, lessons)
     :people_overloaded(people, crowd) => check_overload(known, crowd)
       and check_rivals(known, crowd)

@@ -11,6 +11,7 @@ import ./refutation { Step }
 import ./school { School }
 import ./shortage { Demand }
 import ./shutout
+import ./together { Together }
 import ./turns { Turns, turns_by_room, good_times }
 
 pub data Argument {
@@ -48,11 +49,7 @@ pub fn find_argument(school: School, puzzle: Puzzle, edit budget: Budget) -> Arg
     }
   }
 
-  var lessons_by_rooms = Map<List<Size>, List<Size>>()
-  for lesson, rooms in puzzle.rooms_for {
-    lessons_by_rooms.get_or_insert(rooms.sorted(), []).push(lesson)
-  }
-
+  lessons_by_rooms = by_rooms(puzzle, ids_below(school.lessons.size))
   for rooms in room_sets(puzzle, lessons_by_rooms) {
     if not budget.spend() { return none }
     if crowd_among(puzzle, confined_to(rooms, lessons_by_rooms), rooms) is some(crowd) {
@@ -175,7 +172,8 @@ fn about_pinned_start(school: School, puzzle: Puzzle, lesson: Size) -> Argument?
 fn about_block(school: School, puzzle: Puzzle, meetings: [Size]) -> Argument? {
   lessons = meetings.flat_map(id => puzzle.meetings[id].lessons).sorted()
   demands = lessons.map(lesson => Demand { need: 1, options: puzzle.rooms_for[lesson] })
-  var found = try shortage.find(demands, turns_by_room(school, lessons[0]))
+  var found = shortage.find(demands, turns_by_room(school, lessons[0]))
+    else return about_rooms_together(school, puzzle, lessons, meetings.size)
 
   // The lessons of one meeting are named, but those of several are counted, and in full.
   if meetings.size > 1 { found.widen(demands) }
@@ -185,6 +183,42 @@ fn about_block(school: School, puzzle: Puzzle, meetings: [Size]) -> Argument? {
     steps: [Step { reason: :out_of_turns(turns) }],
     pinned: pin_blame.for_rooms(puzzle, turns.lessons, turns.rooms),
   }
+}
+
+// Looks among a block's lessons for some whose rooms are too seldom in together. It tries each set
+// of rooms that one is confined to, by itself and along with all the smaller sets.
+fn about_rooms_together(
+  school: School,
+  puzzle: Puzzle,
+  lessons: [Size],
+  meetings: Size,
+) -> Argument? {
+  if puzzle.away.all(away => away.is_empty()) { return none }
+  times = good_times(school, lessons[0])
+  lessons_by_rooms = by_rooms(puzzle, lessons)
+  var sets = lessons_by_rooms.keys().sorted_by(rooms => rooms.size), so_far = BitSet.new()
+  for rooms in copy sets {
+    so_far.add_all(BitSet.of(rooms))
+    sets.push_unique(so_far.list())
+  }
+
+  for rooms in sets {
+    turns = Turns { lessons: confined_to(rooms, lessons_by_rooms), rooms }
+    electives = Set.of(turns.lessons.map(id => school.lessons[id].course)).keys()
+    var together = Together { turns, electives, usual: 0 }
+    widths = times.map(start => together.width_at(school, start)).sorted().reversed()
+
+    // If too few starts have any room at all, that's left to the counts of a whole week.
+    together.usual = widths.get(meetings - 1) else return none
+    if together.usual == 0 or widths[..meetings].sum() >= turns.lessons.size { continue }
+    return Argument {
+      cause: :rooms_seldom_together(together),
+      steps: [Step { reason: :seldom_together(together) }],
+      pinned: pin_blame.for_rooms(puzzle, turns.lessons, turns.rooms),
+    }
+  }
+
+  none
 }
 
 fn about_block_pins(puzzle: Puzzle, meetings: [Size]) -> Argument? {
@@ -198,6 +232,10 @@ fn about_block_pins(puzzle: Puzzle, meetings: [Size]) -> Argument? {
   if first_at.size <= meetings.size { return none }
   lessons = first_at.values()
   Argument { cause: :pinned_apart(lessons), steps: [Step { reason: :pinned_apart(lessons) }] }
+}
+
+fn by_rooms(puzzle: Puzzle, lessons: [Size]) -> Map<List<Size>, List<Size>> {
+  lessons.group_by(lesson => puzzle.rooms_for[lesson].sorted())
 }
 
 // Returns the sets of rooms that are worth counting: those that some lesson is confined to, any

@@ -4,7 +4,8 @@ import ./crowd { Crowd, Share, space_for }
 import ./faults
 import ./room_blame
 import ./school { Length, School }
-import ./turns { Turns }
+import ./together { Together }
+import ./turns { Turns, good_times }
 import ./wording { series, short_series }
 
 // A longer list of courses than this wouldn't be read.
@@ -43,7 +44,8 @@ pub fn of_impossible(school: School, cause: Cause, pinned: [Size]) -> Text {
       courses = "{school.lessons[first].course} and {school.lessons[second].course}"
       "{people} would be in both {courses}, which run together in {meeting_name(school, first)}."
     }
-    :block_lacks_rooms(turns) => too_few_turns(school, turns)
+    :block_lacks_rooms(turns) => too_few_turns(school, turns, turns.space(school))
+    :rooms_seldom_together(together) => seldom_together(school, together)
     :pinned_apart(lessons) => pinned_apart(school, lessons)
     :people_overloaded(people, crowd) => {
       names = short_series(people.map(id => school.people[id].name))
@@ -137,7 +139,7 @@ fn room_names(school: School, rooms: [Size]) -> Text {
 }
 
 // Lessons can only be said to run together if their block meets just once for that length.
-fn too_few_turns(school: School, turns: Turns) -> Text {
+fn too_few_turns(school: School, turns: Turns, available: Int) -> Text {
   lessons = turns.lessons.map(id => school.lessons[id])
   rooms = room_names(school, turns.rooms)
   meetings = turns.meetings(school)
@@ -147,11 +149,21 @@ fn too_few_turns(school: School, turns: Turns) -> Text {
   }
 
   kind = "{lessons[0].kind()}s"
-  space = "there's only space for {turns.space(school)}"
+  space = "there's only space for {available}"
   """
     Too many {kind} of {meeting_name(school, turns.lessons[0])} can only use {rooms}.
     There are {lessons.size}, but each elective has {meetings} {kind} and they run together, so {space}.
       The {kind}: {tally(lessons.map(lesson => lesson.course))}
+    """
+}
+
+fn seldom_together(school: School, together: Together) -> Text {
+  starts = good_times(school, together.turns.lessons[0])
+    .filter(start => together.width_at(school, start) > together.usual)
+  listed = if starts.is_empty() { "none" } else { "{starts.size} ({period_names(school, starts)})" }
+  """
+    {too_few_turns(school, together.turns, together.space(school))}
+      The starts at which {together.usual + 1} of those rooms are in: {listed}
     """
 }
 

@@ -479,14 +479,37 @@ fn Model.turns_lost(self, room: Str, lesson: ModelLesson) -> Int {
   if open == times { 0 } else { max(meetings - open.size, 0) }
 }
 
-fn Model.expected_turns(self, ids: [Size]) -> Text {
+// Returns each start of the lessons' block, with how many of them could have their rooms then.
+fn Model.widths(self, lessons: [ModelLesson]) -> List<(Size, Int)> {
+  electives = Set.of(lessons.map(lesson => lesson.course)).size
+  Model { ..self, pins: [] }.times_for(lessons[0]).map(start => {
+    open = @rooms_for(lessons).count(room => not @is_away_during(room, lessons[0], start))
+    (start, Int(min(open, electives)))
+  })
+}
+
+fn Model.expected_together(self, ids: [Size]) -> Text {
+  lessons = ids.map(id => @lessons[id])
+  meetings =
+    @lessons.count(other => (other.course, other.length) == (lessons[0].course, lessons[0].length))
+  best = @widths(lessons).sorted_by(((_, width)) => -width)[..meetings]
+  least = best[meetings - 1].1
+  starts = best.filter(((_, width)) => width > least).map(((start, _)) => start).sorted()
+  listing = if starts.is_empty() { "none" } else { "{starts.size} ({@times(starts)})" }
+  turns = @expected_turns(ids, best.sum(((_, width)) => width))
+  "{turns}\n  The starts at which {least + 1} of those rooms are in: {listing}"
+}
+
+// Unless the space is given, each room has a turn at each meeting that it isn't away for.
+fn Model.expected_turns(self, ids: [Size], given_space: Int? = none) -> Text {
   lessons = Set.of(ids).keys().map(id => @lessons[id])
   (block, kind) = (lessons[0].block else panic("they're in no block"), lessons[0].kind())
   expect lessons.all(lesson => lesson.block == block and lesson.kind() == kind)
   rooms = @rooms_for(lessons)
   in_block = @lessons.filter(lesson => lesson.block == block and lesson.kind() == kind)
   meetings = Set.of(in_block.map(lesson => lesson.meeting)).size
-  space = meetings * rooms.size - rooms.sum(room => @turns_lost(room, lessons[0]))
+  space =
+    given_space else (meetings * rooms.size - rooms.sum(room => @turns_lost(room, lessons[0])))
   expect lessons.size > space
   if meetings == 1 {
     labels = listed(lessons.map(lesson => lesson.label))
@@ -547,6 +570,7 @@ fn Model.expected_explanation(self, cause: Cause, away: [Text] = []) -> Text {
       "{listed(both, 3)} would be in both {courses}, which run together in the block {block}."
     }
     :block_lacks_rooms(turns) => @expected_turns(turns.lessons)
+    :rooms_seldom_together(together) => @expected_together(together.turns.lessons)
     :pinned_apart(lessons) => @expected_pinned_apart(lessons.map(id => @lessons[id]))
     :people_overloaded(people, crowd) => {
       everyone = @teachers + @students
@@ -600,6 +624,7 @@ fn Model.counted_for_pins(self, cause: Cause) -> List<Size> {
     :people_overloaded(_, crowd) | :rivals_overloaded(crowd) | :rooms_overloaded(crowd) =>
       (crowd.shares.map(share => share.lesson), crowd.shares, crowd.periods, crowd.rooms)
     :block_lacks_rooms(turns) => (turns.lessons, [], [], turns.rooms)
+    :rooms_seldom_together(together) => (together.turns.lessons, [], [], together.turns.rooms)
     :rooms_away(id) => return if free.starts_of(@lessons[id]).is_empty() { [] } else { [id] }
     else => return []
   }
@@ -644,6 +669,14 @@ fn Model.counted_as_away(self, cause: Cause) -> List<Text> {
   if cause is :block_lacks_rooms(turns) {
     lessons = turns.lessons.map(id => @lessons[id])
     names.append(@rooms_for(lessons).filter(room => @turns_lost(room, lessons[0]) > 0))
+  }
+
+  if cause is :rooms_seldom_together(together) {
+    lessons = together.turns.lessons.map(id => @lessons[id])
+    for (start, width) in @widths(lessons) {
+      if width == Set.of(lessons.map(lesson => lesson.course)).size { continue }
+      names.append(@rooms_for(lessons).filter(room => @is_away_during(room, lessons[0], start)))
+    }
   }
 
   @rooms.map(room => room.name).filter(name => names.has(name))
@@ -701,7 +734,14 @@ test "an explanation names just the rooms whose time away has a part in it" {
     all_text.add(expect_right_explanation(draw_with_rooms_away(edit rng)) else continue)
   }
 
-  for words in ["needs are away", "is away.", "are away.", "away.\nThat rests on"] {
+  for words in [
+    "needs are away",
+    "is away.",
+    "are away.",
+    "away.\nThat rests on",
+    "are in: none",
+    "are in: 1",
+  ] {
     expect all_text.contains(words)
   }
 }

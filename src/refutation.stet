@@ -7,6 +7,7 @@ import ./faults
 import ./jam { Jam }
 import ./rules
 import ./school { Placement, School }
+import ./together { Together }
 import ./turns { Turns, check_pinned_apart }
 
 // Why some choices can't all be made.
@@ -18,6 +19,7 @@ pub type Reason =
   | jammed(Jam)  // these choices would all have to be made, and have too few rooms
   | crowded(Crowd)  // these lessons would each have their share, and can't
   | out_of_turns(Turns)  // a block's lessons don't all fit in the rooms that they need
+  | seldom_together(Together)  // those rooms are too seldom in together for them
   | pinned_apart(lessons: List<Size>)  // their block doesn't meet often enough for their pins
   | double_booked(first: Size, second: Size)  // their electives share a block and a person
 
@@ -95,6 +97,8 @@ fn Refutation.follows(self, step: Step) -> Bool {
       jam.choices.all(choice => @is_implied(step, choice)) and jam.is_too_large(@facts)
     :crowded(crowd) => @is_crowded(step, crowd)
     :out_of_turns(turns) => turns.lessons.all(id => step.is_about(id)) and turns.run_out(@facts)
+    :seldom_together(together) =>
+      together.turns.lessons.all(id => step.is_about(id)) and together.runs_out(@facts)
     :pinned_apart(lessons) =>
       lessons.all(id => step.is_about(id)) and check_pinned_apart(@facts.school, lessons)
     :double_booked(first, second) =>

@@ -6,7 +6,7 @@ import ./facts { Facts }
 import ./puzzle { ids_below }
 import ./school { Pin, School }
 import ./shutout
-import ./turns { turns_by_room }
+import ./turns { good_times, turns_by_room }
 
 // `pinned` has the lessons whose pins the cause rests on. It holds without the other pins, so those
 // are left out here.
@@ -23,6 +23,14 @@ pub fn for_cause(school: School, cause: Cause, pinned: [Size]) -> List<Size> {
     :block_lacks_rooms(turns) => {
       counts = turns_by_room(school, turns.lessons[0])
       turns.rooms.filter(room => counts[room] < turns.meetings(school))
+    }
+    :rooms_seldom_together(together) => {
+      first = together.turns.lessons[0]
+      short = good_times(school, first)
+        .filter(start => together.width_at(school, start) < together.electives.size)
+      together.turns.rooms.filter(
+        room => short.any(start => facts.is_away_during(room, first, start))
+      )
     }
     else => []
   }

@@ -98,13 +98,13 @@ pub fn Turns.space(self, school: School) -> Int {
   @rooms.sum(room => counts[room])
 }
 
-// Returns true only if no valid timetable has all of the lessons.
-pub fn Turns.run_out(self, facts: Facts) -> Bool {
+// Checks that these are different lessons of one block and length, which can only use the rooms.
+pub fn Turns.are_confined(self, facts: Facts) -> Bool {
   require every id in @lessons { id < facts.school.lessons.size }
-  claim if result { are_too_few(facts.school, self) }
-  claim every timetable: List<Placement?> {
-    if result and rules.is_valid_so_far(facts.school, timetable) {
-      any id in @lessons { timetable[id] is none }
+  claim if result {
+    @lessons.size > 0 and @lessons.all_distinct(id => id) and every id in @lessons {
+      facts.school.lessons[id].is_in_step_with(facts.school.lessons[@lessons[0]])
+        and every room in facts.good_rooms[id] { @rooms.has(room) }
     }
   }
 
@@ -124,6 +124,20 @@ pub fn Turns.run_out(self, facts: Facts) -> Bool {
     if not facts.good_rooms[id].all(room => @rooms.has(room)) { return false }
   }
 
+  true
+}
+
+// Returns true only if no valid timetable has all of the lessons.
+pub fn Turns.run_out(self, facts: Facts) -> Bool {
+  require every id in @lessons { id < facts.school.lessons.size }
+  claim if result { are_too_few(facts.school, self) }
+  claim every timetable: List<Placement?> {
+    if result and rules.is_valid_so_far(facts.school, timetable) {
+      any id in @lessons { timetable[id] is none }
+    }
+  }
+
+  if not @are_confined(facts) { return false }
   prove every timetable: List<Placement?> {
     if rules.is_valid_so_far(facts.school, timetable)
         and every id in @lessons { timetable[id] is not none } {
@@ -182,15 +196,15 @@ pub fn check_pinned_apart(school: School, lessons: [Size]) -> Bool {
 // The rest is the proof. The siblings of any one of the lessons mark the block's meetings. The
 // lessons in one room each run with a different one of those, and each have a different start.
 
-spec fn room_of(timetable: [Placement?], id: Int) -> Size {
+pub spec fn room_of(timetable: [Placement?], id: Int) -> Size {
   if timetable.get(id) is some(some(placed)) { placed.room } else { 0 }
 }
 
-spec fn start_of(timetable: [Placement?], id: Int) -> Int {
+pub spec fn start_of(timetable: [Placement?], id: Int) -> Int {
   if timetable.get(id) is some(some(placed)) { placed.start } else { 0 }
 }
 
-spec fn are_seated(school: School, timetable: [Placement?], turns: Turns, first: Size) -> Bool {
+pub spec fn are_seated(school: School, timetable: [Placement?], turns: Turns, first: Size) -> Bool {
   (every id in turns.lessons {
     are_in_step(school, id, first)
       and timetable.get(id) is some(some(placed))
@@ -198,7 +212,7 @@ spec fn are_seated(school: School, timetable: [Placement?], turns: Turns, first:
   }) and turns.lessons.all_distinct(id => id)
 }
 
-proof fn starts_while_open(school: School, timetable: [Placement?], first: Size, id: Size) {
+pub proof fn starts_while_open(school: School, timetable: [Placement?], first: Size, id: Size) {
   require rules.is_valid_so_far(school, timetable), are_in_step(school, id, first)
   claim if timetable[id] is some(placed) { times_in(school, first, placed.room).has(placed.start) }
 
@@ -265,7 +279,7 @@ proof fn each_needs_a_meeting(school: School, timetable: [Placement?], lessons: 
   }
 }
 
-spec fn siblings(school: School, lesson: Lesson) -> [Int] {
+pub spec fn siblings(school: School, lesson: Lesson) -> [Int] {
   opaque
 
   claim result.size == meeting_count(school, lesson)

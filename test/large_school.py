@@ -334,6 +334,20 @@ def test_singles_that_crowd_out_doubles():
     assert "The 6 singles: Latin (6)\n  The 10 doubles: Botany (10)\n" in why, why
 
 
+def test_rooms_seldom_together():
+    """A block needs two kilns at once, and they're only both in on Fridays."""
+    def why(singles, doubles):
+        return why_impossible_beside_the_school(
+            ["room Kiln 1; seats 1; has kiln; away Mon, Tue", "room Kiln 2; seats 1; has kiln; away Wed, Thu"]
+            + ["teacher Leach, Rie", "course Pots; teacher Leach; students V0"]
+            + ["course Tiles; teacher Rie; students V1", "block Clay; electives Pots, Tiles"]
+            + [f"lessons Pots, Tiles; singles {singles}; doubles {doubles}; needs kiln"]
+        )
+
+    for text, count in [(why(7, 0), "are in: 6 (Fri)"), (why(3, 2), "The periods open to them: Fri")]:
+        assert text.endswith(f"{count}\nThat allows for the times when Kiln 1 and Kiln 2 are away.\n"), text
+
+
 def test_taking_turns():
     """Five blocks of twelve sets list their lab lessons first, and keep four labs busy all week."""
     def solve(expected_code, lab_lessons):
@@ -417,6 +431,7 @@ def main():
     test_rooms_away()
     test_small_impossible_part()
     test_singles_that_crowd_out_doubles()
+    test_rooms_seldom_together()
     test_taking_turns()
     test_paired_by_hand()
     test_time_budget()
