@@ -864,3 +864,27 @@ test "a block's rooms are too seldom in together" with scenarios {
       """
   })
 }
+
+test "a shortage of the hall isn't put down to a teacher" with scenarios {
+  school = """
+    day Mon, Tue; periods 1, 2, 3, 4
+    room Hall; seats 200; has stage; away Tue, Mon 2, Mon 3, Mon 4
+    room R1; seats 30
+    teacher Curie
+    class 9A; students Ada
+    class 9B; students Ben
+    course Drama; teacher Curie; students 9A
+    course Dance; teacher Curie; students 9B
+    lessons Drama, Dance; singles 1; needs stage
+    """
+
+  with_tool(() => {
+    expect why_impossible(school) == """
+      Too many lessons can only use Hall.
+      The lessons need 2 periods, but there's only space for 1.
+        The lessons: Drama (1) and Dance (1)
+        The periods open to them: Mon 1
+      That allows for the times when Hall is away.
+      """
+  })
+}
