@@ -420,8 +420,32 @@ fn Model.expected_sum(self, crowd: Crowd, names: [Text], space: Int) -> Text {
     """
 }
 
+// Says whether the lessons could each have a time to itself, if no room were ever away.
+fn Model.have_time(self, lessons: [ModelLesson], taken: [Int] = []) -> Bool {
+  lesson = lessons.first() else return true
+  @times_for(lesson).any(start => {
+    periods: List<Int> = [start, start + lesson.length - 1]
+    not periods.any(period => taken.has(period)) and @have_time(lessons[1..], taken + periods)
+  })
+}
+
+// Returns the school as it would be if every lesson had people of its own, who were never away.
+fn Model.whoever_attends(self) -> Model {
+  lessons = @lessons.map(lesson => {
+    students = lesson.students.map(name => "{name} in {lesson.label}")
+    ModelLesson { ..lesson, teachers: [], students }
+  })
+
+  Model { ..self, lessons }
+}
+
 fn Model.expected_sum_of_rivals(self, crowd: Crowd) -> Text {
   lessons = @lessons_in(crowd)
+
+  // People aren't blamed for what only the rooms lack.
+  expect not @have_time(lessons)
+    or @whoever_attends().can_place(crowd.shares.map(share => share.lesson))
+
   for at, lesson in lessons {
     for other in lessons[..at] {
       expect lesson.meeting != other.meeting
