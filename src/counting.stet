@@ -8,7 +8,7 @@ import ./faults
 import ./pin_blame
 import ./puzzle { Meeting, Puzzle, ids_below }
 import ./refutation { Step }
-import ./school { School }
+import ./school { Person, Room, School }
 import ./shortage { Demand }
 import ./shutout
 import ./together { Together }
@@ -45,7 +45,7 @@ pub fn find_argument(school: School, puzzle: Puzzle, edit budget: Budget) -> Arg
     if not budget.spend() { return none }
     leaders = group.meetings.map(id => puzzle.meetings[id].leader)
     if crowd_among(puzzle, leaders, none) is some(crowd) {
-      return from_crowd(puzzle, :people_overloaded(group.people, crowd), crowd)
+      return from_rivals(school, puzzle, :people_overloaded(group.people, crowd), crowd)
     }
   }
 
@@ -62,7 +62,12 @@ pub fn find_argument(school: School, puzzle: Puzzle, edit budget: Budget) -> Arg
 
 // Looks for too many meetings that all clash with each other, around each of the suspects. That's
 // how a teacher's lessons with one year can be squeezed out by that year's blocks.
-pub fn find_argument_near(puzzle: Puzzle, suspects: [Size], edit budget: Budget) -> Argument? {
+pub fn find_argument_near(
+  school: School,
+  puzzle: Puzzle,
+  suspects: [Size],
+  edit budget: Budget,
+) -> Argument? {
   claim budget.steps >= old budget.steps
 
   rivals = puzzle.meetings.map(meeting => BitSet.of(meeting.rivals))
@@ -70,7 +75,7 @@ pub fn find_argument_near(puzzle: Puzzle, suspects: [Size], edit budget: Budget)
     if not budget.spend() { return none }
     leaders = clique_around(rivals, suspect).map(id => puzzle.meetings[id].leader)
     if crowd_among(puzzle, leaders, none) is some(crowd) {
-      return from_crowd(puzzle, :rivals_overloaded(crowd), crowd)
+      return from_rivals(school, puzzle, :rivals_overloaded(crowd), crowd)
     }
   }
 
@@ -98,6 +103,35 @@ fn from_crowd(puzzle: Puzzle, cause: Cause, crowd: Crowd) -> Argument {
     steps: [Step { reason: :crowded(crowd) }],
     pinned: pin_blame.for_crowd(puzzle, crowd),
   }
+}
+
+// Takes a crowd of lessons that share people, and blames their rooms instead if those are at fault.
+fn from_rivals(school: School, puzzle: Puzzle, cause: Cause, crowd: Crowd) -> Argument {
+  in_rooms = crowd_in_rooms_away(school, puzzle, crowd.shares.map(share => share.lesson))
+    else return from_crowd(puzzle, cause, crowd)
+  from_crowd(puzzle, :rooms_overloaded(in_rooms), in_rooms)
+}
+
+// If the leaders' people would have time with no room away, this looks among their meetings'
+// lessons for some that are too many for those rooms, whoever attends.
+fn crowd_in_rooms_away(school: School, puzzle: Puzzle, leaders: [Size]) -> Crowd? {
+  if puzzle.away.all(away => away.is_empty()) { return none }
+  rooms_in = Puzzle(School { ..school, rooms: school.rooms.map(room => Room { ..room, away: [] }) })
+  if crowd_among(rooms_in, leaders, none) is not none { return none }
+
+  people = school.people.map(person => Person { ..person, away: [] })
+  people_in = Puzzle(School { ..school, people })
+  lessons = leaders.flat_map(leader => puzzle.meetings[puzzle.meeting_of[leader]].lessons)
+  lessons_by_rooms = by_rooms(puzzle, lessons)
+  for rooms in room_sets(puzzle, lessons_by_rooms) {
+    if rooms.all(room => puzzle.away[room].is_empty()) { continue }
+    crowd = crowd_among(people_in, confined_to(rooms, lessons_by_rooms), rooms) else continue
+
+    // The reason only lists the periods that really are open to them.
+    return crowd_among(puzzle, crowd.shares.map(share => share.lesson), rooms)
+  }
+
+  none
 }
 
 fn crowd_among(puzzle: Puzzle, lessons: [Size], rooms: List<Size>?) -> Crowd? {

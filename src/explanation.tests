@@ -158,6 +158,33 @@ test "a room has no space for a double if it's away for either half" {
     """
 }
 
+// Curie has Drama and Dance, which need the hall, and Maths, which doesn't. Returns who's blamed.
+fn blamed(hall_away: Str, curie: Str, more: Str) -> Text {
+  why("""
+    day Mon, Tue; periods 1, 2
+    room Hall; seats 9; has stage; away {hall_away}
+    room R1; seats 9
+    teacher Curie{curie}
+    class 9A; students Ada, Ben, Cy
+    course Drama; teacher Curie; students Ada
+    course Dance; teacher Curie; students Ben
+    course Maths; teacher Curie; students Cy
+    lessons Drama, Dance; singles 1; needs stage
+    lessons Maths; singles 1
+    {more}
+    """)
+    .cut('\n').0
+}
+
+test blamed {
+  "Tue, Mon 2", "", ""                  => "Too many lessons can only use Hall."
+  "Tue, Mon 2", "; away Tue 2", "pin Maths #1; at Mon 1" => "Too many lessons can only use Hall."
+  "Tue, Mon 2", "; away Tue, Mon 2", "" => "There's too much for Curie to attend."
+  "Mon 2", "; away Tue", ""             => "There's too much for Curie to attend."
+  "Tue", "", "pin Maths #1; at Mon 1"   => "There's too much for Curie to attend."
+  "Tue", "", ""                         => "not impossible"
+}
+
 test "a room isn't blamed, or counted, if none of the lessons could use it" {
   var text = """
     day Mon, Tue; periods 1
@@ -281,6 +308,12 @@ fn counted(names: [Text]) -> Text {
   listed(Set.of(names).keys().map(name => "{name} ({names.count(other => other == name)})"))
 }
 
+fn subsets<T: Copy>(items: [T]) -> List<List<T>> {
+  var found: List<List<T>> = [[]]
+  for item in items { found.append(found.map(set => set + [item])) }
+  found
+}
+
 fn Model.running_with(self, lesson: ModelLesson) -> List<ModelLesson> {
   @lessons.filter(other => other.meeting == lesson.meeting)
 }
@@ -315,12 +348,8 @@ fn Model.short_of_rooms(self, lesson: ModelLesson, start: Size) -> List<ModelLes
     other.block is not none and (other.block, other.length) == (lesson.block, lesson.length)
   })
 
-  var sets: List<List<Text>> = [[]], roomless = List<ModelLesson>(), first = List<ModelLesson>()
-  for course in Set.of(in_step.map(other => other.course)) {
-    sets.append(sets.map(set => set + [course]))
-  }
-
-  for set in sets {
+  var roomless = List<ModelLesson>(), first = List<ModelLesson>()
+  for set in subsets(Set.of(in_step.map(other => other.course)).keys()) {
     own = in_step.filter(other => set.has(other.course))
     suitable = @rooms.filter(room => own.any(other => other.fits(room)))
     if suitable.size < set.size { return [] }  // The rooms' time away isn't to blame.
@@ -379,12 +408,15 @@ fn Model.space_in(self, room: Str, crowd: Crowd) -> Int {
   }))
 }
 
-fn Model.expected_sum(self, crowd: Crowd, names: [Text], space: Int) -> Text {
-  lessons = @lessons_in(crowd)
-  open = @periods().filter(period => {
+fn Model.open_to(self, lessons: [ModelLesson]) -> List<Size> {
+  @periods().filter(period => {
     lessons.any(lesson => @starts_of(lesson).any(start => start <= period < start + lesson.length))
   })
+}
 
+fn Model.expected_sum(self, crowd: Crowd, names: [Text], space: Int) -> Text {
+  lessons = @lessons_in(crowd)
+  open = @open_to(lessons)
   if open == crowd.periods {
     needed = lessons.sum(lesson => lesson.length)
     expect needed > space
@@ -429,22 +461,25 @@ fn Model.have_time(self, lessons: [ModelLesson], taken: [Int] = []) -> Bool {
   })
 }
 
-// Returns the school as it would be if every lesson had people of its own, who were never away.
-fn Model.whoever_attends(self) -> Model {
-  lessons = @lessons.map(lesson => {
-    students = lesson.students.map(name => "{name} in {lesson.label}")
-    ModelLesson { ..lesson, teachers: [], students }
+// Says whether some of the lessons have a room that's away, and need more periods than their rooms
+// have left, whoever attends.
+fn Model.are_too_many_for_rooms(self, lessons: [ModelLesson]) -> Bool {
+  anyone = Model { ..self, lessons: @lessons.map(lesson => ModelLesson { ..lesson, teachers: [] }) }
+  subsets(lessons).any(some_lessons => {
+    rooms = @rooms_for(some_lessons)
+    space =
+      anyone.open_to(some_lessons).sum(period => rooms.count(room => not @is_away(room, period)))
+    rooms.any(room => not @away[room].is_empty())
+      and some_lessons.sum(lesson => lesson.length) > space
   })
-
-  Model { ..self, lessons }
 }
 
 fn Model.expected_sum_of_rivals(self, crowd: Crowd) -> Text {
   lessons = @lessons_in(crowd)
 
-  // People aren't blamed for what only the rooms lack.
-  expect not @have_time(lessons)
-    or @whoever_attends().can_place(crowd.shares.map(share => share.lesson))
+  // People aren't blamed for what only the rooms lack. Pins may pair a block in another way.
+  held = if @pins.is_empty() { lessons.flat_map(lesson => @running_with(lesson)) } else { lessons }
+  expect not (@have_time(lessons) and @are_too_many_for_rooms(held))
 
   for at, lesson in lessons {
     for other in lessons[..at] {

@@ -112,7 +112,7 @@ fn search(
     // An attempt that the budget cut short may not have reached the hard part.
     if round == 0 or not budget.is_spent { hardest = repair.hardest_meetings() }
     suspects = hardest.first_items(max_suspects)
-    if counting.find_argument_near(puzzle, suspects, edit budget) is some(argument) {
+    if counting.find_argument_near(school, puzzle, suspects, edit budget) is some(argument) {
       return impossible(edit refutation, argument)
     }
 

@@ -344,7 +344,7 @@ def test_rooms_seldom_together():
             + [f"lessons Pots, Tiles; singles {singles}; doubles {doubles}; needs kiln"]
         )
 
-    for text, count in [(why(7, 0), "are in: 6 (Fri)"), (why(3, 2), "The periods open to them: Fri")]:
+    for text, count in [(why(7, 0), "are in: 6 (Fri)"), (why(3, 2), "Tiles (5)\n  The periods open to them: Fri")]:
         assert text.endswith(f"{count}\nThat allows for the times when Kiln 1 and Kiln 2 are away.\n"), text
 
 
