@@ -23,6 +23,7 @@ pub type Cause =
   | people_overloaded(people: List<Size>, Crowd)
   | rooms_overloaded(Crowd)
   | rivals_overloaded(Crowd)  // no one person has all of these lessons, but any two share someone
+  | block_overloaded(Crowd)  // its own meetings don't fit in the periods when it has rooms
   | exhausted(lessons: List<Size>)  // every way to place just these was tried
 
 // What each cause says about the school. Read this against the sentences in explanation.stet.
@@ -56,6 +57,11 @@ pub spec fn is_true(school: School, cause: Cause) -> Bool {
       and crowd.rooms is some(rooms)
       and share_their_rooms(school, crowd.shares.map(share => share.lesson), rooms)
     :rivals_overloaded(crowd) => is_overload(school, crowd) and are_rivals(school, crowd)
+    :block_overloaded(crowd) => is_overload(school, crowd)
+      and are_rivals(school, crowd)
+      and every share in crowd.shares {
+        rules.share_a_block(school.lessons[share.lesson], school.lessons[crowd.shares[0].lesson])
+      }
     :exhausted(lessons) =>
       are_whole_meetings(school, lessons) and rules.cannot_place(school, lessons)
   }
@@ -164,6 +170,12 @@ pub fn Cause.is_confirmed(self, refutation: Refutation) -> Bool {
       and crowd.rooms is some(rooms)
       and check_rooms(known, crowd.shares.map(share => share.lesson), rooms)
     :rivals_overloaded(crowd) => check_overload(known, crowd) and check_rivals(known, crowd)
+    :block_overloaded(crowd) => check_overload(known, crowd)
+      and check_rivals(known, crowd)
+      and crowd.shares.all(share => {
+        block = school.lessons[share.lesson].block
+        block is not none and block == school.lessons[crowd.shares[0].lesson].block
+      })
     :exhausted(lessons) => check_whole_meetings(known, lessons) and refutation.rests_on(lessons)
   }
 }

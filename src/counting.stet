@@ -107,14 +107,14 @@ fn from_crowd(puzzle: Puzzle, cause: Cause, crowd: Crowd) -> Argument {
 
 // Takes a crowd of lessons that share people, and blames their rooms instead if those are at fault.
 fn from_rivals(school: School, puzzle: Puzzle, cause: Cause, crowd: Crowd) -> Argument {
-  in_rooms = crowd_in_rooms_away(school, puzzle, crowd.shares.map(share => share.lesson))
-    else return from_crowd(puzzle, cause, crowd)
-  from_crowd(puzzle, :rooms_overloaded(in_rooms), in_rooms)
+  about_rooms_instead(school, puzzle, crowd.shares.map(share => share.lesson))
+    else from_crowd(puzzle, cause, crowd)
 }
 
-// If the leaders' people would have time with no room away, this looks among their meetings'
-// lessons for some that are too many for those rooms, whoever attends.
-fn crowd_in_rooms_away(school: School, puzzle: Puzzle, leaders: [Size]) -> Crowd? {
+// If the leaders' people would have time with no room away, this looks among their meetings for
+// lessons that are too many for those rooms, whoever attends. The reason still only lists the
+// periods that really are open to them.
+fn about_rooms_instead(school: School, puzzle: Puzzle, leaders: [Size]) -> Argument? {
   if puzzle.away.all(away => away.is_empty()) { return none }
   rooms_in = Puzzle(School { ..school, rooms: school.rooms.map(room => Room { ..room, away: [] }) })
   if crowd_among(rooms_in, leaders, none) is not none { return none }
@@ -125,10 +125,17 @@ fn crowd_in_rooms_away(school: School, puzzle: Puzzle, leaders: [Size]) -> Crowd
   lessons_by_rooms = by_rooms(puzzle, lessons)
   for rooms in room_sets(puzzle, lessons_by_rooms) {
     if rooms.all(room => puzzle.away[room].is_empty()) { continue }
-    crowd = crowd_among(people_in, confined_to(rooms, lessons_by_rooms), rooms) else continue
+    caught = crowd_among(people_in, confined_to(rooms, lessons_by_rooms), rooms) else continue
+    crowd = crowd_among(puzzle, caught.shares.map(share => share.lesson), rooms) else continue
+    return from_crowd(puzzle, :rooms_overloaded(crowd), crowd)
+  }
 
-    // The reason only lists the periods that really are open to them.
-    return crowd_among(puzzle, crowd.shares.map(share => share.lesson), rooms)
+  // A block can't overlap itself, whoever attends, so it may be short even with rooms to spare.
+  for block, own in leaders.group_by(leader => school.lessons[leader].block) {
+    if block is none { continue }
+    caught = crowd_among(people_in, own, none) else continue
+    crowd = crowd_among(puzzle, caught.shares.map(share => share.lesson), none) else continue
+    return from_crowd(puzzle, :block_overloaded(crowd), crowd)
   }
 
   none

@@ -61,8 +61,9 @@ test "rooms that are only overloaded when they're taken together" {
   expect cause_of(text) is some(:rooms_overloaded(crowd)) and crowd.rooms == [0, 1, 2]
 }
 
-fn expect_exact_count(school: Tight) {
-  expect cause_of(school.possible) is none and cause_of(school.impossible) is not none
+fn expect_exact_count(school: Tight) -> ignorable Cause {
+  expect cause_of(school.possible) is none
+  cause_of(school.impossible) else panic("no count shows that it's impossible")
 }
 
 test "a count shows when singles leave one place too few for doubles" (seed: u64) {
@@ -75,7 +76,7 @@ test "a count shows when singles leave one place too few for doubles" (seed: u64
 test "a count shows when a block's rooms are in together once too seldom" (seed: u64) {
   set_time_limit(120s)
   var rng = random.new(seed)
-  expect_exact_count(draw_labs_apart(edit rng))
+  expect expect_exact_count(draw_labs_apart(edit rng)) is not :people_overloaded(_, _)
 }
 
 test "a count shows when rooms are too seldom in together for electives to take turns" (seed: u64) {

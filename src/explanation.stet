@@ -55,6 +55,10 @@ pub fn of_impossible(school: School, cause: Cause, pinned: [Size]) -> Text {
       rule = "No two of these lessons can overlap, since any two share a teacher or a student."
       "{rule}\n{shortfall(school, crowd)}"
     }
+    :block_overloaded(crowd) => {
+      block = meeting_name(school, crowd.shares[0].lesson)
+      "The rooms that {block} needs are too seldom in.\n{shortfall(school, crowd)}"
+    }
     :exhausted(lessons) => {
       names = tally(lessons.map(id => school.lessons[id].course))
       "Every way to place these lessons breaks a rule, even with no others in the week:\n  {names}"

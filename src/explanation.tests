@@ -283,6 +283,28 @@ test "a block has no turns in a room while it's away" {
     """
 }
 
+test "a block's people aren't blamed if it has a room to spare whenever it has enough" {
+  text = """
+    day Mon, Tue; periods 1, 2, 3
+    room Lab 1; seats 1
+    room Lab 2, Lab 3; seats 1; away Mon
+    teacher Darwin, Curie
+    class 10A; students Ada, Ben
+    course Bio; teacher Darwin; students Ada
+    course Chem; teacher Curie; students Ben
+    lessons Bio, Chem; singles 2; doubles 1
+    block Sciences; electives Bio, Chem
+    """
+
+  expect why(text) == """
+    The rooms that the block Sciences needs are too seldom in.
+    The lessons need 4 periods, but there's only space for 3.
+      The lessons: the block Sciences (3)
+      The periods open to them: Tue
+    That allows for the times when Lab 2 and Lab 3 are away.
+    """
+}
+
 test "an open question names the hardest courses and blocks" {
   expect of_open(school_of(small_school), 2000, [1, 2, 0]) == """
     Still open: the budget ran out after 2,000 steps.
@@ -648,6 +670,13 @@ fn Model.expected_explanation(self, cause: Cause, away: [Text] = []) -> Text {
       sum = @expected_sum(crowd, lessons.map(lesson => lesson.course), space)
       "Too many lessons can only use {listed(rooms)}.\n{sum}"
     }
+    :block_overloaded(crowd) => {
+      lessons = @lessons_in(crowd)
+      block = lessons[0].block else panic("they're in no block")
+      expect lessons.all(lesson => lesson.block == block) and not away.is_empty()
+      sum = @expected_sum(crowd, lessons.map(_ => "the block {block}"), crowd.periods.size)
+      "The rooms that the block {block} needs are too seldom in.\n{sum}"
+    }
     :exhausted(lessons) => {
       expect not @can_place(lessons)
       names = counted(lessons.map(id => @lessons[id].course))
@@ -680,8 +709,11 @@ test "on drawn schools, every name and number in an explanation is as the model 
 fn Model.counted_for_pins(self, cause: Cause) -> List<Size> {
   free = Model { ..self, pins: [] }
   (ids, shares, periods, rooms): (List<Size>, List<Share>, List<Size>, List<Size>?) = match cause {
-    :people_overloaded(_, crowd) | :rivals_overloaded(crowd) | :rooms_overloaded(crowd) =>
-      (crowd.shares.map(share => share.lesson), crowd.shares, crowd.periods, crowd.rooms)
+    :people_overloaded(_, crowd)
+      | :rivals_overloaded(crowd)
+      | :rooms_overloaded(crowd)
+      | :block_overloaded(crowd) =>
+        (crowd.shares.map(share => share.lesson), crowd.shares, crowd.periods, crowd.rooms)
     :block_lacks_rooms(turns) => (turns.lessons, [], [], turns.rooms)
     :rooms_seldom_together(together) => (together.turns.lessons, [], [], together.turns.rooms)
     :rooms_away(id) => return if free.starts_of(@lessons[id]).is_empty() { [] } else { [id] }
@@ -704,8 +736,10 @@ fn Model.counted_for_pins(self, cause: Cause) -> List<Size> {
 // Returns the rooms whose time away takes something from a count.
 fn Model.counted_as_away(self, cause: Cause) -> List<Text> {
   (shares, periods): (List<Share>, List<Size>) = match cause {
-    :people_overloaded(_, crowd) | :rivals_overloaded(crowd) | :rooms_overloaded(crowd) =>
-      (crowd.shares, crowd.periods)
+    :people_overloaded(_, crowd)
+      | :rivals_overloaded(crowd)
+      | :rooms_overloaded(crowd)
+      | :block_overloaded(crowd) => (crowd.shares, crowd.periods)
     :rooms_away(lesson) => ([Share { lesson, periods: 1 }], [])
     else => ([], [])
   }

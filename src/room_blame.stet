@@ -18,8 +18,10 @@ pub fn for_cause(school: School, cause: Cause, pinned: [Size]) -> List<Size> {
 
   match cause {
     :rooms_away(lesson) => for_starts(facts, [(lesson, ids_below(school.periods.size))]).list()
-    :people_overloaded(_, crowd) | :rivals_overloaded(crowd) | :rooms_overloaded(crowd) =>
-      for_crowd(facts, crowd)
+    :people_overloaded(_, crowd)
+      | :rivals_overloaded(crowd)
+      | :rooms_overloaded(crowd)
+      | :block_overloaded(crowd) => for_crowd(facts, crowd)
     :block_lacks_rooms(turns) => {
       counts = turns_by_room(school, turns.lessons[0])
       turns.rooms.filter(room => counts[room] < turns.meetings(school))
