@@ -59,10 +59,14 @@ None.
   has changed is dropped and added. One whose period is gone counts as moved.
 - A name that looks like a note, such as `#B`, is taken for one on a `pin` line, and in `--from` once
   the school no longer has it.
+- Only a lesson whose period is gone is steered to a time when its old room is free. One that moves for
+  another reason gets its room back if that's free then, or by a swap.
 - A revision's five counts have no commas in them, as in `Kept 1006`.
 - For each lesson, `check` names only one teacher who is away and one thing that the room lacks.
 - A lesson whose room is away gets one fault, with the earliest period at which that happens. It comes
   after the lesson's fault for a teacher who is away, and before the one for too few seats.
+- People are still blamed if another teacher could use the rooms at other times, or if no count shows
+  that the rooms are short. A block that doesn't fit its rooms' times by itself is named in their place.
 - "Every way" names no teacher or room that's away, even if that has a part in it.
 - A block gets one fault for each period and length at which some of its electives start a lesson and
   others don't, even if that's because one is left out. These follow the other faults, in the week's

@@ -116,15 +116,24 @@ a preference: pins outrank it, and it never makes a school impossible.
 
 That verdict and its reason hold however the blocks' lessons are paired. If the reason rests on pins,
 it names the pinned lessons. After "every way", fewer of those might have been enough. A count that's
-lower because rooms are away names those rooms.
+lower because rooms are away names those rooms. Where people only lack time because rooms are away, and
+the same lessons are too many for those rooms whoever attends, it blames the rooms.
 
 The solver first counts what each block, each person and each set of rooms has to fit in
-(src/counting.stet). Then it takes turns between a quick search that places lessons and evicts others
+(src/counting.stet). That includes the places that singles leave for doubles, and how often a block's
+rooms are in together. Then it takes turns between a quick search that places lessons and evicts others
 (src/repair.stet) and an exhaustive one (src/exhaustive.stet). A generated school of 2,352 students, 121
-teachers and 2,058 lessons takes under a second. One with next to no free teachers or rooms can stay
-open, even if it has only a few dozen lessons. So can one whose block just fits the labs by itself, but
-not beside another course that needs them, or one whose classes are never free and that has too few
-rooms left in one period.
+teachers and 2,058 lessons takes under a second.
+
+These kinds of school can stay open, even with only a few dozen lessons:
+- There are next to no free teachers or rooms.
+- A block just fits the labs by itself, but not beside another course or block that needs them.
+- Its classes are never free, and there are too few rooms left in one period.
+- Singles leave too few places for doubles, but no one count shows it. That can happen if the singles
+  take the doubles' people while it's the doubles' room that's short, if the doubles have several rooms
+  that are taken or away at different times, or if the singles could share a pair of periods and some
+  sessions have an odd number.
+- A block's electives take turns in rooms that are seldom in together, with doubles or with pins.
 
 ## What's proved, and what's tested
 
@@ -148,10 +157,12 @@ break these rules:
   only reason, or the most useful one. The pins and the rooms away that it names aren't part of this check.
   - "Too much to attend": the people are in each of those lessons or blocks. It may still be a room
     that's short.
+  - "The rooms that the block needs are too seldom in": the lessons that are counted are that block's.
   - "Can only use": those are exactly the rooms that the lessons can use.
   - A count: the lessons can't avoid those periods, and need more than the periods hold. A block that's
     short of rooms has more lessons for them than its meetings can seat.
-  - "The rooms are away": whenever the lesson could start, it or an elective of its block has no room.
+  - "The rooms are away": whenever the lesson could start, it has no room, or its block's electives
+    can't have one each.
   - A bad pin: its room doesn't suit the lesson, the lesson can't be held then, or its block is pinned
     to more periods than it has meetings.
   - "Every way": those lessons can't be placed even by themselves, whichever lessons of their blocks
@@ -187,15 +198,19 @@ break these rules:
   each of them.
 - Which rooms a reason names as away: that each has a part in it, and that the school is impossible
   even if no other room is ever away. "Every way" names none, even if they have a part in it.
-- That each of "the periods open to them" is open to one of the lessons.
+- That each of "the periods open to them" is open to one of the lessons, and which "starts" are listed
+  for a block's rooms.
+- Whether people or rooms are blamed, and so that a block whose rooms are "too seldom in" would fit
+  without their time away.
 - The wording of faults and reasons. That includes picking out the people whom two lessons share, and
   the teachers whose time away leaves a lesson no period.
-- How few lessons a revision changes, and which lines it drops. That its list has every change, and
-  the list's counts, order and wording.
+- How few lessons a revision changes, how many keep their rooms when their period is gone, and which
+  lines it drops. That its list has every change, and the list's counts, order and wording.
 - Which grids are printed, their layout and headings, and the teachers in a room's cells.
 
 src/drawn.tests draws thousands of small schools that use every kind of line and field. Their verdicts,
 timetable files, printed grids and explanations are compared with a slow model that tries everything,
 in every pairing (src/model.tests). So are their revisions (src/revised.tests), of which at least 99 in
-100 have to change as little as any could. test/large_school.py checks the timetable, every grid and
-some revisions of a large school.
+100 have to change as little as any could. src/tight.tests draws larger schools that have one lesson too
+many, which a count has to show. test/large_school.py checks the timetable, every grid and some
+revisions of a large school.
