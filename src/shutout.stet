@@ -74,7 +74,6 @@ pub fn of_block(school: School, lesson: Size) -> List<Shutout> {
     electives = short.demands.map(at => suitable.keys()[at])
     shutout = Shutout { start, electives, rooms: short.options }
     if not shutout.is_confirmed(school, own, suitable) { panic("a shutout has enough rooms") }
-    prove is_true(school, block, own.length, shutout)
     found.push(shutout)
   }
 

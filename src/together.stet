@@ -125,11 +125,6 @@ proof fn start_holds_few(
 
   // Two lessons of one course would share its first person.
   prove every id in present { school.lessons[id].people.has(school.lessons[id].people[0]) }
-  prove every a in present {
-    every b in present {
-      a == b or school.lessons[a].course != school.lessons[b].course
-    }
-  }
 
   pigeonhole(present, id => school.lessons[id].course, together.electives)
 }

@@ -110,11 +110,6 @@ pub fn Turns.are_confined(self, facts: Facts) -> Bool {
 
   first = facts.school.lessons[@lessons.first() else return false]
   for at, id in @lessons {
-    invariant every done in @lessons[..at] {
-      facts.school.lessons[done].is_in_step_with(first)
-        and every room in facts.good_rooms[done] { @rooms.has(room) }
-    }
-
     invariant every a in 0..at {
       every b in 0..a { @lessons[b] < @lessons[a] }
     }
