@@ -91,8 +91,11 @@ a preference: pins outrank it, and it never makes a school impossible.
   lesson's line or none. A line's singles are numbered before its doubles, so one more single renumbers
   those too. To avoid that, put new lessons on a new line, after the course's others. Pins go by number
   as well.
-- A line that matches no lesson is listed as `-> dropped`, and a lesson with no line as `new ->`. If a
-  line's period or room is gone, its lesson still tries to keep the other.
+- A line that matches no lesson is listed as `-> dropped`, and a lesson with no line as `new ->`. So a
+  single that has become a double is dropped and added.
+- If a line's period or room is gone, its lesson still tries to keep the other. One whose period is gone
+  counts as moved, and is steered to a time when its old room is free. One that moves for another reason
+  only gets its room back if that's free then, or by a swap.
 - If you rename a day or a period, its lessons count as moved. The search begins with a guess at the new
   name, so they usually keep their rooms.
 - No change is needless. With all else left in place, no moved lesson could go back to its old period
@@ -117,7 +120,9 @@ a preference: pins outrank it, and it never makes a school impossible.
 That verdict and its reason hold however the blocks' lessons are paired. If the reason rests on pins,
 it names the pinned lessons. After "every way", fewer of those might have been enough. A count that's
 lower because rooms are away names those rooms. Where people only lack time because rooms are away, and
-the same lessons are too many for those rooms whoever attends, it blames the rooms.
+the same lessons are too many for those rooms whoever attends, it blames the rooms. A block that doesn't
+fit its rooms' times by itself is named in place of its people too. Otherwise the people are blamed, as
+when another teacher could use the rooms at other times, or no count shows that the rooms are short.
 
 The solver first counts what each block, each person and each set of rooms has to fit in
 (src/counting.stet). That includes the places that singles leave for doubles, and how often a block's
@@ -197,7 +202,8 @@ break these rules:
 - Which pins a reason "rests on": that the school is impossible with just those, and that a count needs
   each of them.
 - Which rooms a reason names as away: that each has a part in it, and that the school is impossible
-  even if no other room is ever away. "Every way" names none, even if they have a part in it.
+  even if no other room is ever away. "Every way" names no room or teacher as away, even if that has a
+  part in it.
 - That each of "the periods open to them" is open to one of the lessons, and which "starts" are listed
   for a block's rooms.
 - Whether people or rooms are blamed, and so that a block whose rooms are "too seldom in" would fit
