@@ -313,7 +313,7 @@ test "when the budget runs out, the question is open and the old file is kept" w
       stderr: "Still open: the budget ran out after 1 step.\n{advice}",
     }
 
-    expect run_command("solve school -o good --time 0s") == CommandResult {
+    expect run_command("solve school -o good {each("--time 0s", "--steps 0")}") == CommandResult {
       exit_code: 3,
       stderr: "Still open: the budget ran out after 0 steps.\n{advice}",
     }
@@ -886,5 +886,84 @@ test "a shortage of the hall isn't put down to a teacher" with scenarios {
         The periods open to them: Mon 1
       That allows for the times when Hall is away.
       """
+  })
+}
+
+const physics_and_maths = """
+  day Mon, Tue; periods 1, 2
+  room Lab; seats 30; has lab
+  room R1; seats 30
+  teacher Curie
+  class 9A; students Ada
+  course Physics, Maths; teacher Curie; students 9A
+  lessons Physics; doubles 1; needs lab
+  """
+
+test "a double at the end of a day also gets faults for the next morning" with scenarios {
+  with_tool(() => {
+    write_file("school", "{physics_and_maths}\nlessons Maths; singles 1")
+    write_file("week", "double Physics #1; at Mon 2; in R1\nsingle Maths #1; at Tue 1; in R1")
+    stdout = """
+      The timetable has 4 faults:
+        Physics #1 is a double, but a break or the end of the day follows Mon 2.
+        Physics #1 needs "lab", which R1 doesn't have.
+        Physics #1 and Maths #1 are both in R1 at Tue 1.
+        Curie and Ada would be in both Physics #1 and Maths #1 at Tue 1.
+
+      """
+
+    expect run_command("check school -t week") == CommandResult { exit_code: 1, stdout }
+  })
+}
+
+test "a copy of a file of lessons lines doubles those lessons" with scenarios {
+  with_tool(() => {
+    write_file("school", physics_and_maths)
+    for file in ["maths", "backup"] { write_file(file, "lessons Maths; singles 1") }
+    write_file("week", "double Physics #1; at Mon 1; in Lab\nsingle Maths #1; at Tue 1; in R1")
+    stdout = "The timetable has 1 fault:\n  Maths #2 isn't in the timetable.\n"
+    expect run_command("check school maths backup -t week")
+      == CommandResult { exit_code: 1, stdout }
+  })
+}
+
+test "a student's grid has the course and the room of each lesson" with scenarios {
+  with_tool(() => {
+    stdout = """
+      Student Ada
+         Mon      Tue
+      1  Physics  -
+          Lab
+      2  Physics
+          Lab
+
+      3  Polish
+          Lab
+
+      """
+
+    expect run_command("show school -t good --name Ada") == CommandResult { stdout }
+  })
+}
+
+test "a revision doesn't keep comments" with scenarios {
+  with_tool(() => {
+    write_file("week", "# Agreed in September\n{small_timetable}")
+    result = run_command("solve school --from week")
+    expect result.exit_code == 0 and result.stdout == heading + small_timetable
+    expect result.stderr.ends_with("\nKept 3, moved 0, changed room 0, added 0, dropped 0.\n")
+  })
+}
+
+test "an empty --from is accepted, and every lesson is new" with scenarios {
+  with_tool(() => {
+    expect revise(small_school, "") == """
+      Kept 0, moved 0, changed room 0, added 3, dropped 0.
+        Physics #1: new -> Mon 1 in Lab
+        Polish #1: new -> Mon 3 in Lab
+        French #1: new -> Mon 3 in Hall
+      """
+
+    expect read_file("week") == heading + small_timetable
   })
 }
