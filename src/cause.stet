@@ -3,12 +3,13 @@
 import ./crowd { Crowd, Share, filled, space_for }
 import ./facts { Facts, can_be_paired, is_bad_start, is_busy_with }
 import ./faults
+import ./pinned_apart { are_pinned_apart, check_pinned_apart }
 import ./refutation { Refutation }
 import ./rules
 import ./school { School }
 import ./shutout { is_shut_out }
 import ./together { Together, is_too_seldom }
-import ./turns { Turns, are_pinned_apart, are_too_few, check_pinned_apart }
+import ./turns { Turns, are_too_few }
 
 pub type Cause =
   | no_room(lesson: Size)

@@ -5,10 +5,11 @@ import ./crowd { Crowd, Share, has_share }
 import ./facts { Choice, Facts }
 import ./faults
 import ./jam { Jam }
+import ./pinned_apart { check_pinned_apart }
 import ./rules
 import ./school { Placement, School }
 import ./together { Together }
-import ./turns { Turns, check_pinned_apart }
+import ./turns { Turns }
 
 // Why some choices can't all be made.
 pub type Reason =

@@ -1,5 +1,7 @@
-// The starts that a lesson is shut out of, because rooms are away.
+// The starts that a lesson is shut out of, because rooms are away. block_counts.stet says how the
+// counts about a block differ from this.
 import bitset { BitSet }
+import ./block_counts { room_of }
 import ./faults
 import ./rules
 import ./school { Lesson, Placement, School }
@@ -197,10 +199,6 @@ spec fn starter(
       and lesson.length == length
       and rules.starts_at(timetable, id, start)
   }) else -1
-}
-
-spec fn room_of(timetable: [Placement?], id: Int) -> Size {
-  if timetable.get(id) is some(some(placed)) { placed.room } else { 0 }
 }
 
 proof fn each_has_a_room(

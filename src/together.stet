@@ -1,10 +1,12 @@
-// The counting argument about a block whose rooms are seldom in together. Each room may have turns
-// to spare, but even its best starts leave too few rooms at once, however its lessons are paired.
+// The count of a block's rooms that are in together. Each room may have turns to spare, but even
+// the block's best starts leave too few rooms at once, however its lessons are paired.
+// block_counts.stet compares this with the other counts.
+import ./block_counts { meeting_count, room_of, siblings, start_of }
 import ./facts { Facts, are_in_step, partner }
 import ./faults
 import ./rules
 import ./school { Placement, School }
-import ./turns { Turns, good_times, meeting_count, times_for }
+import ./turns { Turns, good_times, times_for }
 
 // The lessons of `turns` are of these electives. Few starts have rooms for more than `usual` of
 // them.
@@ -102,7 +104,7 @@ spec fn are_seated(
 }
 
 spec fn count_at(timetable: [Placement?], together: Together, start: Int) -> Int {
-  together.turns.lessons.count(id => turns.start_of(timetable, id) == start)
+  together.turns.lessons.count(id => start_of(timetable, id) == start)
 }
 
 proof fn start_holds_few(
@@ -116,12 +118,8 @@ proof fn start_holds_few(
   claim count_at(timetable, together, start)
     <= together.usual + extra_at(school, together, first, start)
 
-  present = together.turns.lessons.filter(id => turns.start_of(timetable, id) == start)
-  pigeonhole(
-    present,
-    id => turns.room_of(timetable, id),
-    open_rooms(school, together, first, start),
-  )
+  present = together.turns.lessons.filter(id => start_of(timetable, id) == start)
+  pigeonhole(present, id => room_of(timetable, id), open_rooms(school, together, first, start))
 
   // Two lessons of one course would share its first person.
   prove every id in present { school.lessons[id].people.has(school.lessons[id].people[0]) }
@@ -137,8 +135,7 @@ spec fn marker(
   first: Size,
   start: Int,
 ) -> Int {
-  id = together.turns.lessons.first_where(id => turns.start_of(timetable, id) == start)
-    else return -1
+  id = together.turns.lessons.first_where(id => start_of(timetable, id) == start) else return -1
   partner(school, timetable, id, first)
 }
 
@@ -150,7 +147,7 @@ proof fn starts_are_few(school: School, timetable: [Placement?], together: Toget
   pigeonhole(
     times_for(school, first).filter(start => count_at(timetable, together, start) > 0),
     start => marker(school, timetable, together, first, start),
-    turns.siblings(school, school.lessons[first]),
+    siblings(school, school.lessons[first]),
   )
 }
 
@@ -164,15 +161,15 @@ proof fn each_has_a_start(
   claim together.turns.lessons.size <= space_for(school, together, first)
 
   times = times_for(school, first)
-  prove every id in together.turns.lessons { times.has(turns.start_of(timetable, id)) } by {
+  prove every id in together.turns.lessons { times.has(start_of(timetable, id)) } by {
     turns.starts_while_open(school, timetable, first, id)
   }
 
   sum_by_rows_or_columns(
     together.turns.lessons,
     times,
-    (id, start) => Int(turns.start_of(timetable, id) == start),
-    id => times.count(start => turns.start_of(timetable, id) == start),
+    (id, start) => Int(start_of(timetable, id) == start),
+    id => times.count(start => start_of(timetable, id) == start),
     start => count_at(timetable, together, start),
   )
 

@@ -1,17 +1,14 @@
-// The counting arguments about a block. However its lessons are paired, it doesn't meet often
-// enough for them to take turns in the few rooms that they can use, or to keep their pins.
+// The count of a block's turns in its rooms. However its lessons are paired, it doesn't meet often
+// enough for them to take turns in the few rooms that they can use. block_counts.stet compares this
+// with the other counts.
+import ./block_counts { meeting_count, room_of, siblings, start_of }
 import ./facts { Facts, are_in_step, is_bad_start, partner }
 import ./faults
 import ./rules
-import ./school { Lesson, Placement, School }
+import ./school { Placement, School }
 
 // Some of a block's singles, or some of its doubles, and the only rooms that they can use.
 pub data Turns { lessons: List<Size>, rooms: List<Size> }
-
-// How often the lesson's block meets for a lesson of this length.
-pub spec fn meeting_count(school: School, lesson: Lesson) -> Int {
-  school.lessons.count(other => other.course == lesson.course and other.length == lesson.length)
-}
 
 // The periods in which the lesson's block could start, rooms and pins aside.
 pub spec fn times_for(school: School, lesson: Int) -> [Int] {
@@ -145,59 +142,8 @@ pub fn Turns.run_out(self, facts: Facts) -> Bool {
   @lessons.size > @space(facts.school)
 }
 
-// The lessons are of one block and length, and are pinned to more periods than it has meetings.
-pub spec fn are_pinned_apart(school: School, lessons: [Size]) -> Bool {
-  lessons.size > 0
-    and (every id in lessons {
-      are_in_step(school, id, lessons[0]) and school.pins[id].start is not none
-    })
-    and (every a in 0..lessons.size {
-      every b in 0..a {
-        school.pins[lessons[a]].start != school.pins[lessons[b]].start
-      }
-    })
-    and lessons.size > meeting_count(school, school.lessons[lessons[0]])
-}
-
-// Returns true only if no valid timetable has all of the lessons.
-pub fn check_pinned_apart(school: School, lessons: [Size]) -> Bool {
-  require every id in lessons { id < school.lessons.size }
-  claim if result { are_pinned_apart(school, lessons) }
-  claim every timetable: List<Placement?> {
-    if result and rules.is_valid_so_far(school, timetable) {
-      any id in lessons { timetable[id] is none }
-    }
-  }
-
-  first = school.lessons[lessons.first() else return false]
-  for at, id in lessons {
-    start = school.pins[id].start
-    if start is none or not school.lessons[id].is_in_step_with(first) { return false }
-    if lessons[..at].any(other => school.pins[other].start == start) { return false }
-  }
-
-  if lessons.size <= school.lessons.count(other => other.is_sibling_of(first)) { return false }
-  prove every timetable: List<Placement?> {
-    if rules.is_valid_so_far(school, timetable) {
-      any id in lessons { timetable[id] is none }
-    }
-  } by {
-    each_needs_a_meeting(school, timetable, lessons)
-  }
-
-  true
-}
-
 // The rest is the proof. The siblings of any one of the lessons mark the block's meetings. The
 // lessons in one room each run with a different one of those, and each have a different start.
-
-pub spec fn room_of(timetable: [Placement?], id: Int) -> Size {
-  if timetable.get(id) is some(some(placed)) { placed.room } else { 0 }
-}
-
-pub spec fn start_of(timetable: [Placement?], id: Int) -> Int {
-  if timetable.get(id) is some(some(placed)) { placed.start } else { 0 }
-}
 
 pub spec fn are_seated(school: School, timetable: [Placement?], turns: Turns, first: Size) -> Bool {
   (every id in turns.lessons {
@@ -262,29 +208,4 @@ proof fn each_has_a_turn(school: School, timetable: [Placement?], turns: Turns, 
     room => turns.lessons.count(id => room_of(timetable, id) == room),
     room => turns_in(school, first, room),
   )
-}
-
-proof fn each_needs_a_meeting(school: School, timetable: [Placement?], lessons: [Size]) {
-  require rules.is_valid_so_far(school, timetable), are_pinned_apart(school, lessons)
-  claim any id in lessons { timetable[id] is none }
-
-  if every id in lessons { timetable[id] is not none } {
-    meetings = siblings(school, school.lessons[lessons[0]])
-    pigeonhole(lessons, id => partner(school, timetable, id, lessons[0]), meetings)
-  }
-}
-
-pub spec fn siblings(school: School, lesson: Lesson) -> [Int] {
-  opaque
-
-  claim result.size == meeting_count(school, lesson)
-  claim every id, other in school.lessons {
-    if other.course == lesson.course and other.length == lesson.length { result.has(id) }
-  }
-
-  range_list(0, school.lessons.size).filter(id => {
-    school.lessons.get(id) is some(other)
-      and other.course == lesson.course
-      and other.length == lesson.length
-  })
 }
