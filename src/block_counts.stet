@@ -4,11 +4,11 @@
 // A block can be short of rooms in four ways, and a cause of the same name reports each:
 // - `rooms_away`: it has no start left. shutout.stet looks at one start at a time, and rules out
 //   those at which the electives can't have a room each.
-// - `block_lacks_rooms`: a room seats one lesson at each meeting, and more lessons need some rooms
+// - `too_few_turns`: a room seats one lesson at each meeting, and more lessons need some rooms
 //   than that allows. turns.stet adds this up room by room.
-// - `rooms_seldom_together`: each room has turns to spare, but too few of them are in at the same
+// - `too_few_together`: each room has turns to spare, but too few of them are in at the same
 //   time. together.stet adds this up start by start.
-// - `block_overloaded`: the starts that shutout.stet leaves don't hold its singles and doubles.
+// - `rooms_too_seldom_in`: the starts that shutout.stet leaves don't hold its singles and doubles.
 //   That's an ordinary count of periods, which crowd.stet checks.
 //
 // It can also have too few meetings for its pins, which is the count in pinned_apart.stet.

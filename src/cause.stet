@@ -8,8 +8,8 @@ import ./refutation { Refutation }
 import ./rules
 import ./school { School }
 import ./shutout { is_shut_out }
-import ./together { Together, is_too_seldom }
-import ./turns { Turns, are_too_few }
+import ./together { Together, check_too_few_together, has_too_few_together }
+import ./turns { Turns, check_too_few_turns, has_too_few_turns }
 
 pub type Cause =
   | no_room(lesson: Size)
@@ -18,13 +18,13 @@ pub type Cause =
   | bad_pinned_start(lesson: Size, start: Size)
   | rooms_away(lesson: Size)  // it's shut out of every start that it could otherwise have
   | double_booked(first: Size, second: Size)
-  | block_lacks_rooms(Turns)
-  | rooms_seldom_together(Together)
+  | too_few_turns(Turns)  // block_counts.stet compares the ways that a block can lack rooms
+  | too_few_together(Together)
   | pinned_apart(lessons: List<Size>)
   | people_overloaded(people: List<Size>, Crowd)
   | rooms_overloaded(Crowd)
   | rivals_overloaded(Crowd)  // no one person has all of these lessons, but any two share someone
-  | block_overloaded(Crowd)  // its own meetings don't fit in the periods when it has rooms
+  | rooms_too_seldom_in(Crowd)  // a block doesn't fit in the periods when it has rooms
   | exhausted(lessons: List<Size>)  // every way to place just these was tried
 
 // What each cause says about the school. Read this against the sentences in explanation.stet.
@@ -43,9 +43,9 @@ pub spec fn is_true(school: School, cause: Cause) -> Bool {
     :double_booked(first, second) => first < second < school.lessons.size
       and can_be_paired(school, first, second)
       and rules.share_a_person(school.lessons[first], school.lessons[second])
-    :block_lacks_rooms(turns) =>
-      are_too_few(school, turns) and share_their_rooms(school, turns.lessons, turns.rooms)
-    :rooms_seldom_together(together) => is_too_seldom(school, together)
+    :too_few_turns(turns) =>
+      has_too_few_turns(school, turns) and share_their_rooms(school, turns.lessons, turns.rooms)
+    :too_few_together(together) => has_too_few_together(school, together)
       and share_their_rooms(school, together.turns.lessons, together.turns.rooms)
     :pinned_apart(lessons) => are_pinned_apart(school, lessons)
     :people_overloaded(people, crowd) => is_overload(school, crowd)
@@ -58,7 +58,7 @@ pub spec fn is_true(school: School, cause: Cause) -> Bool {
       and crowd.rooms is some(rooms)
       and share_their_rooms(school, crowd.shares.map(share => share.lesson), rooms)
     :rivals_overloaded(crowd) => is_overload(school, crowd) and are_rivals(school, crowd)
-    :block_overloaded(crowd) => is_overload(school, crowd)
+    :rooms_too_seldom_in(crowd) => is_overload(school, crowd)
       and are_rivals(school, crowd)
       and every share in crowd.shares {
         rules.share_a_block(school.lessons[share.lesson], school.lessons[crowd.shares[0].lesson])
@@ -158,10 +158,10 @@ pub fn Cause.is_confirmed(self, refutation: Refutation) -> Bool {
     :double_booked(first, second) => first < second
       and known.can_pair(first, second)
       and faults.share_a_person(school.lessons[first], school.lessons[second])
-    :block_lacks_rooms(turns) =>
-      turns.run_out(known) and check_rooms(known, turns.lessons, turns.rooms)
-    :rooms_seldom_together(together) =>
-      together.runs_out(known) and check_rooms(known, together.turns.lessons, together.turns.rooms)
+    :too_few_turns(turns) =>
+      check_too_few_turns(known, turns) and check_rooms(known, turns.lessons, turns.rooms)
+    :too_few_together(together) => check_too_few_together(known, together)
+      and check_rooms(known, together.turns.lessons, together.turns.rooms)
     :pinned_apart(lessons) => check_pinned_apart(school, lessons)
     :people_overloaded(people, crowd) => check_overload(known, crowd)
       and check_rivals(known, crowd)
@@ -171,7 +171,7 @@ pub fn Cause.is_confirmed(self, refutation: Refutation) -> Bool {
       and crowd.rooms is some(rooms)
       and check_rooms(known, crowd.shares.map(share => share.lesson), rooms)
     :rivals_overloaded(crowd) => check_overload(known, crowd) and check_rivals(known, crowd)
-    :block_overloaded(crowd) => check_overload(known, crowd)
+    :rooms_too_seldom_in(crowd) => check_overload(known, crowd)
       and check_rivals(known, crowd)
       and crowd.shares.all(share => {
         block = school.lessons[share.lesson].block

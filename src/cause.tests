@@ -39,7 +39,7 @@ test "an overload has to have the right people, lessons and periods" {
 
 test "a block that lacks rooms has to name the rooms that it can use" {
   room = each(0..2)
-  cause = Cause.block_lacks_rooms(Turns { lessons: [1, 2], rooms: [room] })
+  cause = Cause.too_few_turns(Turns { lessons: [1, 2], rooms: [room] })
   expect is_confirmed_with("Polish; singles 1", "Polish; singles 1; seats 3", cause) == (room == 1)
 }
 

@@ -135,7 +135,7 @@ fn about_rooms_instead(school: School, puzzle: Puzzle, leaders: [Size]) -> Argum
     if block is none { continue }
     caught = crowd_among(people_in, own, none) else continue
     crowd = crowd_among(puzzle, caught.shares.map(share => share.lesson), none) else continue
-    return from_crowd(puzzle, :block_overloaded(crowd), crowd)
+    return from_crowd(puzzle, :rooms_too_seldom_in(crowd), crowd)
   }
 
   none
@@ -220,13 +220,13 @@ fn about_block(school: School, puzzle: Puzzle, meetings: [Size]) -> Argument? {
   if meetings.size > 1 { found.widen(demands) }
   turns = Turns { lessons: found.demands.map(at => lessons[at]), rooms: found.options }
   Argument {
-    cause: :block_lacks_rooms(turns),
-    steps: [Step { reason: :out_of_turns(turns) }],
+    cause: :too_few_turns(turns),
+    steps: [Step { reason: :too_few_turns(turns) }],
     pinned: pin_blame.for_rooms(puzzle, turns.lessons, turns.rooms),
   }
 }
 
-// Looks among a block's lessons for some whose rooms are too seldom in together. It tries each set
+// Looks among a block's lessons for some that have too few rooms in together. It tries each set
 // of rooms that one is confined to, by itself and along with all the smaller sets.
 fn about_rooms_together(
   school: School,
@@ -246,15 +246,18 @@ fn about_rooms_together(
   for rooms in sets {
     turns = Turns { lessons: confined_to(rooms, lessons_by_rooms), rooms }
     electives = Set.of(turns.lessons.map(id => school.lessons[id].course)).keys()
-    var together = Together { turns, electives, usual: 0 }
+    var together = Together { turns, electives, rooms_per_meeting: 0 }
     widths = times.map(start => together.width_at(school, start)).sorted().reversed()
 
     // If too few starts have any room at all, that's left to the counts of a whole week.
-    together.usual = widths.get(meetings - 1) else return none
-    if together.usual == 0 or widths[..meetings].sum() >= turns.lessons.size { continue }
+    together.rooms_per_meeting = widths.get(meetings - 1) else return none
+    if together.rooms_per_meeting == 0 or widths[..meetings].sum() >= turns.lessons.size {
+      continue
+    }
+
     return Argument {
-      cause: :rooms_seldom_together(together),
-      steps: [Step { reason: :seldom_together(together) }],
+      cause: :too_few_together(together),
+      steps: [Step { reason: :too_few_together(together) }],
       pinned: pin_blame.for_rooms(puzzle, turns.lessons, turns.rooms),
     }
   }

@@ -28,11 +28,11 @@ test "a meeting that couldn't be held in an empty week" {
   expect cause_with("teacher Hugo\n", "teacher Hugo; away Mon\n") == :no_time([1, 2])
   expect cause_with("students Ben", "students 7A") == :double_booked(1, 2)
   expect cause_with("Polish; singles 1", "Polish; singles 1; seats 3")
-    == :block_lacks_rooms(Turns { lessons: [1, 2], rooms: [1] })
+    == :too_few_turns(Turns { lessons: [1, 2], rooms: [1] })
 }
 
 test "a block's lessons are counted against all of its meetings" {
-  expect cause_of(three_sciences) == :block_lacks_rooms(Turns { lessons: [0, 1, 2], rooms: [0] })
+  expect cause_of(three_sciences) == :too_few_turns(Turns { lessons: [0, 1, 2], rooms: [0] })
   expect cause_of("{three_sciences}\nlessons Bio, Chem, Physics; singles 1") is none
 }
 
@@ -73,13 +73,13 @@ test "a count shows when singles leave one place too few for doubles" (seed: u64
   expect_exact_count(draw_singles_apart(edit rng))
 }
 
-test "a count shows when a block's rooms are in together once too seldom" (seed: u64) {
+test "a count shows when a block has one period too few with its rooms in together" (seed: u64) {
   set_time_limit(120s)
   var rng = random.new(seed)
   expect expect_exact_count(draw_labs_apart(edit rng)) is not :people_overloaded(_, _)
 }
 
-test "a count shows when rooms are too seldom in together for electives to take turns" (seed: u64) {
+test "a count shows when too few rooms are in together for electives to take turns" (seed: u64) {
   set_time_limit(120s)
   var rng = random.new(seed)
   expect_exact_count(draw_turns_in_labs_apart(edit rng))

@@ -44,8 +44,8 @@ pub fn of_impossible(school: School, cause: Cause, pinned: [Size]) -> Text {
       courses = "{school.lessons[first].course} and {school.lessons[second].course}"
       "{people} would be in both {courses}, which run together in {meeting_name(school, first)}."
     }
-    :block_lacks_rooms(turns) => too_few_turns(school, turns, turns.space(school))
-    :rooms_seldom_together(together) => seldom_together(school, together)
+    :too_few_turns(turns) => too_few_turns(school, turns)
+    :too_few_together(together) => too_few_together(school, together)
     :pinned_apart(lessons) => pinned_apart(school, lessons)
     :people_overloaded(people, crowd) => {
       names = short_series(people.map(id => school.people[id].name))
@@ -55,7 +55,7 @@ pub fn of_impossible(school: School, cause: Cause, pinned: [Size]) -> Text {
       rule = "No two of these lessons can overlap, since any two share a teacher or a student."
       "{rule}\n{shortfall(school, crowd)}"
     }
-    :block_overloaded(crowd) => {
+    :rooms_too_seldom_in(crowd) => {
       block = meeting_name(school, crowd.shares[0].lesson)
       "The rooms that {block} needs are too seldom in.\n{shortfall(school, crowd)}"
     }
@@ -143,7 +143,7 @@ fn room_names(school: School, rooms: [Size]) -> Text {
 }
 
 // Lessons can only be said to run together if their block meets just once for that length.
-fn too_few_turns(school: School, turns: Turns, available: Int) -> Text {
+fn too_many_lessons(school: School, turns: Turns, available: Int) -> Text {
   lessons = turns.lessons.map(id => school.lessons[id])
   rooms = room_names(school, turns.rooms)
   meetings = turns.meetings(school)
@@ -161,13 +161,17 @@ fn too_few_turns(school: School, turns: Turns, available: Int) -> Text {
     """
 }
 
-fn seldom_together(school: School, together: Together) -> Text {
+fn too_few_turns(school: School, turns: Turns) -> Text {
+  too_many_lessons(school, turns, turns.space(school))
+}
+
+fn too_few_together(school: School, together: Together) -> Text {
   starts = good_times(school, together.turns.lessons[0])
-    .filter(start => together.width_at(school, start) > together.usual)
+    .filter(start => together.width_at(school, start) > together.rooms_per_meeting)
   listed = if starts.is_empty() { "none" } else { "{starts.size} ({period_names(school, starts)})" }
   """
-    {too_few_turns(school, together.turns, together.space(school))}
-      The starts at which {together.usual + 1} of those rooms are in: {listed}
+    {too_many_lessons(school, together.turns, together.space(school))}
+      The starts at which {together.rooms_per_meeting + 1} of those rooms are in: {listed}
     """
 }
 

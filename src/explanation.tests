@@ -650,8 +650,8 @@ fn Model.expected_explanation(self, cause: Cause, away: [Text] = []) -> Text {
       courses = "{first.course} and {second.course}"
       "{listed(both, 3)} would be in both {courses}, which run together in the block {block}."
     }
-    :block_lacks_rooms(turns) => @expected_turns(turns.lessons)
-    :rooms_seldom_together(together) => @expected_together(together.turns.lessons)
+    :too_few_turns(turns) => @expected_turns(turns.lessons)
+    :too_few_together(together) => @expected_together(together.turns.lessons)
     :pinned_apart(lessons) => @expected_pinned_apart(lessons.map(id => @lessons[id]))
     :people_overloaded(people, crowd) => {
       everyone = @teachers + @students
@@ -670,7 +670,7 @@ fn Model.expected_explanation(self, cause: Cause, away: [Text] = []) -> Text {
       sum = @expected_sum(crowd, lessons.map(lesson => lesson.course), space)
       "Too many lessons can only use {listed(rooms)}.\n{sum}"
     }
-    :block_overloaded(crowd) => {
+    :rooms_too_seldom_in(crowd) => {
       lessons = @lessons_in(crowd)
       block = lessons[0].block else panic("they're in no block")
       expect lessons.all(lesson => lesson.block == block) and not away.is_empty()
@@ -712,10 +712,10 @@ fn Model.counted_for_pins(self, cause: Cause) -> List<Size> {
     :people_overloaded(_, crowd)
       | :rivals_overloaded(crowd)
       | :rooms_overloaded(crowd)
-      | :block_overloaded(crowd) =>
+      | :rooms_too_seldom_in(crowd) =>
         (crowd.shares.map(share => share.lesson), crowd.shares, crowd.periods, crowd.rooms)
-    :block_lacks_rooms(turns) => (turns.lessons, [], [], turns.rooms)
-    :rooms_seldom_together(together) => (together.turns.lessons, [], [], together.turns.rooms)
+    :too_few_turns(turns) => (turns.lessons, [], [], turns.rooms)
+    :too_few_together(together) => (together.turns.lessons, [], [], together.turns.rooms)
     :rooms_away(id) => return if free.starts_of(@lessons[id]).is_empty() { [] } else { [id] }
     else => return []
   }
@@ -739,7 +739,7 @@ fn Model.counted_as_away(self, cause: Cause) -> List<Text> {
     :people_overloaded(_, crowd)
       | :rivals_overloaded(crowd)
       | :rooms_overloaded(crowd)
-      | :block_overloaded(crowd) => (crowd.shares, crowd.periods)
+      | :rooms_too_seldom_in(crowd) => (crowd.shares, crowd.periods)
     :rooms_away(lesson) => ([Share { lesson, periods: 1 }], [])
     else => ([], [])
   }
@@ -759,12 +759,12 @@ fn Model.counted_as_away(self, cause: Cause) -> List<Text> {
     )
   }
 
-  if cause is :block_lacks_rooms(turns) {
+  if cause is :too_few_turns(turns) {
     lessons = turns.lessons.map(id => @lessons[id])
     names.append(@rooms_for(lessons).filter(room => @turns_lost(room, lessons[0]) > 0))
   }
 
-  if cause is :rooms_seldom_together(together) {
+  if cause is :too_few_together(together) {
     lessons = together.turns.lessons.map(id => @lessons[id])
     for (start, width) in @widths(lessons) {
       if width == Set.of(lessons.map(lesson => lesson.course)).size { continue }

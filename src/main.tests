@@ -840,7 +840,7 @@ test "singles that can't share a pair leave a class too few places for doubles" 
   })
 }
 
-test "a block's rooms are too seldom in together" with scenarios {
+test "too few of a block's rooms are in together" with scenarios {
   school = """
     day Mon, Tue, Wed, Thu, Fri; periods 1, 2 | 3, 4 | 5, 6
     room Lab 1; seats 30; has lab; away Mon, Tue

@@ -8,8 +8,8 @@ import ./jam { Jam }
 import ./pinned_apart { check_pinned_apart }
 import ./rules
 import ./school { Placement, School }
-import ./together { Together }
-import ./turns { Turns }
+import ./together { Together, check_too_few_together }
+import ./turns { Turns, check_too_few_turns }
 
 // Why some choices can't all be made.
 pub type Reason =
@@ -19,8 +19,8 @@ pub type Reason =
   | left_alone(pinned: Size, other: Size)
   | jammed(Jam)  // these choices would all have to be made, and have too few rooms
   | crowded(Crowd)  // these lessons would each have their share, and can't
-  | out_of_turns(Turns)  // a block's lessons don't all fit in the rooms that they need
-  | seldom_together(Together)  // those rooms are too seldom in together for them
+  | too_few_turns(Turns)  // a block's lessons don't all fit in the rooms that they need
+  | too_few_together(Together)  // too few of those rooms are in together
   | pinned_apart(lessons: List<Size>)  // their block doesn't meet often enough for their pins
   | double_booked(first: Size, second: Size)  // their electives share a block and a person
 
@@ -97,9 +97,10 @@ fn Refutation.follows(self, step: Step) -> Bool {
     :jammed(jam) =>
       jam.choices.all(choice => @is_implied(step, choice)) and jam.is_too_large(@facts)
     :crowded(crowd) => @is_crowded(step, crowd)
-    :out_of_turns(turns) => turns.lessons.all(id => step.is_about(id)) and turns.run_out(@facts)
-    :seldom_together(together) =>
-      together.turns.lessons.all(id => step.is_about(id)) and together.runs_out(@facts)
+    :too_few_turns(turns) =>
+      turns.lessons.all(id => step.is_about(id)) and check_too_few_turns(@facts, turns)
+    :too_few_together(together) => together.turns.lessons.all(id => step.is_about(id))
+      and check_too_few_together(@facts, together)
     :pinned_apart(lessons) =>
       lessons.all(id => step.is_about(id)) and check_pinned_apart(@facts.school, lessons)
     :double_booked(first, second) =>

@@ -21,12 +21,12 @@ pub fn for_cause(school: School, cause: Cause, pinned: [Size]) -> List<Size> {
     :people_overloaded(_, crowd)
       | :rivals_overloaded(crowd)
       | :rooms_overloaded(crowd)
-      | :block_overloaded(crowd) => for_crowd(facts, crowd)
-    :block_lacks_rooms(turns) => {
+      | :rooms_too_seldom_in(crowd) => for_crowd(facts, crowd)
+    :too_few_turns(turns) => {
       counts = turns_by_room(school, turns.lessons[0])
       turns.rooms.filter(room => counts[room] < turns.meetings(school))
     }
-    :rooms_seldom_together(together) => {
+    :too_few_together(together) => {
       first = together.turns.lessons[0]
       short = good_times(school, first)
         .filter(start => together.width_at(school, start) < together.electives.size)

@@ -31,24 +31,24 @@ pub spec fn is_block_shut_out(school: School, lesson: Int, start: Int) -> Bool {
 
 spec fn has_shutout(school: School, block: Str, length: Int, start: Int) -> Bool {
   any shutout: Shutout {
-    shutout.start == start and is_true(school, block, length, shutout)
+    shutout.start == start and has_too_few_rooms(school, block, length, shutout)
   }
 }
 
-spec fn is_true(school: School, block: Str, length: Int, shutout: Shutout) -> Bool {
+spec fn has_too_few_rooms(school: School, block: Str, length: Int, shutout: Shutout) -> Bool {
   shutout.rooms.size < shutout.electives.size
     and shutout.electives.all_distinct(course => course)
     and every course in shutout.electives {
       (any lesson in school.lessons { lesson.block == block and lesson.course == course })
         and every lesson in school.lessons {
           if lesson.course == course and lesson.length == length {
-            can_only_use(school, lesson, shutout.start, shutout.rooms)
+            has_no_other_room_then(school, lesson, shutout.start, shutout.rooms)
           }
         }
     }
 }
 
-spec fn can_only_use(school: School, lesson: Lesson, start: Int, rooms: [Size]) -> Bool {
+spec fn has_no_other_room_then(school: School, lesson: Lesson, start: Int, rooms: [Size]) -> Bool {
   every id, room in school.rooms {
     if rules.is_good_room(school, lesson, room) and rules.is_room_available(room, lesson, start) {
       rooms.has(id)
@@ -75,7 +75,10 @@ pub fn of_block(school: School, lesson: Size) -> List<Shutout> {
     short = too_many_for(suitable, is_in) else continue
     electives = short.demands.map(at => suitable.keys()[at])
     shutout = Shutout { start, electives, rooms: short.options }
-    if not shutout.is_confirmed(school, own, suitable) { panic("a shutout has enough rooms") }
+    if not check_too_few_rooms(school, own, suitable, shutout) {
+      panic("a shutout has enough rooms")
+    }
+
     found.push(shutout)
   }
 
@@ -137,24 +140,31 @@ fn too_many_for(suitable: Map<Text, BitSet>, is_in: [Bool]) -> Shortage? {
   short
 }
 
-fn Shutout.is_confirmed(self, school: School, own: Lesson, suitable: Map<Text, BitSet>) -> Bool {
+fn check_too_few_rooms(
+  school: School,
+  own: Lesson,
+  suitable: Map<Text, BitSet>,
+  shutout: Shutout,
+) -> Bool {
   claim if result
       and own.block is some(block)
       and are_suitable(school, block, own.length, suitable) {
-    is_true(school, block, own.length, self)
+    has_too_few_rooms(school, block, own.length, shutout)
   }
 
-  for at, course in @electives {
+  for at, course in shutout.electives {
     rooms = suitable.get(course) else return false
-    if @electives[..at].has(course) { return false }
+    if shutout.electives[..at].has(course) { return false }
     for id, room in school.rooms {
-      if rooms.has(id) and faults.is_room_available(room, own, @start) and not @rooms.has(id) {
+      if rooms.has(id)
+          and faults.is_room_available(room, own, shutout.start)
+          and not shutout.rooms.has(id) {
         return false
       }
     }
   }
 
-  @rooms.size < @electives.size
+  shutout.rooms.size < shutout.electives.size
 }
 
 // The rest is the proof. Each elective starts a lesson when the block does, in a room of its own.
@@ -168,9 +178,9 @@ pub proof fn never_starts_shut_out(school: School, timetable: [Placement?], less
   if timetable.get(lesson) is some(some(placed)) and school.lessons[lesson].block is some(block) {
     length = school.lessons[lesson].length
     prove every shutout: Shutout {
-      not (shutout.start == placed.start and is_true(school, block, length, shutout))
+      not (shutout.start == placed.start and has_too_few_rooms(school, block, length, shutout))
     } by {
-      if shutout.start == placed.start and is_true(school, block, length, shutout) {
+      if shutout.start == placed.start and has_too_few_rooms(school, block, length, shutout) {
         each_has_a_room(school, timetable, block, length, shutout)
       }
     }
@@ -208,7 +218,8 @@ proof fn each_has_a_room(
   length: Int,
   shutout: Shutout,
 ) {
-  require rules.is_valid_so_far(school, timetable), is_true(school, block, length, shutout)
+  require rules.is_valid_so_far(school, timetable),
+    has_too_few_rooms(school, block, length, shutout)
   require every course in shutout.electives {
     rules.starts_one(school, timetable, course, length, shutout.start)
   }

@@ -92,8 +92,8 @@ test "the drawn schools use the whole format, have timetables, and are impossibl
   // Each part is in some schools that have a timetable, and in some that don't.
   expect uses.filter((_, count) => count == 0).is_empty()
   expect kinds.keys().sorted() == [
-    "block_lacks_rooms", "double_booked", "exhausted", "no_room", "no_time", "people_overloaded",
-    "rivals_overloaded", "rooms_overloaded", "solved",
+    "double_booked", "exhausted", "no_room", "no_time", "people_overloaded", "rivals_overloaded",
+    "rooms_overloaded", "solved", "too_few_turns",
   ]
 }
 
@@ -125,7 +125,7 @@ test "electives that take turns are settled as the model says, by either search"
     })
   }
 
-  expect ["block_lacks_rooms", "exhausted", "paired again"].all(kind => outcomes.has(kind))
+  expect ["too_few_turns", "exhausted", "paired again"].all(kind => outcomes.has(kind))
 }
 
 // The other searches usually get there first, so this one is also tried by itself.

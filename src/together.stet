@@ -8,9 +8,13 @@ import ./rules
 import ./school { Placement, School }
 import ./turns { Turns, good_times, times_for }
 
-// The lessons of `turns` are of these electives. Few starts have rooms for more than `usual` of
-// them.
-pub data Together { turns: Turns, electives: List<Text>, usual: Size }
+pub data Together {
+  turns: Turns,
+  electives: List<Text>,  // those that the lessons are of
+  // The count gives every meeting this many of the rooms. It adds more just for the starts at which
+  // more are in.
+  rooms_per_meeting: Size,
+}
 
 spec fn open_rooms(school: School, together: Together, first: Int, start: Int) -> [Size] {
   together.turns.rooms.filter(room => {
@@ -20,21 +24,21 @@ spec fn open_rooms(school: School, together: Together, first: Int, start: Int) -
   })
 }
 
-// How many more than usual of the lessons could start then.
+// How many of the lessons could start then, beyond `rooms_per_meeting`.
 spec fn extra_at(school: School, together: Together, first: Int, start: Int) -> Int {
   most = min(together.electives.size, open_rooms(school, together, first, start).size)
-  max(most - together.usual, 0)
+  max(most - together.rooms_per_meeting, 0)
 }
 
 // This supposes that the block meets at every start that has extra space.
 spec fn space_for(school: School, together: Together, first: Int) -> Int {
   own = school.lessons.get(first) else return 0
-  together.usual * meeting_count(school, own)
+  together.rooms_per_meeting * meeting_count(school, own)
     + times_for(school, first).sum(start => extra_at(school, together, first, start))
 }
 
 // The lessons are of one block and length, and are more than its meetings have space for.
-pub spec fn is_too_seldom(school: School, together: Together) -> Bool {
+pub spec fn has_too_few_together(school: School, together: Together) -> Bool {
   lessons = together.turns.lessons
   lessons.size > 0
     and (every id in lessons {
@@ -57,36 +61,36 @@ pub fn Together.space(self, school: School) -> Int {
   require @turns.lessons.size > 0, @turns.lessons[0] < school.lessons.size
   claim result == space_for(school, self, @turns.lessons[0])
 
-  extra =
-    good_times(school, @turns.lessons[0]).sum(start => max(@width_at(school, start) - @usual, 0))
-  @usual * @turns.meetings(school) + extra
+  extra = good_times(school, @turns.lessons[0])
+    .sum(start => max(@width_at(school, start) - @rooms_per_meeting, 0))
+  @rooms_per_meeting * @turns.meetings(school) + extra
 }
 
 // Returns true only if no valid timetable has all of the lessons.
-pub fn Together.runs_out(self, facts: Facts) -> Bool {
-  require every id in @turns.lessons { id < facts.school.lessons.size }
-  claim if result { is_too_seldom(facts.school, self) }
+pub fn check_too_few_together(facts: Facts, together: Together) -> Bool {
+  require every id in together.turns.lessons { id < facts.school.lessons.size }
+  claim if result { has_too_few_together(facts.school, together) }
   claim every timetable: List<Placement?> {
     if result and rules.is_valid_so_far(facts.school, timetable) {
-      any id in @turns.lessons { timetable[id] is none }
+      any id in together.turns.lessons { timetable[id] is none }
     }
   }
 
-  if not @turns.are_confined(facts) { return false }
-  for id in @turns.lessons {
-    if not @electives.has(facts.school.lessons[id].course) { return false }
+  if not together.turns.are_confined(facts) { return false }
+  for id in together.turns.lessons {
+    if not together.electives.has(facts.school.lessons[id].course) { return false }
   }
 
   prove every timetable: List<Placement?> {
     if rules.is_valid_so_far(facts.school, timetable)
-        and every id in @turns.lessons { timetable[id] is not none } {
-      @turns.lessons.size <= space_for(facts.school, self, @turns.lessons[0])
+        and every id in together.turns.lessons { timetable[id] is not none } {
+      together.turns.lessons.size <= space_for(facts.school, together, together.turns.lessons[0])
     }
   } by {
-    each_has_a_start(facts.school, timetable, self, @turns.lessons[0])
+    each_has_a_start(facts.school, timetable, together, together.turns.lessons[0])
   }
 
-  @turns.lessons.size > @space(facts.school)
+  together.turns.lessons.size > together.space(facts.school)
 }
 
 // The rest is the proof. The lessons that start together each have their own room and elective, and
@@ -116,7 +120,7 @@ proof fn start_holds_few(
 ) {
   require rules.is_valid_so_far(school, timetable), are_seated(school, timetable, together, first)
   claim count_at(timetable, together, start)
-    <= together.usual + extra_at(school, together, first, start)
+    <= together.rooms_per_meeting + extra_at(school, together, first, start)
 
   present = together.turns.lessons.filter(id => start_of(timetable, id) == start)
   pigeonhole(present, id => room_of(timetable, id), open_rooms(school, together, first, start))
@@ -175,7 +179,7 @@ proof fn each_has_a_start(
 
   prove every start in times {
     count_at(timetable, together, start)
-      <= together.usual + extra_at(school, together, first, start)
+      <= together.rooms_per_meeting + extra_at(school, together, first, start)
   } by {
     start_holds_few(school, timetable, together, first, start)
   }
@@ -184,7 +188,7 @@ proof fn each_has_a_start(
     times,
     start => count_at(timetable, together, start),
     start => extra_at(school, together, first, start),
-    together.usual,
+    together.rooms_per_meeting,
   )
 
   starts_are_few(school, timetable, together, first)
@@ -194,12 +198,16 @@ proof fn sum_with_few_starts(
   times: [Int],
   count: fn(Int) -> Int,
   extra: fn(Int) -> Int,
-  usual: Int,
+  rooms_per_meeting: Int,
 ) {
-  require every start in times { count(start) <= usual + extra(start) and extra(start) >= 0 }
-  claim times.sum(count) <= usual * times.count(start => count(start) > 0) + times.sum(extra)
+  require every start in times {
+    count(start) <= rooms_per_meeting + extra(start) and extra(start) >= 0
+  }
+
+  claim times.sum(count)
+    <= rooms_per_meeting * times.count(start => count(start) > 0) + times.sum(extra)
 
   if times.size > 0 {
-    sum_with_few_starts(times[..times.size - 1], count, extra, usual)
+    sum_with_few_starts(times[..times.size - 1], count, extra, rooms_per_meeting)
   }
 }

@@ -36,7 +36,7 @@ pub spec fn turns_in(school: School, lesson: Int, room: Int) -> Int {
 }
 
 // The lessons are of one block and length, and are more than the rooms have turns for.
-pub spec fn are_too_few(school: School, turns: Turns) -> Bool {
+pub spec fn has_too_few_turns(school: School, turns: Turns) -> Bool {
   turns.lessons.size > 0
     and (every id in turns.lessons { id < school.lessons.size })
     and (every id in turns.lessons {
@@ -120,26 +120,26 @@ pub fn Turns.are_confined(self, facts: Facts) -> Bool {
 }
 
 // Returns true only if no valid timetable has all of the lessons.
-pub fn Turns.run_out(self, facts: Facts) -> Bool {
-  require every id in @lessons { id < facts.school.lessons.size }
-  claim if result { are_too_few(facts.school, self) }
+pub fn check_too_few_turns(facts: Facts, turns: Turns) -> Bool {
+  require every id in turns.lessons { id < facts.school.lessons.size }
+  claim if result { has_too_few_turns(facts.school, turns) }
   claim every timetable: List<Placement?> {
     if result and rules.is_valid_so_far(facts.school, timetable) {
-      any id in @lessons { timetable[id] is none }
+      any id in turns.lessons { timetable[id] is none }
     }
   }
 
-  if not @are_confined(facts) { return false }
+  if not turns.are_confined(facts) { return false }
   prove every timetable: List<Placement?> {
     if rules.is_valid_so_far(facts.school, timetable)
-        and every id in @lessons { timetable[id] is not none } {
-      @lessons.size <= @rooms.sum(room => turns_in(facts.school, @lessons[0], room))
+        and every id in turns.lessons { timetable[id] is not none } {
+      turns.lessons.size <= turns.rooms.sum(room => turns_in(facts.school, turns.lessons[0], room))
     }
   } by {
-    each_has_a_turn(facts.school, timetable, self, @lessons[0])
+    each_has_a_turn(facts.school, timetable, turns, turns.lessons[0])
   }
 
-  @lessons.size > @space(facts.school)
+  turns.lessons.size > turns.space(facts.school)
 }
 
 // The rest is the proof. The siblings of any one of the lessons mark the block's meetings. The

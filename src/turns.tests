@@ -2,16 +2,18 @@ import ./fixtures { school_of, three_sciences }
 
 // Lessons 0 to 2 are the block's singles that need the lab (0), and 3 to 5 are its other singles.
 // Lessons 6 to 8 are its doubles, and lesson 9 isn't in it. Those need the lab too.
-fn run_out(lessons: [Size], rooms: [Size]) -> Bool {
-  Turns { lessons, rooms }.run_out(Facts(school_of("""
+fn are_too_few_turns(lessons: [Size], rooms: [Size]) -> Bool {
+  facts = Facts(school_of("""
     {three_sciences}
     lessons Bio, Chem, Physics; doubles 1; needs lab
     course Geology; teacher Darwin; students Ada
     lessons Geology; singles 1; needs lab
-    """)))
+    """))
+
+  check_too_few_turns(facts, Turns { lessons, rooms })
 }
 
-test run_out {
+test are_too_few_turns {
   [0, 1, 2], [0]    => true
   [6, 7], [0]       => true
   [0, 1], [0]       => false

@@ -334,7 +334,7 @@ def test_singles_that_crowd_out_doubles():
     assert "The 6 singles: Latin (6)\n  The 10 doubles: Botany (10)\n" in why, why
 
 
-def test_rooms_seldom_together():
+def test_too_few_rooms_together():
     """A block needs two kilns at once, and they're only both in on Fridays."""
     def why(singles, doubles):
         return why_impossible_beside_the_school(
@@ -431,7 +431,7 @@ def main():
     test_rooms_away()
     test_small_impossible_part()
     test_singles_that_crowd_out_doubles()
-    test_rooms_seldom_together()
+    test_too_few_rooms_together()
     test_taking_turns()
     test_paired_by_hand()
     test_time_budget()
