@@ -5,40 +5,32 @@ import ./cause { Cause }
 import ./crowd { Crowd }
 import ./crowding { Pending }
 import ./faults
-import ./pin_blame
 import ./puzzle { Meeting, Puzzle, ids_below }
-import ./refutation { Step }
 import ./school { Person, Room, School }
 import ./shortage { Demand }
 import ./shutout
 import ./together { Together }
 import ./turns { Turns, turns_by_room, good_times }
 
-pub data Argument {
-  cause: Cause,
-  steps: List<Step>,
-  pinned: List<Size> = [],  // the lessons whose pins it rests on, unless the cause names them
-}
-
 // Tries the simplest arguments first. Each count of a whole week costs one step of the budget.
-pub fn find_argument(school: School, puzzle: Puzzle, edit budget: Budget) -> Argument? {
+pub fn find_cause(school: School, puzzle: Puzzle, edit budget: Budget) -> Cause? {
   claim budget.steps >= old budget.steps
 
   for meeting in puzzle.meetings {
-    if about_meeting(school, puzzle, meeting) is some(argument) { return argument }
+    if about_meeting(school, puzzle, meeting) is some(cause) { return cause }
   }
 
   for lesson in 0..school.lessons.size {
-    if about_rooms_away(school, puzzle, lesson) is some(argument) { return argument }
+    if about_rooms_away(school, puzzle, lesson) is some(cause) { return cause }
   }
 
   for lesson in 0..school.lessons.size {
-    if about_pinned_start(school, puzzle, lesson) is some(argument) { return argument }
+    if about_pinned_start(school, puzzle, lesson) is some(cause) { return cause }
   }
 
   for meetings in puzzle.blocks {
-    if about_block(school, puzzle, meetings) is some(argument) { return argument }
-    if about_block_pins(puzzle, meetings) is some(argument) { return argument }
+    if about_block(school, puzzle, meetings) is some(cause) { return cause }
+    if about_block_pins(puzzle, meetings) is some(cause) { return cause }
   }
 
   for group in puzzle.groups {
@@ -53,7 +45,7 @@ pub fn find_argument(school: School, puzzle: Puzzle, edit budget: Budget) -> Arg
   for rooms in room_sets(puzzle, lessons_by_rooms) {
     if not budget.spend() { return none }
     if crowd_among(puzzle, confined_to(rooms, lessons_by_rooms), rooms) is some(crowd) {
-      return from_crowd(puzzle, :rooms_overloaded(crowd), crowd)
+      return :rooms_overloaded(crowd)
     }
   }
 
@@ -62,12 +54,12 @@ pub fn find_argument(school: School, puzzle: Puzzle, edit budget: Budget) -> Arg
 
 // Looks for too many meetings that all clash with each other, around each of the suspects. That's
 // how a teacher's lessons with one year can be squeezed out by that year's blocks.
-pub fn find_argument_near(
+pub fn find_cause_near(
   school: School,
   puzzle: Puzzle,
   suspects: [Size],
   edit budget: Budget,
-) -> Argument? {
+) -> Cause? {
   claim budget.steps >= old budget.steps
 
   rivals = puzzle.meetings.map(meeting => BitSet.of(meeting.rivals))
@@ -93,28 +85,15 @@ fn clique_around(rivals: [BitSet], meeting: Size) -> List<Size> {
   clique.sorted()
 }
 
-fn from_nowhere(cause: Cause, lesson: Size) -> Argument {
-  Argument { cause, steps: [Step { reason: :nowhere(lesson) }] }
-}
-
-fn from_crowd(puzzle: Puzzle, cause: Cause, crowd: Crowd) -> Argument {
-  Argument {
-    cause,
-    steps: [Step { reason: :crowded(crowd) }],
-    pinned: pin_blame.for_crowd(puzzle, crowd),
-  }
-}
-
 // Takes a crowd of lessons that share people, and blames their rooms instead if those are at fault.
-fn from_rivals(school: School, puzzle: Puzzle, cause: Cause, crowd: Crowd) -> Argument {
-  about_rooms_instead(school, puzzle, crowd.shares.map(share => share.lesson))
-    else from_crowd(puzzle, cause, crowd)
+fn from_rivals(school: School, puzzle: Puzzle, cause: Cause, crowd: Crowd) -> Cause {
+  about_rooms_instead(school, puzzle, crowd.shares.map(share => share.lesson)) else cause
 }
 
 // If the leaders' people would have time with no room away, this looks among their meetings for
 // lessons that are too many for those rooms, whoever attends. The reason still only lists the
 // periods that really are open to them.
-fn about_rooms_instead(school: School, puzzle: Puzzle, leaders: [Size]) -> Argument? {
+fn about_rooms_instead(school: School, puzzle: Puzzle, leaders: [Size]) -> Cause? {
   if puzzle.away.all(away => away.is_empty()) { return none }
   rooms_in = Puzzle(School { ..school, rooms: school.rooms.map(room => Room { ..room, away: [] }) })
   if crowd_among(rooms_in, leaders, none) is not none { return none }
@@ -127,7 +106,7 @@ fn about_rooms_instead(school: School, puzzle: Puzzle, leaders: [Size]) -> Argum
     if rooms.all(room => puzzle.away[room].is_empty()) { continue }
     caught = crowd_among(people_in, confined_to(rooms, lessons_by_rooms), rooms) else continue
     crowd = crowd_among(puzzle, caught.shares.map(share => share.lesson), rooms) else continue
-    return from_crowd(puzzle, :rooms_overloaded(crowd), crowd)
+    return :rooms_overloaded(crowd)
   }
 
   // A block can't overlap itself, whoever attends, so it may be short even with rooms to spare.
@@ -135,7 +114,7 @@ fn about_rooms_instead(school: School, puzzle: Puzzle, leaders: [Size]) -> Argum
     if block is none { continue }
     caught = crowd_among(people_in, own, none) else continue
     crowd = crowd_among(puzzle, caught.shares.map(share => share.lesson), none) else continue
-    return from_crowd(puzzle, :rooms_too_seldom_in(crowd), crowd)
+    return :rooms_too_seldom_in(crowd)
   }
 
   none
@@ -148,16 +127,13 @@ fn crowd_among(puzzle: Puzzle, lessons: [Size], rooms: List<Size>?) -> Crowd? {
 }
 
 // Looks for a reason why the meeting couldn't be held even in an empty week.
-fn about_meeting(school: School, puzzle: Puzzle, meeting: Meeting) -> Argument? {
+fn about_meeting(school: School, puzzle: Puzzle, meeting: Meeting) -> Cause? {
   for at, lesson in meeting.lessons {
-    if puzzle.rooms_for[lesson].is_empty() {
-      return from_nowhere(why_no_room(school, lesson), lesson)
-    }
+    if puzzle.rooms_for[lesson].is_empty() { return why_no_room(school, lesson) }
 
     for other in meeting.lessons[..at] {
       if faults.share_a_person(school.lessons[other], school.lessons[lesson]) {
-        steps = [Step { reason: :double_booked(other, lesson) }]
-        return Argument { cause: :double_booked(other, lesson), steps }
+        return :double_booked(other, lesson)
       }
     }
   }
@@ -166,7 +142,7 @@ fn about_meeting(school: School, puzzle: Puzzle, meeting: Meeting) -> Argument? 
     return none
   }
 
-  from_nowhere(:no_time(meeting.lessons), meeting.leader)
+  :no_time(meeting.lessons)
 }
 
 // A pin is only to blame if another room would do.
@@ -177,7 +153,7 @@ fn why_no_room(school: School, lesson: Size) -> Cause {
 }
 
 // Rooms are only to blame for a lesson with no start if it would otherwise have one.
-fn about_rooms_away(school: School, puzzle: Puzzle, lesson: Size) -> Argument? {
+fn about_rooms_away(school: School, puzzle: Puzzle, lesson: Size) -> Cause? {
   if not puzzle.starts_for(lesson).is_empty() { return none }
   times = good_times(school, lesson)
   if not times.any(start => school.pins[lesson].allows_start(start)) { return none }
@@ -185,32 +161,27 @@ fn about_rooms_away(school: School, puzzle: Puzzle, lesson: Size) -> Argument? {
   // If a block has rooms but too few, a count says more.
   if shutout.of_block(school, lesson).any(shut => not shut.rooms.is_empty())
       and puzzle.blocks.first_where(block => block.has(puzzle.meeting_of[lesson])) is some(block)
-      and about_block(school, puzzle, block) is some(argument) {
-    return argument
+      and about_block(school, puzzle, block) is some(cause) {
+    return cause
   }
 
-  Argument {
-    ..from_nowhere(:rooms_away(lesson), lesson),
-    pinned: pin_blame.for_starts(puzzle, lesson),
-  }
+  :rooms_away(lesson)
 }
 
 // Looks for a reason why the lesson's course couldn't keep its pin even in an empty week.
-fn about_pinned_start(school: School, puzzle: Puzzle, lesson: Size) -> Argument? {
+fn about_pinned_start(school: School, puzzle: Puzzle, lesson: Size) -> Cause? {
   start = try school.pins[lesson].start
-  if puzzle.starts_for(lesson).is_empty() {
-    return from_nowhere(:bad_pinned_start(lesson, start), lesson)
-  }
+  if puzzle.starts_for(lesson).is_empty() { return :bad_pinned_start(lesson, start) }
 
   together = puzzle.siblings.of_lesson(lesson).filter(id => school.pins[id].start == start)
   crowd = try crowd_among(puzzle, together, none)
-  from_crowd(puzzle, :people_overloaded(school.lessons[lesson].people, crowd), crowd)
+  :people_overloaded(school.lessons[lesson].people, crowd)
 }
 
 // Looks for lessons that can't all have a turn in their rooms, in the meetings of one block. If
 // there are none and no room is away, then by Kőnig's theorem some pairing seats every meeting in
 // an empty week.
-fn about_block(school: School, puzzle: Puzzle, meetings: [Size]) -> Argument? {
+fn about_block(school: School, puzzle: Puzzle, meetings: [Size]) -> Cause? {
   lessons = meetings.flat_map(id => puzzle.meetings[id].lessons).sorted()
   demands = lessons.map(lesson => Demand { need: 1, options: puzzle.rooms_for[lesson] })
   var found = shortage.find(demands, turns_by_room(school, lessons[0]))
@@ -219,21 +190,12 @@ fn about_block(school: School, puzzle: Puzzle, meetings: [Size]) -> Argument? {
   // The lessons of one meeting are named, but those of several are counted, and in full.
   if meetings.size > 1 { found.widen(demands) }
   turns = Turns { lessons: found.demands.map(at => lessons[at]), rooms: found.options }
-  Argument {
-    cause: :too_few_turns(turns),
-    steps: [Step { reason: :too_few_turns(turns) }],
-    pinned: pin_blame.for_rooms(puzzle, turns.lessons, turns.rooms),
-  }
+  :too_few_turns(turns)
 }
 
 // Looks among a block's lessons for some that have too few rooms in together. It tries each set
 // of rooms that one is confined to, by itself and along with all the smaller sets.
-fn about_rooms_together(
-  school: School,
-  puzzle: Puzzle,
-  lessons: [Size],
-  meetings: Size,
-) -> Argument? {
+fn about_rooms_together(school: School, puzzle: Puzzle, lessons: [Size], meetings: Size) -> Cause? {
   if puzzle.away.all(away => away.is_empty()) { return none }
   times = good_times(school, lessons[0])
   lessons_by_rooms = by_rooms(puzzle, lessons)
@@ -255,17 +217,13 @@ fn about_rooms_together(
       continue
     }
 
-    return Argument {
-      cause: :too_few_together(together),
-      steps: [Step { reason: :too_few_together(together) }],
-      pinned: pin_blame.for_rooms(puzzle, turns.lessons, turns.rooms),
-    }
+    return :too_few_together(together)
   }
 
   none
 }
 
-fn about_block_pins(puzzle: Puzzle, meetings: [Size]) -> Argument? {
+fn about_block_pins(puzzle: Puzzle, meetings: [Size]) -> Cause? {
   var first_at = Map<Size, Size>()
   for lesson in meetings.flat_map(id => puzzle.meetings[id].lessons).sorted() {
     if puzzle.pins[lesson].start is some(start) and not first_at.has(start) {
@@ -274,8 +232,7 @@ fn about_block_pins(puzzle: Puzzle, meetings: [Size]) -> Argument? {
   }
 
   if first_at.size <= meetings.size { return none }
-  lessons = first_at.values()
-  Argument { cause: :pinned_apart(lessons), steps: [Step { reason: :pinned_apart(lessons) }] }
+  :pinned_apart(first_at.values())
 }
 
 fn by_rooms(puzzle: Puzzle, lessons: [Size]) -> Map<List<Size>, List<Size>> {

@@ -1,4 +1,5 @@
 import random
+import ./argument { Argument }
 import ./fixtures { school_of, small_school, three_sciences }
 import ./refutation { Refutation }
 import ./tight {
@@ -9,8 +10,9 @@ import ./tight {
 fn cause_of(text: Str) -> Cause? {
   school = school_of(text)
   var budget = Budget(1h, none), refutation = Refutation(school)
-  argument = try find_argument(school, Puzzle(school), edit budget)
-  for step in argument.steps { expect refutation.accept(step) }
+  puzzle = Puzzle(school)
+  argument = Argument.from_cause(puzzle, try find_cause(school, puzzle, edit budget))
+  expect refutation.accept(argument.last_step)
   expect refutation.is_complete() and argument.cause.is_confirmed(refutation)
   argument.cause
 }

@@ -1,8 +1,23 @@
 // Finds the lessons whose pins a part of an argument rests on.
+import ./cause { Cause }
 import ./crowd { Crowd }
 import ./facts { Choice }
 import ./puzzle { Puzzle }
 import ./school { Pin }
+
+// Takes a cause that was found without a search. One that names its own pins has no others.
+pub fn for_cause(puzzle: Puzzle, cause: Cause) -> List<Size> {
+  match cause {
+    :rooms_away(lesson) => for_starts(puzzle, lesson)
+    :too_few_turns(turns) => for_rooms(puzzle, turns.lessons, turns.rooms)
+    :too_few_together(together) => for_rooms(puzzle, together.turns.lessons, together.turns.rooms)
+    :people_overloaded(_, crowd)
+      | :rivals_overloaded(crowd)
+      | :rooms_overloaded(crowd)
+      | :rooms_too_seldom_in(crowd) => for_crowd(puzzle, crowd)
+    else => []
+  }
+}
 
 fn unpinned_starts(puzzle: Puzzle, lesson: Size) -> List<Size> {
   puzzle.starts_in(lesson, puzzle.rooms_for[lesson] + (puzzle.barred_rooms.get(lesson) else []))
@@ -33,7 +48,7 @@ pub fn for_start(puzzle: Puzzle, lessons: [Size], start: Size) -> List<Size> {
 }
 
 // Without their pins, these lessons wouldn't be confined to the rooms.
-pub fn for_rooms(puzzle: Puzzle, lessons: [Size], rooms: [Size]) -> List<Size> {
+fn for_rooms(puzzle: Puzzle, lessons: [Size], rooms: [Size]) -> List<Size> {
   lessons.filter(lesson => {
     puzzle.barred_rooms.get(lesson) is some(barred) and barred.any(room => not rooms.has(room))
   })

@@ -1,8 +1,9 @@
 // Runs the searches in turn, and checks what they find. No verdict rests on a search being right.
 import random
+import ./argument { Argument }
 import ./budget { Budget }
 import ./cause { Cause, is_true }
-import ./counting { Argument }
+import ./counting
 import ./earlier { Earlier }
 import ./exhaustive { Exhaustive }
 import ./faults
@@ -81,8 +82,8 @@ fn search(
   claim budget.max_steps == old budget.max_steps
 
   var refutation = Refutation(school)
-  if counting.find_argument(school, puzzle, edit budget) is some(argument) {
-    return impossible(edit refutation, argument)
+  if counting.find_cause(school, puzzle, edit budget) is some(cause) {
+    return impossible(edit refutation, Argument.from_cause(puzzle, cause))
   }
 
   // A search can get stuck on its early choices, so each round starts afresh and runs for longer.
@@ -112,8 +113,8 @@ fn search(
     // An attempt that the budget cut short may not have reached the hard part.
     if round == 0 or not budget.is_spent { hardest = repair.hardest_meetings() }
     suspects = hardest.first_items(max_suspects)
-    if counting.find_argument_near(school, puzzle, suspects, edit budget) is some(argument) {
-      return impossible(edit refutation, argument)
+    if counting.find_cause_near(school, puzzle, suspects, edit budget) is some(cause) {
+      return impossible(edit refutation, Argument.from_cause(puzzle, cause))
     }
 
     var exhaustive = Exhaustive(puzzle, repair.tries)
@@ -128,7 +129,7 @@ fn search(
         :dead_end(step) => accept(edit refutation, step)
         :solved(timetable) => return :solved(timetable)
         :refuted(step, lessons, pinned) => {
-          argument = Argument { cause: :exhausted(lessons), steps: [step], pinned }
+          argument = Argument { cause: :exhausted(lessons), last_step: step, pinned }
           return impossible(edit refutation, argument)
         }
       }
@@ -171,7 +172,7 @@ fn accept(edit refutation: Refutation, step: Step) {
 }
 
 fn impossible(edit refutation: Refutation, argument: Argument) -> Verdict {
-  for step in argument.steps { accept(edit refutation, step) }
+  accept(edit refutation, argument.last_step)
   if not refutation.is_complete() { panic("an argument is incomplete") }
   if not argument.cause.is_confirmed(refutation) { panic("an argument has the wrong cause") }
   :impossible(argument.cause, Set.of(argument.pinned).keys().sorted())

@@ -135,9 +135,7 @@ fn expect_exhaustive_is_right(drawn: DrawnSchool, edit rng: random.Rng) {
 
   // It leaves a clash within one meeting to the counting arguments, which always run first.
   var budget = Budget(1h, none)
-  if counting.find_argument(school, puzzle, edit budget)?.cause is some(:double_booked(_, _)) {
-    return
-  }
+  if counting.find_cause(school, puzzle, edit budget) is some(:double_booked(_, _)) { return }
 
   var search = Exhaustive(puzzle, puzzle.meetings.map(_ => rng.below(5)))
   var refutation = Refutation(school)
@@ -147,7 +145,7 @@ fn expect_exhaustive_is_right(drawn: DrawnSchool, edit rng: random.Rng) {
       :dead_end(step) => accept(edit refutation, step)
       :solved(timetable) => return expect_right_verdict(drawn, :solved(timetable))
       :refuted(step, lessons, pinned) => {
-        argument = Argument { cause: :exhausted(lessons), steps: [step], pinned }
+        argument = Argument { cause: :exhausted(lessons), last_step: step, pinned }
         return expect_right_verdict(drawn, impossible(edit refutation, argument))
       }
     }
