@@ -1,250 +1,160 @@
-// Quick arguments that a school is impossible, which need no search and are easy to explain.
+// Finds counts: lessons that need more periods, rooms or meetings than are open to them. A count
+// needs no search and is easy to explain. blame.stet chooses which to try, and whom to blame.
 import bitset { BitSet }
-import ./budget { Budget }
-import ./cause { Cause }
 import ./crowd { Crowd }
 import ./crowding { Pending }
-import ./faults
-import ./puzzle { Meeting, Puzzle, ids_below }
-import ./school { Person, Room, School }
+import ./puzzle { Puzzle }
+import ./school { School }
 import ./shortage { Demand }
-import ./shutout
 import ./together { Together }
-import ./turns { Turns, turns_by_room, good_times }
+import ./turns { Turns, good_times, turns_by_room }
 
-// Tries the simplest arguments first. Each count of a whole week costs one step of the budget.
-pub fn find_cause(school: School, puzzle: Puzzle, edit budget: Budget) -> Cause? {
-  claim budget.steps >= old budget.steps
-
-  for meeting in puzzle.meetings {
-    if about_meeting(school, puzzle, meeting) is some(cause) { return cause }
-  }
-
-  for lesson in 0..school.lessons.size {
-    if about_rooms_away(school, puzzle, lesson) is some(cause) { return cause }
-  }
-
-  for lesson in 0..school.lessons.size {
-    if about_pinned_start(school, puzzle, lesson) is some(cause) { return cause }
-  }
-
-  for meetings in puzzle.blocks {
-    if about_block(school, puzzle, meetings) is some(cause) { return cause }
-    if about_block_pins(puzzle, meetings) is some(cause) { return cause }
-  }
-
-  for group in puzzle.groups {
-    if not budget.spend() { return none }
-    leaders = group.meetings.map(id => puzzle.meetings[id].leader)
-    if crowd_among(puzzle, leaders, none) is some(crowd) {
-      return from_rivals(school, puzzle, :people_overloaded(group.people, crowd), crowd)
-    }
-  }
-
-  lessons_by_rooms = by_rooms(puzzle, ids_below(school.lessons.size))
-  for rooms in room_sets(puzzle, lessons_by_rooms) {
-    if not budget.spend() { return none }
-    if crowd_among(puzzle, confined_to(rooms, lessons_by_rooms), rooms) is some(crowd) {
-      return :rooms_overloaded(crowd)
-    }
-  }
-
-  none
-}
-
-// Looks for too many meetings that all clash with each other, around each of the suspects. That's
-// how a teacher's lessons with one year can be squeezed out by that year's blocks.
-pub fn find_cause_near(
-  school: School,
-  puzzle: Puzzle,
-  suspects: [Size],
-  edit budget: Budget,
-) -> Cause? {
-  claim budget.steps >= old budget.steps
-
-  rivals = puzzle.meetings.map(meeting => BitSet.of(meeting.rivals))
-  for suspect in suspects {
-    if not budget.spend() { return none }
-    leaders = clique_around(rivals, suspect).map(id => puzzle.meetings[id].leader)
-    if crowd_among(puzzle, leaders, none) is some(crowd) {
-      return from_rivals(school, puzzle, :rivals_overloaded(crowd), crowd)
-    }
-  }
-
-  none
-}
-
-// Keeps adding the meeting that leaves the most others to add.
-fn clique_around(rivals: [BitSet], meeting: Size) -> List<Size> {
-  var clique: List<Size> = [meeting], candidates = copy rivals[meeting]
-  while candidates.list().max_by(id => rivals[id].count_shared(candidates)) is some(best) {
-    clique.push(best)
-    candidates.retain_all(rivals[best])
-  }
-
-  clique.sorted()
-}
-
-// Takes a crowd of lessons that share people, and blames their rooms instead if those are at fault.
-fn from_rivals(school: School, puzzle: Puzzle, cause: Cause, crowd: Crowd) -> Cause {
-  about_rooms_instead(school, puzzle, crowd.shares.map(share => share.lesson)) else cause
-}
-
-// If the leaders' people would have time with no room away, this looks among their meetings for
-// lessons that are too many for those rooms, whoever attends. The reason still only lists the
-// periods that really are open to them.
-fn about_rooms_instead(school: School, puzzle: Puzzle, leaders: [Size]) -> Cause? {
-  if puzzle.away.all(away => away.is_empty()) { return none }
-  rooms_in = Puzzle(School { ..school, rooms: school.rooms.map(room => Room { ..room, away: [] }) })
-  if crowd_among(rooms_in, leaders, none) is not none { return none }
-
-  people = school.people.map(person => Person { ..person, away: [] })
-  people_in = Puzzle(School { ..school, people })
-  lessons = leaders.flat_map(leader => puzzle.meetings[puzzle.meeting_of[leader]].lessons)
-  lessons_by_rooms = by_rooms(puzzle, lessons)
-  for rooms in room_sets(puzzle, lessons_by_rooms) {
-    if rooms.all(room => puzzle.away[room].is_empty()) { continue }
-    caught = crowd_among(people_in, confined_to(rooms, lessons_by_rooms), rooms) else continue
-    crowd = crowd_among(puzzle, caught.shares.map(share => share.lesson), rooms) else continue
-    return :rooms_overloaded(crowd)
-  }
-
-  // A block can't overlap itself, whoever attends, so it may be short even with rooms to spare.
-  for block, own in leaders.group_by(leader => school.lessons[leader].block) {
-    if block is none { continue }
-    caught = crowd_among(people_in, own, none) else continue
-    crowd = crowd_among(puzzle, caught.shares.map(share => share.lesson), none) else continue
-    return :rooms_too_seldom_in(crowd)
-  }
-
-  none
-}
-
-fn crowd_among(puzzle: Puzzle, lessons: [Size], rooms: List<Size>?) -> Crowd? {
+// Takes lessons that are confined to `rooms`, or if that's none, can't overlap.
+pub fn crowd_among(puzzle: Puzzle, lessons: [Size], rooms: List<Size>?) -> Crowd? {
   pending = lessons.map(lesson => Pending { lesson, starts: puzzle.starts_for(lesson) })
   crowding.in_week(puzzle, pending, rooms, :wide)
     else crowding.of_singles_and_doubles(puzzle, pending, rooms)
 }
 
-// Looks for a reason why the meeting couldn't be held even in an empty week.
-fn about_meeting(school: School, puzzle: Puzzle, meeting: Meeting) -> Cause? {
-  for at, lesson in meeting.lessons {
-    if puzzle.rooms_for[lesson].is_empty() { return why_no_room(school, lesson) }
-
-    for other in meeting.lessons[..at] {
-      if faults.share_a_person(school.lessons[other], school.lessons[lesson]) {
-        return :double_booked(other, lesson)
-      }
-    }
-  }
-
-  if not meeting.starts.is_empty() or not good_times(school, meeting.leader).is_empty() {
-    return none
-  }
-
-  :no_time(meeting.lessons)
+// Takes meetings that can't overlap.
+pub fn crowd_of_meetings(puzzle: Puzzle, meetings: [Size]) -> Crowd? {
+  crowd_among(puzzle, meetings.map(id => puzzle.meetings[id].leader), none)
 }
 
-// A pin is only to blame if another room would do.
-fn why_no_room(school: School, lesson: Size) -> Cause {
-  room = school.pins[lesson].room else return :no_room(lesson)
-  if faults.good_rooms(school, school.lessons[lesson]).is_empty() { return :no_room(lesson) }
-  :bad_pinned_room(lesson, room)
-}
-
-// Rooms are only to blame for a lesson with no start if it would otherwise have one.
-fn about_rooms_away(school: School, puzzle: Puzzle, lesson: Size) -> Cause? {
-  if not puzzle.starts_for(lesson).is_empty() { return none }
-  times = good_times(school, lesson)
-  if not times.any(start => school.pins[lesson].allows_start(start)) { return none }
-
-  // If a block has rooms but too few, a count says more.
-  if shutout.of_block(school, lesson).any(shut => not shut.rooms.is_empty())
-      and puzzle.blocks.first_where(block => block.has(puzzle.meeting_of[lesson])) is some(block)
-      and about_block(school, puzzle, block) is some(cause) {
-    return cause
+// Looks in the leaders' meetings for lessons that are too many for rooms that are sometimes away,
+// whoever attends. `people_in` is the puzzle with nobody away.
+pub fn crowd_for_rooms_away(puzzle: Puzzle, people_in: Puzzle, leaders: [Size]) -> Crowd? {
+  lessons = leaders.flat_map(leader => puzzle.meetings[puzzle.meeting_of[leader]].lessons)
+  users = RoomUsers(puzzle, lessons)
+  for rooms in users.sets_to_count(puzzle) {
+    if rooms.all(room => puzzle.away[room].is_empty()) { continue }
+    return crowd_whoever_attends(puzzle, people_in, users.confined_to(rooms), rooms) else continue
   }
 
-  :rooms_away(lesson)
+  none
 }
 
-// Looks for a reason why the lesson's course couldn't keep its pin even in an empty week.
-fn about_pinned_start(school: School, puzzle: Puzzle, lesson: Size) -> Cause? {
-  start = try school.pins[lesson].start
-  if puzzle.starts_for(lesson).is_empty() { return :bad_pinned_start(lesson, start) }
+// Like `crowd_for_rooms_away`, for the leaders of one block. A block can't overlap itself, whoever
+// attends, so it may be short even with rooms to spare.
+pub fn crowd_within_a_block(
+  school: School,
+  puzzle: Puzzle,
+  people_in: Puzzle,
+  leaders: [Size],
+) -> Crowd? {
+  for block, own in leaders.group_by(leader => school.lessons[leader].block) {
+    if block is none { continue }
+    return crowd_whoever_attends(puzzle, people_in, own, none) else continue
+  }
 
-  together = puzzle.siblings.of_lesson(lesson).filter(id => school.pins[id].start == start)
-  crowd = try crowd_among(puzzle, together, none)
-  :people_overloaded(school.lessons[lesson].people, crowd)
+  none
+}
+
+// The lessons are caught with nobody away, and then counted again, so that the crowd only has the
+// periods that really are open to them.
+fn crowd_whoever_attends(
+  puzzle: Puzzle,
+  people_in: Puzzle,
+  lessons: [Size],
+  rooms: List<Size>?,
+) -> Crowd? {
+  caught = try crowd_among(people_in, lessons, rooms)
+  crowd_among(puzzle, caught.shares.map(share => share.lesson), rooms)
 }
 
 // Looks for lessons that can't all have a turn in their rooms, in the meetings of one block. If
 // there are none and no room is away, then by Kőnig's theorem some pairing seats every meeting in
 // an empty week.
-fn about_block(school: School, puzzle: Puzzle, meetings: [Size]) -> Cause? {
-  lessons = meetings.flat_map(id => puzzle.meetings[id].lessons).sorted()
+pub fn too_few_turns(school: School, puzzle: Puzzle, block: [Size]) -> Turns? {
+  lessons = lessons_of(puzzle, block)
   demands = lessons.map(lesson => Demand { need: 1, options: puzzle.rooms_for[lesson] })
-  var found = shortage.find(demands, turns_by_room(school, lessons[0]))
-    else return about_rooms_together(school, puzzle, lessons, meetings.size)
+  var found = try shortage.find(demands, turns_by_room(school, lessons[0]))
 
   // The lessons of one meeting are named, but those of several are counted, and in full.
-  if meetings.size > 1 { found.widen(demands) }
-  turns = Turns { lessons: found.demands.map(at => lessons[at]), rooms: found.options }
-  :too_few_turns(turns)
+  if block.size > 1 { found.widen(demands) }
+  Turns { lessons: found.demands.map(at => lessons[at]), rooms: found.options }
 }
 
-// Looks among a block's lessons for some that have too few rooms in together. It tries each set
-// of rooms that one is confined to, by itself and along with all the smaller sets.
-fn about_rooms_together(school: School, puzzle: Puzzle, lessons: [Size], meetings: Size) -> Cause? {
+// Looks among a block's lessons for some that have too few rooms in together. It tries each set of
+// rooms that one is confined to, by itself and along with all the smaller sets.
+pub fn too_few_together(school: School, puzzle: Puzzle, block: [Size]) -> Together? {
   if puzzle.away.all(away => away.is_empty()) { return none }
+  lessons = lessons_of(puzzle, block)
   times = good_times(school, lessons[0])
-  lessons_by_rooms = by_rooms(puzzle, lessons)
-  var sets = lessons_by_rooms.keys().sorted_by(rooms => rooms.size), so_far = BitSet.new()
+  users = RoomUsers(puzzle, lessons)
+  var sets = users.smallest_sets_first(), so_far = BitSet.new()
   for rooms in copy sets {
     so_far.add_all(BitSet.of(rooms))
     sets.push_unique(so_far.list())
   }
 
   for rooms in sets {
-    turns = Turns { lessons: confined_to(rooms, lessons_by_rooms), rooms }
+    turns = Turns { lessons: users.confined_to(rooms), rooms }
     electives = Set.of(turns.lessons.map(id => school.lessons[id].course)).keys()
     var together = Together { turns, electives, rooms_per_meeting: 0 }
     widths = times.map(start => together.width_at(school, start)).sorted().reversed()
 
     // If too few starts have any room at all, that's left to the counts of a whole week.
-    together.rooms_per_meeting = widths.get(meetings - 1) else return none
-    if together.rooms_per_meeting == 0 or widths[..meetings].sum() >= turns.lessons.size {
-      continue
+    together.rooms_per_meeting = try widths.get(block.size - 1)
+    if together.rooms_per_meeting > 0 and widths[..block.size].sum() < turns.lessons.size {
+      return together
     }
-
-    return :too_few_together(together)
   }
 
   none
 }
 
-fn about_block_pins(puzzle: Puzzle, meetings: [Size]) -> Cause? {
+// Returns a lesson for each period that a block is pinned to, if it has fewer meetings than that.
+pub fn pinned_apart(puzzle: Puzzle, block: [Size]) -> List<Size>? {
   var first_at = Map<Size, Size>()
-  for lesson in meetings.flat_map(id => puzzle.meetings[id].lessons).sorted() {
+  for lesson in lessons_of(puzzle, block) {
     if puzzle.pins[lesson].start is some(start) and not first_at.has(start) {
       first_at[start] = lesson
     }
   }
 
-  if first_at.size <= meetings.size { return none }
-  :pinned_apart(first_at.values())
+  if first_at.size > block.size { first_at.values() } else { none }
 }
 
-fn by_rooms(puzzle: Puzzle, lessons: [Size]) -> Map<List<Size>, List<Size>> {
-  lessons.group_by(lesson => puzzle.rooms_for[lesson].sorted())
+fn lessons_of(puzzle: Puzzle, meetings: [Size]) -> List<Size> {
+  meetings.flat_map(id => puzzle.meetings[id].lessons).sorted()
+}
+
+// For each meeting, those that it can't overlap.
+pub type Rivalries { of_meeting: List<BitSet> }
+
+pub fn Rivalries.new(puzzle: Puzzle) -> Rivalries {
+  Rivalries { of_meeting: puzzle.meetings.map(meeting => BitSet.of(meeting.rivals)) }
+}
+
+// Returns meetings that are all rivals. It keeps adding the one that leaves the most others to add.
+pub fn Rivalries.clique_around(self, meeting: Size) -> List<Size> {
+  var clique: List<Size> = [meeting], candidates = copy @of_meeting[meeting]
+  while candidates.list().max_by(id => @of_meeting[id].count_shared(candidates)) is some(best) {
+    clique.push(best)
+    candidates.retain_all(@of_meeting[best])
+  }
+
+  clique.sorted()
+}
+
+// Some lessons, by the set of rooms that each can use.
+pub type RoomUsers { by_rooms: Map<List<Size>, List<Size>> }
+
+pub fn RoomUsers.new(puzzle: Puzzle, lessons: [Size]) -> RoomUsers {
+  RoomUsers { by_rooms: lessons.group_by(lesson => puzzle.rooms_for[lesson].sorted()) }
+}
+
+fn RoomUsers.smallest_sets_first(self) -> List<List<Size>> {
+  @by_rooms.keys().sorted_by(rooms => rooms.size)
 }
 
 // Returns the sets of rooms that are worth counting: those that some lesson is confined to, any
 // that has too many lessons for the whole week, and all the rooms that are of any use.
-fn room_sets(puzzle: Puzzle, lessons_by_rooms: Map<List<Size>, List<Size>>) -> List<List<Size>> {
-  var sets = lessons_by_rooms.keys().sorted_by(rooms => rooms.size)
+pub fn RoomUsers.sets_to_count(self, puzzle: Puzzle) -> List<List<Size>> {
+  var sets = @smallest_sets_first()
   useful = Set.of(sets.flat_map(rooms => rooms)).keys().sorted()
-  demands = lessons_by_rooms.map((rooms, lessons) => {
+  demands = @by_rooms.map((rooms, lessons) => {
     Demand { need: lessons.sum(lesson => Int(puzzle.length_of(lesson))), options: rooms }
   })
 
@@ -255,10 +165,11 @@ fn room_sets(puzzle: Puzzle, lessons_by_rooms: Map<List<Size>, List<Size>>) -> L
   sets
 }
 
-fn confined_to(rooms: [Size], lessons_by_rooms: Map<List<Size>, List<Size>>) -> List<Size> {
+// Returns the lessons that can use no other room.
+pub fn RoomUsers.confined_to(self, rooms: [Size]) -> List<Size> {
   allowed = Set.of(rooms)
   var confined = List<Size>()
-  for wanted, lessons in lessons_by_rooms {
+  for wanted, lessons in @by_rooms {
     if wanted.all(room => allowed.has(room)) { confined.extend(lessons) }
   }
 

@@ -1,9 +1,9 @@
 // Runs the searches in turn, and checks what they find. No verdict rests on a search being right.
 import random
 import ./argument { Argument }
+import ./blame
 import ./budget { Budget }
 import ./cause { Cause, is_true }
-import ./counting
 import ./earlier { Earlier }
 import ./exhaustive { Exhaustive }
 import ./faults
@@ -82,7 +82,7 @@ fn search(
   claim budget.max_steps == old budget.max_steps
 
   var refutation = Refutation(school)
-  if counting.find_cause(school, puzzle, edit budget) is some(cause) {
+  if blame.find_cause(school, puzzle, edit budget) is some(cause) {
     return impossible(edit refutation, Argument.from_cause(puzzle, cause))
   }
 
@@ -113,7 +113,7 @@ fn search(
     // An attempt that the budget cut short may not have reached the hard part.
     if round == 0 or not budget.is_spent { hardest = repair.hardest_meetings() }
     suspects = hardest.first_items(max_suspects)
-    if counting.find_cause_near(school, puzzle, suspects, edit budget) is some(cause) {
+    if blame.find_cause_near(school, puzzle, suspects, edit budget) is some(cause) {
       return impossible(edit refutation, Argument.from_cause(puzzle, cause))
     }
 

@@ -133,9 +133,9 @@ fn expect_exhaustive_is_right(drawn: DrawnSchool, edit rng: random.Rng) {
   school = drawn.parsed()
   puzzle = Puzzle(school)
 
-  // It leaves a clash within one meeting to the counting arguments, which always run first.
+  // It leaves a clash within one meeting to `blame.find_cause`, which always runs first.
   var budget = Budget(1h, none)
-  if counting.find_cause(school, puzzle, edit budget) is some(:double_booked(_, _)) { return }
+  if blame.find_cause(school, puzzle, edit budget) is some(:double_booked(_, _)) { return }
 
   var search = Exhaustive(puzzle, puzzle.meetings.map(_ => rng.below(5)))
   var refutation = Refutation(school)

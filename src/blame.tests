@@ -5,6 +5,7 @@ import ./refutation { Refutation }
 import ./tight {
   Tight, draw_labs_apart, draw_pinned_singles, draw_singles_apart, draw_turns_in_labs_apart,
 }
+import ./turns { Turns }
 
 // Returns the cause, having checked the argument for it.
 fn cause_of(text: Str) -> Cause? {
