@@ -5,17 +5,17 @@ import ./cause { Cause }
 import ./counting { Rivalries, RoomUsers }
 import ./crowd { Crowd }
 import ./faults
-import ./puzzle { Meeting, Puzzle, ids_below }
+import ./puzzle { Puzzle, ids_below }
 import ./school { Person, Room, School }
 import ./shutout
-import ./turns { good_times }
+import ./starts { starts_ignoring_rooms_and_pins }
 
 // Tries the simplest causes first. Each count of a whole week costs one step of the budget.
 pub fn find_cause(school: School, puzzle: Puzzle, edit budget: Budget) -> Cause? {
   claim budget.steps >= old budget.steps
 
   lessons = ids_below(school.lessons.size)
-  for meeting in puzzle.meetings {
+  for meeting in 0..puzzle.meetings.size {
     if why_never_held(school, puzzle, meeting) is some(cause) { return cause }
   }
 
@@ -72,21 +72,21 @@ pub fn find_cause_near(
 }
 
 // Looks for a reason why the meeting couldn't be held even in an empty week.
-fn why_never_held(school: School, puzzle: Puzzle, meeting: Meeting) -> Cause? {
-  for at, lesson in meeting.lessons {
+fn why_never_held(school: School, puzzle: Puzzle, meeting: Size) -> Cause? {
+  lessons = puzzle.meetings[meeting].lessons
+  for at, lesson in lessons {
     if puzzle.rooms_for[lesson].is_empty() { return why_no_room(school, lesson) }
-    for other in meeting.lessons[..at] {
+    for other in lessons[..at] {
       if faults.share_a_person(school.lessons[other], school.lessons[lesson]) {
         return :double_booked(other, lesson)
       }
     }
   }
 
-  if not meeting.starts.is_empty() or not good_times(school, meeting.leader).is_empty() {
-    return none
-  }
-
-  :no_time(meeting.lessons)
+  // The first test is only the quick way to pass most meetings.
+  has_no_time = puzzle.starts.meeting_ignoring_pins[meeting].is_empty()
+    and starts_ignoring_rooms_and_pins(school, lessons[0]).is_empty()
+  if has_no_time { :no_time(lessons) } else { none }
 }
 
 // A pin is only to blame if another room would do.
@@ -98,8 +98,9 @@ fn why_no_room(school: School, lesson: Size) -> Cause {
 
 // Says whether the lesson has no start, but would have one if no room were away.
 fn is_shut_out_all_week(school: School, puzzle: Puzzle, lesson: Size) -> Bool {
-  puzzle.starts_for(lesson).is_empty()
-    and good_times(school, lesson).any(start => school.pins[lesson].allows_start(start))
+  puzzle.starts.lesson_keeping_pin[lesson].is_empty()
+    and starts_ignoring_rooms_and_pins(school, lesson)
+      .any(start => school.pins[lesson].allows_start(start))
 }
 
 // Returns the meetings of the lesson's block, if there's a start at which it has rooms but too few.
@@ -111,7 +112,7 @@ fn block_with_some_rooms(school: School, puzzle: Puzzle, lesson: Size) -> List<S
 // Looks for a reason why the lesson's course couldn't keep its pin even in an empty week.
 fn why_pinned_start_fails(school: School, puzzle: Puzzle, lesson: Size) -> Cause? {
   start = try school.pins[lesson].start
-  if puzzle.starts_for(lesson).is_empty() { return :bad_pinned_start(lesson, start) }
+  if puzzle.starts.lesson_keeping_pin[lesson].is_empty() { return :bad_pinned_start(lesson, start) }
 
   pinned_then = puzzle.siblings.of_lesson(lesson).filter(id => school.pins[id].start == start)
   crowd = try counting.crowd_among(puzzle, pinned_then, none)

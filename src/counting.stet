@@ -6,12 +6,14 @@ import ./crowding { Pending }
 import ./puzzle { Puzzle }
 import ./school { School }
 import ./shortage { Demand }
+import ./starts { starts_ignoring_rooms_and_pins }
 import ./together { Together }
-import ./turns { Turns, good_times, turns_by_room }
+import ./turns { Turns, turns_by_room }
 
 // Takes lessons that are confined to `rooms`, or if that's none, can't overlap.
 pub fn crowd_among(puzzle: Puzzle, lessons: [Size], rooms: List<Size>?) -> Crowd? {
-  pending = lessons.map(lesson => Pending { lesson, starts: puzzle.starts_for(lesson) })
+  pending =
+    lessons.map(lesson => Pending { lesson, starts: puzzle.starts.lesson_keeping_pin[lesson] })
   crowding.in_week(puzzle, pending, rooms, :wide)
     else crowding.of_singles_and_doubles(puzzle, pending, rooms)
 }
@@ -80,7 +82,7 @@ pub fn too_few_turns(school: School, puzzle: Puzzle, block: [Size]) -> Turns? {
 pub fn too_few_together(school: School, puzzle: Puzzle, block: [Size]) -> Together? {
   if puzzle.away.all(away => away.is_empty()) { return none }
   lessons = lessons_of(puzzle, block)
-  times = good_times(school, lessons[0])
+  times = starts_ignoring_rooms_and_pins(school, lessons[0])
   users = RoomUsers(puzzle, lessons)
   var sets = users.smallest_sets_first(), so_far = BitSet.new()
   for rooms in copy sets {

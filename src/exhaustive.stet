@@ -153,8 +153,8 @@ fn Exhaustive.level_for_pins(self, puzzle: Puzzle) -> Level? {
     leaders =
       meetings.filter(id => @trail.start_depth[id] is none).map(id => puzzle.meetings[id].leader)
     options = leaders
-      .filter(leader => puzzle.starts_for(leader).has(start))
-      .sorted_by(leader => puzzle.starts_for(leader).size)
+      .filter(leader => puzzle.starts.lesson_keeping_pin[leader].has(start))
+      .sorted_by(leader => puzzle.starts.lesson_keeping_pin[leader].size)
       .map(leader => Choice { lesson: leader, start })
 
     reason: Reason = :left_alone(lesson, puzzle.meetings[meetings[0]].leader)

@@ -4,8 +4,9 @@ import ./crowd { Crowd, Share, space_for }
 import ./faults
 import ./room_blame
 import ./school { Length, School }
+import ./starts { starts_ignoring_rooms_and_pins }
 import ./together { Together }
-import ./turns { Turns, good_times }
+import ./turns { Turns }
 import ./wording { series, short_series }
 
 // A longer list of courses than this wouldn't be read.
@@ -166,7 +167,7 @@ fn too_few_turns(school: School, turns: Turns) -> Text {
 }
 
 fn too_few_together(school: School, together: Together) -> Text {
-  starts = good_times(school, together.turns.lessons[0])
+  starts = starts_ignoring_rooms_and_pins(school, together.turns.lessons[0])
     .filter(start => together.width_at(school, start) > together.rooms_per_meeting)
   listed = if starts.is_empty() { "none" } else { "{starts.size} ({period_names(school, starts)})" }
   """

@@ -19,13 +19,9 @@ pub fn for_cause(puzzle: Puzzle, cause: Cause) -> List<Size> {
   }
 }
 
-fn unpinned_starts(puzzle: Puzzle, lesson: Size) -> List<Size> {
-  puzzle.starts_in(lesson, puzzle.rooms_for[lesson] + (puzzle.barred_rooms.get(lesson) else []))
-}
-
 // A pin in a room only keeps a lesson from the starts at which that room is away.
 fn starts_behind_pin(puzzle: Puzzle, lesson: Size) -> List<Size> {
-  starts = unpinned_starts(puzzle, lesson)
+  starts = puzzle.starts.lesson_ignoring_pin[lesson]
   Pin { start: none, room: some(room) } = puzzle.pins[lesson] else return starts
   starts.filter(start => puzzle.is_away_during(room, lesson, start))
 }
@@ -33,8 +29,8 @@ fn starts_behind_pin(puzzle: Puzzle, lesson: Size) -> List<Size> {
 // Without its pin, the lesson would have other starts.
 pub fn for_starts(puzzle: Puzzle, lesson: Size) -> List<Size> {
   if puzzle.pins[lesson] == Pin {} { return [] }
-  unpinned = unpinned_starts(puzzle, lesson)
-  if puzzle.starts_for(lesson).size < unpinned.size { [lesson] } else { [] }
+  unpinned = puzzle.starts.lesson_ignoring_pin[lesson]
+  if puzzle.starts.lesson_keeping_pin[lesson].size < unpinned.size { [lesson] } else { [] }
 }
 
 // Without their pins, these lessons could start then.

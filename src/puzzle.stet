@@ -4,7 +4,7 @@ import bitset { BitSet }
 import ./crowd
 import ./faults
 import ./school { Length, Pin, School }
-import ./shutout
+import ./starts { Starts, fills_any }
 
 // Lessons that start together: one of each elective in a block, or else a single lesson. A block's
 // are paired as they're pinned or else as they're listed, but each only holds a place, which a
@@ -15,9 +15,6 @@ pub data Meeting {
   leader: Size,
   lessons: List<Size> = [],
   length: Length,
-  // The periods in which all of its lessons could start, pins aside. A block's also have to leave
-  // each elective a room of its own.
-  starts: List<Size> = [],
   rivals: List<Size> = [],  // the other meetings that share a person with it
 }
 
@@ -40,8 +37,7 @@ pub data Puzzle {
   barred_rooms: Map<Size, List<Size>>,  // those that would suit a lesson, but for its pin
   away: List<BitSet>,  // for each room, the periods in which it's away
   no_doubles: List<BitSet>,  // for each room, the periods that no double could fill there
-  // For each lesson, its meeting's starts at which it has a room, or none if one is never away.
-  fewer_starts: List<List<Size>?> = [],
+  starts: Starts,
   // For each lesson, those that could take its place in its meeting: all of its elective's lessons
   // of that length. It's empty if they can all use the same rooms and none is pinned to a period,
   // since a swap would change nothing.
@@ -59,27 +55,20 @@ pub fn Puzzle.new(school: School) -> Puzzle {
       at = nth_meetings.get_or_insert((block, lesson.length, nths[id]), at)
     }
 
-    if at == meetings.size {
-      starts = ids_below(school.periods.size)
-      meetings.push(Meeting { leader: id, length: lesson.length, starts })
-    }
-
+    if at == meetings.size { meetings.push(Meeting { leader: id, length: lesson.length }) }
     meetings[at].lessons.push(id)
-    meetings[at].starts.retain(start => faults.is_good_time(school, lesson, start))
     meeting_of.push(at)
   }
 
   blocks = blocks_of(school, meetings)
-  for block in blocks {
-    shut = shutout.of_block(school, meetings[block[0]].leader).map(found => found.start)
-    for at in block { meetings[at].starts.retain(start => not shut.has(start)) }
-  }
-
   groups = groups_of(school, meetings)
   for at, rivals in rivals_of(groups, meetings.size) { meetings[at].rivals = rivals }
 
   rooms_for = suitable_rooms(school)
+  barred_rooms = rooms_barred_by_pins(school)
+  away = school.rooms.map(room => BitSet.of(room.away))
   var puzzle = Puzzle {
+    starts: Starts(school, meetings, rooms_for, barred_rooms, away),
     period_count: school.periods.size,
     room_count: school.rooms.size,
     blocks,
@@ -89,13 +78,12 @@ pub fn Puzzle.new(school: School) -> Puzzle {
     swaps_for: swaps_of(school, siblings, rooms_for),
     siblings,
     pins: school.pins,
-    barred_rooms: barred_rooms(school),
-    away: school.rooms.map(room => BitSet.of(room.away)),
+    barred_rooms,
+    away,
     no_doubles: no_doubles(school),
     rooms_for,
   }
 
-  puzzle.fewer_starts = ids_below(school.lessons.size).map(id => puzzle.find_fewer_starts(id))
   for block in copy puzzle.blocks { puzzle.choose_leaders(school, block) }
   puzzle
 }
@@ -155,23 +143,11 @@ fn Puzzle.choose_leaders(edit self, school: School, block: [Size]) {
   }
 }
 
-fn Puzzle.find_fewer_starts(self, lesson: Size) -> List<Size>? {
-  rooms = @rooms_for[lesson]
-  if rooms.any(room => @away[room].is_empty()) { none } else { @starts_in(lesson, rooms) }
-}
-
-// Returns the starts of the lesson's meeting at which it could have one of these rooms.
-pub fn Puzzle.starts_in(self, lesson: Size, rooms: [Size]) -> List<Size> {
-  @meetings[@meeting_of[lesson]].starts.filter(
-    start => rooms.any(room => not @is_away_during(room, lesson, start))
-  )
-}
-
 pub fn Puzzle.length_of(self, lesson: Size) -> Length { @meetings[@meeting_of[lesson]].length }
 
 // Says whether the room is away during any of the lesson, if that starts then.
 pub fn Puzzle.is_away_during(self, room: Size, lesson: Size, start: Size) -> Bool {
-  @away[room].has(start) or @away[room].has(start + @length_of(lesson) - 1)
+  fills_any(start, @length_of(lesson), @away[room])
 }
 
 // Returns the rooms that the lesson can use if it starts then.
@@ -184,20 +160,8 @@ pub fn Puzzle.are_alike(self, a: Size, b: Size) -> Bool {
   @rooms_for[a] == @rooms_for[b] and @pins[a].start == @pins[b].start
 }
 
-// Returns the periods in which the lesson could start, whichever lessons it's paired with.
-pub fn Puzzle.starts_for(self, lesson: Size) -> [Size] {
-  starts = if @fewer_starts[lesson] is some(fewer) {
-    fewer[..]
-  } else {
-    @meetings[@meeting_of[lesson]].starts[..]
-  }
-
-  pinned = @pins[lesson].start else return starts
-  if starts.find(pinned) is some(at) { starts[at..at + 1] } else { starts[..0] }
-}
-
 pub fn Puzzle.leader_starts(self, meeting: Size) -> [Size] {
-  @starts_for(@meetings[meeting].leader)
+  @starts.lesson_keeping_pin[@meetings[meeting].leader]
 }
 
 // Like `swaps_for`, but with only the first of those that are alike.
@@ -287,7 +251,7 @@ fn suitable_rooms(school: School) -> List<List<Size>> {
   rooms_for
 }
 
-fn barred_rooms(school: School) -> Map<Size, List<Size>> {
+fn rooms_barred_by_pins(school: School) -> Map<Size, List<Size>> {
   var barred = Map<Size, List<Size>>()
   for id, lesson in school.lessons {
     pinned = school.pins[id].room else continue

@@ -24,7 +24,7 @@ pub fn likely_homes(school: School, puzzle: Puzzle, earlier: Earlier) -> List<Ho
   var pairs = List<(Int, Int, Size, Size)>()
   for at, time in times {
     for start in unnamed {
-      misfits = gone[time].count(lesson => not puzzle.starts_for(lesson).has(start))
+      misfits = gone[time].count(lesson => not puzzle.starts.lesson_keeping_pin[lesson].has(start))
       pairs.push((misfits, -likeness(time, school.periods[start]), at, start))
     }
   }

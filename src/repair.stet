@@ -75,7 +75,7 @@ pub fn Repair.start_from(edit self, puzzle: Puzzle, homes: [Home], edit budget: 
 
   // A pinned meeting goes first, or another of its block could take its period.
   meetings = replace(edit @waiting, []).sorted_by(id => {
-    (starts_as_paired(puzzle, id).size > 1, -puzzle.meetings[id].lessons.size)
+    (puzzle.starts.meeting_keeping_pins[id].size > 1, -puzzle.meetings[id].lessons.size)
   })
 
   for meeting in meetings {
@@ -118,7 +118,7 @@ pub fn Repair.reopen(edit self, puzzle: Puzzle, meetings: [Size], style: Style, 
 // none.
 fn Repair.free_home(edit self, puzzle: Puzzle, meeting: Size) -> Size? {
   homes = @home_starts(puzzle, meeting)
-  starts = starts_as_paired(puzzle, meeting).filter(start => homes.has(start))
+  starts = puzzle.starts.meeting_keeping_pins[meeting].filter(start => homes.has(start))
   for start in starts.sorted_by(start => -homes[start]) {
     is_free = @evict_rivals(puzzle, meeting, start).is_empty()
       and @find_rooms(puzzle, meeting, start) is some([])
@@ -138,16 +138,6 @@ fn Repair.home_starts(self, puzzle: Puzzle, meeting: Size) -> Map<Size, Int> {
   }
 
   counts
-}
-
-// A lesson that's pinned to a period stays in its own meeting, and so pins all of it.
-fn starts_as_paired(puzzle: Puzzle, meeting: Size) -> List<Size> {
-  var starts = copy puzzle.meetings[meeting].starts
-  for lesson in puzzle.meetings[meeting].lessons {
-    if puzzle.pins[lesson].start is some(pinned) { starts.retain(start => start == pinned) }
-  }
-
-  starts
 }
 
 // Returns the timetable, if it's completed within these steps and the budget.
@@ -218,7 +208,7 @@ fn Repair.start_costs(self, puzzle: Puzzle, meeting: Size) -> List<Int> {
 }
 
 fn Repair.choose_start(edit self, puzzle: Puzzle, meeting: Size) -> Size? {
-  var starts = starts_as_paired(puzzle, meeting)
+  var starts = copy puzzle.starts.meeting_keeping_pins[meeting]
   @rng.shuffle(edit starts)
   if @is_struggling(meeting) and @rng.below(random_move_odds) == 0 { starts.truncate(1) }
   costs = @start_costs(puzzle, meeting)

@@ -142,7 +142,7 @@ fn most_to_keep(puzzle: Puzzle, homes: [Home]) -> Kept {
       continue
     }
 
-    if not puzzle.starts_for(lesson).has(start) { continue }
+    if not puzzle.starts.lesson_keeping_pin[lesson].has(start) { continue }
     most.periods += 1
     if home.room is some(room) and puzzle.rooms_at(lesson, start).has(room) { most.rooms += 1 }
   }
@@ -151,7 +151,7 @@ fn most_to_keep(puzzle: Puzzle, homes: [Home]) -> Kept {
 }
 
 fn could_ever_have(puzzle: Puzzle, lesson: Size, room: Size) -> Bool {
-  puzzle.starts_for(lesson).any(start => puzzle.rooms_at(lesson, start).has(room))
+  puzzle.starts.lesson_keeping_pin[lesson].any(start => puzzle.rooms_at(lesson, start).has(room))
 }
 
 fn changed_meetings(puzzle: Puzzle, repair: Repair) -> List<Size> {

@@ -6,7 +6,8 @@ import ./facts { Facts }
 import ./puzzle { ids_below }
 import ./school { Pin, School }
 import ./shutout
-import ./turns { good_times, turns_by_room }
+import ./starts { starts_ignoring_rooms_and_pins }
+import ./turns { turns_by_room }
 
 // `pinned` has the lessons whose pins the cause rests on. It holds without the other pins, so those
 // are left out here.
@@ -28,7 +29,7 @@ pub fn for_cause(school: School, cause: Cause, pinned: [Size]) -> List<Size> {
     }
     :too_few_together(together) => {
       first = together.turns.lessons[0]
-      short = good_times(school, first)
+      short = starts_ignoring_rooms_and_pins(school, first)
         .filter(start => together.width_at(school, start) < together.electives.size)
       together.turns.rooms.filter(
         room => short.any(start => facts.is_away_during(room, first, start))

@@ -6,7 +6,8 @@ import ./facts { Facts, are_in_step, partner }
 import ./faults
 import ./rules
 import ./school { Placement, School }
-import ./turns { Turns, good_times, times_for }
+import ./starts { starts_ignoring_rooms_and_pins, times_for }
+import ./turns { Turns }
 
 pub data Together {
   turns: Turns,
@@ -61,7 +62,7 @@ pub fn Together.space(self, school: School) -> Int {
   require @turns.lessons.size > 0, @turns.lessons[0] < school.lessons.size
   claim result == space_for(school, self, @turns.lessons[0])
 
-  extra = good_times(school, @turns.lessons[0])
+  extra = starts_ignoring_rooms_and_pins(school, @turns.lessons[0])
     .sum(start => max(@width_at(school, start) - @rooms_per_meeting, 0))
   @rooms_per_meeting * @turns.meetings(school) + extra
 }

@@ -24,7 +24,9 @@ pub fn Trail.new(puzzle: Puzzle) -> Trail {
   week: List<Size?> = List.filled(puzzle.period_count, none)
   Trail {
     start_depth: List.filled(puzzle.meetings.size, none),
-    open_count: puzzle.meetings.map(meeting => puzzle.starts_for(meeting.leader).size),
+    open_count: puzzle.meetings.map(
+      meeting => puzzle.starts.lesson_keeping_pin[meeting.leader].size
+    ),
     start_closer: List.filled(puzzle.meetings.size, week),
     room_closer: List.filled(puzzle.room_count, week),
     pick_depth: List.filled(puzzle.meeting_of.size, none),

@@ -6,18 +6,10 @@ import ./facts { Facts, are_in_step, is_bad_start, partner }
 import ./faults
 import ./rules
 import ./school { Placement, School }
+import ./starts { starts_ignoring_rooms_and_pins, times_for }
 
 // Some of a block's singles, or some of its doubles, and the only rooms that they can use.
 pub data Turns { lessons: List<Size>, rooms: List<Size> }
-
-// The periods in which the lesson's block could start, rooms and pins aside.
-pub spec fn times_for(school: School, lesson: Int) -> [Int] {
-  claim every start in 0..school.periods.size {
-    if not is_bad_start(school, lesson, start) { result.has(start) }
-  }
-
-  range_list(0, school.periods.size).filter(start => not is_bad_start(school, lesson, start))
-}
 
 spec fn times_in(school: School, lesson: Int, room: Int) -> [Int] {
   times_for(school, lesson).filter(start => {
@@ -54,19 +46,6 @@ pub fn Turns.meetings(self, school: School) -> Size {
   school.lessons.count(other => other.is_sibling_of(first))
 }
 
-pub fn good_times(school: School, lesson: Size) -> List<Size> {
-  require lesson < school.lessons.size
-  claim result == times_for(school, lesson)
-
-  own = school.lessons[lesson]
-  List.filled_by(school.periods.size, start => Size(start)).filter(start => {
-    faults.is_good_time(school, own, start)
-      and school.lessons.all(
-        other => not other.is_in_step_with(own) or faults.is_good_time(school, other, start)
-      )
-  })
-}
-
 // Returns how many turns each room gives the lesson's block.
 pub fn turns_by_room(school: School, lesson: Size) -> List<Size> {
   require lesson < school.lessons.size
@@ -79,7 +58,7 @@ pub fn turns_by_room(school: School, lesson: Size) -> List<Size> {
     return List.filled(school.rooms.size, meetings)
   }
 
-  times = good_times(school, lesson)
+  times = starts_ignoring_rooms_and_pins(school, lesson)
   school.rooms.map(room => {
     open = times.count(start => faults.is_room_available(room, own, start))
     if open < times.size { min(open, meetings) } else { meetings }
