@@ -29,26 +29,27 @@ pub type Repair {
   starts: List<Size?>,  // for each meeting
   waiting: List<Size>,  // the meetings that have no start
   style: Style,
-  weights: List<Int>,                  // what it costs to evict each meeting
-  unmoved: List<Int>,                  // how many of each meeting's lessons have their old periods
-  pub readonly tries: List<Int>,       // how often each meeting has had to be placed
-  first_seated: Size = 0,              // which of a meeting's lessons has the first choice of rooms
-  day_of: List<Size>,                  // for each period
-  siblings: Frozen<List<List<Size>>>,  // for each meeting, all the meetings of its course or block
+  weights: List<Int>,             // what it costs to evict each meeting
+  unmoved: List<Int>,             // how many of each meeting's lessons have their old periods
+  pub readonly tries: List<Int>,  // how often each meeting has had to be placed
+  first_seated: Size = 0,         // which of a meeting's lessons has the first choice of rooms
+  day_of: List<Size>,             // for each period
+  // For each meeting, all the meetings of its course or block, which are best on different days.
+  same_subject: Frozen<List<List<Size>>>,
 }
 
 pub fn Repair.new(school: School, puzzle: Puzzle, style: Style, seed: u64) -> Repair {
   var rng = random.new(seed), waiting = ids_below(puzzle.meetings.size)
   rng.shuffle(edit waiting)
 
-  var days = Map<Text, Size>(), courses = Map<(Bool, Text), List<Size>>()
+  var days = Map<Text, Size>(), subjects = Map<(Bool, Text), List<Size>>()
   day_of = school.periods.map(period => days.get_or_insert(period.day, days.size))
   names = puzzle.meetings.map(meeting => {
     lesson = school.lessons[meeting.leader]
     (lesson.block is none, lesson.block else lesson.course)
   })
 
-  for id, name in names { courses.get_or_insert(name, []).push(id) }
+  for id, name in names { subjects.get_or_insert(name, []).push(id) }
 
   Repair {
     rng,
@@ -60,7 +61,7 @@ pub fn Repair.new(school: School, puzzle: Puzzle, style: Style, seed: u64) -> Re
     unmoved: List.filled(puzzle.meetings.size, 0),
     tries: List.filled(puzzle.meetings.size, 0),
     day_of,
-    siblings: Frozen.of(names.map(name => courses[name])),
+    same_subject: Frozen.of(names.map(name => subjects[name])),
   }
 }
 
@@ -186,8 +187,8 @@ fn Repair.eviction_cost(self, meeting: Size) -> Int {
 // Returns what it would cost to start the meeting in each period, leaving rooms aside.
 fn Repair.start_costs(self, puzzle: Puzzle, meeting: Size) -> List<Int> {
   var costs = List.filled(puzzle.period_count, 0)
-  for sibling in @siblings[meeting] {
-    at = @starts[sibling] else continue
+  for other in @same_subject[meeting] {
+    at = @starts[other] else continue
     for start, day in @day_of {
       if day == @day_of[at] { costs[start] += @style.same_day_cost }
     }
