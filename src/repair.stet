@@ -95,7 +95,7 @@ pub fn Repair.aim_for(edit self, puzzle: Puzzle, homes: [Home]) {
 }
 
 fn Repair.count_unmoved(edit self, puzzle: Puzzle, meeting: Size) {
-  @unmoved[meeting] = puzzle.meetings[meeting].lessons.count(id => @rooms.has_old_period(id))
+  @unmoved[meeting] = puzzle.meetings[meeting].lessons.count(place => @rooms.has_old_period(place))
 }
 
 // Takes meetings out of a finished search, which forgets their pairing and what it found hard.
@@ -107,8 +107,8 @@ pub fn Repair.reopen(edit self, puzzle: Puzzle, meetings: [Size], style: Style, 
     @vacate(puzzle, meeting)
     @starts[meeting] = none
     @waiting.push(meeting)
-    for lesson in puzzle.meetings[meeting].lessons {
-      @rooms.pair_at_random(puzzle, lesson, edit @rng)
+    for place in puzzle.meetings[meeting].lessons {
+      @rooms.pair_at_random(puzzle, place, edit @rng)
     }
   }
 
@@ -134,8 +134,8 @@ fn Repair.free_home(edit self, puzzle: Puzzle, meeting: Size) -> Size? {
 // any.
 fn Repair.home_starts(self, puzzle: Puzzle, meeting: Size) -> Map<Size, Int> {
   var counts = Map<Size, Int>()
-  for lesson in puzzle.meetings[meeting].lessons {
-    for start in @rooms.home_starts(puzzle, lesson) { counts.increment(start) }
+  for place in puzzle.meetings[meeting].lessons {
+    for start in @rooms.home_starts(puzzle, place) { counts.increment(start) }
   }
 
   counts
@@ -249,7 +249,7 @@ fn Repair.place(edit self, puzzle: Puzzle, meeting: Size, start: Size) {
 }
 
 fn Repair.vacate(edit self, puzzle: Puzzle, meeting: Size) {
-  for lesson in puzzle.meetings[meeting].lessons { @rooms.remove(puzzle, lesson) }
+  for place in puzzle.meetings[meeting].lessons { @rooms.remove(puzzle, place) }
 }
 
 // Takes the rivals that would overlap the meeting out of their rooms, and returns them.
@@ -268,11 +268,11 @@ fn Repair.evict_rivals(edit self, puzzle: Puzzle, meeting: Size, start: Size) ->
 // each other's way, however it's paired.
 fn Repair.find_rooms(edit self, puzzle: Puzzle, meeting: Size, start: Size) -> List<Size>? {
   var evicted = List<Size>()
-  lessons = puzzle.meetings[meeting].lessons
-  for at in @first_seated..@first_seated + lessons.size {
-    lesson = lessons[at % lessons.size]
-    @rooms.pair_as_before(puzzle, lesson, start)
-    while not @rooms.seat(puzzle, lesson, start) {
+  places = puzzle.meetings[meeting].lessons
+  for at in @first_seated..@first_seated + places.size {
+    place = places[at % places.size]
+    @rooms.pair_as_before(puzzle, place, start)
+    while not @rooms.seat(puzzle, place, start) {
       others = @rooms.in_the_way.map(other => puzzle.meeting_of[other]).filter(id => id != meeting)
       cheapest = try others.min_by(other => @eviction_cost(other))
       @vacate(puzzle, cheapest)

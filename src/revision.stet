@@ -156,7 +156,7 @@ fn could_ever_have(puzzle: Puzzle, lesson: Size, room: Size) -> Bool {
 
 fn changed_meetings(puzzle: Puzzle, repair: Repair) -> List<Size> {
   ids_below(puzzle.meetings.size)
-    .filter(id => puzzle.meetings[id].lessons.any(lesson => not repair.rooms.is_at_home(lesson)))
+    .filter(id => puzzle.meetings[id].lessons.any(place => not repair.rooms.is_at_home(place)))
 }
 
 // Picks one of the meetings, then one of them that competes with it for people or rooms, and so on.

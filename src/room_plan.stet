@@ -1,8 +1,8 @@
 // Which lesson is in which room, with a way to make room for one more and to undo an attempt.
 //
-// Lessons are known here by their places in the Puzzle's meetings. Two places of one elective can
-// swap what's taught in them, which pairs the block in another way. A lesson that's pinned to a
-// period stays in its own place.
+// It works on places. A meeting has a place for each of its lessons, which has the number of the
+// lesson that the Puzzle put there. Two places of one elective can swap what's taught in them,
+// which pairs the block in another way. A lesson that's pinned to a period stays in its own place.
 import random { Rng }
 import ./earlier { Home }
 import ./puzzle { Puzzle, ids_below }
@@ -19,20 +19,20 @@ pub data Kept { periods: Int = 0, rooms: Int = 0, stray_rooms: Int = 0 }
 
 pub Kept is Ordered
 
-type Change = moved(lesson: Size, from: Placement?) | swapped(Size, Size)
+type Change = moved(place: Size, from: Placement?) | swapped(Size, Size)
 
 pub type RoomPlan {
   may_swap: Bool,
-  placements: List<Placement?>,
-  taught: List<Size>,      // the lesson that's really taught in each one's place
-  occupants: List<Size?>,  // for each period, the lesson in each room
+  placements: List<Placement?>,  // for each place
+  taught: List<Size>,            // for each place, the lesson that's taught in it now
+  occupants: List<Size?>,        // for each period, the place that has each room
   journal: List<Change> = [],
   homes: List<Home> = [],  // for each lesson, if this is a revision
   pub readonly kept: Kept = Kept {},
   pub readonly lost_stray_rooms: Int = 0,  // how many strays are in other rooms than their old ones
   tried_reach: List<u8>,  // for each room, how hard the current search has tried to clear it
   meeting: Size = 0,  // the one that the current call of `seat` is for
-  // After `seat` has failed, these are the lessons that it tried to move, or wanted to swap with.
+  // After `seat` has failed, these are the places that it tried to move, or wanted to swap with.
   pub readonly in_the_way: List<Size> = [],
 }
 
@@ -54,65 +54,65 @@ pub fn RoomPlan.timetable(self) -> Timetable {
 
 pub fn RoomPlan.set_homes(edit self, take homes: List<Home>) {
   (@homes, @kept, @lost_stray_rooms) = (homes, Kept {}, 0)
-  for lesson in 0..@placements.size { @count_kept(lesson, 1) }
+  for place in 0..@placements.size { @count_kept(place, 1) }
 }
 
-pub fn RoomPlan.has_old_period(self, lesson: Size) -> Bool {
-  @homes.get(@taught[lesson]) is some(home)
-    and @placements[lesson] is some(placed)
+pub fn RoomPlan.has_old_period(self, place: Size) -> Bool {
+  @homes.get(@taught[place]) is some(home)
+    and @placements[place] is some(placed)
     and home.start == placed.start
 }
 
-pub fn RoomPlan.is_at_home(self, lesson: Size) -> Bool {
-  @has_old_period(lesson) and @homes[@taught[lesson]].room == @placements[lesson]?.room
+pub fn RoomPlan.is_at_home(self, place: Size) -> Bool {
+  @has_old_period(place) and @homes[@taught[place]].room == @placements[place]?.room
 }
 
-// Returns the lesson's old room, if it's a stray.
-fn RoomPlan.stray_room(self, lesson: Size) -> Size? {
-  home = try @homes.get(@taught[lesson])
+// Returns the old room of the place's lesson, if that's a stray.
+fn RoomPlan.stray_room(self, place: Size) -> Size? {
+  home = try @homes.get(@taught[place])
   if home.start is none { home.room } else { none }
 }
 
 pub fn RoomPlan.changed_rooms(self) -> Int { @kept.periods - @kept.rooms }
 
-fn RoomPlan.count_kept(edit self, lesson: Size, change: Int) {
-  if @stray_room(lesson) is some(room) and @placements[lesson] is some(placed) {
+fn RoomPlan.count_kept(edit self, place: Size, change: Int) {
+  if @stray_room(place) is some(room) and @placements[place] is some(placed) {
     if placed.room == room { @kept.stray_rooms += change } else { @lost_stray_rooms += change }
   }
 
-  if not @has_old_period(lesson) { return }
+  if not @has_old_period(place) { return }
   @kept.periods += change
-  if @is_at_home(lesson) { @kept.rooms += change }
+  if @is_at_home(place) { @kept.rooms += change }
 }
 
-// Returns the lessons that could be taught in this one's place now, beginning with itself.
-fn RoomPlan.stand_ins(self, puzzle: Puzzle, lesson: Size) -> List<Size> {
-  is_alone = puzzle.meetings[puzzle.meeting_of[lesson]].lessons.size == 1
-  if is_alone or puzzle.pins[lesson].start is not none { return [lesson] }
-  [lesson] + puzzle.siblings.of_lesson(lesson).filter(other => {
-    other != lesson and @placements[other] is none and puzzle.pins[other].start is none
+// Returns the places whose lessons could be taught in this one now, beginning with itself.
+fn RoomPlan.stand_ins(self, puzzle: Puzzle, place: Size) -> List<Size> {
+  is_alone = puzzle.meetings[puzzle.meeting_of[place]].lessons.size == 1
+  if is_alone or puzzle.pins[place].start is not none { return [place] }
+  [place] + puzzle.siblings.of_lesson(place).filter(other => {
+    other != place and @placements[other] is none and puzzle.pins[other].start is none
   })
 }
 
-// Returns the starts at which some lesson could have its old period in this one's place.
-pub fn RoomPlan.home_starts(self, puzzle: Puzzle, lesson: Size) -> List<Size> {
+// Returns the starts at which some lesson could have its old period in this place.
+pub fn RoomPlan.home_starts(self, puzzle: Puzzle, place: Size) -> List<Size> {
   if @homes.is_empty() { return [] }
-  var starts = @stand_ins(puzzle, lesson).filter_map(other => @homes[@taught[other]].start).sorted()
+  var starts = @stand_ins(puzzle, place).filter_map(other => @homes[@taught[other]].start).sorted()
   starts.dedup()
   starts
 }
 
-// Gives the lesson's place to one that had this start, so that a block is paired as it was.
-pub fn RoomPlan.pair_as_before(edit self, puzzle: Puzzle, lesson: Size, start: Size) {
+// Gives the place to a lesson that had this start, so that a block is paired as it was.
+pub fn RoomPlan.pair_as_before(edit self, puzzle: Puzzle, place: Size, start: Size) {
   if @homes.is_empty() { return }
   other =
-    @stand_ins(puzzle, lesson).first_where(each => @homes[@taught[each]].start == start) else return
-  @swap(lesson, other)
+    @stand_ins(puzzle, place).first_where(each => @homes[@taught[each]].start == start) else return
+  @swap(place, other)
 }
 
-pub fn RoomPlan.pair_at_random(edit self, puzzle: Puzzle, lesson: Size, edit rng: Rng) {
-  others = @stand_ins(puzzle, lesson)
-  @swap(lesson, others[rng.below(others.size)])
+pub fn RoomPlan.pair_at_random(edit self, puzzle: Puzzle, place: Size, edit rng: Rng) {
+  others = @stand_ins(puzzle, place)
+  @swap(place, others[rng.below(others.size)])
 }
 
 fn RoomPlan.swap(edit self, a: Size, b: Size) {
@@ -120,30 +120,30 @@ fn RoomPlan.swap(edit self, a: Size, b: Size) {
   @taught.swap(a, b)
 }
 
-fn RoomPlan.write(edit self, puzzle: Puzzle, placed: Placement, length: Size, lesson: Size?) {
+fn RoomPlan.write(edit self, puzzle: Puzzle, placed: Placement, length: Size, place: Size?) {
   for period in placed.start..placed.start + length {
-    @occupants[period * puzzle.room_count + placed.room] = lesson
+    @occupants[period * puzzle.room_count + placed.room] = place
   }
 }
 
-fn RoomPlan.set(edit self, puzzle: Puzzle, lesson: Size, place: Placement?) {
-  length = puzzle.length_of(lesson)
-  if @placements[lesson] is some(placed) { @write(puzzle, placed, length, none) }
-  if place is some(placed) { @write(puzzle, placed, length, lesson) }
-  @count_kept(lesson, -1)
-  @placements[lesson] = place
-  @count_kept(lesson, 1)
+fn RoomPlan.set(edit self, puzzle: Puzzle, place: Size, to: Placement?) {
+  length = puzzle.length_of(place)
+  if @placements[place] is some(placed) { @write(puzzle, placed, length, none) }
+  if to is some(placed) { @write(puzzle, placed, length, place) }
+  @count_kept(place, -1)
+  @placements[place] = to
+  @count_kept(place, 1)
 }
 
-fn RoomPlan.move(edit self, puzzle: Puzzle, lesson: Size, place: Placement?) {
-  @journal.push(:moved(lesson, @placements[lesson]))
-  @set(puzzle, lesson, place)
+fn RoomPlan.move(edit self, puzzle: Puzzle, place: Size, to: Placement?) {
+  @journal.push(:moved(place, @placements[place]))
+  @set(puzzle, place, to)
 }
 
 fn RoomPlan.rewind(edit self, puzzle: Puzzle, journal_size: Size) {
   while @journal.size > journal_size and @journal.pop() is some(change) {
     match change {
-      :moved(lesson, from) => @set(puzzle, lesson, from)
+      :moved(place, from) => @set(puzzle, place, from)
       :swapped(a, b) => @taught.swap(a, b)
     }
   }
@@ -154,46 +154,46 @@ pub fn RoomPlan.undo(edit self, puzzle: Puzzle) { @rewind(puzzle, 0) }
 
 pub fn RoomPlan.commit(edit self) { @journal.clear() }
 
-pub fn RoomPlan.remove(edit self, puzzle: Puzzle, lesson: Size) { @move(puzzle, lesson, none) }
+pub fn RoomPlan.remove(edit self, puzzle: Puzzle, place: Size) { @move(puzzle, place, none) }
 
-// Finds the lesson a room, which may move other lessons to other rooms but never to other times.
-// It may also swap its meeting's lessons for some that are waiting for a room. If it returns false,
-// nothing has changed.
-pub fn RoomPlan.seat(edit self, puzzle: Puzzle, lesson: Size, start: Size) -> Bool {
-  if @homes.is_empty() { return @seat_within(puzzle, lesson, start, full_reach) }
-  if @seat_within(puzzle, lesson, start, 1) { return true }
+// Finds a room for the place's lesson, which may move other lessons to other rooms but never to
+// other times. It may also swap its meeting's lessons for some that are waiting for a room. If it
+// returns false, nothing has changed.
+pub fn RoomPlan.seat(edit self, puzzle: Puzzle, place: Size, start: Size) -> Bool {
+  if @homes.is_empty() { return @seat_within(puzzle, place, start, full_reach) }
+  if @seat_within(puzzle, place, start, 1) { return true }
 
   // A revision looks for the shortest reach that will do, once it knows that there is one.
   journal_size = @journal.size
-  if not @seat_within(puzzle, lesson, start, full_reach) { return false }
+  if not @seat_within(puzzle, place, start, full_reach) { return false }
   @rewind(puzzle, journal_size)
   for reach in longer_reaches {
-    if @seat_within(puzzle, lesson, start, reach) { break }
+    if @seat_within(puzzle, place, start, reach) { break }
   }
 
   true
 }
 
-fn RoomPlan.seat_within(edit self, puzzle: Puzzle, lesson: Size, start: Size, reach: u8) -> Bool {
+fn RoomPlan.seat_within(edit self, puzzle: Puzzle, place: Size, start: Size, reach: u8) -> Bool {
   @tried_reach.fill(0)
   @in_the_way.clear()
-  @meeting = puzzle.meeting_of[lesson]
-  @seat_by_swapping(puzzle, lesson, start, reach)
+  @meeting = puzzle.meeting_of[place]
+  @seat_by_swapping(puzzle, place, start, reach)
 }
 
 fn RoomPlan.seat_by_swapping(
   edit self,
   puzzle: Puzzle,
-  lesson: Size,
+  place: Size,
   start: Size,
   reach: u8,
 ) -> Bool {
-  if @seat_by_moving(puzzle, lesson, start, reach) { return true }
-  if not @may_swap or reach < full_reach or puzzle.meeting_of[lesson] != @meeting { return false }
-  if puzzle.pins[lesson].start is not none { return false }
+  if @seat_by_moving(puzzle, place, start, reach) { return true }
+  if not @may_swap or reach < full_reach or puzzle.meeting_of[place] != @meeting { return false }
+  if puzzle.pins[place].start is not none { return false }
 
-  var tried: List<Size> = [@taught[lesson]]
-  for other in puzzle.swaps_for[lesson] {
+  var tried: List<Size> = [@taught[place]]
+  for other in puzzle.swaps_for[place] {
     if puzzle.pins[other].start is not none { continue }
     if tried.any(earlier => puzzle.are_alike(earlier, @taught[other])) { continue }
     if @placements[other] is not none {
@@ -203,15 +203,15 @@ fn RoomPlan.seat_by_swapping(
 
     tried.push(@taught[other])
     journal_size = @journal.size
-    @swap(lesson, other)
-    if @seat_by_moving(puzzle, lesson, start, reach) { return true }
+    @swap(place, other)
+    if @seat_by_moving(puzzle, place, start, reach) { return true }
     @rewind(puzzle, journal_size)
   }
 
   false
 }
 
-// Returns who is in the room during the lesson's first and last periods.
+// Returns the places that have the room in a lesson's first and last periods.
 fn RoomPlan.blockers(self, puzzle: Puzzle, start: Size, last: Size, room: Size) -> [Size?; 2] {
   early = @occupants[start * puzzle.room_count + room]
   late = @occupants[last * puzzle.room_count + room]
@@ -220,33 +220,27 @@ fn RoomPlan.blockers(self, puzzle: Puzzle, start: Size, last: Size, room: Size) 
 
 // This is the search for an augmenting path in a matching. Doubles can make it miss a way that
 // exists.
-fn RoomPlan.seat_by_moving(
-  edit self,
-  puzzle: Puzzle,
-  lesson: Size,
-  start: Size,
-  reach: u8,
-) -> Bool {
-  if @homes.get(@taught[lesson]) is some(home)
+fn RoomPlan.seat_by_moving(edit self, puzzle: Puzzle, place: Size, start: Size, reach: u8) -> Bool {
+  if @homes.get(@taught[place]) is some(home)
       and (home.start is none or home.start == start)
       and home.room is some(room)
-      and puzzle.rooms_for[@taught[lesson]].has(room) {
+      and puzzle.rooms_for[@taught[place]].has(room) {
     // A stray's room isn't worth putting another lesson out of its home.
     home_reach: u8 = if home.start is none { 1 } else { reach }
-    if @try_room(puzzle, lesson, Placement { start, room }, home_reach) { return true }
+    if @try_room(puzzle, place, Placement { start, room }, home_reach) { return true }
   }
 
-  last = start + puzzle.length_of(lesson) - 1
-  for room in puzzle.rooms_for[@taught[lesson]] {
+  last = start + puzzle.length_of(place) - 1
+  for room in puzzle.rooms_for[@taught[place]] {
     if @blockers(puzzle, start, last, room) is [none, none]
-        and not puzzle.is_away_during(room, lesson, start) {
-      @move(puzzle, lesson, Placement { start, room })
+        and not puzzle.is_away_during(room, place, start) {
+      @move(puzzle, place, Placement { start, room })
       return true
     }
   }
 
-  for room in puzzle.rooms_for[@taught[lesson]] {
-    if @try_room(puzzle, lesson, Placement { start, room }, reach) { return true }
+  for room in puzzle.rooms_for[@taught[place]] {
+    if @try_room(puzzle, place, Placement { start, room }, reach) { return true }
   }
 
   false
@@ -255,30 +249,24 @@ fn RoomPlan.seat_by_moving(
 inline fn RoomPlan.try_room(
   edit self,
   puzzle: Puzzle,
-  lesson: Size,
-  place: Placement,
+  place: Size,
+  to: Placement,
   reach: u8,
 ) -> Bool {
-  if @tried_reach[place.room] >= reach { return false }
-  if puzzle.is_away_during(place.room, lesson, place.start) { return false }
-  @tried_reach[place.room] = reach
+  if @tried_reach[to.room] >= reach { return false }
+  if puzzle.is_away_during(to.room, place, to.start) { return false }
+  @tried_reach[to.room] = reach
   journal_size = @journal.size
-  if @take_room(puzzle, lesson, place, reach) { return true }
+  if @take_room(puzzle, place, to, reach) { return true }
   @rewind(puzzle, journal_size)
   false
 }
 
-// Puts the lesson in the room, and looks for other rooms for those that were there.
-fn RoomPlan.take_room(
-  edit self,
-  puzzle: Puzzle,
-  lesson: Size,
-  place: Placement,
-  reach: u8,
-) -> Bool {
-  last = place.start + puzzle.length_of(lesson) - 1
+// Gives the place the room, and looks for other rooms for those that were there.
+fn RoomPlan.take_room(edit self, puzzle: Puzzle, place: Size, to: Placement, reach: u8) -> Bool {
+  last = to.start + puzzle.length_of(place) - 1
   var displaced: [(Size, Size, u8)?; 2] = [none, none]
-  for at, blocker in @blockers(puzzle, place.start, last, place.room) {
+  for at, blocker in @blockers(puzzle, to.start, last, to.room) {
     other = blocker else continue
     placed = @placements[other] else panic("a room's occupant has a placement")
     reach_left = if reach < full_reach and @is_at_home(other) { reach - 1 } else { reach }
@@ -288,7 +276,7 @@ fn RoomPlan.take_room(
     @remove(puzzle, other)
   }
 
-  @move(puzzle, lesson, place)
+  @move(puzzle, place, to)
   for entry in displaced {
     if entry is some((other, start, reach_left))
         and not @seat_by_swapping(puzzle, other, start, reach_left) {
