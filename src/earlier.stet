@@ -12,13 +12,6 @@ pub data Earlier {
   dropped: List<Line>,  // those that match no lesson, in the file's order
 }
 
-// What a lesson tries to keep.
-pub data Home { start: Size?, room: Size? }
-
-pub fn Earlier.homes(self) -> List<Home> {
-  @lines.map(line => Home { start: line?.start, room: line?.room })
-}
-
 pub fn Line.placement(self) -> Placement? { Placement { start: try @start, room: try @room } }
 
 // A lesson is left out if it had no line, or if its period or room is gone.

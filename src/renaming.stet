@@ -1,14 +1,15 @@
 // Guesses what a period that's gone is called now. Its lessons fitted together before, so a
 // revision that starts with them all in that period usually has nothing left to do.
-import ./earlier { Earlier, Home }
+import ./earlier { Earlier }
 import ./puzzle { Puzzle, ids_below }
 import ./school { Period, School }
+import ./target { Target }
 
-// Returns the lessons' homes, with each period that's gone replaced by one that no line names, for
-// as long as there are any. The pairs that suit the most lessons go first, and then those whose
-// names are most alike.
-pub fn likely_homes(school: School, puzzle: Puzzle, earlier: Earlier) -> List<Home> {
-  var homes = earlier.homes(), gone = Map<Text, List<Size>>()
+// Returns the lessons' old periods and rooms, with each period that's gone replaced by one that no
+// line names, for as long as there are any. The pairs that suit the most lessons go first, and then
+// those whose names are most alike.
+pub fn likely_layout(school: School, puzzle: Puzzle, earlier: Earlier) -> List<Target> {
+  var layout = target.from_earlier(earlier), gone = Map<Text, List<Size>>()
   var unnamed = Set.of(ids_below(school.periods.size))
   for lesson, entry in earlier.lines {
     line = entry else continue
@@ -31,11 +32,11 @@ pub fn likely_homes(school: School, puzzle: Puzzle, earlier: Earlier) -> List<Ho
 
   for (_, _, at, start) in pairs.sorted() {
     if not unnamed.has(start) { continue }
-    for lesson in gone.swap_remove(times[at]) else continue { homes[lesson].start = start }
+    for lesson in gone.swap_remove(times[at]) else continue { layout[lesson].start = start }
     unnamed.swap_remove(start)
   }
 
-  homes
+  layout
 }
 
 // Counts the day's pairs of letters that the time has too, and one more if it ends with the

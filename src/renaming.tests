@@ -20,8 +20,8 @@ fn guesses(times: [Str]) -> Text {
     text.add("single {school.lessons[at].label()}; at {time}; in R1\n")
   }
 
-  likely_homes(school, Puzzle(school), earlier.parse(school, Source { name: "week", text }))
-    .map(home => home.start.map(start => school.periods[start].label()) else "-")
+  likely_layout(school, Puzzle(school), earlier.parse(school, Source { name: "week", text }))
+    .map(guess => guess.start.map(start => school.periods[start].label()) else "-")
     .join(", ")
 }
 

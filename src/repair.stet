@@ -3,10 +3,10 @@
 // never show that no timetable exists.
 import random
 import ./budget { Budget }
-import ./earlier { Home }
 import ./puzzle { Meeting, Puzzle, ids_below }
 import ./room_plan { RoomPlan }
 import ./school { School, Timetable }
+import ./target { Target }
 
 // A meeting that keeps being evicted gets a random start once in this many times, to break a cycle.
 const random_move_odds = 100
@@ -18,7 +18,7 @@ pub data Style {
   // Just evicting as little as possible does better when nobody is ever free.
   is_insistent: Bool,
   same_day_cost: u8,  // what it costs to have a course twice on one day, in the units of `weights`
-  move_cost: u8 = 0,  // what it costs to take a lesson from its old period, in a revision
+  move_cost: u8 = 0,  // what it costs to take a lesson from its target period, in a revision
   eviction_cost: u8 = 0,  // what any eviction costs, on top of the meeting's weight
   may_swap: Bool = true,  // whether it may pair a block's lessons other than as they're listed
 }
@@ -30,7 +30,7 @@ pub type Repair {
   waiting: List<Size>,  // the meetings that have no start
   style: Style,
   weights: List<Int>,             // what it costs to evict each meeting
-  unmoved: List<Int>,             // how many of each meeting's lessons have their old periods
+  unmoved: List<Int>,             // how many of each meeting's lessons have their target periods
   pub readonly tries: List<Int>,  // how often each meeting has had to be placed
   first_seated: Size = 0,         // which of a meeting's lessons has the first choice of rooms
   day_of: List<Size>,             // for each period
@@ -67,12 +67,32 @@ pub fn Repair.new(school: School, puzzle: Puzzle, style: Style, seed: u64) -> Re
 
 fn size_of(meeting: Meeting) -> Int { meeting.length * meeting.lessons.size }
 
-// Makes a new search into a revision. Each meeting takes a step to go home, if nothing's in its
-// way.
-pub fn Repair.start_from(edit self, puzzle: Puzzle, homes: [Home], edit budget: Budget) {
+// Begins a search that tries to keep lessons on their `targets`. It starts with as many as it can
+// where `layout` has them, which costs a step for each meeting.
+pub fn Repair.for_revision(
+  school: School,
+  puzzle: Puzzle,
+  style: Style,
+  seed: u64,
+  layout: [Target],
+  targets: [Target],
+  edit budget: Budget,
+) -> Repair {
   claim budget.steps >= old budget.steps
 
-  @rooms.set_homes(homes)
+  var repair = Repair(school, puzzle, style, seed)
+  repair.lay_out(puzzle, layout, edit budget)
+  repair.rooms.set_targets(targets)
+  for meeting in 0..puzzle.meetings.size { repair.count_unmoved(puzzle, meeting) }
+  repair
+}
+
+// Puts each meeting where the layout has it, if nothing's in its way. The room plan pairs and seats
+// lessons by their targets, so the layout stands in for those meanwhile.
+fn Repair.lay_out(edit self, puzzle: Puzzle, layout: [Target], edit budget: Budget) {
+  claim budget.steps >= old budget.steps
+
+  @rooms.set_targets(layout)
 
   // A pinned meeting goes first, or another of its block could take its period.
   meetings = replace(edit @waiting, []).sorted_by(id => {
@@ -80,7 +100,7 @@ pub fn Repair.start_from(edit self, puzzle: Puzzle, homes: [Home], edit budget: 
   })
 
   for meeting in meetings {
-    if budget.spend() and @free_home(puzzle, meeting) is some(start) {
+    if budget.spend() and @free_target_start(puzzle, meeting) is some(start) {
       @place(puzzle, meeting, start)
     } else {
       @waiting.push(meeting)
@@ -88,14 +108,9 @@ pub fn Repair.start_from(edit self, puzzle: Puzzle, homes: [Home], edit budget: 
   }
 }
 
-// Changes the homes that it tries to keep, and leaves the meetings where they are.
-pub fn Repair.aim_for(edit self, puzzle: Puzzle, homes: [Home]) {
-  @rooms.set_homes(homes)
-  for meeting in 0..puzzle.meetings.size { @count_unmoved(puzzle, meeting) }
-}
-
 fn Repair.count_unmoved(edit self, puzzle: Puzzle, meeting: Size) {
-  @unmoved[meeting] = puzzle.meetings[meeting].lessons.count(place => @rooms.has_old_period(place))
+  @unmoved[meeting] =
+    puzzle.meetings[meeting].lessons.count(place => @rooms.has_target_period(place))
 }
 
 // Takes meetings out of a finished search, which forgets their pairing and what it found hard.
@@ -115,12 +130,12 @@ pub fn Repair.reopen(edit self, puzzle: Puzzle, meetings: [Size], style: Style, 
   @rooms.commit()
 }
 
-// Returns the start that gives the most of the meeting's lessons their old periods, and evicts
+// Returns the start that gives the most of the meeting's lessons their target periods, and evicts
 // none.
-fn Repair.free_home(edit self, puzzle: Puzzle, meeting: Size) -> Size? {
-  homes = @home_starts(puzzle, meeting)
-  starts = puzzle.starts.meeting_keeping_pins[meeting].filter(start => homes.has(start))
-  for start in starts.sorted_by(start => -homes[start]) {
+fn Repair.free_target_start(edit self, puzzle: Puzzle, meeting: Size) -> Size? {
+  counts = @target_starts(puzzle, meeting)
+  starts = puzzle.starts.meeting_keeping_pins[meeting].filter(start => counts.has(start))
+  for start in starts.sorted_by(start => -counts[start]) {
     is_free = @evict_rivals(puzzle, meeting, start).is_empty()
       and @find_rooms(puzzle, meeting, start) is some([])
     @rooms.undo(puzzle)
@@ -130,12 +145,12 @@ fn Repair.free_home(edit self, puzzle: Puzzle, meeting: Size) -> Size? {
   none
 }
 
-// Returns how many of the meeting's lessons could have their old periods, for each start that has
-// any.
-fn Repair.home_starts(self, puzzle: Puzzle, meeting: Size) -> Map<Size, Int> {
+// Returns how many of the meeting's lessons could have their target periods, for each start that
+// has any.
+fn Repair.target_starts(self, puzzle: Puzzle, meeting: Size) -> Map<Size, Int> {
   var counts = Map<Size, Int>()
   for place in puzzle.meetings[meeting].lessons {
-    for start in @rooms.home_starts(puzzle, place) { counts.increment(start) }
+    for start in @rooms.target_starts(puzzle, place) { counts.increment(start) }
   }
 
   counts
@@ -158,8 +173,9 @@ fn Repair.place_one(edit self, puzzle: Puzzle) {
   meeting = @waiting[at]
   @tries[meeting] += 1
   if @style.is_insistent {
-    // A block that has to move is up against the old periods of many lessons, so it gains faster.
-    @weights[meeting] += if @style.move_cost > 0 { size_of(puzzle.meetings[meeting]) } else { 1 }
+    // A block that has to move is up against the target periods of many lessons, so it gains
+    // faster.
+    @weights[meeting] += if @rooms.is_revision() { size_of(puzzle.meetings[meeting]) } else { 1 }
   }
 
   if @choose_start(puzzle, meeting) is some(start) {
@@ -194,8 +210,8 @@ fn Repair.start_costs(self, puzzle: Puzzle, meeting: Size) -> List<Int> {
     }
   }
 
-  // An old period is worth keeping whatever else is on that day.
-  for start, count in @home_starts(puzzle, meeting) { costs[start] = -count * @style.move_cost }
+  // A target period is worth keeping whatever else is on that day.
+  for start, count in @target_starts(puzzle, meeting) { costs[start] = -count * @style.move_cost }
 
   length = puzzle.meetings[meeting].length
   for rival in puzzle.meetings[meeting].rivals {
@@ -216,17 +232,17 @@ fn Repair.choose_start(edit self, puzzle: Puzzle, meeting: Size) -> Size? {
   starts.sort_by(start => costs[start])
 
   // Rooms are slow to try and only add to the cost, so stop once no start can beat the best.
-  // The rooms of lessons whose period is gone only settle a tie.
+  // The rooms of strays only settle a tie.
   var best: Size? = none, least = (Int.max_value(), 0)
   for start in starts {
     if (costs[start], 0) >= least { break }
     _ = @evict_rivals(puzzle, meeting, start)
-    (changed_rooms, lost_stray_rooms) = (@rooms.changed_rooms(), @rooms.lost_stray_rooms)
+    before = @rooms.misses
     if @find_rooms(puzzle, meeting, start) is some(evicted) {
       cost = costs[start]
         + evicted.sum(other => @eviction_cost(other))
-        + (@rooms.changed_rooms() - changed_rooms)
-      score = (cost, @rooms.lost_stray_rooms - lost_stray_rooms)
+        + (@rooms.misses.rooms - before.rooms)
+      score = (cost, @rooms.misses.stray_rooms - before.stray_rooms)
       if score < least { (best, least) = (start, score) }
     }
 
@@ -271,7 +287,7 @@ fn Repair.find_rooms(edit self, puzzle: Puzzle, meeting: Size, start: Size) -> L
   places = puzzle.meetings[meeting].lessons
   for at in @first_seated..@first_seated + places.size {
     place = places[at % places.size]
-    @rooms.pair_as_before(puzzle, place, start)
+    @rooms.pair_by_targets(puzzle, place, start)
     while not @rooms.seat(puzzle, place, start) {
       others = @rooms.in_the_way.map(other => puzzle.meeting_of[other]).filter(id => id != meeting)
       cheapest = try others.min_by(other => @eviction_cost(other))

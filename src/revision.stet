@@ -2,12 +2,12 @@
 import bitset { BitSet }
 import random { Rng }
 import ./budget { Budget }
-import ./earlier { Earlier, Home }
+import ./earlier { Earlier }
 import ./puzzle { Puzzle, ids_below }
 import ./renaming
 import ./repair { Repair, Style }
-import ./room_plan { Kept }
 import ./school { Placement, School, Timetable }
+import ./target { Misses, Target }
 
 // These were chosen by trying generated schools. The more that a move costs, the closer a search
 // stays, and the longer it takes to find its way.
@@ -42,13 +42,28 @@ pub fn attempt(
 
   for at, style in styles {
     if budget.is_spent or (round > 0 and at != round % styles.size) { continue }
-    var repair = Repair(school, puzzle, style, rng.next())
-    repair.start_from(puzzle, renaming.likely_homes(school, puzzle, earlier), edit budget)
-    repair.aim_for(puzzle, earlier.homes())
+    var repair = fresh_start(school, puzzle, earlier, style, rng.next(), edit budget)
     if repair.run(puzzle, steps, edit budget) is some(timetable) { return timetable }
   }
 
   none
+}
+
+// Starts from the earlier timetable, with a guess at each period that's gone. The guess is only
+// somewhere to begin. It isn't a target, since those lessons count as moved wherever they go.
+fn fresh_start(
+  school: School,
+  puzzle: Puzzle,
+  earlier: Earlier,
+  style: Style,
+  seed: u64,
+  edit budget: Budget,
+) -> Repair {
+  claim budget.steps >= old budget.steps
+
+  layout = renaming.likely_layout(school, puzzle, earlier)
+  targets = target.from_earlier(earlier)
+  Repair.for_revision(school, puzzle, style, seed, layout, targets, edit budget)
 }
 
 // Returns a timetable that changes no more than this one does. It's none if the budget ends first,
@@ -64,31 +79,25 @@ pub fn improve(
   claim Repair.place_one.calls.size <= budget.steps - old budget.steps
   claim if result is none { budget.is_spent }
 
-  // Any search may have found the timetable, so it's loaded by taking its places for the homes.
-  homes = earlier.homes()
-  var best = Repair(school, puzzle, styles[0], rng.next())
-  best.start_from(
-    puzzle,
-    timetable.map(at => Home { start: at?.start, room: at?.room }),
-    edit budget,
-  )
+  // Any search may have found the timetable, so it has to be laid out in one that can revise it.
+  (layout, targets) = (target.from_timetable(timetable), target.from_earlier(earlier))
+  var best =
+    Repair.for_revision(school, puzzle, styles[0], rng.next(), layout, targets, edit budget)
   if budget.is_spent { return none }
-  best.aim_for(puzzle, homes)
 
   // An early choice, such as where a block goes, can cost more than retries could win back.
-  (ideal, first_step) = (most_to_keep(puzzle, homes), budget.steps)
+  (ideal, first_step) = (fewest_misses(puzzle, targets), budget.steps)
   for at in 0..max_fresh_starts {
-    if best.rooms.kept == ideal or budget.steps - first_step >= max_improving_steps { break }
-    var fresh = Repair(school, puzzle, styles[at % styles.size], rng.next())
-    fresh.start_from(puzzle, renaming.likely_homes(school, puzzle, earlier), edit budget)
-    fresh.aim_for(puzzle, homes)
+    if best.rooms.misses == ideal or budget.steps - first_step >= max_improving_steps { break }
+    style = styles[at % styles.size]
+    var fresh = fresh_start(school, puzzle, earlier, style, rng.next(), edit budget)
     found = fresh.run(
       puzzle,
       min(fresh_steps_per_meeting * puzzle.meetings.size, max_improving_steps / 4),
       edit budget,
     )
     if budget.is_spent { return none }
-    if found is not none and fresh.rooms.kept > best.rooms.kept { best = fresh }
+    if found is not none and fresh.rooms.misses < best.rooms.misses { best = fresh }
   }
 
   retry_changes(puzzle, best, ideal, edit budget, edit rng)
@@ -98,7 +107,7 @@ pub fn improve(
 fn retry_changes(
   puzzle: Puzzle,
   take current: Repair,
-  ideal: Kept,
+  ideal: Misses,
   edit budget: Budget,
   edit rng: Rng,
 ) -> Timetable? {
@@ -107,7 +116,7 @@ fn retry_changes(
 
   first_step = budget.steps
   var best = current.rooms.timetable(), changed = changed_meetings(puzzle, current), failures = 0
-  while current.rooms.kept < ideal
+  while current.rooms.misses > ideal
       and failures < retries_per_change * changed.size
       and budget.steps - first_step < max_improving_steps {
     var retry = copy current
@@ -118,8 +127,8 @@ fn retry_changes(
 
     // It goes on from one that's just as good, which may open the way to a better one.
     failures += 1
-    if found is some(timetable) and retry.rooms.kept >= current.rooms.kept {
-      if retry.rooms.kept > current.rooms.kept { (best, failures) = (timetable, 0) }
+    if found is some(timetable) and retry.rooms.misses <= current.rooms.misses {
+      if retry.rooms.misses < current.rooms.misses { (best, failures) = (timetable, 0) }
       current = retry
       changed = changed_meetings(puzzle, current)
     }
@@ -133,30 +142,33 @@ fn retry_style(edit rng: Rng) -> Style {
   if rng.chance(0.5) { style } else { Style { ..style, eviction_cost: 0 } }
 }
 
-// No timetable keeps more than this.
-fn most_to_keep(puzzle: Puzzle, homes: [Home]) -> Kept {
-  var most = Kept {}
-  for lesson, home in homes {
-    start = home.start else {
-      if home.room is some(room) and could_ever_have(puzzle, lesson, room) { most.stray_rooms += 1 }
-      continue
+// No timetable misses less than this.
+fn fewest_misses(puzzle: Puzzle, targets: [Target]) -> Misses {
+  var fewest = Misses {}
+  for lesson, Target { start: wanted, room } in targets {
+    starts = puzzle.starts.lesson_keeping_pin[lesson]
+    if wanted is some(start) {
+      if not starts.has(start) {
+        fewest.periods += 1
+      } else if not could_have(puzzle, lesson, start, room) {
+        fewest.rooms += 1
+      }
+    } else if room is not none
+        and not starts.any(start => could_have(puzzle, lesson, start, room)) {
+      fewest.stray_rooms += 1
     }
-
-    if not puzzle.starts.lesson_keeping_pin[lesson].has(start) { continue }
-    most.periods += 1
-    if home.room is some(room) and puzzle.rooms_at(lesson, start).has(room) { most.rooms += 1 }
   }
 
-  most
+  fewest
 }
 
-fn could_ever_have(puzzle: Puzzle, lesson: Size, room: Size) -> Bool {
-  puzzle.starts.lesson_keeping_pin[lesson].any(start => puzzle.rooms_at(lesson, start).has(room))
+fn could_have(puzzle: Puzzle, lesson: Size, start: Size, wanted: Size?) -> Bool {
+  wanted is some(room) and puzzle.rooms_at(lesson, start).has(room)
 }
 
 fn changed_meetings(puzzle: Puzzle, repair: Repair) -> List<Size> {
   ids_below(puzzle.meetings.size)
-    .filter(id => puzzle.meetings[id].lessons.any(place => not repair.rooms.is_at_home(place)))
+    .filter(id => puzzle.meetings[id].lessons.any(place => not repair.rooms.is_on_target(place)))
 }
 
 // Picks one of the meetings, then one of them that competes with it for people or rooms, and so on.

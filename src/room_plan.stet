@@ -4,20 +4,14 @@
 // lesson that the Puzzle put there. Two places of one elective can swap what's taught in them,
 // which pairs the block in another way. A lesson that's pinned to a period stays in its own place.
 import random { Rng }
-import ./earlier { Home }
 import ./puzzle { Puzzle, ids_below }
 import ./school { Placement, Timetable }
+import ./target { Misses, Target }
 
-// A search for a room has a reach. It may put one lesson fewer than that out of its home, one after
+// A search for a room has a reach. It may put one lesson fewer than that off its target, one after
 // another. The full reach has no limit, and may also swap lessons.
 const full_reach: u8 = 255
 const longer_reaches: [u8; 5] = [2, 3, 4, 8, full_reach]
-
-// How many lessons have their old periods, how many of those have their old rooms too, and how many
-// strays have their old rooms. A stray is a lesson whose old period is gone.
-pub data Kept { periods: Int = 0, rooms: Int = 0, stray_rooms: Int = 0 }
-
-pub Kept is Ordered
 
 type Change = moved(place: Size, from: Placement?) | swapped(Size, Size)
 
@@ -27,9 +21,8 @@ pub type RoomPlan {
   taught: List<Size>,            // for each place, the lesson that's taught in it now
   occupants: List<Size?>,        // for each period, the place that has each room
   journal: List<Change> = [],
-  homes: List<Home> = [],  // for each lesson, if this is a revision
-  pub readonly kept: Kept = Kept {},
-  pub readonly lost_stray_rooms: Int = 0,  // how many strays are in other rooms than their old ones
+  targets: List<Target> = [],  // for each lesson, if this is a revision
+  pub readonly misses: Misses = Misses {},  // of the lessons that have rooms
   tried_reach: List<u8>,  // for each room, how hard the current search has tried to clear it
   meeting: Size = 0,  // the one that the current call of `seat` is for
   // After `seat` has failed, these are the places that it tried to move, or wanted to swap with.
@@ -52,37 +45,28 @@ pub fn RoomPlan.timetable(self) -> Timetable {
   timetable
 }
 
-pub fn RoomPlan.set_homes(edit self, take homes: List<Home>) {
-  (@homes, @kept, @lost_stray_rooms) = (homes, Kept {}, 0)
-  for place in 0..@placements.size { @count_kept(place, 1) }
+// Leaves the lessons where they are.
+pub fn RoomPlan.set_targets(edit self, take targets: List<Target>) {
+  (@targets, @misses) = (targets, Misses {})
+  for place in 0..@placements.size { @count_misses(place, 1) }
 }
 
-pub fn RoomPlan.has_old_period(self, place: Size) -> Bool {
-  @homes.get(@taught[place]) is some(home)
+pub fn RoomPlan.is_revision(self) -> Bool { not @targets.is_empty() }
+
+pub fn RoomPlan.has_target_period(self, place: Size) -> Bool {
+  @targets.get(@taught[place]) is some(target)
     and @placements[place] is some(placed)
-    and home.start == placed.start
+    and target.start == placed.start
 }
 
-pub fn RoomPlan.is_at_home(self, place: Size) -> Bool {
-  @has_old_period(place) and @homes[@taught[place]].room == @placements[place]?.room
+pub fn RoomPlan.is_on_target(self, place: Size) -> Bool {
+  @has_target_period(place) and @targets[@taught[place]].room == @placements[place]?.room
 }
 
-// Returns the old room of the place's lesson, if that's a stray.
-fn RoomPlan.stray_room(self, place: Size) -> Size? {
-  home = try @homes.get(@taught[place])
-  if home.start is none { home.room } else { none }
-}
-
-pub fn RoomPlan.changed_rooms(self) -> Int { @kept.periods - @kept.rooms }
-
-fn RoomPlan.count_kept(edit self, place: Size, change: Int) {
-  if @stray_room(place) is some(room) and @placements[place] is some(placed) {
-    if placed.room == room { @kept.stray_rooms += change } else { @lost_stray_rooms += change }
+fn RoomPlan.count_misses(edit self, place: Size, change: Int) {
+  if @targets.get(@taught[place]) is some(target) and @placements[place] is some(placed) {
+    @misses.count(target, placed, change)
   }
-
-  if not @has_old_period(place) { return }
-  @kept.periods += change
-  if @is_at_home(place) { @kept.rooms += change }
 }
 
 // Returns the places whose lessons could be taught in this one now, beginning with itself.
@@ -94,19 +78,20 @@ fn RoomPlan.stand_ins(self, puzzle: Puzzle, place: Size) -> List<Size> {
   })
 }
 
-// Returns the starts at which some lesson could have its old period in this place.
-pub fn RoomPlan.home_starts(self, puzzle: Puzzle, place: Size) -> List<Size> {
-  if @homes.is_empty() { return [] }
-  var starts = @stand_ins(puzzle, place).filter_map(other => @homes[@taught[other]].start).sorted()
+// Returns the starts at which some lesson could have its target period in this place.
+pub fn RoomPlan.target_starts(self, puzzle: Puzzle, place: Size) -> List<Size> {
+  if not @is_revision() { return [] }
+  var starts =
+    @stand_ins(puzzle, place).filter_map(other => @targets[@taught[other]].start).sorted()
   starts.dedup()
   starts
 }
 
-// Gives the place to a lesson that had this start, so that a block is paired as it was.
-pub fn RoomPlan.pair_as_before(edit self, puzzle: Puzzle, place: Size, start: Size) {
-  if @homes.is_empty() { return }
-  other =
-    @stand_ins(puzzle, place).first_where(each => @homes[@taught[each]].start == start) else return
+// Gives the place to a lesson whose target has this start, so that a block is paired as it was.
+pub fn RoomPlan.pair_by_targets(edit self, puzzle: Puzzle, place: Size, start: Size) {
+  if not @is_revision() { return }
+  other = @stand_ins(puzzle, place).first_where(each => @targets[@taught[each]].start == start)
+    else return
   @swap(place, other)
 }
 
@@ -130,9 +115,9 @@ fn RoomPlan.set(edit self, puzzle: Puzzle, place: Size, to: Placement?) {
   length = puzzle.length_of(place)
   if @placements[place] is some(placed) { @write(puzzle, placed, length, none) }
   if to is some(placed) { @write(puzzle, placed, length, place) }
-  @count_kept(place, -1)
+  @count_misses(place, -1)
   @placements[place] = to
-  @count_kept(place, 1)
+  @count_misses(place, 1)
 }
 
 fn RoomPlan.move(edit self, puzzle: Puzzle, place: Size, to: Placement?) {
@@ -160,7 +145,7 @@ pub fn RoomPlan.remove(edit self, puzzle: Puzzle, place: Size) { @move(puzzle, p
 // other times. It may also swap its meeting's lessons for some that are waiting for a room. If it
 // returns false, nothing has changed.
 pub fn RoomPlan.seat(edit self, puzzle: Puzzle, place: Size, start: Size) -> Bool {
-  if @homes.is_empty() { return @seat_within(puzzle, place, start, full_reach) }
+  if not @is_revision() { return @seat_within(puzzle, place, start, full_reach) }
   if @seat_within(puzzle, place, start, 1) { return true }
 
   // A revision looks for the shortest reach that will do, once it knows that there is one.
@@ -221,13 +206,13 @@ fn RoomPlan.blockers(self, puzzle: Puzzle, start: Size, last: Size, room: Size) 
 // This is the search for an augmenting path in a matching. Doubles can make it miss a way that
 // exists.
 fn RoomPlan.seat_by_moving(edit self, puzzle: Puzzle, place: Size, start: Size, reach: u8) -> Bool {
-  if @homes.get(@taught[place]) is some(home)
-      and (home.start is none or home.start == start)
-      and home.room is some(room)
+  if @targets.get(@taught[place]) is some(target)
+      and (target.start is none or target.start == start)
+      and target.room is some(room)
       and puzzle.rooms_for[@taught[place]].has(room) {
-    // A stray's room isn't worth putting another lesson out of its home.
-    home_reach: u8 = if home.start is none { 1 } else { reach }
-    if @try_room(puzzle, place, Placement { start, room }, home_reach) { return true }
+    // A stray's room isn't worth putting another lesson off its target.
+    target_reach: u8 = if target.start is none { 1 } else { reach }
+    if @try_room(puzzle, place, Placement { start, room }, target_reach) { return true }
   }
 
   last = start + puzzle.length_of(place) - 1
@@ -269,7 +254,7 @@ fn RoomPlan.take_room(edit self, puzzle: Puzzle, place: Size, to: Placement, rea
   for at, blocker in @blockers(puzzle, to.start, last, to.room) {
     other = blocker else continue
     placed = @placements[other] else panic("a room's occupant has a placement")
-    reach_left = if reach < full_reach and @is_at_home(other) { reach - 1 } else { reach }
+    reach_left = if reach < full_reach and @is_on_target(other) { reach - 1 } else { reach }
     if reach_left == 0 { return false }
     displaced[at] = (other, placed.start, reach_left)
     @in_the_way.push(other)
