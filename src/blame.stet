@@ -10,6 +10,9 @@ import ./school { Person, Room, School }
 import ./shutout
 import ./starts { starts_ignoring_rooms_and_pins }
 
+// This was chosen by trying generated schools.
+const max_suspects = 20
+
 // Tries the simplest causes first. Each count of a whole week costs one step of the budget.
 pub fn find_cause(school: School, puzzle: Puzzle, edit budget: Budget) -> Cause? {
   claim budget.steps >= old budget.steps
@@ -51,8 +54,8 @@ pub fn find_cause(school: School, puzzle: Puzzle, edit budget: Budget) -> Cause?
   none
 }
 
-// Looks for too many meetings that all clash with each other, around each of the suspects. That's
-// how a teacher's lessons with one year can be squeezed out by that year's blocks.
+// Looks for too many meetings that all clash with each other, around the worst suspects, which come
+// first. That's how a teacher's lessons with one year can be squeezed out by that year's blocks.
 pub fn find_cause_near(
   school: School,
   puzzle: Puzzle,
@@ -62,7 +65,7 @@ pub fn find_cause_near(
   claim budget.steps >= old budget.steps
 
   rivalries = Rivalries(puzzle)
-  for suspect in suspects {
+  for suspect in suspects.first_items(max_suspects) {
     if not budget.spend() { return none }
     crowd = counting.crowd_of_meetings(puzzle, rivalries.clique_around(suspect)) else continue
     return rooms_in_place_of_people(school, puzzle, crowd) else :rivals_overloaded(crowd)

@@ -6,6 +6,7 @@ import ./earlier { Earlier }
 import ./puzzle { Puzzle, ids_below }
 import ./renaming
 import ./repair { Repair, Style }
+import ./round { Round }
 import ./school { Placement, School, Timetable }
 import ./target { Misses, Target }
 
@@ -27,23 +28,22 @@ const retries_per_change = 100  // it stops after this many in a row have gained
 // Fresh starts stop after about this many steps, and so do retries. That's a second or so for each.
 const max_improving_steps = 120_000
 
-// Repairs the earlier timetable for this many steps. The first round tries every style, since a
+// Repairs the earlier timetable for one round. The first round tries every style, since a
 // search from nothing comes next. Later ones try one each, so as not to hold up a refutation.
 pub fn attempt(
   school: School,
   puzzle: Puzzle,
   earlier: Earlier,
-  round: Size,
-  steps: Size,
+  round: Round,
   edit budget: Budget,
   edit rng: Rng,
 ) -> Timetable? {
   claim Repair.place_one.calls.size <= budget.steps - old budget.steps
 
   for at, style in styles {
-    if budget.is_spent or (round > 0 and at != round % styles.size) { continue }
+    if budget.is_spent or (round.number > 0 and at != round.number % styles.size) { continue }
     var repair = fresh_start(school, puzzle, earlier, style, rng.next(), edit budget)
-    if repair.run(puzzle, steps, edit budget) is some(timetable) { return timetable }
+    if repair.run(puzzle, round.steps, edit budget) is some(timetable) { return timetable }
   }
 
   none

@@ -10,17 +10,11 @@ import ./faults
 import ./needless
 import ./puzzle { Puzzle }
 import ./refutation { Refutation, Step }
-import ./repair { Repair, Style }
+import ./repair { Repair }
 import ./revision
+import ./round { Round }
 import ./rules
 import ./school { School, Timetable }
-import ./shortage { Demand }
-
-// These were chosen by trying generated schools. They affect how soon a verdict comes, not which.
-const first_steps_per_meeting = 30
-const repair_steps_per_exhaustive_step = 50
-const max_suspects = 20
-const same_day_costs: [u8; 4] = [16, 8, 4, 2]
 
 pub type Verdict =
   | solved(Timetable)
@@ -86,80 +80,75 @@ fn search(
     return impossible(edit refutation, Argument.from_cause(puzzle, cause))
   }
 
-  // A search can get stuck on its early choices, so each round starts afresh and runs for longer.
-  var rng = random.new(seed), round = 0, steps = first_steps_per_meeting * puzzle.meetings.size
-  var revising_rng = random.stream(seed, 1)
-  var hardest = List<Size>()
-  tries_listed_first = is_listed_pairing_worth_a_try(puzzle)
+  var rng = random.new(seed), revising_rng = random.stream(seed, 1)
+  var round = Round.first(puzzle), hardest = List<Size>()
   while not budget.is_spent {
     invariant Repair.place_one.calls.size + Exhaustive.step.calls.size
       <= budget.steps - old budget.steps
 
     if earlier is some(from)
-        and revision.attempt(school, puzzle, from, round, steps, edit budget, edit revising_rng)
+        and revision.attempt(school, puzzle, from, round, edit budget, edit revising_rng)
           is some(timetable) {
       return :solved(timetable)
     }
 
-    (style, round_seed) = (style_of(round), rng.next())
-    if tries_listed_first {
-      var listed = Repair(school, puzzle, Style { ..style, may_swap: false }, round_seed)
-      if listed.run(puzzle, steps, edit budget) is some(timetable) { return :solved(timetable) }
+    stuck = match take round.repair(school, puzzle, rng.next(), edit budget) {
+      :solved(timetable) => return :solved(timetable)
+      :stuck(repair) => repair
     }
 
-    var repair = Repair(school, puzzle, style, round_seed)
-    if repair.run(puzzle, steps, edit budget) is some(timetable) { return :solved(timetable) }
-
     // An attempt that the budget cut short may not have reached the hard part.
-    if round == 0 or not budget.is_spent { hardest = repair.hardest_meetings() }
-    suspects = hardest.first_items(max_suspects)
-    if blame.find_cause_near(school, puzzle, suspects, edit budget) is some(cause) {
+    if round.number == 0 or not budget.is_spent { hardest = stuck.hardest_meetings() }
+    if blame.find_cause_near(school, puzzle, hardest, edit budget) is some(cause) {
       return impossible(edit refutation, Argument.from_cause(puzzle, cause))
     }
 
-    var exhaustive = Exhaustive(puzzle, repair.tries)
-    repair_steps = if tries_listed_first { 2 * steps } else { steps }
-    for _ in 0..repair_steps / repair_steps_per_exhaustive_step {
-      invariant Repair.place_one.calls.size + Exhaustive.step.calls.size
-        <= budget.steps - old budget.steps
-
-      if not budget.spend() { break }
-      match exhaustive.step(puzzle) {
-        :searching => {}
-        :dead_end(step) => accept(edit refutation, step)
-        :solved(timetable) => return :solved(timetable)
-        :refuted(step, lessons, pinned) => {
-          argument = Argument { cause: :exhausted(lessons), last_step: step, pinned }
-          return impossible(edit refutation, argument)
-        }
-      }
+    steps = round.exhaustive_steps()
+    if exhaust(puzzle, stuck.tries, steps, edit refutation, edit budget) is some(verdict) {
+      return verdict
     }
 
-    steps += steps / 8
-    round += 1
+    round = round.next()
   }
 
   :open(hardest.map(id => puzzle.meetings[id].leader))
 }
 
-// A tight school's lessons may have been listed in an order that works, which swaps would only
-// undo. So that gets attempts of its own, if there's anything to swap and each meeting fits in the
-// rooms.
-fn is_listed_pairing_worth_a_try(puzzle: Puzzle) -> Bool {
-  puzzle.swaps_for.any(swaps => not swaps.is_empty()) and puzzle.meetings.all(meeting => {
-    demands = meeting.lessons.map(lesson => Demand { need: 1, options: puzzle.rooms_for[lesson] })
-    shortage.find(demands, List.filled(puzzle.room_count, 1)) is none
-  })
-}
-
-// The first rounds try to spread each course over the days. The spec doesn't ask for that, so the
-// later ones give it up.
-fn style_of(round: Size) -> Style {
-  if same_day_costs.get(round) is some(cost) {
-    return Style { is_insistent: true, same_day_cost: cost }
+// Runs a new exhaustive search, and checks each step of its argument as that comes. Returns none if
+// these steps or the budget run out first.
+fn exhaust(
+  puzzle: Puzzle,
+  weights: [Int],
+  steps: Size,
+  edit refutation: Refutation,
+  edit budget: Budget,
+) -> Verdict? {
+  claim refutation.facts.school == old refutation.facts.school
+  claim if result is some(:impossible(cause, _)) {
+    rules.is_impossible(refutation.facts.school) and is_true(refutation.facts.school, cause)
   }
 
-  Style { is_insistent: round % 2 == 1, same_day_cost: 0 }
+  claim result is not some(:open(_))
+  claim Exhaustive.step.calls.size <= budget.steps - old budget.steps
+  claim budget.max_steps == old budget.max_steps
+
+  var exhaustive = Exhaustive(puzzle, weights)
+  for _ in 0..steps {
+    invariant Exhaustive.step.calls.size <= budget.steps - old budget.steps
+
+    if not budget.spend() { break }
+    match exhaustive.step(puzzle) {
+      :searching => {}
+      :dead_end(step) => accept(edit refutation, step)
+      :solved(timetable) => return :solved(timetable)
+      :refuted(last_step, lessons, pinned) => {
+        argument = Argument { cause: :exhausted(lessons), last_step, pinned }
+        return impossible(edit refutation, argument)
+      }
+    }
+  }
+
+  none
 }
 
 fn solved(school: School, timetable: Timetable) -> Verdict {

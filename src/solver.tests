@@ -137,19 +137,10 @@ fn expect_exhaustive_is_right(drawn: DrawnSchool, edit rng: random.Rng) {
   var budget = Budget(1h, none)
   if blame.find_cause(school, puzzle, edit budget) is some(:double_booked(_, _)) { return }
 
-  var search = Exhaustive(puzzle, puzzle.meetings.map(_ => rng.below(5)))
   var refutation = Refutation(school)
-  loop {
-    match search.step(puzzle) {
-      :searching => {}
-      :dead_end(step) => accept(edit refutation, step)
-      :solved(timetable) => return expect_right_verdict(drawn, :solved(timetable))
-      :refuted(step, lessons, pinned) => {
-        argument = Argument { cause: :exhausted(lessons), last_step: step, pinned }
-        return expect_right_verdict(drawn, impossible(edit refutation, argument))
-      }
-    }
-  }
+  weights = puzzle.meetings.map(_ => Int(rng.below(5)))
+  verdict = exhaust(puzzle, weights, Size.largest(), edit refutation, edit budget)
+  expect_right_verdict(drawn, verdict else panic("a small school wasn't settled"))
 }
 
 test "the exhaustive search alone agrees with the model" (seed: u64) {
