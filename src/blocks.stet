@@ -1,4 +1,5 @@
 // Reads the block lines, and says which block each lesson is in.
+import ./line_kinds
 import ./meaning
 import ./records { Directory, Groups, Record }
 import ./school { Lesson }
@@ -114,7 +115,7 @@ fn read_blocks(lines: [Record], lessons: [Lesson]) -> List<Text?> {
       }
     }
 
-    record.allow_only(["electives"])
+    line_kinds.check_fields(record)
     taken.add(record, record.only_name(), ())
     add_block(edit blocks, lessons, courses, record)
   }

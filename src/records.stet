@@ -80,7 +80,7 @@ pub fn Record.allow_only(self, keywords: [Str]) {
 }
 
 // Fails if a name after a comma looks like one of these fields, which would otherwise be lost.
-pub fn Record.refuse_as_names(self, keywords: [Text]) {
+pub fn Record.refuse_as_names(self, keywords: [Str]) {
   for _, values in @fields {
     for name in values.split(',').list()[1..] {
       (word, rest) = name.trim().cut(' ')

@@ -1,5 +1,6 @@
 // Reads a school from the files that describe it. README.md gives their format.
 import ./blocks
+import ./line_kinds
 import ./meaning
 import ./records { Directory, Groups, InputError, Record, Source }
 import ./school { Length, Lesson, Period, Person, Pin, Room, School }
@@ -7,27 +8,11 @@ import ./school { Length, Lesson, Period, Person, Pin, Room, School }
 // This catches a slip of the finger before it fills the memory. A course may have many such lines.
 const max_lessons_on_a_line = 1000
 
-const kinds: List<Text> = ["day", "room", "teacher", "class", "course", "lessons", "block", "pin"]
-
-// A line would still be read if one of these fields were taken for a name.
-fn optional_fields(kind: Str) -> List<Text> {
-  match kind {
-    "room" => ["has", "away"]
-    "teacher" => ["away"]
-    "lessons" => ["singles", "doubles", "needs", "seats"]
-    else => []
-  }
-}
-
 pub fn parse(sources: [Source]) -> School {
   var lines = List<Record>()
   for source in sources {
     for record in records.parse(source) {
-      if not kinds.has(record.kind) {
-        fail record.error("a line can't begin with \"{record.kind}\", only with {kinds.join(", ")}")
-      }
-
-      record.refuse_as_names(optional_fields(record.kind))
+      line_kinds.check_outline(record)
       lines.push(record)
     }
   }
@@ -66,7 +51,7 @@ fn read_week(lines: [Record]) -> List<Period> {
 
   var periods = List<Period>(), taken = Directory.new<()>("day or period")
   for record in lines {
-    record.allow_only(["periods"])
+    line_kinds.check_fields(record)
     spec earlier = meaning.times_of(periods)
     days = record.names()
     for at, day in days {
@@ -102,7 +87,7 @@ fn read_rooms(lines: [Record], periods: [Period]) -> List<Room> {
 
   var rooms = List<Room>(), taken = Directory.new<()>("room")
   for record in lines {
-    record.allow_only(["seats", "has", "away"])
+    line_kinds.check_fields(record)
     spec earlier = rooms
     for at, name in record.names() {
       invariant earlier.is_prefix_of(rooms) and rooms.size == earlier.size + at
@@ -156,7 +141,7 @@ fn read_teachers(lines: [Record], periods: [Period]) -> List<Person> {
 
   var teachers = List<Person>(), taken = Directory.new<()>("teacher")
   for record in lines {
-    record.allow_only(["away"])
+    line_kinds.check_fields(record)
     away = read_away(record, periods)
     for name in record.names() {
       invariant every person in teachers { taken.entries.has(person.name) }
@@ -206,7 +191,7 @@ fn read_class(record: Record, edit taken: Directory<()>) -> List<Person> {
 
   claim every name, _ in old taken.entries { taken.entries.has(name) }
 
-  record.allow_only(["students"])
+  line_kinds.check_fields(record)
   class = record.only_name()
   names = record.values("students")
   for at, name in names {
@@ -256,7 +241,7 @@ fn read_courses(lines: [Record], people: [Person]) -> Directory<List<Size>> {
       }
     }
 
-    record.allow_only(["teacher", "students"])
+    line_kinds.check_fields(record)
     teachers = teacher_names.find_all(record, record.values("teacher"))
     students = student_names.find_all(record, record.values("students"))
     ids = teachers + students
@@ -314,7 +299,7 @@ fn read_lessons(lines: [Record], courses: Directory<List<Size>>) -> List<Lesson>
   for line, record in lines {
     invariant meaning.has_lessons(lines[..line], lessons)
 
-    record.allow_only(["singles", "doubles", "needs", "seats"])
+    line_kinds.check_fields(record)
     spec earlier = meaning.requests_of(lessons)
     for at, course in record.distinct_values(record.kind) {
       invariant meaning.requests_of(lessons)
@@ -344,7 +329,7 @@ fn read_pins(lines: [Record], periods: [Period], rooms: [Room], lessons: [Lesson
   room_ids = records.positions("room", rooms.map(room => room.name))
   var pins = List.filled(lessons.size, Pin {})
   for record in lines {
-    record.allow_only(["at", "in"])
+    line_kinds.check_fields(record)
     name = record.text(record.kind)
     id = lesson_ids.find(record, name)
     if pins[id] != Pin {} { fail record.error("\"{name}\" is already pinned") }
