@@ -1,5 +1,6 @@
 // The timetable that a revision starts from. The school may have changed since its file was
 // written, so that can name lessons, periods and rooms that are gone.
+import ./places { Places }
 import ./records { Record, Source }
 import ./school { Lesson, Placement, School, Timetable }
 import ./timetable_file
@@ -56,8 +57,7 @@ pub spec fn describes(lines: [Record], school: School, earlier: Earlier) -> Bool
 fn from_lines(school: School, lines: [Record]) -> Earlier {
   claim if succeeds { describes(lines, school, result) }
 
-  periods = records.positions("period", school.periods.map(period => period.label()))
-  rooms = records.positions("room", school.rooms.map(room => room.name))
+  places = Places(school.periods, school.rooms)
   var listed = Map<(Text, Text), Line>()
   for at, record in lines {
     invariant every key, line in listed {
@@ -77,7 +77,7 @@ fn from_lines(school: School, lines: [Record]) -> Earlier {
     if listed.has((record.kind, lesson)) { fail record.error("\"{lesson}\" is listed twice") }
 
     (time, room_name) = (record.text("at"), record.text("in"))
-    (start, room) = (periods.entries.get(time), rooms.entries.get(room_name))
+    (start, room) = (places.periods.entries.get(time), places.rooms.entries.get(room_name))
     listed[(record.kind, lesson)] = Line { lesson, time, room_name, start, room }
   }
 

@@ -2,6 +2,7 @@
 import ./blocks
 import ./line_kinds
 import ./meaning
+import ./places { Places }
 import ./records { Directory, Groups, InputError, Record, Source }
 import ./school { Length, Lesson, Period, Person, Pin, Room, School }
 
@@ -325,8 +326,7 @@ fn read_pins(lines: [Record], periods: [Period], rooms: [Room], lessons: [Lesson
   claim if succeeds { meaning.has_pins(lines, periods, rooms, lessons, result) }
 
   lesson_ids = records.positions("lesson", lessons.map(lesson => lesson.label()))
-  period_ids = records.positions("period", periods.map(period => period.label()))
-  room_ids = records.positions("room", rooms.map(room => room.name))
+  places = Places(periods, rooms)
   var pins = List.filled(lessons.size, Pin {})
   for record in lines {
     line_kinds.check_fields(record)
@@ -335,8 +335,8 @@ fn read_pins(lines: [Record], periods: [Period], rooms: [Room], lessons: [Lesson
     if pins[id] != Pin {} { fail record.error("\"{name}\" is already pinned") }
 
     var pin = Pin {}
-    if record.has("at") { pin.start = period_ids.find(record, record.text("at")) }
-    if record.has("in") { pin.room = room_ids.find(record, record.text("in")) }
+    if record.has("at") { pin.start = places.periods.find(record, record.text("at")) }
+    if record.has("in") { pin.room = places.rooms.find(record, record.text("in")) }
     if pin == Pin {} { fail record.error("a pin line needs \"at\", \"in\" or both") }
     pins[id] = pin
   }

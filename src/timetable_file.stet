@@ -2,6 +2,7 @@
 // lesson:
 //
 //     double 7A Science #3; at Mon 3; in Lab 1
+import ./places { Places }
 import ./records { Record, Source }
 import ./school { Lesson, Placement, School, Timetable }
 
@@ -69,8 +70,7 @@ fn from_lines(school: School, lines: [Record]) -> Timetable {
   claim if succeeds { describes(lines, school, result) }
 
   lessons = records.positions("lesson", school.lessons.map(lesson => lesson.label()))
-  periods = records.positions("period", school.periods.map(period => period.label()))
-  rooms = records.positions("room", school.rooms.map(room => room.name))
+  places = Places(school.periods, school.rooms)
   var timetable: Timetable = List.filled(school.lessons.size, none)
   for record in lines {
     name = lesson_name(record)
@@ -80,8 +80,8 @@ fn from_lines(school: School, lines: [Record]) -> Timetable {
     if timetable[id] is not none { fail record.error("\"{name}\" is listed twice") }
 
     timetable[id] = Placement {
-      start: periods.find(record, record.text("at")),
-      room: rooms.find(record, record.text("in")),
+      start: places.periods.find(record, record.text("at")),
+      room: places.rooms.find(record, record.text("in")),
     }
   }
 
