@@ -214,9 +214,9 @@ break these rules:
   lines it drops. That its list has every change, and the list's counts, order and wording.
 - Which grids are printed, their layout and headings, and the teachers in a room's cells.
 
-src/drawn.tests draws thousands of small schools that use every kind of line and field. Their verdicts,
+src/test_helpers/drawn.tests draws thousands of small schools that use every kind of line and field. Their verdicts,
 timetable files, printed grids and explanations are compared with a slow model that tries everything,
-in every pairing (src/model.tests). So are their revisions (src/revised.tests), of which at least 99 in
-100 have to change as little as any could. src/tight.tests draws larger schools that have one lesson too
+in every pairing (src/test_helpers/model.tests). So are their revisions (src/test_helpers/revision_model.tests), of which at least 99 in
+100 have to change as little as any could. src/test_helpers/borderline.tests draws larger schools that have one lesson too
 many, which a count has to show. test/large_school.py checks the timetable, every grid and some
 revisions of a large school.

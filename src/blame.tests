@@ -1,10 +1,10 @@
 import random
 import ./argument { Argument }
-import ./fixtures { school_of, small_school, three_sciences }
 import ./refutation { Refutation }
-import ./tight {
-  Tight, draw_labs_apart, draw_pinned_singles, draw_singles_apart, draw_turns_in_labs_apart,
+import ./test_helpers/borderline {
+  Borderline, draw_labs_apart, draw_pinned_singles, draw_singles_apart, draw_turns_in_labs_apart,
 }
+import ./test_helpers/fixtures { school_of, small_school, three_sciences }
 import ./turns { Turns }
 
 // Returns the cause, having checked the argument for it.
@@ -64,7 +64,7 @@ test "rooms that are only overloaded when they're taken together" {
   expect cause_of(text) is some(:rooms_overloaded(crowd)) and crowd.rooms == [0, 1, 2]
 }
 
-fn expect_exact_count(school: Tight) -> ignorable Cause {
+fn expect_exact_count(school: Borderline) -> ignorable Cause {
   expect cause_of(school.possible) is none
   cause_of(school.impossible) else panic("no count shows that it's impossible")
 }

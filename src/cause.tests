@@ -1,4 +1,4 @@
-import ./fixtures { school_of, small_school }
+import ./test_helpers/fixtures { school_of, small_school }
 
 // In small_school, Curie (0) teaches Physics (0) and Polish (1), and Hugo (1) teaches French (2).
 fn is_confirmed_with(old_text: Str, new_text: Str, cause: Cause) -> Bool {

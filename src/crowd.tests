@@ -1,4 +1,4 @@
-import ./fixtures { school_of, small_school }
+import ./test_helpers/fixtures { school_of, small_school }
 
 // Takes each lesson with its share. Physics (0) needs the lab (0), and French (2) needs the hall.
 fn is_too_large(shares: [(Size, u8)], periods: [Size], rooms: List<Size>?) -> Bool {

@@ -1,4 +1,4 @@
-import ./fixtures { school_of }
+import ./test_helpers/fixtures { school_of }
 
 // Lessons 0 and 1 are singles that need the lab, and 2 to 4 are doubles.
 fn one_class() -> Puzzle {

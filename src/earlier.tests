@@ -1,4 +1,4 @@
-import ./fixtures { school_of, small_school, small_timetable }
+import ./test_helpers/fixtures { school_of, small_school, small_timetable }
 
 fn earlier_of(text: Str) -> Earlier { parse(school_of(small_school), Source { name: "t", text }) }
 

@@ -1,6 +1,6 @@
 import ./faults
-import ./fixtures { school_of, small_school }
 import ./refutation { Refutation }
+import ./test_helpers/fixtures { school_of, small_school }
 
 // Returns the lessons that can't all be placed, or none if there's a timetable. Checks either
 // answer.

@@ -1,9 +1,9 @@
 import random
 import ./budget { Budget }
-import ./drawn { DrawnSchool, draw, draw_pinned, draw_with_rooms_away }
-import ./fixtures { school_of, small_school, three_sciences }
-import ./model { Model, ModelLesson, ModelRoom, Slot }
 import ./solver
+import ./test_helpers/drawn { DrawnSchool, draw, draw_pinned, draw_with_rooms_away }
+import ./test_helpers/fixtures { school_of, small_school, three_sciences }
+import ./test_helpers/model { Model, ModelLesson, ModelRoom, Slot }
 
 fn why(text: Str) -> Text {
   school = school_of(text)

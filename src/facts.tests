@@ -1,5 +1,5 @@
 // The claims say that these answers are never wrongly true. The tests show that they're ever true.
-import ./fixtures { school_of, small_school, three_sciences }
+import ./test_helpers/fixtures { school_of, small_school, three_sciences }
 
 // Its lessons are Physics, a double, and then Polish and French, which are a block. Hugo teaches
 // French, and also lesson 3, which has a class of its own.

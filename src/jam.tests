@@ -1,4 +1,4 @@
-import ./fixtures { school_of, three_sciences }
+import ./test_helpers/fixtures { school_of, three_sciences }
 
 // Takes each lesson with its start. Lessons 0 to 2 need the lab (0), and 3 to 5 don't.
 fn is_too_large(starts: [(Size, Size)], rooms: [Size]) -> Bool {

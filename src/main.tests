@@ -3,7 +3,7 @@ import file_details
 import server/scenarios {
   CommandResult, check_all_or_nothing, main_host, read_file, run_command, start_command, write_file,
 }
-import ./fixtures { small_school, small_timetable, three_sciences }
+import ./test_helpers/fixtures { small_school, small_timetable, three_sciences }
 
 fn with_tool(scene: fn()) {
   files = [("school", small_school), ("good", small_timetable)]

@@ -1,4 +1,4 @@
-import ./fixtures { school_of, small_school }
+import ./test_helpers/fixtures { school_of, small_school }
 
 test "a block is one meeting, which can only start when all of its lessons can" {
   puzzle = Puzzle(school_of(small_school))

@@ -1,4 +1,4 @@
-import ./fixtures { school_of, small_school, three_sciences }
+import ./test_helpers/fixtures { school_of, small_school, three_sciences }
 
 // Three lessons of one class, and two periods.
 const too_full = """

@@ -1,5 +1,5 @@
-import ./fixtures { school_of }
 import ./records { Source }
+import ./test_helpers/fixtures { school_of }
 
 // Takes the old times of lessons 1 to 4, of which the last is Hugo's. Returns their likely periods.
 fn guesses(times: [Str]) -> Text {

@@ -1,5 +1,5 @@
 import ./faults
-import ./fixtures { school_of, small_school }
+import ./test_helpers/fixtures { school_of, small_school }
 
 fn repaired(school: School, style: Style, seed: u64) -> Timetable? {
   puzzle = Puzzle(school)

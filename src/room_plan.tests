@@ -1,4 +1,4 @@
-import ./fixtures { school_of, three_sciences }
+import ./test_helpers/fixtures { school_of, three_sciences }
 
 // Lessons 0 and 1 are singles that can use either room, and lesson 2 is a double that needs the
 // lab.

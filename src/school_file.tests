@@ -1,5 +1,5 @@
 import random
-import ./drawn { draw, draw_with_rooms_away }
+import ./test_helpers/drawn { draw, draw_with_rooms_away }
 
 const base = """
   day Mon, Tue; periods 1, 2 | 3

@@ -1,13 +1,13 @@
 // Compares the solver and the check with the slow model, on drawn schools.
 import ./changes
-import ./drawn {
+import ./explanation
+import ./records { Source }
+import ./test_helpers/drawn {
   DrawnSchool, Rooms, Scale, draw, draw_pinned, draw_short_of_rooms, draw_small, draw_taking_turns,
   draw_with_rooms_away,
 }
-import ./explanation
-import ./model { Model, Slot }
-import ./records { Source }
-import ./revised { OldWeek, draw_old_week }
+import ./test_helpers/model { Model, Slot }
+import ./test_helpers/revision_model { OldWeek, draw_old_week }
 import ./timetable_file
 import ./wording
 

@@ -1,5 +1,5 @@
-import ./fixtures { school_of }
 import ./puzzle { Puzzle }
+import ./test_helpers/fixtures { school_of }
 
 test "each answer allows for just the rooms and pins that it says" {
   // Art (0) and Music (1) are one meeting. Art is pinned to a room, and Music to a period.

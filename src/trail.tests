@@ -1,5 +1,5 @@
 import ./crowd { Share }
-import ./fixtures { school_of, small_school }
+import ./test_helpers/fixtures { school_of, small_school }
 
 // Meeting 0 is Physics, a double at 0 that needs the lab. Meeting 1 is lessons 1 and 2, at 0 to 2.
 test "choices close starts and rooms, and taking them back opens those again" {

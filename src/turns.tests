@@ -1,4 +1,4 @@
-import ./fixtures { school_of, three_sciences }
+import ./test_helpers/fixtures { school_of, three_sciences }
 
 // Lessons 0 to 2 are the block's singles that need the lab (0), and 3 to 5 are its other singles.
 // Lessons 6 to 8 are its doubles, and lesson 9 isn't in it. Those need the lab too.

@@ -1,10 +1,10 @@
 import random
 import ./budget { Budget }
-import ./drawn { draw }
-import ./fixtures { school_of, small_school, small_timetable }
-import ./model { Model, Slot }
 import ./records { Source }
 import ./solver
+import ./test_helpers/drawn { draw }
+import ./test_helpers/fixtures { school_of, small_school, small_timetable }
+import ./test_helpers/model { Model, Slot }
 import ./timetable_file
 
 fn shown(view: View, name: Str?, more_days: Str = "") -> Text {

@@ -1,4 +1,4 @@
-import ./fixtures { school_of, small_school }
+import ./test_helpers/fixtures { school_of, small_school }
 
 test short_series {
   ["a"]                     => "a"

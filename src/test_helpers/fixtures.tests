@@ -1,7 +1,7 @@
 // What the tests of several modules share.
-import ./records { Source }
-import ./school { School }
-import ./school_file
+import ../records { Source }
+import ../school { School }
+import ../school_file
 
 pub const small_school = """
   day Mon; periods 1, 2 | 3

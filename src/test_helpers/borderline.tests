@@ -2,7 +2,7 @@
 // known that each has a timetable, and that with one more lesson it has none.
 import random { Rng }
 
-pub data Tight { possible: Text, impossible: Text }
+pub data Borderline { possible: Text, impossible: Text }
 
 // `sessions` has the names of the periods in each run that has no break.
 data Week { text: Text, sessions: List<List<Text>> }
@@ -47,7 +47,7 @@ fn Contest.course(self, name: Str, lessons: Str, periods: [Text]) -> Text {
 }
 
 // The singles leave space for `places` doubles and then for other singles, in the `spare` periods.
-fn Contest.beside(self, singles: Str, places: Int, spare: [Text], edit rng: Rng) -> Tight {
+fn Contest.beside(self, singles: Str, places: Int, spare: [Text], edit rng: Rng) -> Borderline {
   var text = "{@week.text}room Hall; seats 9; has floor\nroom R1; seats 9\nclass 9A; students Ada\n"
   text.add(singles)
   for at, period in rng.sample(spare, rng.between(0, spare.size)) {
@@ -60,11 +60,11 @@ fn Contest.beside(self, singles: Str, places: Int, spare: [Text], edit rng: Rng)
     text.add(@course("Sport", "doubles {places}", @week.periods()))
   }
 
-  Tight { possible: text, impossible: text + @course("Dance", "doubles 1", @week.periods()) }
+  Borderline { possible: text, impossible: text + @course("Dance", "doubles 1", @week.periods()) }
 }
 
 // Pinned singles cut the sessions into runs, which hold a double for every two periods.
-pub fn draw_pinned_singles(edit rng: Rng) -> Tight {
+pub fn draw_pinned_singles(edit rng: Rng) -> Borderline {
   contest = Contest { week: draw_week(edit rng, 2, 6), is_for_hall: rng.chance(0.5) }
   pinned = rng.sample(contest.week.periods(), rng.between(1, 10))
   var text = contest.course("Assembly", "singles {pinned.size}", contest.week.periods())
@@ -82,7 +82,7 @@ pub fn draw_pinned_singles(edit rng: Rng) -> Tight {
 }
 
 // The week is in pairs of periods, and the singles' teachers are in for at most one half of each.
-pub fn draw_singles_apart(edit rng: Rng) -> Tight {
+pub fn draw_singles_apart(edit rng: Rng) -> Borderline {
   contest = Contest { week: draw_week(edit rng, 2, 2), is_for_hall: rng.chance(0.5) }
   var pairs = copy contest.week.sessions, text = "", spare = List<Text>()
   rng.shuffle(edit pairs)
@@ -135,7 +135,7 @@ fn lessons(courses: [Text], singles: Int, doubles: Int, needs: Str = "; needs la
 }
 
 // The block's singles and doubles fill the sessions in which it has enough labs.
-pub fn draw_labs_apart(edit rng: Rng) -> Tight {
+pub fn draw_labs_apart(edit rng: Rng) -> Borderline {
   electives = List.filled_by(rng.between(2, 4), at => "Science {at}")
   var (text, week, together) = draw_sciences(edit rng, electives)
   while together.is_empty() { (text, week, together) = draw_sciences(edit rng, electives) }
@@ -143,16 +143,16 @@ pub fn draw_labs_apart(edit rng: Rng) -> Tight {
   (periods, places) = (together.sum(run => run.size), together.sum(run => run.size / 2))
   if rng.chance(0.3) {
     possible = text + lessons(electives, 0, places)
-    return Tight { possible, impossible: possible + lessons(electives, 0, 1) }
+    return Borderline { possible, impossible: possible + lessons(electives, 0, 1) }
   }
 
   doubles = rng.between(0, places)
   possible = text + lessons(electives, periods - 2 * doubles, doubles)
-  Tight { possible, impossible: possible + lessons(electives, 1, 0) }
+  Borderline { possible, impossible: possible + lessons(electives, 1, 0) }
 }
 
 // Each lesson that needs no lab lets the block meet once while there's a lab too few.
-pub fn draw_turns_in_labs_apart(edit rng: Rng) -> Tight {
+pub fn draw_turns_in_labs_apart(edit rng: Rng) -> Borderline {
   electives = List.filled_by(rng.between(2, 3), at => "Science {at}")
   (text, week, together) = draw_sciences(edit rng, electives)
   periods = together.sum(run => run.size)
@@ -161,5 +161,5 @@ pub fn draw_turns_in_labs_apart(edit rng: Rng) -> Tight {
     + lessons(electives, periods + theory * (electives.size - 1), 0)
     + lessons(electives, theory, 0, "")
 
-  Tight { possible, impossible: possible + lessons(electives, 1, 0) }
+  Borderline { possible, impossible: possible + lessons(electives, 1, 0) }
 }

@@ -2,9 +2,9 @@
 // below is one line of a file.
 import random { Rng }
 import ./model { Model }
-import ./records { Source }
-import ./school { School }
-import ./school_file
+import ../records { Source }
+import ../school { School }
+import ../school_file
 
 pub data Days { names: List<Text>, sessions: List<List<Text>> }
 pub data Rooms { names: List<Text>, seats: Int, features: List<Text>, away: List<Text> = [] }
