@@ -11,11 +11,6 @@ import ./test_helpers/revision_model { OldWeek, draw_old_week }
 import ./timetable_file
 import ./wording
 
-fn verdict_on(drawn: DrawnSchool, seed: u64) -> Verdict {
-  var budget = Budget(1h, 1_000_000)
-  solve(drawn.parsed(), edit budget, seed)
-}
-
 fn kind_of(cause: Cause) -> Text { "{cause}".cut('(').0 }
 
 fn expect_right_verdict(drawn: DrawnSchool, verdict: Verdict) {
@@ -52,7 +47,7 @@ fn expect_right_verdict(drawn: DrawnSchool, verdict: Verdict) {
 test "a small school is settled, and as the model says" (seed: u64) {
   var rng = random.new(seed)
   drawn = draw(edit rng, :tight)
-  expect_right_verdict(drawn, verdict_on(drawn, seed))
+  expect_right_verdict(drawn, drawn.verdict(seed))
 }
 
 // Says which of the less common parts of the format the school uses.
@@ -77,7 +72,7 @@ test "the drawn schools use the whole format, have timetables, and are impossibl
   var rng = random.new(1), kinds = Map<Text, Int>(), uses = Map<(Text, Bool), Int>()
   for _ in 0..5000 {
     drawn = draw(edit rng, :tight)
-    verdict = verdict_on(drawn, 1)
+    verdict = drawn.verdict(1)
     expect_right_verdict(drawn, verdict)
     kinds.increment(match verdict {
       :impossible(cause, _) => kind_of(cause)
@@ -102,7 +97,7 @@ test "a school is only called impossible if no pairing of its blocks' lessons ha
   var rng = random.new(3), paired_again = 0
   for _ in 0..3000 {
     for drawn in [draw(edit rng, :tight), draw_short_of_rooms(edit rng)] {
-      verdict = verdict_on(drawn, 1)
+      verdict = drawn.verdict(1)
       expect_right_verdict(drawn, verdict)
       paired_again += Int(verdict is :solved(_) and not Model(drawn).works_as_listed())
     }
@@ -116,7 +111,7 @@ test "electives that take turns are settled as the model says, by either search"
   var rng = random.new(6), outcomes = Map<Text, Int>()
   for _ in 0..300 {
     drawn = draw_taking_turns(edit rng)
-    verdict = verdict_on(drawn, 1)
+    verdict = drawn.verdict(1)
     expect_right_verdict(drawn, verdict)
     expect_exhaustive_is_right(drawn, edit rng)
     outcomes.increment(match verdict {
@@ -161,7 +156,7 @@ test "a school with pins is settled as the model says, by either search" {
   var rng = random.new(each(7, 8)), solved_count = 0, pinned_out_count = 0
   for _ in 0..1500 {
     drawn = draw_pinned(edit rng)
-    verdict = verdict_on(drawn, 1)
+    verdict = drawn.verdict(1)
     expect_right_verdict(drawn, verdict)
     expect_exhaustive_is_right(drawn, edit rng)
     if verdict is :solved(_) {
@@ -179,7 +174,7 @@ test "a school whose rooms are away is settled as the model says, by either sear
   var rng = random.new(each(13, 14)), solved_count = 0, shut_out_count = 0
   for _ in 0..1500 {
     drawn = draw_with_rooms_away(edit rng)
-    verdict = verdict_on(drawn, 1)
+    verdict = drawn.verdict(1)
     expect_right_verdict(drawn, verdict)
     expect_exhaustive_is_right(drawn, edit rng)
     if verdict is :solved(_) {
@@ -201,7 +196,7 @@ test "a smaller budget gives the same verdict or leaves it open" (seed: u64, ste
   if verdict is :open(_) {
     expect budget.steps == steps
   } else {
-    expect verdict == verdict_on(drawn, seed)
+    expect verdict == drawn.verdict(seed)
   }
 }
 
@@ -209,7 +204,7 @@ test "the check agrees with the model on every way to move one lesson" (seed: u6
   var rng = random.new(seed)
   drawn = draw(edit rng, scale)
   (school, model) = (drawn.parsed(), Model(drawn))
-  :solved(timetable) = verdict_on(drawn, seed) else return
+  :solved(timetable) = drawn.verdict(seed) else return
   var slots = model.slots_in(timetable_file.format(school, timetable))
   rng.shuffle(edit slots)
   for slot in model.slots(slots[0].lesson) {
@@ -222,7 +217,7 @@ test "the check agrees with the model on every way to move one lesson" (seed: u6
 
 test "the check agrees with the model about pins, and lists the broken ones first" (seed: u64) {
   var rng = random.new(seed), drawn = draw(edit rng, :roomy)
-  :solved(timetable) = verdict_on(drawn, seed) else return
+  :solved(timetable) = drawn.verdict(seed) else return
   drawn.draw_pins(edit rng)
   (school, model) = (drawn.parsed(), Model(drawn))
   var slots = model.slots_in(timetable_file.format(school, timetable))
@@ -242,7 +237,7 @@ test "the check agrees with the model about rooms that are away" (seed: u64) {
   var rng = random.new(seed), drawn = draw(edit rng, :roomy)
   drawn.draw_rooms_away(edit rng)
   (school, model) = (drawn.parsed(), Model(drawn))
-  :solved(timetable) = verdict_on(drawn, seed) else return
+  :solved(timetable) = drawn.verdict(seed) else return
   var slots = model.slots_in(timetable_file.format(school, timetable))
   for slot in model.slots(rng.below(slots.size)) {
     slots[slot.lesson] = slot
@@ -262,7 +257,7 @@ test "the check agrees with the model, whichever of a block's lessons are put to
     drawn = draw(edit rng, :roomy)
     (school, model) = (drawn.parsed(), Model(drawn))
     if drawn.blocks.is_empty() { continue }
-    :solved(timetable) = verdict_on(drawn, 1) else continue
+    :solved(timetable) = drawn.verdict(1) else continue
     var slots = model.slots_in(timetable_file.format(school, timetable))
 
     // Two lessons of an elective trade places, and then some lessons are moved or left out.
@@ -306,7 +301,7 @@ fn draw_revision(
 ) -> (DrawnSchool, OldWeek) {
   var drawn = if scale is :tight { draw_small(edit rng) } else { draw(edit rng, scale) }
   model = Model(drawn)
-  slots = match verdict_on(drawn, rng.next()) {
+  slots = match drawn.verdict(rng.next()) {
     :solved(timetable) => model.slots_in(timetable_file.format(drawn.parsed(), timetable))
     else => model.ids().map(lesson => Slot { lesson, start: 0, room: 0 })
   }
@@ -322,7 +317,7 @@ fn expect_right_revision(drawn: DrawnSchool, week: OldWeek, seed: u64) -> List<S
   var budget = Budget(1h, 1_000_000)
   verdict = solve(school, edit budget, seed, week.parsed(school))
   :solved(timetable) = verdict else {
-    expect verdict is :impossible(_, _) and verdict == verdict_on(drawn, seed)
+    expect verdict is :impossible(_, _) and verdict == drawn.verdict(seed)
     return none
   }
 
@@ -351,7 +346,7 @@ test "taking back needless changes keeps a timetable valid, and leaves none" {
   for at in 0..1000 {
     (drawn, week) = draw_revision(edit rng, Scale.all[at % 2])
     (school, model) = (drawn.parsed(), Model(drawn))
-    :solved(fresh) = verdict_on(drawn, 1) else continue
+    :solved(fresh) = drawn.verdict(1) else continue
     var timetable = copy fresh
     needless.take_back(school, week.parsed(school), edit timetable)
     before = model.slots_in(timetable_file.format(school, fresh))

@@ -1,10 +1,12 @@
 // Draws small schools that use every part of the file format, and writes their files. Each record
 // below is one line of a file.
 import random { Rng }
-import ./model { Model }
+import ../budget { Budget }
 import ../records { Source }
 import ../school { School }
 import ../school_file
+import ../solver { Verdict }
+import ./model { Model }
 
 pub data Days { names: List<Text>, sessions: List<List<Text>> }
 pub data Rooms { names: List<Text>, seats: Int, features: List<Text>, away: List<Text> = [] }
@@ -181,6 +183,12 @@ fn list_of(name: Text?) -> List<Text> {
 
 // Returns what the program makes of the files.
 pub fn DrawnSchool.parsed(self) -> School { school_file.parse(@files) }
+
+// Returns the program's verdict, with a budget that's ample for a drawn school.
+pub fn DrawnSchool.verdict(self, seed: u64) -> Verdict {
+  var budget = Budget(1h, 1_000_000)
+  solver.solve(@parsed(), edit budget, seed)
+}
 
 // Returns 1, or with the given probability 2.
 fn one_or_two(edit rng: Rng, probability: F64) -> Size {

@@ -171,7 +171,7 @@ pub fn Model.keeps_pairing(self, a: Slot, b: Slot) -> Bool {
   a.start == b.start or @lessons[a.lesson].meeting != @lessons[b.lesson].meeting
 }
 
-fn joined(names: [Text], word: Str) -> Text {
+pub fn joined(names: [Text], word: Str = "and") -> Text {
   text = names.join(", ")
   (others, last) = text.cut_last(',')
   if last is some(name) { "{others} {word}{name}" } else { text }
@@ -191,7 +191,7 @@ pub fn Model.splits(self, slots: [Slot]) -> List<Text> {
           .filter(lesson => lesson.block == block and lesson.kind() == kind)
         idle = electives.keys().filter(course => not here.any(lesson => lesson.course == course))
         if here.is_empty() or idle.is_empty() { continue }
-        starting = "{joined(here.map(lesson => lesson.label), "and")} would start"
+        starting = "{joined(here.map(lesson => lesson.label))} would start"
         place = "The block {block} is split at {period.label()}"
         found.push("{place}: {starting}, but no {kind} of {joined(idle, "or")}.")
       }
