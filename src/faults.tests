@@ -1,4 +1,10 @@
+import random { Rng }
+import ./records { Source }
 import ./school { Period, Person, Pin }
+import ./test_helpers/drawn { DrawnSchool, Scale, draw }
+import ./test_helpers/model { Model, Slot }
+import ./timetable_file
+import ./wording
 
 // Monday has two periods, a break and a third, and Tuesday has one. Curie is away on Tuesday.
 fn small_school() -> School {
@@ -86,4 +92,89 @@ test "an elective that's left out splits its block" {
 test "the second half of a double can clash" {
   expect faults_of([(0, 0), (1, 0), (1, 1)])
     == [:room_clash(0, 1, 1, 0), :people_clash(0, 1, 1), :people_clash(0, 2, 1)]
+}
+
+// The rest compares the check with the slow model, on drawn schools.
+
+// Checks a file that lists the slots in their order, and returns whether it's valid.
+fn expect_right_faults(school: School, model: Model, slots: [Slot]) -> ignorable Bool {
+  text = slots.map(slot => model.line(slot)).join("\n")
+  found = find(school, timetable_file.parse(school, Source { name: "edited", text }))
+  expect found.is_empty() == model.allows(slots)
+
+  // Broken pins come first, and split blocks last.
+  sentences = found.map(fault => wording.describe_fault(school, fault))
+  by_lesson = slots.sorted_by(slot => slot.lesson)
+  others = sentences.filter(line => not line.contains("pinned") and not line.contains("block"))
+  expect sentences
+    == by_lesson.flat_map(slot => model.pin_faults(slot)) + others + model.splits(slots)
+  expect others.filter(line => model.rooms.any(room => line.starts_with(room.name)))
+    == by_lesson.filter_map(slot => model.room_away_fault(slot))
+  found.is_empty()
+}
+
+// Moves one of the timetable's lessons to every start and room.
+fn try_every_move(drawn: DrawnSchool, timetable: [Placement?], edit rng: Rng) {
+  (school, model) = (drawn.parsed(), Model(drawn))
+  var slots = model.slots_in(timetable_file.format(school, timetable))
+  rng.shuffle(edit slots)
+  for slot in model.slots(slots[0].lesson) {
+    slots[0] = slot
+    expect_right_faults(school, model, slots)
+  }
+}
+
+test "the check agrees with the model on every way to move one lesson" (seed: u64, scale: Scale) {
+  var rng = random.new(seed)
+  drawn = draw(edit rng, scale)
+  :solved(timetable) = drawn.verdict(seed) else return
+  try_every_move(drawn, timetable, edit rng)
+}
+
+test "the check agrees with the model about pins, and lists the broken ones first" (seed: u64) {
+  var rng = random.new(seed), drawn = draw(edit rng, :roomy)
+  :solved(timetable) = drawn.verdict(seed) else return
+  drawn.draw_pins(edit rng)
+  try_every_move(drawn, timetable, edit rng)
+}
+
+test "the check agrees with the model about rooms that are away" (seed: u64) {
+  var rng = random.new(seed), drawn = draw(edit rng, :roomy)
+  drawn.draw_rooms_away(edit rng)
+  :solved(timetable) = drawn.verdict(seed) else return
+  try_every_move(drawn, timetable, edit rng)
+}
+
+test "the check agrees with the model, whichever of a block's lessons are put together" {
+  set_time_limit(120s)
+  var rng = random.new(4), all_text = "", valid_count = 0
+  for _ in 0..1500 {
+    drawn = draw(edit rng, :roomy)
+    (school, model) = (drawn.parsed(), Model(drawn))
+    if drawn.blocks.is_empty() { continue }
+    :solved(timetable) = drawn.verdict(1) else continue
+    var slots = model.slots_in(timetable_file.format(school, timetable))
+
+    // Two lessons of an elective trade places, and then some lessons are moved or left out.
+    for edits in 0..8 {
+      at = rng.below(slots.size)
+      lesson = model.lessons[slots[at].lesson]
+      other =
+        slots.find_last_where(slot => model.lessons[slot.lesson].course == lesson.course) else at
+      if edits < 4 {
+        (slots[at].lesson, slots[other].lesson) = (slots[other].lesson, slots[at].lesson)
+      } else if rng.chance(0.25) and slots.size > 1 {
+        _ = slots.remove(at)
+      } else {
+        slots[at].start = slots[rng.below(slots.size)].start
+      }
+
+      is_valid = expect_right_faults(school, model, slots)
+      all_text.add(model.splits(slots).join("\n"))
+      valid_count += Int(is_valid and at != other and lesson.block is not none)
+    }
+  }
+
+  expect valid_count > 20
+  for words in ["no single of", "no double of", " and ", " or "] { expect all_text.contains(words) }
 }

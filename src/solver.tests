@@ -1,13 +1,11 @@
-// Compares the solver and the check with the slow model, on drawn schools.
+// Compares the solver with the slow model, on drawn schools.
 import ./explanation
-import ./records { Source }
 import ./test_helpers/drawn {
-  DrawnSchool, Rooms, Scale, draw, draw_pinned, draw_short_of_rooms, draw_small, draw_taking_turns,
+  DrawnSchool, Rooms, draw, draw_pinned, draw_short_of_rooms, draw_taking_turns,
   draw_with_rooms_away,
 }
-import ./test_helpers/model { Model, Slot }
+import ./test_helpers/model { Model }
 import ./timetable_file
-import ./wording
 
 fn kind_of(cause: Cause) -> Text { "{cause}".cut('(').0 }
 
@@ -196,92 +194,4 @@ test "a smaller budget gives the same verdict or leaves it open" (seed: u64, ste
   } else {
     expect verdict == drawn.verdict(seed)
   }
-}
-
-test "the check agrees with the model on every way to move one lesson" (seed: u64, scale: Scale) {
-  var rng = random.new(seed)
-  drawn = draw(edit rng, scale)
-  (school, model) = (drawn.parsed(), Model(drawn))
-  :solved(timetable) = drawn.verdict(seed) else return
-  var slots = model.slots_in(timetable_file.format(school, timetable))
-  rng.shuffle(edit slots)
-  for slot in model.slots(slots[0].lesson) {
-    slots[0] = slot
-    text = slots.map(placed => model.line(placed)).join("\n")
-    edited = timetable_file.parse(school, Source { name: "edited", text })
-    expect faults.find(school, edited).is_empty() == model.allows(slots)
-  }
-}
-
-test "the check agrees with the model about pins, and lists the broken ones first" (seed: u64) {
-  var rng = random.new(seed), drawn = draw(edit rng, :roomy)
-  :solved(timetable) = drawn.verdict(seed) else return
-  drawn.draw_pins(edit rng)
-  (school, model) = (drawn.parsed(), Model(drawn))
-  var slots = model.slots_in(timetable_file.format(school, timetable))
-  for slot in model.slots(rng.below(slots.size)) {
-    slots[slot.lesson] = slot
-    text = slots.map(placed => model.line(placed)).join("\n")
-    found = faults.find(school, timetable_file.parse(school, Source { name: "edited", text }))
-    sentences = found.map(fault => wording.describe_fault(school, fault))
-    expect found.is_empty() == model.allows(slots)
-    expect sentences
-      == slots.flat_map(placed => model.pin_faults(placed))
-        + sentences.filter(line => not line.contains("pinned"))
-  }
-}
-
-test "the check agrees with the model about rooms that are away" (seed: u64) {
-  var rng = random.new(seed), drawn = draw(edit rng, :roomy)
-  drawn.draw_rooms_away(edit rng)
-  (school, model) = (drawn.parsed(), Model(drawn))
-  :solved(timetable) = drawn.verdict(seed) else return
-  var slots = model.slots_in(timetable_file.format(school, timetable))
-  for slot in model.slots(rng.below(slots.size)) {
-    slots[slot.lesson] = slot
-    text = slots.map(placed => model.line(placed)).join("\n")
-    found = faults.find(school, timetable_file.parse(school, Source { name: "edited", text }))
-    sentences = found.map(fault => wording.describe_fault(school, fault))
-    expect found.is_empty() == model.allows(slots)
-    expect sentences.filter(line => model.rooms.any(room => line.starts_with(room.name)))
-      == slots.filter_map(placed => model.room_away_fault(placed))
-  }
-}
-
-test "the check agrees with the model, whichever of a block's lessons are put together" {
-  set_time_limit(120s)
-  var rng = random.new(4), all_text = "", valid_count = 0
-  for _ in 0..1500 {
-    drawn = draw(edit rng, :roomy)
-    (school, model) = (drawn.parsed(), Model(drawn))
-    if drawn.blocks.is_empty() { continue }
-    :solved(timetable) = drawn.verdict(1) else continue
-    var slots = model.slots_in(timetable_file.format(school, timetable))
-
-    // Two lessons of an elective trade places, and then some lessons are moved or left out.
-    for edits in 0..8 {
-      at = rng.below(slots.size)
-      lesson = model.lessons[slots[at].lesson]
-      other =
-        slots.find_last_where(slot => model.lessons[slot.lesson].course == lesson.course) else at
-      if edits < 4 {
-        (slots[at].lesson, slots[other].lesson) = (slots[other].lesson, slots[at].lesson)
-      } else if rng.chance(0.25) and slots.size > 1 {
-        _ = slots.remove(at)
-      } else {
-        slots[at].start = slots[rng.below(slots.size)].start
-      }
-
-      text = slots.map(slot => model.line(slot)).join("\n")
-      found = faults.find(school, timetable_file.parse(school, Source { name: "edited", text }))
-      expect found.is_empty() == model.allows(slots)
-      sentences = found.map(fault => wording.describe_fault(school, fault))
-      expect sentences == sentences.filter(line => not line.contains("block")) + model.splits(slots)
-      all_text.add(model.splits(slots).join("\n"))
-      valid_count += Int(found.is_empty() and at != other and lesson.block is not none)
-    }
-  }
-
-  expect valid_count > 20
-  for words in ["no single of", "no double of", " and ", " or "] { expect all_text.contains(words) }
 }
