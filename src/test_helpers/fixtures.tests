@@ -44,3 +44,28 @@ pub const three_sciences = """
   """
 
 pub fn school_of(text: Str) -> School { school_file.parse([Source { name: "school", text }]) }
+
+// Assembly is pinned to a period and a room, and one Maths lesson to a room.
+pub const assembly = """
+  day Mon, Tue; periods 1, 2
+  room Hall, Gym; seats 60
+  teacher Austen, Noether
+  class 9A; students Ada, Ben
+  course Maths; teacher Noether; students 9A
+  course Assembly; teacher Austen; students 9A
+  lessons Maths; singles 2
+  lessons Assembly; singles 1
+  pin Assembly #1; at Mon 1; in Hall
+  pin Maths #2; in Gym
+  """
+
+// The hall is only in at Mon 2.
+pub const busy_hall = """
+  day Mon; periods 1, 2
+  day Tue; periods 1, 2
+  room Hall; seats 200; away Tue, Mon 1
+  teacher Curie
+  class 9A; students Ada, Ben
+  course Assembly; teacher Curie; students 9A
+  lessons Assembly; singles 1
+  """
