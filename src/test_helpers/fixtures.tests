@@ -69,3 +69,5 @@ pub const busy_hall = """
   course Assembly; teacher Curie; students 9A
   lessons Assembly; singles 1
   """
+
+pub const heading = "# One line for each lesson. A double is listed at its first period, and fills the next one too.\n"
