@@ -1,5 +1,7 @@
 import random
+import server/scenarios { CommandResult, run_command, write_file }
 import ./budget { Budget }
+import ./main { with_tool }
 import ./solver
 import ./test_helpers/drawn { DrawnSchool, draw, draw_pinned, draw_with_rooms_away }
 import ./test_helpers/explanation_model
@@ -11,6 +13,15 @@ fn why(text: Str) -> Text {
   var budget = Budget(1h, 100_000)
   :impossible(cause, pinned) = solver.solve(school, edit budget, 1) else return "not impossible"
   of_impossible(school, cause, pinned).trim_prefix("Impossible: no timetable exists.\n")
+}
+
+// Runs the command, and returns its reason, which has to come before any search could have found
+// it.
+fn why_without_searching(school: Str) -> Text {
+  write_file("school", school)
+  result = run_command("solve school --steps 100")
+  expect result.exit_code == 1 and result.stdout == ""
+  result.stderr.trim_prefix("Impossible: no timetable exists.\n").trim_end()
 }
 
 fn why_with(old_text: Str, new_text: Str) -> Text { why(small_school.replace(old_text, new_text)) }
@@ -127,6 +138,64 @@ test "a room with too many doubles" {
     """
 }
 
+test "pinned singles leave the hall too few places for doubles" with scenarios {
+  school = """
+    day Mon, Tue, Wed, Thu, Fri; periods 1, 2, 3 | 4, 5 | 6, 7
+    room Hall; seats 200; has floor
+    room R1, R2, R3; seats 30
+    teacher Head, Bolt, Owens
+    class 9A; students Ada
+    class 9B; students Ben
+    class 9C; students Cy
+    course Assembly; teacher Head; students 9C
+    course 9A Sport; teacher Bolt; students 9A
+    course 9B Sport; teacher Owens; students 9B
+    lessons Assembly; singles 5; seats 200
+    lessons 9A Sport; doubles 5; needs floor
+    lessons 9B Sport; doubles 6; needs floor
+    pin Assembly #1; at Mon 4
+    pin Assembly #2; at Tue 4
+    pin Assembly #3; at Wed 4
+    pin Assembly #4; at Thu 4
+    pin Assembly #5; at Fri 4
+    """
+
+  with_tool(() => {
+    expect why_without_searching(school) == """
+      Too many lessons can only use Hall.
+      There are 16 lessons, but there's only space for 15.
+        The 5 singles: Assembly (5)
+        The 11 doubles: 9A Sport (5) and 9B Sport (6)
+        Each would have to fill one of: Mon 2, Mon 4, Mon 7, Tue 2, Tue 4, Tue 7, Wed 2, Wed 4, Wed 7, Thu 2, Thu 4, Thu 7, Fri 2, Fri 4, Fri 7
+      That rests on where Assembly #1, Assembly #2, Assembly #3, Assembly #4 and Assembly #5 are pinned.
+      """
+  })
+}
+
+test "singles that can't share a pair leave a class too few places for doubles" with scenarios {
+  school = """
+    day Mon, Tue, Wed, Thu, Fri; periods 1, 2 | 3, 4 | 5, 6
+    room R1, R2; seats 30
+    teacher Curie
+    teacher Hugo; away Mon 2, Tue 2, Wed 2, Thu 2, Fri 2, Mon 4, Tue 4, Wed 4, Thu 4, Fri 4, Mon 6, Tue 6, Wed 6, Thu 6, Fri 6
+    class 10A; students Ada, Ben
+    course French; teacher Hugo; students 10A
+    course Science; teacher Curie; students 10A
+    lessons French; singles 6
+    lessons Science; doubles 10
+    """
+
+  with_tool(() => {
+    expect why_without_searching(school) == """
+      There's too much for Ada and Ben to attend.
+      There are 16 lessons, but there's only space for 15.
+        The 6 singles: French (6)
+        The 10 doubles: Science (10)
+        Each would have to fill one of: Mon 1, Mon 3, Mon 5, Tue 1, Tue 3, Tue 5, Wed 1, Wed 3, Wed 5, Thu 1, Thu 3, Thu 5, Fri 1, Fri 3, Fri 5
+      """
+  })
+}
+
 const two_labs = """
   day Mon, Tue; periods 1, 2 | 3, 4
   room Lab 1; seats 1
@@ -184,6 +253,30 @@ test blamed {
   "Mon 2", "; away Tue", ""             => "There's too much for Curie to attend."
   "Tue", "", "pin Maths #1; at Mon 1"   => "There's too much for Curie to attend."
   "Tue", "", ""                         => "not impossible"
+}
+
+test "a shortage of the hall isn't put down to a teacher" with scenarios {
+  school = """
+    day Mon, Tue; periods 1, 2, 3, 4
+    room Hall; seats 200; has stage; away Tue, Mon 2, Mon 3, Mon 4
+    room R1; seats 30
+    teacher Curie
+    class 9A; students Ada
+    class 9B; students Ben
+    course Drama; teacher Curie; students 9A
+    course Dance; teacher Curie; students 9B
+    lessons Drama, Dance; singles 1; needs stage
+    """
+
+  with_tool(() => {
+    expect why_without_searching(school) == """
+      Too many lessons can only use Hall.
+      The lessons need 2 periods, but there's only space for 1.
+        The lessons: Drama (1) and Dance (1)
+        The periods open to them: Mon 1
+      That allows for the times when Hall is away.
+      """
+  })
 }
 
 test "a room isn't blamed, or counted, if none of the lessons could use it" {
@@ -273,6 +366,21 @@ test "a block isn't impossible for the order in which its lessons are listed" {
   expect why(text + in_lab + anywhere) == "not impossible"
 }
 
+test "a block that has too few turns in the lab has no timetable" with scenarios {
+  with_tool(() => {
+    write_file("sciences", three_sciences)
+    stderr = """
+      Impossible: no timetable exists.
+      Too many singles of the block Sciences can only use Lab.
+      There are 3, but each elective has 2 singles and they run together, so there's only space for 2.
+        The singles: Bio (1), Chem (1) and Physics (1)
+
+      """
+
+    expect run_command("solve sciences --time 8s") == CommandResult { exit_code: 1, stderr }
+  })
+}
+
 test "a block has no turns in a room while it's away" {
   text = "{three_sciences}\nroom Annex; seats 30; has lab; away Mon 1, Mon 2, Mon 3"
   expect why(text) == "not impossible"
@@ -282,6 +390,31 @@ test "a block has no turns in a room while it's away" {
       The singles: Bio (1), Chem (1) and Physics (1)
     That allows for the times when Annex is away.
     """
+}
+
+test "too few of a block's rooms are in together" with scenarios {
+  school = """
+    day Mon, Tue, Wed, Thu, Fri; periods 1, 2 | 3, 4 | 5, 6
+    room Lab 1; seats 30; has lab; away Mon, Tue
+    room Lab 2; seats 30; has lab; away Wed, Thu
+    room R1, R2, R3, R4; seats 30
+    teacher Darwin, Curie
+    class 10A; students Ada, Ben
+    course Bio; teacher Darwin; students Ada
+    course Chem; teacher Curie; students Ben
+    lessons Bio, Chem; singles 7; needs lab
+    block Sciences; electives Bio, Chem
+    """
+
+  with_tool(() => {
+    expect why_without_searching(school) == """
+      Too many singles of the block Sciences can only use Lab 1 and Lab 2.
+      There are 14, but each elective has 7 singles and they run together, so there's only space for 13.
+        The singles: Bio (7) and Chem (7)
+        The starts at which 2 of those rooms are in: 6 (Fri)
+      That allows for the times when Lab 1 and Lab 2 are away.
+      """
+  })
 }
 
 test "a block's people aren't blamed if it has a room to spare whenever it has enough" {
