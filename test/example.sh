@@ -1,5 +1,5 @@
 #!/bin/sh
-# Runs README.md's examples on the built program, $PROGRAM.
+# Runs the built program, $PROGRAM, on the school in example/.
 set -eu
 example=$(dirname "$0")/../example
 
