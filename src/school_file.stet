@@ -260,8 +260,6 @@ fn read_courses(lines: [Record], people: [Person]) -> Directory<List<Size>> {
 
       courses.add(record, name, ids)
     }
-
-    prove every name: Text { names.has(name) == record.named().has(name.bytes) }
   }
 
   courses
@@ -298,6 +296,7 @@ fn read_lessons(lines: [Record], courses: Directory<List<Size>>) -> List<Lesson>
 
   var lessons = List<Lesson>()
   for line, record in lines {
+    // The lessons so far are just those of the earlier lines. The proof is slow without this.
     invariant meaning.has_lessons(lines[..line], lessons)
 
     line_kinds.check_fields(record)

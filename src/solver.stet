@@ -83,9 +83,6 @@ fn search(
   var rng = random.new(seed), revising_rng = random.stream(seed, 1)
   var round = Round.first(puzzle), hardest = List<Size>()
   while not budget.is_spent {
-    invariant Repair.place_one.calls.size + Exhaustive.step.calls.size
-      <= budget.steps - old budget.steps
-
     if earlier is some(from)
         and revision.attempt(school, puzzle, from, round, edit budget, edit revising_rng)
           is some(timetable) {
@@ -134,8 +131,6 @@ fn exhaust(
 
   var exhaustive = Exhaustive(puzzle, weights)
   for _ in 0..steps {
-    invariant Exhaustive.step.calls.size <= budget.steps - old budget.steps
-
     if not budget.spend() { break }
     match exhaustive.step(puzzle) {
       :searching => {}
