@@ -296,7 +296,7 @@ fn read_lessons(lines: [Record], courses: Directory<List<Size>>) -> List<Lesson>
 
   var lessons = List<Lesson>()
   for line, record in lines {
-    // The lessons so far are just those of the earlier lines. The proof is slow without this.
+    // The lessons so far are just those of the earlier lines.
     invariant meaning.has_lessons(lines[..line], lessons)
 
     line_kinds.check_fields(record)
